@@ -1,0 +1,22 @@
+// The rules that run after every change, whichever mutation made it. A change that breaks one saves
+// nothing. Each `proved require` has `stet prove` show that no mutation ever does.
+part of state
+
+pub State is saved_state.Stored {
+  keeps_members = true
+  keeps_jobs = true
+  staff_role = Role.foreman.rank()
+
+  fn rules(before: State, after: State, edit tx: saved_state.Tx) {
+    // A new table won't compile until it's listed here.
+    State { names, boards, last_board_number: _ } = after
+    is_foreman = tx.role >= Role.foreman.rank()
+
+    only_own_name = names.all_changes(before.names, (member_id, _, _) => member_id == tx.user_id)
+    tx.guard_rule("only a foreman can set someone else's name", is_foreman or only_own_name)
+
+    same_boards = boards.all_changes(before.boards, (_, _, _) => false)
+    kept_boards = tx.keeps_rule("only a foreman can list a board", is_foreman or same_boards)
+    proved require kept_boards
+  }
+}
