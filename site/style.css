@@ -6,6 +6,10 @@
 :root {
   --radius: 6px;
   --font-heading: "Iowan Old Style", "Palatino Linotype", Palatino, Georgia, serif;
+  --reserved: #653a96;
+  --grain:
+    repeating-linear-gradient(0.5deg, #5b341012 0 1px, #0000 1px 5px),
+    repeating-linear-gradient(-0.35deg, #5b34100f 0 2px, #0000 2px 13px);
 }
 
 .brand { font-family: var(--font-heading); font-size: 1.15rem }
@@ -27,3 +31,11 @@
 .sign-in-again > .row { order: -1 }
 .sign-in-again::backdrop { background: var(--background) }
 fieldset[name=code] { display: contents }
+
+/* Liturgical purple marks whatever is kept for seats. */
+.badge.reserved { background: var(--reserved); color: #fff; white-space: nowrap }
+
+.rack .drawing-cell { width: 40% }
+input.at-least { flex: 0 1 9rem; width: 9rem }
+.stats { margin-block-end: 0.75rem }
+dialog:has(.fields) { width: 34rem }

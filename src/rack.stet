@@ -22,18 +22,22 @@ export query boards(_: User, db: State) -> List<RackBoard> {
   db.boards.all().map(row => shown(row.key(), row.value()))
 }
 
-// Lists a board for each length in the tally, and returns the numbers to chalk on them.
-export mutation add(
-  _: Staff,
-  edit db: State,
-  stock: Stock,
-  lengths: Text,
-  place: Place,
-  is_reserved: Bool,
-) -> List<Int> {
-  delivery = tally.read(lengths) catch e { fail calls.invalid(e.reason, field: "lengths") }
+// Each stock that has been listed, for the forms to offer.
+export query stocks(_: User, db: State) -> List<Stock> {
+  var found = Set<Stock>()
+  for row in db.boards.all() { found.add(row.value().stock) }
+  found.into_list().sorted_by(stock => (Text(stock.wood), stock.thickness, stock.width))
+}
+
+// Boards of one stock. `lengths` is a tally, such as "4200, 3x2400".
+pub data Delivery { stock: Stock, lengths: Text, place: Place, is_reserved: Bool }
+
+// Returns the numbers to chalk on the boards.
+export mutation add(_: Staff, edit db: State, delivery: Delivery) -> List<Int> {
+  Delivery { stock, lengths, place, is_reserved } = delivery
+  tallied = tally.read(lengths) catch e { fail calls.invalid(e.reason, field: "lengths") }
   var numbers = List<Int>()
-  for length in delivery {
+  for length in tallied {
     db.last_board_number += 1
     db.boards.insert(db.last_board_number, Board {
       stock: stock.tidy(),

@@ -1,4 +1,4 @@
-import test_tabs { css }
+import test_tabs { BrowserTab, css }
 import server/scenarios { TestClient, anonymous, kill, start }
 import ./account { joined, signed_in }
 import ./main { play }
@@ -13,20 +13,65 @@ pub fn list_boards(
   stock: Stock = oak,
   is_reserved: Bool = false,
 ) -> List<Int> {
-  foreman.send(Server.rack.add(stock, lengths, "", is_reserved))
+  foreman.send(Server.rack.add(Delivery { stock, lengths, place: "", is_reserved }))
 }
 
-test "each board of a delivery gets the next number, and a joiner sees them" with test_tabs {
+pub const ash = Stock { wood: "Ash", thickness: 45, width: 90 }
+
+pub fn type_stock(tab: BrowserTab, wood: Str, thickness: Int, width: Int) {
+  tab.type("Wood", wood)
+  tab.type("Thickness", "{thickness}")
+  tab.type("Width", "{width}")
+}
+
+test "the foreman lists a delivery, and is told what to chalk on it" with test_tabs {
+  play(() => {
+    tab = signed_in("admin").open_tab("/")
+    expect tab.has_text(css(".empty"), "The rack is empty.")
+    tab.click("List boards")
+    type_stock(tab, "oak ", 280, 32)
+    tab.type("Lengths", "4,200")
+    tab.click("Put on the rack")
+    expect tab.has_text(css(".field-error"), "“4,200” isn't a length from 20 to 15000 mm.")
+
+    tab.type("Lengths", "4200, 2x900")
+    tab.type("Where they're kept", "Bay 2")
+    expect tab.is_visible("3 boards, 6.0 m in all.")
+    tab.click("Put on the rack")
+    expect tab.is_visible("Listed. Chalk them B1 to B3, in the order you typed.")
+    expect tab.texts(css("tbody tr:first-child td"))
+      == ["B1", "Oak", "32 × 280", "4200 mm", "", "", "Bay 2"]
+  })
+}
+
+test "picking a stock that's on the rack fills in its section" with test_tabs {
   play(() => {
     foreman = signed_in("admin")
-    expect list_boards(foreman, "4200, 2x900") == [1, 2, 3]
-    expect list_boards(foreman, "1500", Stock { wood: "ash ", thickness: 90, width: 45 }) == [4]
-    expect joined("tom").open_tab("/").texts(css("main li")) == [
-      "B1: Oak 32 × 280, 4200 mm",
-      "B2: Oak 32 × 280, 900 mm",
-      "B3: Oak 32 × 280, 900 mm",
-      "B4: Ash 45 × 90, 1500 mm",
-    ]
+    _ = (list_boards(foreman, "2x900"), list_boards(foreman, "900", ash))
+    tab = foreman.open_tab("/")
+    tab.click("List boards")
+    tab.type("Wood", "a")
+    expect tab.texts(css("[role=option]")) == ["Ash 45 × 90", "Oak 32 × 280"]
+    tab.click("Oak 32 × 280")
+    expect (tab.value("Wood"), tab.value("Thickness"), tab.value("Width")) == ("Oak", "32", "280")
+  })
+}
+
+test "a joiner sees the boards by stock and length, to scale, with their totals" with test_tabs {
+  play(() => {
+    foreman = signed_in("admin")
+    _ = list_boards(foreman, "1000, 2000")
+    _ = list_boards(foreman, "4000", is_reserved: true)
+    _ = list_boards(foreman, "1500", ash)
+    tab = joined("tom").open_tab("/")
+    expect tab.texts(css(".mark")) == ["B4", "B3", "B2", "B1"]
+    expect tab.texts(css(".stats dd")) == ["4", "8.5 m", "1", "4000 mm"]
+    expect tab.texts(css("tr:has(.painted):has(.reserved) .mark")) == ["B3"]
+    expect (tab.attribute(css("tbody tr:first-child .plank"), "style") else "").contains("37.5%")
+    expect not tab.is_visible("List boards")
+
+    tab.type("At least this long", "2000")
+    expect tab.texts(css(".mark")) == ["B3", "B2"]
   })
 }
 

@@ -71,3 +71,10 @@ pub view Doorway(children: view()) {
 // An input and its label. If what's typed is refused, Stet puts the reason after the label, inside
 // the div.
 pub view Field(label: Str, ...input) {<div><label>{label} <input .../></label></div>}
+
+// One figure in a `<dl class="stats">`.
+pub view Stat(label: Str, children: view()) { <div><dt>{label}</dt><dd>children()</dd></div> }
+
+pub view ReservedBadge(label: Str = "Reserved for seats") {
+  <span class="badge reserved"><Icon name={icons.lock}/>{label}</span>
+}

@@ -1,16 +1,47 @@
-// The first screen: every board on the rack.
+// The first screen: every board on the rack, drawn to one scale.
+import icons { Icon }
 import ../../share/timber
-import ../../src/rack
-import ./layout { Workshop }
+import ../../src/account
+import ../../src/rack { RackBoard }
+import ./delivery_dialog { DeliveryDialog }
+import ./layout { Stat, Workshop }
+import ./rack_table { RackTable }
 
 view RackScreen() at "/" in Workshop {
+  live me = await Server.account.me()
   live boards = await Server.rack.boards()
+  var is_listing = false
 
   <title>"The rack"</title>
-  <h1>"The rack"</h1>
-  <ul class="list">
-    for board in @boards {
-      <li>"{timber.mark(board.number)}: {board.stock.label()}, {board.length} mm"</li>
+  <header>
+    <h1>"The rack"</h1>
+    if @me.is_foreman {
+      <button class="primary" on.click={@is_listing = true}>
+        <Icon name={icons.plus}/>
+        "List boards"
+      </button>
     }
-  </ul>
+  </header>
+  if @boards.is_empty() {
+    <p class="empty">
+      if @me.is_foreman {
+        "The rack is empty. List your boards by wood, section and length, and then enter a job."
+      } else {
+        "The rack is empty. Boards will show here when the foreman lists them."
+      }
+    </p>
+  } else {
+    <RackTotals boards={@boards}/>
+    <RackTable boards={@boards}/>
+  }
+  if @is_listing { <DeliveryDialog on.close={@is_listing = false}/> }
+}
+
+view RackTotals(boards: List<RackBoard>) {
+  <dl class="stats">
+    <Stat label="Boards">"{boards.size}"</Stat>
+    <Stat label="Timber">{timber.metres(boards.sum(board => board.length))}</Stat>
+    <Stat label="Reserved for seats">"{boards.count(board => board.is_reserved)}"</Stat>
+    <Stat label="Longest">"{boards.map(board => board.length).max() else 0} mm"</Stat>
+  </dl>
 }
