@@ -39,3 +39,4 @@ fieldset[name=code] { display: contents }
 input.at-least { flex: 0 1 9rem; width: 9rem }
 .stats { margin-block-end: 0.75rem }
 dialog:has(.fields) { width: 34rem }
+.mark { font-weight: 600 }

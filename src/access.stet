@@ -1,6 +1,13 @@
 // Who may do what. It's one workshop, so everyone who can sign in may read every row. An export
 // that takes `Staff` is for foremen, and any other test of who the user is belongs in this file.
+import calls
 import server/backend { User }
+import ../share/timber
 import ./roles
+import ./state { Board, State }
 
 pub fn is_foreman(user: User) -> Bool { roles.with_rank(user.role) is :foreman }
+
+pub fn board(db: State, number: Int) -> Board {
+  db.boards.get(number) else fail calls.not_found("There's no board {timber.mark(number)}.")
+}

@@ -6,20 +6,30 @@ import ../share/timber { Stock }
 import ./state { Board, Place, State }
 
 // A board as the page shows it.
-pub data RackBoard { key number: Int, stock: Stock, length: Int, place: Text, is_reserved: Bool }
+pub data RackBoard {
+  key number: Int,
+  stock: Stock,
+  length: Int,
+  place: Text,
+  is_reserved: Bool,
+  is_on_rack: Bool,
+}
 
-fn shown(number: Int, board: Board) -> RackBoard {
+pub fn RackBoard.new(number: Int, board: Board) -> RackBoard {
   RackBoard {
     number,
     stock: board.stock,
     length: board.length,
     place: board.place,
     is_reserved: board.is_reserved,
+    is_on_rack: board.is_on_rack,
   }
 }
 
-export query boards(_: User, db: State) -> List<RackBoard> {
-  db.boards.all().map(row => shown(row.key(), row.value()))
+export query boards(_: User, db: State, is_on_rack: Bool = true) -> List<RackBoard> {
+  db.boards.all()
+    .map(row => RackBoard(row.key(), row.value()))
+    .filter(it => it.is_on_rack == is_on_rack)
 }
 
 // Each stock that has been listed, for the forms to offer.

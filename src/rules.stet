@@ -15,8 +15,17 @@ pub State is saved_state.Stored {
     only_own_name = names.all_changes(before.names, (member_id, _, _) => member_id == tx.user_id)
     tx.guard_rule("only a foreman can set someone else's name", is_foreman or only_own_name)
 
+    same_reserved = boards.all_changes(before.boards, (_, was, now) => {
+      (was?.is_reserved == true) == (now?.is_reserved == true)
+    })
+
+    kept_reserved =
+      tx.keeps_rule("only a foreman can reserve or release a board", is_foreman or same_reserved)
+    proved require kept_reserved
+
     same_boards = boards.all_changes(before.boards, (_, _, _) => false)
-    kept_boards = tx.keeps_rule("only a foreman can list a board", is_foreman or same_boards)
+    kept_boards =
+      tx.keeps_rule("only a foreman can list, correct or remove a board", is_foreman or same_boards)
     proved require kept_boards
   }
 }

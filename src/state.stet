@@ -15,7 +15,14 @@ pub type UserName = Text
 // Where a board is kept, such as "Bay 2". It may be blank.
 pub type Place = Text where it.char_count() <= 40, "Say where in up to 40 characters."
 
-pub data Board { stock: Stock, length: Length, place: Place, is_reserved: Bool }
+// A board that's off the rack is scrap, and stays listed as a record.
+pub data Board {
+  stock: Stock,
+  length: Length,
+  place: Place,
+  is_reserved: Bool,
+  is_on_rack: Bool = true,
+}
 
 // Everyone in the workshop may see all of these rows.
 pub type State {

@@ -6,6 +6,7 @@ const oak = Stock { wood: "Oak", thickness: 32, width: 280 }
 fn workshop() -> State {
   var db = State {}
   db.boards.insert(1, Board { stock: oak, length: 2000, place: "", is_reserved: false })
+  db.boards.insert(2, Board { stock: oak, length: 4000, place: "", is_reserved: true })
   db
 }
 
@@ -25,8 +26,27 @@ test "only a foreman can set someone else's name" {
     == "only a foreman can set someone else's name"
 }
 
-test "only a foreman can list a board" {
+fn edit_board(edit db: State, number: Int, change: fn(Board) -> Board) {
+  db.boards.put(number, change(db.boards.get(number) else panic("the workshop has it")))
+}
+
+// Expects the edit to be the foreman's alone, by this rule.
+fn expect_foreman_only(rule: Str, make_edit: fn(edit State)) {
+  expect broken_rule("fran", make_edit) is none
+  expect broken_rule("tom", make_edit) == "only a foreman can {rule}"
+}
+
+test "only a foreman can reserve or release a board" {
+  number = each(1, 2)
+  expect_foreman_only("reserve or release a board", db => {
+    edit_board(edit db, number, board => Board { ..board, is_reserved: not board.is_reserved })
+  })
+}
+
+test "only a foreman can list, correct or remove a board" {
+  rule = "list, correct or remove a board"
   board = Board { stock: oak, length: 900, place: "", is_reserved: false }
-  expect broken_rule("fran", db => db.boards.put(2, board)) is none
-  expect broken_rule("tom", db => db.boards.put(2, board)) == "only a foreman can list a board"
+  expect_foreman_only(rule, db => db.boards.put(9, board))
+  expect_foreman_only(rule, db => db.boards.put(1, board))
+  expect_foreman_only(rule, db => db.boards.remove(1))
 }

@@ -32,7 +32,7 @@ pub view Workshop(children: view()) in Layout {
     <header>
       <a class="brand" href="/"><Icon name={icons.church}/>"The Offcut Rack"</a>
       <nav>
-        <a href="/" aria-current={if @section is "" | "boards" { "page" }}>
+        <a href="/" aria-current={if @section is "" | "boards" | "scrap" { "page" }}>
           <Icon name={icons.rows_3}/>
           "Rack"
         </a>

@@ -15,6 +15,7 @@ view RackScreen() at "/" in Workshop {
   <title>"The rack"</title>
   <header>
     <h1>"The rack"</h1>
+    <a class="button ghost" href="/scrap">"Scrap and used up"</a>
     if @me.is_foreman {
       <button class="primary" on.click={@is_listing = true}>
         <Icon name={icons.plus}/>
@@ -35,6 +36,23 @@ view RackScreen() at "/" in Workshop {
     <RackTable boards={@boards}/>
   }
   if @is_listing { <DeliveryDialog on.close={@is_listing = false}/> }
+}
+
+view ScrapScreen() at "/scrap" in Workshop {
+  live boards = await Server.rack.boards(is_on_rack: false)
+
+  <title>"Scrap and used up"</title>
+  <header>
+    <hgroup>
+      <h1>"Scrap and used up"</h1>
+      <p>"These boards are off the rack, so no plan uses them."</p>
+    </hgroup>
+  </header>
+  if @boards.is_empty() {
+    <p class="empty">"Nothing has left the rack yet."</p>
+  } else {
+    <RackTable boards={@boards}/>
+  }
 }
 
 view RackTotals(boards: List<RackBoard>) {

@@ -62,7 +62,7 @@ pub view RackTable(boards: List<RackBoard>) {
     view cell(row, field) {
       match field {
         "mark" => {
-          <strong class="mark">{row.mark}</strong>
+          <a class="row-link mark" href="/boards/{row.number}">{row.mark}</a>
           <span class="narrow-only">" {row.wood} {row.section}"</span>
         }
         "length" => "{row.length} mm"

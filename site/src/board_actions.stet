@@ -1,0 +1,84 @@
+// The foreman's buttons on a board's screen.
+import calls
+import editing { Draft }
+import icons { Icon }
+import router
+import widgets/dialog
+import widgets/menus
+import ../../share/timber
+import ../../src/boards { BoardRecord }
+import ./layout { Field }
+import ./stock_fields { StockFields }
+
+pub view BoardActions(record: BoardRecord) {
+  live board = record.board
+  live decision = calls.deciding_on(@board)
+  var is_correcting = false
+
+  action remove() {
+    skip if running
+
+    question = "Remove {timber.mark(@board.number)} from the list?"
+    detail = "This is for a board that was listed by mistake. It can't be undone."
+    if await dialog.confirm(question, detail, accept: "Remove", is_destructive: true) {
+      await Server.boards.remove(@decision.seen)
+      router.replace("/")
+    }
+  }
+
+  <div class="row">
+    if not @board.is_on_rack {
+      <button on.click={await Server.boards.set_on_rack(@decision.seen, true)}>
+        "Put back on the rack"
+      </button>
+    } else if @board.is_reserved {
+      <button on.click={await Server.boards.set_reserved(@decision.seen, false)}>
+        <Icon name={icons.lock_open}/>
+        "Release"
+      </button>
+    } else {
+      <button on.click={await Server.boards.set_reserved(@decision.seen, true)}>
+        <Icon name={icons.lock}/>
+        "Reserve for seats"
+      </button>
+    }
+    <menus.Menu aria-label="More" class="icon">
+      view label() { <Icon name={icons.ellipsis}/> }
+      <menus.MenuItem on.click={@is_correcting = true}>"Edit"</menus.MenuItem>
+      if @board.is_on_rack {
+        <menus.MenuItem on.click={await Server.boards.set_on_rack(@decision.seen, false)}>
+          "Scrap it"
+        </menus.MenuItem>
+      }
+      <menus.MenuItem on.click={remove()}>"Remove from the list"</menus.MenuItem>
+    </menus.Menu>
+  </div>
+  if @is_correcting {
+    <ListingDialog record={record} on.close={@is_correcting = false}/>
+  }
+}
+
+view ListingDialog(record: BoardRecord, on.close) {
+  live number = record.board.number
+  var draft = Draft.of(record.listing)
+
+  <dialog.Dialog aria-label="Edit the board" on.close={on.close()}>
+    <h2>"Edit {timber.mark(@number)}"</h2>
+    <form
+      edits={edit @draft}
+      key={@number}
+      on.submit={
+        await Server.boards.correct(@number, form)
+        on.close()
+      }
+    >
+      <Field label="Where it's kept" value={edit @draft.place}/>
+      <div class="fields"><StockFields stock={edit @draft.stock}/></div>
+      <Field label="Length in mm" inputmode="numeric" value={edit @draft.length}/>
+      <footer>
+        <button type="button" on.click={on.close()}>"Cancel"</button>
+        <button class="primary">"Save"</button>
+      </footer>
+    </form>
+  </dialog.Dialog>
+}

@@ -1,0 +1,54 @@
+// One board, and what a foreman can do to it. Each decision takes the board as they saw it, and is
+// refused if it has changed since.
+import calls { Edit, Seen }
+import server/backend { Staff, User }
+import ../share/timber { Length, Stock }
+import ./access
+import ./rack { RackBoard }
+import ./state { Board, Place, State }
+
+// What the foreman typed when they listed the board.
+pub data Listing { stock: Stock, length: Length, place: Place }
+
+pub data BoardRecord { board: RackBoard, listing: Listing }
+
+fn Listing.new(board: Board) -> Listing {
+  Listing { stock: board.stock, length: board.length, place: board.place }
+}
+
+export query one(_: User, db: State, number: Int) -> BoardRecord {
+  board = access.board(db, number)
+  BoardRecord { board: RackBoard(number, board), listing: Listing(board) }
+}
+
+export mutation set_reserved(_: Staff, edit db: State, seen: Seen<RackBoard>, is_reserved: Bool) {
+  board = as_seen(db, seen)
+  db.boards.put(seen.value.number, Board { ..board, is_reserved })
+}
+
+// Scraps a board that's no good, or brings one back.
+export mutation set_on_rack(_: Staff, edit db: State, seen: Seen<RackBoard>, is_on_rack: Bool) {
+  board = as_seen(db, seen)
+  db.boards.put(seen.value.number, Board { ..board, is_on_rack })
+}
+
+export mutation correct(_: Staff, edit db: State, number: Int, change: Edit<Listing>) -> Listing {
+  board = access.board(db, number)
+  Listing { stock, length, place } = change.over(Listing(board))
+  corrected = Board { ..board, stock: stock.tidy(), length, place }
+  db.boards.put(number, corrected)
+  Listing(corrected)
+}
+
+// For a board that was listed by mistake.
+export mutation remove(_: Staff, edit db: State, seen: Seen<RackBoard>) {
+  _ = as_seen(db, seen)
+  db.boards.remove(seen.value.number)
+}
+
+fn as_seen(db: State, seen: Seen<RackBoard>) -> Board {
+  number = seen.value.number
+  board = access.board(db, number)
+  seen.check_unchanged(RackBoard(number, board))
+  board
+}
