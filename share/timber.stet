@@ -5,6 +5,9 @@ import unicode
 pub type Length = Int where 20 <= it <= 15_000, "Enter a length from 20 to 15000 mm."
 pub type Side = Int where 1 <= it <= 2_000, "Enter a size from 1 to 2000 mm."
 
+// What one saw cut turns to dust.
+pub type Kerf = Int where 0 <= it <= 12, "Enter a width from 0 to 12 mm."
+
 pub type Wood = Text
   where not unicode.trim(it).is_empty() and it.char_count() <= 40,
     "Name the wood, in up to 40 characters."
