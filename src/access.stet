@@ -4,10 +4,14 @@ import calls
 import server/backend { User }
 import ../share/timber
 import ./roles
-import ./state { Board, State }
+import ./state { Board, Job, State }
 
 pub fn is_foreman(user: User) -> Bool { roles.with_rank(user.role) is :foreman }
 
 pub fn board(db: State, number: Int) -> Board {
   db.boards.get(number) else fail calls.not_found("There's no board {timber.mark(number)}.")
+}
+
+pub fn job(db: State, number: Int) -> Job {
+  db.jobs.get(number) else fail calls.not_found("There's no such job. It may have been deleted.")
 }

@@ -31,7 +31,7 @@ test "only a foreman can tell what someone's email address is" with scenarios {
 // What a joiner may use comes after `except`, so that a route that's added later is refused too.
 const only_for_foremen = """
   /_calls/* except /_calls/account/* /_calls/reset/* /_calls/session /_calls/sign_out
-  /_calls/rack/boards /_calls/rack/stocks /_calls/boards/one
+  /_calls/rack/boards /_calls/rack/stocks /_calls/boards/one /_calls/jobs/list /_calls/jobs/one
   """
 
 const only_for_the_workshop = """

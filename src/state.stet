@@ -2,6 +2,7 @@
 // the reply is sent. rules.stet has the rules that every change has to follow.
 part rules
 
+import time
 import server/members
 import server/saved_state
 import server/store
@@ -11,6 +12,9 @@ import ./roles { Role }
 // A form shows the message that follows each `where`.
 pub type UserName = Text
   where not it.is_blank() and it.char_count() <= 100, "Enter a name of up to 100 characters."
+
+pub type Title = Text
+  where not it.is_blank() and it.char_count() <= 80, "Enter a name of up to 80 characters."
 
 // Where a board is kept, such as "Bay 2". It may be blank.
 pub type Place = Text where it.char_count() <= 40, "Say where in up to 40 characters."
@@ -24,13 +28,17 @@ pub data Board {
   is_on_rack: Bool = true,
 }
 
+pub data Job { name: Title, due: time.Date?, is_closed: Bool = false }
+
 // Everyone in the workshop may see all of these rows.
 pub type State {
   pub names: store.Table<Text, UserName> = store.Table(),  // by user id
   pub boards: store.Table<Int, Board> = store.Table(),     // by number
+  pub jobs: store.Table<Int, Job> = store.Table(),         // by number
 
   // A number is chalked on its board, so it's never given to another.
   pub last_board_number: Int = 0,
+  pub last_job_number: Int = 0,
 }
 
 pub State is store.Tables

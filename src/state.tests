@@ -7,6 +7,7 @@ fn workshop() -> State {
   var db = State {}
   db.boards.insert(1, Board { stock: oak, length: 2000, place: "", is_reserved: false })
   db.boards.insert(2, Board { stock: oak, length: 4000, place: "", is_reserved: true })
+  db.jobs.insert(1, Job { name: "St Mary's", due: none })
   db
 }
 
@@ -49,4 +50,9 @@ test "only a foreman can list, correct or remove a board" {
   expect_foreman_only(rule, db => db.boards.put(9, board))
   expect_foreman_only(rule, db => db.boards.put(1, board))
   expect_foreman_only(rule, db => db.boards.remove(1))
+}
+
+test "only a foreman can change a job" {
+  number = each(1, 2)
+  expect_foreman_only("change a job", db => db.jobs.put(number, Job { name: "Mine", due: none }))
 }

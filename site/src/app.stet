@@ -5,6 +5,8 @@ import site
 import ./layout { Doorway, Layout }
 import ./account_screen
 import ./board_screen
+import ./job_screen
+import ./jobs_screen
 import ./people_screen
 import ./rack_screen
 import ./reset_screens

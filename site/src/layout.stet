@@ -36,6 +36,10 @@ pub view Workshop(children: view()) in Layout {
           <Icon name={icons.rows_3}/>
           "Rack"
         </a>
+        <a href="/jobs" aria-current={if @section == "jobs" { "page" }}>
+          <Icon name={icons.clipboard_list}/>
+          "Jobs"
+        </a>
         if @me.is_foreman {
           <a href="/people" aria-current={if @section == "people" { "page" }}>
             <Icon name={icons.users}/>

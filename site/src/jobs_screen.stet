@@ -1,0 +1,48 @@
+// The list of jobs.
+import icons { Icon }
+import ../../src/account
+import ../../src/jobs { JobHeading }
+import ./job_heading { DueDate, NewJobDialog }
+import ./layout { Workshop }
+
+view JobsScreen() at "/jobs" in Workshop {
+  live me = await Server.account.me()
+  live all_jobs = await Server.jobs.list()
+  live open = @all_jobs.filter(job => not job.is_closed)
+  live closed = @all_jobs.filter(job => job.is_closed).sorted_by(job => -job.number)
+  var is_adding = false
+
+  <title>"Jobs"</title>
+  <header>
+    <h1>"Jobs"</h1>
+    if @me.is_foreman {
+      <button class="primary" on.click={@is_adding = true}>
+        <Icon name={icons.plus}/>"New job"
+      </button>
+    }
+  </header>
+  if @open.is_empty() { <p class="empty">"There are no open jobs."</p> }
+  <ul class="job-cards">
+    for job in @open { <JobCard job={job}/> }
+  </ul>
+  if not @closed.is_empty() {
+    <details>
+      <summary>"Closed jobs ({@closed.size})"</summary>
+      <ul class="list">
+        for job in @closed {
+          <li><a href="/jobs/{job.number}">{job.details.name}</a></li>
+        }
+      </ul>
+    </details>
+  }
+  if @is_adding { <NewJobDialog on.close={@is_adding = false}/> }
+}
+
+view JobCard(job: JobHeading) {
+  <li class="card stack">
+    <hgroup>
+      <h2><a href="/jobs/{job.number}">{job.details.name}</a></h2>
+      <p><DueDate job={job}/></p>
+    </hgroup>
+  </li>
+}

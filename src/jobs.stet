@@ -1,0 +1,58 @@
+// Jobs, such as the pews for one church. parts.stet has the pieces that each needs.
+import calls { Edit, Seen }
+import time
+import server/backend { Staff, User }
+import ./access
+import ./state { Job, State, Title }
+
+// What the foreman types.
+pub data Details { name: Title, due: time.Date? }
+
+pub data JobHeading { key number: Int, details: Details, is_closed: Bool }
+
+fn Details.new(job: Job) -> Details { Details { name: job.name, due: job.due } }
+
+fn JobHeading.new(number: Int, job: Job) -> JobHeading {
+  JobHeading { number, details: Details(job), is_closed: job.is_closed }
+}
+
+// The jobs that are due soonest come first, and those with no date last.
+export query list(_: User, db: State) -> List<JobHeading> {
+  headings = db.jobs.all().map(row => JobHeading(row.key(), row.value()))
+  headings.sorted_by(it => (it.details.due is none, it.details.due.map(day => "{day}") else ""))
+}
+
+export query one(_: User, db: State, number: Int) -> JobHeading {
+  JobHeading(number, access.job(db, number))
+}
+
+export mutation add(_: Staff, edit db: State, details: Details) -> Int {
+  db.last_job_number += 1
+  db.jobs.insert(db.last_job_number, Job { name: details.name, due: details.due })
+  db.last_job_number
+}
+
+export mutation update(_: Staff, edit db: State, number: Int, change: Edit<Details>) -> Details {
+  job = access.job(db, number)
+  details = change.over(Details(job))
+  db.jobs.put(number, Job { ..job, name: details.name, due: details.due })
+  details
+}
+
+// A closed job has no plan, so it claims no timber.
+export mutation set_closed(_: Staff, edit db: State, seen: Seen<JobHeading>, is_closed: Bool) {
+  job = as_seen(db, seen)
+  db.jobs.put(seen.value.number, Job { ..job, is_closed })
+}
+
+export mutation remove(_: Staff, edit db: State, seen: Seen<JobHeading>) {
+  _ = as_seen(db, seen)
+  db.jobs.remove(seen.value.number)
+}
+
+fn as_seen(db: State, seen: Seen<JobHeading>) -> Job {
+  number = seen.value.number
+  job = access.job(db, number)
+  seen.check_unchanged(JobHeading(number, job))
+  job
+}

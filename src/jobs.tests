@@ -1,0 +1,67 @@
+import test_tabs { css }
+import server/scenarios { TestClient }
+import ./account { joined, signed_in }
+import ./main { play }
+
+with scenarios
+
+pub fn add_job(foreman: TestClient, name: Title = "St Mary's", due: Str = "") -> Int {
+  foreman.send(Server.jobs.add(Details { name, due: time.Date.parse(due) }))
+}
+
+pub fn job_now(client: TestClient, number: Int) -> Seen<JobHeading> {
+  Seen.of(client.send(Server.jobs.one(number)))
+}
+
+test "the foreman enters a job, renames it, closes it and deletes it" with test_tabs {
+  play(() => {
+    tab = signed_in("admin").open_tab("/jobs")
+    tab.click("New job")
+    tab.click("Create")
+    expect tab.is_visible("Enter a name of up to 80 characters.")
+    tab.type("Name", "St Mary")
+    tab.click("Create")
+    tab.click("More")
+    tab.click("Edit name and date")
+    tab.type("Name", "St Mary's")
+    tab.click("Save")
+    expect tab.texts(css("h1")) == ["St Mary's"]
+
+    tab.click("More")
+    tab.click("Close the job")
+    tab.click("Jobs")
+    expect tab.is_visible("There are no open jobs.")
+    tab.click("Closed jobs (1)")
+    tab.click("St Mary's")
+    tab.click("More")
+    tab.click("Delete the job")
+    tab.click("Delete")
+    expect tab.address() == "/jobs" and tab.count(css("summary")) == 0
+  })
+}
+
+test "jobs are listed by when they're due, and a date that has passed stands out" with test_tabs {
+  play(() => {
+    foreman = signed_in("admin")
+    _ = add_job(foreman, "Some day")
+    _ = add_job(foreman, "Today", due: "2027-03-01")
+    _ = add_job(foreman, "Late", due: "2027-02-28")
+    tab = joined("tom").open_tab("/jobs")
+    expect tab.texts(css("li h2")) == ["Late", "Today", "Some day"]
+    expect tab.texts(css("li hgroup p"))
+      == ["Was due Feb 28, 2027", "Due Mar 1, 2027", "No due date"]
+    expect not tab.is_visible("New job")
+  })
+}
+
+test "a joiner can't enter, rename, close or delete a job" {
+  play(() => {
+    (tom, job) = (joined("tom"), add_job(signed_in("admin")))
+    seen = job_now(tom, job)
+    renaming = Edit.of(seen.value.details, Details { name: "Mine", due: none })
+    expect add_job(tom) fails e and e.kind is :forbidden
+    expect tom.send(Server.jobs.update(job, renaming)) fails e and e.kind is :forbidden
+    expect tom.send(Server.jobs.set_closed(seen, true)) fails e and e.kind is :forbidden
+    expect tom.send(Server.jobs.remove(seen)) fails e and e.kind is :forbidden
+  })
+}
