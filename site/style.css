@@ -34,6 +34,7 @@ fieldset[name=code] { display: contents }
 
 /* Liturgical purple marks whatever is kept for seats. */
 .badge.reserved { background: var(--reserved); color: #fff; white-space: nowrap }
+.badge.seat { background: light-dark(#ece1f8, #3a2552); color: light-dark(#4d2779, #e0ccf7) }
 
 .rack .drawing-cell { width: 40% }
 input.at-least { flex: 0 1 9rem; width: 9rem }

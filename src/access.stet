@@ -4,7 +4,7 @@ import calls
 import server/backend { User }
 import ../share/timber
 import ./roles
-import ./state { Board, Job, State }
+import ./state { Board, Job, Part, State }
 
 pub fn is_foreman(user: User) -> Bool { roles.with_rank(user.role) is :foreman }
 
@@ -14,4 +14,14 @@ pub fn board(db: State, number: Int) -> Board {
 
 pub fn job(db: State, number: Int) -> Job {
   db.jobs.get(number) else fail calls.not_found("There's no such job. It may have been deleted.")
+}
+
+pub fn open_job(db: State, number: Int) -> Job {
+  found = job(db, number)
+  if found.is_closed { fail calls.invalid("{found.name} has been closed.") }
+  found
+}
+
+pub fn part(db: State, id: Str) -> Part {
+  db.parts.get(id) else fail calls.not_found("That piece has been taken off the job.")
 }

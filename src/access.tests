@@ -3,6 +3,7 @@ import server/scenarios { anonymous }
 import server/two_worlds
 import ./account { joined, signed_in }
 import ./main { play }
+import ./parts { job_of, rails }
 import ./people { invited }
 import ./rack { list_boards }
 
@@ -32,6 +33,7 @@ test "only a foreman can tell what someone's email address is" with scenarios {
 const only_for_foremen = """
   /_calls/* except /_calls/account/* /_calls/reset/* /_calls/session /_calls/sign_out
   /_calls/rack/boards /_calls/rack/stocks /_calls/boards/one /_calls/jobs/list /_calls/jobs/one
+  /_calls/parts/of_job
   """
 
 const only_for_the_workshop = """
@@ -46,6 +48,7 @@ fn set_up_users(name: Str) -> Customer {
   (leaver, leaver_id) = invited("left-{name}", :foreman)
   foreman.send(Server.people.set_disabled(leaver_id, true))
   _ = list_boards(foreman, "2400")
+  _ = job_of(foreman, [rails(600, 2)])
   Customer {
     people: [copy foreman, copy joiner],
     refused: [(joiner, only_for_foremen), (leaver, only_for_the_workshop)],

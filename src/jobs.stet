@@ -47,7 +47,9 @@ export mutation set_closed(_: Staff, edit db: State, seen: Seen<JobHeading>, is_
 
 export mutation remove(_: Staff, edit db: State, seen: Seen<JobHeading>) {
   _ = as_seen(db, seen)
-  db.jobs.remove(seen.value.number)
+  number = seen.value.number
+  for id in db.parts.all_with_key(it => it.job, number).keys() { db.parts.remove(id) }
+  db.jobs.remove(number)
 }
 
 fn as_seen(db: State, seen: Seen<JobHeading>) -> Job {

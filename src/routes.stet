@@ -5,6 +5,7 @@ import ./account
 import ./account_mail
 import ./boards
 import ./jobs
+import ./parts
 import ./people
 import ./rack
 import ./reset
@@ -22,6 +23,7 @@ pub fn add(edit router: backend.Router) {
   account.add_routes(edit router)
   boards.add_routes(edit router)
   jobs.add_routes(edit router)
+  parts.add_routes(edit router)
   people.add_routes(edit router)
   rack.add_routes(edit router)
   reset.add_routes(edit router)

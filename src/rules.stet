@@ -9,7 +9,7 @@ pub State is saved_state.Stored {
 
   fn rules(before: State, after: State, edit tx: saved_state.Tx) {
     // A new table won't compile until it's listed here.
-    State { names, boards, jobs, last_board_number: _, last_job_number: _ } = after
+    State { names, boards, jobs, parts, last_board_number: _, last_job_number: _ } = after
     is_foreman = tx.role >= Role.foreman.rank()
 
     only_own_name = names.all_changes(before.names, (member_id, _, _) => member_id == tx.user_id)
@@ -29,6 +29,7 @@ pub State is saved_state.Stored {
     proved require kept_boards
 
     same_jobs = jobs.all_changes(before.jobs, (_, _, _) => false)
+      and parts.all_changes(before.parts, (_, _, _) => false)
     kept_jobs = tx.keeps_rule("only a foreman can change a job", is_foreman or same_jobs)
     proved require kept_jobs
   }

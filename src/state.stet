@@ -16,6 +16,8 @@ pub type UserName = Text
 pub type Title = Text
   where not it.is_blank() and it.char_count() <= 80, "Enter a name of up to 80 characters."
 
+pub type Quantity = Int where 1 <= it <= 500, "Enter a number from 1 to 500."
+
 // Where a board is kept, such as "Bay 2". It may be blank.
 pub type Place = Text where it.char_count() <= 40, "Say where in up to 40 characters."
 
@@ -30,11 +32,28 @@ pub data Board {
 
 pub data Job { name: Title, due: time.Date?, is_closed: Bool = false }
 
+// One line of a job's cutting list.
+pub data Part {
+  job: Int,
+  name: Title,
+  stock: Stock,
+  length: Length,
+  quantity: Quantity,
+  is_seat: Bool,
+}
+
+pub data PartIndexes { job: store.Index<Int> }
+
+pub PartIndexes is store.Indexes<Text, Part> {
+  fn add_keys(edit self, _id: Text, part: Part) { @job.add(part.job) }
+}
+
 // Everyone in the workshop may see all of these rows.
 pub type State {
-  pub names: store.Table<Text, UserName> = store.Table(),  // by user id
-  pub boards: store.Table<Int, Board> = store.Table(),     // by number
-  pub jobs: store.Table<Int, Job> = store.Table(),         // by number
+  pub names: store.Table<Text, UserName> = store.Table(),                           // by user id
+  pub boards: store.Table<Int, Board> = store.Table(),                              // by number
+  pub jobs: store.Table<Int, Job> = store.Table(),                                  // by number
+  pub parts: store.Table<Text, Part, store.InMemory, PartIndexes> = store.Table(),  // by id
 
   // A number is chalked on its board, so it's never given to another.
   pub last_board_number: Int = 0,

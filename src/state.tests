@@ -2,12 +2,14 @@
 // rule were weakened or removed.
 
 const oak = Stock { wood: "Oak", thickness: 32, width: 280 }
+const rail = Part { job: 1, name: "Rail", stock: oak, length: 600, quantity: 2, is_seat: false }
 
 fn workshop() -> State {
   var db = State {}
   db.boards.insert(1, Board { stock: oak, length: 2000, place: "", is_reserved: false })
   db.boards.insert(2, Board { stock: oak, length: 4000, place: "", is_reserved: true })
   db.jobs.insert(1, Job { name: "St Mary's", due: none })
+  db.parts.insert("rail", rail)
   db
 }
 
@@ -55,4 +57,5 @@ test "only a foreman can list, correct or remove a board" {
 test "only a foreman can change a job" {
   number = each(1, 2)
   expect_foreman_only("change a job", db => db.jobs.put(number, Job { name: "Mine", due: none }))
+  expect_foreman_only("change a job", db => db.parts.put("rail", Part { ..rail, is_seat: true }))
 }

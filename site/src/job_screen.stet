@@ -1,12 +1,15 @@
 // One job.
 import ../../src/account
 import ../../src/jobs
+import ../../src/parts
+import ./cutting_list { CuttingList }
 import ./job_heading { DueDate, JobMenu }
 import ./layout { Workshop }
 
 view JobScreen(number: Int) at "/jobs/{number}" in Workshop {
   live me = await Server.account.me()
   live job = await Server.jobs.one(number)
+  live listed = await Server.parts.of_job(number)
 
   <title>{@job.details.name}</title>
   <header>
@@ -16,4 +19,5 @@ view JobScreen(number: Int) at "/jobs/{number}" in Workshop {
     </hgroup>
     if @me.is_foreman { <JobMenu job={@job}/> }
   </header>
+  <CuttingList job={number} parts={@listed} may_edit={@me.is_foreman and not @job.is_closed}/>
 }

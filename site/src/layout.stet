@@ -82,3 +82,5 @@ pub view Stat(label: Str, children: view()) { <div><dt>{label}</dt><dd>children(
 pub view ReservedBadge(label: Str = "Reserved for seats") {
   <span class="badge reserved"><Icon name={icons.lock}/>{label}</span>
 }
+
+pub view SeatBadge() { <span class="badge seat">"Seat"</span> }

@@ -1,0 +1,82 @@
+// The pieces that a job needs.
+import calls
+import fields
+import icons { Icon }
+import extra/data_table
+import widgets/dialog
+import ../../src/parts { ListedPart }
+import ./layout { SeatBadge }
+import ./part_forms { EditPartDialog, NewPartForm }
+
+data Row { id: Text, name: Text, stock: Text, length: Int, quantity: Int, is_seat: Bool }
+
+Row is fields.Fields
+
+fn Row.new(part: ListedPart) -> Row {
+  order = part.order
+  Row {
+    id: part.id,
+    name: order.name,
+    stock: order.stock.label(),
+    length: order.length,
+    quantity: order.quantity,
+    is_seat: order.is_seat,
+  }
+}
+
+pub view CuttingList(job: Int, parts: List<ListedPart>, may_edit: Bool) {
+  live rows = parts.map(part => Row(part))
+  live columns = [
+    data_table.column("name", "Piece"),
+    data_table.column("stock", "Wood and section"),
+    data_table.column("length", "Length"),
+    data_table.column("quantity", "Needed"),
+    data_table.actions_column("Changes", width: 96),
+  ]
+  live table = data_table.table(@rows, row => row.id, @columns)
+
+  if may_edit { <NewPartForm job={job} latest={parts.last()}/> }
+  <data_table.Table table={@table} label="Pieces" empty="No pieces have been entered yet.">
+    view cell(row, field) {
+      match field {
+        "name" => <span class="row">
+          <strong>{row.name}</strong> if row.is_seat { <SeatBadge/> }
+        </span>
+        "length" => "{row.length} mm"
+        "actions" => if may_edit and parts.first_where(it => it.id == row.id) is some(part) {
+          <PartButtons part={part}/>
+        }
+        else => "{@table.cell_text(row, field)}"
+      }
+    }
+  </data_table.Table>
+  if @table.page_count > 1 { <data_table.Footer table={@table}/> }
+}
+
+view PartButtons(part: ListedPart) {
+  live name = part.order.name
+  live decision = calls.deciding_on(part)
+  var is_editing = false
+
+  <button class="ghost icon small" aria-label="Edit {@name}" on.click={@is_editing = true}>
+    <Icon name={icons.pencil}/>
+  </button>
+  <button
+    class="ghost icon small"
+    aria-label="Remove {@name}"
+    on.click={
+      if await dialog.confirm(
+        "Remove {@name} from the job?",
+        accept: "Remove",
+        is_destructive: true,
+      ) {
+        await Server.parts.remove(@decision.seen)
+      }
+    }
+  >
+    <Icon name={icons.x}/>
+  </button>
+  if @is_editing {
+    <EditPartDialog part={part} on.close={@is_editing = false}/>
+  }
+}

@@ -1,0 +1,72 @@
+// A job's cutting list. A part is one line of it, such as "six seats, each 3600 mm".
+import calls { Edit, Seen }
+import server/backend { Staff, Tx, User }
+import ../share/timber { Length, Stock }
+import ./access
+import ./state { Part, Quantity, State, Title }
+
+// Every plan is worked out afresh when anything changes, so a job's size has a limit.
+const max_pieces_in_job = 2_000
+
+// What the foreman types.
+pub data Order { name: Title, stock: Stock, length: Length, quantity: Quantity = 1, is_seat: Bool }
+
+pub data ListedPart { key id: Text, order: Order }
+
+fn Order.new(part: Part) -> Order {
+  Order {
+    name: part.name,
+    stock: part.stock,
+    length: part.length,
+    quantity: part.quantity,
+    is_seat: part.is_seat,
+  }
+}
+
+fn Order.for_job(self, job: Int) -> Part {
+  Part {
+    job,
+    name: @name,
+    stock: @stock.tidy(),
+    length: @length,
+    quantity: @quantity,
+    is_seat: @is_seat,
+  }
+}
+
+fn ListedPart.new(id: Str, part: Part) -> ListedPart { ListedPart { id, order: Order(part) } }
+
+export query of_job(_: User, db: State, job: Int) -> List<ListedPart> {
+  _ = access.job(db, job)
+  db.parts.all_with_key(it => it.job, job).map(row => ListedPart(row.key(), row.value()))
+}
+
+export mutation add(_: Staff, edit db: State, edit tx: Tx, job: Int, order: Order) {
+  _ = access.open_job(db, job)
+  check_room_for(db, job, order.quantity)
+  db.parts.insert(tx.new_id(), order.for_job(job))
+}
+
+export mutation update(_: Staff, edit db: State, id: Text, change: Edit<Order>) -> Order {
+  part = access.part(db, id)
+  _ = access.open_job(db, part.job)
+  changed = change.over(Order(part)).for_job(part.job)
+  check_room_for(db, part.job, changed.quantity - part.quantity)
+  db.parts.put(id, changed)
+  Order(changed)
+}
+
+export mutation remove(_: Staff, edit db: State, seen: Seen<ListedPart>) {
+  id = seen.value.id
+  part = access.part(db, id)
+  _ = access.open_job(db, part.job)
+  seen.check_unchanged(ListedPart(id, part))
+  db.parts.remove(id)
+}
+
+fn check_room_for(db: State, job: Int, more_pieces: Int) {
+  ordered = db.parts.all_with_key(it => it.job, job).values().sum(part => Int(part.quantity))
+  if ordered + more_pieces > max_pieces_in_job {
+    fail calls.invalid("A job can have up to {max_pieces_in_job} pieces. Put the rest in another.")
+  }
+}
