@@ -33,7 +33,7 @@ test "only a foreman can tell what someone's email address is" with scenarios {
 const only_for_foremen = """
   /_calls/* except /_calls/account/* /_calls/reset/* /_calls/session /_calls/sign_out
   /_calls/rack/boards /_calls/rack/stocks /_calls/boards/one /_calls/jobs/list /_calls/jobs/one
-  /_calls/parts/of_job
+  /_calls/parts/of_job /_calls/plans/of_job
   """
 
 const only_for_the_workshop = """

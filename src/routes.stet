@@ -7,9 +7,11 @@ import ./boards
 import ./jobs
 import ./parts
 import ./people
+import ./plans
 import ./rack
 import ./reset
 import ./state { database }
+import ./workshop
 
 // To keep one user from filling the server, add `calls_per_tenant` (`stet doc OVERLOAD`).
 pub fn config() -> http.Config {
@@ -25,8 +27,10 @@ pub fn add(edit router: backend.Router) {
   jobs.add_routes(edit router)
   parts.add_routes(edit router)
   people.add_routes(edit router)
+  plans.add_routes(edit router)
   rack.add_routes(edit router)
   reset.add_routes(edit router)
+  workshop.add_routes(edit router)
   backend.add_sign_out(edit router, database)
   router.background(() => account_mail.send_codes(database))
   router.background(() => account_mail.send_links(database))

@@ -6,7 +6,7 @@ import time
 import server/members
 import server/saved_state
 import server/store
-import ../share/timber { Length, Stock }
+import ../share/timber { Kerf, Length, Stock }
 import ./roles { Role }
 
 // A form shows the message that follows each `where`.
@@ -48,12 +48,16 @@ pub PartIndexes is store.Indexes<Text, Part> {
   fn add_keys(edit self, _id: Text, part: Part) { @job.add(part.job) }
 }
 
+// A leftover that's shorter than `shortest_offcut` is scrap.
+pub data Saw { kerf: Kerf = 3, shortest_offcut: Length = 300 }
+
 // Everyone in the workshop may see all of these rows.
 pub type State {
   pub names: store.Table<Text, UserName> = store.Table(),                           // by user id
   pub boards: store.Table<Int, Board> = store.Table(),                              // by number
   pub jobs: store.Table<Int, Job> = store.Table(),                                  // by number
   pub parts: store.Table<Text, Part, store.InMemory, PartIndexes> = store.Table(),  // by id
+  pub saw: Saw = Saw {},
 
   // A number is chalked on its board, so it's never given to another.
   pub last_board_number: Int = 0,

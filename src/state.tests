@@ -59,3 +59,7 @@ test "only a foreman can change a job" {
   expect_foreman_only("change a job", db => db.jobs.put(number, Job { name: "Mine", due: none }))
   expect_foreman_only("change a job", db => db.parts.put("rail", Part { ..rail, is_seat: true }))
 }
+
+test "only a foreman can set the saw" {
+  expect_foreman_only("set the saw", db => { db.saw.kerf = 5 })
+}

@@ -1,0 +1,17 @@
+// What one board is to be cut into, for one job.
+import ./timber { Kerf, Length, Stock }
+
+// `kerf` is the saw cut that follows the piece.
+pub data CutPiece { part_id: Text, name: Text, is_seat: Bool, length: Length, kerf: Kerf }
+
+// `board_length` is how long the board was when this was planned. A leftover that isn't kept is
+// scrap.
+pub data Cut {
+  job: Int,
+  board: Int,
+  stock: Stock,
+  board_length: Size,
+  pieces: List<CutPiece>,
+  leftover: Size,
+  keeps_leftover: Bool,
+} where board_length == pieces.sum(piece => piece.length + piece.kerf) + leftover

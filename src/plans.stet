@@ -1,0 +1,76 @@
+// A job's plan as the page shows it: the cuts, and the pieces that the rack can't supply.
+import server/backend { User }
+import ../share/cuts { Cut }
+import ../share/timber { Stock }
+import ./access
+import ./planner { Need }
+import ./planning { Layout }
+import ./state { State }
+
+// `rivals` names the other jobs whose plans use the same board.
+pub data PlannedCut { cut: Cut, place: Text, is_reserved: Bool, rivals: List<Text> }
+
+pub type Obstacle =
+  | no_stock
+  | too_short
+  | reserved(board: Int)  // This board would do, if the foreman released it.
+
+pub data Shortage {
+  key part_id: Text,
+  name: Text,
+  stock: Stock,
+  length: Int,
+  count: Int,
+  obstacle: Obstacle,
+}
+
+pub data Plan { cuts: List<PlannedCut> = [], shortages: List<Shortage> = [] }
+
+export query of_job(_: User, db: State, job: Int) -> Plan {
+  _ = access.job(db, job)
+  layouts = planning.all_layouts(db)
+  layout = layouts.get(job) else return Plan {}
+  Plan { cuts: layout.cuts.map(cut => planned(db, cut, layouts)), shortages: shortages(db, layout) }
+}
+
+fn planned(db: State, cut: Cut, layouts: Map<Int, Layout>) -> PlannedCut {
+  board = access.board(db, cut.board)
+  var rivals = List<Text>()
+  for job, layout in layouts {
+    if job != cut.job and layout.cuts.any(other => other.board == cut.board) {
+      rivals.push(access.job(db, job).name)
+    }
+  }
+
+  PlannedCut { cut, place: board.place, is_reserved: board.is_reserved, rivals }
+}
+
+fn shortages(db: State, layout: Layout) -> List<Shortage> {
+  var counts = Map<Need, Int>()
+  for need in layout.unplaced { counts.get_or_insert(need, 0) += 1 }
+  counts.map((need, count) => Shortage {
+    part_id: need.part_id,
+    name: access.part(db, need.part_id).name,
+    stock: need.stock,
+    length: need.length,
+    count,
+    obstacle: obstacle_to(db, need, layout),
+  })
+}
+
+// A reserved board is only suggested if the piece fits beside the seats that this job puts in it.
+fn obstacle_to(db: State, need: Need, layout: Layout) -> Obstacle {
+  var has_stock = false, would_do = List<(Int, Int)>()
+  for row in db.boards.all() {
+    (number, board) = (row.key(), row.value())
+    if not board.is_on_rack or board.stock != need.stock { continue }
+    has_stock = true
+    spare = layout.cuts.first_where(cut => cut.board == number)?.leftover else board.length
+    if board.is_reserved and not need.is_seat and spare >= need.length {
+      would_do.push((spare, number))
+    }
+  }
+
+  if would_do.min() is some((_, number)) { return :reserved(number) }
+  if has_stock { :too_short } else { :no_stock }
+}

@@ -1,0 +1,76 @@
+import calls { Edit, Seen }
+import server/scenarios { TestClient }
+import ./account { joined, signed_in }
+import ./boards { board_now, reserve }
+import ./jobs { job_now }
+import ./main { play }
+import ./parts { Order, job_of, rails, seats }
+import ./rack { ash, list_boards }
+import ./workshop { Settings }
+
+with scenarios
+
+// Writes each cut as "B1: 900+3 400+3, keep 694".
+pub fn plan_in_words(client: TestClient, job: Int) -> List<Text> {
+  client.send(Server.plans.of_job(job)).cuts.map(planned => {
+    cut = planned.cut
+    pieces = cut.pieces.map(piece => "{piece.length}+{piece.kerf}").join(" ")
+    "B{cut.board}: {pieces}, {if cut.keeps_leftover { "keep" } else { "scrap" }} {cut.leftover}"
+  })
+}
+
+test "a plan follows the rack, and leaves out a board that's scrapped or reserved" {
+  play(() => {
+    foreman = signed_in("admin")
+    _ = list_boards(foreman, "4000, 2000, 1000")
+    job = job_of(foreman, [rails(400), rails(900, 2)])
+    expect plan_in_words(foreman, job) == ["B3: 900+3, scrap 97", "B2: 900+3 400+3, keep 694"]
+    foreman.send(Server.boards.set_on_rack(Seen.of(board_now(foreman, 3)), false))
+    expect plan_in_words(foreman, job) == ["B2: 900+3 900+3, scrap 194", "B1: 400+3, keep 3597"]
+    reserve(foreman, 1)
+    expect plan_in_words(foreman, job) == ["B2: 900+3 900+3, scrap 194"]
+  })
+}
+
+test "a plan follows the saw's settings, which only a foreman can change" {
+  play(() => {
+    foreman = signed_in("admin")
+    _ = list_boards(foreman, "1203, 1202")
+    job = job_of(foreman, [rails(900, 2)])
+    expect plan_in_words(foreman, job) == ["B2: 900+3, scrap 299", "B1: 900+3, keep 300"]
+    usual = foreman.send(Server.workshop.settings())
+    setting = Server.workshop.update(Edit.of(usual, Settings { kerf: 5, shortest_offcut: 100 }))
+    expect joined("tom").send(setting) fails e and e.kind is :forbidden
+    _ = foreman.send(setting)
+    expect plan_in_words(foreman, job) == ["B2: 900+5, keep 297", "B1: 900+5, keep 298"]
+  })
+}
+
+test "a piece that has no board is listed with what's in its way" {
+  play(() => {
+    foreman = signed_in("admin")
+    _ = list_boards(foreman, "4000, 4500, 4200", is_reserved: true)
+    job = job_of(foreman, [
+      seats(5000),
+      seats(3900),
+      rails(900, 2),
+      Order { ..rails(400), stock: ash },
+    ])
+    shortages = foreman.send(Server.plans.of_job(job)).shortages
+    expect shortages.map(it => (it.length, it.count, it.obstacle))
+      == [(5000, 1, :too_short), (900, 2, :reserved(3)), (400, 1, :no_stock)]
+  })
+}
+
+test "a plan names any other open job that counts on its board" {
+  play(() => {
+    foreman = signed_in("admin")
+    _ = list_boards(foreman, "2000, 1000")
+    job = job_of(foreman, [rails(1900), rails(900)])
+    rival = job_of(foreman, [rails(800)], "All Saints")
+    expect foreman.send(Server.plans.of_job(job)).cuts.map(it => it.rivals) == [[], ["All Saints"]]
+    foreman.send(Server.jobs.set_closed(job_now(foreman, rival), true))
+    expect foreman.send(Server.plans.of_job(job)).cuts.all(it => it.rivals.is_empty())
+    expect plan_in_words(foreman, rival).is_empty()
+  })
+}
