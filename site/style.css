@@ -7,12 +7,15 @@
   --radius: 6px;
   --font-heading: "Iowan Old Style", "Palatino Linotype", Palatino, Georgia, serif;
   --reserved: #653a96;
+  --saw-line: light-dark(#b3261e, #ff7a6b);
   --grain:
     repeating-linear-gradient(0.5deg, #5b341012 0 1px, #0000 1px 5px),
     repeating-linear-gradient(-0.35deg, #5b34100f 0 2px, #0000 2px 13px);
 }
 
 .brand { font-family: var(--font-heading); font-size: 1.15rem }
+
+.short-form { max-width: 28rem }
 
 /* A row of fields, which wraps on a phone. */
 .fields { display: flex; flex-wrap: wrap; gap: 0.75rem; align-items: start }

@@ -1,5 +1,6 @@
 import calls { Edit, Seen }
-import server/scenarios { TestClient }
+import test_tabs { css }
+import server/scenarios { TestClient, becomes_true }
 import ./account { joined, signed_in }
 import ./boards { board_now, reserve }
 import ./jobs { job_now }
@@ -72,5 +73,61 @@ test "a plan names any other open job that counts on its board" {
     foreman.send(Server.jobs.set_closed(job_now(foreman, rival), true))
     expect foreman.send(Server.plans.of_job(job)).cuts.all(it => it.rivals.is_empty())
     expect plan_in_words(foreman, rival).is_empty()
+  })
+}
+
+// ## Through the page
+
+test "a joiner reads the plan: its boards, sums, shortages and totals" with test_tabs {
+  play(() => {
+    foreman = signed_in("admin")
+    _ = (list_boards(foreman, "2000, 1000"), list_boards(foreman, "4000", is_reserved: true))
+    job = job_of(foreman, [rails(400), rails(900, 2), seats(3000), rails(950, 2)])
+    tab = joined("tom").open_tab("/jobs/{job}")
+    expect tab.texts(css(".cut h2")) == ["B3", "B2", "B1"]
+    expect tab.texts(css(".yield")) == [
+      "1 × Seat 3000. 997 mm goes back on the rack.",
+      "1 × Rail 950. 47 mm is scrap.",
+      "1 × Rail 950, 1 × Rail 900. 144 mm is scrap.",
+    ]
+    expect tab.texts(css(".sum"))[2] == "1850 in pieces + 6 in saw cuts + 144 left = 2000 mm"
+    expect tab.texts(css(".piece b")) == ["3000", "950", "950", "900"]
+    expect tab.texts(css(".leftover b")) == ["997", "144"]  // 47 mm is too narrow for a label.
+    expect tab.attribute(css("[aria-label='Board B2'] .scrap"), "data-tip") == "Scrap, 47 mm"
+    expect tab.texts(css(".shortages small")) == List.filled(
+      2,
+      "B3 would do, but it's reserved for seats. Only the foreman can release it.",
+    )
+    expect tab.texts(css(".stats dd")) == ["6", "3", "191 mm", "2"]
+
+    reserve(foreman, 3, false)
+    expect becomes_true(5s, () => tab.texts(css(".stats dd")) == ["6", "3", "285 mm", "1"])
+    expect tab.has_text(css(".shortages li"), "1 × Rail, 400 mm")
+  })
+}
+
+test "the boards and their pieces are drawn to one scale" with test_tabs {
+  play(() => {
+    foreman = signed_in("admin")
+    _ = list_boards(foreman, "4000, 2000")
+    tab = foreman.open_tab("/jobs/{job_of(foreman, [seats(3000), rails(1500)])}")
+    millimetre = tab.bounding_boxes(css(".plank"))[0].width / 4000.0
+    drawn = tab.bounding_boxes(css(".plank, .segment")).map(box => box.width / millimetre)
+    for i, length in [4000, 3000, 997, 2000, 1500, 497] {
+      expect (drawn[i] - F64(length)).abs() < 6.0
+    }
+  })
+}
+
+test "the foreman sets a wider saw cut on the settings screen" with test_tabs {
+  play(() => {
+    foreman = signed_in("admin")
+    _ = list_boards(foreman, "1000")
+    job = job_of(foreman, [rails(800)])
+    tab = foreman.open_tab("/settings")
+    tab.type("Width of a saw cut, in mm", "4")
+    tab.type("Shortest offcut to keep, in mm", "150")
+    tab.click("Save")
+    expect plan_in_words(foreman, job) == ["B1: 800+4, keep 196"]
   })
 }

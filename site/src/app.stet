@@ -10,6 +10,7 @@ import ./jobs_screen
 import ./people_screen
 import ./rack_screen
 import ./reset_screens
+import ./settings_screen
 import ./sign_in { SignInForm }
 
 // The page's settings, which an ordinary app leaves as they are.

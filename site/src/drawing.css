@@ -15,8 +15,8 @@
 .painted::after {
   content: "";
   position: absolute;
-  inset: 0 0 0 auto;
-  width: 7px;
+  inset: 0 -6px 0 auto;
+  width: 6px;
   border-radius: 0 2px 2px 0;
   background: var(--reserved);
 }

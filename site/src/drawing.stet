@@ -21,7 +21,7 @@ fn color_of(wood: Str) -> Literal {
   wood_colors.first_where(entry => name.contains(entry.0))?.1 else "#d2b48c"
 }
 
-fn percent(part: Int, whole: Int) -> F64 { 100.0 * F64(part) / F64(max(whole, 1)) }
+pub fn percent(part: Int, whole: Int) -> F64 { 100.0 * F64(part) / F64(max(whole, 1)) }
 
 // A board that's `scale` long would fill the width.
 pub view Plank(wood: Str, length: Int, scale: Int, is_reserved: Bool, children: view(), ...div) {

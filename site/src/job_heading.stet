@@ -65,7 +65,7 @@ pub view NewJobDialog(on.close) {
       key={1}
       on.submit={
         number = await Server.jobs.add(form)
-        router.push("/jobs/{number}")
+        router.push("/jobs/{number}?tab=pieces")
       }
     >
       <JobFields details={edit @draft} accept="Create" on.cancel={on.close()}/>

@@ -1,15 +1,25 @@
-// One job.
+// One job: its plan, and its list of pieces.
+import icons { Icon }
+import widgets/tabs
 import ../../src/account
 import ../../src/jobs
-import ../../src/parts
+import ../../src/parts { ListedPart }
+import ../../src/plans { Plan }
 import ./cutting_list { CuttingList }
 import ./job_heading { DueDate, JobMenu }
-import ./layout { Workshop }
+import ./layout { Stat, Workshop }
+import ./plan_view { PlanView }
 
-view JobScreen(number: Int) at "/jobs/{number}" in Workshop {
+table JobTab | label: Str {
+  plan       | "Cutting plan"
+  pieces     | "Pieces"
+}
+
+view JobScreen(number: Int, edit tab: JobTab = :plan) at "/jobs/{number}" in Workshop {
   live me = await Server.account.me()
   live job = await Server.jobs.one(number)
   live listed = await Server.parts.of_job(number)
+  live plan = await Server.plans.of_job(number)
 
   <title>{@job.details.name}</title>
   <header>
@@ -17,7 +27,42 @@ view JobScreen(number: Int) at "/jobs/{number}" in Workshop {
       <h1>{@job.details.name}</h1>
       <p><DueDate job={@job}/></p>
     </hgroup>
+    <button class="ghost wide-only" on.click={Window.print()}>
+      <Icon name={icons.printer}/>"Print"
+    </button>
     if @me.is_foreman { <JobMenu job={@job}/> }
   </header>
-  <CuttingList job={number} parts={@listed} may_edit={@me.is_foreman and not @job.is_closed}/>
+  <JobTotals listed={@listed} plan={@plan}/>
+  <tabs.Tabs id="job" aria-label="Job" items={JobTab.all} selected={@tab} on.select={@tab = value}>
+    view label(choice) { {choice.label} }
+  </tabs.Tabs>
+  <tabs.Panel id="job" class="stack">
+    match @tab {
+      :plan => {
+        if @job.is_closed {
+          <p class="empty">"This job is closed, so it has no plan."</p>
+        } else if @listed.is_empty() {
+          <p class="empty">"The plan is drawn as soon as the foreman enters the job's pieces."</p>
+        } else {
+          <PlanView plan={@plan}/>
+        }
+      }
+      :pieces => <CuttingList
+        job={number}
+        parts={@listed}
+        may_edit={@me.is_foreman and not @job.is_closed}
+      />
+    }
+  </tabs.Panel>
+}
+
+view JobTotals(listed: List<ListedPart>, plan: Plan) {
+  live scrap = plan.cuts.filter(it => not it.cut.keeps_leftover).sum(it => it.cut.leftover)
+
+  <dl class="stats">
+    <Stat label="Pieces">"{listed.sum(part => Int(part.order.quantity))}"</Stat>
+    <Stat label="Boards to cut">"{plan.cuts.size}"</Stat>
+    <Stat label="Scrap in the plan">"{@scrap} mm"</Stat>
+    <Stat label="Pieces with no board">"{plan.shortages.sum(it => it.count)}"</Stat>
+  </dl>
 }

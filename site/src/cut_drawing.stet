@@ -1,0 +1,64 @@
+// A board with its cuts drawn on it, and the sum that accounts for its length.
+import ../../share/cuts { Cut, CutPiece }
+import ./drawing { Plank, percent }
+
+pub view CutDrawing(cut: Cut, scale: Int, is_reserved: Bool) {
+  <Plank
+    class="sawn"
+    wood={cut.stock.wood}
+    length={cut.board_length}
+    scale={scale}
+    is_reserved={is_reserved}
+  >
+    <Segments pieces={cut.pieces} leftover={cut.leftover} is_kept={cut.keeps_leftover}/>
+  </Plank>
+}
+
+// Goes inside a Plank. A segment that's too narrow for its words still has them as a tooltip.
+pub view Segments(pieces: List<CutPiece>, leftover: Int, is_kept: Bool) {
+  live whole = pieces.sum(piece => piece.length + piece.kerf) + leftover
+
+  for i, piece in pieces key i {
+    <div
+      class="segment piece"
+      style.width="{percent(piece.length, @whole)}%"
+      data-tip="{piece.name}, {piece.length} mm"
+    >
+      <span>{piece.name}</span>
+      <b>"{piece.length}"</b>
+    </div>
+    if piece.kerf > 0 or leftover > 0 or i + 1 < pieces.size {
+      <div class="kerf" style.width="{percent(piece.kerf, @whole)}%"></div>
+    }
+  }
+  if leftover > 0 {
+    fate = if is_kept { "Rack" } else { "Scrap" }
+    <div
+      class="segment leftover"
+      class.scrap={not is_kept}
+      style.width="{percent(leftover, @whole)}%"
+      data-tip="{fate}, {leftover} mm"
+    >
+      <span>{fate}</span>
+      <b>"{leftover}"</b>
+    </div>
+  }
+}
+
+pub view LengthSum(pieces: List<CutPiece>, leftover: Int, length: Int) {
+  live in_pieces = pieces.sum(piece => Int(piece.length))
+  live in_saw_cuts = pieces.sum(piece => Int(piece.kerf))
+
+  <span class="sum muted">
+    "{@in_pieces} in pieces + {@in_saw_cuts} in saw cuts + {leftover} left = {length} mm"
+  </span>
+}
+
+pub fn leftover_words(cut: Cut) -> Text {
+  if cut.leftover == 0 { return "Nothing is left over." }
+  if cut.keeps_leftover {
+    "{cut.leftover} mm goes back on the rack."
+  } else {
+    "{cut.leftover} mm is scrap."
+  }
+}
