@@ -1,10 +1,10 @@
 // Who may do what. It's one workshop, so everyone who can sign in may read every row. An export
 // that takes `Staff` is for foremen, and any other test of who the user is belongs in this file.
 import calls
-import server/backend { User }
+import server/backend { Tx, User }
 import ../share/timber
 import ./roles
-import ./state { Board, Job, Part, State }
+import ./state { Board, Job, Part, State, Ticket }
 
 pub fn is_foreman(user: User) -> Bool { roles.with_rank(user.role) is :foreman }
 
@@ -24,4 +24,14 @@ pub fn open_job(db: State, number: Int) -> Job {
 
 pub fn part(db: State, id: Str) -> Part {
   db.parts.get(id) else fail calls.not_found("That piece has been taken off the job.")
+}
+
+// The id keeps a screen that's out of date from acting on the joiner's next ticket.
+pub fn ticket(db: State, tx: Tx, joiner_id: Str, id: Str) -> Ticket {
+  if joiner_id != tx.user_id and roles.with_rank(tx.role) is not :foreman {
+    fail calls.forbidden("Only the foreman can put back someone else's board.")
+  }
+
+  if db.tickets.get(joiner_id) is some(held) and held.id == id { return held }
+  fail calls.not_found("That board is no longer at the saw. It has been cut or put back.")
 }

@@ -6,6 +6,7 @@ import ./main { play }
 import ./parts { job_of, rails }
 import ./people { invited }
 import ./rack { list_boards }
+import ./sawing { take_to_saw }
 
 // The whole workshop shares its data, so this tests the roles. It finds each export by itself, and
 // fails if a joiner, or someone who has left, can use one that isn't listed for them below.
@@ -26,6 +27,9 @@ test "only a foreman can tell what someone's email address is" with scenarios {
       () => admin.post_call(Server.people.invite("Ann", "ann@example.com", :joiner)),
       () => admin.post_call(Server.people.invite("Ann", "amy@example.com", :joiner)),
     )
+
+    _ = list_boards(admin, "2400")
+    _ = take_to_saw(bo, job_of(admin, [rails(600)]), 1)
   })
 }
 
@@ -33,7 +37,7 @@ test "only a foreman can tell what someone's email address is" with scenarios {
 const only_for_foremen = """
   /_calls/* except /_calls/account/* /_calls/reset/* /_calls/session /_calls/sign_out
   /_calls/rack/boards /_calls/rack/stocks /_calls/boards/one /_calls/jobs/list /_calls/jobs/one
-  /_calls/parts/of_job /_calls/plans/of_job
+  /_calls/parts/of_job /_calls/plans/of_job /_calls/sawing/*
   """
 
 const only_for_the_workshop = """

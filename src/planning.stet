@@ -2,13 +2,16 @@
 import ../share/cuts { Cut, CutPiece }
 import ./planner { Need, Placement, Supply }
 import ./state { Saw, State }
+import ./tickets
 
 // `cuts` has the board with the longest piece first. `unplaced` has the pieces that no board fits.
 pub data Layout { cuts: List<Cut>, unplaced: List<Need> }
 
+// What's at the saw for this job is left out, so that two joiners don't cut the same pieces.
 pub fn layout_of(db: State, job: Int) -> Layout {
-  needs = needs_of(db, job)
-  boards = supplies_for(db, needs)
+  at_saw = tickets.standing(db).map((_, ticket) => ticket.cut).filter(cut => cut.job == job)
+  needs = needs_of(db, job, at_saw.flat_map(cut => cut.pieces))
+  boards = supplies_for(db, needs).filter(board => not at_saw.any(cut => cut.board == board.number))
   var by_board = Map<Int, List<CutPiece>>(), unplaced = List<Need>()
   for placed in planner.place(needs, boards, db.saw.kerf) {
     match placed.board {
@@ -30,7 +33,7 @@ pub fn all_layouts(db: State) -> Map<Int, Layout> {
   layouts
 }
 
-fn needs_of(db: State, job: Int) -> List<Need> {
+fn needs_of(db: State, job: Int, at_saw: [CutPiece]) -> List<Need> {
   var needs = List<Need>()
   for row in db.parts.all_with_key(it => it.job, job) {
     part = row.value()
@@ -41,7 +44,8 @@ fn needs_of(db: State, job: Int) -> List<Need> {
       is_seat: part.is_seat,
     }
 
-    for _ in 0..part.quantity { needs.push(need) }
+    taken = at_saw.count(piece => piece.part_id == need.part_id)
+    for _ in taken..part.quantity { needs.push(need) }
   }
 
   needs

@@ -10,6 +10,7 @@ import ./people
 import ./plans
 import ./rack
 import ./reset
+import ./sawing
 import ./state { database }
 import ./workshop
 
@@ -30,6 +31,7 @@ pub fn add(edit router: backend.Router) {
   plans.add_routes(edit router)
   rack.add_routes(edit router)
   reset.add_routes(edit router)
+  sawing.add_routes(edit router)
   workshop.add_routes(edit router)
   backend.add_sign_out(edit router, database)
   router.background(() => account_mail.send_codes(database))

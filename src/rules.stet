@@ -9,7 +9,8 @@ pub State is saved_state.Stored {
 
   fn rules(before: State, after: State, edit tx: saved_state.Tx) {
     // A new table won't compile until it's listed here.
-    State { names, boards, jobs, parts, saw, last_board_number: _, last_job_number: _ } = after
+    State { names, boards, jobs, parts, tickets, saw, last_board_number: _, last_job_number: _ } =
+      after
     is_foreman = tx.role >= Role.foreman.rank()
 
     only_own_name = names.all_changes(before.names, (member_id, _, _) => member_id == tx.user_id)
@@ -32,6 +33,13 @@ pub State is saved_state.Stored {
       and parts.all_changes(before.parts, (_, _, _) => false)
     kept_jobs = tx.keeps_rule("only a foreman can change a job", is_foreman or same_jobs)
     proved require kept_jobs
+
+    own_tickets = tickets.all_changes(before.tickets, (joiner_id, _, now) => {
+      joiner_id == tx.user_id or (is_foreman and now is none)
+    })
+
+    kept_tickets = tx.keeps_rule("only a foreman can put back someone else's board", own_tickets)
+    proved require kept_tickets
 
     kept_saw = tx.keeps_rule("only a foreman can set the saw", is_foreman or saw == before.saw)
     proved require kept_saw

@@ -6,6 +6,7 @@ import time
 import server/members
 import server/saved_state
 import server/store
+import ../share/cuts { Cut }
 import ../share/timber { Kerf, Length, Stock }
 import ./roles { Role }
 
@@ -48,15 +49,19 @@ pub PartIndexes is store.Indexes<Text, Part> {
   fn add_keys(edit self, _id: Text, part: Part) { @job.add(part.job) }
 }
 
+// A cut from a plan, as it was shown to the joiner who took it to the saw.
+pub data Ticket { id: Text, cut: Cut, taken_at: Moment }
+
 // A leftover that's shorter than `shortest_offcut` is scrap.
 pub data Saw { kerf: Kerf = 3, shortest_offcut: Length = 300 }
 
 // Everyone in the workshop may see all of these rows.
 pub type State {
-  pub names: store.Table<Text, UserName> = store.Table(),                           // by user id
-  pub boards: store.Table<Int, Board> = store.Table(),                              // by number
-  pub jobs: store.Table<Int, Job> = store.Table(),                                  // by number
+  pub names: store.Table<Text, UserName> = store.Table(),  // by user id
+  pub boards: store.Table<Int, Board> = store.Table(),  // by number
+  pub jobs: store.Table<Int, Job> = store.Table(),  // by number
   pub parts: store.Table<Text, Part, store.InMemory, PartIndexes> = store.Table(),  // by id
+  pub tickets: store.Table<Text, Ticket> = store.Table(),  // by joiner, who has one at a time
   pub saw: Saw = Saw {},
 
   // A number is chalked on its board, so it's never given to another.

@@ -1,15 +1,34 @@
 // These tests break each rule on purpose. The mutations never do, so nothing else would notice if a
 // rule were weakened or removed.
+import ../share/cuts { CutPiece }
 
 const oak = Stock { wood: "Oak", thickness: 32, width: 280 }
 const rail = Part { job: 1, name: "Rail", stock: oak, length: 600, quantity: 2, is_seat: false }
 
+fn rail_ticket(board: Int, board_length: Int) -> Ticket {
+  piece = CutPiece { part_id: "rail", name: "Rail", is_seat: false, length: 600, kerf: 3 }
+  leftover = board_length - 603
+  cut = Cut {
+    job: 1,
+    board,
+    stock: oak,
+    board_length,
+    pieces: [piece],
+    leftover,
+    keeps_leftover: true,
+  }
+
+  Ticket { id: "ticket", cut, taken_at: Moment.epoch() }
+}
+
+// Tom has board 1 at the saw, and board 2 is reserved.
 fn workshop() -> State {
   var db = State {}
   db.boards.insert(1, Board { stock: oak, length: 2000, place: "", is_reserved: false })
   db.boards.insert(2, Board { stock: oak, length: 4000, place: "", is_reserved: true })
   db.jobs.insert(1, Job { name: "St Mary's", due: none })
   db.parts.insert("rail", rail)
+  db.tickets.insert("tom", rail_ticket(1, 2000))
   db
 }
 
@@ -62,4 +81,11 @@ test "only a foreman can change a job" {
 
 test "only a foreman can set the saw" {
   expect_foreman_only("set the saw", db => { db.saw.kerf = 5 })
+}
+
+test "only a foreman can put back someone else's board, and nobody can take one for them" {
+  rule = "only a foreman can put back someone else's board"
+  expect broken_rule(each("tom", "fran"), db => db.tickets.remove("tom")) is none
+  expect broken_rule("ann", db => db.tickets.remove("tom")) == rule
+  expect broken_rule("fran", db => db.tickets.put("ann", rail_ticket(1, 2000))) == rule
 }

@@ -1,0 +1,62 @@
+// What a joiner does: takes a board from a plan to the saw, and then confirms the cut or puts the
+// board back.
+import calls { Seen }
+import server/backend { Tx, User }
+import ../share/cuts { Cut }
+import ../share/timber
+import ./access
+import ./planning
+import ./state { State, Ticket }
+import ./tickets
+
+// `objection` says why the cut can no longer be confirmed.
+pub data OwnTicket {
+  id: Text,
+  cut: Cut,
+  job_name: Text,
+  place: Text,
+  is_reserved: Bool,
+  objection: Text?,
+}
+
+export query mine(user: User, db: State) -> OwnTicket? {
+  Ticket { id, cut, .. } = try db.tickets.get(user.id)
+  board = db.boards.get(cut.board)
+  OwnTicket {
+    id,
+    cut,
+    job_name: db.jobs.get(cut.job)?.name else "A deleted job",
+    place: board?.place else "",
+    is_reserved: board?.is_reserved == true,
+    objection: tickets.objection(db, cut),
+  }
+}
+
+// `seen` comes from the browser, so it's only compared. What's saved is the server's own plan.
+export mutation take_board(edit db: State, edit tx: Tx, seen: Seen<Cut>) {
+  if db.tickets.get(tx.user_id) is some(held) {
+    fail calls.invalid(
+      "You have {timber.mark(held.cut.board)} at the saw. Confirm that cut or put it back first."
+    )
+  }
+
+  check_can_cut(db, seen.value)
+  replanned =
+    "The plan for {timber.mark(seen.value.board)} has changed since it was shown. Look at it again."
+  cut = planning.layout_of(db, seen.value.job).cuts.first_where(it => it.board == seen.value.board)
+    else fail calls.invalid(replanned)
+  seen.check_unchanged(cut, replanned)
+  id = tx.new_id()
+  db.tickets.put(tx.user_id, Ticket { id, cut, taken_at: tx.now })
+}
+
+// Gives up a ticket with nothing cut. A foreman can do that for someone who has gone home.
+export mutation put_back(edit db: State, edit tx: Tx, joiner_id: Text?, ticket_id: Text) {
+  holder = joiner_id else tx.user_id
+  _ = access.ticket(db, tx, holder, ticket_id)
+  db.tickets.remove(holder)
+}
+
+fn check_can_cut(db: State, cut: Cut) {
+  if tickets.objection(db, cut) is some(reason) { fail calls.invalid(reason) }
+}

@@ -1,0 +1,56 @@
+// A ticket is a cut from a plan that a joiner has taken to the saw. It's saved, so that the marks
+// don't move while they work. It doesn't lock the board, so this file says whether it still holds.
+import ../share/cuts { Cut, CutPiece }
+import ../share/timber
+import ./state { Board, State, Ticket }
+
+// Returns why this cut can no longer be made, or none if it can.
+pub fn objection(db: State, cut: Cut) -> Text? {
+  mark = timber.mark(cut.board)
+  board = db.boards.get(cut.board) else return "{mark} has been removed from the list."
+  if board_objection(board, cut) is some(reason) { return reason }
+  job = db.jobs.get(cut.job) else return "The job has been deleted."
+  if job.is_closed { return "{job.name} has been closed." }
+  for piece in cut.pieces {
+    if piece_objection(db, board, cut, piece) is some(reason) { return reason }
+  }
+
+  none
+}
+
+fn board_objection(board: Board, cut: Cut) -> Text? {
+  mark = timber.mark(cut.board)
+  if board.length != cut.board_length or board.stock != cut.stock {
+    return "The foreman has corrected {mark} to {board.length} mm of {board.stock.label()}."
+  }
+
+  if not board.is_on_rack { return "{mark} has been scrapped." }
+  none
+}
+
+fn piece_objection(db: State, board: Board, cut: Cut, piece: CutPiece) -> Text? {
+  part = db.parts.get(piece.part_id) else return "{piece.name} has been taken off the job."
+  if part.length != piece.length or part.stock != board.stock {
+    return "The foreman has changed {part.name} to {part.length} mm of {part.stock.label()}."
+  }
+
+  if board.is_reserved and not part.is_seat {
+    return "{timber.mark(cut.board)} is reserved for seats, and {part.name} isn't one. Only the foreman can release it."
+  }
+
+  if cut.pieces.count(other => other.part_id == piece.part_id) > part.quantity {
+    return "The job no longer needs that many of {part.name}."
+  }
+
+  none
+}
+
+// The tickets that could still be confirmed, by joiner.
+pub fn standing(db: State) -> Map<Text, Ticket> {
+  var found = Map<Text, Ticket>()
+  for row in db.tickets.all() {
+    if objection(db, row.value().cut) is none { found[row.key()] = row.value() }
+  }
+
+  found
+}
