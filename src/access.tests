@@ -6,7 +6,7 @@ import ./main { play }
 import ./parts { job_of, rails }
 import ./people { invited }
 import ./rack { list_boards }
-import ./sawing { take_to_saw }
+import ./sawing { cut_board }
 
 // The whole workshop shares its data, so this tests the roles. It finds each export by itself, and
 // fails if a joiner, or someone who has left, can use one that isn't listed for them below.
@@ -29,7 +29,7 @@ test "only a foreman can tell what someone's email address is" with scenarios {
     )
 
     _ = list_boards(admin, "2400")
-    _ = take_to_saw(bo, job_of(admin, [rails(600)]), 1)
+    cut_board(bo, job_of(admin, [rails(600)]), 1)
   })
 }
 

@@ -29,20 +29,33 @@ export mutation set_reserved(_: Staff, edit db: State, seen: Seen<RackBoard>, is
 // Scraps a board that's no good, or brings one back.
 export mutation set_on_rack(_: Staff, edit db: State, seen: Seen<RackBoard>, is_on_rack: Bool) {
   board = as_seen(db, seen)
+  if is_on_rack and board.remainder == 0 {
+    fail calls.invalid("There's nothing left of that board.")
+  }
+
   db.boards.put(seen.value.number, Board { ..board, is_on_rack })
 }
 
 export mutation correct(_: Staff, edit db: State, number: Int, change: Edit<Listing>) -> Listing {
   board = access.board(db, number)
   Listing { stock, length, place } = change.over(Listing(board))
-  corrected = Board { ..board, stock: stock.tidy(), length, place }
+  var corrected = Board { ..board, place }
+  if board.is_whole() {
+    corrected = Board { ..corrected, stock: stock.tidy(), length, remainder: length }
+  } else if stock != board.stock or length != board.length {
+    fail calls.invalid("That board has been cut, so only where it's kept can be changed.")
+  }
+
   db.boards.put(number, corrected)
   Listing(corrected)
 }
 
 // For a board that was listed by mistake.
 export mutation remove(_: Staff, edit db: State, seen: Seen<RackBoard>) {
-  _ = as_seen(db, seen)
+  if not as_seen(db, seen).is_whole() {
+    fail calls.invalid("That board has been cut, so it stays on record. You can scrap it.")
+  }
+
   db.boards.remove(seen.value.number)
 }
 

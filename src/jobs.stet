@@ -48,7 +48,16 @@ export mutation set_closed(_: Staff, edit db: State, seen: Seen<JobHeading>, is_
 export mutation remove(_: Staff, edit db: State, seen: Seen<JobHeading>) {
   _ = as_seen(db, seen)
   number = seen.value.number
-  for id in db.parts.all_with_key(it => it.job, number).keys() { db.parts.remove(id) }
+  for id in db.parts.all_with_key(it => it.job, number).keys() {
+    if access.part(db, id).cut_count > 0 {
+      fail calls.invalid(
+        "Pieces have been cut for this job, so it stays on record. You can close it."
+      )
+    }
+
+    db.parts.remove(id)
+  }
+
   db.jobs.remove(number)
 }
 

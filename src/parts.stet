@@ -11,7 +11,7 @@ const max_pieces_in_job = 2_000
 // What the foreman types.
 pub data Order { name: Title, stock: Stock, length: Length, quantity: Quantity = 1, is_seat: Bool }
 
-pub data ListedPart { key id: Text, order: Order }
+pub data ListedPart { key id: Text, order: Order, cut_count: Int }
 
 fn Order.new(part: Part) -> Order {
   Order {
@@ -34,7 +34,9 @@ fn Order.for_job(self, job: Int) -> Part {
   }
 }
 
-fn ListedPart.new(id: Str, part: Part) -> ListedPart { ListedPart { id, order: Order(part) } }
+fn ListedPart.new(id: Str, part: Part) -> ListedPart {
+  ListedPart { id, order: Order(part), cut_count: part.cut_count }
+}
 
 export query of_job(_: User, db: State, job: Int) -> List<ListedPart> {
   _ = access.job(db, job)
@@ -52,7 +54,8 @@ export mutation update(_: Staff, edit db: State, id: Text, change: Edit<Order>) 
   _ = access.open_job(db, part.job)
   changed = change.over(Order(part)).for_job(part.job)
   check_room_for(db, part.job, changed.quantity - part.quantity)
-  db.parts.put(id, changed)
+  check_matches_what_was_cut(part, changed)
+  db.parts.put(id, Part { ..changed, cut_count: part.cut_count })
   Order(changed)
 }
 
@@ -61,7 +64,22 @@ export mutation remove(_: Staff, edit db: State, seen: Seen<ListedPart>) {
   part = access.part(db, id)
   _ = access.open_job(db, part.job)
   seen.check_unchanged(ListedPart(id, part))
+  if part.cut_count > 0 {
+    fail calls.invalid("Some of those have been cut. To cut no more, lower how many are needed.")
+  }
+
   db.parts.remove(id)
+}
+
+fn check_matches_what_was_cut(part: Part, changed: Part) {
+  if part.cut_count == 0 { return }
+  if (changed.stock, changed.length, changed.is_seat) != (part.stock, part.length, part.is_seat) {
+    fail calls.invalid("Some of those have been cut, so only the name and number can change.")
+  }
+
+  if changed.quantity < part.cut_count {
+    fail calls.invalid("{part.cut_count} have been cut already.", field: "quantity")
+  }
 }
 
 fn check_room_for(db: State, job: Int, more_pieces: Int) {

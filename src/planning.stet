@@ -45,7 +45,7 @@ fn needs_of(db: State, job: Int, at_saw: [CutPiece]) -> List<Need> {
     }
 
     taken = at_saw.count(piece => piece.part_id == need.part_id)
-    for _ in taken..part.quantity { needs.push(need) }
+    for _ in part.cut_count + taken..part.quantity { needs.push(need) }
   }
 
   needs
@@ -61,7 +61,7 @@ fn supplies_for(db: State, needs: [Need]) -> List<Supply> {
     supplies.push(Supply {
       number: row.key(),
       stock: board.stock,
-      length: board.length,
+      length: board.remainder,
       is_reserved: board.is_reserved,
     })
   }

@@ -65,7 +65,7 @@ fn obstacle_to(db: State, need: Need, layout: Layout) -> Obstacle {
     (number, board) = (row.key(), row.value())
     if not board.is_on_rack or board.stock != need.stock { continue }
     has_stock = true
-    spare = layout.cuts.first_where(cut => cut.board == number)?.leftover else board.length
+    spare = layout.cuts.first_where(cut => cut.board == number)?.leftover else board.remainder
     if board.is_reserved and not need.is_seat and spare >= need.length {
       would_do.push((spare, number))
     }

@@ -5,7 +5,7 @@ import ../share/tally
 import ../share/timber { Stock }
 import ./state { Board, Place, State }
 
-// A board as the page shows it.
+// A board as the page shows it. `length` is what's left of it.
 pub data RackBoard {
   key number: Int,
   stock: Stock,
@@ -19,7 +19,7 @@ pub fn RackBoard.new(number: Int, board: Board) -> RackBoard {
   RackBoard {
     number,
     stock: board.stock,
-    length: board.length,
+    length: board.remainder,
     place: board.place,
     is_reserved: board.is_reserved,
     is_on_rack: board.is_on_rack,
@@ -52,6 +52,7 @@ export mutation add(_: Staff, edit db: State, delivery: Delivery) -> List<Int> {
     db.boards.insert(db.last_board_number, Board {
       stock: stock.tidy(),
       length,
+      remainder: length,
       place,
       is_reserved,
     })

@@ -5,6 +5,7 @@ import server/backend { Tx, User }
 import ../share/cuts { Cut }
 import ../share/timber
 import ./access
+import ./pieces
 import ./planning
 import ./state { State, Ticket }
 import ./tickets
@@ -48,6 +49,15 @@ export mutation take_board(edit db: State, edit tx: Tx, seen: Seen<Cut>) {
   seen.check_unchanged(cut, replanned)
   id = tx.new_id()
   db.tickets.put(tx.user_id, Ticket { id, cut, taken_at: tx.now })
+}
+
+// The cut needn't be in the plan any more. If a better board has turned up since it was taken, the
+// wood may be sawn already.
+export mutation confirm(edit db: State, edit tx: Tx, ticket_id: Text) {
+  ticket = access.ticket(db, tx, tx.user_id, ticket_id)
+  check_can_cut(db, ticket.cut)
+  pieces.record_cut(edit db, edit tx, ticket)
+  db.tickets.remove(tx.user_id)
 }
 
 // Gives up a ticket with nothing cut. A foreman can do that for someone who has gone home.

@@ -1,13 +1,15 @@
 import calls { Edit }
-import server/scenarios { TestClient }
+import tasks
+import server/scenarios { TestClient, kill, start }
 import ../share/cuts { CutPiece }
 import ./account { joined, signed_in }
-import ./boards { reserve }
+import ./boards { Listing, board_now, reserve }
+import ./jobs { job_now }
 import ./main { play }
-import ./parts { first_part, job_of, rails, seats }
+import ./parts { first_part, job_of, rails }
 import ./people { invited }
 import ./plans { plan_in_words }
-import ./rack { list_boards }
+import ./rack { list_boards, oak }
 
 with scenarios
 
@@ -20,6 +22,10 @@ pub fn shown_cut(client: TestClient, job: Int, board: Int) -> Cut {
 pub fn take_to_saw(joiner: TestClient, job: Int, board: Int) -> Text {
   joiner.send(Server.sawing.take_board(Seen.of(shown_cut(joiner, job, board))))
   joiner.send(Server.sawing.mine())?.id else panic("they've just taken it")
+}
+
+pub fn cut_board(joiner: TestClient, job: Int, board: Int) {
+  joiner.send(Server.sawing.confirm(take_to_saw(joiner, job, board)))
 }
 
 test "a board at the saw leaves the job's plan with its pieces, until it's put back" {
@@ -78,5 +84,132 @@ test "a ticket that no longer holds gives its pieces back to the plan" {
     reserve(foreman, 1)
     expect plan_in_words(foreman, job) == ["B2: 900+3, keep 1097"]
     expect tom.send(Server.sawing.mine())?.objection is not none
+  })
+}
+
+// ## Confirming
+
+test "a leftover becomes a shorter board or scrap" {
+  play(() => {
+    (foreman, tom) = (signed_in("admin"), joined("tom"))
+    _ = list_boards(foreman, "900, 1000, 2500")
+    job = job_of(foreman, [rails(900, 4)])
+    for board in 1..=3 { cut_board(tom, job, board) }
+    expect [1, 2, 3].map(number => board_now(tom, number)).map(it => (it.length, it.is_on_rack))
+      == [(0, false), (97, false), (694, true)]
+    expect first_part(tom, job).cut_count == 4 and plan_in_words(tom, job).is_empty()
+    expect plan_in_words(tom, job_of(foreman, [rails(90)])) == ["B3: 90+3, keep 601"]
+    expect foreman.send(Server.boards.set_on_rack(Seen.of(board_now(tom, 1)), true)) fails e
+      and e.message == "There's nothing left of that board."
+  })
+}
+
+test "a cut is refused if another joiner has shortened the board, even if it would still fit" {
+  play(() => {
+    (foreman, tom, ann) = (signed_in("admin"), joined("tom"), joined("ann"))
+    _ = list_boards(foreman, "4000")
+    (toms_job, anns_job) = (job_of(foreman, [rails(900)]), job_of(foreman, [rails(500)]))
+    old_plan = Seen.of(shown_cut(tom, toms_job, 1))
+    ticket = take_to_saw(tom, toms_job, 1)
+    cut_board(ann, anns_job, 1)
+
+    refusal = "ann has shortened B1 to 3497 mm since this plan was shown."
+    expect tom.send(Server.sawing.confirm(ticket)) fails e and e.message == refusal
+    expect ann.send(Server.sawing.take_board(old_plan)) fails e and e.message == refusal
+    expect board_now(tom, 1).length == 3497
+  })
+}
+
+test "of four joiners who confirm cuts of one board at once, one succeeds" {
+  play(() => {
+    simulate(only: [], () => {
+      foreman = signed_in("admin")
+      _ = list_boards(foreman, "4000")
+      joiners = ["ann", "bo", "cy", "di"].map(name => joined(name))
+      ids = joiners.map(joiner => take_to_saw(joiner, job_of(foreman, [rails(500)]), 1))
+      replies = tasks.map_index(4, i => joiners[i].post_call(Server.sawing.confirm(ids[i])))
+      expect replies.count(reply => reply.status() < 300) == 1
+      expect board_now(foreman, 1).length == 3497
+    })
+  })
+}
+
+test "a cut is saved once, even if the server crashes or its disk fails" {
+  play(() => {
+    (foreman, tom) = (signed_in("admin"), joined("tom"))
+    _ = list_boards(foreman, "4000")
+    job = job_of(foreman, [rails(500, 2)])
+    confirming = Server.sawing.confirm(take_to_saw(tom, job, 1))
+    same_call = tom.with_header("idempotency-key", "first-cut")
+    _ = simulate(() => same_call.post_call(confirming))
+    same_call.send(confirming)
+    kill()
+    start([])
+    expect tom.send(confirming) fails e and e.message.contains("no longer at the saw")
+    expect board_now(tom, 1).length == 2994 and first_part(tom, job).cut_count == 2
+  })
+}
+
+test "a cut at the saw can still be confirmed when a better board turns up" {
+  play(() => {
+    (foreman, tom) = (signed_in("admin"), joined("tom"))
+    _ = list_boards(foreman, "4000")
+    ticket = take_to_saw(tom, job_of(foreman, [rails(900)]), 1)
+    _ = list_boards(foreman, "1000")
+    expect foreman.send(Server.sawing.confirm(ticket)) fails e and e.kind is :not_found
+    tom.send(Server.sawing.confirm(ticket))
+    expect board_now(tom, 1).length == 3097
+  })
+}
+
+table Meddling  | refusal: Str {
+  reserve_board | "B1 is reserved for seats, and Rail isn't one. Only the foreman can release it."
+  scrap_board   | "B1 has been scrapped."
+  correct_board | "The foreman has corrected B1 to 3900 mm of Oak 32 × 280."
+  remove_board  | "B1 has been removed from the list."
+  close_job     | "St Mary's has been closed."
+  remove_job    | "The job has been deleted."
+  lengthen_part | "The foreman has changed Rail to 950 mm of Oak 32 × 280."
+  lower_count   | "The job no longer needs that many of Rail."
+  remove_part   | "Rail has been taken off the job."
+}
+
+fn meddle(foreman: TestClient, job: Int, meddling: Meddling) {
+  (record, part) = (foreman.send(Server.boards.one(1)), first_part(foreman, job))
+  shorter = Listing { stock: oak, length: 3900, place: "" }
+  match meddling {
+    :reserve_board => reserve(foreman, 1)
+    :scrap_board => foreman.send(Server.boards.set_on_rack(Seen.of(record.board), false))
+    :correct_board => _ = foreman.send(Server.boards.correct(1, Edit.of(record.listing, shorter)))
+    :remove_board => foreman.send(Server.boards.remove(Seen.of(record.board)))
+    :close_job => foreman.send(Server.jobs.set_closed(job_now(foreman, job), true))
+    :remove_job => foreman.send(Server.jobs.remove(job_now(foreman, job)))
+    :lengthen_part =>
+      _ = foreman.send(Server.parts.update(part.id, Edit.of(part.order, rails(950, 2))))
+    :lower_count => _ = foreman.send(Server.parts.update(part.id, Edit.of(part.order, rails(900))))
+    :remove_part => foreman.send(Server.parts.remove(Seen.of(part)))
+  }
+}
+
+test "a joiner is told what the foreman has changed while they were at the saw" {
+  play(() => {
+    (foreman, tom) = (signed_in("admin"), joined("tom"))
+    _ = list_boards(foreman, "4000")
+    job = job_of(foreman, [rails(900, 2)])
+    (ticket, meddling) = (take_to_saw(tom, job, 1), each(Meddling.all))
+    meddle(foreman, job, meddling)
+    expect tom.send(Server.sawing.confirm(ticket)) fails e and e.message == meddling.refusal
+  })
+}
+
+test "what has been cut can't be edited or deleted out of the record" {
+  play(() => {
+    foreman = signed_in("admin")
+    _ = list_boards(foreman, "4000")
+    job = job_of(foreman, [rails(900, 2)])
+    cut_board(foreman, job, 1)
+    meddling: Meddling =
+      each(:correct_board, :remove_board, :remove_job, :lengthen_part, :lower_count, :remove_part)
+    expect meddle(foreman, job, meddling) fails e and e.message.contains("been cut")
   })
 }

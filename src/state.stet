@@ -22,14 +22,18 @@ pub type Quantity = Int where 1 <= it <= 500, "Enter a number from 1 to 500."
 // Where a board is kept, such as "Bay 2". It may be blank.
 pub type Place = Text where it.char_count() <= 40, "Say where in up to 40 characters."
 
-// A board that's off the rack is scrap, and stays listed as a record.
+// `length` is the board's length when it was listed, and `remainder` is what's left of it. The
+// remainder of a board that's off the rack is scrap.
 pub data Board {
   stock: Stock,
   length: Length,
+  remainder: Size,
   place: Place,
   is_reserved: Bool,
   is_on_rack: Bool = true,
-}
+} where remainder <= length
+
+pub fn Board.is_whole(self) -> Bool { @remainder == @length }
 
 pub data Job { name: Title, due: time.Date?, is_closed: Bool = false }
 
@@ -41,7 +45,8 @@ pub data Part {
   length: Length,
   quantity: Quantity,
   is_seat: Bool,
-}
+  cut_count: Size = 0,
+} where cut_count <= quantity
 
 pub data PartIndexes { job: store.Index<Int> }
 
@@ -51,6 +56,28 @@ pub PartIndexes is store.Indexes<Text, Part> {
 
 // A cut from a plan, as it was shown to the joiner who took it to the saw.
 pub data Ticket { id: Text, cut: Cut, taken_at: Moment }
+
+// A piece that has been cut, with the saw cut that follows it. Those that were confirmed together
+// share a `cut_id`.
+pub data Piece {
+  board: Int,
+  job: Int,
+  part_id: Text,
+  length: Length,
+  kerf: Kerf,
+  cut_id: Text,
+  joiner_id: Text,
+  cut_at: Moment,
+}
+
+pub data PieceIndexes { board: store.Index<Int>, job: store.Index<Int> }
+
+pub PieceIndexes is store.Indexes<Text, Piece> {
+  fn add_keys(edit self, _id: Text, piece: Piece) {
+    @board.add(piece.board)
+    @job.add(piece.job)
+  }
+}
 
 // A leftover that's shorter than `shortest_offcut` is scrap.
 pub data Saw { kerf: Kerf = 3, shortest_offcut: Length = 300 }
@@ -62,6 +89,7 @@ pub type State {
   pub jobs: store.Table<Int, Job> = store.Table(),  // by number
   pub parts: store.Table<Text, Part, store.InMemory, PartIndexes> = store.Table(),  // by id
   pub tickets: store.Table<Text, Ticket> = store.Table(),  // by joiner, who has one at a time
+  pub pieces: store.Table<Text, Piece, store.InMemory, PieceIndexes> = store.Table(),  // by id
   pub saw: Saw = Saw {},
 
   // A number is chalked on its board, so it's never given to another.

@@ -21,21 +21,60 @@ fn rail_ticket(board: Int, board_length: Int) -> Ticket {
   Ticket { id: "ticket", cut, taken_at: Moment.epoch() }
 }
 
-// Tom has board 1 at the saw, and board 2 is reserved.
+// Tom has board 1 at the saw, board 2 is reserved, and Ann has cut a rail from board 3.
 fn workshop() -> State {
   var db = State {}
-  db.boards.insert(1, Board { stock: oak, length: 2000, place: "", is_reserved: false })
-  db.boards.insert(2, Board { stock: oak, length: 4000, place: "", is_reserved: true })
+  db.boards.insert(1, Board {
+    stock: oak,
+    length: 2000,
+    remainder: 2000,
+    place: "",
+    is_reserved: false,
+  })
+
+  db.boards.insert(2, Board {
+    stock: oak,
+    length: 4000,
+    remainder: 4000,
+    place: "",
+    is_reserved: true,
+  })
+
   db.jobs.insert(1, Job { name: "St Mary's", due: none })
   db.parts.insert("rail", rail)
   db.tickets.insert("tom", rail_ticket(1, 2000))
+  db.boards.insert(3, Board {
+    stock: oak,
+    length: 900,
+    remainder: 900,
+    place: "",
+    is_reserved: false,
+  })
+
+  force_cut(edit db, "earlier", 3, "ann")
   db
 }
 
+// Cuts a rail, and keeps the sums right, but makes no checks.
+fn force_cut(edit db: State, id: Str, number: Int, joiner_id: Str) {
+  db.pieces.insert(id, Piece {
+    board: number,
+    job: 1,
+    part_id: "rail",
+    length: 600,
+    kerf: 3,
+    cut_id: id,
+    joiner_id,
+    cut_at: Moment.epoch(),
+  })
+
+  edit_board(edit db, number, board => Board { ..board, remainder: board.remainder - 603 })
+  _ = db.parts.update("rail", part => { part.cut_count += 1 })
+}
+
 // Returns the name of the rule that stops this edit. Fran is the foreman, and the rest are joiners.
-fn broken_rule(user_id: Str, make_edit: fn(edit State)) -> Text? {
+fn broken_rule(user_id: Str, before: State = workshop(), make_edit: fn(edit State)) -> Text? {
   role: Role = if user_id == "fran" { :foreman } else { :joiner }
-  before = workshop()
   var after = copy before, tx = saved_state.fake_tx(user_id, Moment.epoch(), role.rank())
   make_edit(edit after)
   saved_state.run_rules(before, after, edit tx)
@@ -67,7 +106,7 @@ test "only a foreman can reserve or release a board" {
 
 test "only a foreman can list, correct or remove a board" {
   rule = "list, correct or remove a board"
-  board = Board { stock: oak, length: 900, place: "", is_reserved: false }
+  board = Board { stock: oak, length: 900, remainder: 900, place: "", is_reserved: false }
   expect_foreman_only(rule, db => db.boards.put(9, board))
   expect_foreman_only(rule, db => db.boards.put(1, board))
   expect_foreman_only(rule, db => db.boards.remove(1))
@@ -76,7 +115,11 @@ test "only a foreman can list, correct or remove a board" {
 test "only a foreman can change a job" {
   number = each(1, 2)
   expect_foreman_only("change a job", db => db.jobs.put(number, Job { name: "Mine", due: none }))
-  expect_foreman_only("change a job", db => db.parts.put("rail", Part { ..rail, is_seat: true }))
+  expect_foreman_only("change a job", db => db.parts.put("rail", Part {
+    ..rail,
+    is_seat: true,
+    cut_count: 1,
+  }))
 }
 
 test "only a foreman can set the saw" {
@@ -88,4 +131,44 @@ test "only a foreman can put back someone else's board, and nobody can take one 
   expect broken_rule(each("tom", "fran"), db => db.tickets.remove("tom")) is none
   expect broken_rule("ann", db => db.tickets.remove("tom")) == rule
   expect broken_rule("fran", db => db.tickets.put("ann", rail_ticket(1, 2000))) == rule
+}
+
+test "a joiner can cut the board on their ticket, in their own name" {
+  expect broken_rule("tom", db => force_cut(edit db, "new", 1, "tom")) is none
+  expect broken_rule("tom", db => force_cut(edit db, "new", 1, "ann"))
+    == "a cut is in its joiner's name, and only a foreman can undo it"
+  expect broken_rule("tom", db => db.pieces.remove("earlier"))
+    == "a cut is in its joiner's name, and only a foreman can undo it"
+}
+
+test "not even a foreman can cut a board that isn't as their ticket shows it" {
+  var before = workshop()
+  before.tickets.put(each("fran", "ann"), rail_ticket(1, 2600))
+  expect broken_rule("fran", before, db => force_cut(edit db, "new", 1, "fran"))
+    == "a board is only cut at the length that the plan showed"
+}
+
+test "nothing but a seat is cut from a reserved board" {
+  var before = workshop()
+  before.tickets.put("tom", rail_ticket(2, 4000))
+  expect broken_rule("tom", before, db => force_cut(edit db, "new", 2, "tom"))
+    == "nothing but a seat is cut from a reserved board"
+  _ = before.parts.update("rail", part => { part.is_seat = true })
+  expect broken_rule("tom", before, db => force_cut(edit db, "new", 2, "tom")) is none
+}
+
+test "timber can't go missing, or turn up from nowhere" {
+  remainder = each(296, 298)
+  expect broken_rule("fran", db => edit_board(edit db, 3, board => Board { ..board, remainder }))
+    == "a board's pieces, saw cuts and remainder add up to its length"
+  expect broken_rule("fran", db => edit_board(edit db, 3, board => Board {
+    ..board,
+    length: 1000,
+    remainder: 397,
+  })) == "a board that has been cut keeps its listed length"
+}
+
+test "every piece that's cut counts toward its job" {
+  expect broken_rule("fran", db => db.parts.put("rail", rail))
+    == "every piece that's cut counts toward its job"
 }

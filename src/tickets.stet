@@ -2,13 +2,14 @@
 // don't move while they work. It doesn't lock the board, so this file says whether it still holds.
 import ../share/cuts { Cut, CutPiece }
 import ../share/timber
+import ./account
 import ./state { Board, State, Ticket }
 
 // Returns why this cut can no longer be made, or none if it can.
 pub fn objection(db: State, cut: Cut) -> Text? {
   mark = timber.mark(cut.board)
   board = db.boards.get(cut.board) else return "{mark} has been removed from the list."
-  if board_objection(board, cut) is some(reason) { return reason }
+  if board_objection(db, board, cut) is some(reason) { return reason }
   job = db.jobs.get(cut.job) else return "The job has been deleted."
   if job.is_closed { return "{job.name} has been closed." }
   for piece in cut.pieces {
@@ -18,14 +19,23 @@ pub fn objection(db: State, cut: Cut) -> Text? {
   none
 }
 
-fn board_objection(board: Board, cut: Cut) -> Text? {
+fn board_objection(db: State, board: Board, cut: Cut) -> Text? {
   mark = timber.mark(cut.board)
-  if board.length != cut.board_length or board.stock != cut.stock {
-    return "The foreman has corrected {mark} to {board.length} mm of {board.stock.label()}."
+  if board.remainder < cut.board_length and not board.is_whole() {
+    return "{last_joiner(db, cut.board)} has shortened {mark} to {board.remainder} mm since this plan was shown."
+  }
+
+  if board.remainder != cut.board_length or board.stock != cut.stock {
+    return "The foreman has corrected {mark} to {board.remainder} mm of {board.stock.label()}."
   }
 
   if not board.is_on_rack { return "{mark} has been scrapped." }
   none
+}
+
+fn last_joiner(db: State, board: Int) -> Text {
+  latest = db.pieces.all_with_key(it => it.board, board).values().last() else return "Someone"
+  account.name_of(db, latest.joiner_id)
 }
 
 fn piece_objection(db: State, board: Board, cut: Cut, piece: CutPiece) -> Text? {
@@ -38,7 +48,7 @@ fn piece_objection(db: State, board: Board, cut: Cut, piece: CutPiece) -> Text? 
     return "{timber.mark(cut.board)} is reserved for seats, and {part.name} isn't one. Only the foreman can release it."
   }
 
-  if cut.pieces.count(other => other.part_id == piece.part_id) > part.quantity {
+  if cut.pieces.count(other => other.part_id == piece.part_id) > part.quantity - part.cut_count {
     return "The job no longer needs that many of {part.name}."
   }
 
