@@ -44,3 +44,17 @@ input.at-least { flex: 0 1 9rem; width: 9rem }
 .stats { margin-block-end: 0.75rem }
 dialog:has(.fields) { width: 34rem }
 .mark { font-weight: 600 }
+
+.saw-reminder {
+  display: flex;
+  align-items: center;
+  justify-content: space-between;
+  padding: 0.7rem 1rem;
+  border-radius: var(--radius);
+  background: var(--primary);
+  color: var(--primary-foreground);
+  font-weight: 600;
+  text-decoration: none;
+}
+
+@media print { .saw-reminder, main button, [role=tablist] { display: none } }

@@ -3,12 +3,32 @@ import server/backend { User }
 import ../share/cuts { Cut }
 import ../share/timber { Stock }
 import ./access
+import ./account
 import ./planner { Need }
 import ./planning { Layout }
-import ./state { State }
+import ./state { State, Ticket }
+import ./tickets
 
-// `rivals` names the other jobs whose plans use the same board.
-pub data PlannedCut { cut: Cut, place: Text, is_reserved: Bool, rivals: List<Text> }
+// `rivals` names the other jobs whose plans use the same board, and `sawyers` anyone who has it
+// at the saw for another job.
+pub data PlannedCut {
+  cut: Cut,
+  place: Text,
+  is_reserved: Bool,
+  rivals: List<Text>,
+  sawyers: List<Text>,
+}
+
+// A cut of this job's that someone has taken to the saw.
+pub data AtSaw {
+  key ticket_id: Text,
+  joiner_id: Text,
+  joiner: Text,
+  board: Int,
+  piece_count: Int,
+  since: Moment,
+  is_mine: Bool,
+}
 
 pub type Obstacle =
   | no_stock
@@ -24,16 +44,48 @@ pub data Shortage {
   obstacle: Obstacle,
 }
 
-pub data Plan { cuts: List<PlannedCut> = [], shortages: List<Shortage> = [] }
+pub data Plan {
+  cuts: List<PlannedCut> = [],
+  at_saw: List<AtSaw> = [],
+  shortages: List<Shortage> = [],
+}
 
-export query of_job(_: User, db: State, job: Int) -> Plan {
+export query of_job(user: User, db: State, job: Int) -> Plan {
   _ = access.job(db, job)
   layouts = planning.all_layouts(db)
   layout = layouts.get(job) else return Plan {}
-  Plan { cuts: layout.cuts.map(cut => planned(db, cut, layouts)), shortages: shortages(db, layout) }
+  standing = tickets.standing(db)
+  Plan {
+    cuts: layout.cuts.map(cut => planned(db, cut, layouts, standing)),
+    at_saw: at_saw(db, user, job, standing),
+    shortages: shortages(db, layout),
+  }
 }
 
-fn planned(db: State, cut: Cut, layouts: Map<Int, Layout>) -> PlannedCut {
+fn at_saw(db: State, user: User, job: Int, standing: Map<Text, Ticket>) -> List<AtSaw> {
+  var found = List<AtSaw>()
+  for joiner_id, ticket in standing {
+    if ticket.cut.job != job { continue }
+    found.push(AtSaw {
+      ticket_id: ticket.id,
+      joiner_id,
+      joiner: account.name_of(db, joiner_id),
+      board: ticket.cut.board,
+      piece_count: ticket.cut.pieces.size,
+      since: ticket.taken_at,
+      is_mine: joiner_id == user.id,
+    })
+  }
+
+  found
+}
+
+fn planned(
+  db: State,
+  cut: Cut,
+  layouts: Map<Int, Layout>,
+  standing: Map<Text, Ticket>,
+) -> PlannedCut {
   board = access.board(db, cut.board)
   var rivals = List<Text>()
   for job, layout in layouts {
@@ -42,7 +94,12 @@ fn planned(db: State, cut: Cut, layouts: Map<Int, Layout>) -> PlannedCut {
     }
   }
 
-  PlannedCut { cut, place: board.place, is_reserved: board.is_reserved, rivals }
+  var sawyers = List<Text>()
+  for joiner_id, ticket in standing {
+    if ticket.cut.board == cut.board { sawyers.push(account.name_of(db, joiner_id)) }
+  }
+
+  PlannedCut { cut, place: board.place, is_reserved: board.is_reserved, rivals, sawyers }
 }
 
 fn shortages(db: State, layout: Layout) -> List<Shortage> {

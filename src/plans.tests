@@ -98,10 +98,10 @@ test "a joiner reads the plan: its boards, sums, shortages and totals" with test
       2,
       "B3 would do, but it's reserved for seats. Only the foreman can release it.",
     )
-    expect tab.texts(css(".stats dd")) == ["6", "3", "191 mm", "2"]
+    expect tab.texts(css(".stats dd")) == ["0 of 6", "3", "191 mm", "2"]
 
     reserve(foreman, 3, false)
-    expect becomes_true(5s, () => tab.texts(css(".stats dd")) == ["6", "3", "285 mm", "1"])
+    expect becomes_true(5s, () => tab.texts(css(".stats dd")) == ["0 of 6", "3", "285 mm", "1"])
     expect tab.has_text(css(".shortages li"), "1 × Rail, 400 mm")
   })
 }

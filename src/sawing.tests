@@ -1,6 +1,7 @@
 import calls { Edit }
 import tasks
-import server/scenarios { TestClient, kill, start }
+import test_tabs { css }
+import server/scenarios { TestClient, becomes_true, kill, start, wait }
 import ../share/cuts { CutPiece }
 import ./account { joined, signed_in }
 import ./boards { Listing, board_now, reserve }
@@ -211,5 +212,87 @@ test "what has been cut can't be edited or deleted out of the record" {
     meddling: Meddling =
       each(:correct_board, :remove_board, :remove_job, :lengthen_part, :lower_count, :remove_part)
     expect meddle(foreman, job, meddling) fails e and e.message.contains("been cut")
+  })
+}
+
+// ## Through the page
+
+test "a joiner takes a board to the saw, and its leftover goes back on the rack" with test_tabs {
+  play(() => {
+    foreman = signed_in("admin")
+    _ = list_boards(foreman, "2000, 4000")
+    tab = joined("tom").open_tab("/jobs/{job_of(foreman, [rails(400), rails(900)])}")
+    tab.click("Take B1 to the saw")
+    expect tab.texts(css("h1")) == ["B1 · Oak 32 × 280 · 2000 mm"]
+    expect tab.texts(css(".steps b")) == ["900 mm", "400 mm"]
+    expect tab.is_visible("Chalk “B1 694” on the leftover, and put it back on the rack.")
+
+    tab.visit("/")
+    tab.click("Back to B1, which you have at the saw")
+    tab.click("Confirm the cut")
+    expect tab.is_visible("B1 is cut. 694 mm goes back on the rack.")
+    expect tab.is_visible("Every piece has been cut.")
+    expect tab.texts(css(".stats dd")) == ["2 of 2", "0", "0 mm", "0"]
+    tab.visit("/jobs/1?tab=pieces")
+    expect tab.texts(css("tbody td:nth-child(5)")) == ["1", "1"]
+    tab.click("Rack")
+    expect tab.texts(css("tbody td:nth-child(4)")) == ["4000 mm", "694 mm"]
+  })
+}
+
+test "a joiner who is beaten to a board is told by whom, and gets a new plan" with test_tabs {
+  play(() => {
+    foreman = signed_in("admin")
+    _ = list_boards(foreman, "2000")
+    tom = joined("tom").open_tab("/jobs/{job_of(foreman, [rails(900)])}")
+    ann = joined("ann").open_tab("/jobs/{job_of(foreman, [rails(500)], "All Saints")}")
+    expect tom.has_text(css(".cut"), "Also in the plan for All Saints.")
+    tom.click("Take B1 to the saw")
+    expect becomes_true(
+      5s,
+      () => ann.is_visible("This board is at the saw with tom, for another job."),
+    )
+    ann.click("Take B1 to the saw")
+
+    // Tom's page would hide the button as soon as Ann confirmed. So he presses first, on a slow
+    // connection, and her request overtakes his.
+    tom.set_network(:late_request(2s))
+    tom.click("Confirm the cut")
+    ann.click("Confirm the cut")
+    tom.set_network(:ok)
+    wait(10s)
+    expect tom.has_text(css(".alert"), "ann has shortened B1 to 1497 mm since this plan was shown.")
+    expect not tom.is_visible("Confirm the cut")
+    tom.click("Put it back and see the new plan")
+    expect tom.texts(css(".yield")) == ["1 × Rail 900. 594 mm goes back on the rack."]
+  })
+}
+
+test "a cut is confirmed once, whatever the network does" with test_tabs {
+  play(() => {
+    (foreman, tom) = (signed_in("admin"), joined("tom"))
+    _ = list_boards(foreman, "1500, 1500")
+    tab = tom.open_tab("/jobs/{job_of(foreman, [rails(900, 2)])}")
+    tab.click("Take B1 to the saw")
+    tab.set_network(each(:lost_request(1), :lost_reply(1), :repeat(5s)))
+    tab.click("Confirm the cut")
+    wait(45s)
+    expect tab.texts(css(".stats dd"))[0] == "1 of 2" and board_now(tom, 1).length == 597
+  })
+}
+
+test "the foreman sees who has a board at the saw, and puts it back for them" with test_tabs {
+  play(() => {
+    (foreman, tom) = (signed_in("admin"), joined("tom"))
+    _ = list_boards(foreman, "1500")
+    job = job_of(foreman, [rails(900)])
+    _ = take_to_saw(tom, job, 1)
+    expect not joined("ann").open_tab("/jobs/{job}").is_visible("Put B1 back")
+    (office, saw) = (foreman.open_tab("/jobs/{job}"), tom.open_tab("/saw"))
+    expect office.is_visible("tom has B1 at the saw") and office.count(css(".cut")) == 0
+    office.click("Put B1 back")
+    office.click("Put it back")
+    expect office.texts(css(".cut h2")) == ["B1"]
+    expect becomes_true(5s, () => saw.has_text(css("main"), "You have no board at the saw."))
   })
 }

@@ -10,6 +10,7 @@ import ./jobs_screen
 import ./people_screen
 import ./rack_screen
 import ./reset_screens
+import ./saw_screen
 import ./settings_screen
 import ./sign_in { SignInForm }
 

@@ -8,7 +8,15 @@ import ../../src/parts { ListedPart }
 import ./layout { SeatBadge }
 import ./part_forms { EditPartDialog, NewPartForm }
 
-data Row { id: Text, name: Text, stock: Text, length: Int, quantity: Int, is_seat: Bool }
+data Row {
+  id: Text,
+  name: Text,
+  stock: Text,
+  length: Int,
+  quantity: Int,
+  cut_count: Int,
+  is_seat: Bool,
+}
 
 Row is fields.Fields
 
@@ -20,6 +28,7 @@ fn Row.new(part: ListedPart) -> Row {
     stock: order.stock.label(),
     length: order.length,
     quantity: order.quantity,
+    cut_count: part.cut_count,
     is_seat: order.is_seat,
   }
 }
@@ -31,6 +40,7 @@ pub view CuttingList(job: Int, parts: List<ListedPart>, may_edit: Bool) {
     data_table.column("stock", "Wood and section"),
     data_table.column("length", "Length"),
     data_table.column("quantity", "Needed"),
+    data_table.column("cut_count", "Cut"),
     data_table.actions_column("Changes", width: 96),
   ]
   live table = data_table.table(@rows, row => row.id, @columns)
@@ -61,21 +71,23 @@ view PartButtons(part: ListedPart) {
   <button class="ghost icon small" aria-label="Edit {@name}" on.click={@is_editing = true}>
     <Icon name={icons.pencil}/>
   </button>
-  <button
-    class="ghost icon small"
-    aria-label="Remove {@name}"
-    on.click={
-      if await dialog.confirm(
-        "Remove {@name} from the job?",
-        accept: "Remove",
-        is_destructive: true,
-      ) {
-        await Server.parts.remove(@decision.seen)
+  if part.cut_count == 0 {
+    <button
+      class="ghost icon small"
+      aria-label="Remove {@name}"
+      on.click={
+        if await dialog.confirm(
+          "Remove {@name} from the job?",
+          accept: "Remove",
+          is_destructive: true,
+        ) {
+          await Server.parts.remove(@decision.seen)
+        }
       }
-    }
-  >
-    <Icon name={icons.x}/>
-  </button>
+    >
+      <Icon name={icons.x}/>
+    </button>
+  }
   if @is_editing {
     <EditPartDialog part={part} on.close={@is_editing = false}/>
   }

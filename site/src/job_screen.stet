@@ -43,8 +43,10 @@ view JobScreen(number: Int, edit tab: JobTab = :plan) at "/jobs/{number}" in Wor
           <p class="empty">"This job is closed, so it has no plan."</p>
         } else if @listed.is_empty() {
           <p class="empty">"The plan is drawn as soon as the foreman enters the job's pieces."</p>
+        } else if @listed.all(part => part.cut_count == part.order.quantity) {
+          <p class="empty">"Every piece has been cut."</p>
         } else {
-          <PlanView plan={@plan}/>
+          <PlanView plan={@plan} is_foreman={@me.is_foreman}/>
         }
       }
       :pieces => <CuttingList
@@ -60,8 +62,10 @@ view JobTotals(listed: List<ListedPart>, plan: Plan) {
   live scrap = plan.cuts.filter(it => not it.cut.keeps_leftover).sum(it => it.cut.leftover)
 
   <dl class="stats">
-    <Stat label="Pieces">"{listed.sum(part => Int(part.order.quantity))}"</Stat>
-    <Stat label="Boards to cut">"{plan.cuts.size}"</Stat>
+    <Stat label="Pieces cut">
+      "{listed.sum(part => part.cut_count)} of {listed.sum(part => Int(part.order.quantity))}"
+    </Stat>
+    <Stat label="Boards to cut">"{plan.cuts.size + plan.at_saw.size}"</Stat>
     <Stat label="Scrap in the plan">"{@scrap} mm"</Stat>
     <Stat label="Pieces with no board">"{plan.shortages.sum(it => it.count)}"</Stat>
   </dl>

@@ -5,7 +5,9 @@ import router
 import widgets/dialog
 import widgets/toasts
 import widgets/tooltips
+import ../../share/timber
 import ../../src/account
+import ../../src/sawing
 import ./sign_in { SignInAgain }
 
 // Goes around every screen.
@@ -26,6 +28,7 @@ pub view Layout(children: view()) {
 // Goes around the screens that need an account.
 pub view Workshop(children: view()) in Layout {
   live me = await Server.account.me()
+  live held = await Server.sawing.mine()
   live section = Text(router.segments().first() else "")
 
   task live { await Server.follow_changes() }
@@ -61,7 +64,15 @@ pub view Workshop(children: view()) in Layout {
         <button class="ghost wide-only" on.click={Server.sign_out("/")}>"Sign out"</button>
       </div>
     </header>
-    <main class="flow">children()</main>
+    <main class="flow">
+      if @held is some(ticket) and @section != "saw" {
+        <a class="saw-reminder" href="/saw">
+          "Back to {timber.mark(ticket.cut.board)}, which you have at the saw"
+          <Icon name={icons.arrow_right}/>
+        </a>
+      }
+      children()
+    </main>
   </div>
 }
 

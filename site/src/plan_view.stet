@@ -1,14 +1,26 @@
 // A job's cutting plan: each board drawn with its cuts, after any pieces that have no board.
+import calls
 import icons { Icon }
 import locale
-import ../../share/cuts { CutPiece }
+import router
+import widgets/dialog
+import widgets/relative_time { RelativeTime }
+import ../../share/cuts { Cut, CutPiece }
 import ../../share/timber
-import ../../src/plans { Plan, PlannedCut, Shortage }
+import ../../src/plans { AtSaw, Plan, PlannedCut, Shortage }
+import ../../src/sawing
 import ./cut_drawing { CutDrawing, LengthSum, leftover_words }
 import ./layout { ReservedBadge }
 
-pub view PlanView(plan: Plan) {
+pub view PlanView(plan: Plan, is_foreman: Bool) {
   live scale = plan.cuts.map(planned => planned.cut.board_length).max() else 1
+
+  action take_board(seen: calls.Seen<Cut>) {
+    skip if running
+
+    await Server.sawing.take_board(seen)
+    router.push("/saw")
+  }
 
   if not plan.shortages.is_empty() {
     <div class="card shortages">
@@ -18,7 +30,14 @@ pub view PlanView(plan: Plan) {
       </ul>
     </div>
   }
-  for planned in plan.cuts key planned.cut.board { <CutCard planned={planned} scale={@scale}/> }
+  if not plan.at_saw.is_empty() {
+    <ul class="card list at-saw">
+      for taken in plan.at_saw { <AtSawRow taken={taken} is_foreman={is_foreman}/> }
+    </ul>
+  }
+  for planned in plan.cuts key planned.cut.board {
+    <CutCard planned={planned} scale={@scale} on.take={take_board(value)}/>
+  }
 }
 
 view ShortageRow(shortage: Shortage) {
@@ -41,9 +60,40 @@ view ShortageRow(shortage: Shortage) {
   </li>
 }
 
-view CutCard(planned: PlannedCut, scale: Int) {
+view AtSawRow(taken: AtSaw, is_foreman: Bool) {
+  live mark = timber.mark(taken.board)
+
+  action put_back(joiner_id: Text, ticket_id: Text) {
+    skip if running
+
+    detail = "Do this only if it hasn't been sawn. Its pieces go back in the plan."
+    if await dialog.confirm("Put {@mark} back for {taken.joiner}?", detail, accept: "Put it back") {
+      await Server.sawing.put_back(joiner_id, ticket_id)
+    }
+  }
+
+  <li>
+    <div>
+      <span>
+        "{if taken.is_mine { "You have" } else { "{taken.joiner} has" }} {@mark} at the saw"
+      </span>
+      <small>
+        "{taken.piece_count.with_noun("piece", "pieces")}, taken "
+        <RelativeTime at={taken.since} is_past={true}/>
+      </small>
+    </div>
+    if is_foreman and not taken.is_mine {
+      <button aria-label="Put {@mark} back" on.click={put_back(taken.joiner_id, taken.ticket_id)}>
+        "Put it back"
+      </button>
+    }
+  </li>
+}
+
+view CutCard(planned: PlannedCut, scale: Int, on.take: calls.Seen<Cut>) {
   live cut = planned.cut
   live mark = timber.mark(@cut.board)
+  live decision = calls.deciding_on(@cut)
 
   <article class="card cut" aria-label="Board {@mark}">
     <header>
@@ -53,12 +103,21 @@ view CutCard(planned: PlannedCut, scale: Int) {
         if not planned.place.is_blank() { " · {planned.place}" }
       </p>
       if planned.is_reserved { <ReservedBadge/> }
+      <button class="end" aria-label="Take {@mark} to the saw" on.click={on.take(@decision.seen)}>
+        "Take to the saw"
+        <Icon name={icons.arrow_right}/>
+      </button>
     </header>
     <CutDrawing cut={@cut} scale={scale} is_reserved={planned.is_reserved}/>
     <footer>
       <p class="yield">"{pieces_words(@cut.pieces)}. {leftover_words(@cut)}"</p>
       <LengthSum pieces={@cut.pieces} leftover={@cut.leftover} length={@cut.board_length}/>
     </footer>
+    if not planned.sawyers.is_empty() {
+      <p class="status danger">
+        "This board is at the saw with {locale.list(planned.sawyers)}, for another job."
+      </p>
+    }
     if not planned.rivals.is_empty() {
       <p class="status warning">
         "Also in the plan for {locale.list(planned.rivals)}. The first cut to be confirmed gets it."

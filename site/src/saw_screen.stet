@@ -1,0 +1,99 @@
+// The cut that a joiner has taken to the saw, in print that can be read from a step away.
+import icons { Icon }
+import router
+import widgets/toasts
+import ../../share/cuts { Cut }
+import ../../share/timber
+import ../../src/sawing { OwnTicket }
+import ./cut_drawing { CutDrawing, LengthSum, leftover_words }
+import ./layout { ReservedBadge, Workshop }
+
+view SawScreen() at "/saw" in Workshop {
+  live held = await Server.sawing.mine()
+
+  // These are the screen's, since the ticket's own view goes as soon as the ticket does.
+  action confirm(ticket: OwnTicket) {
+    skip if running
+
+    await Server.sawing.confirm(ticket.id)
+    toasts.show(
+      "{timber.mark(ticket.cut.board)} is cut. {leftover_words(ticket.cut)}",
+      kind: :success,
+      duration: 10s,
+    )
+    router.replace("/jobs/{ticket.cut.job}")
+  }
+
+  action put_back(ticket: OwnTicket) {
+    skip if running
+
+    await Server.sawing.put_back(none, ticket.id)
+    router.replace("/jobs/{ticket.cut.job}")
+  }
+
+  <title>"At the saw"</title>
+  if @held is some(ticket) {
+    <TicketView key={ticket.id} ticket={ticket}/>
+    <div class="row decision">
+      if ticket.objection is none {
+        <button class="primary" on.click={confirm(ticket)}>
+          <Icon name={icons.check}/>"Confirm the cut"
+        </button>
+        <button on.click={put_back(ticket)}>"Put it back uncut"</button>
+      } else {
+        <button class="primary" on.click={put_back(ticket)}>
+          "Put it back and see the new plan"
+        </button>
+      }
+    </div>
+  } else {
+    <h1>"At the saw"</h1>
+    <p class="empty">
+      <span>
+        "You have no board at the saw. Take one from " <a href="/jobs">"a job's plan"</a> "."
+      </span>
+    </p>
+  }
+}
+
+view TicketView(ticket: OwnTicket) {
+  live cut = ticket.cut
+
+  <hgroup>
+    <h1>"{timber.mark(@cut.board)} · {@cut.stock.label()} · {@cut.board_length} mm"</h1>
+    <p class="row">
+      <span>
+        "For " <a href="/jobs/{@cut.job}">{ticket.job_name}</a>
+        if not ticket.place.is_blank() { " · from {ticket.place}" }
+      </span>
+      if ticket.is_reserved { <ReservedBadge/> }
+    </p>
+  </hgroup>
+  if ticket.objection is some(reason) {
+    <div class="alert danger" role="alert">
+      <p>
+        <strong>"Don't make this cut. "</strong> {reason}
+        " If you've sawn it already, tell the foreman."
+      </p>
+    </div>
+  }
+  <div class="card stack" class.void={ticket.objection is not none}>
+    <CutDrawing cut={@cut} scale={@cut.board_length} is_reserved={ticket.is_reserved}/>
+    <LengthSum pieces={@cut.pieces} leftover={@cut.leftover} length={@cut.board_length}/>
+    <ol class="steps">
+      for i, piece in @cut.pieces key i {
+        // The boxes only help the joiner keep their place, so they aren't saved.
+        <li>
+          <label><input type="checkbox"/><b>"{piece.length} mm"</b><span>{piece.name}</span></label>
+        </li>
+      }
+    </ol>
+    <p class="afterward">{last_step(@cut)}</p>
+  </div>
+}
+
+fn last_step(cut: Cut) -> Text {
+  if cut.leftover == 0 { return "That uses up the board." }
+  if not cut.keeps_leftover { return "The last {cut.leftover} mm goes in the scrap bin." }
+  "Chalk “{timber.mark(cut.board)} {cut.leftover}” on the leftover, and put it back on the rack."
+}
