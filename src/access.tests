@@ -1,12 +1,17 @@
+import calls { Seen }
 import server/access_test { Customer }
-import server/scenarios { anonymous }
+import server/scenarios { TestClient, anonymous }
 import server/two_worlds
+import ../share/timber { Stock }
 import ./account { joined, signed_in }
+import ./boards { board_now }
+import ./jobs { job_now }
 import ./main { play }
-import ./parts { job_of, rails }
+import ./parts { Order, job_of, rails }
 import ./people { invited }
-import ./rack { list_boards }
+import ./rack { list_boards, oak }
 import ./sawing { cut_board }
+import ./history
 
 // The whole workshop shares its data, so this tests the roles. It finds each export by itself, and
 // fails if a joiner, or someone who has left, can use one that isn't listed for them below.
@@ -28,8 +33,13 @@ test "only a foreman can tell what someone's email address is" with scenarios {
       () => admin.post_call(Server.people.invite("Ann", "amy@example.com", :joiner)),
     )
 
+    // The test can't make up the arguments of these calls.
     _ = list_boards(admin, "2400")
     cut_board(bo, job_of(admin, [rails(600)]), 1)
+    cut = copy bo.send(Server.history.of_board(1))[0]
+    expect bo.send(Server.history.undo(1, cut.id)) fails e and e.kind is :forbidden
+    expect bo.send(Server.jobs.remove(job_now(bo, 1))) fails e and e.kind is :forbidden
+    expect bo.send(Server.boards.remove(Seen.of(board_now(bo, 1)))) fails e and e.kind is :forbidden
   })
 }
 
@@ -38,6 +48,7 @@ const only_for_foremen = """
   /_calls/* except /_calls/account/* /_calls/reset/* /_calls/session /_calls/sign_out
   /_calls/rack/boards /_calls/rack/stocks /_calls/boards/one /_calls/jobs/list /_calls/jobs/one
   /_calls/parts/of_job /_calls/plans/of_job /_calls/sawing/*
+  /_calls/history/of_board /_calls/history/of_job
   """
 
 const only_for_the_workshop = """
@@ -51,10 +62,20 @@ fn set_up_users(name: Str) -> Customer {
   (foreman, joiner) = (signed_in("admin"), joined(name))
   (leaver, leaver_id) = invited("left-{name}", :foreman)
   foreman.send(Server.people.set_disabled(leaver_id, true))
-  _ = list_boards(foreman, "2400")
-  _ = job_of(foreman, [rails(600, 2)])
+  width = if name == access_test.names[0] { 200 } else { 250 }
+  use_the_workshop(foreman, joiner, Stock { ..oak, width })
   Customer {
     people: [copy foreman, copy joiner],
     refused: [(joiner, only_for_foremen), (leaver, only_for_the_workshop)],
   }
+}
+
+// Sends the calls whose arguments have to match a saved row, which the test can't make up. Each
+// set-up has its own stock, so that its plan doesn't choose the other's boards.
+fn use_the_workshop(foreman: TestClient, joiner: TestClient, stock: Stock) {
+  boards = list_boards(foreman, "1206, 3x400", stock)
+  cut_board(joiner, job_of(foreman, [Order { ..rails(600, 2), stock }]), boards[0])
+  foreman.send(Server.boards.set_on_rack(Seen.of(board_now(foreman, boards[1])), false))
+  foreman.send(Server.boards.remove(Seen.of(board_now(foreman, boards[2]))))
+  _ = job_of(foreman, [Order { ..rails(300), stock }])
 }

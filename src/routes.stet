@@ -4,6 +4,7 @@ import server/http
 import ./account
 import ./account_mail
 import ./boards
+import ./history
 import ./jobs
 import ./parts
 import ./people
@@ -25,6 +26,7 @@ pub fn config() -> http.Config {
 pub fn add(edit router: backend.Router) {
   account.add_routes(edit router)
   boards.add_routes(edit router)
+  history.add_routes(edit router)
   jobs.add_routes(edit router)
   parts.add_routes(edit router)
   people.add_routes(edit router)

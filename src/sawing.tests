@@ -246,7 +246,7 @@ test "a joiner who is beaten to a board is told by whom, and gets a new plan" wi
     _ = list_boards(foreman, "2000")
     tom = joined("tom").open_tab("/jobs/{job_of(foreman, [rails(900)])}")
     ann = joined("ann").open_tab("/jobs/{job_of(foreman, [rails(500)], "All Saints")}")
-    expect tom.has_text(css(".cut"), "Also in the plan for All Saints.")
+    expect becomes_true(5s, () => tom.has_text(css(".cut"), "Also in the plan for All Saints."))
     tom.click("Take B1 to the saw")
     expect becomes_true(
       5s,

@@ -13,6 +13,7 @@ import ./stock_fields { StockFields }
 pub view BoardActions(record: BoardRecord) {
   live board = record.board
   live decision = calls.deciding_on(@board)
+  live is_whole = @board.length == record.listing.length
   var is_correcting = false
 
   action remove() {
@@ -28,9 +29,11 @@ pub view BoardActions(record: BoardRecord) {
 
   <div class="row">
     if not @board.is_on_rack {
-      <button on.click={await Server.boards.set_on_rack(@decision.seen, true)}>
-        "Put back on the rack"
-      </button>
+      if @board.length > 0 {
+        <button on.click={await Server.boards.set_on_rack(@decision.seen, true)}>
+          "Put back on the rack"
+        </button>
+      }
     } else if @board.is_reserved {
       <button on.click={await Server.boards.set_reserved(@decision.seen, false)}>
         <Icon name={icons.lock_open}/>
@@ -50,15 +53,17 @@ pub view BoardActions(record: BoardRecord) {
           "Scrap it"
         </menus.MenuItem>
       }
-      <menus.MenuItem on.click={remove()}>"Remove from the list"</menus.MenuItem>
+      if @is_whole {
+        <menus.MenuItem on.click={remove()}>"Remove from the list"</menus.MenuItem>
+      }
     </menus.Menu>
   </div>
   if @is_correcting {
-    <ListingDialog record={record} on.close={@is_correcting = false}/>
+    <ListingDialog record={record} is_whole={@is_whole} on.close={@is_correcting = false}/>
   }
 }
 
-view ListingDialog(record: BoardRecord, on.close) {
+view ListingDialog(record: BoardRecord, is_whole: Bool, on.close) {
   live number = record.board.number
   var draft = Draft.of(record.listing)
 
@@ -73,8 +78,12 @@ view ListingDialog(record: BoardRecord, on.close) {
       }
     >
       <Field label="Where it's kept" value={edit @draft.place}/>
-      <div class="fields"><StockFields stock={edit @draft.stock}/></div>
-      <Field label="Length in mm" inputmode="numeric" value={edit @draft.length}/>
+      if is_whole {
+        <div class="fields"><StockFields stock={edit @draft.stock}/></div>
+        <Field label="Length in mm" inputmode="numeric" value={edit @draft.length}/>
+      } else {
+        <p class="muted">"It has been cut, so its wood, section and length can't be changed."</p>
+      }
       <footer>
         <button type="button" on.click={on.close()}>"Cancel"</button>
         <button class="primary">"Save"</button>

@@ -1,33 +1,71 @@
 // One board: what it is, and what has become of it.
+import widgets/dialog
 import ../../share/timber
 import ../../src/account
-import ../../src/boards
+import ../../src/boards { BoardRecord }
+import ../../src/history { MadeCut }
+import ../../src/rack { RackBoard }
 import ./board_actions { BoardActions }
-import ./drawing { Plank }
+import ./cut_drawing { BoardDrawing, LengthSum }
 import ./layout { ReservedBadge, Workshop }
+import ./made_cuts { MadeCutRow }
 
 view BoardScreen(number: Int) at "/boards/{number}" in Workshop {
   live me = await Server.account.me()
   live record = await Server.boards.one(number)
+  live made = await Server.history.of_board(number)
   live board = @record.board
+  live pieces = @made.flat_map(cut => cut.pieces)
 
   <title>"Board {timber.mark(number)}"</title>
   <header>
     <hgroup>
       <h1>"{timber.mark(number)} · {@board.stock.label()}"</h1>
-      <p class="row whereabouts">
-        if not @board.is_on_rack {
-          <span class="badge">"Scrap"</span>
-        } else {
-          <span>
-            "{@board.length} mm on the rack"
-            if not @board.place.is_blank() { " · {@board.place}" }
-          </span>
-          if @board.is_reserved { <ReservedBadge/> }
-        }
-      </p>
+      <Whereabouts board={@board}/>
     </hgroup>
     if @me.is_foreman { <BoardActions record={@record}/> }
   </header>
-  <Plank wood={@board.stock.wood} length={1} scale={1} is_reserved={@board.is_reserved}/>
+  <div class="card stack">
+    <BoardDrawing board={@board} pieces={@pieces}/>
+    <LengthSum pieces={@pieces} leftover={@board.length} length={@record.listing.length}/>
+  </div>
+  <h2>"Cuts"</h2>
+  if @made.is_empty() { <p class="empty">"This board hasn't been cut."</p> }
+  <ul class="list">
+    for i, cut in @made {
+      <MadeCutRow cut={cut}>
+        view source() { <a href="/jobs/{cut.job}">{cut.job_name}</a> }
+        if @me.is_foreman and i + 1 == @made.size { <UndoButton cut={cut}/> }
+      </MadeCutRow>
+    }
+  </ul>
+}
+
+view Whereabouts(board: RackBoard) {
+  <p class="row">
+    if board.length == 0 {
+      <span>"Used up"</span>
+    } else if not board.is_on_rack {
+      <span>"{board.length} mm of scrap"</span>
+    } else {
+      <span>
+        "{board.length} mm on the rack"
+        if not board.place.is_blank() { " · {board.place}" }
+      </span>
+      if board.is_reserved { <ReservedBadge/> }
+    }
+  </p>
+}
+
+view UndoButton(cut: MadeCut) {
+  action undo(board: Int, cut_id: Text) {
+    skip if running
+
+    detail = "Do this only if the board wasn't really sawn. It goes back on the rack, and the pieces go back in the job's plan."
+    if await dialog.confirm("Undo this cut?", detail, accept: "Undo the cut") {
+      await Server.history.undo(board, cut_id)
+    }
+  }
+
+  <button on.click={undo(cut.board, cut.id)}>"Undo"</button>
 }

@@ -1,5 +1,6 @@
 // A board with its cuts drawn on it, and the sum that accounts for its length.
 import ../../share/cuts { Cut, CutPiece }
+import ../../src/rack { RackBoard }
 import ./drawing { Plank, percent }
 
 pub view CutDrawing(cut: Cut, scale: Int, is_reserved: Bool) {
@@ -14,8 +15,21 @@ pub view CutDrawing(cut: Cut, scale: Int, is_reserved: Bool) {
   </Plank>
 }
 
+// The whole board as it was listed, with the pieces that have been cut from it.
+pub view BoardDrawing(board: RackBoard, pieces: List<CutPiece>) {
+  <Plank
+    class="sawn"
+    wood={board.stock.wood}
+    length={1}
+    scale={1}
+    is_reserved={board.is_reserved and board.is_on_rack}
+  >
+    <Segments pieces={pieces} leftover={board.length} is_kept={board.is_on_rack}/>
+  </Plank>
+}
+
 // Goes inside a Plank. A segment that's too narrow for its words still has them as a tooltip.
-pub view Segments(pieces: List<CutPiece>, leftover: Int, is_kept: Bool) {
+view Segments(pieces: List<CutPiece>, leftover: Int, is_kept: Bool) {
   live whole = pieces.sum(piece => piece.length + piece.kerf) + leftover
 
   for i, piece in pieces key i {
@@ -61,4 +75,11 @@ pub fn leftover_words(cut: Cut) -> Text {
   } else {
     "{cut.leftover} mm is scrap."
   }
+}
+
+// Counts the pieces that are alike, as in "2 × Rail 900, 1 × Block 150".
+pub fn pieces_words(pieces: [CutPiece]) -> Text {
+  var counts = Map<Text, Int>()
+  for piece in pieces { counts.get_or_insert("{piece.name} {piece.length}", 0) += 1 }
+  counts.map((piece, count) => "{count} × {piece}").join(", ")
 }

@@ -1,18 +1,22 @@
-// One job: its plan, and its list of pieces.
+// One job: its plan, its list of pieces, and the cuts that have been made.
 import icons { Icon }
 import widgets/tabs
+import ../../share/timber
 import ../../src/account
+import ../../src/history { MadeCut }
 import ../../src/jobs
 import ../../src/parts { ListedPart }
 import ../../src/plans { Plan }
 import ./cutting_list { CuttingList }
 import ./job_heading { DueDate, JobMenu }
 import ./layout { Stat, Workshop }
+import ./made_cuts { MadeCutRow }
 import ./plan_view { PlanView }
 
 table JobTab | label: Str {
   plan       | "Cutting plan"
   pieces     | "Pieces"
+  done       | "Already cut"
 }
 
 view JobScreen(number: Int, edit tab: JobTab = :plan) at "/jobs/{number}" in Workshop {
@@ -20,6 +24,7 @@ view JobScreen(number: Int, edit tab: JobTab = :plan) at "/jobs/{number}" in Wor
   live job = await Server.jobs.one(number)
   live listed = await Server.parts.of_job(number)
   live plan = await Server.plans.of_job(number)
+  live made = await Server.history.of_job(number)
 
   <title>{@job.details.name}</title>
   <header>
@@ -49,6 +54,7 @@ view JobScreen(number: Int, edit tab: JobTab = :plan) at "/jobs/{number}" in Wor
           <PlanView plan={@plan} is_foreman={@me.is_foreman}/>
         }
       }
+      :done => <MadeCuts made={@made}/>
       :pieces => <CuttingList
         job={number}
         parts={@listed}
@@ -69,4 +75,17 @@ view JobTotals(listed: List<ListedPart>, plan: Plan) {
     <Stat label="Scrap in the plan">"{@scrap} mm"</Stat>
     <Stat label="Pieces with no board">"{plan.shortages.sum(it => it.count)}"</Stat>
   </dl>
+}
+
+view MadeCuts(made: List<MadeCut>) {
+  if made.is_empty() {
+    <p class="empty">"Nothing has been cut for this job yet."</p>
+  }
+  <ul class="list">
+    for cut in made.reversed() {
+      <MadeCutRow cut={cut}>
+        view source() { <a href="/boards/{cut.board}">{timber.mark(cut.board)}</a> }
+      </MadeCutRow>
+    }
+  </ul>
 }

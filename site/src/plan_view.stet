@@ -5,11 +5,11 @@ import locale
 import router
 import widgets/dialog
 import widgets/relative_time { RelativeTime }
-import ../../share/cuts { Cut, CutPiece }
+import ../../share/cuts { Cut }
 import ../../share/timber
 import ../../src/plans { AtSaw, Plan, PlannedCut, Shortage }
 import ../../src/sawing
-import ./cut_drawing { CutDrawing, LengthSum, leftover_words }
+import ./cut_drawing { CutDrawing, LengthSum, leftover_words, pieces_words }
 import ./layout { ReservedBadge }
 
 pub view PlanView(plan: Plan, is_foreman: Bool) {
@@ -124,11 +124,4 @@ view CutCard(planned: PlannedCut, scale: Int, on.take: calls.Seen<Cut>) {
       </p>
     }
   </article>
-}
-
-// Counts the pieces that are alike, as in "2 × Rail 900, 1 × Block 150".
-fn pieces_words(pieces: [CutPiece]) -> Text {
-  var counts = Map<Text, Int>()
-  for piece in pieces { counts.get_or_insert("{piece.name} {piece.length}", 0) += 1 }
-  counts.map((piece, count) => "{count} × {piece}").join(", ")
 }

@@ -1,0 +1,61 @@
+// The cuts that have been made, and undoing one that was confirmed by mistake.
+import calls
+import server/backend { Staff, User }
+import ../share/cuts { CutPiece }
+import ./access
+import ./account
+import ./pieces
+import ./state { Piece, State }
+
+pub data MadeCut {
+  key id: Text,
+  board: Int,
+  job: Int,
+  job_name: Text,
+  joiner: Text,
+  at: Moment,
+  pieces: List<CutPiece> = [],
+}
+
+// Both of these give the oldest cut first.
+export query of_board(_: User, db: State, number: Int) -> List<MadeCut> {
+  _ = access.board(db, number)
+  as_cuts(db, db.pieces.all_with_key(it => it.board, number).values())
+}
+
+export query of_job(_: User, db: State, number: Int) -> List<MadeCut> {
+  _ = access.job(db, number)
+  as_cuts(db, db.pieces.all_with_key(it => it.job, number).values())
+}
+
+fn as_cuts(db: State, sawn: [Piece]) -> List<MadeCut> {
+  var by_id = Map<Text, MadeCut>()
+  for piece in sawn {
+    Piece { board, job, part_id, length, kerf, cut_id, joiner_id, cut_at } = piece
+    part = access.part(db, part_id)
+    edit cut = by_id.get_or_insert(cut_id, MadeCut {
+      id: cut_id,
+      board,
+      job,
+      job_name: access.job(db, job).name,
+      joiner: account.name_of(db, joiner_id),
+      at: cut_at,
+    })
+
+    cut.pieces.push(CutPiece { part_id, name: part.name, is_seat: part.is_seat, length, kerf })
+  }
+
+  by_id.values()
+}
+
+// Only a board's latest cut can be undone, since each later one was planned from what it left.
+export mutation undo(_: Staff, edit db: State, board: Int, cut_id: Text) {
+  from_board = db.pieces.all_with_key(it => it.board, board).to_list()
+  ids = from_board.filter(((_, piece)) => piece.cut_id == cut_id).map(((id, _)) => id)
+  if ids.is_empty() { fail calls.invalid("That cut has been undone already.") }
+  if from_board.last()?.1.cut_id != cut_id {
+    fail calls.invalid("That board has been cut again since. Undo the later cut first.")
+  }
+
+  for id in ids { pieces.restore(edit db, id) }
+}

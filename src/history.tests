@@ -1,0 +1,61 @@
+import test_tabs { css }
+import server/scenarios
+import ./account { joined, signed_in }
+import ./boards { board_now }
+import ./main { play }
+import ./parts { job_of, rails, seats }
+import ./plans { plan_in_words }
+import ./rack { list_boards }
+import ./sawing { cut_board }
+
+with scenarios
+
+test "a board's screen accounts for all of its length, cut by cut" with test_tabs {
+  play(() => {
+    (foreman, tom) = (signed_in("admin"), joined("tom"))
+    _ = list_boards(foreman, "4000")
+    cut_board(tom, job_of(foreman, [seats(2000)]), 1)
+    cut_board(joined("ann"), job_of(foreman, [rails(900, 2)], "All Saints"), 1)
+    tab = tom.open_tab("/boards/1")
+    expect tab.is_visible("191 mm of scrap")
+    expect tab.texts(css(".segment b")) == ["2000", "900", "900", "191"]
+    expect tab.is_visible("3800 in pieces + 9 in saw cuts + 191 left = 4000 mm")
+    expect tab.texts(css(".made span")) == ["1 × Seat 2000", "2 × Rail 900"]
+    expect tab.has_text(css(".made:last-child"), "All Saints · ann · Mar 1, 2027")
+    expect not tab.is_visible("Undo")
+
+    tab.click("St Mary's")
+    tab.click("Already cut")
+    expect tab.texts(css(".made span")) == ["1 × Seat 2000"]
+    expect tab.has_text(css(".made"), "B1 · tom")
+  })
+}
+
+test "the foreman undoes a cut, and the board and the plan are as they were" with test_tabs {
+  play(() => {
+    (foreman, tom) = (signed_in("admin"), joined("tom"))
+    _ = list_boards(foreman, "2000")
+    job = job_of(foreman, [rails(900, 2)])
+    (board, plan) = (board_now(tom, 1), plan_in_words(tom, job))
+    cut_board(tom, job, 1)
+    tab = foreman.open_tab("/boards/1")
+    tab.click("Undo")
+    tab.click("Undo the cut")
+    expect tab.is_visible("This board hasn't been cut.")
+    expect board_now(tom, 1) == board and plan_in_words(tom, job) == plan
+  })
+}
+
+test "only a foreman can undo a cut, only the latest, and only once" {
+  play(() => {
+    (foreman, tom) = (signed_in("admin"), joined("tom"))
+    _ = list_boards(foreman, "4000")
+    for order in [rails(900), rails(500)] { cut_board(tom, job_of(foreman, [order]), 1) }
+    undoing = tom.send(Server.history.of_board(1)).map(cut => Server.history.undo(1, cut.id))
+    expect tom.send(undoing[1]) fails e and e.kind is :forbidden
+    expect foreman.send(undoing[0]) fails e and e.message.contains("Undo the later cut first.")
+    foreman.send(undoing[1])
+    expect foreman.send(undoing[1]) fails e and e.message == "That cut has been undone already."
+    expect board_now(tom, 1).length == 3097
+  })
+}
