@@ -58,3 +58,6 @@ dialog:has(.fields) { width: 34rem }
 }
 
 @media print { .saw-reminder, main button, [role=tablist] { display: none } }
+
+.idle-reserves { border-inline-start: 4px solid var(--reserved); padding-block-end: 0.25rem }
+.idle-reserves h2 { margin: 0; font-size: 1rem }

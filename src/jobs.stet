@@ -3,6 +3,7 @@ import calls { Edit, Seen }
 import time
 import server/backend { Staff, User }
 import ./access
+import ./planning
 import ./state { Job, State, Title }
 
 // What the foreman types.
@@ -16,10 +17,26 @@ fn JobHeading.new(number: Int, job: Job) -> JobHeading {
   JobHeading { number, details: Details(job), is_closed: job.is_closed }
 }
 
+// The counts are of pieces. `unplaced` is how many the plan has no board for.
+pub data JobSummary { heading: JobHeading, ordered: Int, cut: Int, unplaced: Int }
+
 // The jobs that are due soonest come first, and those with no date last.
-export query list(_: User, db: State) -> List<JobHeading> {
+export query list(_: User, db: State) -> List<JobSummary> {
+  layouts = planning.all_layouts(db)
   headings = db.jobs.all().map(row => JobHeading(row.key(), row.value()))
-  headings.sorted_by(it => (it.details.due is none, it.details.due.map(day => "{day}") else ""))
+  headings
+    .sorted_by(it => (it.details.due is none, it.details.due.map(day => "{day}") else ""))
+    .map(heading => summarize(db, heading, layouts.get(heading.number)?.unplaced.size else 0))
+}
+
+fn summarize(db: State, heading: JobHeading, unplaced: Int) -> JobSummary {
+  parts = db.parts.all_with_key(it => it.job, heading.number).values()
+  JobSummary {
+    heading,
+    ordered: parts.sum(part => Int(part.quantity)),
+    cut: parts.sum(part => Int(part.cut_count)),
+    unplaced,
+  }
 }
 
 export query one(_: User, db: State, number: Int) -> JobHeading {

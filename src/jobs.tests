@@ -2,6 +2,9 @@ import test_tabs { css }
 import server/scenarios { TestClient }
 import ./account { joined, signed_in }
 import ./main { play }
+import ./parts { job_of, rails }
+import ./rack { list_boards }
+import ./sawing { cut_board }
 
 with scenarios
 
@@ -51,6 +54,20 @@ test "jobs are listed by when they're due, and a date that has passed stands out
     expect tab.texts(css("li hgroup p"))
       == ["Was due Feb 28, 2027", "Due Mar 1, 2027", "No due date"]
     expect not tab.is_visible("New job")
+  })
+}
+
+test "each job's card says how far it has got, and whether the rack can finish it" with test_tabs {
+  play(() => {
+    foreman = signed_in("admin")
+    _ = list_boards(foreman, "2000, 1000, 500")
+    cut_board(foreman, job_of(foreman, [rails(450)]), 3)
+    cut_board(foreman, job_of(foreman, [rails(900, 3)]), 2)
+    _ = (job_of(foreman, [rails(1500, 3)]), add_job(foreman))
+    tab = foreman.open_tab("/jobs")
+    expect tab.texts(css(".progress"))
+      == ["1 of 1 piece cut", "1 of 3 pieces cut", "0 of 3 pieces cut", "0 of 0 pieces cut"]
+    expect tab.texts(css("li .badge")) == ["All cut", "Ready to cut", "No board for 2"]
   })
 }
 

@@ -32,6 +32,21 @@ export query boards(_: User, db: State, is_on_rack: Bool = true) -> List<RackBoa
     .filter(it => it.is_on_rack == is_on_rack)
 }
 
+// The reserved leftovers that are shorter than any seat of their stock that a job has asked for.
+// They're only any use once they're released.
+export query idle_reserves(_: Staff, db: State) -> List<RackBoard> {
+  seats = db.parts.all().values().filter(part => part.is_seat)
+  var idle = List<RackBoard>()
+  for row in db.boards.all() {
+    board = row.value()
+    if not board.is_reserved or not board.is_on_rack or board.is_whole() { continue }
+    fits_a_seat = seats.any(seat => seat.stock == board.stock and seat.length <= board.remainder)
+    if not fits_a_seat { idle.push(RackBoard(row.key(), board)) }
+  }
+
+  idle
+}
+
 // Each stock that has been listed, for the forms to offer.
 export query stocks(_: User, db: State) -> List<Stock> {
   var found = Set<Stock>()

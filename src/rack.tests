@@ -2,6 +2,8 @@ import test_tabs { BrowserTab, css }
 import server/scenarios { TestClient, anonymous, kill, start }
 import ./account { joined, signed_in }
 import ./main { play }
+import ./parts { job_of, seats }
+import ./sawing { cut_board }
 
 with scenarios
 
@@ -72,6 +74,22 @@ test "a joiner sees the boards by stock and length, to scale, with their totals"
 
     tab.type("At least this long", "2000")
     expect tab.texts(css(".mark")) == ["B3", "B2"]
+  })
+}
+
+test "a seat's leftover stays reserved, and the foreman is reminded if it's too short for another"
+    with test_tabs {
+  play(() => {
+    (foreman, tom) = (signed_in("admin"), joined("tom"))
+    _ = list_boards(foreman, "2500, 4003, 900", is_reserved: true)
+    for board in [1, 2] { cut_board(tom, job_of(foreman, [seats(2000)]), board) }
+    expect tom.send(Server.rack.boards()).all(board => board.is_reserved)
+    expect tom.open_tab("/").count(css(".idle-reserves")) == 0
+
+    tab = foreman.open_tab("/")
+    expect tab.texts(css(".idle-reserves p")) == ["B1, 497 mm of Oak 32 × 280"]
+    tab.click("Release B1")
+    expect tom.send(Server.rack.boards()).map(board => board.is_reserved) == [false, true, true]
   })
 }
 

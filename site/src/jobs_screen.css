@@ -13,3 +13,4 @@
 
 /* The title's link covers its whole card. */
 .job-cards h2 a::after { content: ""; position: absolute; inset: 0 }
+.job-cards progress { width: 100%; margin-block-start: auto }

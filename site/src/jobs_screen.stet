@@ -1,15 +1,18 @@
 // The list of jobs.
 import icons { Icon }
 import ../../src/account
-import ../../src/jobs { JobHeading }
+import ../../src/jobs { JobSummary }
 import ./job_heading { DueDate, NewJobDialog }
 import ./layout { Workshop }
 
 view JobsScreen() at "/jobs" in Workshop {
   live me = await Server.account.me()
   live all_jobs = await Server.jobs.list()
-  live open = @all_jobs.filter(job => not job.is_closed)
-  live closed = @all_jobs.filter(job => job.is_closed).sorted_by(job => -job.number)
+  live open = @all_jobs.filter(job => not job.heading.is_closed)
+  live closed = @all_jobs
+    .filter(job => job.heading.is_closed)
+    .map(job => job.heading)
+    .sorted_by(job => -job.number)
   var is_adding = false
 
   <title>"Jobs"</title>
@@ -23,7 +26,7 @@ view JobsScreen() at "/jobs" in Workshop {
   </header>
   if @open.is_empty() { <p class="empty">"There are no open jobs."</p> }
   <ul class="job-cards">
-    for job in @open { <JobCard job={job}/> }
+    for job in @open key job.heading.number { <JobCard summary={job}/> }
   </ul>
   if not @closed.is_empty() {
     <details>
@@ -38,11 +41,26 @@ view JobsScreen() at "/jobs" in Workshop {
   if @is_adding { <NewJobDialog on.close={@is_adding = false}/> }
 }
 
-view JobCard(job: JobHeading) {
+view JobCard(summary: JobSummary) {
+  live job = summary.heading
+
   <li class="card stack">
     <hgroup>
-      <h2><a href="/jobs/{job.number}">{job.details.name}</a></h2>
-      <p><DueDate job={job}/></p>
+      <h2><a href="/jobs/{@job.number}">{@job.details.name}</a></h2>
+      <p><DueDate job={@job}/></p>
     </hgroup>
+    <progress aria-label="Pieces cut" max={max(summary.ordered, 1)} value={summary.cut}></progress>
+    <p class="row">
+      <span class="progress">
+        "{summary.cut} of {summary.ordered.with_noun("piece", "pieces")} cut"
+      </span>
+      if summary.unplaced > 0 {
+        <span class="badge danger end">"No board for {summary.unplaced}"</span>
+      } else if summary.cut < summary.ordered {
+        <span class="badge primary end">"Ready to cut"</span>
+      } else if summary.ordered > 0 {
+        <span class="badge success end">"All cut"</span>
+      }
+    </p>
   </li>
 }

@@ -4,6 +4,7 @@ import ../../share/timber
 import ../../src/account
 import ../../src/rack { RackBoard }
 import ./delivery_dialog { DeliveryDialog }
+import ./idle_reserves { IdleReserves }
 import ./layout { Stat, Workshop }
 import ./rack_table { RackTable }
 
@@ -33,6 +34,7 @@ view RackScreen() at "/" in Workshop {
     </p>
   } else {
     <RackTotals boards={@boards}/>
+    if @me.is_foreman { <IdleReserves/> }
     <RackTable boards={@boards}/>
   }
   if @is_listing { <DeliveryDialog on.close={@is_listing = false}/> }
