@@ -1,5 +1,5 @@
 // Joining, signing in, and a user's own account.
-import calls
+import calls { Edit }
 import server/backend { Password, Session, User }
 import ../share/joining { anyone_may_join }
 import ./access
@@ -14,6 +14,13 @@ pub data Me { name: UserName, is_foreman: Bool }
 
 export query me(user: User, db: State) -> Me {
   Me { name: db.names.get(user.id) else "Someone", is_foreman: access.is_foreman(user) }
+}
+
+// Everyone else sees this name beside the user's cuts.
+export mutation rename(user: User, edit db: State, name: Edit<UserName>) -> UserName {
+  chosen = name.over(db.names.get(user.id) else "Someone")
+  db.names.put(user.id, chosen)
+  chosen
 }
 
 // The page calls this twice: the first call mails a code, and the second brings it. Without that, a

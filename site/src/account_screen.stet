@@ -1,14 +1,48 @@
 // A user's own account.
-import ../../src/account
+import editing { Draft }
+import widgets/toasts
+import ../../src/account { UserName }
 import ./layout { Field, Workshop }
 
 view AccountScreen() at "/account" in Workshop {
-  var is_changed = false
+  live me = await Server.account.me()
 
   <title>"Your account"</title>
-  <h1>"Your account"</h1>
+  <header>
+    <hgroup>
+      <h1>"Your account"</h1>
+      <p>
+        if @me.is_foreman { "You're a foreman." } else { "You're a joiner." }
+      </p>
+    </hgroup>
+    <button class="narrow-only" on.click={Server.sign_out("/")}>"Sign out"</button>
+  </header>
+  <NameForm name={@me.name}/>
+  <PasswordForm/>
+}
+
+view NameForm(name: UserName) {
+  var draft = Draft.of(name)
+
   <form
-    class="card"
+    class="card short-form"
+    edits={edit @draft}
+    key={1}
+    on.submit={
+      await Server.account.rename(form)
+      toasts.show("Your name has been changed.", kind: :success)
+    }
+  >
+    <Field label="Your name" autocomplete="name" value={edit @draft}/>
+    <button>"Change name"</button>
+  </form>
+}
+
+view PasswordForm() {
+  var is_changed = false
+
+  <form
+    class="card short-form"
     on.submit={
       @is_changed = false
       await Server.account.change_password(form)
@@ -30,7 +64,7 @@ view AccountScreen() at "/account" in Workshop {
       required
       autocomplete="new-password"
     />
-    <button class="primary">"Change password"</button>
+    <button>"Change password"</button>
     <p role="status">
       if @is_changed { "Your password has been changed." }
     </p>

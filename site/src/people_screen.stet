@@ -1,5 +1,7 @@
 // The foreman's list of accounts. For anyone else the query is refused, and they get the error
 // page.
+import avatar { Avatar }
+import widgets/toasts
 import ../../src/people { Person }
 import ../../src/roles { Role }
 import ./layout { Field, Workshop }
@@ -8,16 +10,30 @@ view PeopleScreen() at "/people" in Workshop {
   live everyone = await Server.people.list()
 
   <title>"People"</title>
-  <h1>"People"</h1>
-  <ul class="list">
-    for person in @everyone { <PersonRow person={person}/> }
-  </ul>
-  <h2>"Invite someone"</h2>
+  <hgroup>
+    <h1>"People"</h1>
+    <p>"Joiners confirm cuts. Foremen also keep the rack, the jobs and this list."</p>
+  </hgroup>
+  <div class="columns">
+    <section class="wide">
+      <h2>"In the workshop"</h2>
+      <ul class="list">
+        for person in @everyone { <PersonRow person={person}/> }
+      </ul>
+    </section>
+    <section>
+      <h2>"Invite someone"</h2>
+      <InvitationForm/>
+    </section>
+  </div>
+}
+
+view InvitationForm() {
   <form
-    class="card"
     on.submit={
       await Server.people.invite(form)
       form.reset()
+      toasts.show("Invited. They'll be emailed a link to choose a password.", kind: :success)
     }
   >
     <Field label="Their name" name="name" required autocomplete="off"/>
@@ -25,9 +41,7 @@ view PeopleScreen() at "/people" in Workshop {
     <label>
       "Their role"
       <select name="role">
-        for role in Role.all key role {
-          <option value={role}>{role.name}</option>
-        }
+        for role in Role.all key role { <option value={role}>{role.name}</option> }
       </select>
     </label>
     <p class="muted">"A foreman can demote or disable any other foreman, including you."</p>
@@ -37,10 +51,12 @@ view PeopleScreen() at "/people" in Workshop {
 
 view PersonRow(person: Person) {
   <li tabindex="-1">
+    <Avatar name={person.name}/>
     <div>
-      "{person.name} ({person.email})"
+      {person.name}
       <small>
-        {person.role.name}
+        "{person.email} · {person.role.name}"
+        if person.is_disabled { ", disabled" }
         if person.is_invited { ", invited" }
       </small>
     </div>
