@@ -41,9 +41,22 @@ fieldset[name=code] { display: contents }
 
 .rack .drawing-cell { width: 40% }
 input.at-least { flex: 0 1 9rem; width: 9rem }
+.part-buttons { display: inline-flex; gap: 0.25rem }
 .stats { margin-block-end: 0.75rem }
 dialog:has(.fields) { width: 34rem }
 .mark { font-weight: 600 }
+.brief { font-weight: normal }
+
+/* On a phone, the figures share one row, and a board's drawing needs no label. */
+@media (width < 40rem) {
+  .stats { display: flex; flex-wrap: nowrap; gap: 1rem }
+  .stats > div { flex: 1 1 0; min-width: auto; display: flex; flex-direction: column; justify-content: space-between }
+  .stats dt { font-size: 0.75rem }
+  .stats dd { font-size: 1.1rem; white-space: nowrap }
+  .rack .drawing-cell { width: 100% }
+  .rack .drawing-cell::before { display: none }
+  input.at-least { flex: 1 1 100%; width: auto; max-width: none }
+}
 
 .saw-reminder {
   display: flex;
@@ -57,7 +70,7 @@ dialog:has(.fields) { width: 34rem }
   text-decoration: none;
 }
 
-@media print { .saw-reminder, main button, [role=tablist] { display: none } }
+@media print { .shell > header, .saw-reminder, main button, [role=tablist] { display: none } }
 
 .idle-reserves { border-inline-start: 4px solid var(--reserved); padding-block-end: 0.25rem }
 .idle-reserves h2 { margin: 0; font-size: 1rem }

@@ -7,7 +7,7 @@ import ./account { joined, signed_in }
 import ./boards { Listing, board_now, reserve }
 import ./jobs { job_now }
 import ./main { play }
-import ./parts { first_part, job_of, rails }
+import ./parts { Order, first_part, job_of, rails, seats }
 import ./people { invited }
 import ./plans { plan_in_words }
 import ./rack { list_boards, oak }
@@ -294,5 +294,23 @@ test "the foreman sees who has a board at the saw, and puts it back for them" wi
     office.click("Put it back")
     expect office.texts(css(".cut h2")) == ["B1"]
     expect becomes_true(5s, () => saw.has_text(css("main"), "You have no board at the saw."))
+  })
+}
+
+test "no screen is wider than a phone, even with the longest names" with test_tabs {
+  play(() => {
+    foreman = signed_in("admin")
+    name = "Restoration of the nave pews at the church of St Mary the Virgin, Long Crendon"
+    _ = list_boards(foreman, "2000, 2000, 2000", is_reserved: true)
+    job = job_of(foreman, [Order { ..seats(1500, 4), name }], name)
+    _ = job_of(foreman, [seats(1500, 2)], name)
+    cut_board(foreman, job, 1)
+    _ = take_to_saw(foreman, job, 2)
+    tab = foreman.open_tab("/")
+    tab.resize(360, 740)
+    for address in ["/", "/boards/1", "/jobs", "/jobs/1", "/jobs/1?tab=pieces", "/saw", "/people"] {
+      tab.visit(address)
+      expect not tab.overflows_horizontally(css("html"))
+    }
   })
 }

@@ -2,7 +2,8 @@
 // import that file here.
 import calls { CallError }
 import site
-import ./layout { Doorway, Layout }
+import ./doorway { Doorway }
+import ./layout { Layout }
 import ./account_screen
 import ./board_screen
 import ./job_screen

@@ -46,7 +46,7 @@ view Segments(pieces: List<CutPiece>, leftover: Int, is_kept: Bool) {
     }
   }
   if leftover > 0 {
-    fate = if is_kept { "Rack" } else { "Scrap" }
+    fate = if is_kept { "Offcut" } else { "Scrap" }
     <div
       class="segment leftover"
       class.scrap={not is_kept}

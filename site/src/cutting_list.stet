@@ -34,6 +34,7 @@ fn Row.new(part: ListedPart) -> Row {
 }
 
 pub view CuttingList(job: Int, parts: List<ListedPart>, may_edit: Bool) {
+  var edited_id: Text? = none
   live rows = parts.map(part => Row(part))
   live columns = [
     data_table.column("name", "Piece"),
@@ -54,21 +55,25 @@ pub view CuttingList(job: Int, parts: List<ListedPart>, may_edit: Bool) {
         </span>
         "length" => "{row.length} mm"
         "actions" => if may_edit and parts.first_where(it => it.id == row.id) is some(part) {
-          <PartButtons part={part}/>
+          <span class="part-buttons">
+            <PartButtons part={part} on.edit={@edited_id = part.id}/>
+          </span>
         }
         else => "{@table.cell_text(row, field)}"
       }
     }
   </data_table.Table>
   if @table.page_count > 1 { <data_table.Footer table={@table}/> }
+  if parts.first_where(it => it.id == @edited_id) is some(part) {
+    <EditPartDialog part={part} on.close={@edited_id = none}/>
+  }
 }
 
-view PartButtons(part: ListedPart) {
+view PartButtons(part: ListedPart, on.edit) {
   live name = part.order.name
   live decision = calls.deciding_on(part)
-  var is_editing = false
 
-  <button class="ghost icon small" aria-label="Edit {@name}" on.click={@is_editing = true}>
+  <button class="ghost icon small" aria-label="Edit {@name}" on.click={on.edit()}>
     <Icon name={icons.pencil}/>
   </button>
   if part.cut_count == 0 {
@@ -87,8 +92,5 @@ view PartButtons(part: ListedPart) {
     >
       <Icon name={icons.x}/>
     </button>
-  }
-  if @is_editing {
-    <EditPartDialog part={part} on.close={@is_editing = false}/>
   }
 }

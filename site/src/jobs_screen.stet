@@ -57,7 +57,7 @@ view JobCard(summary: JobSummary) {
       if summary.unplaced > 0 {
         <span class="badge danger end">"No board for {summary.unplaced}"</span>
       } else if summary.cut < summary.ordered {
-        <span class="badge primary end">"Ready to cut"</span>
+        <span class="badge end">"Ready to cut"</span>
       } else if summary.ordered > 0 {
         <span class="badge success end">"All cut"</span>
       }

@@ -76,19 +76,6 @@ pub view Workshop(children: view()) in Layout {
   </div>
 }
 
-// Goes around the screens that a visitor can use.
-pub view VisitorLayout(children: view()) in Layout { <Doorway>children()</Doorway> }
-
-pub view Doorway(children: view()) {
-  <main class="doorway">
-    <hgroup>
-      <p class="name">"The Offcut Rack"</p>
-      <p>"Each piece from the shortest board that will do."</p>
-    </hgroup>
-    children()
-  </main>
-}
-
 // An input and its label. If what's typed is refused, Stet puts the reason after the label, inside
 // the div.
 pub view Field(label: Str, ...input) {<div><label>{label} <input .../></label></div>}

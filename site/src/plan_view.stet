@@ -78,7 +78,7 @@ view AtSawRow(taken: AtSaw, is_foreman: Bool) {
         "{if taken.is_mine { "You have" } else { "{taken.joiner} has" }} {@mark} at the saw"
       </span>
       <small>
-        "{taken.piece_count.with_noun("piece", "pieces")}, taken "
+        "{taken.piece_count.with_noun("piece", "pieces")} · "
         <RelativeTime at={taken.since} is_past={true}/>
       </small>
     </div>

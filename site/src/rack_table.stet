@@ -63,7 +63,11 @@ pub view RackTable(boards: List<RackBoard>) {
       match field {
         "mark" => {
           <a class="row-link mark" href="/boards/{row.number}">{row.mark}</a>
-          <span class="narrow-only">" {row.wood} {row.section}"</span>
+          <span class="narrow-only brief">
+            " {row.wood} {row.section}"
+            if not row.place.is_blank() { " · {row.place}" }
+            if row.is_reserved { " · for seats" }
+          </span>
         }
         "length" => "{row.length} mm"
         "drawing" => <Plank

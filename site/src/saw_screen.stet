@@ -84,7 +84,11 @@ view TicketView(ticket: OwnTicket) {
       for i, piece in @cut.pieces key i {
         // The boxes only help the joiner keep their place, so they aren't saved.
         <li>
-          <label><input type="checkbox"/><b>"{piece.length} mm"</b><span>{piece.name}</span></label>
+          <label>
+            <input type="checkbox" data-never-store=""/>
+            <b>"{piece.length} mm"</b>
+            <span>{piece.name}</span>
+          </label>
         </li>
       }
     </ol>
