@@ -5,7 +5,7 @@ import ./state { Saw, State }
 import ./tickets
 
 // `cuts` has the board with the longest piece first. `unplaced` has the pieces that no board fits.
-pub data Layout { cuts: List<Cut>, unplaced: List<Need> }
+pub data Layout { cuts: List<Cut>, at_saw: List<Cut>, unplaced: List<Need> }
 
 // What's at the saw for this job is left out, so that two joiners don't cut the same pieces.
 pub fn layout_of(db: State, job: Int) -> Layout {
@@ -20,7 +20,11 @@ pub fn layout_of(db: State, job: Int) -> Layout {
     }
   }
 
-  Layout { cuts: by_board.map((at, pieces) => cut_of(job, boards[at], pieces, db.saw)), unplaced }
+  Layout {
+    cuts: by_board.map((at, pieces) => cut_of(job, boards[at], pieces, db.saw)),
+    at_saw,
+    unplaced,
+  }
 }
 
 // The layout of each open job, by its number.

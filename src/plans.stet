@@ -117,12 +117,13 @@ fn shortages(db: State, layout: Layout) -> List<Shortage> {
 
 // A reserved board is only suggested if the piece fits beside the seats that this job puts in it.
 fn obstacle_to(db: State, need: Need, layout: Layout) -> Obstacle {
+  job_cuts = layout.cuts + layout.at_saw
   var has_stock = false, would_do = List<(Int, Int)>()
   for row in db.boards.all() {
     (number, board) = (row.key(), row.value())
     if not board.is_on_rack or board.stock != need.stock { continue }
     has_stock = true
-    spare = layout.cuts.first_where(cut => cut.board == number)?.leftover else board.remainder
+    spare = job_cuts.first_where(cut => cut.board == number)?.leftover else board.remainder
     if board.is_reserved and not need.is_seat and spare >= need.length {
       would_do.push((spare, number))
     }

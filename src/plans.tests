@@ -7,6 +7,7 @@ import ./jobs { job_now }
 import ./main { play }
 import ./parts { Order, job_of, rails, seats }
 import ./rack { ash, list_boards }
+import ./sawing { take_to_saw }
 import ./workshop { Settings }
 
 with scenarios
@@ -60,6 +61,16 @@ test "a piece that has no board is listed with what's in its way" {
     shortages = foreman.send(Server.plans.of_job(job)).shortages
     expect shortages.map(it => (it.length, it.count, it.obstacle))
       == [(5000, 1, :too_short), (900, 2, :reserved(3)), (400, 1, :no_stock)]
+  })
+}
+
+test "a reserved board isn't suggested for a piece if the seat on it at the saw leaves no room" {
+  play(() => {
+    foreman = signed_in("admin")
+    _ = list_boards(foreman, "4000", is_reserved: true)
+    job = job_of(foreman, [seats(3900), rails(900)])
+    _ = take_to_saw(foreman, job, 1)
+    expect foreman.send(Server.plans.of_job(job)).shortages.map(it => it.obstacle) == [:too_short]
   })
 }
 
