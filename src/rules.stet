@@ -8,57 +8,50 @@ pub State is saved_state.Stored {
   staff_role = Role.foreman.rank()
 
   fn rules(before: State, after: State, edit tx: saved_state.Tx) {
-    // A new table won't compile until it's listed here.
+    // A new table won't compile until it's listed here. Give it a rule below.
     State {
-      names,
-      boards,
-      jobs,
-      parts,
-      tickets,
-      pieces,
-      saw,
+      names: _,
+      boards: _,
+      jobs: _,
+      parts: _,
+      tickets: _,
+      pieces: _,
+      saw: _,
       last_board_number: _,
       last_job_number: _,
     } = after
 
     is_foreman = tx.role >= Role.foreman.rank()
-    held = before.tickets.get(tx.user_id)
-
-    only_own_name = names.all_changes(before.names, (member_id, _, _) => member_id == tx.user_id)
+    only_own_name = after.names.all_changes(before.names, (id, _, _) => id == tx.user_id)
     tx.guard_rule("only a foreman can set someone else's name", is_foreman or only_own_name)
 
-    same_reserved = boards.all_changes(before.boards, (_, was, now) => {
-      (was?.is_reserved == true) == (now?.is_reserved == true)
-    })
-
-    kept_reserved =
-      tx.keeps_rule("only a foreman can reserve or release a board", is_foreman or same_reserved)
+    kept_reserved = tx.keeps_rule(
+      "only a foreman can reserve or release a board",
+      is_foreman or has_same_reserves(before, after),
+    )
     proved require kept_reserved
 
-    only_sawn = boards.all_changes(before.boards, (number, was, now) => {
-      held?.cut.board == number and is_only_sawn(was, now)
-    })
-
-    kept_boards =
-      tx.keeps_rule("only a foreman can list, correct or remove a board", is_foreman or only_sawn)
+    kept_boards = tx.keeps_rule(
+      "only a foreman can list, correct or remove a board",
+      is_foreman or saws_only_own_board(before, after, tx.user_id),
+    )
     proved require kept_boards
 
-    same_jobs = jobs.all_changes(before.jobs, (_, _, _) => false)
-      and parts.all_changes(before.parts, (_, was, now) => is_only_counted(was, now))
-    kept_jobs = tx.keeps_rule("only a foreman can change a job", is_foreman or same_jobs)
+    kept_jobs =
+      tx.keeps_rule("only a foreman can change a job", is_foreman or has_same_jobs(before, after))
     proved require kept_jobs
 
-    kept_saw = tx.keeps_rule("only a foreman can set the saw", is_foreman or saw == before.saw)
+    kept_saw =
+      tx.keeps_rule("only a foreman can set the saw", is_foreman or after.saw == before.saw)
     proved require kept_saw
 
-    own_tickets = tickets.all_changes(before.tickets, (joiner_id, _, now) => {
-      joiner_id == tx.user_id or (is_foreman and now is none)
-    })
-
-    kept_tickets = tx.keeps_rule("only a foreman can put back someone else's board", own_tickets)
+    kept_tickets = tx.keeps_rule(
+      "only a foreman can put back someone else's board",
+      changes_own_ticket(before, after, tx.user_id, is_foreman),
+    )
     proved require kept_tickets
 
-    own_pieces = pieces.all_changes(before.pieces, (_, was, now) => {
+    own_pieces = after.pieces.all_changes(before.pieces, (_, was, now) => {
       if was is none { now?.joiner_id == tx.user_id } else { is_foreman and now is none }
     })
 
@@ -66,37 +59,23 @@ pub State is saved_state.Stored {
       tx.keeps_rule("a cut is in its joiner's name, and only a foreman can undo it", own_pieces)
     proved require kept_pieces
 
-    as_shown = pieces.all_new_values(
-      before.pieces,
-      piece => piece.board,
-      number => {
-        held is some(ticket)
-          and ticket.cut.board == number
-          and before.boards.get(number)?.remainder == ticket.cut.board_length
-      },
+    kept_as_shown = tx.keeps_rule(
+      "a board is only cut at the length that the plan showed",
+      cuts_as_shown(before, after, tx.user_id),
     )
-    kept_as_shown =
-      tx.keeps_rule("a board is only cut at the length that the plan showed", as_shown)
     proved require kept_as_shown
 
-    only_seats = pieces.all_new_values(
-      before.pieces,
-      piece => (piece.board, copy piece.part_id),
-      ((number, part_id)) => {
-        before.boards.get(number)?.is_reserved == false
-          or before.parts.get(part_id)?.is_seat == true
-      },
+    kept_seats = tx.keeps_rule(
+      "nothing but a seat is cut from a reserved board",
+      spares_reserved_boards(before, after),
     )
-    kept_seats = tx.keeps_rule("nothing but a seat is cut from a reserved board", only_seats)
     proved require kept_seats
 
-    // Without this, a board could be made to add up by changing its length.
-    same_length = boards.all_changes(before.boards, (_, was, now) => {
-      was is not some(board) or board.remainder == board.length or now?.length == board.length
-    })
-
-    kept_length = tx.keeps_rule("a board that has been cut keeps its listed length", same_length)
-    proved require kept_length
+    kept_lengths = tx.keeps_rule(
+      "a board that has been cut keeps its listed length",
+      keeps_listed_lengths(before, after),
+    )
+    proved require kept_lengths
   }
 
   // A release also tests these on the rows that it starts with.
@@ -127,6 +106,21 @@ pub State is saved_state.Stored {
   }
 }
 
+// ## Who may change what
+
+fn has_same_reserves(before: State, after: State) -> Bool {
+  after.boards.all_changes(before.boards, (_, was, now) => {
+    (was?.is_reserved == true) == (now?.is_reserved == true)
+  })
+}
+
+fn saws_only_own_board(before: State, after: State, user_id: Str) -> Bool {
+  held = before.tickets.get(user_id)
+  after.boards.all_changes(before.boards, (number, was, now) => {
+    held?.cut.board == number and is_only_sawn(was, now)
+  })
+}
+
 // Whether the board is just as it was, except that it may be shorter, and may have become scrap.
 fn is_only_sawn(was: Board?, now: Board?) -> Bool {
   (some(whole), some(sawn)) = (was, now) else return false
@@ -135,7 +129,50 @@ fn is_only_sawn(was: Board?, now: Board?) -> Bool {
     and (whole.is_on_rack or not sawn.is_on_rack)
 }
 
+fn has_same_jobs(before: State, after: State) -> Bool {
+  after.jobs.all_changes(before.jobs, (_, _, _) => false)
+    and after.parts.all_changes(before.parts, (_, was, now) => is_only_counted(was, now))
+}
+
 fn is_only_counted(was: Part?, now: Part?) -> Bool {
   (some(earlier), some(later)) = (was, now) else return false
   Part { ..earlier, cut_count: 0 } == Part { ..later, cut_count: 0 }
+}
+
+fn changes_own_ticket(before: State, after: State, user_id: Str, is_foreman: Bool) -> Bool {
+  after.tickets.all_changes(before.tickets, (joiner_id, _, now) => {
+    joiner_id == user_id or (is_foreman and now is none)
+  })
+}
+
+// ## What binds the foreman too
+
+fn cuts_as_shown(before: State, after: State, user_id: Str) -> Bool {
+  shown = before.tickets.get(user_id)?.cut
+  after.pieces.all_new_values(
+    before.pieces,
+    piece => piece.board,
+    number => {
+      shown is some(cut)
+        and cut.board == number
+        and before.boards.get(number)?.remainder == cut.board_length
+    },
+  )
+}
+
+fn spares_reserved_boards(before: State, after: State) -> Bool {
+  after.pieces.all_new_values(
+    before.pieces,
+    piece => (piece.board, copy piece.part_id),
+    ((number, part_id)) => {
+      before.boards.get(number)?.is_reserved == false or before.parts.get(part_id)?.is_seat == true
+    },
+  )
+}
+
+// Without this, a board could be made to add up by changing its length.
+fn keeps_listed_lengths(before: State, after: State) -> Bool {
+  after.boards.all_changes(before.boards, (_, was, now) => {
+    was is not some(board) or board.remainder == board.length or now?.length == board.length
+  })
 }

@@ -7,6 +7,14 @@ import ./state { Board, State, Ticket }
 
 // Returns why this cut can no longer be made, or none if it can.
 pub fn objection(db: State, cut: Cut) -> Text? {
+  // No cut goes ahead on a board that isn't on the rack just as the joiner saw it.
+  claim if result is none {
+    db.boards.row(cut.board) is some(found)
+      and found.is_on_rack
+      and found.remainder == cut.board_length
+      and found.stock == cut.stock
+  }
+
   mark = timber.mark(cut.board)
   board = db.boards.get(cut.board) else return "{mark} has been removed from the list."
   if board_objection(db, board, cut) is some(reason) { return reason }
