@@ -1,0 +1,95 @@
+#!/usr/bin/env python3
+"""Runs the built server with 2,000 boards of one stock and ten jobs of the largest size.
+
+It checks one whole plan against a plain version of the rule, and then cuts its first board.
+"""
+import http.cookiejar
+import json
+import os
+import random
+import subprocess
+import time
+import urllib.request
+
+OAK = {"wood": "Oak", "thickness": 32, "width": 280}
+KERF = 3
+FOREMAN = {"email": "foreman@example.com", "password": "a-long-password"}
+browser = urllib.request.build_opener(
+    urllib.request.ProxyHandler({}), urllib.request.HTTPCookieProcessor(http.cookiejar.CookieJar())
+)
+
+
+def call(export, **arguments):
+    request = urllib.request.Request(
+        f"{os.environ['URL']}/_calls/{export}",
+        json.dumps(arguments).encode(),
+        {"content-type": "application/json", "origin": os.environ["URL"]},
+    )
+    with browser.open(request, timeout=60) as reply:
+        return json.loads(reply.read() or "null")
+
+
+def wait_for_server():
+    for _ in range(300):
+        try:
+            return browser.open(f"{os.environ['URL']}/healthz").close()
+        except OSError:
+            time.sleep(0.1)
+    raise SystemExit("The server didn't start.")
+
+
+def fill_rack(chance):
+    rack = {}
+    for _ in range(20):
+        lengths = [chance.randint(300, 6000) for _ in range(100)]
+        tally = " ".join(map(str, lengths))
+        delivery = {"stock": OAK, "lengths": tally, "place": "", "is_reserved": False}
+        rack.update(zip(call("rack/add", delivery=delivery), lengths))
+    return rack
+
+
+def add_job(chance):
+    job = call("jobs/add", details={"name": "Cathedral", "due": None})
+    lengths = [chance.randint(100, 4000) for _ in range(8)]
+    for length in lengths:
+        order = {"name": "Rail", "stock": OAK, "length": length, "quantity": 250, "is_seat": False}
+        call("parts/add", job=job, order=order)
+    return job, lengths * 250
+
+
+def plain_plan(rack, pieces):
+    left, plan = dict(rack), {}
+    for piece in sorted(pieces, reverse=True):
+        fitting = [(length, number) for number, length in left.items() if length >= piece]
+        if fitting:
+            length, number = min(fitting)
+            left[number] = max(0, length - piece - KERF)
+            plan.setdefault(number, []).append(piece)
+    return plan
+
+
+def check_workshop():
+    call("account/sign_in", **FOREMAN)
+    chance = random.Random(1)
+    rack = fill_rack(chance)
+    job, pieces = [add_job(chance) for _ in range(10)][0]
+
+    started = time.monotonic()
+    cuts = [planned["cut"] for planned in call("plans/of_job", job=job)["cuts"]]
+    print(f"A plan of {len(cuts)} boards took {time.monotonic() - started:.2f} s.")
+    plan = {cut["board"]: [piece["length"] for piece in cut["pieces"]] for cut in cuts}
+    assert plan == plain_plan(rack, pieces)
+
+    call("sawing/take_board", seen=cuts[0])
+    call("sawing/confirm", ticket_id=call("sawing/mine")["id"])
+    assert call("boards/one", number=cuts[0]["board"])["board"]["length"] == cuts[0]["leftover"]
+
+
+settings = {"ADMIN_EMAIL": FOREMAN["email"], "ADMIN_PASSWORD": FOREMAN["password"]}
+server = subprocess.Popen([os.environ["PROGRAM"]], env={**os.environ, **settings})
+try:
+    wait_for_server()
+    check_workshop()
+finally:
+    server.terminate()
+    server.wait()
