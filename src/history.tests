@@ -23,11 +23,23 @@ test "a board's screen accounts for all of its length, cut by cut" with test_tab
     expect tab.texts(css(".made span")) == ["1 × Seat 2000", "2 × Rail 900"]
     expect tab.has_text(css(".made:last-child"), "All Saints · ann · Mar 1, 2027")
     expect not tab.is_visible("Undo")
+    expect foreman.open_tab("/boards/1").texts(css(".made:has(button) span")) == ["2 × Rail 900"]
 
     tab.click("St Mary's")
     tab.click("Already cut")
     expect tab.texts(css(".made span")) == ["1 × Seat 2000"]
     expect tab.has_text(css(".made"), "B1 · tom")
+  })
+}
+
+test "a job lists its latest cut first" with test_tabs {
+  play(() => {
+    foreman = signed_in("admin")
+    _ = list_boards(foreman, "1000, 500")
+    job = job_of(foreman, [rails(900), rails(400)])
+    for board in [1, 2] { cut_board(foreman, job, board) }
+    tab = foreman.open_tab("/jobs/{job}?tab=done")
+    expect tab.texts(css(".made span")) == ["1 × Rail 400", "1 × Rail 900"]
   })
 }
 

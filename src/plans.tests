@@ -117,6 +117,18 @@ test "a joiner reads the plan: its boards, sums, shortages and totals" with test
   })
 }
 
+test "with an empty rack, every piece is short, and a joiner can't edit the list" with test_tabs {
+  play(() => {
+    tab = joined("tom").open_tab("/jobs/{job_of(signed_in("admin"), [rails(900, 3)])}")
+    expect tab.texts(css(".stats dd")) == ["0 of 3", "0", "0 mm", "3"]
+    expect tab.has_text(css(".shortages li"), "3 × Rail, 900 mm")
+    expect tab.is_visible("There's no Oak 32 × 280 on the rack.")
+    tab.click("Pieces")
+    expect tab.texts(css("tbody strong")) == ["Rail"]
+    expect not tab.is_visible("Add piece") and not tab.is_visible("Edit Rail")
+  })
+}
+
 test "the boards and their pieces are drawn to one scale" with test_tabs {
   play(() => {
     foreman = signed_in("admin")

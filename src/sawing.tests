@@ -121,6 +121,42 @@ test "a cut is refused if another joiner has shortened the board, even if it wou
   })
 }
 
+test "the refusal names whoever cut the board last" {
+  play(() => {
+    (foreman, tom) = (signed_in("admin"), joined("tom"))
+    _ = list_boards(foreman, "4000")
+    cut_board(joined("ann"), job_of(foreman, [rails(500)]), 1)
+    ticket = take_to_saw(tom, job_of(foreman, [rails(500)]), 1)
+    cut_board(joined("bo"), job_of(foreman, [rails(500)]), 1)
+    expect tom.send(Server.sawing.confirm(ticket)) fails e and e.message.starts_with("bo has")
+  })
+}
+
+test "if the foreman lowers a count while two joiners are sawing, the job gets no extra piece" {
+  play(() => {
+    (foreman, tom, ann) = (signed_in("admin"), joined("tom"), joined("ann"))
+    _ = list_boards(foreman, "2x1000")
+    job = job_of(foreman, [rails(900, 2)])
+    (toms, anns, part) = (take_to_saw(tom, job, 1), take_to_saw(ann, job, 2), first_part(tom, job))
+    _ = foreman.send(Server.parts.update(part.id, Edit.of(part.order, rails(900))))
+    tom.send(Server.sawing.confirm(toms))
+    expect ann.send(Server.sawing.confirm(anns)) fails e
+      and e.message == "The job no longer needs that many of Rail."
+  })
+}
+
+test "to replace a spoiled piece, the foreman asks for one more" {
+  play(() => {
+    foreman = signed_in("admin")
+    _ = list_boards(foreman, "4000")
+    job = job_of(foreman, [rails(900, 2)])
+    cut_board(foreman, job, 1)
+    part = first_part(foreman, job)
+    _ = foreman.send(Server.parts.update(part.id, Edit.of(part.order, rails(900, 3))))
+    expect plan_in_words(foreman, job) == ["B1: 900+3, keep 1291"]
+  })
+}
+
 test "of four joiners who confirm cuts of one board at once, one succeeds" {
   play(() => {
     simulate(only: [], () => {
@@ -240,6 +276,20 @@ test "a joiner takes a board to the saw, and its leftover goes back on the rack"
   })
 }
 
+test "the saw screen says when a leftover is scrap, or when there's none" with test_tabs {
+  play(() => {
+    foreman = signed_in("admin")
+    _ = list_boards(foreman, "1000, 902")
+    tab = foreman.open_tab("/jobs/{job_of(foreman, [rails(900, 2)])}")
+    tab.click("Take B1 to the saw")
+    expect tab.is_visible("The last 97 mm goes in the scrap bin.")
+    tab.click("Put it back uncut")
+    tab.click("Take B2 to the saw")
+    expect tab.is_visible("That uses up the board.")
+    expect tab.is_visible("900 in pieces + 2 in saw cuts + 0 left = 902 mm")
+  })
+}
+
 test "a joiner who is beaten to a board is told by whom, and gets a new plan" with test_tabs {
   play(() => {
     foreman = signed_in("admin")
@@ -290,6 +340,7 @@ test "the foreman sees who has a board at the saw, and puts it back for them" wi
     expect not joined("ann").open_tab("/jobs/{job}").is_visible("Put B1 back")
     (office, saw) = (foreman.open_tab("/jobs/{job}"), tom.open_tab("/saw"))
     expect office.is_visible("tom has B1 at the saw") and office.count(css(".cut")) == 0
+    expect office.texts(css(".stats dd")) == ["0 of 1", "1", "0 mm", "0"]
     office.click("Put B1 back")
     office.click("Put it back")
     expect office.texts(css(".cut h2")) == ["B1"]
