@@ -1,0 +1,64 @@
+// Each thing that a foreman can change under a joiner's ticket, or under a cut that's been made.
+import calls { Edit, Seen }
+import server/scenarios { TestClient }
+import ./account { joined, signed_in }
+import ./boards { Listing, reserve }
+import ./jobs { job_now }
+import ./main { play }
+import ./parts { first_part, job_of, rails }
+import ./rack { list_boards, oak }
+import ./sawing { cut_board, take_to_saw }
+
+with scenarios
+
+table Meddling  | refusal: Str {
+  reserve_board | "B1 is reserved for seats, and Rail isn't one. Only the foreman can release it."
+  scrap_board   | "B1 has been scrapped."
+  correct_board | "The foreman has corrected B1 to 3900 mm of Oak 32 × 280."
+  remove_board  | "B1 has been removed from the list."
+  close_job     | "St Mary's has been closed."
+  remove_job    | "The job has been deleted."
+  lengthen_part | "The foreman has changed Rail to 950 mm of Oak 32 × 280."
+  lower_count   | "The job no longer needs that many of Rail."
+  remove_part   | "Rail has been taken off the job."
+}
+
+fn meddle(foreman: TestClient, job: Int, meddling: Meddling) {
+  (record, part) = (foreman.send(Server.boards.one(1)), first_part(foreman, job))
+  shorter = Listing { stock: oak, length: 3900, place: "" }
+  match meddling {
+    :reserve_board => reserve(foreman, 1)
+    :scrap_board => foreman.send(Server.boards.set_on_rack(Seen.of(record.board), false))
+    :correct_board => _ = foreman.send(Server.boards.correct(1, Edit.of(record.listing, shorter)))
+    :remove_board => foreman.send(Server.boards.remove(Seen.of(record.board)))
+    :close_job => foreman.send(Server.jobs.set_closed(job_now(foreman, job), true))
+    :remove_job => foreman.send(Server.jobs.remove(job_now(foreman, job)))
+    :lengthen_part =>
+      _ = foreman.send(Server.parts.update(part.id, Edit.of(part.order, rails(950, 2))))
+    :lower_count => _ = foreman.send(Server.parts.update(part.id, Edit.of(part.order, rails(900))))
+    :remove_part => foreman.send(Server.parts.remove(Seen.of(part)))
+  }
+}
+
+test "a joiner is told what the foreman has changed while they were at the saw" {
+  play(() => {
+    (foreman, tom) = (signed_in("admin"), joined("tom"))
+    _ = list_boards(foreman, "4000")
+    job = job_of(foreman, [rails(900, 2)])
+    (ticket, meddling) = (take_to_saw(tom, job, 1), each(Meddling.all))
+    meddle(foreman, job, meddling)
+    expect tom.send(Server.sawing.confirm(ticket)) fails e and e.message == meddling.refusal
+  })
+}
+
+test "what has been cut can't be edited or deleted out of the record" {
+  play(() => {
+    foreman = signed_in("admin")
+    _ = list_boards(foreman, "4000")
+    job = job_of(foreman, [rails(900, 2)])
+    cut_board(foreman, job, 1)
+    meddling: Meddling =
+      each(:correct_board, :remove_board, :remove_job, :lengthen_part, :lower_count, :remove_part)
+    expect meddle(foreman, job, meddling) fails e and e.message.contains("been cut")
+  })
+}
