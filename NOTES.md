@@ -5,6 +5,7 @@ The brief leaves these open. Each has the answer that the app gives today.
 
 - **Does the leftover of a reserved board stay reserved?** Yes, since only the foreman may release a board. If it's too short to keep, it's scrap like any other.
 - **Is there one plan for the workshop, or one for each job?** One for each job. Two jobs may therefore count on the same board. Both plans say so, and the first cut to be confirmed gets it.
+- **Should a seat go in a reserved board even when a free one is shorter?** No. It takes the shortest that fits, and the reserved one only in a tie.
 - **May a piece be ripped or planed from a bigger section?** No. Its wood and section have to match the board's.
 - **Which units?** Whole millimetres.
 
@@ -13,8 +14,8 @@ Who may do what:
 
 - Nobody sees anything without signing in, and only people whom a foreman has invited can sign in.
 - Everyone in the workshop sees the whole rack, every job and every cut. Only a foreman sees email addresses.
-- A joiner takes boards to the saw and confirms cuts, in their own name only.
-- A foreman can do that too. Only a foreman lists, corrects, scraps or removes boards, enters jobs and their pieces, undoes a cut, changes the saw's settings, and looks after accounts.
+- A joiner takes boards to the saw and confirms cuts, under their own account only.
+- A foreman can do that too. Only a foreman lists, corrects, scraps or removes boards, enters jobs and their pieces, undoes a cut, puts back someone else's board, changes the saw's settings, and looks after accounts.
 
 Timber:
 
@@ -24,3 +25,28 @@ Timber:
 - Nothing but a seat is cut from a reserved board.
 - A job never gets more of a piece than it asked for.
 - A plan places the longest pieces first, each in the shortest board that fits.
+
+## Other rules
+The rack:
+
+- A board's number, such as B12, stays with its leftover, and is never given to another board.
+- A length is 20 to 15000 mm. Up to 100 boards are listed at a time, as in "4200, 3x2400".
+- Capitals and extra spaces in a wood's name don't matter, and nor does the order of thickness and width.
+- Once a board has been cut, only where it's kept can be edited, and it can't be removed. If it turns out to be wrong, the foreman scraps it and lists what's really there.
+- The foreman can put scrap back on the rack, however short, unless nothing is left of it.
+- The foreman is reminded of a reserved leftover that's shorter than every seat of its wood and section in any job.
+
+Jobs and plans:
+
+- A job has up to 2,000 pieces, and up to 500 of one kind. A closed job has no plan, and its pieces can't be edited.
+- Once some of a piece have been cut, only its name and number can change, and neither it nor its job can be deleted. To replace a spoiled one, raise the number.
+- A plan measures a board by what its longer pieces have left of it. Of two boards that are alike, it takes the lower number.
+- A saw cut follows each piece. It's 3 mm, or whatever is spare if that's less, so an exact fit needs none.
+- A leftover under 300 mm is scrap. The foreman can change that figure and the saw cut's width.
+
+At the saw:
+
+- A joiner has one board at the saw at a time, and confirms all of its pieces together. They can only take a cut that's in the plan at that moment.
+- That board and its pieces leave the job's plan until the cut is confirmed or put back. Other jobs can still use the board, with a warning.
+- The cut stays as it was shown, even if a better board turns up or the saw's settings change. It's refused if the board, the pieces or the job no longer allow it, and its pieces then go back in the plan.
+- The foreman can undo a board's latest cut. That puts the board back on the rack, and removes the cut from the record.
