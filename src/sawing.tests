@@ -158,15 +158,16 @@ test "to replace a spoiled piece, the foreman asks for one more" {
 
 test "of four joiners who confirm cuts of one board at once, one succeeds" {
   play(() => {
-    simulate(only: [], () => {
-      foreman = signed_in("admin")
-      _ = list_boards(foreman, "4000")
-      joiners = ["ann", "bo", "cy", "di"].map(name => joined(name))
-      ids = joiners.map(joiner => take_to_saw(joiner, job_of(foreman, [rails(500)]), 1))
-      replies = tasks.map_index(4, i => joiners[i].post_call(Server.sawing.confirm(ids[i])))
-      expect replies.count(reply => reply.status() < 300) == 1
-      expect board_now(foreman, 1).length == 3497
+    foreman = signed_in("admin")
+    _ = list_boards(foreman, "4000")
+    joiners = ["ann", "bo", "cy", "di"].map(name => joined(name))
+    ids = joiners.map(joiner => take_to_saw(joiner, job_of(foreman, [rails(500)]), 1))
+    replies = simulate(only: [], () => {
+      tasks.map_index(4, i => joiners[i].post_call(Server.sawing.confirm(ids[i])))
     })
+
+    expect replies.count(reply => reply.status() < 300) == 1
+    expect board_now(foreman, 1).length == 3497
   })
 }
 
