@@ -19,7 +19,7 @@ Open http://127.0.0.1:8081 and sign in. You're the foreman, and invite the joine
 
 It's also proved that the planner takes every piece that it's given, longest first, and puts each in the shortest board that will do. It leaves a piece out only if none will, and never asks more of a board than it has. Gathering the boards and pieces for it, and grouping its answer by board, are only tested.
 
-So is the rest: that a good cut is accepted, whether a leftover is scrap, who can sign in and read, races, lost replies and crashes, and all that the page shows. The test that calls every route by itself can't make up working calls to scrap or remove a board, so src/boards.tests tries those as a joiner.
+So is the rest: that a good cut is accepted, whether a leftover is scrap, who can sign in and read, races, lost replies and crashes, and all that the page shows.
 
 ## Reading the code
 - src/state.stet has the saved data, and src/rules.stet its rules. No table is private, since everyone who can sign in may read them all.

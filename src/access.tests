@@ -71,11 +71,10 @@ fn set_up_users(name: Str) -> Customer {
 }
 
 // Sends the calls whose arguments have to match a saved row, which the test can't make up. Each
-// set-up has its own stock, so that its plan doesn't choose the other's boards.
+// set-up has its own stock, so that its plan doesn't choose the other's boards. Leave scrapping and
+// removing a board to the test: it would replay ours, which are out of date once they've worked.
 fn use_the_workshop(foreman: TestClient, joiner: TestClient, stock: Stock) {
   boards = list_boards(foreman, "1206, 3x400", stock)
   cut_board(joiner, job_of(foreman, [Order { ..rails(600, 2), stock }]), boards[0])
-  foreman.send(Server.boards.set_on_rack(Seen.of(board_now(foreman, boards[1])), false))
-  foreman.send(Server.boards.remove(Seen.of(board_now(foreman, boards[2]))))
   _ = job_of(foreman, [Order { ..rails(300), stock }])
 }
