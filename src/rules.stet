@@ -76,6 +76,12 @@ pub State is saved_state.Stored {
       keeps_listed_lengths(before, after),
     )
     proved require kept_lengths
+
+    kept_numbers = tx.keeps_rule(
+      "a board's or a job's number is never used again",
+      has_new_numbers(before, after),
+    )
+    proved require kept_numbers
   }
 
   // A release also tests these on the rows that it starts with.
@@ -103,6 +109,12 @@ pub State is saved_state.Stored {
     )
     kept_counts = checks.keeps_rule("every piece that's cut counts toward its job", counted)
     proved require kept_counts
+
+    kept_last = checks.keeps_rule(
+      "no board or job is numbered past the last number",
+      records_last_numbers(before, after),
+    )
+    proved require kept_last
   }
 }
 
@@ -175,4 +187,27 @@ fn keeps_listed_lengths(before: State, after: State) -> Bool {
   after.boards.all_changes(before.boards, (_, was, now) => {
     was is not some(board) or board.remainder == board.length or now?.length == board.length
   })
+}
+
+// ## Numbers
+
+// The last number never goes down, and a new row's is above it. So it can't be a removed row's.
+fn has_new_numbers(before: State, after: State) -> Bool {
+  after.last_board_number >= before.last_board_number
+    and after.last_job_number >= before.last_job_number
+    and after.boards.all_changes(before.boards, (number, was, _) => {
+      was is not none or number > before.last_board_number
+    })
+    and after.jobs.all_changes(before.jobs, (number, was, _) => {
+      was is not none or number > before.last_job_number
+    })
+}
+
+fn records_last_numbers(before: State, after: State) -> Bool {
+  after.boards.all_changes(before.boards, (number, was, _) => {
+    was is not none or number <= after.last_board_number
+  })
+    and after.jobs.all_changes(before.jobs, (number, was, _) => {
+      was is not none or number <= after.last_job_number
+    })
 }

@@ -21,9 +21,12 @@ fn rail_ticket(board: Int, board_length: Int) -> Ticket {
   Ticket { id: "ticket", cut, taken_at: Moment.epoch() }
 }
 
-// Tom has board 1 at the saw, board 2 is reserved, and Ann has cut a rail from board 3.
+const plank = Board { stock: oak, length: 900, remainder: 900, place: "", is_reserved: false }
+
+// Tom has board 1 at the saw, board 2 is reserved, and Ann has cut a rail from board 3. Board 4 and
+// job 2 have been removed.
 fn workshop() -> State {
-  var db = State {}
+  var db = State { last_board_number: 4, last_job_number: 2 }
   db.boards.insert(1, Board {
     stock: oak,
     length: 2000,
@@ -43,14 +46,7 @@ fn workshop() -> State {
   db.jobs.insert(1, Job { name: "St Mary's", due: none })
   db.parts.insert("rail", rail)
   db.tickets.insert("tom", rail_ticket(1, 2000))
-  db.boards.insert(3, Board {
-    stock: oak,
-    length: 900,
-    remainder: 900,
-    place: "",
-    is_reserved: false,
-  })
-
+  db.boards.insert(3, plank)
   force_cut(edit db, "earlier", 3, "ann")
   db
 }
@@ -91,6 +87,16 @@ fn edit_board(edit db: State, number: Int, change: fn(Board) -> Board) {
   db.boards.put(number, change(db.boards.get(number) else panic("the workshop has it")))
 }
 
+fn add_board(edit db: State, number: Int, last: Int) {
+  db.boards.put(number, plank)
+  db.last_board_number = last
+}
+
+fn add_job(edit db: State, number: Int, last: Int) {
+  db.jobs.put(number, Job { name: "Mine", due: none })
+  db.last_job_number = last
+}
+
 // Expects the edit to be the foreman's alone, by this rule.
 fn expect_foreman_only(rule: Str, make_edit: fn(edit State)) {
   expect broken_rule("fran", make_edit) is none
@@ -106,15 +112,14 @@ test "only a foreman can reserve or release a board" {
 
 test "only a foreman can list, correct or remove a board" {
   rule = "list, correct or remove a board"
-  board = Board { stock: oak, length: 900, remainder: 900, place: "", is_reserved: false }
-  expect_foreman_only(rule, db => db.boards.put(9, board))
-  expect_foreman_only(rule, db => db.boards.put(1, board))
+  expect_foreman_only(rule, db => add_board(edit db, 5, last: 5))
+  expect_foreman_only(rule, db => db.boards.put(1, plank))
   expect_foreman_only(rule, db => db.boards.remove(1))
 }
 
 test "only a foreman can change a job" {
-  number = each(1, 2)
-  expect_foreman_only("change a job", db => db.jobs.put(number, Job { name: "Mine", due: none }))
+  number = each(1, 3)
+  expect_foreman_only("change a job", db => add_job(edit db, number, last: 3))
   expect_foreman_only("change a job", db => db.parts.put("rail", Part {
     ..rail,
     is_seat: true,
@@ -171,4 +176,18 @@ test "timber can't go missing, or turn up from nowhere" {
 test "every piece that's cut counts toward its job" {
   expect broken_rule("fran", db => db.parts.put("rail", rail))
     == "every piece that's cut counts toward its job"
+}
+
+test "a number is never used again, even if its board or job has been removed" {
+  rule = "a board's or a job's number is never used again"
+  expect broken_rule("fran", db => add_board(edit db, 4, last: 5)) == rule
+  expect broken_rule("fran", db => add_job(edit db, 2, last: 3)) == rule
+  expect broken_rule("fran", db => { db.last_board_number = 3 }) == rule
+  expect broken_rule("fran", db => { db.last_job_number = 1 }) == rule
+}
+
+test "a number that has been used is recorded" {
+  rule = "no board or job is numbered past the last number"
+  expect broken_rule("fran", db => add_board(edit db, 5, last: 4)) == rule
+  expect broken_rule("fran", db => add_job(edit db, 3, last: 2)) == rule
 }
