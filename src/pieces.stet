@@ -3,10 +3,24 @@
 import server/backend { Tx }
 import ../share/cuts { CutPiece }
 import ./state { Board, Part, Piece, State, Ticket }
+import ./tickets
 
-// The caller has checked that there's no objection to the ticket.
 pub fn record_cut(edit db: State, edit tx: Tx, ticket: Ticket) {
-  for piece in ticket.cut.pieces { saw_off(edit db, edit tx, ticket, piece) }
+  proved require tickets.can_be_made(db, ticket.cut)
+
+  for done, piece in ticket.cut.pieces {
+    invariant has_counted(old db, db, ticket.cut.pieces[..done])
+    invariant has_shortened(old db, db, ticket.cut.board, ticket.cut.pieces[..done])
+    invariant every id: Text {
+      identical(db.pieces.row(id), (old db).pieces.row(id))
+        or ((old db).pieces.row(id) is none
+          and db.pieces.row(id) is some(saved)
+          and is_on(ticket, saved))
+    }
+
+    saw_off(edit db, edit tx, ticket, piece)
+  }
+
   board = db.boards.get(ticket.cut.board) else panic("a ticket that holds has a board")
   if not ticket.cut.keeps_leftover {
     db.boards.put(ticket.cut.board, Board { ..board, is_on_rack: false })
@@ -14,6 +28,12 @@ pub fn record_cut(edit db: State, edit tx: Tx, ticket: Ticket) {
 }
 
 fn saw_off(edit db: State, edit tx: Tx, ticket: Ticket, planned: CutPiece) {
+  // The job still needs this piece, and the board has room for it.
+  proved require db.parts.row(planned.part_id) is some(needed)
+    and needed.cut_count < needed.quantity
+  proved require db.boards.row(ticket.cut.board) is some(sawn)
+    and sawn.remainder >= planned.length + planned.kerf
+
   CutPiece { part_id, length, kerf, .. } = planned
   number = ticket.cut.board
   board = db.boards.get(number) else panic("a ticket that holds has a board")
@@ -43,4 +63,35 @@ pub fn restore(edit db: State, id: Str) {
   db.pieces.remove(id)
   db.boards.put(piece.board, Board { ..board, remainder, is_on_rack: true })
   db.parts.put(piece.part_id, Part { ..part, cut_count: part.cut_count - 1 })
+}
+
+// ## What the claims mean
+
+spec fn has_counted(before: State, after: State, sawn: [CutPiece]) -> Bool {
+  every id: Text {
+    match (before.parts.row(id), after.parts.row(id)) {
+      (some(was), some(now)) => now == Part { ..was, cut_count: now.cut_count }
+        and now.cut_count == was.cut_count + sawn.count(piece => piece.part_id == id)
+      (was, now) => was is none and now is none
+    }
+  }
+}
+
+spec fn has_shortened(before: State, after: State, number: Int, sawn: [CutPiece]) -> Bool {
+  before.boards.row(number) is some(was)
+    and after.boards.row(number) is some(now)
+    and now == Board { ..was, remainder: now.remainder }
+    and now.remainder == was.remainder - sawn.sum(piece => piece.length + piece.kerf)
+    and every other: Int {
+      other == number or identical(after.boards.row(other), before.boards.row(other))
+    }
+}
+
+spec fn is_on(ticket: Ticket, saved: Piece) -> Bool {
+  saved.cut_id == ticket.id
+    and saved.board == ticket.cut.board
+    and saved.job == ticket.cut.job
+    and ticket.cut.pieces.any(piece => {
+      piece.part_id == saved.part_id and piece.length == saved.length and piece.kerf == saved.kerf
+    })
 }

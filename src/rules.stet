@@ -71,11 +71,17 @@ pub State is saved_state.Stored {
     )
     proved require kept_seats
 
-    kept_lengths = tx.keeps_rule(
-      "a board that has been cut keeps its listed length",
-      keeps_listed_lengths(before, after),
+    kept_listings = tx.keeps_rule(
+      "a board that has been cut keeps its stock and listed length",
+      keeps_listings(before, after),
     )
-    proved require kept_lengths
+    proved require kept_listings
+
+    kept_parts = tx.keeps_rule(
+      "once some of a part have been cut, only its name and number can change",
+      keeps_cut_parts(before, after),
+    )
+    proved require kept_parts
 
     kept_numbers = tx.keeps_rule(
       "a board's or a job's number is never used again",
@@ -109,6 +115,12 @@ pub State is saved_state.Stored {
     )
     kept_counts = checks.keeps_rule("every piece that's cut counts toward its job", counted)
     proved require kept_counts
+
+    kept_matches = checks.keeps_rule(
+      "a piece counts toward a part of its own job, length, wood and section",
+      matches_parts(before, after),
+    )
+    proved require kept_matches
 
     kept_last = checks.keeps_rule(
       "no board or job is numbered past the last number",
@@ -183,9 +195,34 @@ fn spares_reserved_boards(before: State, after: State) -> Bool {
 }
 
 // Without this, a board could be made to add up by changing its length.
-fn keeps_listed_lengths(before: State, after: State) -> Bool {
+fn keeps_listings(before: State, after: State) -> Bool {
   after.boards.all_changes(before.boards, (_, was, now) => {
-    was is not some(board) or board.remainder == board.length or now?.length == board.length
+    was is not some(board)
+      or board.remainder == board.length
+      or (now?.length == board.length and now?.stock == board.stock)
+  })
+}
+
+// With keeps_listings, this keeps a piece matching its part after it has been cut. Removing such a
+// part would break its count.
+fn keeps_cut_parts(before: State, after: State) -> Bool {
+  after.parts.all_changes(before.parts, (_, was, now) => {
+    (some(earlier), some(later)) = (was, now) else return true
+    earlier.cut_count == 0 or is_same_kind(earlier, later)
+  })
+}
+
+fn is_same_kind(a: Part, b: Part) -> Bool {
+  a.job == b.job and a.stock == b.stock and a.length == b.length and a.is_seat == b.is_seat
+}
+
+fn matches_parts(before: State, after: State) -> Bool {
+  after.pieces.all_changes(before.pieces, (_, _, now) => {
+    now is not some(piece)
+      or (after.parts.get(piece.part_id) is some(part)
+        and part.job == piece.job
+        and part.length == piece.length
+        and after.boards.get(piece.board)?.stock == part.stock)
   })
 }
 

@@ -50,11 +50,13 @@ test "a joiner can't make up a cut that isn't the plan's" {
     (foreman, tom) = (signed_in("admin"), joined("tom"))
     _ = (list_boards(foreman, "1500, 4000"), list_boards(foreman, "4000", is_reserved: true))
     cut = shown_cut(tom, job_of(foreman, [rails(900)]), 1)
+    other_job = job_of(foreman, [rails(900)])
     from_long_board = Cut { ..cut, board: 2, board_length: 4000, leftover: 3097 }
     as_a_seat = cut.pieces.map(piece => CutPiece { ..piece, is_seat: true })
     for (made_up, reason) in [
       (copy from_long_board, "The plan for B2 has changed"),
       (Cut { ..cut, keeps_leftover: false }, "The plan for B1 has changed"),
+      (Cut { ..cut, job: other_job }, "Rail is for another job."),
       (Cut { ..from_long_board, board: 3, pieces: as_a_seat }, "B3 is reserved for seats"),
     ] {
       expect tom.send(Server.sawing.take_board(Seen.of(made_up))) fails e

@@ -3,7 +3,15 @@
 import ../share/cuts { CutPiece }
 
 const oak = Stock { wood: "Oak", thickness: 32, width: 280 }
+
+const other_stocks: List<Stock> = [
+  Stock { ..oak, wood: "Ash" },
+  Stock { ..oak, thickness: 22 },
+  Stock { ..oak, width: 90 },
+]
+
 const rail = Part { job: 1, name: "Rail", stock: oak, length: 600, quantity: 2, is_seat: false }
+const stile = Part { ..rail, name: "Stile" }
 
 fn rail_ticket(board: Int, board_length: Int) -> Ticket {
   piece = CutPiece { part_id: "rail", name: "Rail", is_seat: false, length: 600, kerf: 3 }
@@ -45,6 +53,7 @@ fn workshop() -> State {
 
   db.jobs.insert(1, Job { name: "St Mary's", due: none })
   db.parts.insert("rail", rail)
+  db.parts.insert("stile", stile)
   db.tickets.insert("tom", rail_ticket(1, 2000))
   db.boards.insert(3, plank)
   force_cut(edit db, "earlier", 3, "ann")
@@ -120,9 +129,10 @@ test "only a foreman can list, correct or remove a board" {
 test "only a foreman can change a job" {
   number = each(1, 3)
   expect_foreman_only("change a job", db => add_job(edit db, number, last: 3))
+  expect_foreman_only("change a job", db => db.parts.put("stile", Part { ..stile, is_seat: true }))
   expect_foreman_only("change a job", db => db.parts.put("rail", Part {
     ..rail,
-    is_seat: true,
+    quantity: 3,
     cut_count: 1,
   }))
 }
@@ -170,11 +180,43 @@ test "timber can't go missing, or turn up from nowhere" {
     ..board,
     length: 1000,
     remainder: 397,
-  })) == "a board that has been cut keeps its listed length"
+  })) == "a board that has been cut keeps its stock and listed length"
+}
+
+test "a board can't become another stock once it has been cut" {
+  stock = each(other_stocks)
+  expect broken_rule("fran", db => edit_board(edit db, 1, board => Board { ..board, stock }))
+    is none
+  expect broken_rule("fran", db => edit_board(edit db, 3, board => Board { ..board, stock }))
+    == "a board that has been cut keeps its stock and listed length"
+}
+
+// The workshop's rails, of which one has been cut, but for one thing that a piece has to match.
+fn unlike_rails() -> List<Part> {
+  counted = Part { ..rail, cut_count: 1 }
+  other_stocks.map(stock => Part { ..counted, stock })
+    + [Part { ..counted, length: 601 }, Part { ..counted, job: 2 }]
+}
+
+test "a piece can't count toward a part of another length, wood, section or job" {
+  var before = workshop()
+  before.parts.put("rail", each(unlike_rails()))
+  expect broken_rule("tom", before, db => force_cut(edit db, "new", 1, "tom"))
+    == "a piece counts toward a part of its own job, length, wood and section"
+}
+
+test "a part can't be changed from under the pieces that have been cut for it" {
+  renamed = Part { ..rail, name: "Bar", quantity: 9, cut_count: 1 }
+  changed = each(unlike_rails() + [Part { ..renamed, is_seat: true }])
+  expect broken_rule("fran", db => db.parts.put("rail", renamed)) is none
+  expect broken_rule("fran", db => db.parts.put("rail", changed))
+    == "once some of a part have been cut, only its name and number can change"
 }
 
 test "every piece that's cut counts toward its job" {
   expect broken_rule("fran", db => db.parts.put("rail", rail))
+    == "every piece that's cut counts toward its job"
+  expect broken_rule("fran", db => db.parts.remove("rail"))
     == "every piece that's cut counts toward its job"
 }
 

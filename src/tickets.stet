@@ -7,6 +7,8 @@ import ./state { Board, State, Ticket }
 
 // Returns why this cut can no longer be made, or none if it can.
 pub fn objection(db: State, cut: Cut) -> Text? {
+  claim (result is none) == can_be_made(db, cut)
+
   // No cut goes ahead on a board that isn't on the rack just as the joiner saw it.
   claim if result is none {
     db.boards.row(cut.board) is some(found)
@@ -48,6 +50,7 @@ fn last_joiner(db: State, board: Int) -> Text {
 
 fn piece_objection(db: State, board: Board, cut: Cut, piece: CutPiece) -> Text? {
   part = db.parts.get(piece.part_id) else return "{piece.name} has been taken off the job."
+  if part.job != cut.job { return "{part.name} is for another job." }
   if part.length != piece.length or part.stock != board.stock {
     return "The foreman has changed {part.name} to {part.length} mm of {part.stock.label()}."
   }
@@ -71,4 +74,25 @@ pub fn standing(db: State) -> Map<Text, Ticket> {
   }
 
   found
+}
+
+// ## What the claims mean
+
+// The board is on the rack as the cut shows it, and an open job needs all of the pieces.
+pub spec fn can_be_made(db: State, cut: Cut) -> Bool {
+  db.boards.row(cut.board) is some(board)
+    and board.is_on_rack
+    and board.remainder == cut.board_length
+    and board.stock == cut.stock
+    and db.jobs.row(cut.job)?.is_closed == false
+    and every piece in cut.pieces { is_needed(db, board, cut, piece) }
+}
+
+spec fn is_needed(db: State, board: Board, cut: Cut, piece: CutPiece) -> Bool {
+  db.parts.row(piece.part_id) is some(part)
+    and part.job == cut.job
+    and part.length == piece.length
+    and part.stock == board.stock
+    and (part.is_seat or not board.is_reserved)
+    and part.cut_count + cut.pieces.count(other => other.part_id == piece.part_id) <= part.quantity
 }
