@@ -15,7 +15,12 @@ pub fn record_cut(edit db: State, edit tx: Tx, ticket: Ticket) {
       identical(db.pieces.row(id), (old db).pieces.row(id))
         or ((old db).pieces.row(id) is none
           and db.pieces.row(id) is some(saved)
-          and is_on(ticket, saved))
+          and ticket.shows(saved))
+    }
+
+    invariant every shown: CutPiece {
+      state.count_added(old db, db, shown)
+        == ticket.cut.pieces[..done].count(other => state.is_alike(other, shown))
     }
 
     saw_off(edit db, edit tx, ticket, piece)
@@ -85,13 +90,4 @@ spec fn has_shortened(before: State, after: State, number: Int, sawn: [CutPiece]
     and every other: Int {
       other == number or identical(after.boards.row(other), before.boards.row(other))
     }
-}
-
-spec fn is_on(ticket: Ticket, saved: Piece) -> Bool {
-  saved.cut_id == ticket.id
-    and saved.board == ticket.cut.board
-    and saved.job == ticket.cut.job
-    and ticket.cut.pieces.any(piece => {
-      piece.part_id == saved.part_id and piece.length == saved.length and piece.kerf == saved.kerf
-    })
 }

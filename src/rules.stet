@@ -65,6 +65,12 @@ pub State is saved_state.Stored {
     )
     proved require kept_as_shown
 
+    kept_to_ticket = tx.keeps_rule(
+      "a cut saves just the pieces, saw cuts and leftover on its ticket, and uses that up",
+      follows_ticket(before, after, tx.user_id),
+    )
+    proved require kept_to_ticket
+
     kept_seats = tx.keeps_rule(
       "nothing but a seat is cut from a reserved board",
       spares_reserved_boards(before, after),
@@ -182,6 +188,50 @@ fn cuts_as_shown(before: State, after: State, user_id: Str) -> Bool {
         and before.boards.get(number)?.remainder == cut.board_length
     },
   )
+}
+
+fn follows_ticket(before: State, after: State, user_id: Str) -> Bool {
+  adds_no_piece = after.pieces.all_changes(before.pieces, (_, was, _) => was is not none)
+  if adds_no_piece { return true }
+  ticket = before.tickets.get(user_id) else return false
+  board = after.boards.get(ticket.cut.board) else return false
+  adds_only_shown_pieces(before, after, ticket)
+    and adds_all_shown_pieces(before, after, ticket)
+    and board.remainder == ticket.cut.leftover
+    and board.is_on_rack == ticket.cut.keeps_leftover
+    and after.tickets.get(user_id) is none
+}
+
+fn adds_only_shown_pieces(before: State, after: State, ticket: Ticket) -> Bool {
+  after.pieces.all_changes(before.pieces, (_, was, now) => {
+    was is none and now is some(saved) and ticket.shows(saved)
+  })
+}
+
+// Pieces that are alike are counted, so that one can't be saved twice in place of another.
+fn adds_all_shown_pieces(before: State, after: State, ticket: Ticket) -> Bool {
+  Set.of(ticket.cut.pieces).all(shown => {
+    count_added(before, after, shown) == ticket.cut.pieces.count(other => is_alike(other, shown))
+  })
+}
+
+pub fn count_added(before: State, after: State, shown: CutPiece) -> i128 {
+  after.pieces.total_change(before.pieces, saved => if saved.is_like(shown) { 1 } else { 0 })
+}
+
+pub fn Ticket.shows(self, saved: Piece) -> Bool {
+  saved.cut_id == @id
+    and saved.board == @cut.board
+    and saved.job == @cut.job
+    and @cut.pieces.any(shown => saved.is_like(shown))
+}
+
+pub fn Piece.is_like(self, shown: CutPiece) -> Bool {
+  @part_id == shown.part_id and @length == shown.length and @kerf == shown.kerf
+}
+
+pub fn is_alike(a: CutPiece, b: CutPiece) -> Bool {
+  a.part_id == b.part_id and a.length == b.length and a.kerf == b.kerf
 }
 
 fn spares_reserved_boards(before: State, after: State) -> Bool {

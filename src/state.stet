@@ -6,7 +6,7 @@ import time
 import server/members
 import server/saved_state
 import server/store
-import ../share/cuts { Cut }
+import ../share/cuts { Cut, CutPiece }
 import ../share/timber { Kerf, Length, Stock }
 import ./roles { Role }
 

@@ -1,6 +1,5 @@
 // These tests break each rule on purpose. The mutations never do, so nothing else would notice if a
 // rule were weakened or removed.
-import ../share/cuts { CutPiece }
 
 const oak = Stock { wood: "Oak", thickness: 32, width: 280 }
 
@@ -13,19 +12,18 @@ const other_stocks: List<Stock> = [
 const rail = Part { job: 1, name: "Rail", stock: oak, length: 600, quantity: 2, is_seat: false }
 const stile = Part { ..rail, name: "Stile" }
 
-fn rail_ticket(board: Int, board_length: Int) -> Ticket {
-  piece = CutPiece { part_id: "rail", name: "Rail", is_seat: false, length: 600, kerf: 3 }
-  leftover = board_length - 603
-  cut = Cut {
-    job: 1,
-    board,
-    stock: oak,
-    board_length,
-    pieces: [piece],
-    leftover,
-    keeps_leftover: true,
-  }
+fn piece(part_id: Str, length: Length = 600, kerf: Kerf = 3) -> CutPiece {
+  CutPiece { part_id, name: "Piece", is_seat: false, length, kerf }
+}
 
+fn ticket_for(
+  board: Int,
+  board_length: Size,
+  pieces: List<CutPiece> = [piece("rail")],
+  keeps_leftover: Bool = true,
+) -> Ticket {
+  leftover = board_length - pieces.sum(it => it.length + it.kerf)
+  cut = Cut { job: 1, board, stock: oak, board_length, pieces, leftover, keeps_leftover }
   Ticket { id: "ticket", cut, taken_at: Moment.epoch() }
 }
 
@@ -54,27 +52,34 @@ fn workshop() -> State {
   db.jobs.insert(1, Job { name: "St Mary's", due: none })
   db.parts.insert("rail", rail)
   db.parts.insert("stile", stile)
-  db.tickets.insert("tom", rail_ticket(1, 2000))
+  db.tickets.insert("tom", ticket_for(1, 2000))
   db.boards.insert(3, plank)
-  force_cut(edit db, "earlier", 3, "ann")
+  force_piece(edit db, "earlier", 3, "ann", piece("rail"))
   db
 }
 
-// Cuts a rail, and keeps the sums right, but makes no checks.
-fn force_cut(edit db: State, id: Str, number: Int, joiner_id: Str) {
+// Saves one piece, and keeps the sums right, but makes no checks.
+fn force_piece(edit db: State, id: Str, number: Int, joiner_id: Str, sawn: CutPiece) {
+  CutPiece { part_id, length, kerf, .. } = sawn
   db.pieces.insert(id, Piece {
     board: number,
     job: 1,
-    part_id: "rail",
-    length: 600,
-    kerf: 3,
-    cut_id: id,
+    part_id,
+    length,
+    kerf,
+    cut_id: "ticket",
     joiner_id,
     cut_at: Moment.epoch(),
   })
 
-  edit_board(edit db, number, board => Board { ..board, remainder: board.remainder - 603 })
-  _ = db.parts.update("rail", part => { part.cut_count += 1 })
+  edit_board(edit db, number, it => Board { ..it, remainder: it.remainder - length - kerf })
+  _ = db.parts.update(part_id, part => { part.cut_count += 1 })
+}
+
+// Saves these pieces under the ids "0" and so on, and uses up the joiner's ticket.
+fn force_cut(edit db: State, number: Int, joiner_id: Str, sawn: List<CutPiece> = [piece("rail")]) {
+  for i, each_piece in sawn { force_piece(edit db, "{i}", number, joiner_id, each_piece) }
+  db.tickets.remove(joiner_id)
 }
 
 // Returns the name of the rule that stops this edit. Fran is the foreman, and the rest are joiners.
@@ -145,12 +150,12 @@ test "only a foreman can put back someone else's board, and nobody can take one 
   rule = "only a foreman can put back someone else's board"
   expect broken_rule(each("tom", "fran"), db => db.tickets.remove("tom")) is none
   expect broken_rule("ann", db => db.tickets.remove("tom")) == rule
-  expect broken_rule("fran", db => db.tickets.put("ann", rail_ticket(1, 2000))) == rule
+  expect broken_rule("fran", db => db.tickets.put("ann", ticket_for(1, 2000))) == rule
 }
 
 test "a joiner can cut the board on their ticket, in their own name" {
-  expect broken_rule("tom", db => force_cut(edit db, "new", 1, "tom")) is none
-  expect broken_rule("tom", db => force_cut(edit db, "new", 1, "ann"))
+  expect broken_rule("tom", db => force_cut(edit db, 1, "tom")) is none
+  expect broken_rule("tom", db => force_cut(edit db, 1, "ann"))
     == "a cut is in its joiner's name, and only a foreman can undo it"
   expect broken_rule("tom", db => db.pieces.remove("earlier"))
     == "a cut is in its joiner's name, and only a foreman can undo it"
@@ -158,18 +163,71 @@ test "a joiner can cut the board on their ticket, in their own name" {
 
 test "not even a foreman can cut a board that isn't as their ticket shows it" {
   var before = workshop()
-  before.tickets.put(each("fran", "ann"), rail_ticket(1, 2600))
-  expect broken_rule("fran", before, db => force_cut(edit db, "new", 1, "fran"))
+  before.tickets.put(each("fran", "ann"), ticket_for(1, 2600))
+  expect broken_rule("fran", before, db => force_cut(edit db, 1, "fran"))
     == "a board is only cut at the length that the plan showed"
+}
+
+const off_ticket =
+  "a cut saves just the pieces, saw cuts and leftover on its ticket, and uses that up"
+
+test "a cut has the pieces and saw cuts on its ticket, and no others" {
+  (user_id, a_rail, a_stile) = (each("tom", "fran"), piece("rail"), piece("stile"))
+  var before = workshop()
+  before.parts.put("rail", Part { ..rail, quantity: 9, cut_count: 1 })
+  before.tickets.put(user_id, ticket_for(1, 2000, [a_rail, a_rail, a_stile]))
+  expect broken_rule(user_id, before, db => force_cut(edit db, 1, user_id, [
+    a_stile,
+    a_rail,
+    a_rail,
+  ])) is none
+
+  // Each of these leaves just as much of the board as the ticket does.
+  others: List<List<CutPiece>> = [
+    [a_rail, a_stile, a_stile],
+    [a_rail, a_rail, a_rail],
+    [piece("rail", kerf: 2), piece("rail", kerf: 4), a_stile],
+    [piece("rail", 500), piece("rail", 700), a_stile],
+    [piece("rail", 1203), a_stile],
+  ]
+  for sawn in others {
+    expect broken_rule(user_id, before, db => force_cut(edit db, 1, user_id, sawn)) == off_ticket
+  }
+}
+
+type Slip = extra_piece | other_cut | other_job | other_fate | other_leftover | ticket_kept
+
+test "a cut is filed under its ticket, which it uses up, and leaves the board as that shows" {
+  (keeps_leftover, slip) = (each(true, false), each(Slip.all))
+  ticket = ticket_for(1, 2000, keeps_leftover: keeps_leftover)
+  var before = workshop()
+  before.tickets.put("fran", ticket)
+  broken = broken_rule("fran", before, db => {
+    force_cut(edit db, 1, "fran")
+    edit_board(edit db, 1, board => Board { ..board, is_on_rack: keeps_leftover })
+    match slip {
+      :extra_piece => {
+        force_piece(edit db, "extra", 1, "fran", piece("stile"))
+        edit_board(edit db, 1, board => Board { ..board, remainder: ticket.cut.leftover })
+      }
+      :other_cut => _ = db.pieces.update("0", saved => { saved.cut_id = "another" })
+      :other_job => _ = db.pieces.update("0", saved => { saved.job = 2 })
+      :other_fate => edit_board(edit db, 1, it => Board { ..it, is_on_rack: not keeps_leftover })
+      :other_leftover => edit_board(edit db, 1, board => Board { ..board, remainder: 1000 })
+      :ticket_kept => db.tickets.put("fran", ticket)
+    }
+  })
+
+  expect broken == off_ticket
 }
 
 test "nothing but a seat is cut from a reserved board" {
   var before = workshop()
-  before.tickets.put("tom", rail_ticket(2, 4000))
-  expect broken_rule("tom", before, db => force_cut(edit db, "new", 2, "tom"))
+  before.tickets.put("tom", ticket_for(2, 4000))
+  expect broken_rule("tom", before, db => force_cut(edit db, 2, "tom"))
     == "nothing but a seat is cut from a reserved board"
   _ = before.parts.update("rail", part => { part.is_seat = true })
-  expect broken_rule("tom", before, db => force_cut(edit db, "new", 2, "tom")) is none
+  expect broken_rule("tom", before, db => force_cut(edit db, 2, "tom")) is none
 }
 
 test "timber can't go missing, or turn up from nowhere" {
@@ -201,7 +259,7 @@ fn unlike_rails() -> List<Part> {
 test "a piece can't count toward a part of another length, wood, section or job" {
   var before = workshop()
   before.parts.put("rail", each(unlike_rails()))
-  expect broken_rule("tom", before, db => force_cut(edit db, "new", 1, "tom"))
+  expect broken_rule("tom", before, db => force_cut(edit db, 1, "tom"))
     == "a piece counts toward a part of its own job, length, wood and section"
 }
 

@@ -1,7 +1,8 @@
 #!/usr/bin/env python3
 """Runs the built server with 2,000 boards of one stock and ten jobs of the largest size.
 
-It checks one whole plan against a plain version of the rule, and then cuts its first board.
+It checks one whole plan against a plain version of the rule, and then cuts its first board. Last,
+it makes the cut that has the most pieces that any can.
 """
 import http.cookiejar
 import json
@@ -85,11 +86,30 @@ def check_workshop():
     assert call("boards/one", number=cuts[0]["board"])["board"]["length"] == cuts[0]["leftover"]
 
 
+def check_largest_cut():
+    saw = call("workshop/settings")
+    call("workshop/update", change={"was": saw, "now": {**saw, "kerf": 0}})
+    ash = {**OAK, "wood": "Ash"}
+    call("rack/add", delivery={"stock": ash, "lengths": "15000", "place": "", "is_reserved": False})
+    job = call("jobs/add", details={"name": "Blocks", "due": None})
+    for _ in range(30):
+        order = {"name": "Block", "stock": ash, "length": 20, "quantity": 25, "is_seat": False}
+        call("parts/add", job=job, order=order)
+    call("sawing/take_board", seen=call("plans/of_job", job=job)["cuts"][0]["cut"])
+    ticket = call("sawing/mine")
+
+    started = time.monotonic()
+    call("sawing/confirm", ticket_id=ticket["id"])
+    print(f"Confirming 750 pieces took {time.monotonic() - started:.3f} s.")
+    assert [part["cut_count"] for part in call("parts/of_job", job=job)] == [25] * 30
+
+
 settings = {"ADMIN_EMAIL": FOREMAN["email"], "ADMIN_PASSWORD": FOREMAN["password"]}
 server = subprocess.Popen([os.environ["PROGRAM"]], env={**os.environ, **settings})
 try:
     wait_for_server()
     check_workshop()
+    check_largest_cut()
 finally:
     server.terminate()
     server.wait()
