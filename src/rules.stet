@@ -37,6 +37,12 @@ pub State is saved_state.Stored {
     )
     proved require kept_boards
 
+    kept_on_rack = tx.keeps_rule(
+      "only a foreman can scrap a board, unless it's a leftover that the ticket calls scrap",
+      is_foreman or scraps_only_leftover(before, after, tx.user_id),
+    )
+    proved require kept_on_rack
+
     kept_jobs =
       tx.keeps_rule("only a foreman can change a job", is_foreman or has_same_jobs(before, after))
     proved require kept_jobs
@@ -157,6 +163,19 @@ fn is_only_sawn(was: Board?, now: Board?) -> Bool {
   (sawn.stock, sawn.length, sawn.place) == (whole.stock, whole.length, whole.place)
     and sawn.remainder <= whole.remainder
     and (whole.is_on_rack or not sawn.is_on_rack)
+}
+
+fn scraps_only_leftover(before: State, after: State, user_id: Str) -> Bool {
+  shown = before.tickets.get(user_id)?.cut
+  after.boards.all_changes(before.boards, (number, was, now) => {
+    (some(whole), some(sawn)) = (was, now) else return true
+    if sawn.is_on_rack or not whole.is_on_rack { return true }
+    shown is some(cut)
+      and cut.board == number
+      and not cut.keeps_leftover
+      and sawn.remainder == cut.leftover
+      and sawn.remainder < whole.remainder
+  })
 }
 
 fn has_same_jobs(before: State, after: State) -> Bool {

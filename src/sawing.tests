@@ -56,6 +56,7 @@ test "a joiner can't make up a cut that isn't the plan's" {
     for (made_up, reason) in [
       (copy from_long_board, "The plan for B2 has changed"),
       (Cut { ..cut, keeps_leftover: false }, "The plan for B1 has changed"),
+      (Cut { ..cut, pieces: [], leftover: 1500, keeps_leftover: false }, "That cut has no pieces."),
       (Cut { ..cut, job: other_job }, "Rail is for another job."),
       (Cut { ..from_long_board, board: 3, pieces: as_a_seat }, "B3 is reserved for seats"),
     ] {

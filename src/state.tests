@@ -131,6 +131,34 @@ test "only a foreman can list, correct or remove a board" {
   expect_foreman_only(rule, db => db.boards.remove(1))
 }
 
+fn scrap(edit db: State, number: Int) {
+  edit_board(edit db, number, board => Board { ..board, is_on_rack: false })
+}
+
+test "a joiner only scraps what's left after a cut, and only if their ticket says so" {
+  rule = "only a foreman can scrap a board, unless it's a leftover that the ticket calls scrap"
+  keeps_leftover = each(true, false)
+  var before = workshop()
+  before.tickets.put("tom", ticket_for(1, 2000, keeps_leftover: keeps_leftover))
+  expect broken_rule("fran", before, db => scrap(edit db, 1)) is none
+  expect broken_rule("tom", before, db => scrap(edit db, 1)) == rule
+  after_a_cut = broken_rule("tom", before, db => {
+    force_cut(edit db, 1, "tom")
+    scrap(edit db, 1)
+  })
+
+  expect after_a_cut == if keeps_leftover { some(rule) } else { none }
+}
+
+test "a joiner can't put scrap back on the rack" {
+  var before = workshop()
+  scrap(edit before, 1)
+  expect broken_rule("tom", before, db => edit_board(edit db, 1, it => Board {
+    ..it,
+    is_on_rack: true,
+  })) == "only a foreman can list, correct or remove a board"
+}
+
 test "only a foreman can change a job" {
   number = each(1, 3)
   expect_foreman_only("change a job", db => add_job(edit db, number, last: 3))

@@ -17,6 +17,8 @@ pub fn objection(db: State, cut: Cut) -> Text? {
       and found.stock == cut.stock
   }
 
+  // No plan has such a cut, but confirming one could scrap a whole board.
+  if cut.pieces.is_empty() { return "That cut has no pieces." }
   mark = timber.mark(cut.board)
   board = db.boards.get(cut.board) else return "{mark} has been removed from the list."
   if board_objection(db, board, cut) is some(reason) { return reason }
@@ -85,6 +87,7 @@ pub spec fn can_be_made(db: State, cut: Cut) -> Bool {
     and board.remainder == cut.board_length
     and board.stock == cut.stock
     and db.jobs.row(cut.job)?.is_closed == false
+    and not cut.pieces.is_empty()
     and every piece in cut.pieces { is_needed(db, board, cut, piece) }
 }
 
