@@ -57,6 +57,16 @@ pub State is saved_state.Stored {
     )
     proved require kept_tickets
 
+    tickets_are_fixed =
+      after.tickets.all_changes(before.tickets, (_, was, now) => was is none or now is none)
+    kept_fixed = tx.keeps_rule("a ticket stays as it was shown", tickets_are_fixed)
+    proved require kept_fixed
+
+    // This is proved but never run, since it would work out the whole plan a second time.
+    if not tx.skips_proof {
+      proved require takes_planned_cuts(before, after)
+    }
+
     own_pieces = after.pieces.all_changes(before.pieces, (_, was, now) => {
       if was is none { now?.joiner_id == tx.user_id } else { is_foreman and now is none }
     })
@@ -195,6 +205,15 @@ fn changes_own_ticket(before: State, after: State, user_id: Str, is_foreman: Boo
 }
 
 // ## What binds the foreman too
+
+// Each new ticket is a cut from its job's plan at that moment.
+spec fn takes_planned_cuts(before: State, after: State) -> Bool {
+  every joiner_id: Text {
+    if before.tickets.row(joiner_id) is none and after.tickets.row(joiner_id) is some(taken) {
+      planning.layout_of(before, taken.cut.job).cuts.has(taken.cut)
+    }
+  }
+}
 
 fn cuts_as_shown(before: State, after: State, user_id: Str) -> Bool {
   shown = before.tickets.get(user_id)?.cut

@@ -35,6 +35,10 @@ export query mine(user: User, db: State) -> OwnTicket? {
 
 // `seen` comes from the browser, so it's only compared. What's saved is the server's own plan.
 export mutation take_board(edit db: State, edit tx: Tx, seen: Seen<Cut>) {
+  // The ticket is the very cut that the joiner was shown, and the board is still that long.
+  claim if succeeds { db.tickets.row(tx.user_id)?.cut == seen.value }
+  claim if succeeds { tickets.can_be_made(old db, seen.value) }
+
   if db.tickets.get(tx.user_id) is some(held) {
     fail calls.invalid(
       "You have {timber.mark(held.cut.board)} at the saw. Confirm that cut or put it back first."
@@ -54,6 +58,12 @@ export mutation take_board(edit db: State, edit tx: Tx, seen: Seen<Cut>) {
 // The cut needn't be in the plan any more. If a better board has turned up since it was taken, the
 // wood may be sawn already.
 export mutation confirm(edit db: State, edit tx: Tx, ticket_id: Text) {
+  // It's refused unless it names the joiner's ticket and that still holds, and for no other reason.
+  claim succeeds
+    == ((old db).tickets.row((old tx).user_id) is some(held)
+      and held.id == ticket_id
+      and tickets.can_be_made(old db, held.cut))
+
   ticket = access.ticket(db, tx, tx.user_id, ticket_id)
   check_can_cut(db, ticket.cut)
   pieces.record_cut(edit db, edit tx, ticket)

@@ -269,6 +269,31 @@ test "a joiner who is beaten to a board is told by whom, and gets a new plan" wi
   })
 }
 
+test "a joiner who takes a board just as it's shortened doesn't get a cut that they never saw"
+    with test_tabs {
+  play(() => {
+    (foreman, tom, ann) = (signed_in("admin"), joined("tom"), joined("ann"))
+    _ = list_boards(foreman, "2000")
+    tab = tom.open_tab("/jobs/{job_of(foreman, [rails(900)])}")
+    anns_ticket = take_to_saw(ann, job_of(foreman, [rails(500)]), 1)
+    wait(5s)
+    tab.set_network(:late_request(2s))
+    tab.click("Take B1 to the saw")
+    ann.send(Server.sawing.confirm(anns_ticket))
+    tab.set_network(:ok)
+    wait(3s)
+    expect tab.screen().contains("ann has shortened B1 to 1497 mm since this plan was shown.")
+    expect tom.send(Server.sawing.mine()) is none
+
+    // The card has changed under him, so the page stops one more press in case he hasn't noticed.
+    tab.click("Take B1 to the saw")
+    expect tab.screen().contains("this has changed since you opened it")
+      and tom.send(Server.sawing.mine()) is none
+    tab.click("Take B1 to the saw")
+    expect tab.texts(css("h1")) == ["B1 · Oak 32 × 280 · 1497 mm"]
+  })
+}
+
 test "a cut is confirmed once, whatever the network does" with test_tabs {
   play(() => {
     (foreman, tom) = (signed_in("admin"), joined("tom"))

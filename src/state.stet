@@ -8,6 +8,7 @@ import server/saved_state
 import server/store
 import ../share/cuts { Cut, CutPiece }
 import ../share/timber { Kerf, Length, Stock }
+import ./planning
 import ./roles { Role }
 
 // A form shows the message that follows each `where`.

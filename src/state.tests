@@ -181,6 +181,11 @@ test "only a foreman can put back someone else's board, and nobody can take one 
   expect broken_rule("fran", db => db.tickets.put("ann", ticket_for(1, 2000))) == rule
 }
 
+test "a ticket can't be brought up to date, which would hide that its board has been shortened" {
+  expect broken_rule("tom", db => db.tickets.put("tom", ticket_for(1, 1500)))
+    == "a ticket stays as it was shown"
+}
+
 test "a joiner can cut the board on their ticket, in their own name" {
   expect broken_rule("tom", db => force_cut(edit db, 1, "tom")) is none
   expect broken_rule("tom", db => force_cut(edit db, 1, "ann"))
