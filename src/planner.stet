@@ -12,9 +12,7 @@ pub data Placement { need: Need, board: Size?, kerf: Kerf }
 
 // Places the longest pieces first, each in the board that has the least left of those that fit it.
 pub fn place(needs: [Need], boards: [Supply], blade: Kerf) -> List<Placement> {
-  claim is_permutation(result.map(it => it.need), needs)
-  claim every i in 1..result.size { result[i - 1].need.length >= result[i].need.length }
-  claim every i in 0..result.size { is_best_choice(result[i], boards, result[..i], blade) }
+  claim is_plan(result, needs, boards, blade)
 
   // Whatever the rule, a plan mustn't ask more of a board than it has, or waste a seat's board.
   claim every at in 0..boards.size { left_after(result, boards, at) >= 0 }
@@ -70,12 +68,28 @@ fn shortest_fit(need: Need, boards: [Supply], rooms: [Size]) -> Size? {
 
 // ## What the claims mean
 
-spec fn left_after(earlier: [Placement], boards: [Supply], at: Int) -> Int {
+// Every piece has its turn, longest first, and gets the best board that's left.
+pub spec fn is_plan(placed: [Placement], needs: [Need], boards: [Supply], blade: Int) -> Bool {
+  is_permutation(placed.map(it => it.need), needs)
+    and every i in 1..placed.size { placed[i - 1].need.length >= placed[i].need.length }
+    and every i in 0..placed.size { is_best_choice(placed[i], boards, placed[..i], blade) }
+}
+
+pub spec fn left_after(earlier: [Placement], boards: [Supply], at: Int) -> Int {
   boards[at].length - earlier.sum(it => if it.board == at { it.need.length + it.kerf } else { 0 })
 }
 
 spec fn will_do(need: Need, board: Supply, left: Int) -> Bool {
   board.stock == need.stock and left >= need.length and (need.is_seat or not board.is_reserved)
+}
+
+// Of two boards that have as much left, a reserved one goes first, and otherwise the earlier.
+spec fn wins_tie(boards: [Supply], at: Int, other: Int) -> Bool {
+  if boards[at].is_reserved == boards[other].is_reserved {
+    at <= other
+  } else {
+    boards[at].is_reserved
+  }
 }
 
 // Whether `choice` is the shortest that will do, among the first `count` boards.
@@ -89,7 +103,9 @@ spec fn is_shortest(
   (if choice is some(at) { at < count and will_do(need, boards[at], rooms[at]) })
     and every other in 0..count {
       if will_do(need, boards[other], rooms[other]) {
-        choice is some(at) and rooms[at] <= rooms[other]
+        choice is some(at)
+          and rooms[at] <= rooms[other]
+          and (rooms[at] < rooms[other] or wins_tie(boards, at, other))
       }
     }
 }
@@ -108,7 +124,8 @@ spec fn is_best_choice(
       and placed.kerf == min(blade, left_after(earlier, boards, at) - placed.need.length)
       and every other in 0..boards.size {
         if will_do(placed.need, boards[other], left_after(earlier, boards, other)) {
-          left_after(earlier, boards, at) <= left_after(earlier, boards, other)
+          (left, rival) = (left_after(earlier, boards, at), left_after(earlier, boards, other))
+          left < rival or (left == rival and wins_tie(boards, at, other))
         }
       }
     none => every other in 0..boards.size {
