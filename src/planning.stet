@@ -1,7 +1,7 @@
 // Works out a job's plan from the rack as it is now. No plan is saved, so none can go stale here.
 import ../share/cuts { Cut, CutPiece }
 import ./planner { Need, Placement, Supply }
-import ./state { Saw, State }
+import ./state { Part, Saw, State, Ticket }
 import ./tickets
 
 // `cuts` has the board with the longest piece first. `unplaced` has the pieces that no board fits.
@@ -9,9 +9,9 @@ pub data Layout { cuts: List<Cut>, at_saw: List<Cut>, unplaced: List<Need> }
 
 // What's at the saw for this job is left out, so that two joiners don't cut the same pieces.
 pub fn layout_of(db: State, job: Int) -> Layout {
-  at_saw = tickets.standing(db).map((_, ticket) => ticket.cut).filter(cut => cut.job == job)
+  at_saw = cuts_at_saw(db, job)
   needs = needs_of(db, job, at_saw.flat_map(cut => cut.pieces))
-  boards = supplies_for(db, needs).filter(board => not at_saw.any(cut => cut.board == board.number))
+  boards = supplies_for(db, needs, at_saw)
   var by_board = Map<Int, List<CutPiece>>(), unplaced = List<Need>()
   for placed in planner.place(needs, boards, db.saw.kerf) {
     match placed.board {
@@ -37,9 +37,33 @@ pub fn all_layouts(db: State) -> Map<Int, Layout> {
   layouts
 }
 
+fn cuts_at_saw(db: State, job: Int) -> List<Cut> {
+  claim result == standing_cuts(db.tickets.entries(), db, job)
+
+  held = db.tickets.all().to_list()
+  var cuts = List<Cut>()
+  for done, (_, ticket) in held {
+    invariant cuts == standing_cuts(held[..done], db, job)
+
+    if ticket.cut.job == job and tickets.objection(db, ticket.cut) is none { cuts.push(ticket.cut) }
+  }
+
+  cuts
+}
+
 fn needs_of(db: State, job: Int, at_saw: [CutPiece]) -> List<Need> {
+  claim are_needs(result, db, job, at_saw)
+
   var needs = List<Need>()
   for row in db.parts.all_with_key(it => it.job, job) {
+    invariant every need in needs { is_need_of(need, db, job) }
+    invariant every id: Text {
+      if db.parts.row(id) is some(listed) and listed.job == job {
+        needs.count(it => it.part_id == id)
+          == if _rest.rows_left().has(id) { 0 } else { still_needed(listed, id, at_saw) }
+      }
+    }
+
     part = row.value()
     need = Need {
       part_id: row.key(),
@@ -49,19 +73,28 @@ fn needs_of(db: State, job: Int, at_saw: [CutPiece]) -> List<Need> {
     }
 
     taken = at_saw.count(piece => piece.part_id == need.part_id)
-    for _ in part.cut_count + taken..part.quantity { needs.push(need) }
+    needs.grow_by(max(0, part.quantity - part.cut_count - taken), need)
   }
 
   needs
 }
 
 // These are in order of number, so of two boards that are alike, the older is used first.
-fn supplies_for(db: State, needs: [Need]) -> List<Supply> {
+fn supplies_for(db: State, needs: [Need], at_saw: [Cut]) -> List<Supply> {
+  claim are_supplies(result, db, needs, at_saw)
+
   wanted = Set.of(needs.map(need => need.stock))
   var supplies = List<Supply>()
   for row in db.boards.all() {
+    invariant every number: Int {
+      if is_of_use(number, db, needs, at_saw) and not _rest.rows_left().has(number) {
+        supplies.any(supply => supply.number == number)
+      }
+    }
+
     board = row.value()
     if not board.is_on_rack or not wanted.has(board.stock) { continue }
+    if at_saw.any(cut => cut.board == row.key()) { continue }
     supplies.push(Supply {
       number: row.key(),
       stock: board.stock,
@@ -90,4 +123,59 @@ fn cut_of(job: Int, board: Supply, pieces: List<CutPiece>, saw: Saw) -> Cut {
     leftover,
     keeps_leftover: leftover >= saw.shortest_offcut,
   }
+}
+
+// ## What the claims mean
+
+// The job's cuts that are on tickets which still hold.
+spec fn standing_cuts(held: [(Text, Ticket)], db: State, job: Int) -> [Cut] {
+  held.map(entry => entry.1.cut).filter(cut => cut.job == job and tickets.can_be_made(db, cut))
+}
+
+spec fn still_needed(part: Part, id: Str, at_saw: [CutPiece]) -> Int {
+  max(0, part.quantity - part.cut_count - at_saw.count(piece => piece.part_id == id))
+}
+
+spec fn is_need_of(need: Need, db: State, job: Int) -> Bool {
+  db.parts.row(need.part_id) is some(part)
+    and part.job == job
+    and part.stock == need.stock
+    and part.length == need.length
+    and part.is_seat == need.is_seat
+}
+
+// Each of the job's pieces that hasn't been cut and isn't at the saw, and no others.
+spec fn are_needs(needs: [Need], db: State, job: Int, at_saw: [CutPiece]) -> Bool {
+  every need in needs { is_need_of(need, db, job) } and every id: Text {
+    if db.parts.row(id) is some(part) and part.job == job {
+      needs.count(need => need.part_id == id) == still_needed(part, id, at_saw)
+    }
+  }
+}
+
+spec fn is_supply(supply: Supply, db: State, at_saw: [Cut]) -> Bool {
+  db.boards.row(supply.number) is some(board)
+    and board.is_on_rack
+    and board.stock == supply.stock
+    and board.remainder == supply.length
+    and board.is_reserved == supply.is_reserved
+    and not at_saw.any(cut => cut.board == supply.number)
+}
+
+// Each board on the rack that's of a stock that's needed and isn't at the saw, once, by number.
+spec fn are_supplies(supplies: [Supply], db: State, needs: [Need], at_saw: [Cut]) -> Bool {
+  every supply in supplies { is_supply(supply, db, at_saw) }
+    and every i in 0..supplies.size {
+      every j in 0..i { supplies[j].number < supplies[i].number }
+    }
+    and every number: Int {
+      if is_of_use(number, db, needs, at_saw) { supplies.any(supply => supply.number == number) }
+    }
+}
+
+spec fn is_of_use(number: Int, db: State, needs: [Need], at_saw: [Cut]) -> Bool {
+  db.boards.row(number) is some(board)
+    and board.is_on_rack
+    and needs.any(need => need.stock == board.stock)
+    and not at_saw.any(cut => cut.board == number)
 }
