@@ -9,21 +9,16 @@ pub data Layout { cuts: List<Cut>, at_saw: List<Cut>, unplaced: List<Need> }
 
 // What's at the saw for this job is left out, so that two joiners don't cut the same pieces.
 pub fn layout_of(db: State, job: Int) -> Layout {
+  claim is_layout_of(result, db, job)
+
   at_saw = cuts_at_saw(db, job)
   needs = needs_of(db, job, at_saw.flat_map(cut => cut.pieces))
   boards = supplies_for(db, needs, at_saw)
-  var by_board = Map<Int, List<CutPiece>>(), unplaced = List<Need>()
-  for placed in planner.place(needs, boards, db.saw.kerf) {
-    match placed.board {
-      some(at) => by_board.get_or_insert(at, []).push(piece_for(db, placed))
-      none => unplaced.push(placed.need)
-    }
-  }
-
+  placements = planner.place(needs, boards, db.saw.kerf)
   Layout {
-    cuts: by_board.map((at, pieces) => cut_of(job, boards[at], pieces, db.saw)),
+    cuts: cuts_of(db, job, placements, boards),
     at_saw,
-    unplaced,
+    unplaced: placements.filter(it => it.board is none).map(it => it.need),
   }
 }
 
@@ -106,6 +101,66 @@ fn supplies_for(db: State, needs: [Need], at_saw: [Cut]) -> List<Supply> {
   supplies
 }
 
+fn cuts_of(db: State, job: Int, placements: [Placement], boards: [Supply]) -> List<Cut> {
+  proved require every i in 0..boards.size {
+    every j in 0..i { boards[j].number < boards[i].number }
+  }
+
+  proved require every placed in placements {
+    if placed.board is some(at) { at < boards.size }
+  }
+
+  claim are_cuts_of(result, db, job, placements, boards)
+
+  by_board = group(db, placements)
+  positions = by_board.keys()
+  var cuts = List<Cut>()
+  for done, at in positions {
+    invariant cuts.size == done
+    invariant every i in 0..done {
+      is_cut_of(cuts[i], boards[positions[i]], db, job)
+        and cuts[i].pieces == pieces_in(positions[i], db, placements)
+    }
+
+    cuts.push(cut_of(job, boards[at], by_board[at], db.saw))
+  }
+
+  prove every at in positions { cuts.any(cut => cut.board == boards[at].number) }
+  prove every placed in placements {
+    if placed.board is some(at) { by_board.has(at) and positions.has(at) }
+  }
+
+  cuts
+}
+
+// The pieces for each board that's used, by its position, in the order that they were first used.
+fn group(db: State, placements: [Placement]) -> Map<Int, List<CutPiece>> {
+  claim every at, pieces in result {
+    not pieces.is_empty() and pieces == pieces_in(at, db, placements)
+  }
+
+  claim every at: Int { result.has(at) == placements.any(it => it.board == at) }
+
+  var by_board = Map<Int, List<CutPiece>>()
+  for done, placed in placements {
+    invariant every at, pieces in by_board {
+      not pieces.is_empty() and pieces == pieces_in(at, db, placements[..done])
+    }
+
+    invariant every at: Int {
+      by_board.has(at) or pieces_in(at, db, placements[..done]).is_empty()
+    }
+
+    invariant every at: Int {
+      by_board.has(at) == placements[..done].any(it => it.board == at)
+    }
+
+    if placed.board is some(at) { by_board.get_or_insert(at, []).push(piece_for(db, placed)) }
+  }
+
+  by_board
+}
+
 fn piece_for(db: State, placed: Placement) -> CutPiece {
   Need { part_id, length, is_seat, .. } = placed.need
   part = db.parts.get(part_id) else panic("each need comes from a part")
@@ -126,6 +181,21 @@ fn cut_of(job: Int, board: Supply, pieces: List<CutPiece>, saw: Saw) -> Cut {
 }
 
 // ## What the claims mean
+
+// The planner's rule, applied to what the job still needs and what's on the rack.
+spec fn is_layout_of(layout: Layout, db: State, job: Int) -> Bool {
+  layout.at_saw == standing_cuts(db.tickets.entries(), db, job) and any needs: List<Need> {
+    any boards: List<Supply> {
+      any placements: List<Placement> {
+        are_needs(needs, db, job, layout.at_saw.flat_map(cut => cut.pieces))
+          and are_supplies(boards, db, needs, layout.at_saw)
+          and planner.is_plan(placements, needs, boards, db.saw.kerf)
+          and are_cuts_of(layout.cuts, db, job, placements, boards)
+          and layout.unplaced == placements.filter(it => it.board is none).map(it => it.need)
+      }
+    }
+  }
+}
 
 // The job's cuts that are on tickets which still hold.
 spec fn standing_cuts(held: [(Text, Ticket)], db: State, job: Int) -> [Cut] {
@@ -178,4 +248,45 @@ spec fn is_of_use(number: Int, db: State, needs: [Need], at_saw: [Cut]) -> Bool 
     and board.is_on_rack
     and needs.any(need => need.stock == board.stock)
     and not at_saw.any(cut => cut.board == number)
+}
+
+spec fn pieces_in(at: Int, db: State, placements: [Placement]) -> [CutPiece] {
+  placements.filter(it => it.board == at).map(it => CutPiece {
+    part_id: it.need.part_id,
+    name: db.parts.row(it.need.part_id)?.name else "",
+    is_seat: it.need.is_seat,
+    length: it.need.length,
+    kerf: it.kerf,
+  })
+}
+
+spec fn is_cut_of(cut: Cut, board: Supply, db: State, job: Int) -> Bool {
+  cut.job == job
+    and cut.board == board.number
+    and cut.stock == board.stock
+    and cut.board_length == board.length
+    and cut.keeps_leftover == (cut.leftover >= db.saw.shortest_offcut)
+}
+
+// Each board that's used has one cut, with just the pieces that were placed in it, in their order.
+spec fn are_cuts_of(
+  cuts: [Cut],
+  db: State,
+  job: Int,
+  placements: [Placement],
+  boards: [Supply],
+) -> Bool {
+  every cut in cuts {
+    not cut.pieces.is_empty() and any at in 0..boards.size {
+      is_cut_of(cut, boards[at], db, job) and cut.pieces == pieces_in(at, db, placements)
+    }
+  }
+    and every placed in placements {
+      if placed.board is some(at) {
+        at < boards.size and cuts.any(cut => cut.board == boards[at].number)
+      }
+    }
+    and every i in 0..cuts.size {
+      every j in 0..i { cuts[j].board != cuts[i].board }
+    }
 }
