@@ -1,4 +1,6 @@
 // Works out a job's plan from the rack as it is now. No plan is saved, so none can go stale here.
+part planning_lemmas
+
 import ../share/cuts { Cut, CutPiece }
 import ./planner { Need, Placement, Supply }
 import ./state { Part, Saw, State, Ticket }
@@ -11,15 +13,28 @@ pub data Layout { cuts: List<Cut>, at_saw: List<Cut>, unplaced: List<Need> }
 pub fn layout_of(db: State, job: Int) -> Layout {
   claim is_layout_of(result, db, job)
 
+  // Whatever the rule, no piece is forgotten or planned twice, and no cut would be refused.
+  claim every id: Text {
+    if db.parts.row(id) is some(part) and part.job == job {
+      count_in(result.cuts, id) + result.unplaced.count(need => need.part_id == id)
+        == still_needed(part, id, result.at_saw.flat_map(cut => cut.pieces))
+    }
+  }
+
+  claim if db.jobs.row(job)?.is_closed == false {
+    every cut in result.cuts { tickets.can_be_made(db, cut) }
+  }
+
   at_saw = cuts_at_saw(db, job)
   needs = needs_of(db, job, at_saw.flat_map(cut => cut.pieces))
   boards = supplies_for(db, needs, at_saw)
   placements = planner.place(needs, boards, db.saw.kerf)
-  Layout {
-    cuts: cuts_of(db, job, placements, boards),
-    at_saw,
-    unplaced: placements.filter(it => it.board is none).map(it => it.need),
-  }
+  cuts = cuts_of(db, job, placements, boards)
+  unplaced = placements.filter(it => it.board is none).map(it => it.need)
+  proof each_need_is_placed_or_not(placements, needs, unplaced)
+  proof placements_suit(db, job, placements, needs, boards, at_saw)
+  proof cuts_can_be_made(db, job, cuts, placements, boards, at_saw)
+  Layout { cuts, at_saw, unplaced }
 }
 
 // The layout of each open job, by its number.
@@ -111,12 +126,17 @@ fn cuts_of(db: State, job: Int, placements: [Placement], boards: [Supply]) -> Li
   }
 
   claim are_cuts_of(result, db, job, placements, boards)
+  claim every id: Text { count_in(result, id) == count_placed(placements, id) }
 
   by_board = group(db, placements)
   positions = by_board.keys()
   var cuts = List<Cut>()
   for done, at in positions {
     invariant cuts.size == done
+    invariant every id: Text {
+      count_in(cuts, id) == count_in_groups(by_board.values()[..done], id)
+    }
+
     invariant every i in 0..done {
       is_cut_of(cuts[i], boards[positions[i]], db, job)
         and cuts[i].pieces == pieces_in(positions[i], db, placements)
@@ -140,6 +160,9 @@ fn group(db: State, placements: [Placement]) -> Map<Int, List<CutPiece>> {
   }
 
   claim every at: Int { result.has(at) == placements.any(it => it.board == at) }
+  claim every id: Text {
+    count_in_groups(result.values(), id) == count_placed(placements, id)
+  }
 
   var by_board = Map<Int, List<CutPiece>>()
   for done, placed in placements {
@@ -153,6 +176,10 @@ fn group(db: State, placements: [Placement]) -> Map<Int, List<CutPiece>> {
 
     invariant every at: Int {
       by_board.has(at) == placements[..done].any(it => it.board == at)
+    }
+
+    invariant every id: Text {
+      count_in_groups(by_board.values(), id) == count_placed(placements[..done], id)
     }
 
     if placed.board is some(at) { by_board.get_or_insert(at, []).push(piece_for(db, placed)) }
@@ -202,8 +229,19 @@ spec fn standing_cuts(held: [(Text, Ticket)], db: State, job: Int) -> [Cut] {
   held.map(entry => entry.1.cut).filter(cut => cut.job == job and tickets.can_be_made(db, cut))
 }
 
+spec fn count_of(pieces: [CutPiece], id: Str) -> Int { pieces.count(piece => piece.part_id == id) }
+spec fn count_in(cuts: [Cut], id: Str) -> Int { cuts.sum(cut => count_of(cut.pieces, id)) }
+
+spec fn count_in_groups(groups: [List<CutPiece>], id: Str) -> Int {
+  groups.sum(pieces => count_of(pieces, id))
+}
+
+spec fn count_placed(placements: [Placement], id: Str) -> Int {
+  placements.count(it => it.board is not none and it.need.part_id == id)
+}
+
 spec fn still_needed(part: Part, id: Str, at_saw: [CutPiece]) -> Int {
-  max(0, part.quantity - part.cut_count - at_saw.count(piece => piece.part_id == id))
+  max(0, part.quantity - part.cut_count - count_of(at_saw, id))
 }
 
 spec fn is_need_of(need: Need, db: State, job: Int) -> Bool {
