@@ -39,8 +39,17 @@ pub fn layout_of(db: State, job: Int) -> Layout {
 
 // The layout of each open job, by its number.
 pub fn all_layouts(db: State) -> Map<Int, Layout> {
+  claim every job: Int { result.has(job) == (db.jobs.row(job)?.is_closed == false) }
+  claim every job, layout in result { layout == layout_of(db, job) }
+
   var layouts = Map<Int, Layout>()
   for row in db.jobs.all() {
+    invariant every job: Int {
+      layouts.has(job) == (db.jobs.row(job)?.is_closed == false and not _rest.rows_left().has(job))
+    }
+
+    invariant every job, layout in layouts { layout == layout_of(db, job) }
+
     if not row.value().is_closed { layouts[row.key()] = layout_of(db, row.key()) }
   }
 

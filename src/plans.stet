@@ -51,6 +51,15 @@ pub data Plan {
 }
 
 export query of_job(user: User, db: State, job: Int) -> Plan {
+  // What the page is sent to draw is the job's layout, and nothing if the job is closed.
+  claim if succeeds {
+    if db.jobs.row(job)?.is_closed == false {
+      result.cuts.map(it => it.cut) == planning.layout_of(db, job).cuts
+    } else {
+      result.cuts.is_empty()
+    }
+  }
+
   _ = access.job(db, job)
   layouts = planning.all_layouts(db)
   layout = layouts.get(job) else return Plan {}
@@ -86,6 +95,8 @@ fn planned(
   layouts: Map<Int, Layout>,
   standing: Map<Text, Ticket>,
 ) -> PlannedCut {
+  claim if succeeds { result.cut == cut }
+
   board = access.board(db, cut.board)
   var rivals = List<Text>()
   for job, layout in layouts {

@@ -21,6 +21,10 @@ pub data OwnTicket {
 }
 
 export query mine(user: User, db: State) -> OwnTicket? {
+  // The saw screen gets the ticket's own cut, and the id that confirms it.
+  claim succeeds
+    and (result?.id, result?.cut) == (db.tickets.row(user.id)?.id, db.tickets.row(user.id)?.cut)
+
   Ticket { id, cut, .. } = try db.tickets.get(user.id)
   board = db.boards.get(cut.board)
   OwnTicket {
@@ -38,6 +42,13 @@ export mutation take_board(edit db: State, edit tx: Tx, seen: Seen<Cut>) {
   // The ticket is the very cut that the joiner was shown, and the board is still that long.
   claim if succeeds { db.tickets.row(tx.user_id)?.cut == seen.value }
   claim if succeeds { tickets.can_be_made(old db, seen.value) }
+
+  // A joiner who has no board at the saw can take any cut from an open job's plan.
+  spec is_free = (old db).tickets.row((old tx).user_id) is none
+  spec is_open = (old db).jobs.row(seen.value.job)?.is_closed == false
+  claim if planning.layout_of(old db, seen.value.job) returns layout {
+    if is_free and is_open and layout.cuts.has(seen.value) { succeeds }
+  }
 
   if db.tickets.get(tx.user_id) is some(held) {
     fail calls.invalid(
