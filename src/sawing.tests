@@ -174,6 +174,37 @@ test "of four joiners who confirm cuts of one board at once, one succeeds" {
   })
 }
 
+test "of two joiners who take the same cut at once, one gets it" {
+  play(() => {
+    (foreman, joiners) = (signed_in("admin"), [joined("ann"), joined("bo")])
+    _ = list_boards(foreman, "4000")
+    taking = Server.sawing.take_board(Seen.of(shown_cut(foreman, job_of(foreman, [rails(500)]), 1)))
+    replies = simulate(only: [], () => tasks.map(joiners, joiner => joiner.post_call(taking)))
+    has_it = joiners.map(joiner => joiner.send(Server.sawing.mine()) is not none)
+    expect has_it.count(it => it) == 1 and replies.map(reply => reply.status() < 300) == has_it
+  })
+}
+
+test "if a board is reserved just as a rail is cut from it, only one of them goes through" {
+  play(() => {
+    (foreman, tom) = (signed_in("admin"), joined("tom"))
+    _ = list_boards(foreman, "4000")
+    confirming = Server.sawing.confirm(take_to_saw(tom, job_of(foreman, [rails(500)]), 1))
+    reserving = Server.boards.set_reserved(Seen.of(board_now(foreman, 1)), true)
+    replies = simulate(only: [], () => {
+      tasks.map_index(2, i => if i == 0 {
+        tom.post_call(confirming)
+      } else {
+        foreman.post_call(reserving)
+      })
+    })
+
+    (board, was_cut) = (board_now(tom, 1), replies[0].status() < 300)
+    expect (replies[1].status() < 300) == not was_cut
+    expect (board.length, board.is_reserved) == if was_cut { (3497, false) } else { (4000, true) }
+  })
+}
+
 test "a cut is saved once, even if the server crashes or its disk fails" {
   play(() => {
     (foreman, tom) = (signed_in("admin"), joined("tom"))
