@@ -1,0 +1,260 @@
+// Plays generated days in the workshop on the server and on a plain model of NOTES.md's rules. This
+// reaches what no claim does, such as undoing a cut, and what's left after a restart.
+import calls { Edit, Seen }
+import server/scenarios { TestClient, kill, start }
+import ./account { joined, signed_in }
+import ./boards { board_now }
+import ./history
+import ./jobs { job_now }
+import ./main { play }
+import ./parts { Order, job_of, rails, seats }
+import ./plans { plan_in_words }
+import ./rack { list_boards }
+import ./sawing
+
+with scenarios
+
+// Each of these is a position, so board 0 is B1. With so few, steps often meet on one of them.
+type Joiner = Int where 0 <= it < 2
+type Job = Int where 0 <= it < 2
+type Board = Int where 0 <= it < 3
+type Part = Int where 0 <= it < 4
+type Count = Int where 1 <= it <= 4
+
+type Step =
+  | take_board(Joiner, Job, u8)
+  | confirm(Joiner)
+  | take_and_confirm(Joiner, Job, u8)
+  | put_back(Joiner)
+  | undo(Board, u8)
+  | reserve_or_release(Board)
+  | scrap_or_restore(Board)
+  | close_or_reopen(Job)
+  | set_quantity(Part, Count)
+  | restart
+
+type Day = List<Step> where it.size <= 24
+
+// `pieces` has each one's part and saw cut.
+data ModelCut { job: Int, board: Int, from: Int, pieces: List<(Int, Int)>, left: Int }
+data ModelPart { job: Int, order: Order }
+
+data ModelBoard {
+  length: Int,
+  is_reserved: Bool = false,
+  is_on_rack: Bool = true,
+  cuts: List<ModelCut> = [],
+}
+
+data Model {
+  boards: List<ModelBoard> = [
+    ModelBoard { length: 2000 },
+    ModelBoard { length: 3005 },
+    ModelBoard { length: 3005, is_reserved: true },
+  ],
+  parts: List<ModelPart> = [  // longest first
+    ModelPart { job: 0, order: seats(2100) },
+    ModelPart { job: 1, order: seats(1200) },
+    ModelPart { job: 0, order: rails(900, 3) },
+    ModelPart { job: 1, order: rails(500, 2) },
+  ],
+  is_closed: List<Bool> = [false, false],
+  tickets: List<ModelCut?> = [none, none],
+}
+
+fn count_in(cuts: [ModelCut], part: Int) -> Int {
+  cuts.sum(cut => cut.pieces.count(piece => piece.0 == part))
+}
+
+fn Model.cut_count(self, part: Int) -> Int { @boards.sum(board => count_in(board.cuts, part)) }
+
+fn Model.allows(self, cut: ModelCut) -> Bool {
+  board = @boards[cut.board]
+  board.is_on_rack
+    and board.length == cut.from
+    and not @is_closed[cut.job]
+    and cut.pieces.all(((part, _)) => {
+      order = @parts[part].order
+      (order.is_seat or not board.is_reserved)
+        and @cut_count(part) + count_in([cut], part) <= order.quantity
+    })
+}
+
+fn Model.plan(self, job: Int) -> List<ModelCut> {
+  if @is_closed[job] { return [] }
+  at_saw = @tickets.filter_map(it => it).filter(cut => cut.job == job and @allows(cut))
+  var left = @boards.map(board => board.length), cuts = List<ModelCut>()
+  for part, ModelPart { job: its_job, order } in @parts {
+    if its_job != job { continue }
+    for _ in @cut_count(part) + count_in(at_saw, part)..order.quantity {
+      fitting = [0, 1, 2].filter(at => {
+        @boards[at].is_on_rack
+          and left[at] >= order.length
+          and (order.is_seat or not @boards[at].is_reserved)
+          and not at_saw.any(cut => cut.board == at)
+      })
+
+      board = copy fitting.min_by(at => (left[at], not @boards[at].is_reserved, at)) else continue
+      if not cuts.any(cut => cut.board == board) {
+        cuts.push(ModelCut { job, board, from: left[board], pieces: [], left: 0 })
+      }
+
+      kerf = min(3, left[board] - order.length)
+      left[board] -= order.length + kerf
+      for edit cut in cuts {
+        if cut.board == board {
+          cut = ModelCut { ..cut, pieces: cut.pieces + [(part, kerf)], left: left[board] }
+        }
+      }
+    }
+  }
+
+  cuts
+}
+
+fn Model.in_words(self, cut: ModelCut) -> Text {
+  pieces = cut.pieces.map(((part, kerf)) => "{@parts[part].order.length}+{kerf}").join(" ")
+  "B{cut.board + 1}: {pieces}, {if cut.left >= 300 { "keep" } else { "scrap" }} {cut.left}"
+}
+
+data Crew { foreman: TestClient, joiners: List<TestClient> }
+
+// Returns false for a refusal, and fails the test on any other error, such as a broken rule's.
+fn is_accepted(send: fn() fails calls.CallError) -> Bool {
+  _ = send() catch e {
+    expect e.kind is :invalid
+    return false
+  }
+
+  true
+}
+
+fn Model.take_board(edit self, joiner: TestClient, who: Joiner, job: Job, choice: u8) {
+  plan = @plan(job)
+  if plan.is_empty() { return }
+  at = Int(choice) % plan.size
+  shown = Seen.of(joiner.send(Server.plans.of_job(job + 1)).cuts[at].cut)
+  is_taken = is_accepted(() => joiner.send(Server.sawing.take_board(shown)))
+  expect is_taken == (@tickets[who] is none)
+  if is_taken { @tickets[who] = plan[at] }
+}
+
+fn Model.confirm(edit self, joiner: TestClient, who: Joiner) {
+  cut = copy @tickets[who] else return
+  id = joiner.send(Server.sawing.mine())?.id else ""
+  is_cut = is_accepted(() => joiner.send(Server.sawing.confirm(id)))
+  expect is_cut == @allows(cut)
+  if not is_cut { return }
+  @tickets[who] = none
+  edit board = @boards[cut.board]
+  board = ModelBoard {
+    ..board,
+    length: cut.left,
+    is_on_rack: cut.left >= 300,
+    cuts: board.cuts + [cut],
+  }
+}
+
+fn Model.undo(edit self, foreman: TestClient, at: Board, choice: u8) {
+  edit board = @boards[at]
+  if board.cuts.is_empty() { return }
+  which = Int(choice) % board.cuts.size
+  id = copy foreman.send(Server.history.of_board(at + 1))[which].id
+  is_undone = is_accepted(() => foreman.send(Server.history.undo(at + 1, id)))
+  expect is_undone == (which == board.cuts.size - 1)
+  if is_undone {
+    board.length = board.cuts.remove(which).from
+    board.is_on_rack = true
+  }
+}
+
+fn Model.set_quantity(edit self, foreman: TestClient, part: Part, quantity: Count) {
+  ModelPart { job, order } = copy @parts[part]
+  listed = foreman.send(Server.parts.of_job(job + 1))
+  id = listed.first_where(it => it.order == order)?.id else ""
+  changed = Order { ..order, quantity }
+  is_set = is_accepted(() => {
+    _ = foreman.send(Server.parts.update(id, Edit.of(order, changed)))
+  })
+
+  expect is_set == (not @is_closed[job] and quantity >= @cut_count(part))
+  if is_set { @parts[part].order = changed }
+}
+
+fn Model.follow(edit self, crew: Crew, step: Step) {
+  Crew { foreman, joiners } = crew
+  match step {
+    :take_board(who, job, choice) => @take_board(joiners[who], who, job, choice)
+    :confirm(who) => @confirm(joiners[who], who)
+    :take_and_confirm(who, job, choice) => {
+      @take_board(joiners[who], who, job, choice)
+      @confirm(joiners[who], who)
+    }
+    :put_back(who) => if joiners[who].send(Server.sawing.mine()) is some(ticket) {
+      joiners[who].send(Server.sawing.put_back(none, ticket.id))
+      @tickets[who] = none
+    }
+    :undo(at, choice) => @undo(foreman, at, choice)
+    :reserve_or_release(at) => {
+      @boards[at].is_reserved = not @boards[at].is_reserved
+      boards.reserve(foreman, at + 1, @boards[at].is_reserved)
+    }
+    :scrap_or_restore(at) => {
+      (seen, is_on_rack) = (Seen.of(board_now(foreman, at + 1)), not @boards[at].is_on_rack)
+      is_moved = is_accepted(() => foreman.send(Server.boards.set_on_rack(seen, is_on_rack)))
+      expect is_moved == (@boards[at].length > 0)
+      if is_moved { @boards[at].is_on_rack = is_on_rack }
+    }
+    :close_or_reopen(job) => {
+      @is_closed[job] = not @is_closed[job]
+      foreman.send(Server.jobs.set_closed(job_now(foreman, job + 1), @is_closed[job]))
+    }
+    :set_quantity(part, quantity) => @set_quantity(foreman, part, quantity)
+    :restart => {
+      kill()
+      start([])
+    }
+  }
+}
+
+fn Model.expect_same(self, crew: Crew) {
+  for at, board in @boards {
+    shown = board_now(crew.foreman, at + 1)
+    expect (shown.length, shown.is_reserved, shown.is_on_rack)
+      == (board.length, board.is_reserved, board.is_on_rack)
+    made = crew.foreman.send(Server.history.of_board(at + 1))
+    expect made.map(cut => cut.pieces.map(piece => (Int(piece.length), Int(piece.kerf))))
+      == board.cuts.map(
+        cut => cut.pieces.map(((part, kerf)) => (Int(@parts[part].order.length), kerf))
+      )
+  }
+
+  for job in 0..2 {
+    expect plan_in_words(crew.foreman, job + 1) == @plan(job).map(cut => @in_words(cut))
+  }
+
+  for who, ticket in @tickets {
+    held = crew.joiners[who].send(Server.sawing.mine())
+    expect held.map(it => it.objection is none) == ticket.map(cut => @allows(cut))
+  }
+}
+
+test "the server agrees with a plain model of the workshop" (day: Day) {
+  set_time_limit(2m)
+  play(() => {
+    crew = Crew { foreman: signed_in("admin"), joiners: [joined("ann"), joined("tom")] }
+    var model = Model {}
+    for board in model.boards {
+      _ = list_boards(crew.foreman, "{board.length}", is_reserved: board.is_reserved)
+    }
+
+    for job in 0..2 {
+      _ = job_of(crew.foreman, model.parts.filter(it => it.job == job).map(it => it.order))
+    }
+
+    for step in day {
+      model.follow(crew, step)
+      model.expect_same(crew)
+    }
+  })
+}
