@@ -23,7 +23,9 @@ pub State is saved_state.Stored {
 
     is_foreman = tx.role >= Role.foreman.rank()
     only_own_name = after.names.all_changes(before.names, (id, _, _) => id == tx.user_id)
-    tx.guard_rule("only a foreman can set someone else's name", is_foreman or only_own_name)
+    kept_names =
+      tx.keeps_rule("only a foreman can set someone else's name", is_foreman or only_own_name)
+    proved require kept_names
 
     kept_reserved = tx.keeps_rule(
       "only a foreman can reserve or release a board",
