@@ -1,5 +1,5 @@
-// The planner is proved. These test the code around it, by following whole plans on generated
-// racks.
+// One plan is proved right. These test how it relates to the next, by following whole plans on
+// generated racks.
 import server/saved_state
 import ../share/timber { Kerf, Length, Stock }
 import ./pieces

@@ -22,6 +22,7 @@ proof fn splits_count(placements: [Placement], id: Str) {
     == placements.map(it => it.need).count(need => need.part_id == id)
 }
 
+// The piece is one of the job's, and may be cut from the board that it was given.
 spec fn suits(placed: Placement, db: State, job: Int, boards: [Supply]) -> Bool {
   is_need_of(placed.need, db, job)
     and if placed.board is some(at) {
@@ -37,7 +38,6 @@ proof fn placements_suit(
   placements: [Placement],
   needs: [Need],
   boards: [Supply],
-  at_saw: [Cut],
 ) {
   require planner.is_plan(placements, needs, boards, db.saw.kerf)
   require every need in needs { is_need_of(need, db, job) }
@@ -67,6 +67,7 @@ proof fn cuts_can_be_made(
     every cut in cuts { tickets.can_be_made(db, cut) }
   }
 
+  // One board has no more of a part than the whole plan does.
   prove every at in 0..boards.size {
     every id: Text {
       count_of(pieces_in(at, db, placements), id) <= count_placed(placements, id)
