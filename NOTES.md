@@ -14,22 +14,24 @@ Who may do what:
 
 - Nobody sees anything without signing in, and only people whom a foreman has invited can sign in.
 - Everyone in the workshop sees the whole rack, every job and every cut. Only a foreman sees email addresses.
-- A joiner takes boards to the saw and confirms cuts, under their own account only.
+- A joiner takes boards to the saw and confirms cuts, under their own account only. All that they can scrap is a leftover that their cut shows as scrap.
 - A foreman can do that too. Only a foreman lists, corrects, scraps or removes boards, enters jobs and their pieces, undoes a cut, puts back someone else's board, changes the saw's settings, and looks after accounts.
 
 Timber:
 
 - A board's pieces, saw cuts and remainder always add up to its length.
 - A cut is refused if the board has been shortened since the plan was shown.
+- A confirmed cut is saved just as it was shown, and each piece counts toward a part of its own job, length, wood and section.
 - Only a foreman can reserve a board for seats, or release it.
 - Nothing but a seat is cut from a reserved board.
 - A job never gets more of a piece than it asked for.
 - A plan places the longest pieces first, each in the shortest board that fits.
+- A board's or a job's number is never given to another.
 
 ## Other rules
 The rack:
 
-- A board's number, such as B12, stays with its leftover, and is never given to another board.
+- A board's number, such as B12, stays with its leftover.
 - A length is 20 to 15000 mm. Up to 100 boards are listed at a time, as in "4200, 3x2400".
 - Capitals and extra spaces in a wood's name don't matter, and nor does the order of thickness and width.
 - Once a board has been cut, only where it's kept can be edited, and it can't be removed. If it turns out to be wrong, the foreman scraps it and lists what's really there.

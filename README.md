@@ -9,21 +9,45 @@ A pew workshop's lumber list. The foreman lists boards, reserves the long ones f
 Open http://127.0.0.1:8081 and sign in. You're the foreman, and invite the joiners on the People screen. With no mail settings, each invitation's link is printed in the terminal. Without those two settings the server still starts, but has nobody to sign in as. This and `stet test` need Node 22.15 or later, and `stet test --scripts` needs Python 3 too.
 
 ## What's proved, and what's only tested
-`stet prove` shows these for every mutation, taking Stet's store on trust. They're also checked on every write.
+The proofs take Stet's store on trust, and its word for who is signed in and in what role. They say nothing of a call that panics, which saves nothing.
 
-- A board's pieces, saw cuts and remainder add up to its listed length, which can't be changed while a cut stands.
-- A cut is only saved if the board is still as long as it is on the joiner's ticket, which is the cut that they took to the saw. That the ticket is the plan that they were shown is only tested.
+### Saved data
+`stet prove` shows these for every mutation, including any that's added later. They're also checked on every write.
+
+- A board's pieces, saw cuts and remainder add up to its listed length. That length, and its wood and section, can't be changed while a cut stands.
+- A cut is only saved if the board is still as long as it is on the joiner's ticket, which is the cut that they took to the saw. A ticket is never altered.
+- A cut saves just the pieces, lengths and saw cuts on its ticket, under the account that confirmed it. The leftover is kept or scrapped as the ticket says, and the ticket is used up.
+- Every piece counts toward a part of its own job, length, wood and section. Once some have been cut, only that part's name and number can change.
 - Only a foreman reserves or releases a board, and only a piece that's marked as a seat is cut from a reserved one.
-- Only a foreman lists, corrects or removes a board, changes a job or the saw's settings, undoes a cut, or puts back someone else's board. A cut is saved under the account that confirmed it.
-- Every piece that's cut counts toward its job. That the count never passes what the job asked for is checked on every call.
+- Only a foreman scraps a board, unless it's the leftover of a cut whose ticket calls it scrap.
+- Only a foreman lists, corrects or removes a board, changes a job or the saw's settings, undoes a cut, puts back someone else's board, or sets someone else's name.
+- A board's or a job's number is never used again.
 
-It's also proved that the planner takes every piece that it's given, longest first, and puts each in the shortest board that will do. It leaves a piece out only if none will, and never asks more of a board than it has. Gathering the boards and pieces for it, and grouping its answer by board, are only tested.
+That a job's count of a piece never passes what it asked for is checked on every write. It's proved that confirming a cut never trips that check. That the foreman's edits don't is only tested.
 
-So is the rest: that a good cut is accepted, whether a leftover is scrap, who can sign in and read, races, lost replies and crashes, and all that the page shows.
+### From the plan to the saw
+These are proved, and aren't checked as the server runs.
+
+- A plan takes each piece that the job still needs, longest first, and puts it in the shortest board on the rack that will do, with ties settled as NOTES.md says. It leaves a piece out only if no board will do. It leaves out the job's boards that are at the saw, and their pieces.
+- Each board has one cut, with just the pieces that were placed in it. Its leftover is scrap just when it's shorter than the foreman's figure.
+- A plan forgets no piece and plans none twice, and each of its cuts could be made as the rack stands. Those cuts are what the server sends the page. A closed job has none.
+- A new ticket is always a cut from its job's plan at that moment. Taking a board saves the very cut that the page sent back, and the saw screen is sent that cut. A joiner who has no ticket isn't refused any cut in an open job's plan.
+- Confirming a ticket is refused just when its board has been changed in length, wood or section, scrapped, removed or reserved against it, or its job is closed or no longer needs those pieces.
+
+The proofs stop at the server's replies. That the page draws the cut that it's sent, and sends back the one that it drew, is only tested.
+
+### Only tested
+- Undoing a cut: that it's the board's latest, that all of it is undone, and that the board goes back on the rack.
+- Reading a delivery's lengths, matching the spellings of a wood, the limit on a job's size, and what else the foreman's changes accept or refuse.
+- Why a piece has no board, the warnings about other jobs, who is at the saw, the history, and all that the page shows.
+- Who can sign in and read, and who sees email addresses. src/access.tests tries the routes as a joiner and as someone who has left.
+- Races, lost replies, crashes, and the largest plan and cut.
+
+src/state.tests breaks each rule that's checked on a write, and src/model.tests plays generated days on the server and on a plain model.
 
 ## Reading the code
 - src/state.stet has the saved data, and src/rules.stet its rules. No table is private, since everyone who can sign in may read them all.
-- src/planner.stet places the pieces, and src/planning.stet feeds it from the rack. src/sawing.stet, src/tickets.stet and src/pieces.stet take a cut from the plan to the record.
+- src/planner.stet places the pieces, and src/planning.stet feeds it from the rack and groups its answer. src/planning_claims.stet says what a right plan is. src/sawing.stet, src/tickets.stet and src/pieces.stet take a cut from the plan to the record.
 - site/ is the page, which starts in site/src/app.stet, and share/ is what both sides use.
 
 The page uses Stet's look, data table, dialogs, menus, tabs, toasts, tooltips and combobox. It leaves out extra/zoomable, since every length in a drawing is also written under it, and widgets/shortcuts, since joiners work from a phone at the saw.
