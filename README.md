@@ -32,7 +32,7 @@ These are proved, and aren't checked as the server runs.
 - Each board has one cut, with just the pieces that were placed in it. Its leftover is scrap just when it's shorter than the foreman's figure.
 - A plan forgets no piece and plans none twice, and each of its cuts could be made as the rack stands. Those cuts are what the server sends the page. A closed job has none.
 - A new ticket is always a cut from its job's plan at that moment. Taking a board saves the very cut that the page sent back, and the saw screen is sent that cut. A joiner who has no ticket isn't refused any cut in an open job's plan.
-- Confirming a ticket is refused just when its board has been changed in length, wood or section, scrapped, removed or reserved against it, or its job is closed or no longer needs those pieces.
+- A joiner who confirms their ticket is refused just when its board has been changed in length, wood or section, scrapped, removed or reserved against it, or its job is closed or no longer needs those pieces.
 
 The proofs stop at the server's replies. That the page draws the cut that it's sent, and sends back the one that it drew, is only tested.
 
