@@ -300,6 +300,47 @@ test "a joiner who is beaten to a board is told by whom, and gets a new plan" wi
   })
 }
 
+test "if a refused cut is allowed again after its piece has gone to another joiner, both are warned"
+    with test_tabs {
+  play(() => {
+    (foreman, tom, ann) = (signed_in("admin"), joined("tom"), joined("ann"))
+    _ = list_boards(foreman, "1500, 4000")
+    job = job_of(foreman, [rails(900)])
+    _ = take_to_saw(tom, job, 1)
+    reserve(foreman, 1)
+    _ = take_to_saw(ann, job, 2)
+    (toms, anns) = (tom.open_tab("/saw"), ann.open_tab("/saw"))
+    expect anns.count(css(".alert")) == 0
+
+    reserve(foreman, 1, false)
+    wait(5s)
+    expect toms.screen().contains("Rail is also at the saw with ann")
+    expect anns.screen().contains("Rail is also at the saw with tom")
+
+    // Tom may have sawn his already, so he can still confirm it.
+    toms.click("Confirm the cut")
+    expect becomes_true(5s, () => anns.has_text(css(".alert"), "Don't make this cut."))
+  })
+}
+
+test "if the foreman lowers a count while two joiners are sawing, both are warned until one gives way"
+    with test_tabs {
+  play(() => {
+    (foreman, tom, ann) = (signed_in("admin"), joined("tom"), joined("ann"))
+    _ = list_boards(foreman, "2x1000, 500")
+    job = job_of(foreman, [rails(900, 2), rails(400)])
+    _ = (take_to_saw(tom, job, 1), take_to_saw(ann, job, 2), take_to_saw(foreman, job, 3))
+    part = first_part(foreman, job)
+    _ = foreman.send(Server.parts.update(part.id, Edit.of(part.order, rails(900))))
+    (toms, anns) = (tom.open_tab("/saw"), ann.open_tab("/saw"))
+    expect toms.screen().contains("Rail is also at the saw with ann, and")
+    expect foreman.open_tab("/saw").count(css(".alert")) == 0
+
+    anns.click("Put it back uncut")
+    expect becomes_true(5s, () => toms.count(css(".alert")) == 0)
+  })
+}
+
 test "a joiner who takes a board just as it's shortened doesn't get a cut that they never saw"
     with test_tabs {
   play(() => {
