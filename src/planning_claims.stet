@@ -21,6 +21,17 @@ spec fn standing_cuts(held: [(Text, Ticket)], db: State, job: Int) -> [Cut] {
   held.map(entry => entry.1.cut).filter(cut => cut.job == job and tickets.can_be_made(db, cut))
 }
 
+// The cut can be made, and the job needs its pieces on top of all the others that are at the saw.
+pub spec fn is_clear_to_saw(db: State, cut: Cut) -> Bool {
+  tickets.can_be_made(db, cut) and every piece in cut.pieces {
+    not is_overdrawn(db, piece.part_id, standing_cuts(db.tickets.entries(), db, cut.job))
+  }
+}
+
+spec fn is_overdrawn(db: State, id: Str, at_saw: [Cut]) -> Bool {
+  db.parts.row(id) is some(part) and part.cut_count + count_in(at_saw, id) > part.quantity
+}
+
 // Each of these counts the pieces of the part that has this id.
 spec fn count_of(pieces: [CutPiece], id: Str) -> Int { pieces.count(piece => piece.part_id == id) }
 spec fn count_in(cuts: [Cut], id: Str) -> Int { cuts.sum(cut => count_of(cut.pieces, id)) }

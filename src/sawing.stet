@@ -25,6 +25,11 @@ export query mine(user: User, db: State) -> OwnTicket? {
   claim succeeds
     and (result?.id, result?.cut) == (db.tickets.row(user.id)?.id, db.tickets.row(user.id)?.cut)
 
+  // It says to go ahead just when the wood won't be wasted, even if the others confirm first.
+  claim if succeeds and result is some(shown) {
+    (shown.objection is none) == planning.is_clear_to_saw(db, shown.cut)
+  }
+
   Ticket { id, cut, .. } = try db.tickets.get(user.id)
   board = db.boards.get(cut.board)
   OwnTicket {
