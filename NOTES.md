@@ -51,4 +51,5 @@ At the saw:
 - A joiner has one board at the saw at a time, and confirms all of its pieces together. They can only take a cut that's in the plan at that moment.
 - That board and its pieces leave the job's plan until the cut is confirmed or put back. Other jobs can still use the board, with a warning.
 - The cut stays as it was shown, even if a better board turns up or the saw's settings change. It's refused if the board, the pieces or the job no longer allow it, and its pieces then go back in the plan.
+- A refused cut is allowed again if the foreman takes back what stopped it. If that, or a lowered count, leaves more of a piece at the saw than the job needs, everyone who has that piece is warned. Any of them can still confirm, for as long as the job needs their pieces.
 - The foreman can undo a board's latest cut. That puts the board back on the rack, and removes the cut from the record.

@@ -57,6 +57,18 @@ pub fn all_layouts(db: State) -> Map<Int, Layout> {
   layouts
 }
 
+// Finds a piece of this cut of which more are at the saw than the job needs. No plan leads to that,
+// but the foreman can lower a count, or allow a refused cut again after its pieces were replanned.
+pub fn overdrawn_piece(db: State, cut: Cut) -> CutPiece? {
+  claim if tickets.can_be_made(db, cut) { (result is none) == is_clear_to_saw(db, cut) }
+
+  at_saw = cuts_at_saw(db, cut.job)
+  cut.pieces.first_where(piece => {
+    taken = at_saw.sum(held => held.pieces.count(other => other.part_id == piece.part_id))
+    db.parts.get(piece.part_id) is some(part) and taken > part.quantity - part.cut_count
+  })
+}
+
 fn cuts_at_saw(db: State, job: Int) -> List<Cut> {
   claim result == standing_cuts(db.tickets.entries(), db, job)
 

@@ -2,15 +2,20 @@
 // board back.
 import calls { Seen }
 import server/backend { Tx, User }
-import ../share/cuts { Cut }
+import ../share/cuts { Cut, CutPiece }
 import ../share/timber
 import ./access
+import ./account
 import ./pieces
 import ./planning
 import ./state { State, Ticket }
 import ./tickets
 
-// `objection` says why the cut can no longer be confirmed.
+// A piece that these other joiners have at the saw too, when the job doesn't need them all.
+pub data Overlap { piece: Text, joiners: List<Text> }
+
+// `objection` says why the cut can no longer be confirmed. An overlap is only a warning, since
+// there's no telling which of the boards has been sawn already.
 pub data OwnTicket {
   id: Text,
   cut: Cut,
@@ -18,6 +23,7 @@ pub data OwnTicket {
   place: Text,
   is_reserved: Bool,
   objection: Text?,
+  overlap: Overlap?,
 }
 
 export query mine(user: User, db: State) -> OwnTicket? {
@@ -27,7 +33,7 @@ export query mine(user: User, db: State) -> OwnTicket? {
 
   // It says to go ahead just when the wood won't be wasted, even if the others confirm first.
   claim if succeeds and result is some(shown) {
-    (shown.objection is none) == planning.is_clear_to_saw(db, shown.cut)
+    (shown.objection is none and shown.overlap is none) == planning.is_clear_to_saw(db, shown.cut)
   }
 
   Ticket { id, cut, .. } = try db.tickets.get(user.id)
@@ -39,7 +45,19 @@ export query mine(user: User, db: State) -> OwnTicket? {
     place: board?.place else "",
     is_reserved: board?.is_reserved == true,
     objection: tickets.objection(db, cut),
+    overlap: planning.overdrawn_piece(db, cut).map(piece => overlap_on(db, piece, user.id)),
   }
+}
+
+fn overlap_on(db: State, piece: CutPiece, own_id: Str) -> Overlap {
+  var joiners = List<Text>()
+  for joiner_id, ticket in tickets.standing(db) {
+    if joiner_id != own_id and ticket.cut.pieces.any(other => other.part_id == piece.part_id) {
+      joiners.push(account.name_of(db, joiner_id))
+    }
+  }
+
+  Overlap { piece: piece.name, joiners }
 }
 
 // `seen` comes from the browser, so it's only compared. What's saved is the server's own plan.

@@ -1,5 +1,6 @@
 // The cut that a joiner has taken to the saw, in print that can be read from a step away.
 import icons { Icon }
+import locale
 import router
 import widgets/toasts
 import ../../share/cuts { Cut }
@@ -74,6 +75,14 @@ view TicketView(ticket: OwnTicket) {
       <p>
         <strong>"Don't make this cut. "</strong> {reason}
         " If you've sawn it already, tell the foreman."
+      </p>
+    </div>
+  } else if ticket.overlap is some(overlap) {
+    <div class="alert warning" role="alert">
+      <p>
+        <strong>"Check before you saw. "</strong>
+        "{overlap.piece} is also at the saw with {locale.list(overlap.joiners)}, and the job doesn't need them all."
+        " Agree whose board goes back uncut."
       </p>
     </div>
   }
