@@ -1,12 +1,13 @@
 import calls { Edit, Seen }
 import test_tabs { css }
 import server/scenarios { TestClient, becomes_true }
+import ../share/timber { Wood }
 import ./account { joined, signed_in }
 import ./boards { board_now, reserve }
 import ./jobs { job_now }
 import ./main { play }
 import ./parts { Order, job_of, rails, seats }
-import ./rack { ash, list_boards }
+import ./rack { ash, list_boards, oak }
 import ./sawing { take_to_saw }
 import ./workshop { Settings }
 
@@ -45,6 +46,22 @@ test "a plan follows the saw's settings, which only a foreman can change" {
     expect joined("tom").send(setting) fails e and e.kind is :forbidden
     _ = foreman.send(setting)
     expect plan_in_words(foreman, job) == ["B2: 900+5, keep 297", "B1: 900+5, keep 298"]
+  })
+}
+
+test "a piece finds its shortest board, however the wood was typed" {
+  play(() => {
+    foreman = signed_in("admin")
+    (usual, other): (Wood, Wood) = each(
+      ("Weißeiche", "WEISSEICHE"),
+      ("Chêne", "Che\u{302}ne"),
+      ("Oak", "Oak\u{200b}"),
+      ("Bird's-eye maple", "Bird’s-eye maple"),
+    )
+    _ = list_boards(foreman, "4000", Stock { ..oak, wood: usual })
+    _ = list_boards(foreman, "1000", Stock { ..oak, wood: other })
+    job = job_of(foreman, [Order { ..rails(900), stock: Stock { ..oak, wood: usual } }])
+    expect plan_in_words(foreman, job) == ["B2: 900+3, scrap 97"]
   })
 }
 
