@@ -1,0 +1,1 @@
+// Keeps each wood under one spelling, since a plan compares them exactly.

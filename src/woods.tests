@@ -1,0 +1,68 @@
+// A plan compares woods exactly, so every form has to save one wood under one spelling.
+import calls { Edit }
+import unicode
+import server/scenarios { TestClient }
+import ../share/timber { Stock, Wood }
+import ./account { signed_in }
+import ./boards { Listing, board_now }
+import ./main { play }
+import ./parts { Order, first_part, job_of, rails }
+import ./rack { ash, list_boards, oak }
+
+with scenarios
+
+table Species | spelling: Str {
+  white_oak   | "Weißeiche"
+  french_oak  | "Chêne"
+  unaccented  | "Chene"
+  maple       | "Bird's-eye maple"
+}
+
+type Habit = capitals | small_letters | separate_accents | extra_spaces | pasted | curly_quotes
+
+table retype(name: Str, habit: Habit) -> Text {
+  _ | :capitals         => unicode.upper(name)
+  _ | :small_letters    => unicode.lower(name)
+  _ | :separate_accents => unicode.nfd(name)
+  _ | :extra_spaces     => " {name.replace(" ", "\u{a0} ")} "
+  _ | :pasted           => "\u{200e}{name} \u{200b}"
+  _ | :curly_quotes     => name.replace("'", "’")
+}
+
+type Form = list_board | correct_board | add_piece | edit_piece
+
+// Returns the wood as it was saved.
+fn enter(foreman: TestClient, form: Form, wood: Wood) -> Wood {
+  stock = Stock { ..oak, wood }
+  order = Order { ..rails(900), stock }
+  match form {
+    :list_board => board_now(foreman, list_boards(foreman, "900", stock)[0]).stock.wood
+    :correct_board => {
+      number = list_boards(foreman, "900", ash)[0]
+      listing = foreman.send(Server.boards.one(number)).listing
+      change = Edit.of(listing, Listing { ..listing, stock })
+      foreman.send(Server.boards.correct(number, change)).stock.wood
+    }
+    :add_piece => first_part(foreman, job_of(foreman, [order])).order.stock.wood
+    :edit_piece => {
+      part = first_part(foreman, job_of(foreman, [rails(900)]))
+      foreman.send(Server.parts.update(part.id, Edit.of(part.order, order))).stock.wood
+    }
+  }
+}
+
+data Entry { species: Species, habits: (Habit, Habit), form: Form }
+type Entries = List<Entry> where it.size <= 12
+
+test "two entries are saved alike just when they name the same wood" (entries: Entries) {
+  set_time_limit(2m)
+  play(() => {
+    foreman = signed_in("admin")
+    var earlier = List<(Species, Wood)>()
+    for Entry { species, habits, form } in entries {
+      saved = enter(foreman, form, retype(retype(species.spelling, habits.0), habits.1))
+      for (other, wood) in earlier { expect (saved == wood) == (species == other) }
+      earlier.push((species, saved))
+    }
+  })
+}
