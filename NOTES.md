@@ -33,7 +33,8 @@ The rack:
 
 - A board's number, such as B12, stays with its leftover.
 - A length is 20 to 15000 mm. Up to 100 boards are listed at a time, as in "4200, 3x2400".
-- Capitals and extra spaces in a wood's name don't matter, and nor does the order of thickness and width.
+- In a wood's name, capitals, extra spaces, invisible characters and the kind of apostrophe don't matter, and the spelling that's in use already is kept. Accents do matter, and so does the dot on a Turkish i.
+- The order of thickness and width doesn't matter.
 - Once a board has been cut, only where it's kept can be edited, and it can't be removed. If it turns out to be wrong, the foreman scraps it and lists what's really there.
 - The foreman can put scrap back on the rack, however short, unless nothing is left of it.
 - The foreman is reminded of a reserved leftover that's shorter than every seat of its wood and section in any job.

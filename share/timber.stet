@@ -15,7 +15,7 @@ pub type Wood = Text
 // A wood and a section. A piece is only ever cut from a board of the same stock.
 pub data Stock { wood: Wood, thickness: Side, width: Side }
 
-// Gives each stock one spelling, so that "oak, 200 × 32" matches "Oak, 32 × 200".
+// Writes "oak, 200 × 32" as "Oak, 32 × 200". To save a stock, use the server's woods.as_known.
 pub fn Stock.tidy(self) -> Stock {
   Stock {
     wood: Wood.of(sentence_case(@wood)) else @wood,

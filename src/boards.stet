@@ -6,6 +6,7 @@ import ../share/timber { Length, Stock }
 import ./access
 import ./rack { RackBoard }
 import ./state { Board, Place, State }
+import ./woods
 
 // What the foreman typed when they listed the board.
 pub data Listing { stock: Stock, length: Length, place: Place }
@@ -41,7 +42,7 @@ export mutation correct(_: Staff, edit db: State, number: Int, change: Edit<List
   Listing { stock, length, place } = change.over(Listing(board))
   var corrected = Board { ..board, place }
   if board.is_whole() {
-    corrected = Board { ..corrected, stock: stock.tidy(), length, remainder: length }
+    corrected = Board { ..corrected, stock: woods.as_known(db, stock), length, remainder: length }
   } else if stock != board.stock or length != board.length {
     fail calls.invalid("That board has been cut, so only where it's kept can be changed.")
   }

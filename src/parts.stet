@@ -4,6 +4,7 @@ import server/backend { Staff, Tx, User }
 import ../share/timber { Length, Stock }
 import ./access
 import ./state { Part, Quantity, State, Title }
+import ./woods
 
 // Every plan is worked out afresh when anything changes, so a job's size has a limit.
 const max_pieces_in_job = 2_000
@@ -23,11 +24,11 @@ fn Order.new(part: Part) -> Order {
   }
 }
 
-fn Order.for_job(self, job: Int) -> Part {
+fn Order.for_job(self, db: State, job: Int) -> Part {
   Part {
     job,
     name: @name,
-    stock: @stock.tidy(),
+    stock: woods.as_known(db, @stock),
     length: @length,
     quantity: @quantity,
     is_seat: @is_seat,
@@ -46,13 +47,14 @@ export query of_job(_: User, db: State, job: Int) -> List<ListedPart> {
 export mutation add(_: Staff, edit db: State, edit tx: Tx, job: Int, order: Order) {
   _ = access.open_job(db, job)
   check_room_for(db, job, order.quantity)
-  db.parts.insert(tx.new_id(), order.for_job(job))
+  part = order.for_job(db, job)
+  db.parts.insert(tx.new_id(), part)
 }
 
 export mutation update(_: Staff, edit db: State, id: Text, change: Edit<Order>) -> Order {
   part = access.part(db, id)
   _ = access.open_job(db, part.job)
-  changed = change.over(Order(part)).for_job(part.job)
+  changed = change.over(Order(part)).for_job(db, part.job)
   check_room_for(db, part.job, changed.quantity - part.quantity)
   check_matches_what_was_cut(part, changed)
   db.parts.put(id, Part { ..changed, cut_count: part.cut_count })

@@ -4,6 +4,7 @@ import server/backend { Staff, User }
 import ../share/tally
 import ../share/timber { Stock }
 import ./state { Board, Place, State }
+import ./woods
 
 // A board as the page shows it. `length` is what's left of it.
 pub data RackBoard {
@@ -59,13 +60,14 @@ pub data Delivery { stock: Stock, lengths: Text, place: Place, is_reserved: Bool
 
 // Returns the numbers to chalk on the boards.
 export mutation add(_: Staff, edit db: State, delivery: Delivery) -> List<Int> {
-  Delivery { stock, lengths, place, is_reserved } = delivery
+  Delivery { lengths, place, is_reserved, .. } = delivery
+  stock = woods.as_known(db, delivery.stock)
   tallied = tally.read(lengths) catch e { fail calls.invalid(e.reason, field: "lengths") }
   var numbers = List<Int>()
   for length in tallied {
     db.last_board_number += 1
     db.boards.insert(db.last_board_number, Board {
-      stock: stock.tidy(),
+      stock,
       length,
       remainder: length,
       place,

@@ -8,6 +8,7 @@ import ./boards { Listing, board_now }
 import ./main { play }
 import ./parts { Order, first_part, job_of, rails }
 import ./rack { ash, list_boards, oak }
+import ./state { Board }
 
 with scenarios
 
@@ -65,4 +66,14 @@ test "two entries are saved alike just when they name the same wood" (entries: E
       earlier.push((species, saved))
     }
   })
+}
+
+test "if a wood was saved under two spellings, a row that's edited keeps its own" {
+  var db = State {}
+  spellings = [Stock { ..oak, wood: "Weißeiche" }, Stock { ..oak, wood: "Weisseiche" }]
+  for i, stock in spellings {
+    db.boards.insert(i, Board { stock, length: 900, remainder: 900, place: "", is_reserved: false })
+  }
+
+  for stock in spellings { expect as_known(db, stock) == stock }
 }
