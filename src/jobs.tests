@@ -1,8 +1,9 @@
 import test_tabs { css }
-import server/scenarios { TestClient }
+import server/scenarios { TestClient, wait }
 import ./account { joined, signed_in }
 import ./main { play }
-import ./parts { job_of, rails }
+import ./parts { job_of, rails, seats }
+import ./people { invited }
 import ./rack { list_boards }
 import ./sawing { cut_board }
 
@@ -40,6 +41,21 @@ test "the foreman enters a job, renames it, closes it and deletes it" with test_
     tab.click("Delete the job")
     tab.click("Delete")
     expect tab.address() == "/jobs" and tab.count(css("summary")) == 0
+  })
+}
+
+test "deleting an empty job doesn't take the pieces that another foreman has just entered"
+    with test_tabs {
+  play(() => {
+    (foreman, (other, _)) = (signed_in("admin"), invited("bo", :foreman))
+    job = add_job(foreman)
+    tab = foreman.open_tab("/jobs/{job}")
+    tab.click("More")
+    tab.click("Delete the job")
+    other.send(Server.parts.add(job, seats(3600, 40)))
+    wait(5s)
+    tab.click("Delete")
+    expect other.send(Server.jobs.list()).map(it => it.ordered) == [40]
   })
 }
 
