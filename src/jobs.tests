@@ -1,8 +1,9 @@
-import test_tabs { css }
+import test_tabs { BrowserTab, css }
 import server/scenarios { TestClient, wait }
 import ./account { joined, signed_in }
+import ./boards { Listing }
 import ./main { play }
-import ./parts { job_of, rails, seats }
+import ./parts { first_part, job_of, rails, seats }
 import ./people { invited }
 import ./rack { list_boards }
 import ./sawing { cut_board }
@@ -56,6 +57,73 @@ test "deleting an empty job doesn't take the pieces that another foreman has jus
     wait(5s)
     tab.click("Delete")
     expect other.send(Server.jobs.list()).map(it => it.ordered) == [40]
+  })
+}
+
+type Deletion = job | piece | board
+type Change = rename_job | add_piece | edit_piece | correct_board
+
+fn ask_to_delete(foreman: TestClient, deletion: Deletion) -> BrowserTab {
+  tab = foreman.open_tab(if deletion is :board { "/boards/1" } else { "/jobs/1?tab=pieces" })
+  if deletion is not :piece { tab.click("More") }
+  tab.click(match deletion {
+    :job => "Delete the job"
+    :piece => "Remove Rail"
+    :board => "Remove from the list"
+  })
+
+  tab
+}
+
+fn make_change(foreman: TestClient, change: Change) {
+  (details, part) = (job_now(foreman, 1).value.details, first_part(foreman, 1))
+  listing = foreman.send(Server.boards.one(1)).listing
+  match change {
+    :rename_job =>
+      _ = foreman.send(Server.jobs.update(1, Edit.of(details, Details { ..details, name: "Nave" })))
+    :add_piece => foreman.send(Server.parts.add(1, seats(3600)))
+    :edit_piece => _ = foreman.send(Server.parts.update(part.id, Edit.of(part.order, rails(950))))
+    :correct_board => _ =
+      foreman.send(Server.boards.correct(1, Edit.of(listing, Listing { ..listing, length: 4200 })))
+  }
+}
+
+// Whether the deletion would take away what the change had saved.
+table would_lose(deletion: Deletion, change: Change) -> Bool {
+  :job   | :rename_job or :add_piece or :edit_piece => true
+  :piece | :edit_piece                              => true
+  :board | :correct_board                           => true
+  _      | _                                        => false
+}
+
+test "a deletion is stopped just when it would lose a change that the foreman hasn't seen"
+    with test_tabs {
+  set_time_limit(2m)
+  (deletion, change, has_page_heard) = (each(Deletion.all), each(Change.all), each(true, false))
+  play(() => {
+    foreman = signed_in("admin")
+    _ = (list_boards(foreman, "4000"), job_of(foreman, [rails(900)]))
+    tab = ask_to_delete(foreman, deletion)
+    accept = if deletion is :job { "Delete" } else { "Remove" }
+    if has_page_heard {
+      make_change(foreman, change)
+      wait(5s)
+      tab.click(accept)
+    } else {
+      tab.set_network(:late_request(2s))
+      tab.click(accept)
+      make_change(foreman, change)
+      tab.set_network(:ok)
+    }
+
+    wait(10s)
+    is_kept = match deletion {
+      :job => not foreman.send(Server.jobs.list()).is_empty()
+      :piece => foreman.send(Server.parts.of_job(1)).any(part => part.order.name == "Rail")
+      :board => not foreman.send(Server.rack.boards()).is_empty()
+    }
+
+    expect is_kept == would_lose(deletion, change)
   })
 }
 
