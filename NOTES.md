@@ -43,6 +43,7 @@ Jobs and plans:
 
 - A job has up to 2,000 pieces, and up to 500 of one kind. A closed job has no plan, and its pieces can't be edited.
 - Once some of a piece have been cut, only its name and number can change, and neither it nor its job can be deleted. To replace a spoiled one, raise the number.
+- Deleting a job is stopped once if the job or its pieces have changed since the foreman opened it.
 - A plan measures a board by what its longer pieces have left of it. Of two boards that are alike, it takes the lower number.
 - A saw cut follows each piece. It's 3 mm, or whatever is spare if that's less, so an exact fit needs none.
 - A leftover under 300 mm is scrap. The foreman can change that figure and the saw cut's width.

@@ -5,7 +5,7 @@ import server/two_worlds
 import ../share/timber { Stock }
 import ./account { joined, signed_in }
 import ./boards { board_now }
-import ./jobs { job_now }
+import ./jobs { whole_job_now }
 import ./main { play }
 import ./parts { Order, job_of, rails }
 import ./people { invited }
@@ -38,7 +38,7 @@ test "only a foreman can tell what someone's email address is" with scenarios {
     cut_board(bo, job_of(admin, [rails(600)]), 1)
     cut = copy bo.send(Server.history.of_board(1))[0]
     expect bo.send(Server.history.undo(1, cut.id)) fails e and e.kind is :forbidden
-    expect bo.send(Server.jobs.remove(job_now(bo, 1))) fails e and e.kind is :forbidden
+    expect bo.send(Server.jobs.remove(whole_job_now(bo, 1))) fails e and e.kind is :forbidden
     expect bo.send(Server.boards.remove(Seen.of(board_now(bo, 1)))) fails e and e.kind is :forbidden
   })
 }

@@ -3,6 +3,7 @@ import calls { Edit, Seen }
 import time
 import server/backend { Staff, User }
 import ./access
+import ./parts { ListedPart }
 import ./planning
 import ./state { Job, State, Title }
 
@@ -30,11 +31,11 @@ export query list(_: User, db: State) -> List<JobSummary> {
 }
 
 fn summarize(db: State, heading: JobHeading, unplaced: Int) -> JobSummary {
-  parts = db.parts.all_with_key(it => it.job, heading.number).values()
+  listed = db.parts.all_with_key(it => it.job, heading.number).values()
   JobSummary {
     heading,
-    ordered: parts.sum(part => Int(part.quantity)),
-    cut: parts.sum(part => Int(part.cut_count)),
+    ordered: listed.sum(part => Int(part.quantity)),
+    cut: listed.sum(part => Int(part.cut_count)),
     unplaced,
   }
 }
@@ -58,29 +59,26 @@ export mutation update(_: Staff, edit db: State, number: Int, change: Edit<Detai
 
 // A closed job has no plan, so it claims no timber.
 export mutation set_closed(_: Staff, edit db: State, seen: Seen<JobHeading>, is_closed: Bool) {
-  job = as_seen(db, seen)
-  db.jobs.put(seen.value.number, Job { ..job, is_closed })
-}
-
-export mutation remove(_: Staff, edit db: State, seen: Seen<JobHeading>) {
-  _ = as_seen(db, seen)
-  number = seen.value.number
-  for id in db.parts.all_with_key(it => it.job, number).keys() {
-    if access.part(db, id).cut_count > 0 {
-      fail calls.invalid(
-        "Pieces have been cut for this job, so it stays on record. You can close it."
-      )
-    }
-
-    db.parts.remove(id)
-  }
-
-  db.jobs.remove(number)
-}
-
-fn as_seen(db: State, seen: Seen<JobHeading>) -> Job {
   number = seen.value.number
   job = access.job(db, number)
   seen.check_unchanged(JobHeading(number, job))
-  job
+  db.jobs.put(number, Job { ..job, is_closed })
+}
+
+// All that goes when a job is deleted.
+pub data WholeJob { heading: JobHeading, listed: List<ListedPart> }
+
+export mutation remove(_: Staff, edit db: State, seen: Seen<WholeJob>) {
+  number = seen.value.heading.number
+  heading = JobHeading(number, access.job(db, number))
+  listed = parts.cutting_list(db, number)
+  if listed.any(part => part.cut_count > 0) {
+    fail calls.invalid(
+      "Pieces have been cut for this job, so it stays on record. You can close it."
+    )
+  }
+
+  seen.check_unchanged(WholeJob { heading, listed })
+  for part in listed { db.parts.remove(part.id) }
+  db.jobs.remove(number)
 }

@@ -18,6 +18,11 @@ pub fn job_now(client: TestClient, number: Int) -> Seen<JobHeading> {
   Seen.of(client.send(Server.jobs.one(number)))
 }
 
+pub fn whole_job_now(client: TestClient, number: Int) -> Seen<WholeJob> {
+  heading = client.send(Server.jobs.one(number))
+  Seen.of(WholeJob { heading, listed: client.send(Server.parts.of_job(number)) })
+}
+
 test "the foreman enters a job, renames it, closes it and deletes it" with test_tabs {
   play(() => {
     tab = signed_in("admin").open_tab("/jobs")
@@ -163,6 +168,6 @@ test "a joiner can't enter, rename, close or delete a job" {
     expect add_job(tom) fails e and e.kind is :forbidden
     expect tom.send(Server.jobs.update(job, renaming)) fails e and e.kind is :forbidden
     expect tom.send(Server.jobs.set_closed(seen, true)) fails e and e.kind is :forbidden
-    expect tom.send(Server.jobs.remove(seen)) fails e and e.kind is :forbidden
+    expect tom.send(Server.jobs.remove(whole_job_now(tom, job))) fails e and e.kind is :forbidden
   })
 }

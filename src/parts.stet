@@ -41,6 +41,10 @@ fn ListedPart.new(id: Str, part: Part) -> ListedPart {
 
 export query of_job(_: User, db: State, job: Int) -> List<ListedPart> {
   _ = access.job(db, job)
+  cutting_list(db, job)
+}
+
+pub fn cutting_list(db: State, job: Int) -> List<ListedPart> {
   db.parts.all_with_key(it => it.job, job).map(row => ListedPart(row.key(), row.value()))
 }
 

@@ -3,7 +3,7 @@ import calls { Edit, Seen }
 import server/scenarios { TestClient }
 import ./account { joined, signed_in }
 import ./boards { Listing, reserve }
-import ./jobs { job_now }
+import ./jobs { job_now, whole_job_now }
 import ./main { play }
 import ./parts { first_part, job_of, rails }
 import ./rack { list_boards, oak }
@@ -32,7 +32,7 @@ fn meddle(foreman: TestClient, job: Int, meddling: Meddling) {
     :correct_board => _ = foreman.send(Server.boards.correct(1, Edit.of(record.listing, shorter)))
     :remove_board => foreman.send(Server.boards.remove(Seen.of(record.board)))
     :close_job => foreman.send(Server.jobs.set_closed(job_now(foreman, job), true))
-    :remove_job => foreman.send(Server.jobs.remove(job_now(foreman, job)))
+    :remove_job => foreman.send(Server.jobs.remove(whole_job_now(foreman, job)))
     :lengthen_part =>
       _ = foreman.send(Server.parts.update(part.id, Edit.of(part.order, rails(950, 2))))
     :lower_count => _ = foreman.send(Server.parts.update(part.id, Edit.of(part.order, rails(900))))

@@ -6,7 +6,8 @@ import locale
 import router
 import widgets/dialog
 import widgets/menus
-import ../../src/jobs { Details, JobHeading }
+import ../../src/jobs { Details, JobHeading, WholeJob }
+import ../../src/parts { ListedPart }
 import ./layout { Field }
 
 pub view DueDate(job: JobHeading) {
@@ -23,8 +24,9 @@ pub view DueDate(job: JobHeading) {
   }
 }
 
-pub view JobMenu(job: JobHeading) {
+pub view JobMenu(job: JobHeading, listed: List<ListedPart>) {
   live decision = calls.deciding_on(job)
+  live deletion = calls.deciding_on(WholeJob { heading: job, listed })
   var is_editing = false
 
   action remove() {
@@ -37,7 +39,7 @@ pub view JobMenu(job: JobHeading) {
       accept: "Delete",
       is_destructive: true,
     ) {
-      await Server.jobs.remove(@decision.seen)
+      await Server.jobs.remove(@deletion.seen)
       router.replace("/jobs")
     }
   }

@@ -35,7 +35,7 @@ view JobScreen(number: Int, edit tab: JobTab = :plan) at "/jobs/{number}" in Wor
     <button class="ghost wide-only" on.click={Window.print()}>
       <Icon name={icons.printer}/>"Print"
     </button>
-    if @me.is_foreman { <JobMenu job={@job}/> }
+    if @me.is_foreman { <JobMenu job={@job} listed={@listed}/> }
   </header>
   <JobTotals listed={@listed} plan={@plan}/>
   <tabs.Tabs id="job" aria-label="Job" items={JobTab.all} selected={@tab} on.select={@tab = value}>
