@@ -1,8 +1,10 @@
 import test_tabs { css }
-import server/scenarios { TestClient, becomes_true }
+import server/scenarios { TestClient, becomes_true, wait }
 import ./account { joined, signed_in }
 import ./main { play }
+import ./parts { job_of, rails }
 import ./rack { list_boards, oak, type_stock }
+import ./sawing { cut_board }
 
 with scenarios
 
@@ -80,6 +82,25 @@ test "the foreman corrects one mistake and removes another, whose number isn't u
     tab.click("Remove")
     expect tab.texts(css(".mark")) == ["B1"]
     expect list_boards(foreman, "900") == [3]
+  })
+}
+
+test "if a board is cut while it's being edited, where it's kept can still be saved"
+    with test_tabs {
+  play(() => {
+    foreman = signed_in("admin")
+    _ = list_boards(foreman, "4000")
+    tab = foreman.open_tab("/boards/1")
+    tab.click("More")
+    tab.click("Edit")
+    tab.type("Where it's kept", "Loft")
+    tab.type("Length in mm", "4100")
+    cut_board(joined("tom"), job_of(foreman, [rails(900)]), 1)
+    wait(5s)
+    expect tab.is_visible("It has been cut, so its wood, section and length can't be changed.")
+    tab.click("Save")
+    expect foreman.send(Server.boards.one(1)).listing
+      == Listing { stock: oak, length: 4000, place: "Loft" }
   })
 }
 
