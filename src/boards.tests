@@ -94,7 +94,7 @@ test "if a board is cut while it's being edited, where it's kept can still be sa
     tab.click("More")
     tab.click("Edit")
     tab.type("Where it's kept", "Loft")
-    tab.type("Length in mm", "4100")
+    tab.type(each("Wood", "Thickness", "Width", "Length in mm"), each("410", ""))
     cut_board(joined("tom"), job_of(foreman, [rails(900)]), 1)
     wait(5s)
     expect tab.is_visible("It has been cut, so its wood, section and length can't be changed.")
