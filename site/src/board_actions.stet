@@ -67,6 +67,16 @@ view ListingDialog(record: BoardRecord, is_whole: Bool, on.close) {
   live number = record.board.number
   var draft = Draft.of(record.listing)
 
+  // A cut hides these fields, but what had been typed in them would still be sent.
+  task take_back_locked_fields {
+    restart on is_whole
+
+    if not is_whole {
+      @draft.stock.set(record.listing.stock)
+      @draft.length.set(record.listing.length)
+    }
+  }
+
   <dialog.Dialog aria-label="Edit the board" on.close={on.close()}>
     <h2>"Edit {timber.mark(@number)}"</h2>
     <form
