@@ -98,6 +98,11 @@ export mutation confirm(edit db: State, edit tx: Tx, ticket_id: Text) {
       and held.id == ticket_id
       and tickets.can_be_made(old db, held.cut))
 
+  // It does shorten the board, and the rules in rules.stet then require all of the ticket's pieces.
+  claim if succeeds and (old db).tickets.row((old tx).user_id) is some(held) {
+    db.boards.row(held.cut.board)?.remainder == held.cut.leftover
+  }
+
   ticket = access.ticket(db, tx, tx.user_id, ticket_id)
   check_can_cut(db, ticket.cut)
   pieces.record_cut(edit db, edit tx, ticket)
