@@ -4,8 +4,15 @@
 The brief leaves these open. Each has the answer that the app gives today.
 
 - **Does the leftover of a reserved board stay reserved?** Yes, since only the foreman may release a board. If it's too short to keep, it's scrap like any other.
-- **Is there one plan for the workshop, or one for each job?** One for each job. Two jobs may therefore count on the same board. Both plans say so, and the first cut to be confirmed gets it.
-- **Should a seat go in a reserved board even when a free one is shorter?** No. It takes the shortest that fits, and the reserved one only in a tie.
+- **Is there one plan for the workshop, or one for each job?** One for each job. Two jobs may therefore count on the same board. Both plans say so, and the first cut to be confirmed gets it. The list of jobs calls both "Ready to cut", even if the rack can only supply one.
+- **Should a seat go in a reserved board even when a free one is shorter?** No. It takes the shortest that fits, and the reserved one only in a tie. That can leave a rail with no board while a reserved one stands idle.
+- **Should undoing a cut reserve the board again, if its leftover has been released since?** It doesn't. A 4200 mm seat board whose 597 mm leftover was released comes back whole and free, and plans cut small parts from it.
+- **Should undoing a cut bring back a board that the foreman has scrapped since?** It does. If they had listed what was really there as a new board, the rack then has that timber twice.
+- **Should a plan suggest releasing a board if that would cost a seat?** It only checks that one piece fits beside this job's seats. With two 1800 mm rails and a 1500 mm seat, releasing a 4000 mm board gives it to the rails, and the seat has none.
+- **Should a plan count on the leftover of a board that's at the saw?** It doesn't. Until that cut is confirmed, a piece that's added goes in another board, or is said to have none long enough.
+- **Should the foreman be warned before closing or deleting a job, or changing a board, that's at the saw?** They aren't. The joiner is told, but if they've sawn it already, the cut can't be confirmed until the change is taken back.
+- **Is a cut refused if the board was shortened, but is again as long as the plan showed?** No, only its length now counts. That takes an undo or a correction by the foreman.
+- **May two people have the same name?** Yes, and anyone can change their own. A joiner can therefore make their cuts, past ones too, read as someone else's.
 - **May a piece be ripped or planed from a bigger section?** No. Its wood and section have to match the board's.
 - **Which units?** Whole millimetres.
 
