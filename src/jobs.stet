@@ -71,14 +71,16 @@ pub data WholeJob { heading: JobHeading, listed: List<ListedPart> }
 export mutation remove(_: Staff, edit db: State, seen: Seen<WholeJob>) {
   number = seen.value.heading.number
   heading = JobHeading(number, access.job(db, number))
-  listed = parts.cutting_list(db, number)
-  if listed.any(part => part.cut_count > 0) {
-    fail calls.invalid(
-      "Pieces have been cut for this job, so it stays on record. You can close it."
-    )
+  seen.check_unchanged(WholeJob { heading, listed: parts.cutting_list(db, number) })
+  for id in db.parts.all_with_key(it => it.job, number).keys() {
+    if access.part(db, id).cut_count > 0 {
+      fail calls.invalid(
+        "Pieces have been cut for this job, so it stays on record. You can close it."
+      )
+    }
+
+    db.parts.remove(id)
   }
 
-  seen.check_unchanged(WholeJob { heading, listed })
-  for part in listed { db.parts.remove(part.id) }
   db.jobs.remove(number)
 }
