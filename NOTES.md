@@ -10,7 +10,7 @@ The brief leaves these open. Each has the answer that the app gives today.
 - **Should undoing a cut bring back a board that the foreman has scrapped since?** It does. If they had listed what was really there as a new board, the rack then has that timber twice.
 - **Should a plan suggest releasing a board if that would cost a seat?** It only checks that one piece fits beside this job's seats. With two 1800 mm rails and a 1500 mm seat, releasing a 4000 mm board gives it to the rails, and the seat has none.
 - **Should a plan count on the leftover of a board that's at the saw?** It doesn't. Until that cut is confirmed, a piece that's added goes in another board, or is said to have none long enough.
-- **Should the foreman be warned before closing or deleting a job, or changing a board, that's at the saw?** They aren't. The joiner is told, but if they've sawn it already, the cut can't be confirmed until the change is taken back.
+- **Should the foreman be warned before closing or deleting a job, or changing a board, that's at the saw?** They aren't. The joiner is told, but if they've sawn it already, the cut can't be confirmed unless the change can be taken back.
 - **Is a cut refused if the board was shortened, but is again as long as the plan showed?** No, only its length now counts. That takes an undo or a correction by the foreman.
 - **May two people have the same name?** Yes, and anyone can change their own. A joiner can therefore make their cuts, past ones too, read as someone else's.
 - **May a piece be ripped or planed from a bigger section?** No. Its wood and section have to match the board's.
