@@ -91,6 +91,15 @@ test "a reserved board isn't suggested for a piece if the seat on it at the saw 
   })
 }
 
+test "a reserved board isn't suggested if releasing it would cost the job its seat" {
+  play(() => {
+    foreman = signed_in("admin")
+    _ = list_boards(foreman, "4000", is_reserved: true)
+    job = job_of(foreman, [rails(1800, 2), seats(1500)])
+    expect foreman.send(Server.plans.of_job(job)).shortages[0].obstacle is not :reserved(_)
+  })
+}
+
 test "a plan names any other open job that counts on its board" {
   play(() => {
     foreman = signed_in("admin")
@@ -131,6 +140,16 @@ test "a joiner reads the plan: its boards, sums, shortages and totals" with test
     reserve(foreman, 3, false)
     expect becomes_true(5s, () => tab.texts(css(".stats dd")) == ["0 of 6", "3", "285 mm", "1"])
     expect tab.has_text(css(".shortages li"), "1 × Rail, 400 mm")
+  })
+}
+
+test "the reason that a piece has no board can all be read on a phone" with test_tabs {
+  play(() => {
+    foreman = signed_in("admin")
+    _ = list_boards(foreman, "4800", is_reserved: true)
+    tab = foreman.open_tab("/jobs/{job_of(foreman, [seats(3600), rails(900, 6)])}")
+    tab.resize(390, 800)
+    expect not tab.overflows_horizontally(css(".shortages small"))
   })
 }
 
