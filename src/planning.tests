@@ -6,16 +6,16 @@ import ./pieces
 import ./state { Board, Job, Part, Ticket }
 
 // Lengths in steps make ties and exact fits likely.
-type Steps = Int where 1 <= it <= 30
-type Count = Int where 1 <= it <= 4
-data SomeBoard { steps: Steps, is_ash: Bool, is_reserved: Bool, is_on_rack: Bool }
-data SomePart { steps: Steps, is_ash: Bool, is_seat: Bool, quantity: Count }
+pub type Steps = Int where 1 <= it <= 30
+pub type Count = Int where 1 <= it <= 4
+pub data SomeBoard { steps: Steps, is_ash: Bool, is_reserved: Bool, is_on_rack: Bool }
+pub data SomePart { steps: Steps, is_ash: Bool, is_seat: Bool, quantity: Count }
 
 fn stock_of(is_ash: Bool) -> Stock {
   Stock { wood: if is_ash { "Ash" } else { "Oak" }, thickness: 32, width: 280 }
 }
 
-fn workshop(boards: [SomeBoard], parts: [SomePart], kerf: Kerf) -> State {
+pub fn workshop(boards: [SomeBoard], parts: [SomePart], kerf: Kerf) -> State {
   var db = State { saw: Saw { kerf } }
   db.jobs.insert(1, Job { name: "St Mary's", due: none })
   for i, SomeBoard { steps, is_ash, is_reserved, is_on_rack } in boards {
@@ -44,7 +44,7 @@ fn workshop(boards: [SomeBoard], parts: [SomePart], kerf: Kerf) -> State {
   db
 }
 
-fn ticket_for(cut: Cut) -> Ticket { Ticket { id: "{cut.board}", cut, taken_at: Moment.epoch() } }
+pub fn ticket_for(cut: Cut) -> Ticket { Ticket { id: "{cut.board}", cut, taken_at: Moment.epoch() } }
 
 test "taking one board to the saw doesn't move the cuts on any other" (
   boards: List<SomeBoard>,

@@ -1,4 +1,5 @@
 import calls { Edit, Seen }
+import random
 import test_tabs { css }
 import server/scenarios { TestClient, becomes_true }
 import ../share/timber { Wood }
@@ -7,6 +8,7 @@ import ./boards { board_now, reserve }
 import ./jobs { job_now }
 import ./main { play }
 import ./parts { Order, job_of, rails, seats }
+import ./planning { Count, SomeBoard, SomePart, Steps, ticket_for }
 import ./rack { ash, list_boards, oak }
 import ./sawing { take_to_saw }
 import ./workshop { Settings }
@@ -111,6 +113,66 @@ test "a plan names any other open job that counts on its board" {
     expect foreman.send(Server.plans.of_job(job)).cuts.all(it => it.rivals.is_empty())
     expect plan_in_words(foreman, rival).is_empty()
   })
+}
+
+// ## On drawn workshops
+
+// A few boards, most of them reserved, and a job that they can't quite supply. Some boards are at
+// the saw, and some of those have been reserved or released since they were taken.
+fn drawn_workshop(edit chance: random.Rng) -> State {
+  var boards = List<SomeBoard>(), parts = List<SomePart>()
+  for _ in 0..=chance.below(6) {
+    boards.push(SomeBoard {
+      steps: Steps(chance.below(30) + 1),
+      is_ash: chance.below(8) == 0,
+      is_reserved: chance.below(3) > 0,
+      is_on_rack: chance.below(8) > 0,
+    })
+  }
+
+  for _ in 0..=chance.below(5) {
+    parts.push(SomePart {
+      steps: Steps(chance.below(30) + 1),
+      is_ash: chance.below(8) == 0,
+      is_seat: chance.below(3) == 0,
+      quantity: Count(chance.below(4) + 1),
+    })
+  }
+
+  var db = planning.workshop(boards, parts, 3)
+  for cut in planning.layout_of(db, 1).cuts {
+    if chance.below(3) > 0 { continue }
+    db.tickets.put("joiner {cut.board}", ticket_for(cut))
+    if chance.below(3) > 0 { continue }
+    _ = db.boards.update(cut.board, board => { board.is_reserved = not board.is_reserved })
+  }
+
+  db
+}
+
+fn shortages_in(db: State) -> List<Shortage> { shortages(db, planning.layout_of(db, 1)) }
+
+fn missing(lines: [Shortage], part_id: Str) -> Int {
+  lines.filter(it => it.part_id == part_id).sum(it => it.count)
+}
+
+// Releases the board, and returns how many of the line that supplies. It's 0 if any line loses.
+fn supplied_by_release(db: State, number: Int, line: Shortage) -> Int {
+  var released = copy db
+  _ = released.boards.update(number, board => { board.is_reserved = false })
+  (before, after) = (shortages_in(db), shortages_in(released))
+  if after.any(it => it.count > missing(before, it.part_id)) { return 0 }
+  line.count - missing(after, line.part_id)
+}
+
+test "following a plan's advice supplies some of that line, and costs no other piece" (seed: u32) {
+  var chance = random.new(seed)
+  for _ in 0..50 {
+    db = drawn_workshop(edit chance)
+    for line in shortages_in(db) {
+      if line.obstacle is :reserved(board) { expect supplied_by_release(db, board, line) > 0 }
+    }
+  }
 }
 
 // ## Through the page
