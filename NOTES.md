@@ -8,7 +8,6 @@ The brief leaves these open. Each has the answer that the app gives today.
 - **Should a seat go in a reserved board even when a free one is shorter?** No. It takes the shortest that fits, and the reserved one only in a tie. That can leave a rail with no board while a reserved one stands idle.
 - **Should undoing a cut reserve the board again, if its leftover has been released since?** It doesn't. A 4200 mm seat board whose 597 mm leftover was released comes back whole and free, and plans cut small parts from it.
 - **Should undoing a cut bring back a board that the foreman has scrapped since?** It does. If they had listed what was really there as a new board, the rack then has that timber twice.
-- **Should a plan suggest releasing a board if that would cost a seat?** It only checks that one piece fits beside this job's seats. With two 1800 mm rails and a 1500 mm seat, releasing a 4000 mm board gives it to the rails, and the seat has none.
 - **Should a plan count on the leftover of a board that's at the saw?** It doesn't. Until that cut is confirmed, a piece that's added goes in another board, or is said to have none long enough.
 - **Should the foreman be warned before closing or deleting a job, or changing a board, that's at the saw?** They aren't. The joiner is told, but if they've sawn it already, the cut can't be confirmed unless the change can be taken back.
 - **Is a cut refused if the board was shortened, but is again as long as the plan showed?** No, only its length now counts. That takes an undo or a correction by the foreman.
@@ -33,6 +32,7 @@ Timber:
 - Nothing but a seat is cut from a reserved board.
 - A job never gets more of a piece than it asked for.
 - A plan places the longest pieces first, each in the shortest board that fits.
+- Releasing a suggested board supplies as many pieces as the plan said, and costs that job no other piece.
 - A board's or a job's number is never given to another.
 
 ## Other rules
@@ -52,6 +52,8 @@ Jobs and plans:
 - Once some of a piece have been cut, only its name and number can change, and neither it nor its job can be deleted. To replace a spoiled one, raise the number.
 - Deleting a job is stopped once if the job or its pieces have changed since the foreman opened it.
 - A plan measures a board by what its longer pieces have left of it. Of two boards that are alike, it takes the lower number.
+- For pieces that have no board, a plan looks at the reserved boards that have room beside the job's seats. It suggests one only if releasing that alone would supply more of the line and no fewer of any other, and says how many. It takes the least room, and then the lower number. If none passes, it says that only reserved boards have room.
+- A piece counts as supplied if the release would allow its refused cut at the saw again.
 - A saw cut follows each piece. It's 3 mm, or whatever is spare if that's less, so an exact fit needs none.
 - A leftover under 300 mm is scrap. The foreman can change that figure and the saw cut's width.
 

@@ -8,6 +8,9 @@ A pew workshop's lumber list. The foreman lists boards, reserves the long ones f
 
 Open http://127.0.0.1:8081 and sign in. You're the foreman, and invite the joiners on the People screen. With no mail settings, each invitation's link is printed in the terminal. Without those two settings the server still starts, but has nobody to sign in as. This and `stet test` need Node 22.15 or later, and `stet test --scripts` needs Python 3 too.
 
+## Limits
+To suggest a reserved board, a plan works the job out again with that board released. So that it opens in about a second, it tries at most 500,000,000 ÷ ((P + 100) × (B + P + 100)) boards, and at least one, those with the least room first. P is the job's pieces, and B is every board on record, scrap included. That's all of them for 200 pieces and 1,000 boards, and 58 for 2,000 pieces and 2,000 boards. Past that limit, a line says that only reserved boards have room, though one that wasn't tried might have done.
+
 ## What's proved, and what's only tested
 The proofs take Stet's store on trust, and its word for who is signed in and in what role. They say nothing of a call that panics, which saves nothing.
 
@@ -31,6 +34,7 @@ These are proved, and aren't checked as the server runs.
 - A plan takes each piece that the job still needs, longest first, and puts it in the shortest board on the rack that will do, with ties settled as NOTES.md says. It leaves a piece out only if no board will do. It leaves out the job's boards that are at the saw, and their pieces.
 - Each board has one cut, with just the pieces that were placed in it. Its leftover is scrap just when it's shorter than the foreman's figure.
 - A plan forgets no piece and plans none twice, and each of its cuts could be made as the rack stands. Any plan that the server sends the page has just those cuts. A closed job has none.
+- If a plan suggests a board, the job's plan with just that board released has a board for as many more of that line as it said, and for no fewer of any other.
 - A new ticket is always a cut from its job's plan at that moment. Taking a board saves the very cut that the page sent back, and the saw screen is sent that cut. A joiner who has no ticket isn't refused any cut in an open job's plan.
 - The saw screen is sent a refusal or a warning just when the cut can't be made, or the job doesn't need its pieces on top of the others that are at the saw.
 - A joiner who confirms their ticket is refused just when its board now differs from it in length, wood or section, or has been scrapped, removed or reserved against it, or its job is closed or no longer needs those pieces. Otherwise the cut is saved.
@@ -40,7 +44,8 @@ The proofs stop at the server's replies. That the page draws the cut that it's s
 ### Only tested
 - Undoing a cut: that it's the board's latest, that all of it is undone, and that the board goes back on the rack.
 - Reading a delivery's lengths, matching the spellings of a wood, the limit on a job's size, and what else the foreman's changes accept or refuse.
-- The list of pieces that have no board and why, the warnings about other jobs, who is at the saw, the history, and all that the page shows.
+- The list of pieces that have no board and why, including that a board is suggested when one would do, and which.
+- The warnings about other jobs, who is at the saw, the history, and all that the page shows.
 - Who can sign in and read, and who sees email addresses. src/access.tests tries the routes as a joiner and as someone who has left.
 - Races, lost replies, crashes, and the largest plan and cut.
 
@@ -49,7 +54,7 @@ src/state.tests breaks each rule that's checked on a write, and src/model.tests 
 ## Reading the code
 - src/state.stet has the saved data, and src/rules.stet its rules. No table is private, since everyone who can sign in may read them all.
 - src/woods.stet keeps each wood under one spelling, so every form that takes a wood goes through it.
-- src/planner.stet places the pieces, and src/planning.stet feeds it from the rack and groups its answer. src/planning_claims.stet says what a right plan is. src/sawing.stet, src/tickets.stet and src/pieces.stet take a cut from the plan to the record.
+- src/planner.stet places the pieces, and src/planning.stet feeds it from the rack and groups its answer. src/planning_claims.stet says what a right plan is. src/releases.stet finds the reserved boards to suggest. src/sawing.stet, src/tickets.stet and src/pieces.stet take a cut from the plan to the record.
 - site/ is the page, which starts in site/src/app.stet, and share/ is what both sides use.
 
 The page uses Stet's look, data table, dialogs, menus, tabs, toasts, tooltips and combobox. It leaves out extra/zoomable, since every length in a drawing is also written under it, and widgets/shortcuts, since joiners work from a phone at the saw.

@@ -44,7 +44,9 @@ pub fn workshop(boards: [SomeBoard], parts: [SomePart], kerf: Kerf) -> State {
   db
 }
 
-pub fn ticket_for(cut: Cut) -> Ticket { Ticket { id: "{cut.board}", cut, taken_at: Moment.epoch() } }
+pub fn ticket_for(cut: Cut) -> Ticket {
+  Ticket { id: "{cut.board}", cut, taken_at: Moment.epoch() }
+}
 
 test "taking one board to the saw doesn't move the cuts on any other" (
   boards: List<SomeBoard>,

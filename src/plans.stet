@@ -6,6 +6,7 @@ import ./access
 import ./account
 import ./planner { Need }
 import ./planning { Layout }
+import ./releases { Release, Room }
 import ./state { State, Ticket }
 import ./tickets
 
@@ -33,7 +34,8 @@ pub data AtSaw {
 pub type Obstacle =
   | no_stock
   | too_short
-  | reserved(board: Int)  // This board would do, if the foreman released it.
+  | reserved(Release)
+  | only_reserved  // Some reserved boards have room, but none is known to be worth releasing.
 
 pub data Shortage {
   key part_id: Text,
@@ -60,6 +62,11 @@ export query of_job(user: User, db: State, job: Int) -> Plan {
     }
   }
 
+  // Releasing a board that it suggests supplies what it says, and costs the job no other piece.
+  claim if succeeds {
+    every line in result.shortages { is_sound(line, db, job) }
+  }
+
   _ = access.job(db, job)
   layouts = planning.all_layouts(db)
   layout = layouts.get(job) else return Plan {}
@@ -67,7 +74,7 @@ export query of_job(user: User, db: State, job: Int) -> Plan {
   Plan {
     cuts: layout.cuts.map(cut => planned(db, cut, layouts, standing)),
     at_saw: at_saw(db, user, job, standing),
-    shortages: shortages(db, layout),
+    shortages: shortages(db, job, layout),
   }
 }
 
@@ -113,33 +120,40 @@ fn planned(
   PlannedCut { cut, place: board.place, is_reserved: board.is_reserved, rivals, sawyers }
 }
 
-fn shortages(db: State, layout: Layout) -> List<Shortage> {
+fn shortages(db: State, job: Int, layout: Layout) -> List<Shortage> {
+  claim if succeeds {
+    every line in result { is_sound(line, db, job) }
+  }
+
+  if layout.unplaced.is_empty() { return [] }
   var counts = Map<Need, Int>()
   for need in layout.unplaced { counts.get_or_insert(need, 0) += 1 }
+  on_rack = Set.of(db.boards.all().values().filter(it => it.is_on_rack).map(it => it.stock))
+  rooms = releases.reserved_rooms(db, layout)
+  advice = releases.advice(db, job, counts.keys(), rooms, releases.trial_limit(db, job))
   counts.map((need, count) => Shortage {
     part_id: need.part_id,
     name: access.part(db, need.part_id).name,
     stock: need.stock,
     length: need.length,
     count,
-    obstacle: obstacle_to(db, need, layout),
+    obstacle: obstacle_to(need, advice, rooms, on_rack),
   })
 }
 
-// A reserved board is only suggested if the piece fits beside the seats that this job puts in it.
-fn obstacle_to(db: State, need: Need, layout: Layout) -> Obstacle {
-  job_cuts = layout.cuts + layout.at_saw
-  var has_stock = false, would_do = List<(Int, Int)>()
-  for row in db.boards.all() {
-    (number, board) = (row.key(), row.value())
-    if not board.is_on_rack or board.stock != need.stock { continue }
-    has_stock = true
-    spare = job_cuts.first_where(cut => cut.board == number)?.leftover else board.remainder
-    if board.is_reserved and not need.is_seat and spare >= need.length {
-      would_do.push((spare, number))
-    }
-  }
+fn obstacle_to(
+  need: Need,
+  advice: Map<Text, Release>,
+  rooms: [Room],
+  on_rack: Set<Stock>,
+) -> Obstacle {
+  if advice.get(need.part_id) is some(release) { return :reserved(release) }
+  if rooms.any(room => room.would_take(need)) { return :only_reserved }
+  if on_rack.has(need.stock) { :too_short } else { :no_stock }
+}
 
-  if would_do.min() is some((_, number)) { return :reserved(number) }
-  if has_stock { :too_short } else { :no_stock }
+// ## What the claims mean
+
+spec fn is_sound(line: Shortage, db: State, job: Int) -> Bool {
+  if line.obstacle is :reserved(release) { releases.is_as_promised(db, job, line.part_id, release) }
 }

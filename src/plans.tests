@@ -11,6 +11,7 @@ import ./parts { Order, job_of, rails, seats }
 import ./planning { Count, SomeBoard, SomePart, Steps, ticket_for }
 import ./rack { ash, list_boards, oak }
 import ./sawing { take_to_saw }
+import ./state { Quantity }
 import ./workshop { Settings }
 
 with scenarios
@@ -23,6 +24,12 @@ pub fn plan_in_words(client: TestClient, job: Int) -> List<Text> {
     "B{cut.board}: {pieces}, {if cut.keeps_leftover { "keep" } else { "scrap" }} {cut.leftover}"
   })
 }
+
+fn obstacles(client: TestClient, job: Int) -> List<Obstacle> {
+  client.send(Server.plans.of_job(job)).shortages.map(it => it.obstacle)
+}
+
+fn release_of(board: Int, count: Int) -> Obstacle { :reserved(Release { board, count }) }
 
 test "a plan follows the rack, and leaves out a board that's scrapped or reserved" {
   play(() => {
@@ -79,7 +86,7 @@ test "a piece that has no board is listed with what's in its way" {
     ])
     shortages = foreman.send(Server.plans.of_job(job)).shortages
     expect shortages.map(it => (it.length, it.count, it.obstacle))
-      == [(5000, 1, :too_short), (900, 2, :reserved(3)), (400, 1, :no_stock)]
+      == [(5000, 1, :too_short), (900, 2, release_of(3, 2)), (400, 1, :no_stock)]
   })
 }
 
@@ -98,9 +105,24 @@ test "a reserved board isn't suggested if releasing it would cost the job its se
     foreman = signed_in("admin")
     _ = list_boards(foreman, "4000", is_reserved: true)
     job = job_of(foreman, [rails(1800, 2), seats(1500)])
-    expect foreman.send(Server.plans.of_job(job)).shortages[0].obstacle is not :reserved(_)
+    expect obstacles(foreman, job) == [:only_reserved]
+    ticket = take_to_saw(foreman, job, 1)
+    expect obstacles(foreman, job) == [:only_reserved]
+    foreman.send(Server.sawing.confirm(ticket))
+    expect board_now(foreman, 1).length == 2497 and obstacles(foreman, job) == [release_of(1, 1)]
   })
 }
+
+test "a reserved board isn't suggested for a piece if a longer one would take it" {
+  play(() => {
+    foreman = signed_in("admin")
+    _ = list_boards(foreman, "2500, 3600", is_reserved: true)
+    job = job_of(foreman, [Order { ..rails(2400), name: "Back" }, pew_ends(1)])
+    expect obstacles(foreman, job) == [release_of(1, 1), release_of(2, 1)]
+  })
+}
+
+fn pew_ends(quantity: Quantity) -> Order { Order { ..rails(900, quantity), name: "Pew end" } }
 
 test "a plan names any other open job that counts on its board" {
   play(() => {
@@ -150,7 +172,7 @@ fn drawn_workshop(edit chance: random.Rng) -> State {
   db
 }
 
-fn shortages_in(db: State) -> List<Shortage> { shortages(db, planning.layout_of(db, 1)) }
+fn shortages_in(db: State) -> List<Shortage> { shortages(db, 1, planning.layout_of(db, 1)) }
 
 fn missing(lines: [Shortage], part_id: Str) -> Int {
   lines.filter(it => it.part_id == part_id).sum(it => it.count)
@@ -165,14 +187,60 @@ fn supplied_by_release(db: State, number: Int, line: Shortage) -> Int {
   line.count - missing(after, line.part_id)
 }
 
-test "following a plan's advice supplies some of that line, and costs no other piece" (seed: u32) {
+// What NOTES.md says that a line should give as its reason.
+fn plain_reason(db: State, line: Shortage) -> Obstacle {
+  layout = planning.layout_of(db, 1)
+  is_seat = db.parts.get(line.part_id)?.is_seat == true
+  of_its_stock =
+    db.boards.all().to_list().filter(((_, it)) => it.is_on_rack and it.stock == line.stock)
+  var with_room = List<(Int, Int)>()
+  for (number, board) in of_its_stock {
+    cut = (layout.cuts + layout.at_saw).first_where(it => it.board == number)
+    room = cut?.leftover else board.remainder
+    if board.is_reserved and not is_seat and room >= line.length { with_room.push((room, number)) }
+  }
+
+  for (_, number) in with_room.sorted() {
+    count = supplied_by_release(db, number, line)
+    if count > 0 { return release_of(number, count) }
+  }
+
+  if not with_room.is_empty() { return :only_reserved }
+  if of_its_stock.is_empty() { :no_stock } else { :too_short }
+}
+
+test "each line gives the right reason, and advice that does what it says" (seed: u32) {
   var chance = random.new(seed)
   for _ in 0..50 {
     db = drawn_workshop(edit chance)
-    for line in shortages_in(db) {
-      if line.obstacle is :reserved(board) { expect supplied_by_release(db, board, line) > 0 }
-    }
+    for line in shortages_in(db) { expect line.obstacle == plain_reason(db, line) }
   }
+}
+
+test "only so many boards are tried, those with the least room first" {
+  boards = [30, 8, 7, 1].map(steps => SomeBoard {
+    steps: Steps(steps),
+    is_ash: false,
+    is_reserved: true,
+    is_on_rack: true,
+  })
+
+  // The last board is too short to be tried, and the longer piece would take the two before it.
+  parts = [14, 10].map(steps => SomePart {
+    steps: Steps(steps),
+    is_ash: false,
+    is_seat: false,
+    quantity: 1,
+  })
+
+  db = planning.workshop(boards, parts, 3)
+  layout = planning.layout_of(db, 1)
+  rooms = releases.reserved_rooms(db, layout)
+  advised = [0, 1, 2, 3].map(limit => {
+    releases.advice(db, 1, layout.unplaced, rooms, limit).values().map(it => it.board)
+  })
+
+  expect advised == [[], [2], [2], [2, 0]]
 }
 
 // ## Through the page
@@ -193,10 +261,10 @@ test "a joiner reads the plan: its boards, sums, shortages and totals" with test
     expect tab.texts(css(".piece b")) == ["3000", "950", "950", "900"]
     expect tab.texts(css(".leftover b")) == ["997", "144"]  // 47 mm is too narrow for a label.
     expect tab.attribute(css("[aria-label='Board B2'] .scrap"), "data-tip") == "Scrap, 47 mm"
-    expect tab.texts(css(".shortages small")) == List.filled(
-      2,
-      "B3 would do, but it's reserved for seats. Only the foreman can release it.",
-    )
+    expect tab.texts(css(".shortages small")) == [
+      "B3 would supply this one, but it's reserved for seats. Only the foreman can release it.",
+      "Only reserved boards have room.",
+    ]
     expect tab.texts(css(".stats dd")) == ["0 of 6", "3", "191 mm", "2"]
 
     reserve(foreman, 3, false)
@@ -209,9 +277,16 @@ test "the reason that a piece has no board can all be read on a phone" with test
   play(() => {
     foreman = signed_in("admin")
     _ = list_boards(foreman, "4800", is_reserved: true)
-    tab = foreman.open_tab("/jobs/{job_of(foreman, [seats(3600), rails(900, 6)])}")
+    tab = foreman.open_tab("/jobs/{job_of(foreman, [seats(3600), pew_ends(6)])}")
     tab.resize(390, 800)
+    expect tab.texts(css(".shortages small")) == [
+      "B1 would supply 1 of the 6, but it's reserved for seats. Only the foreman can release it.",
+    ]
     expect not tab.overflows_horizontally(css(".shortages small"))
+
+    reserve(foreman, 1, false)
+    expect becomes_true(5s, () => tab.has_text(css(".shortages li"), "5 × Pew end, 900 mm"))
+    expect plan_in_words(foreman, 1) == ["B1: 3600+3 900+3, scrap 294"]
   })
 }
 

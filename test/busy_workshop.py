@@ -1,8 +1,9 @@
 #!/usr/bin/env python3
 """Runs the built server with 2,000 boards of one stock and ten jobs of the largest size.
 
-It checks one whole plan against a plain version of the rule, and then cuts its first board. Last,
-it makes the cut that has the most pieces that any can.
+It checks one whole plan against a plain version of the rule, and then cuts its first board. It
+makes the cut that has the most pieces that any can. Last, it opens a plan that has 2,000 more
+boards to try releasing.
 """
 import http.cookiejar
 import json
@@ -104,12 +105,29 @@ def check_largest_cut():
     assert [part["cut_count"] for part in call("parts/of_job", job=job)] == [25] * 30
 
 
+def check_advice():
+    elm = {**OAK, "wood": "Elm"}
+    delivery = {"stock": elm, "lengths": "100x4000", "place": "", "is_reserved": True}
+    boards = [number for _ in range(20) for number in call("rack/add", delivery=delivery)]
+    job = call("jobs/add", details={"name": "Minster", "due": None})
+    for length, quantity in [(1500, 500)] * 3 + [(3900, 250), (2450, 250)]:
+        order = {"name": "Part", "stock": elm, "length": length, "quantity": quantity}
+        call("parts/add", job=job, order={**order, "is_seat": length == 1500})
+
+    # The seats fill 750 boards. A 3900 would take any other, so each is tried in vain for a 2450.
+    started = time.monotonic()
+    reasons = [line["obstacle"] for line in call("plans/of_job", job=job)["shortages"]]
+    print(f"A plan that tried all the releases it may took {time.monotonic() - started:.2f} s.")
+    assert reasons == [{"reserved": {"board": boards[750], "count": 1}}, "only_reserved"]
+
+
 settings = {"ADMIN_EMAIL": FOREMAN["email"], "ADMIN_PASSWORD": FOREMAN["password"]}
 server = subprocess.Popen([os.environ["PROGRAM"]], env={**os.environ, **settings})
 try:
     wait_for_server()
     check_workshop()
     check_largest_cut()
+    check_advice()
 finally:
     server.terminate()
     server.wait()

@@ -9,6 +9,7 @@
 
 .shortages { border-inline-start: 4px solid var(--saw-line); padding-block-end: 0.25rem }
 .shortages h2 { display: flex; align-items: center; gap: 0.5rem; font-size: 1rem }
+.shortages small { white-space: normal }
 
 .cut .status { align-items: baseline; white-space: normal }
 .at-saw { padding-block: 0.25rem; border-inline-start: 4px solid var(--primary) }

@@ -50,9 +50,16 @@ view ShortageRow(shortage: Shortage) {
         match shortage.obstacle {
           :no_stock => "There's no {@stock} on the rack."
           :too_short => "No {@stock} that's left is long enough."
-          :reserved(board) => {
-            <a href="/boards/{board}">{timber.mark(board)}</a>
-            " would do, but it's reserved for seats. Only the foreman can release it."
+          :only_reserved => "Only reserved boards have room."
+          :reserved(release) => {
+            share = if shortage.count == 1 {
+              "this one"
+            } else {
+              "{release.count} of the {shortage.count}"
+            }
+
+            <a href="/boards/{release.board}">{timber.mark(release.board)}</a>
+            " would supply {share}, but it's reserved for seats. Only the foreman can release it."
           }
         }
       </small>

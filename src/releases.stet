@@ -1,0 +1,107 @@
+// Which reserved board to suggest for pieces that have no board. Releasing one can move every piece
+// in the plan, since the longest go first, so each is judged by planning the job again.
+import ../share/timber { Stock }
+import ./planner { Need }
+import ./planning { Layout }
+import ./state { Board, State }
+
+// A reserved board on the rack. `spare` is what the job's seats leave of it.
+pub data Room { board: Int, stock: Stock, spare: Int }
+
+pub fn Room.would_take(self, need: Need) -> Bool {
+  not need.is_seat and @spare >= need.length and @stock == need.stock
+}
+
+// The least room comes first, and then the lower number.
+pub fn reserved_rooms(db: State, layout: Layout) -> List<Room> {
+  leftovers = Map.of(layout.cuts + layout.at_saw, cut => (cut.board, cut.leftover))
+  var rooms = List<Room>()
+  for row in db.boards.all() {
+    (number, board) = (row.key(), row.value())
+    if not board.is_on_rack or not board.is_reserved { continue }
+    spare = leftovers.get(number) else board.remainder
+    rooms.push(Room { board: number, stock: board.stock, spare })
+  }
+
+  rooms.sorted_by(room => (room.spare, room.board))
+}
+
+// Releasing `board` would supply `count` more of one part.
+pub data Release { board: Int, count: Int }
+
+// For each of `lines`, by its part's id, the first of `rooms` whose release would help it and cost
+// no other piece. It plans the job again for at most `max_trials` boards.
+pub fn advice(
+  db: State,
+  job: Int,
+  lines: [Need],
+  rooms: [Room],
+  max_trials: Int,
+) -> Map<Text, Release> {
+  claim every id, release in result { is_as_promised(db, job, id, release) }
+
+  before = count_unplaced(db, job)
+  var advised = Map<Text, Release>(), trials = 0
+  for room in rooms {
+    invariant every id, release in advised { is_as_promised(db, job, id, release) }
+
+    if trials >= max_trials { break }
+    hopeful = lines.filter(need => room.would_take(need) and not advised.has(need.part_id))
+    if hopeful.is_empty() { continue }
+    trials += 1
+    after = count_unplaced(with_released(db, room.board), job)
+    if after.any((id, count) => count > (before.get(id) else 0)) { continue }
+    for Need { part_id, .. } in hopeful {
+      invariant every id, release in advised { is_as_promised(db, job, id, release) }
+
+      count = (before.get(part_id) else 0) - (after.get(part_id) else 0)
+      if count > 0 { advised[part_id] = Release { board: room.board, count } }
+    }
+  }
+
+  advised
+}
+
+// Keeps a plan to about a second. A trial compares each piece with each board and with what's at
+// the saw, and the 100s below allow for reading the rows. README.md gives this limit.
+const max_comparisons = 500_000_000
+
+pub fn trial_limit(db: State, job: Int) -> Int {
+  pieces = db.parts.all_with_key(it => it.job, job).values().sum(part => Int(part.quantity))
+  max(1, max_comparisons / ((pieces + 100) * (db.boards.size() + pieces + 100)))
+}
+
+fn with_released(db: State, number: Int) -> State {
+  claim identical(result, State { ..db, boards: result.boards })
+  claim result.boards.differs_only_at(db.boards, number)
+  claim if db.boards.row(number) is some(board) {
+    result.boards.row(number) == Board { ..board, is_reserved: false }
+  }
+
+  var released = copy db
+  _ = released.boards.update(number, board => { board.is_reserved = false })
+  released
+}
+
+// How many of each part the job's plan has no board for.
+fn count_unplaced(db: State, job: Int) -> Map<Text, Int> {
+  claim every id: Text { (result.get(id) else 0) == missing(db, job, id) }
+
+  var counts = Map<Text, Int>()
+  for need in planning.layout_of(db, job).unplaced { counts.get_or_insert(need.part_id, 0) += 1 }
+  counts
+}
+
+// ## What the claims mean
+
+spec fn missing(db: State, job: Int, id: Str) -> Int {
+  planning.layout_of(db, job).unplaced.count(need => need.part_id == id)
+}
+
+// The release supplies just that many of the part, and leaves no more of any part without a board.
+pub spec fn is_as_promised(db: State, job: Int, id: Str, release: Release) -> Bool {
+  released = with_released(db, release.board)
+  release.count > 0
+    and missing(released, job, id) == missing(db, job, id) - release.count
+    and every other: Text { missing(released, job, other) <= missing(db, job, other) }
+}
