@@ -1,7 +1,7 @@
 import test_tabs { css }
-import server/scenarios
+import server/scenarios { TestClient }
 import ./account { joined, signed_in }
-import ./boards { board_now }
+import ./boards { board_now, reserve }
 import ./main { play }
 import ./parts { job_of, rails, seats }
 import ./plans { plan_in_words }
@@ -69,5 +69,37 @@ test "only a foreman can undo a cut, only the latest, and only once" {
     foreman.send(undoing[1])
     expect foreman.send(undoing[1]) fails e and e.message == "That cut has been undone already."
     expect board_now(tom, 1).length == 3097
+  })
+}
+
+fn undo_latest(foreman: TestClient, board: Int) {
+  latest = foreman.send(Server.history.of_board(board)).last()?.id else panic("it has been cut")
+  foreman.send(Server.history.undo(board, latest))
+}
+
+test "undoing a seat's cut reserves its board again, though the leftover was released" {
+  play(() => {
+    foreman = signed_in("admin")
+    _ = list_boards(foreman, "4200", is_reserved: true)
+    job = job_of(foreman, [seats(3600)])
+    cut_board(joined("tom"), job, 1)
+    reserve(foreman, 1, false)
+    foreman.send(Server.parts.add(job, rails(3700)))
+    undo_latest(foreman, 1)
+    board = board_now(foreman, 1)
+    expect (board.length, board.is_reserved) == (4200, true)
+    expect plan_in_words(foreman, job) == ["B1: 3600+3, keep 597"]
+    expect foreman.send(Server.plans.of_job(job)).shortages.map(it => it.length) == [3700]
+  })
+}
+
+test "undoing a cut doesn't release a board that has been reserved since" {
+  play(() => {
+    foreman = signed_in("admin")
+    _ = list_boards(foreman, "4200")
+    cut_board(joined("tom"), job_of(foreman, [rails(900)]), 1)
+    reserve(foreman, 1)
+    undo_latest(foreman, 1)
+    expect board_now(foreman, 1).is_reserved
   })
 }
