@@ -31,7 +31,7 @@ export query of_job(_: User, db: State, number: Int) -> List<MadeCut> {
 fn as_cuts(db: State, sawn: [Piece]) -> List<MadeCut> {
   var by_id = Map<Text, MadeCut>()
   for piece in sawn {
-    Piece { board, job, part_id, length, kerf, cut_id, joiner_id, cut_at } = piece
+    Piece { board, job, part_id, length, kerf, cut_id, joiner_id, cut_at, .. } = piece
     part = access.part(db, part_id)
     edit cut = by_id.get_or_insert(cut_id, MadeCut {
       id: cut_id,

@@ -36,7 +36,15 @@ type Step =
 type Day = List<Step> where it.size <= 24
 
 // `pieces` has each one's part and saw cut.
-data ModelCut { job: Int, board: Int, from: Int, pieces: List<(Int, Int)>, left: Int }
+data ModelCut {
+  job: Int,
+  board: Int,
+  from: Int,
+  pieces: List<(Int, Int)>,
+  left: Int,
+  was_reserved: Bool = false,
+}
+
 data ModelPart { job: Int, order: Order }
 
 data ModelBoard {
@@ -151,7 +159,7 @@ fn Model.confirm(edit self, joiner: TestClient, who: Joiner) {
     ..board,
     length: cut.left,
     is_on_rack: cut.left >= 300,
-    cuts: board.cuts + [cut],
+    cuts: board.cuts + [ModelCut { ..cut, was_reserved: board.is_reserved }],
   }
 }
 
@@ -163,7 +171,9 @@ fn Model.undo(edit self, foreman: TestClient, at: Board, choice: u8) {
   is_undone = is_accepted(() => foreman.send(Server.history.undo(at + 1, id)))
   expect is_undone == (which == board.cuts.size - 1)
   if is_undone {
-    board.length = board.cuts.remove(which).from
+    undone = board.cuts.remove(which)
+    board.length = undone.from
+    if undone.was_reserved { board.is_reserved = true }
     board.is_on_rack = true
   }
 }

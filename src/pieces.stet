@@ -15,7 +15,8 @@ pub fn record_cut(edit db: State, edit tx: Tx, ticket: Ticket) {
       identical(db.pieces.row(id), (old db).pieces.row(id))
         or ((old db).pieces.row(id) is none
           and db.pieces.row(id) is some(saved)
-          and ticket.shows(saved))
+          and ticket.shows(saved)
+          and (old db).boards.row(saved.board)?.is_reserved == saved.was_reserved)
     }
 
     invariant every shown: CutPiece {
@@ -53,6 +54,7 @@ fn saw_off(edit db: State, edit tx: Tx, ticket: Ticket, planned: CutPiece) {
     cut_id: ticket.id,
     joiner_id: tx.user_id,
     cut_at: tx.now,
+    was_reserved: board.is_reserved,
   })
 
   db.boards.put(number, Board { ..board, remainder: board.remainder - length - kerf })

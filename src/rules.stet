@@ -95,6 +95,16 @@ pub State is saved_state.Stored {
     )
     proved require kept_seats
 
+    kept_record =
+      tx.keeps_rule("a cut records whether its board was reserved", records_reserves(before, after))
+    proved require kept_record
+
+    kept_for_seats = tx.keeps_rule(
+      "an undo never frees timber that's reserved, or was when it was cut",
+      undoes_to_reserved(before, after),
+    )
+    proved require kept_for_seats
+
     kept_listings = tx.keeps_rule(
       "a board that has been cut keeps its stock and listed length",
       keeps_listings(before, after),
@@ -282,6 +292,20 @@ fn spares_reserved_boards(before: State, after: State) -> Bool {
       before.boards.get(number)?.is_reserved == false or before.parts.get(part_id)?.is_seat == true
     },
   )
+}
+
+fn records_reserves(before: State, after: State) -> Bool {
+  after.pieces.all_changes(before.pieces, (_, _, now) => {
+    now is not some(piece) or before.boards.get(piece.board)?.is_reserved == piece.was_reserved
+  })
+}
+
+// A piece is only ever removed by an undo.
+fn undoes_to_reserved(before: State, after: State) -> Bool {
+  after.pieces.all_old_rows(before.pieces, piece => {
+    is_for_seats = piece.was_reserved or before.boards.get(piece.board)?.is_reserved == true
+    not is_for_seats or after.boards.get(piece.board)?.is_reserved == true
+  })
 }
 
 // Without this, a board could be made to add up by changing its length.

@@ -69,6 +69,7 @@ pub data Piece {
   cut_id: Text,
   joiner_id: Text,
   cut_at: Moment,
+  was_reserved: Bool = false,  // whether its board was, when the cut was confirmed
 }
 
 pub data PieceIndexes { board: store.Index<Int>, job: store.Index<Int> }

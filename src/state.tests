@@ -61,6 +61,7 @@ fn workshop() -> State {
 // Saves one piece, and keeps the sums right, but makes no checks.
 fn force_piece(edit db: State, id: Str, number: Int, joiner_id: Str, sawn: CutPiece) {
   CutPiece { part_id, length, kerf, .. } = sawn
+  was_reserved = db.boards.get(number)?.is_reserved == true
   db.pieces.insert(id, Piece {
     board: number,
     job: 1,
@@ -70,6 +71,7 @@ fn force_piece(edit db: State, id: Str, number: Int, joiner_id: Str, sawn: CutPi
     cut_id: "ticket",
     joiner_id,
     cut_at: Moment.epoch(),
+    was_reserved,
   })
 
   edit_board(edit db, number, it => Board { ..it, remainder: it.remainder - length - kerf })
@@ -261,6 +263,41 @@ test "nothing but a seat is cut from a reserved board" {
     == "nothing but a seat is cut from a reserved board"
   _ = before.parts.update("rail", part => { part.is_seat = true })
   expect broken_rule("tom", before, db => force_cut(edit db, 2, "tom")) is none
+}
+
+test "a cut records whether its board was reserved" {
+  (number, length) = each((1, 2000), (2, 4000))
+  var before = workshop()
+  before.tickets.put("tom", ticket_for(number, length))
+  _ = before.parts.update("rail", part => { part.is_seat = true })
+  broken = broken_rule("tom", before, db => {
+    force_cut(edit db, number, "tom")
+    _ = db.pieces.update("0", saved => { saved.was_reserved = not saved.was_reserved })
+  })
+
+  expect broken == "a cut records whether its board was reserved"
+}
+
+// Undoes Ann's cut, and leaves board 3 as given.
+fn force_undo(edit db: State, board: Board) {
+  db.pieces.remove("earlier")
+  db.parts.put("rail", rail)
+  db.boards.put(3, board)
+}
+
+test "an undo never frees timber that's reserved, or was when it was cut" {
+  (was_reserved, is_reserved) = (each(true, false), each(true, false))
+  var before = workshop()
+  _ = before.pieces.update("earlier", saved => { saved.was_reserved = was_reserved })
+  edit_board(edit before, 3, board => Board { ..board, is_reserved })
+  expect broken_rule("fran", before, db => force_undo(edit db, Board {
+    ..plank,
+    is_reserved: true,
+  })) is none
+
+  rule: Text = "an undo never frees timber that's reserved, or was when it was cut"
+  expect broken_rule("fran", before, db => force_undo(edit db, plank))
+    == if was_reserved or is_reserved { some(rule) } else { none }
 }
 
 test "timber can't go missing, or turn up from nowhere" {
