@@ -11,6 +11,8 @@ Open http://127.0.0.1:8081 and sign in. You're the foreman, and invite the joine
 ## Limits
 To suggest a reserved board, a plan works the job out again with that board released. So that it opens in about a second, it tries at most 500,000,000 ÷ ((P + 100) × (B + P + 100)) boards, and at least one, those with the least room first. P is the job's pieces, and B is every board on record, scrap included. That's all of them for 200 pieces and 1,000 boards, and 58 for 2,000 pieces and 2,000 boards. Past that limit, a line says that only reserved boards have room, though one that wasn't tried might have done.
 
+A cut that was confirmed before this version didn't record whether its board was reserved, so undoing it doesn't reserve the board again.
+
 ## What's proved, and what's only tested
 The proofs take Stet's store on trust, and its word for who is signed in and in what role. They say nothing of a call that panics, which saves nothing.
 
@@ -22,6 +24,7 @@ The proofs take Stet's store on trust, and its word for who is signed in and in 
 - A cut saves just the pieces, lengths and saw cuts on its ticket, under the account that confirmed it. The leftover is kept or scrapped as the ticket says, and the ticket is used up.
 - Every piece counts toward a part of its own job, length, wood and section. Once some have been cut, only that part's name and number can change.
 - Only a foreman reserves or releases a board, and only a piece that's marked as a seat is cut from a reserved one.
+- A cut records whether its board was reserved. An undo leaves the board reserved if it was then, or is now.
 - Only a foreman scraps a board, unless it's the leftover of a cut whose ticket calls it scrap.
 - Only a foreman lists, corrects or removes a board, changes a job or the saw's settings, undoes a cut, puts back someone else's board, or sets someone else's name.
 - A board's or a job's number is never used again.

@@ -7,6 +7,14 @@ import ./account
 import ./pieces
 import ./state { Piece, State }
 
+// What the foreman is told before they undo a cut.
+pub data Undoing { reserves_again: Bool }
+
+fn Undoing.new(db: State, piece: Piece) -> Undoing {
+  board = access.board(db, piece.board)
+  Undoing { reserves_again: piece.was_reserved and not board.is_reserved }
+}
+
 pub data MadeCut {
   key id: Text,
   board: Int,
@@ -14,6 +22,7 @@ pub data MadeCut {
   job_name: Text,
   joiner: Text,
   at: Moment,
+  undoing: Undoing,
   pieces: List<CutPiece> = [],
 }
 
@@ -40,6 +49,7 @@ fn as_cuts(db: State, sawn: [Piece]) -> List<MadeCut> {
       job_name: access.job(db, job).name,
       joiner: account.name_of(db, joiner_id),
       at: cut_at,
+      undoing: Undoing(db, piece),
     })
 
     cut.pieces.push(CutPiece { part_id, name: part.name, is_seat: part.is_seat, length, kerf })
@@ -49,13 +59,39 @@ fn as_cuts(db: State, sawn: [Piece]) -> List<MadeCut> {
 }
 
 // Only a board's latest cut can be undone, since each later one was planned from what it left.
-export mutation undo(_: Staff, edit db: State, board: Int, cut_id: Text) {
+export mutation undo(_: Staff, edit db: State, board: Int, cut_id: Text, told: Undoing? = none) {
   from_board = db.pieces.all_with_key(it => it.board, board).to_list()
   ids = from_board.filter(((_, piece)) => piece.cut_id == cut_id).map(((id, _)) => id)
   if ids.is_empty() { fail calls.invalid("That cut has been undone already.") }
-  if from_board.last()?.1.cut_id != cut_id {
+  (_, latest) = from_board.last() else panic("some of them are this cut's")
+  if latest.cut_id != cut_id {
     fail calls.invalid("That board has been cut again since. Undo the later cut first.")
   }
 
-  for id in ids { pieces.restore(edit db, id) }
+  if told is some(promised) and promised != Undoing(db, latest) {
+    fail calls.invalid("That board has changed since you were asked. Press Undo again.")
+  }
+
+  for id in ids {
+    invariant keeps_reserves(old db, db)
+
+    pieces.restore(edit db, id)
+  }
+}
+
+// ## What the claims mean
+
+// No board has been released, and each piece that has gone from a reserved one has left it so.
+spec fn keeps_reserves(before: State, after: State) -> Bool {
+  every number: Int {
+    if before.boards.row(number)?.is_reserved == true {
+      after.boards.row(number)?.is_reserved == true
+    }
+  }
+    and every id: Text {
+      identical(after.pieces.row(id), before.pieces.row(id))
+        or (after.pieces.row(id) is none
+          and before.pieces.row(id) is some(piece)
+          and (not piece.was_reserved or after.boards.row(piece.board)?.is_reserved == true))
+    }
 }

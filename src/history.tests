@@ -1,5 +1,5 @@
-import test_tabs { css }
-import server/scenarios { TestClient }
+import test_tabs { BrowserTab, css }
+import server/scenarios { TestClient, wait }
 import ./account { joined, signed_in }
 import ./boards { board_now, reserve }
 import ./main { play }
@@ -52,6 +52,8 @@ test "the foreman undoes a cut, and the board and the plan are as they were" wit
     cut_board(tom, job, 1)
     tab = foreman.open_tab("/boards/1")
     tab.click("Undo")
+    expect tab.has_text(css("dialog"), "It goes back on the rack")
+      and not tab.screen().contains("reserved")
     tab.click("Undo the cut")
     expect tab.is_visible("This board hasn't been cut.")
     expect board_now(tom, 1) == board and plan_in_words(tom, job) == plan
@@ -77,7 +79,14 @@ fn undo_latest(foreman: TestClient, board: Int) {
   foreman.send(Server.history.undo(board, latest))
 }
 
-test "undoing a seat's cut reserves its board again, though the leftover was released" {
+fn ask_to_undo(foreman: TestClient) -> BrowserTab {
+  tab = foreman.open_tab("/boards/1")
+  tab.click("Undo")
+  tab
+}
+
+test "undoing a seat's cut reserves its board again, though the leftover was released"
+    with test_tabs {
   play(() => {
     foreman = signed_in("admin")
     _ = list_boards(foreman, "4200", is_reserved: true)
@@ -85,7 +94,9 @@ test "undoing a seat's cut reserves its board again, though the leftover was rel
     cut_board(joined("tom"), job, 1)
     reserve(foreman, 1, false)
     foreman.send(Server.parts.add(job, rails(3700)))
-    undo_latest(foreman, 1)
+    tab = ask_to_undo(foreman)
+    expect tab.has_text(css("dialog"), "B1 will be reserved for seats again.")
+    tab.click("Undo the cut")
     board = board_now(foreman, 1)
     expect (board.length, board.is_reserved) == (4200, true)
     expect plan_in_words(foreman, job) == ["B1: 3600+3, keep 597"]
@@ -101,5 +112,23 @@ test "undoing a cut doesn't release a board that has been reserved since" {
     reserve(foreman, 1)
     undo_latest(foreman, 1)
     expect board_now(foreman, 1).is_reserved
+  })
+}
+
+test "an undo is stopped if it would no longer do what its question said" with test_tabs {
+  play(() => {
+    foreman = signed_in("admin")
+    _ = list_boards(foreman, "4200", is_reserved: true)
+    cut_board(joined("tom"), job_of(foreman, [seats(3600)]), 1)
+    tab = ask_to_undo(foreman)
+    reserve(foreman, 1, false)
+    wait(5s)
+    tab.click("Undo the cut")
+    expect board_now(foreman, 1).length == 597
+      and tab.screen().contains("has changed since you were asked")
+    tab.click("Undo")
+    expect tab.has_text(css("dialog"), "B1 will be reserved for seats again.")
+    tab.click("Undo the cut")
+    expect board_now(foreman, 1).length == 4200
   })
 }

@@ -67,8 +67,9 @@ pub fn restore(edit db: State, id: Str) {
   board = db.boards.get(piece.board) else panic("a board that has been cut is never removed")
   part = db.parts.get(piece.part_id) else panic("a part that has been cut is never removed")
   remainder = board.remainder + piece.length + piece.kerf
+  is_reserved = board.is_reserved or piece.was_reserved
   db.pieces.remove(id)
-  db.boards.put(piece.board, Board { ..board, remainder, is_on_rack: true })
+  db.boards.put(piece.board, Board { ..board, remainder, is_reserved, is_on_rack: true })
   db.parts.put(piece.part_id, Part { ..part, cut_count: part.cut_count - 1 })
 }
 

@@ -58,14 +58,22 @@ view Whereabouts(board: RackBoard) {
 }
 
 view UndoButton(cut: MadeCut) {
-  action undo(board: Int, cut_id: Text) {
+  action undo(shown: MadeCut) {
     skip if running
 
-    detail = "Do this only if the board wasn't really sawn. It goes back on the rack, and the pieces go back in the job's plan."
-    if await dialog.confirm("Undo this cut?", detail, accept: "Undo the cut") {
-      await Server.history.undo(board, cut_id)
+    if await dialog.confirm("Undo this cut?", undo_words(shown), accept: "Undo the cut") {
+      await Server.history.undo(shown.board, shown.id, shown.undoing)
     }
   }
 
-  <button on.click={undo(cut.board, cut.id)}>"Undo"</button>
+  <button on.click={undo(cut)}>"Undo"</button>
+}
+
+fn undo_words(cut: MadeCut) -> Text {
+  var words = "Do this only if the board wasn't really sawn. It goes back on the rack, and the pieces go back in the job's plan."
+  if cut.undoing.reserves_again {
+    words.add(" {timber.mark(cut.board)} will be reserved for seats again.")
+  }
+
+  words
 }
