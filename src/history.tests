@@ -1,3 +1,4 @@
+import calls { Seen }
 import test_tabs { BrowserTab, css }
 import server/scenarios { TestClient, wait }
 import ./account { joined, signed_in }
@@ -130,5 +131,39 @@ test "an undo is stopped if it would no longer do what its question said" with t
     expect tab.has_text(css("dialog"), "B1 will be reserved for seats again.")
     tab.click("Undo the cut")
     expect board_now(foreman, 1).length == 4200
+  })
+}
+
+fn set_on_rack(foreman: TestClient, is_on_rack: Bool) {
+  foreman.send(Server.boards.set_on_rack(Seen.of(board_now(foreman, 1)), is_on_rack))
+}
+
+test "a board that the foreman has scrapped stays scrap when its cut is undone" with test_tabs {
+  play(() => {
+    foreman = signed_in("admin")
+    _ = list_boards(foreman, "4000")
+    job = job_of(foreman, [rails(900)])
+    cut_board(joined("tom"), job, 1)
+    set_on_rack(foreman, false)
+    tab = ask_to_undo(foreman)
+    tab.click("Undo the cut")
+    expect tab.is_visible("4000 mm of scrap") and plan_in_words(foreman, job).is_empty()
+    tab.click("Put back on the rack")
+    expect plan_in_words(foreman, job) == ["B1: 900+3, keep 3097"]
+  })
+}
+
+test "a short leftover comes back with its undo, unless a foreman was the last to scrap it" {
+  play(() => {
+    foreman = signed_in("admin")
+    _ = list_boards(foreman, "1000")
+    cut_board(joined("tom"), job_of(foreman, [rails(900)]), 1)
+
+    // The cut has scrapped 97 mm. The foreman puts that back, scraps it, and puts it back again.
+    moves = each(0..=3)
+    for move in 0..moves { set_on_rack(foreman, move % 2 == 0) }
+    undo_latest(foreman, 1)
+    board = board_now(foreman, 1)
+    expect (board.length, board.is_on_rack) == (1000, moves != 2)
   })
 }
