@@ -51,6 +51,7 @@ data ModelBoard {
   length: Int,
   is_reserved: Bool = false,
   is_on_rack: Bool = true,
+  is_scrapped_by_foreman: Bool = false,
   cuts: List<ModelCut> = [],
 }
 
@@ -174,7 +175,7 @@ fn Model.undo(edit self, foreman: TestClient, at: Board, choice: u8) {
     undone = board.cuts.remove(which)
     board.length = undone.from
     if undone.was_reserved { board.is_reserved = true }
-    board.is_on_rack = true
+    if not board.is_scrapped_by_foreman { board.is_on_rack = true }
   }
 }
 
@@ -213,7 +214,10 @@ fn Model.follow(edit self, crew: Crew, step: Step) {
       (seen, is_on_rack) = (Seen.of(board_now(foreman, at + 1)), not @boards[at].is_on_rack)
       is_moved = is_accepted(() => foreman.send(Server.boards.set_on_rack(seen, is_on_rack)))
       expect is_moved == (@boards[at].length > 0)
-      if is_moved { @boards[at].is_on_rack = is_on_rack }
+      if is_moved {
+        @boards[at].is_on_rack = is_on_rack
+        @boards[at].is_scrapped_by_foreman = not is_on_rack
+      }
     }
     :close_or_reopen(job) => {
       @is_closed[job] = not @is_closed[job]

@@ -105,6 +105,18 @@ pub State is saved_state.Stored {
     )
     proved require kept_for_seats
 
+    kept_scrap_record = tx.keeps_rule(
+      "a board records that a foreman scrapped it, until it's put back",
+      records_scrapping(before, after),
+    )
+    proved require kept_scrap_record
+
+    kept_scrap = tx.keeps_rule(
+      "an undo never returns to the rack what a foreman scrapped",
+      undoes_to_scrap(before, after),
+    )
+    proved require kept_scrap
+
     kept_listings = tx.keeps_rule(
       "a board that has been cut keeps its stock and listed length",
       keeps_listings(before, after),
@@ -183,6 +195,7 @@ fn saws_only_own_board(before: State, after: State, user_id: Str) -> Bool {
 fn is_only_sawn(was: Board?, now: Board?) -> Bool {
   (some(whole), some(sawn)) = (was, now) else return false
   (sawn.stock, sawn.length, sawn.place) == (whole.stock, whole.length, whole.place)
+    and sawn.is_scrapped_by_foreman == whole.is_scrapped_by_foreman
     and sawn.remainder <= whole.remainder
     and (whole.is_on_rack or not sawn.is_on_rack)
 }
@@ -305,6 +318,24 @@ fn undoes_to_reserved(before: State, after: State) -> Bool {
   after.pieces.all_old_rows(before.pieces, piece => {
     is_for_seats = piece.was_reserved or before.boards.get(piece.board)?.is_reserved == true
     not is_for_seats or after.boards.get(piece.board)?.is_reserved == true
+  })
+}
+
+// A board that leaves the rack without being shortened was scrapped by a foreman, and not by a cut.
+fn records_scrapping(before: State, after: State) -> Bool {
+  after.boards.all_changes(before.boards, (_, was, now) => {
+    (some(earlier), some(later)) = (was, now) else return true
+    is_scrapped_uncut = earlier.is_on_rack and later.remainder >= earlier.remainder
+    later.is_on_rack
+      or later.is_scrapped_by_foreman
+      or not (is_scrapped_uncut or earlier.is_scrapped_by_foreman)
+  })
+}
+
+fn undoes_to_scrap(before: State, after: State) -> Bool {
+  after.pieces.all_old_rows(before.pieces, piece => {
+    before.boards.get(piece.board)?.is_scrapped_by_foreman != true
+      or after.boards.get(piece.board)?.is_on_rack == false
   })
 }
 

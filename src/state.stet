@@ -32,6 +32,7 @@ pub data Board {
   place: Place,
   is_reserved: Bool,
   is_on_rack: Bool = true,
+  is_scrapped_by_foreman: Bool = false,  // and not just by a cut that left too little
 } where remainder <= length
 
 pub fn Board.is_whole(self) -> Bool { @remainder == @length }

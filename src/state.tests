@@ -137,12 +137,20 @@ fn scrap(edit db: State, number: Int) {
   edit_board(edit db, number, board => Board { ..board, is_on_rack: false })
 }
 
+fn scrap_as_foreman(edit db: State, number: Int) {
+  edit_board(edit db, number, board => Board {
+    ..board,
+    is_on_rack: false,
+    is_scrapped_by_foreman: true,
+  })
+}
+
 test "a joiner only scraps what's left after a cut, and only if their ticket says so" {
   rule = "only a foreman can scrap a board, unless it's a leftover that the ticket calls scrap"
   keeps_leftover = each(true, false)
   var before = workshop()
   before.tickets.put("tom", ticket_for(1, 2000, keeps_leftover: keeps_leftover))
-  expect broken_rule("fran", before, db => scrap(edit db, 1)) is none
+  expect broken_rule("fran", before, db => scrap_as_foreman(edit db, 1)) is none
   expect broken_rule("tom", before, db => scrap(edit db, 1)) == rule
   after_a_cut = broken_rule("tom", before, db => {
     force_cut(edit db, 1, "tom")
@@ -298,6 +306,28 @@ test "an undo never frees timber that's reserved, or was when it was cut" {
   rule: Text = "an undo never frees timber that's reserved, or was when it was cut"
   expect broken_rule("fran", before, db => force_undo(edit db, plank))
     == if was_reserved or is_reserved { some(rule) } else { none }
+}
+
+test "a board records that a foreman scrapped it, until it's put back" {
+  rule = "a board records that a foreman scrapped it, until it's put back"
+  expect broken_rule("fran", db => scrap(edit db, 3)) == rule
+  expect broken_rule("tom", db => scrap_as_foreman(edit db, 1))
+    == "only a foreman can list, correct or remove a board"
+  var before = workshop()
+  scrap_as_foreman(edit before, 3)
+  expect broken_rule("fran", before, db => force_undo(edit db, Board {
+    ..plank,
+    is_on_rack: false,
+  })) == rule
+}
+
+test "an undo never returns to the rack what a foreman scrapped" {
+  var before = workshop()
+  scrap(edit before, 3)
+  expect broken_rule("fran", before, db => force_undo(edit db, plank)) is none
+  scrap_as_foreman(edit before, 3)
+  expect broken_rule("fran", before, db => force_undo(edit db, plank))
+    == "an undo never returns to the rack what a foreman scrapped"
 }
 
 test "timber can't go missing, or turn up from nowhere" {
