@@ -6,7 +6,6 @@ The brief leaves these open. Each has the answer that the app gives today.
 - **Does the leftover of a reserved board stay reserved?** Yes, since only the foreman may release a board. If it's too short to keep, it's scrap like any other.
 - **Is there one plan for the workshop, or one for each job?** One for each job. Two jobs may therefore count on the same board. Both plans say so, and the first cut to be confirmed gets it. The list of jobs calls both "Ready to cut", even if the rack can only supply one.
 - **Should a seat go in a reserved board even when a free one is shorter?** No. It takes the shortest that fits, and the reserved one only in a tie. That can leave a rail with no board while a reserved one stands idle.
-- **Should undoing a cut bring back a board that the foreman has scrapped since?** It does. If they had listed what was really there as a new board, the rack then has that timber twice.
 - **Should a plan count on the leftover of a board that's at the saw?** It doesn't. Until that cut is confirmed, a piece that's added goes in another board, or is said to have none long enough.
 - **Should the foreman be warned before closing or deleting a job, or changing a board, that's at the saw?** They aren't. The joiner is told, but if they've sawn it already, the cut can't be confirmed unless the change can be taken back.
 - **Is a cut refused if the board was shortened, but is again as long as the plan showed?** No, only its length now counts. That takes an undo or a correction by the foreman.
@@ -30,6 +29,7 @@ Timber:
 - Only a foreman can reserve a board for seats, or release it.
 - Nothing but a seat is cut from a reserved board.
 - Undo never frees timber that was reserved when it was cut, and never releases a board.
+- Undo never returns to the rack what a foreman scrapped.
 - A job never gets more of a piece than it asked for.
 - A plan places the longest pieces first, each in the shortest board that fits.
 - Releasing a suggested board supplies as many pieces as the plan said, and costs that job no other piece.
@@ -63,4 +63,5 @@ At the saw:
 - That board and its pieces leave the job's plan until the cut is confirmed or put back. Other jobs can still use the board, with a warning.
 - The cut stays as it was shown, even if a better board turns up or the saw's settings change. It's refused if the board, the pieces or the job no longer allow it, and its pieces then go back in the plan.
 - A refused cut is allowed again if the foreman takes back what stopped it. If that, or a lowered count, leaves more of a piece at the saw than the job needs, everyone who has that piece is warned. Any of them can still confirm, for as long as the job needs their pieces.
-- The foreman can undo a board's latest cut. That puts the board back on the rack, and removes the cut from the record. If the board was reserved when the cut was confirmed, it's reserved again, and the question before the undo says so.
+- The foreman can undo a board's latest cut. That removes the cut from the record, and puts the board back on the rack, unless a foreman has scrapped it and not put it back. If the board was reserved when the cut was confirmed, it's reserved again.
+- The question before an undo says if the board will be reserved again or stay scrap. The undo is stopped if that has changed since it was asked.

@@ -11,7 +11,7 @@ Open http://127.0.0.1:8081 and sign in. You're the foreman, and invite the joine
 ## Limits
 To suggest a reserved board, a plan works the job out again with that board released. So that it opens in about a second, it tries at most 500,000,000 ÷ ((P + 100) × (B + P + 100)) boards, and at least one, those with the least room first. P is the job's pieces, and B is every board on record, scrap included. That's all of them for 200 pieces and 1,000 boards, and 58 for 2,000 pieces and 2,000 boards. Past that limit, a line says that only reserved boards have room, though one that wasn't tried might have done.
 
-A cut that was confirmed before this version didn't record whether its board was reserved, so undoing it doesn't reserve the board again.
+Earlier versions didn't record whether a cut's board was reserved, or who had scrapped a board. So undoing a cut that one of them saved doesn't reserve the board again, and an undo puts a board that was scrapped under one of them back on the rack.
 
 ## What's proved, and what's only tested
 The proofs take Stet's store on trust, and its word for who is signed in and in what role. They say nothing of a call that panics, which saves nothing.
@@ -25,7 +25,7 @@ The proofs take Stet's store on trust, and its word for who is signed in and in 
 - Every piece counts toward a part of its own job, length, wood and section. Once some have been cut, only that part's name and number can change.
 - Only a foreman reserves or releases a board, and only a piece that's marked as a seat is cut from a reserved one.
 - A cut records whether its board was reserved. An undo leaves the board reserved if it was then, or is now.
-- Only a foreman scraps a board, unless it's the leftover of a cut whose ticket calls it scrap.
+- Only a foreman scraps a board, unless it's the leftover of a cut whose ticket calls it scrap. The board records that until it's put back, and no undo puts it back.
 - Only a foreman lists, corrects or removes a board, changes a job or the saw's settings, undoes a cut, puts back someone else's board, or sets someone else's name.
 - A board's or a job's number is never used again.
 
@@ -45,7 +45,7 @@ These are proved, and aren't checked as the server runs.
 The proofs stop at the server's replies. That the page draws the cut that it's sent, and sends back the one that it drew, is only tested.
 
 ### Only tested
-- Undoing a cut: that it's the board's latest, that all of it is undone, and that the board goes back on the rack.
+- Undoing a cut: that it's the board's latest, that all of it is undone, and that a board that no foreman has scrapped goes back on the rack.
 - Reading a delivery's lengths, matching the spellings of a wood, the limit on a job's size, and what else the foreman's changes accept or refuse.
 - The list of pieces that have no board and why, including that a board is suggested when one would do, and which.
 - The warnings about other jobs, who is at the saw, the history, and all that the page shows.

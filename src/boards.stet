@@ -34,7 +34,11 @@ export mutation set_on_rack(_: Staff, edit db: State, seen: Seen<RackBoard>, is_
     fail calls.invalid("There's nothing left of that board.")
   }
 
-  db.boards.put(seen.value.number, Board { ..board, is_on_rack, is_scrapped_by_foreman: not is_on_rack })
+  db.boards.put(seen.value.number, Board {
+    ..board,
+    is_on_rack,
+    is_scrapped_by_foreman: not is_on_rack,
+  })
 }
 
 export mutation correct(_: Staff, edit db: State, number: Int, change: Edit<Listing>) -> Listing {

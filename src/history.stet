@@ -8,11 +8,14 @@ import ./pieces
 import ./state { Piece, State }
 
 // What the foreman is told before they undo a cut.
-pub data Undoing { reserves_again: Bool }
+pub data Undoing { reserves_again: Bool, stays_scrap: Bool }
 
 fn Undoing.new(db: State, piece: Piece) -> Undoing {
   board = access.board(db, piece.board)
-  Undoing { reserves_again: piece.was_reserved and not board.is_reserved }
+  Undoing {
+    reserves_again: piece.was_reserved and not board.is_reserved,
+    stays_scrap: board.is_scrapped_by_foreman,
+  }
 }
 
 pub data MadeCut {
@@ -73,7 +76,7 @@ export mutation undo(_: Staff, edit db: State, board: Int, cut_id: Text, told: U
   }
 
   for id in ids {
-    invariant keeps_reserves(old db, db)
+    invariant keeps_reserves(old db, db) and keeps_scrap(old db, db)
 
     pieces.restore(edit db, id)
   }
@@ -93,5 +96,19 @@ spec fn keeps_reserves(before: State, after: State) -> Bool {
         or (after.pieces.row(id) is none
           and before.pieces.row(id) is some(piece)
           and (not piece.was_reserved or after.boards.row(piece.board)?.is_reserved == true))
+    }
+}
+
+// What a foreman had scrapped still says so, and is off the rack if a piece has gone from it.
+spec fn keeps_scrap(before: State, after: State) -> Bool {
+  every number: Int {
+    after.boards.row(number)?.is_scrapped_by_foreman
+      == before.boards.row(number)?.is_scrapped_by_foreman
+  }
+    and every id: Text {
+      if before.pieces.row(id) is some(piece) and after.pieces.row(id) is none {
+        after.boards.row(piece.board) is some(board)
+          and board.is_on_rack != board.is_scrapped_by_foreman
+      }
     }
 }

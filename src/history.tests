@@ -146,6 +146,8 @@ test "a board that the foreman has scrapped stays scrap when its cut is undone" 
     cut_board(joined("tom"), job, 1)
     set_on_rack(foreman, false)
     tab = ask_to_undo(foreman)
+    expect tab.has_text(css("dialog"), "B1 stays scrap")
+      and not tab.has_text(css("dialog"), "goes back on the rack")
     tab.click("Undo the cut")
     expect tab.is_visible("4000 mm of scrap") and plan_in_words(foreman, job).is_empty()
     tab.click("Put back on the rack")

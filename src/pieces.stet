@@ -61,15 +61,17 @@ fn saw_off(edit db: State, edit tx: Tx, ticket: Ticket, planned: CutPiece) {
   db.parts.put(part_id, Part { ..part, cut_count: part.cut_count + 1 })
 }
 
-// Gives a piece back to its board, which goes back on the rack, and to its job's list.
+// Gives a piece back to its board and to its job's list. What a foreman has scrapped stays scrap,
+// since they may have listed that timber again.
 pub fn restore(edit db: State, id: Str) {
   piece = db.pieces.get(id) else panic("the caller has just found it")
   board = db.boards.get(piece.board) else panic("a board that has been cut is never removed")
   part = db.parts.get(piece.part_id) else panic("a part that has been cut is never removed")
   remainder = board.remainder + piece.length + piece.kerf
   is_reserved = board.is_reserved or piece.was_reserved
+  is_on_rack = not board.is_scrapped_by_foreman
   db.pieces.remove(id)
-  db.boards.put(piece.board, Board { ..board, remainder, is_reserved, is_on_rack: true })
+  db.boards.put(piece.board, Board { ..board, remainder, is_reserved, is_on_rack })
   db.parts.put(piece.part_id, Part { ..part, cut_count: part.cut_count - 1 })
 }
 

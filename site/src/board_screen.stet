@@ -70,10 +70,16 @@ view UndoButton(cut: MadeCut) {
 }
 
 fn undo_words(cut: MadeCut) -> Text {
-  var words = "Do this only if the board wasn't really sawn. It goes back on the rack, and the pieces go back in the job's plan."
-  if cut.undoing.reserves_again {
-    words.add(" {timber.mark(cut.board)} will be reserved for seats again.")
-  }
+  mark = timber.mark(cut.board)
+  var words = "Do this only if the board wasn't really sawn. "
+  words.add(
+    if cut.undoing.stays_scrap {
+      "The pieces go back in the job's plan. {mark} stays scrap until a foreman puts it back."
+    } else {
+      "It goes back on the rack, and the pieces go back in the job's plan."
+    }
+  )
 
+  if cut.undoing.reserves_again { words.add(" {mark} will be reserved for seats again.") }
   words
 }
