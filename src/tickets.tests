@@ -1,5 +1,6 @@
 // Each thing that a foreman can change under a joiner's ticket, or under a cut that's been made.
 import calls { Edit, Seen }
+import test_tabs { css }
 import server/scenarios { TestClient }
 import ./account { joined, signed_in }
 import ./boards { Listing, reserve }
@@ -60,5 +61,18 @@ test "what has been cut can't be edited or deleted out of the record" {
     meddling: Meddling =
       each(:correct_board, :remove_board, :remove_job, :lengthen_part, :lower_count, :remove_part)
     expect meddle(foreman, job, meddling) fails e and e.message.contains("been cut")
+  })
+}
+
+test "the foreman is told who is at the saw before closing their job" with test_tabs {
+  play(() => {
+    (foreman, tom) = (signed_in("admin"), joined("tom"))
+    _ = list_boards(foreman, "4000")
+    _ = take_to_saw(tom, job_of(foreman, [rails(900)]), 1)
+    tab = foreman.open_tab("/jobs/1?tab=pieces")
+    tab.click("More")
+    tab.click("Close the job")
+    expect not job_now(foreman, 1).value.is_closed
+    expect tab.has_text(css("dialog"), "tom has B1 at the saw")
   })
 }
