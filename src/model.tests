@@ -121,6 +121,22 @@ fn Model.plan(self, job: Int) -> List<ModelCut> {
   cuts
 }
 
+// The joiners who could confirm their cuts before a change, and now can't be sure to. That includes
+// those who have more of a piece between them than a lowered count allows.
+fn Model.stopped_since(self, before: Model) -> List<Int> {
+  at_saw = @tickets.filter_map(it => it).filter(cut => @allows(cut))
+  [0, 1].filter(who => {
+    cut = before.tickets[who] else return false
+    is_surplus = cut.pieces.any(((part, _)) => {
+      quantity = @parts[part].order.quantity
+      quantity < before.parts[part].order.quantity
+        and @cut_count(part) + count_in(at_saw, part) > quantity
+    })
+
+    before.allows(cut) and (is_surplus or not @allows(cut))
+  })
+}
+
 fn Model.in_words(self, cut: ModelCut) -> Text {
   pieces = cut.pieces.map(((part, kerf)) => "{@parts[part].order.length}+{kerf}").join(" ")
   "B{cut.board + 1}: {pieces}, {if cut.left >= 300 { "keep" } else { "scrap" }} {cut.left}"
@@ -267,7 +283,14 @@ test "the server agrees with a plain model of the workshop" (day: Day) {
     }
 
     for step in day {
+      before = copy model
       model.follow(crew, step)
+
+      // The foreman was asked nothing, so their change mustn't have stopped anyone.
+      if step is not (:confirm(_) | :take_and_confirm(_, _, _) | :put_back(_)) {
+        expect model.stopped_since(before).is_empty()
+      }
+
       model.expect_same(crew)
     }
   })
