@@ -41,6 +41,7 @@ These are proved, and aren't checked as the server runs.
 - A new ticket is always a cut from its job's plan at that moment. Taking a board saves the very cut that the page sent back, and the saw screen is sent that cut. A joiner who has no ticket isn't refused any cut in an open job's plan.
 - The saw screen is sent a refusal or a warning just when the cut can't be made, or the job doesn't need its pieces on top of the others that are at the saw.
 - A joiner who confirms their ticket is refused just when its board now differs from it in length, wood or section, or has been scrapped, removed or reserved against it, or its job is closed or no longer needs those pieces. Otherwise the cut is saved.
+- Closing or deleting a job, editing or removing a piece, and reserving, scrapping, correcting, removing or undoing a cut of a board each leave every confirmable cut confirmable, unless the call brings back the warning that the server gives for that change.
 
 The proofs stop at the server's replies. That the page draws the cut that it's sent, and sends back the one that it drew, is only tested.
 
@@ -49,6 +50,7 @@ The proofs stop at the server's replies. That the page draws the cut that it's s
 - Reading a delivery's lengths, matching the spellings of a wood, the limit on a job's size, and what else the foreman's changes accept or refuse.
 - The list of pieces that have no board and why, including that a board is suggested when one would do, and which.
 - The warnings about other jobs, who is at the saw, the history, and all that the page shows.
+- That a foreman's warning names the right joiners and boards, that it's given for a count that allows some cuts at the saw but not all, and that no other change asks.
 - Who can sign in and read, and who sees email addresses. src/access.tests tries the routes as a joiner and as someone who has left.
 - Races, lost replies, crashes, and the largest plan and cut.
 
@@ -58,6 +60,7 @@ src/state.tests breaks each rule that's checked on a write, and src/model.tests 
 - src/state.stet has the saved data, and src/rules.stet its rules. No table is private, since everyone who can sign in may read them all.
 - src/woods.stet keeps each wood under one spelling, so every form that takes a wood goes through it.
 - src/planner.stet places the pieces, and src/planning.stet feeds it from the rack and groups its answer. src/planning_claims.stet says what a right plan is. src/releases.stet finds the reserved boards to suggest. src/sawing.stet, src/tickets.stet and src/pieces.stet take a cut from the plan to the record.
+- src/interruptions.stet warns a foreman who would stop a cut at the saw. A new mutation that could do so has to call it, and the page sends such a change through site/src/saw_warning.stet.
 - site/ is the page, which starts in site/src/app.stet, and share/ is what both sides use.
 
 The page uses Stet's look, data table, dialogs, menus, tabs, toasts, tooltips and combobox. It leaves out extra/zoomable, since every length in a drawing is also written under it, and widgets/shortcuts, since joiners work from a phone at the saw.

@@ -15,3 +15,6 @@ pub data Cut {
   leftover: Size,
   keeps_leftover: Bool,
 } where board_length == pieces.sum(piece => piece.length + piece.kerf) + leftover
+
+// The code of a refusal that only warns a foreman that their change would stop a cut at the saw.
+pub const at_saw_code = "at_saw"

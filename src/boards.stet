@@ -4,6 +4,7 @@ import calls { Edit, Seen }
 import server/backend { Staff, User }
 import ../share/timber { Length, Stock }
 import ./access
+import ./interruptions
 import ./rack { RackBoard }
 import ./state { Board, Place, State }
 import ./woods
@@ -22,13 +23,32 @@ export query one(_: User, db: State, number: Int) -> BoardRecord {
   BoardRecord { board: RackBoard(number, board), listing: Listing(board) }
 }
 
-export mutation set_reserved(_: Staff, edit db: State, seen: Seen<RackBoard>, is_reserved: Bool) {
+export mutation set_reserved(
+  _: Staff,
+  edit db: State,
+  seen: Seen<RackBoard>,
+  is_reserved: Bool,
+  accepted: Text? = none,
+) {
+  claim if succeeds { interruptions.is_made_knowingly(old db, db, accepted) }
+
+  before = copy db
   board = as_seen(db, seen)
   db.boards.put(seen.value.number, Board { ..board, is_reserved })
+  interruptions.check(before, db, accepted)
 }
 
 // Scraps a board that's no good, or brings one back.
-export mutation set_on_rack(_: Staff, edit db: State, seen: Seen<RackBoard>, is_on_rack: Bool) {
+export mutation set_on_rack(
+  _: Staff,
+  edit db: State,
+  seen: Seen<RackBoard>,
+  is_on_rack: Bool,
+  accepted: Text? = none,
+) {
+  claim if succeeds { interruptions.is_made_knowingly(old db, db, accepted) }
+
+  before = copy db
   board = as_seen(db, seen)
   if is_on_rack and board.remainder == 0 {
     fail calls.invalid("There's nothing left of that board.")
@@ -39,9 +59,20 @@ export mutation set_on_rack(_: Staff, edit db: State, seen: Seen<RackBoard>, is_
     is_on_rack,
     is_scrapped_by_foreman: not is_on_rack,
   })
+
+  interruptions.check(before, db, accepted)
 }
 
-export mutation correct(_: Staff, edit db: State, number: Int, change: Edit<Listing>) -> Listing {
+export mutation correct(
+  _: Staff,
+  edit db: State,
+  number: Int,
+  change: Edit<Listing>,
+  accepted: Text? = none,
+) -> Listing {
+  claim if succeeds { interruptions.is_made_knowingly(old db, db, accepted) }
+
+  before = copy db
   board = access.board(db, number)
   Listing { stock, length, place } = change.over(Listing(board))
   var corrected = Board { ..board, place }
@@ -52,16 +83,21 @@ export mutation correct(_: Staff, edit db: State, number: Int, change: Edit<List
   }
 
   db.boards.put(number, corrected)
+  interruptions.check(before, db, accepted)
   Listing(corrected)
 }
 
 // For a board that was listed by mistake.
-export mutation remove(_: Staff, edit db: State, seen: Seen<RackBoard>) {
+export mutation remove(_: Staff, edit db: State, seen: Seen<RackBoard>, accepted: Text? = none) {
+  claim if succeeds { interruptions.is_made_knowingly(old db, db, accepted) }
+
+  before = copy db
   if not as_seen(db, seen).is_whole() {
     fail calls.invalid("That board has been cut, so it stays on record. You can scrap it.")
   }
 
   db.boards.remove(seen.value.number)
+  interruptions.check(before, db, accepted)
 }
 
 fn as_seen(db: State, seen: Seen<RackBoard>) -> Board {

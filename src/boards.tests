@@ -1,6 +1,7 @@
 import test_tabs { css }
 import server/scenarios { TestClient, becomes_true, wait }
 import ./account { joined, signed_in }
+import ./interruptions { going_on }
 import ./main { play }
 import ./parts { job_of, rails }
 import ./rack { list_boards, oak, type_stock }
@@ -13,7 +14,8 @@ pub fn board_now(client: TestClient, number: Int) -> RackBoard {
 }
 
 pub fn reserve(client: TestClient, number: Int, is_reserved: Bool = true) {
-  client.send(Server.boards.set_reserved(Seen.of(board_now(client, number)), is_reserved))
+  seen = Seen.of(board_now(client, number))
+  _ = going_on(accepted => client.send(Server.boards.set_reserved(seen, is_reserved, accepted)))
 }
 
 test "the foreman reserves a board and releases it, while a joiner only watches" with test_tabs {

@@ -4,6 +4,7 @@ import server/backend { Staff, User }
 import ../share/cuts { CutPiece }
 import ./access
 import ./account
+import ./interruptions
 import ./pieces
 import ./state { Piece, State }
 
@@ -62,7 +63,17 @@ fn as_cuts(db: State, sawn: [Piece]) -> List<MadeCut> {
 }
 
 // Only a board's latest cut can be undone, since each later one was planned from what it left.
-export mutation undo(_: Staff, edit db: State, board: Int, cut_id: Text, told: Undoing? = none) {
+export mutation undo(
+  _: Staff,
+  edit db: State,
+  board: Int,
+  cut_id: Text,
+  told: Undoing? = none,
+  accepted: Text? = none,
+) {
+  claim if succeeds { interruptions.is_made_knowingly(old db, db, accepted) }
+
+  before = copy db
   from_board = db.pieces.all_with_key(it => it.board, board).to_list()
   ids = from_board.filter(((_, piece)) => piece.cut_id == cut_id).map(((id, _)) => id)
   if ids.is_empty() { fail calls.invalid("That cut has been undone already.") }
@@ -80,6 +91,8 @@ export mutation undo(_: Staff, edit db: State, board: Int, cut_id: Text, told: U
 
     pieces.restore(edit db, id)
   }
+
+  interruptions.check(before, db, accepted)
 }
 
 // ## What the claims mean

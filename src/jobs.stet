@@ -3,6 +3,7 @@ import calls { Edit, Seen }
 import time
 import server/backend { Staff, User }
 import ./access
+import ./interruptions
 import ./parts { ListedPart }
 import ./planning
 import ./state { Job, State, Title }
@@ -58,17 +59,30 @@ export mutation update(_: Staff, edit db: State, number: Int, change: Edit<Detai
 }
 
 // A closed job has no plan, so it claims no timber.
-export mutation set_closed(_: Staff, edit db: State, seen: Seen<JobHeading>, is_closed: Bool) {
+export mutation set_closed(
+  _: Staff,
+  edit db: State,
+  seen: Seen<JobHeading>,
+  is_closed: Bool,
+  accepted: Text? = none,
+) {
+  claim if succeeds { interruptions.is_made_knowingly(old db, db, accepted) }
+
+  before = copy db
   number = seen.value.number
   job = access.job(db, number)
   seen.check_unchanged(JobHeading(number, job))
   db.jobs.put(number, Job { ..job, is_closed })
+  interruptions.check(before, db, accepted)
 }
 
 // All that goes when a job is deleted.
 pub data WholeJob { heading: JobHeading, listed: List<ListedPart> }
 
-export mutation remove(_: Staff, edit db: State, seen: Seen<WholeJob>) {
+export mutation remove(_: Staff, edit db: State, seen: Seen<WholeJob>, accepted: Text? = none) {
+  claim if succeeds { interruptions.is_made_knowingly(old db, db, accepted) }
+
+  before = copy db
   number = seen.value.heading.number
   heading = JobHeading(number, access.job(db, number))
   seen.check_unchanged(WholeJob { heading, listed: parts.cutting_list(db, number) })
@@ -83,4 +97,5 @@ export mutation remove(_: Staff, edit db: State, seen: Seen<WholeJob>) {
   }
 
   db.jobs.remove(number)
+  interruptions.check(before, db, accepted)
 }

@@ -5,6 +5,7 @@ import server/scenarios { TestClient, kill, start }
 import ./account { joined, signed_in }
 import ./boards { board_now }
 import ./history
+import ./interruptions { going_on }
 import ./jobs { job_now }
 import ./main { play }
 import ./parts { Order, job_of, rails, seats }
@@ -69,6 +70,7 @@ data Model {
   ],
   is_closed: List<Bool> = [false, false],
   tickets: List<ModelCut?> = [none, none],
+  warning: Text = "",  // what the server asked the foreman in the latest step
 }
 
 fn count_in(cuts: [ModelCut], part: Int) -> Int {
@@ -154,6 +156,11 @@ fn is_accepted(send: fn() fails calls.CallError) -> Bool {
   true
 }
 
+// Sends a foreman's change, who goes on if they're warned.
+fn Model.is_changed(edit self, send: fn(Text?) fails calls.CallError) -> Bool {
+  is_accepted(() => { @warning = going_on(send) else "" })
+}
+
 fn Model.take_board(edit self, joiner: TestClient, who: Joiner, job: Job, choice: u8) {
   plan = @plan(job)
   if plan.is_empty() { return }
@@ -181,11 +188,11 @@ fn Model.confirm(edit self, joiner: TestClient, who: Joiner) {
 }
 
 fn Model.undo(edit self, foreman: TestClient, at: Board, choice: u8) {
-  edit board = @boards[at]
-  if board.cuts.is_empty() { return }
-  which = Int(choice) % board.cuts.size
+  if @boards[at].cuts.is_empty() { return }
+  which = Int(choice) % @boards[at].cuts.size
   id = copy foreman.send(Server.history.of_board(at + 1))[which].id
-  is_undone = is_accepted(() => foreman.send(Server.history.undo(at + 1, id)))
+  is_undone = @is_changed(accepted => foreman.send(Server.history.undo(at + 1, id, none, accepted)))
+  edit board = @boards[at]
   expect is_undone == (which == board.cuts.size - 1)
   if is_undone {
     undone = board.cuts.remove(which)
@@ -200,8 +207,8 @@ fn Model.set_quantity(edit self, foreman: TestClient, part: Part, quantity: Coun
   listed = foreman.send(Server.parts.of_job(job + 1))
   id = listed.first_where(it => it.order == order)?.id else ""
   changed = Order { ..order, quantity }
-  is_set = is_accepted(() => {
-    _ = foreman.send(Server.parts.update(id, Edit.of(order, changed)))
+  is_set = @is_changed(accepted => {
+    _ = foreman.send(Server.parts.update(id, Edit.of(order, changed), accepted))
   })
 
   expect is_set == (not @is_closed[job] and quantity >= @cut_count(part))
@@ -210,6 +217,7 @@ fn Model.set_quantity(edit self, foreman: TestClient, part: Part, quantity: Coun
 
 fn Model.follow(edit self, crew: Crew, step: Step) {
   Crew { foreman, joiners } = crew
+  @warning = ""
   match step {
     :take_board(who, job, choice) => @take_board(joiners[who], who, job, choice)
     :confirm(who) => @confirm(joiners[who], who)
@@ -223,12 +231,16 @@ fn Model.follow(edit self, crew: Crew, step: Step) {
     }
     :undo(at, choice) => @undo(foreman, at, choice)
     :reserve_or_release(at) => {
-      @boards[at].is_reserved = not @boards[at].is_reserved
-      boards.reserve(foreman, at + 1, @boards[at].is_reserved)
+      (seen, is_reserved) = (Seen.of(board_now(foreman, at + 1)), not @boards[at].is_reserved)
+      expect @is_changed(
+        accepted => foreman.send(Server.boards.set_reserved(seen, is_reserved, accepted))
+      )
+      @boards[at].is_reserved = is_reserved
     }
     :scrap_or_restore(at) => {
       (seen, is_on_rack) = (Seen.of(board_now(foreman, at + 1)), not @boards[at].is_on_rack)
-      is_moved = is_accepted(() => foreman.send(Server.boards.set_on_rack(seen, is_on_rack)))
+      is_moved =
+        @is_changed(accepted => foreman.send(Server.boards.set_on_rack(seen, is_on_rack, accepted)))
       expect is_moved == (@boards[at].length > 0)
       if is_moved {
         @boards[at].is_on_rack = is_on_rack
@@ -236,8 +248,11 @@ fn Model.follow(edit self, crew: Crew, step: Step) {
       }
     }
     :close_or_reopen(job) => {
-      @is_closed[job] = not @is_closed[job]
-      foreman.send(Server.jobs.set_closed(job_now(foreman, job + 1), @is_closed[job]))
+      (seen, is_closed) = (job_now(foreman, job + 1), not @is_closed[job])
+      expect @is_changed(
+        accepted => foreman.send(Server.jobs.set_closed(seen, is_closed, accepted))
+      )
+      @is_closed[job] = is_closed
     }
     :set_quantity(part, quantity) => @set_quantity(foreman, part, quantity)
     :restart => {
@@ -286,9 +301,14 @@ test "the server agrees with a plain model of the workshop" (day: Day) {
       before = copy model
       model.follow(crew, step)
 
-      // The foreman was asked nothing, so their change mustn't have stopped anyone.
+      // The foreman is told of just the cuts that their change stops.
       if step is not (:confirm(_) | :take_and_confirm(_, _, _) | :put_back(_)) {
-        expect model.stopped_since(before).is_empty()
+        named = [0, 1].filter(who => {
+          cut = model.tickets[who] else return false
+          model.warning.contains("{["ann", "tom"][who]} has B{cut.board + 1} at the saw")
+        })
+
+        expect named == model.stopped_since(before) and named.is_empty() == model.warning.is_empty()
       }
 
       model.expect_same(crew)

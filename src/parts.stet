@@ -3,6 +3,7 @@ import calls { Edit, Seen }
 import server/backend { Staff, Tx, User }
 import ../share/timber { Length, Stock }
 import ./access
+import ./interruptions
 import ./state { Part, Quantity, State, Title }
 import ./woods
 
@@ -55,17 +56,30 @@ export mutation add(_: Staff, edit db: State, edit tx: Tx, job: Int, order: Orde
   db.parts.insert(tx.new_id(), part)
 }
 
-export mutation update(_: Staff, edit db: State, id: Text, change: Edit<Order>) -> Order {
+export mutation update(
+  _: Staff,
+  edit db: State,
+  id: Text,
+  change: Edit<Order>,
+  accepted: Text? = none,
+) -> Order {
+  claim if succeeds { interruptions.is_made_knowingly(old db, db, accepted) }
+
+  before = copy db
   part = access.part(db, id)
   _ = access.open_job(db, part.job)
   changed = change.over(Order(part)).for_job(db, part.job)
   check_room_for(db, part.job, changed.quantity - part.quantity)
   check_matches_what_was_cut(part, changed)
   db.parts.put(id, Part { ..changed, cut_count: part.cut_count })
+  interruptions.check(before, db, accepted)
   Order(changed)
 }
 
-export mutation remove(_: Staff, edit db: State, seen: Seen<ListedPart>) {
+export mutation remove(_: Staff, edit db: State, seen: Seen<ListedPart>, accepted: Text? = none) {
+  claim if succeeds { interruptions.is_made_knowingly(old db, db, accepted) }
+
+  before = copy db
   id = seen.value.id
   part = access.part(db, id)
   _ = access.open_job(db, part.job)
@@ -75,6 +89,7 @@ export mutation remove(_: Staff, edit db: State, seen: Seen<ListedPart>) {
   }
 
   db.parts.remove(id)
+  interruptions.check(before, db, accepted)
 }
 
 fn check_matches_what_was_cut(part: Part, changed: Part) {

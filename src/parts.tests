@@ -4,6 +4,7 @@ import ./account { joined, signed_in }
 import ./jobs { add_job, job_now }
 import ./main { play }
 import ./rack { oak, type_stock }
+import ./sawing { cut_board }
 
 with scenarios
 
@@ -62,6 +63,20 @@ test "the foreman edits one piece and removes another" with test_tabs {
     tab.click("Remove Seat")
     tab.click("Remove")
     expect foreman.send(Server.parts.of_job(job)).map(it => it.order) == [rails(950)]
+  })
+}
+
+test "an edit that's refused says why at its field" with test_tabs {
+  play(() => {
+    foreman = signed_in("admin")
+    _ = rack.list_boards(foreman, "4000")
+    job = job_of(foreman, [rails(900, 2)])
+    cut_board(foreman, job, 1)
+    tab = foreman.open_tab("/jobs/{job}?tab=pieces")
+    tab.click("Edit Rail")
+    tab.type("How many", "1")
+    tab.click("Save")
+    expect tab.texts(css("dialog .field-error")) == ["2 have been cut already."]
   })
 }
 

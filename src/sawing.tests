@@ -5,6 +5,7 @@ import server/scenarios { TestClient, becomes_true, kill, start, wait }
 import ../share/cuts { CutPiece }
 import ./account { joined, signed_in }
 import ./boards { board_now, reserve }
+import ./interruptions { set_rails }
 import ./main { play }
 import ./parts { Order, first_part, job_of, rails, seats }
 import ./people { invited }
@@ -139,8 +140,8 @@ test "if the foreman lowers a count while two joiners are sawing, the job gets n
     (foreman, tom, ann) = (signed_in("admin"), joined("tom"), joined("ann"))
     _ = list_boards(foreman, "2x1000")
     job = job_of(foreman, [rails(900, 2)])
-    (toms, anns, part) = (take_to_saw(tom, job, 1), take_to_saw(ann, job, 2), first_part(tom, job))
-    _ = foreman.send(Server.parts.update(part.id, Edit.of(part.order, rails(900))))
+    (toms, anns) = (take_to_saw(tom, job, 1), take_to_saw(ann, job, 2))
+    _ = set_rails(foreman, job, 900, 1)
     tom.send(Server.sawing.confirm(toms))
     expect ann.send(Server.sawing.confirm(anns)) fails e
       and e.message == "The job no longer needs that many of Rail."
@@ -190,7 +191,8 @@ test "if a board is reserved just as a rail is cut from it, only one of them goe
     (foreman, tom) = (signed_in("admin"), joined("tom"))
     _ = list_boards(foreman, "4000")
     confirming = Server.sawing.confirm(take_to_saw(tom, job_of(foreman, [rails(500)]), 1))
-    reserving = Server.boards.set_reserved(Seen.of(board_now(foreman, 1)), true)
+    warning = "tom has B1 at the saw, and won't be able to confirm that cut."
+    reserving = Server.boards.set_reserved(Seen.of(board_now(foreman, 1)), true, warning)
     replies = simulate(only: [], () => {
       tasks.map_index(2, i => if i == 0 {
         tom.post_call(confirming)
@@ -330,8 +332,7 @@ test "if the foreman lowers a count while two joiners are sawing, both are warne
     _ = list_boards(foreman, "2x1000, 500")
     job = job_of(foreman, [rails(900, 2), rails(400)])
     _ = (take_to_saw(tom, job, 1), take_to_saw(ann, job, 2), take_to_saw(foreman, job, 3))
-    part = first_part(foreman, job)
-    _ = foreman.send(Server.parts.update(part.id, Edit.of(part.order, rails(900))))
+    _ = set_rails(foreman, job, 900, 1)
     (toms, anns) = (tom.open_tab("/saw"), ann.open_tab("/saw"))
     expect toms.screen().contains("Rail is also at the saw with ann, and")
     expect foreman.open_tab("/saw").count(css(".alert")) == 0

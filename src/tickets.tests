@@ -1,9 +1,9 @@
 // Each thing that a foreman can change under a joiner's ticket, or under a cut that's been made.
 import calls { Edit, Seen }
-import test_tabs { css }
 import server/scenarios { TestClient }
 import ./account { joined, signed_in }
-import ./boards { Listing, reserve }
+import ./boards { Listing }
+import ./interruptions { going_on }
 import ./jobs { job_now, whole_job_now }
 import ./main { play }
 import ./parts { first_part, job_of, rails }
@@ -24,21 +24,23 @@ table Meddling  | refusal: Str {
   remove_part   | "Rail has been taken off the job."
 }
 
-fn meddle(foreman: TestClient, job: Int, meddling: Meddling) {
+fn meddle(foreman: TestClient, job: Int, meddling: Meddling) -> Text? {
   (record, part) = (foreman.send(Server.boards.one(1)), first_part(foreman, job))
-  shorter = Listing { stock: oak, length: 3900, place: "" }
-  match meddling {
-    :reserve_board => reserve(foreman, 1)
-    :scrap_board => foreman.send(Server.boards.set_on_rack(Seen.of(record.board), false))
-    :correct_board => _ = foreman.send(Server.boards.correct(1, Edit.of(record.listing, shorter)))
-    :remove_board => foreman.send(Server.boards.remove(Seen.of(record.board)))
-    :close_job => foreman.send(Server.jobs.set_closed(job_now(foreman, job), true))
-    :remove_job => foreman.send(Server.jobs.remove(whole_job_now(foreman, job)))
+  board = Seen.of(record.board)
+  shortening = Edit.of(record.listing, Listing { stock: oak, length: 3900, place: "" })
+  going_on(accepted => match meddling {
+    :reserve_board => foreman.send(Server.boards.set_reserved(board, true, accepted))
+    :scrap_board => foreman.send(Server.boards.set_on_rack(board, false, accepted))
+    :correct_board => _ = foreman.send(Server.boards.correct(1, shortening, accepted))
+    :remove_board => foreman.send(Server.boards.remove(board, accepted))
+    :close_job => foreman.send(Server.jobs.set_closed(job_now(foreman, job), true, accepted))
+    :remove_job => foreman.send(Server.jobs.remove(whole_job_now(foreman, job), accepted))
     :lengthen_part =>
-      _ = foreman.send(Server.parts.update(part.id, Edit.of(part.order, rails(950, 2))))
-    :lower_count => _ = foreman.send(Server.parts.update(part.id, Edit.of(part.order, rails(900))))
-    :remove_part => foreman.send(Server.parts.remove(Seen.of(part)))
-  }
+      _ = foreman.send(Server.parts.update(part.id, Edit.of(part.order, rails(950, 2)), accepted))
+    :lower_count =>
+      _ = foreman.send(Server.parts.update(part.id, Edit.of(part.order, rails(900)), accepted))
+    :remove_part => foreman.send(Server.parts.remove(Seen.of(part), accepted))
+  })
 }
 
 test "a joiner is told what the foreman has changed while they were at the saw" {
@@ -47,7 +49,8 @@ test "a joiner is told what the foreman has changed while they were at the saw" 
     _ = list_boards(foreman, "4000")
     job = job_of(foreman, [rails(900, 2)])
     (ticket, meddling) = (take_to_saw(tom, job, 1), each(Meddling.all))
-    meddle(foreman, job, meddling)
+    expect meddle(foreman, job, meddling)
+      == "tom has B1 at the saw, and won't be able to confirm that cut."
     expect tom.send(Server.sawing.confirm(ticket)) fails e and e.message == meddling.refusal
   })
 }
@@ -61,18 +64,5 @@ test "what has been cut can't be edited or deleted out of the record" {
     meddling: Meddling =
       each(:correct_board, :remove_board, :remove_job, :lengthen_part, :lower_count, :remove_part)
     expect meddle(foreman, job, meddling) fails e and e.message.contains("been cut")
-  })
-}
-
-test "the foreman is told who is at the saw before closing their job" with test_tabs {
-  play(() => {
-    (foreman, tom) = (signed_in("admin"), joined("tom"))
-    _ = list_boards(foreman, "4000")
-    _ = take_to_saw(tom, job_of(foreman, [rails(900)]), 1)
-    tab = foreman.open_tab("/jobs/1?tab=pieces")
-    tab.click("More")
-    tab.click("Close the job")
-    expect not job_now(foreman, 1).value.is_closed
-    expect tab.has_text(css("dialog"), "tom has B1 at the saw")
   })
 }

@@ -1,13 +1,14 @@
 // The foreman's buttons on a board's screen.
-import calls
+import calls { Edit }
 import editing { Draft }
 import icons { Icon }
 import router
 import widgets/dialog
 import widgets/menus
 import ../../share/timber
-import ../../src/boards { BoardRecord }
+import ../../src/boards { BoardRecord, Listing }
 import ./layout { Field }
+import ./saw_warning { send_or_ask }
 import ./stock_fields { StockFields }
 
 pub view BoardActions(record: BoardRecord) {
@@ -22,9 +23,22 @@ pub view BoardActions(record: BoardRecord) {
     question = "Remove {timber.mark(@board.number)} from the list?"
     detail = "This is for a board that was listed by mistake. It can't be undone."
     if await dialog.confirm(question, detail, accept: "Remove", is_destructive: true) {
-      await Server.boards.remove(@decision.seen)
-      router.replace("/")
+      if await send_or_ask(accepted => await Server.boards.remove(@decision.seen, accepted)) {
+        router.replace("/")
+      }
     }
+  }
+
+  fn reserve() {
+    _ = await send_or_ask(
+      accepted => await Server.boards.set_reserved(@decision.seen, true, accepted)
+    )
+  }
+
+  fn scrap() {
+    _ = await send_or_ask(
+      accepted => await Server.boards.set_on_rack(@decision.seen, false, accepted)
+    )
   }
 
   <div class="row">
@@ -40,7 +54,7 @@ pub view BoardActions(record: BoardRecord) {
         "Release"
       </button>
     } else {
-      <button on.click={await Server.boards.set_reserved(@decision.seen, true)}>
+      <button on.click={await reserve()}>
         <Icon name={icons.lock}/>
         "Reserve for seats"
       </button>
@@ -49,9 +63,7 @@ pub view BoardActions(record: BoardRecord) {
       view label() { <Icon name={icons.ellipsis}/> }
       <menus.MenuItem on.click={@is_correcting = true}>"Edit"</menus.MenuItem>
       if @board.is_on_rack {
-        <menus.MenuItem on.click={await Server.boards.set_on_rack(@decision.seen, false)}>
-          "Scrap it"
-        </menus.MenuItem>
+        <menus.MenuItem on.click={await scrap()}>"Scrap it"</menus.MenuItem>
       }
       if @is_whole {
         <menus.MenuItem on.click={remove()}>"Remove from the list"</menus.MenuItem>
@@ -77,16 +89,13 @@ view ListingDialog(record: BoardRecord, is_whole: Bool, on.close) {
     }
   }
 
+  fn save(change: Edit<Listing>) -> Bool {
+    await send_or_ask(accepted => { _ = await Server.boards.correct(@number, change, accepted) })
+  }
+
   <dialog.Dialog aria-label="Edit the board" on.close={on.close()}>
     <h2>"Edit {timber.mark(@number)}"</h2>
-    <form
-      edits={edit @draft}
-      key={@number}
-      on.submit={
-        await Server.boards.correct(@number, form)
-        on.close()
-      }
-    >
+    <form edits={edit @draft} key={@number} on.submit={if await save(form) { on.close() }}>
       <Field label="Where it's kept" value={edit @draft.place}/>
       if is_whole {
         <div class="fields"><StockFields stock={edit @draft.stock}/></div>

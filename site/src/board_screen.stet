@@ -9,6 +9,7 @@ import ./board_actions { BoardActions }
 import ./cut_drawing { BoardDrawing, LengthSum }
 import ./layout { ReservedBadge, Workshop }
 import ./made_cuts { MadeCutRow }
+import ./saw_warning { send_or_ask }
 
 view BoardScreen(number: Int) at "/boards/{number}" in Workshop {
   live me = await Server.account.me()
@@ -62,7 +63,9 @@ view UndoButton(cut: MadeCut) {
     skip if running
 
     if await dialog.confirm("Undo this cut?", undo_words(shown), accept: "Undo the cut") {
-      await Server.history.undo(shown.board, shown.id, shown.undoing)
+      _ = await send_or_ask(
+        accepted => await Server.history.undo(shown.board, shown.id, shown.undoing, accepted)
+      )
     }
   }
 

@@ -7,6 +7,7 @@ import widgets/dialog
 import ../../src/parts { ListedPart }
 import ./layout { SeatBadge }
 import ./part_forms { EditPartDialog, NewPartForm }
+import ./saw_warning { send_or_ask }
 
 data Row {
   id: Text,
@@ -86,7 +87,7 @@ view PartButtons(part: ListedPart, on.edit) {
           accept: "Remove",
           is_destructive: true,
         ) {
-          await Server.parts.remove(@decision.seen)
+          _ = await send_or_ask(accepted => await Server.parts.remove(@decision.seen, accepted))
         }
       }
     >

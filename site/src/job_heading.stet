@@ -9,6 +9,7 @@ import widgets/menus
 import ../../src/jobs { Details, JobHeading, WholeJob }
 import ../../src/parts { ListedPart }
 import ./layout { Field }
+import ./saw_warning { send_or_ask }
 
 pub view DueDate(job: JobHeading) {
   var today = locale.local_date(Clock.now())
@@ -39,15 +40,22 @@ pub view JobMenu(job: JobHeading, listed: List<ListedPart>) {
       accept: "Delete",
       is_destructive: true,
     ) {
-      await Server.jobs.remove(@deletion.seen)
-      router.replace("/jobs")
+      if await send_or_ask(accepted => await Server.jobs.remove(@deletion.seen, accepted)) {
+        router.replace("/jobs")
+      }
     }
+  }
+
+  fn set_closed(is_closed: Bool) {
+    _ = await send_or_ask(
+      accepted => await Server.jobs.set_closed(@decision.seen, is_closed, accepted)
+    )
   }
 
   <menus.Menu aria-label="More" class="icon">
     view label() { <Icon name={icons.ellipsis}/> }
     <menus.MenuItem on.click={@is_editing = true}>"Edit name and date"</menus.MenuItem>
-    <menus.MenuItem on.click={await Server.jobs.set_closed(@decision.seen, not job.is_closed)}>
+    <menus.MenuItem on.click={await set_closed(not job.is_closed)}>
       if job.is_closed { "Reopen the job" } else { "Close the job" }
     </menus.MenuItem>
     <menus.MenuItem on.click={remove()}>"Delete the job"</menus.MenuItem>

@@ -1,0 +1,62 @@
+// Keeps a foreman from stopping a cut at the saw without knowing, since it may be sawn already.
+// Each mutation that edits or removes a job's, a part's or a board's row ends with `check`.
+import calls
+import ../share/cuts { CutPiece }
+import ../share/timber
+import ./account
+import ./state { State, Ticket }
+import ./tickets
+
+// Refuses the change from `before` to `after` with a warning of whom it would stop. To go on, the
+// page sends the change again with that warning as `accepted`. If someone else has gone to the saw
+// meanwhile, the warning is different, and so the foreman is asked again.
+pub fn check(before: State, after: State, accepted: Text?) {
+  claim if succeeds { is_made_knowingly(before, after, accepted) }
+
+  if warning(before, after) is some(words) and accepted != words {
+    fail calls.invalid(words).with_code(cuts.at_saw_code)
+  }
+}
+
+fn warning(before: State, after: State) -> Text? {
+  claim if result is none { still_stand(before.tickets.entries(), before, after) }
+
+  still_at_saw = tickets.standing(after).values().flat_map(ticket => ticket.cut.pieces)
+  var sentences = List<Text>()
+  held = before.tickets.all().to_list()
+  for done, (joiner_id, ticket) in held {
+    invariant if sentences.is_empty() { still_stand(held[..done], before, after) }
+
+    if tickets.objection(before, ticket.cut) is not none { continue }
+    who = "{account.name_of(before, joiner_id)} has {timber.mark(ticket.cut.board)} at the saw"
+    if tickets.objection(after, ticket.cut) is not none {
+      sentences.push("{who}, and won't be able to confirm that cut.")
+    } else if ticket.cut.pieces.any(piece => is_made_surplus(before, after, piece, still_at_saw)) {
+      sentences.push("{who}, and may not be able to confirm that cut, since fewer will be needed.")
+    }
+  }
+
+  if sentences.is_empty() { none } else { sentences.join(" ") }
+}
+
+// A lowered count may allow each of several cuts but not all, so the last to confirm is refused.
+fn is_made_surplus(before: State, after: State, piece: CutPiece, at_saw: [CutPiece]) -> Bool {
+  id = piece.part_id
+  (some(was), some(now)) = (before.parts.get(id), after.parts.get(id)) else return false
+  now.quantity < was.quantity
+    and at_saw.count(other => other.part_id == id) > now.quantity - now.cut_count
+}
+
+// ## What the claims mean
+
+// Each of these cuts that could be confirmed still can be.
+spec fn still_stand(held: [(Text, Ticket)], before: State, after: State) -> Bool {
+  every (_, ticket) in held {
+    if tickets.can_be_made(before, ticket.cut) { tickets.can_be_made(after, ticket.cut) }
+  }
+}
+
+pub spec fn is_made_knowingly(before: State, after: State, accepted: Text?) -> Bool {
+  still_stand(before.tickets.entries(), before, after)
+    or (accepted is not none and accepted == warning(before, after))
+}
