@@ -290,6 +290,25 @@ test "the reason that a piece has no board can all be read on a phone" with test
   })
 }
 
+test "a piece that fits the leftover of a board at the saw is told so" with test_tabs {
+  play(() => {
+    (foreman, tom) = (signed_in("admin"), joined("tom"))
+    _ = list_boards(foreman, "4000")
+    job = job_of(foreman, [rails(900)])
+    ticket = take_to_saw(tom, job, 1)
+    foreman.send(Server.parts.add(job, Order { ..rails(500), name: "Block" }))
+    foreman.send(Server.parts.add(job, Order { ..rails(3200), name: "Back" }))
+    tab = foreman.open_tab("/jobs/{job}")
+    expect tab.texts(css(".shortages small")) == [
+      "No Oak 32 × 280 that's left is long enough.",
+      "B1 is at the saw, and will leave 3097 mm.",
+    ]
+    expect plan_in_words(foreman, job).is_empty()
+    tom.send(Server.sawing.confirm(ticket))
+    expect plan_in_words(foreman, job) == ["B1: 500+3, keep 2594"]
+  })
+}
+
 test "with an empty rack, every piece is short, and a joiner can't edit the list" with test_tabs {
   play(() => {
     tab = joined("tom").open_tab("/jobs/{job_of(signed_in("admin"), [rails(900, 3)])}")
