@@ -1,17 +1,19 @@
 import calls { Edit, Seen }
 import random
 import test_tabs { css }
+import server/saved_state
 import server/scenarios { TestClient, becomes_true }
-import ../share/timber { Wood }
+import ../share/timber { Length, Wood }
 import ./account { joined, signed_in }
 import ./boards { board_now, reserve }
 import ./jobs { job_now }
 import ./main { play }
 import ./parts { Order, job_of, rails, seats }
+import ./pieces
 import ./planning { Count, SomeBoard, SomePart, Steps, ticket_for }
 import ./rack { ash, list_boards, oak }
 import ./sawing { take_to_saw }
-import ./state { Quantity }
+import ./state { Part, Quantity }
 import ./workshop { Settings }
 
 with scenarios
@@ -140,7 +142,7 @@ test "a plan names any other open job that counts on its board" {
 // ## On drawn workshops
 
 // A few boards, most of them reserved, and a job that they can't quite supply. Some boards are at
-// the saw, and some of those have been reserved or released since they were taken.
+// the saw. Since they were taken, some have been reserved or released, and pieces have been added.
 fn drawn_workshop(edit chance: random.Rng) -> State {
   var boards = List<SomeBoard>(), parts = List<SomePart>()
   for _ in 0..=chance.below(6) {
@@ -167,6 +169,11 @@ fn drawn_workshop(edit chance: random.Rng) -> State {
     db.tickets.put("joiner {cut.board}", ticket_for(cut))
     if chance.below(3) > 0 { continue }
     _ = db.boards.update(cut.board, board => { board.is_reserved = not board.is_reserved })
+  }
+
+  for i in 0..chance.below(3) {
+    model = db.parts.get("{chance.below(parts.size)}") else panic("parts are numbered from 0")
+    db.parts.insert("added {i}", Part { ..model, length: Length(chance.below(30) * 75 + 75) })
   }
 
   db
@@ -214,6 +221,34 @@ test "each line gives the right reason, and advice that does what it says" (seed
   for _ in 0..50 {
     db = drawn_workshop(edit chance)
     for line in shortages_in(db) { expect line.obstacle == plain_reason(db, line) }
+  }
+}
+
+// Confirms each cut at the saw by itself, and returns the length and number of each board that's
+// then on the rack for this line to use.
+fn usable_leftovers(db: State, line: Shortage) -> List<(Int, Int)> {
+  is_seat = db.parts.get(line.part_id)?.is_seat == true
+  var found = List<(Int, Int)>()
+  for _, ticket in tickets.standing(db) {
+    var after = copy db, tx = saved_state.fake_tx("tom", Moment.epoch())
+    pieces.record_cut(edit after, edit tx, ticket)
+    board = after.boards.get(ticket.cut.board) else panic("it has just been cut")
+    may_use = board.is_on_rack and board.stock == line.stock and (is_seat or not board.is_reserved)
+    if may_use and board.remainder >= line.length {
+      found.push((board.remainder, ticket.cut.board))
+    }
+  }
+
+  found
+}
+
+test "no piece is told that nothing is long enough if the saw will leave enough" (seed: u32) {
+  var chance = random.new(seed)
+  for _ in 0..50 {
+    db = drawn_workshop(edit chance)
+    for line in shortages_in(db) {
+      if line.obstacle is :too_short { expect usable_leftovers(db, line).is_empty() }
+    }
   }
 }
 
