@@ -6,7 +6,6 @@ The brief leaves these open. Each has the answer that the app gives today.
 - **Does the leftover of a reserved board stay reserved?** Yes, since only the foreman may release a board. If it's too short to keep, it's scrap like any other.
 - **Is there one plan for the workshop, or one for each job?** One for each job. Two jobs may therefore count on the same board. Both plans say so, and the first cut to be confirmed gets it. The list of jobs calls both "Ready to cut", even if the rack can only supply one.
 - **Should a seat go in a reserved board even when a free one is shorter?** No. It takes the shortest that fits, and the reserved one only in a tie. That can leave a rail with no board while a reserved one stands idle.
-- **Should a plan count on the leftover of a board that's at the saw?** It doesn't. Until that cut is confirmed, a piece that's added goes in another board, or is said to have none long enough.
 - **Should lowering a count ask first, if it allows each of several cuts at the saw but not all of them?** It does, and names everyone who has that piece, since the last of them to confirm would be refused.
 - **Is a cut refused if the board was shortened, but is again as long as the plan showed?** No, only its length now counts. That takes an undo or a correction by the foreman.
 - **May two people have the same name?** Yes, and anyone can change their own. A joiner can therefore make their cuts, past ones too, read as someone else's.
@@ -61,6 +60,7 @@ At the saw:
 
 - A joiner has one board at the saw at a time, and confirms all of its pieces together. They can only take a cut that's in the plan at that moment.
 - That board and its pieces leave the job's plan until the cut is confirmed or put back. Other jobs can still use the board, with a warning.
+- A plan doesn't count on that board's leftover. But if one of the job's cuts will put a leftover on the rack that a piece with no board may use, its line names that board and leftover, ahead of any other reason. It names the shortest, and then the lower number.
 - The cut stays as it was shown, even if a better board turns up or the saw's settings change. It's refused if the board, the pieces or the job no longer allow it, and its pieces then go back in the plan.
 - Before a change to a job, piece or board that would get a confirmable cut refused, an undo included, the foreman is told each joiner and board, and can go on or cancel. If those have changed by the time they go on, they're asked again. No other change asks this.
 - A refused cut is allowed again if the foreman takes back what stopped it. If that, or a lowered count, leaves more of a piece at the saw than the job needs, everyone who has that piece is warned. Any of them can still confirm, for as long as the job needs their pieces.

@@ -126,6 +126,20 @@ test "a reserved board isn't suggested for a piece if a longer one would take it
 
 fn pew_ends(quantity: Quantity) -> Order { Order { ..rails(900, quantity), name: "Pew end" } }
 
+test "the shortest leftover at the saw is named, and ahead of a board to release" {
+  play(() => {
+    foreman = signed_in("admin")
+    _ = (
+      list_boards(foreman, "3000, 2500, 2500, 2250"),
+      list_boards(foreman, "900", is_reserved: true),
+    )
+    job = job_of(foreman, [rails(2000, 4)])
+    for i, name in ["di", "cy", "bo", "ann"] { _ = take_to_saw(joined(name), job, 4 - i) }
+    foreman.send(Server.parts.add(job, rails(200)))
+    expect obstacles(foreman, job) == [:at_saw(2, 497)]  // B4's 247 mm will be scrap.
+  })
+}
+
 test "a plan names any other open job that counts on its board" {
   play(() => {
     foreman = signed_in("admin")
@@ -194,8 +208,27 @@ fn supplied_by_release(db: State, number: Int, line: Shortage) -> Int {
   line.count - missing(after, line.part_id)
 }
 
+// Confirms each cut at the saw by itself, and returns the length and number of each board that's
+// then on the rack for this line to use.
+fn usable_leftovers(db: State, line: Shortage) -> List<(Int, Int)> {
+  is_seat = db.parts.get(line.part_id)?.is_seat == true
+  var found = List<(Int, Int)>()
+  for _, ticket in tickets.standing(db) {
+    var after = copy db, tx = saved_state.fake_tx("tom", Moment.epoch())
+    pieces.record_cut(edit after, edit tx, ticket)
+    board = after.boards.get(ticket.cut.board) else panic("it has just been cut")
+    may_use = board.is_on_rack and board.stock == line.stock and (is_seat or not board.is_reserved)
+    if may_use and board.remainder >= line.length {
+      found.push((board.remainder, ticket.cut.board))
+    }
+  }
+
+  found
+}
+
 // What NOTES.md says that a line should give as its reason.
 fn plain_reason(db: State, line: Shortage) -> Obstacle {
+  if usable_leftovers(db, line).min() is some((length, number)) { return :at_saw(number, length) }
   layout = planning.layout_of(db, 1)
   is_seat = db.parts.get(line.part_id)?.is_seat == true
   of_its_stock =
@@ -221,34 +254,6 @@ test "each line gives the right reason, and advice that does what it says" (seed
   for _ in 0..50 {
     db = drawn_workshop(edit chance)
     for line in shortages_in(db) { expect line.obstacle == plain_reason(db, line) }
-  }
-}
-
-// Confirms each cut at the saw by itself, and returns the length and number of each board that's
-// then on the rack for this line to use.
-fn usable_leftovers(db: State, line: Shortage) -> List<(Int, Int)> {
-  is_seat = db.parts.get(line.part_id)?.is_seat == true
-  var found = List<(Int, Int)>()
-  for _, ticket in tickets.standing(db) {
-    var after = copy db, tx = saved_state.fake_tx("tom", Moment.epoch())
-    pieces.record_cut(edit after, edit tx, ticket)
-    board = after.boards.get(ticket.cut.board) else panic("it has just been cut")
-    may_use = board.is_on_rack and board.stock == line.stock and (is_seat or not board.is_reserved)
-    if may_use and board.remainder >= line.length {
-      found.push((board.remainder, ticket.cut.board))
-    }
-  }
-
-  found
-}
-
-test "no piece is told that nothing is long enough if the saw will leave enough" (seed: u32) {
-  var chance = random.new(seed)
-  for _ in 0..50 {
-    db = drawn_workshop(edit chance)
-    for line in shortages_in(db) {
-      if line.obstacle is :too_short { expect usable_leftovers(db, line).is_empty() }
-    }
   }
 }
 

@@ -50,6 +50,10 @@ view ShortageRow(shortage: Shortage) {
         match shortage.obstacle {
           :no_stock => "There's no {@stock} on the rack."
           :too_short => "No {@stock} that's left is long enough."
+          :at_saw(board, leftover) => {
+            <a href="/boards/{board}">{timber.mark(board)}</a>
+            " is at the saw, and will leave {leftover} mm."
+          }
           :only_reserved => "Only reserved boards have room."
           :reserved(release) => {
             share = if shortage.count == 1 {
