@@ -1,6 +1,7 @@
+import calls { Edit }
 import test_tabs { open_tab }
-import server/scenarios { TestClient, anonymous, checkpoint }
-import ./account { mailed_code, signed_in }
+import server/scenarios { TestClient, anonymous, checkpoint, wait }
+import ./account { joined, mailed_code, signed_in }
 import ./main { play }
 import ./people
 import ./reset
@@ -54,5 +55,49 @@ test "a foreman can disable another, even the first, but not themselves" with sc
     ann.send(Server.people.set_disabled(id_of(ann, "admin"), true))
     expect first.send(Server.people.list()) fails e and e.kind is :signed_out
     expect ann.send(Server.people.set_disabled(ann_id, true)) fails e and e.kind is :forbidden
+  })
+}
+
+// ## Names
+
+fn rename(client: TestClient, name: UserName) {
+  _ = client.send(Server.account.rename(Edit.of(client.send(Server.account.me()).name, name)))
+}
+
+test "Tom can't become Ann, even once she has left, but can change how his own name is written"
+    with scenarios {
+  play(() => {
+    (tom, (_, ann_id)) = (joined("tom"), invited("ann"))
+    signed_in("admin").send(Server.people.set_disabled(ann_id, each(false, true)))
+    expect rename(tom, " ANN ") fails e and e.kind is :invalid
+    rename(tom, "TOM")
+    expect tom.send(Server.account.me()).name == "TOM"
+  })
+}
+
+test "an invitation under someone else's name sends no mail, but one can be sent again"
+    with scenarios {
+  play(() => {
+    (foreman, _) = (signed_in("admin"), joined("ann"))
+    inviting_raj = Server.people.invite("Raj", "raj@example.com", :joiner)
+    first = checkpoint()
+    foreman.send(inviting_raj)
+    first_link = mailed_code("raj", first)
+
+    second = checkpoint()
+    for email in ["new@example.com", "raj@example.com"] {
+      expect foreman.send(Server.people.invite("ann", email, :joiner)) fails e
+        and e.kind is :invalid
+    }
+
+    wait(1m)
+    expect second.outgoing_calls("MAIL new@example.com").is_empty()
+      and second.outgoing_calls("MAIL raj@example.com").is_empty()
+    expect foreman.send(Server.people.list()).size == 3
+
+    foreman.send(inviting_raj)
+    link = mailed_code("raj", second)
+    expect link != first_link
+    anonymous().send(Server.reset.set_password(link, "a-password"))
   })
 }
