@@ -1,4 +1,4 @@
-import calls { Edit }
+import calls { Edit, ExportCall }
 import test_tabs { open_tab }
 import server/scenarios { TestClient, anonymous, checkpoint, wait }
 import ./account { joined, mailed_code, signed_in }
@@ -6,6 +6,7 @@ import ./main { play }
 import ./people
 import ./reset
 import ./roles { Role }
+import ./woods { Habit, Species, retype }
 
 // Returns someone whom the first foreman has invited, and their account's id.
 pub fn invited(name: Str, role: Role = :joiner) -> (TestClient, Text) {
@@ -60,8 +61,8 @@ test "a foreman can disable another, even the first, but not themselves" with sc
 
 // ## Names
 
-fn rename(client: TestClient, name: UserName) {
-  _ = client.send(Server.account.rename(Edit.of(client.send(Server.account.me()).name, name)))
+fn renaming(client: TestClient, name: UserName) -> ExportCall<UserName> {
+  Server.account.rename(Edit.of(client.send(Server.account.me()).name, name))
 }
 
 test "Tom can't become Ann, even once she has left, but can change how his own name is written"
@@ -69,8 +70,8 @@ test "Tom can't become Ann, even once she has left, but can change how his own n
   play(() => {
     (tom, (_, ann_id)) = (joined("tom"), invited("ann"))
     signed_in("admin").send(Server.people.set_disabled(ann_id, each(false, true)))
-    expect rename(tom, " ANN ") fails e and e.kind is :invalid
-    rename(tom, "TOM")
+    expect tom.send(renaming(tom, " ANN ")) fails e and e.kind is :invalid
+    _ = tom.send(renaming(tom, "TOM"))
     expect tom.send(Server.account.me()).name == "TOM"
   })
 }
@@ -99,5 +100,46 @@ test "an invitation under someone else's name sends no mail, but one can be sent
     link = mailed_code("raj", second)
     expect link != first_link
     anonymous().send(Server.reset.set_password(link, "a-password"))
+  })
+}
+
+// Tom and Ann rename themselves, and the foreman invites the others, who never accept.
+type Who = tom | ann | raj | bo
+
+// Names are compared as woods are, so these people are named after trees.
+type Naming = give(Who, Species, Habit) | withdraw_raj | disable_bo
+type Namings = List<Naming> where it.size <= 12
+
+test "a name is refused just when someone else has it, however it's typed" (namings: Namings)
+    with scenarios {
+  set_time_limit(2m)
+  play(() => {
+    (foreman, tom, ann) = (signed_in("admin"), joined("tom"), joined("ann"))
+    var held = Map<Who, Species>(), is_bo_disabled = false
+    for naming in namings {
+      match naming {
+        :give(who, species, habit) => {
+          if who is :bo and is_bo_disabled { continue }
+          name: UserName = retype(species.spelling, habit)
+          is_taken = held.any((other, theirs) => other != who and theirs == species)
+          reply = match who {
+            :tom => tom.post_call(renaming(tom, name))
+            :ann => ann.post_call(renaming(ann, name))
+            :raj | :bo =>
+              foreman.post_call(Server.people.invite(name, "{who.name}@example.com", :joiner))
+          }
+
+          expect (reply.status() < 300) == not is_taken and reply.status() < 500
+          if not is_taken { held[who] = species }
+        }
+        :withdraw_raj => if held.swap_remove(:raj) is not none {
+          foreman.send(Server.people.withdraw(id_of(foreman, "raj")))
+        }
+        :disable_bo => if held.has(:bo) {
+          foreman.send(Server.people.set_disabled(id_of(foreman, "bo"), true))
+          is_bo_disabled = true
+        }
+      }
+    }
   })
 }

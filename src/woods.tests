@@ -12,16 +12,16 @@ import ./state { Board }
 
 with scenarios
 
-table Species | spelling: Str {
+pub table Species | spelling: Str {
   white_oak   | "Weißeiche"
   french_oak  | "Chêne"
   unaccented  | "Chene"
   maple       | "Bird's-eye maple"
 }
 
-type Habit = capitals | small_letters | separate_accents | extra_spaces | pasted | curly_quotes
+pub type Habit = capitals | small_letters | separate_accents | extra_spaces | pasted | curly_quotes
 
-table retype(name: Str, habit: Habit) -> Text {
+pub table retype(name: Str, habit: Habit) -> Text {
   _ | :capitals         => unicode.upper(name)
   _ | :small_letters    => unicode.lower(name)
   _ | :separate_accents => unicode.nfd(name)
