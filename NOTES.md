@@ -8,7 +8,6 @@ The brief leaves these open. Each has the answer that the app gives today.
 - **Should a seat go in a reserved board even when a free one is shorter?** No. It takes the shortest that fits, and the reserved one only in a tie. That can leave a rail with no board while a reserved one stands idle.
 - **Should lowering a count ask first, if it allows each of several cuts at the saw but not all of them?** It does, and names everyone who has that piece, since the last of them to confirm would be refused.
 - **Is a cut refused if the board was shortened, but is again as long as the plan showed?** No, only its length now counts. That takes an undo or a correction by the foreman.
-- **May two people have the same name?** Yes, and anyone can change their own. A joiner can therefore make their cuts, past ones too, read as someone else's.
 - **May a piece be ripped or planed from a bigger section?** No. Its wood and section have to match the board's.
 - **Which units?** Whole millimetres.
 
@@ -66,3 +65,8 @@ At the saw:
 - A refused cut is allowed again if the foreman takes back what stopped it. If that, or a lowered count, leaves more of a piece at the saw than the job needs, everyone who has that piece is warned. Any of them can still confirm, for as long as the job needs their pieces.
 - The foreman can undo a board's latest cut. That removes the cut from the record, and puts the board back on the rack, unless a foreman has scrapped it and not put it back. If the board was reserved when the cut was confirmed, it's reserved again.
 - The question before an undo says if the board will be reserved again or stay scrap. The undo is stopped if that has changed since it was asked.
+
+People:
+
+- Renaming or inviting is refused if someone else has that name, even someone who has left or hasn't yet accepted. Names are compared as woods are. People who already share a name keep it.
+- Each foreman that ADMIN_EMAIL adds is called "Foreman" until they rename themselves, even if another is too, so that a workshop can always get back in.

@@ -47,10 +47,11 @@ The proofs stop at the server's replies. That the page draws the cut that it's s
 
 ### Only tested
 - Undoing a cut: that it's the board's latest, that all of it is undone, and that a board that no foreman has scrapped goes back on the rack.
-- Reading a delivery's lengths, matching the spellings of a wood, the limit on a job's size, and what else the foreman's changes accept or refuse.
+- Reading a delivery's lengths, matching the spellings of a wood or a name, the limit on a job's size, and what else the foreman's changes accept or refuse.
 - The list of pieces that have no board and why, including that a board is suggested when one would do, and which.
 - The warnings about other jobs, who is at the saw, the history, and all that the page shows.
 - That a foreman's warning names the right joiners and boards, that it's given for a count that allows some cuts at the saw but not all, and that no other change asks.
+- That renaming and inviting refuse just the names that are taken. The function that they both call is proved never to give someone a name that's another's, unless they had it already.
 - Who can sign in and read, and who sees email addresses. src/access.tests tries the routes as a joiner and as someone who has left.
 - Races, lost replies, crashes, and the largest plan and cut.
 
@@ -58,7 +59,7 @@ src/state.tests breaks each rule that's checked on a write, and src/model.tests 
 
 ## Reading the code
 - src/state.stet has the saved data, and src/rules.stet its rules. No table is private, since everyone who can sign in may read them all.
-- src/woods.stet keeps each wood under one spelling, so every form that takes a wood goes through it.
+- src/woods.stet keeps each wood under one spelling, so every form that takes a wood goes through it. src/spelling.stet compares woods and people's names.
 - src/planner.stet places the pieces, and src/planning.stet feeds it from the rack and groups its answer. src/planning_claims.stet says what a right plan is. src/releases.stet finds the reserved boards to suggest. src/sawing.stet, src/tickets.stet and src/pieces.stet take a cut from the plan to the record.
 - src/interruptions.stet warns a foreman who would stop a cut at the saw. A new mutation that could do so has to call it, and the page sends such a change through site/src/saw_warning.stet.
 - site/ is the page, which starts in site/src/app.stet, and share/ is what both sides use.

@@ -4,11 +4,33 @@ import server/backend { Password, Session, User }
 import ../share/joining { anyone_may_join }
 import ./access
 import ./account_mail
+import ./spelling { key_of }
 import ./state { database, State }
 
 pub type UserName = state.UserName
 
 pub fn name_of(db: State, user_id: Str) -> Text { db.names.get(user_id) else "" }
+
+// Refuses a name that someone else has, even if they've left, since their cuts are still shown
+// under it. People who already share a name may keep it.
+pub fn set_name(edit db: State, user_id: Str, name: UserName) {
+  claim if succeeds { db.names.row(user_id) == name }
+  claim if succeeds and not is_called(old db, user_id, name) {
+    every other: Text { other == user_id or not is_called(db, other, name) }
+  }
+
+  key = key_of(name)
+  namesakes = db.names.all().to_list().filter(((_, theirs)) => key_of(theirs) == key)
+  if not namesakes.is_empty() and not namesakes.any(((id, _)) => id == user_id) {
+    fail calls.invalid("Someone else has that name. Add a surname or an initial.", field: "name")
+  }
+
+  db.names.put(user_id, name)
+}
+
+spec fn is_called(db: State, user_id: Str, name: Str) -> Bool {
+  db.names.row(user_id) is some(theirs) and key_of(theirs) == key_of(name)
+}
 
 pub data Me { name: UserName, is_foreman: Bool }
 
@@ -19,7 +41,7 @@ export query me(user: User, db: State) -> Me {
 // Everyone else sees this name beside the user's cuts.
 export mutation rename(user: User, edit db: State, name: Edit<UserName>) -> UserName {
   chosen = name.over(db.names.get(user.id) else "Someone")
-  db.names.put(user.id, chosen)
+  set_name(edit db, user.id, chosen)
   chosen
 }
 

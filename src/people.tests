@@ -1,5 +1,6 @@
 import calls { Edit, ExportCall }
-import test_tabs { open_tab }
+import tasks
+import test_tabs { css, open_tab }
 import server/scenarios { TestClient, anonymous, checkpoint, wait }
 import ./account { joined, mailed_code, signed_in }
 import ./main { play }
@@ -101,6 +102,39 @@ test "an invitation under someone else's name sends no mail, but one can be sent
     expect link != first_link
     anonymous().send(Server.reset.set_password(link, "a-password"))
   })
+}
+
+test "the forms say that a name is taken" with scenarios, test_tabs {
+  play(() => {
+    (tab, _) = (signed_in("admin").open_tab("/people"), joined("ann"))
+    refusal = "Someone else has that name. Add a surname or an initial."
+    tab.type("Their name", "Ann")
+    tab.type("Their email", "new@example.com")
+    tab.click("Invite")
+    expect tab.texts(css(".field-error")) == [refusal]
+    tab.visit("/account")
+    tab.type("Your name", "Ann")
+    tab.click("Change name")
+    expect tab.texts(css(".form-error")) == [refusal]
+  })
+}
+
+test "of two people who take one name at once, one gets it" with scenarios {
+  play(() => {
+    joiners = [joined("tom"), joined("ann")]
+    renamings = joiners.map(joiner => renaming(joiner, "Sam"))
+    replies = simulate(only: [], () => tasks.map_index(2, i => joiners[i].post_call(renamings[i])))
+    has_it = joiners.map(joiner => joiner.send(Server.account.me()).name == "Sam")
+    expect has_it.count(it => it) == 1 and replies.map(reply => reply.status() < 300) == has_it
+  })
+}
+
+test "people who already share a name keep it, but can't return to it" {
+  var db = State {}
+  for id in ["first", "second"] { db.names.put(id, "Ann") }
+  account.set_name(edit db, "second", each("Ann", "ANN"))
+  account.set_name(edit db, "second", "Ann B")
+  expect account.set_name(edit db, "second", "Ann") fails _
 }
 
 // Tom and Ann rename themselves, and the foreman invites the others, who never accept.

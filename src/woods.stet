@@ -1,6 +1,6 @@
 // Keeps each wood under one spelling, since a plan compares them exactly.
-import unicode
 import ../share/timber { Stock, Wood }
+import ./spelling { key_of }
 import ./state { State }
 
 // The stock to save for one that was typed. A wood that the workshop has already keeps its
@@ -24,14 +24,4 @@ fn woods_in_use(db: State) -> Set<Wood> {
   for row in db.boards.all() { woods.add(row.value().stock.wood) }
   for row in db.parts.all() { woods.add(row.value().stock.wood) }
   woods
-}
-
-// Leaves out capitals, and whatever a keyboard or a paste decides for the person.
-fn key_of(wood: Str) -> Text {
-  var visible = ""
-  for letter in wood.chars {
-    if not unicode.is_default_ignorable(letter) { visible.push_char(letter) }
-  }
-
-  unicode.name_key(unicode.words(visible).join(" ").replace("’", "'"))
 }

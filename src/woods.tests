@@ -13,10 +13,10 @@ import ./state { Board }
 with scenarios
 
 pub table Species | spelling: Str {
-  white_oak   | "Weißeiche"
-  french_oak  | "Chêne"
-  unaccented  | "Chene"
-  maple       | "Bird's-eye maple"
+  white_oak       | "Weißeiche"
+  french_oak      | "Chêne"
+  unaccented      | "Chene"
+  maple           | "Bird's-eye maple"
 }
 
 pub type Habit = capitals | small_letters | separate_accents | extra_spaces | pasted | curly_quotes
