@@ -1,15 +1,9 @@
 # Notes
 
 ## Open questions
-The brief leaves these open. Each has the answer that the app gives today.
+The answer is the one that the app gives today.
 
-- **Does the leftover of a reserved board stay reserved?** Yes, since only the foreman may release a board. If it's too short to keep, it's scrap like any other.
-- **Is there one plan for the workshop, or one for each job?** One for each job. Two jobs may therefore count on the same board. Both plans say so, and the first cut to be confirmed gets it. The list of jobs calls both "Ready to cut", even if the rack can only supply one.
-- **Should a seat go in a reserved board even when a free one is shorter?** No. It takes the shortest that fits, and the reserved one only in a tie. That can leave a rail with no board while a reserved one stands idle.
 - **Should lowering a count ask first, if it allows each of several cuts at the saw but not all of them?** It does, and names everyone who has that piece, since the last of them to confirm would be refused.
-- **Is a cut refused if the board was shortened, but is again as long as the plan showed?** No, only its length now counts. That takes an undo or a correction by the foreman.
-- **May a piece be ripped or planed from a bigger section?** No. Its wood and section have to match the board's.
-- **Which units?** Whole millimetres.
 
 ## Rules that always hold
 Who may do what:
@@ -22,7 +16,7 @@ Who may do what:
 Timber:
 
 - A board's pieces, saw cuts and remainder always add up to its length.
-- A cut is refused if the board has been shortened since the plan was shown.
+- A cut is refused if the board has been shortened since the plan was shown. It's allowed when the board is again as shown, since an undo says that it was never sawn.
 - A confirmed cut is saved just as it was shown, and each piece counts toward a part of its own job, length, wood and section.
 - Only a foreman can reserve a board for seats, or release it.
 - Nothing but a seat is cut from a reserved board.
@@ -37,9 +31,10 @@ Timber:
 The rack:
 
 - A board's number, such as B12, stays with its leftover.
-- A length is 20 to 15000 mm. Up to 100 boards are listed at a time, as in "4200, 3x2400".
+- A reserved board's leftover stays reserved. If it's too short to keep, it's scrap like any other.
+- Sizes are whole millimetres, and a length is 20 to 15000 mm. Up to 100 boards are listed at a time, as in "4200, 3x2400".
 - In a wood's name, capitals, extra spaces, invisible characters and the kind of apostrophe don't matter, and the spelling that's in use already is kept. Accents do matter, and so does the dot on a Turkish i.
-- The order of thickness and width doesn't matter.
+- A piece's wood and section have to match its board's exactly, so none is ripped or planed from a bigger section. The order of thickness and width doesn't matter.
 - Once a board has been cut, only where it's kept can be edited, and it can't be removed. If it turns out to be wrong, the foreman scraps it and lists what's really there.
 - The foreman can put scrap back on the rack, however short, unless nothing is left of it.
 - The foreman is reminded of a reserved leftover that's shorter than every seat of its wood and section in any job.
@@ -49,6 +44,8 @@ Jobs and plans:
 - A job has up to 2,000 pieces, and up to 500 of one kind. A closed job has no plan, and its pieces can't be edited.
 - Once some of a piece have been cut, only its name and number can change, and neither it nor its job can be deleted. To replace a spoiled one, raise the number.
 - Deleting a job is stopped once if the job or its pieces have changed since the foreman opened it.
+- Each job has its own plan, so two jobs may count on the same board. Both plans say so, and the first cut to be confirmed gets it. The list of jobs calls both "Ready to cut", even if the rack can only supply one.
+- A seat takes the shortest board that fits, even a free one, and a reserved one in a tie. That can leave a rail with no board while a reserved one stands idle.
 - A plan measures a board by what its longer pieces have left of it. Of two boards that are alike, it takes the lower number.
 - For pieces that have no board, a plan looks at the reserved boards that have room beside the job's seats. It suggests one only if releasing that alone would supply more of the line and no fewer of any other, and says how many. It takes the least room, and then the lower number. If none passes, it says that only reserved boards have room.
 - A piece counts as supplied if the release would allow its refused cut at the saw again.
