@@ -124,6 +124,20 @@ test "a reserved board isn't suggested for a piece if a longer one would take it
   })
 }
 
+test "a release that allows a refused cut again is suggested, unless another joiner has its board" {
+  play(() => {
+    foreman = signed_in("admin")
+    _ = list_boards(foreman, "4000")
+    job = job_of(foreman, [rails(1800, 2)])
+    _ = take_to_saw(joined("tom"), job, 1)
+    reserve(foreman, 1)
+    expect obstacles(foreman, job) == [release_of(1, 2)]
+    foreman.send(Server.parts.add(job, seats(1500)))
+    _ = take_to_saw(joined("ann"), job, 1)
+    expect obstacles(foreman, job) == [:only_reserved]
+  })
+}
+
 fn pew_ends(quantity: Quantity) -> Order { Order { ..rails(900, quantity), name: "Pew end" } }
 
 test "the shortest leftover at the saw is named, and ahead of a board to release" {
