@@ -170,7 +170,8 @@ test "a plan names any other open job that counts on its board" {
 // ## On drawn workshops
 
 // A few boards, most of them reserved, and a job that they can't quite supply. Some boards are at
-// the saw. Since they were taken, some have been reserved or released, and pieces have been added.
+// the saw. Since they were taken, some have been reserved or released, pieces have been added,
+// and more boards have been taken.
 fn drawn_workshop(edit chance: random.Rng) -> State {
   var boards = List<SomeBoard>(), parts = List<SomePart>()
   for _ in 0..=chance.below(6) {
@@ -204,6 +205,10 @@ fn drawn_workshop(edit chance: random.Rng) -> State {
     db.parts.insert("added {i}", Part { ..model, length: Length(chance.below(30) * 75 + 75) })
   }
 
+  for cut in planning.layout_of(db, 1).cuts {
+    if chance.below(3) == 0 { db.tickets.put("latecomer {cut.board}", ticket_for(cut)) }
+  }
+
   db
 }
 
@@ -213,10 +218,22 @@ fn missing(lines: [Shortage], part_id: Str) -> Int {
   lines.filter(it => it.part_id == part_id).sum(it => it.count)
 }
 
-// Releases the board, and returns how many of the line that supplies. It's 0 if any line loses.
+fn can_all_be_confirmed(db: State) -> Bool {
+  var after = copy db, tx = saved_state.fake_tx("tom", Moment.epoch())
+  for _, ticket in tickets.standing(db) {
+    if tickets.objection(after, ticket.cut) is not none { return false }
+    pieces.record_cut(edit after, edit tx, ticket)
+  }
+
+  true
+}
+
+// Releases the board, and returns how many of the line that supplies. It's 0 if any line loses, or
+// if the cuts at the saw are then at odds.
 fn supplied_by_release(db: State, number: Int, line: Shortage) -> Int {
   var released = copy db
   _ = released.boards.update(number, board => { board.is_reserved = false })
+  if not can_all_be_confirmed(released) { return 0 }
   (before, after) = (shortages_in(db), shortages_in(released))
   if after.any(it => it.count > missing(before, it.part_id)) { return 0 }
   line.count - missing(after, line.part_id)
