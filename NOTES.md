@@ -48,7 +48,7 @@ Jobs and plans:
 - A seat takes the shortest board that fits, even a free one, and a reserved one in a tie. That can leave a rail with no board while a reserved one stands idle.
 - A plan measures a board by what its longer pieces have left of it. Of two boards that are alike, it takes the lower number.
 - For pieces that have no board, a plan looks at the reserved boards that have room beside the job's seats. It suggests one only if releasing that alone would supply more of the line and no fewer of any other, and says how many. It takes the least room, and then the lower number. If none passes, it says that only reserved boards have room.
-- A piece counts as supplied if the release would allow its refused cut at the saw again.
+- A piece counts as supplied if the release would allow its refused cut at the saw again. But that board isn't suggested if another joiner has since taken it, or the same pieces, for the job.
 - A saw cut follows each piece. It's 3 mm, or whatever is spare if that's less, so an exact fit needs none.
 - A leftover under 300 mm is scrap. The foreman can change that figure and the saw cut's width.
 

@@ -24,8 +24,8 @@ The proofs take Stet's store on trust, and its word for who is signed in and in 
 - A cut saves just the pieces, lengths and saw cuts on its ticket, under the account that confirmed it. The leftover is kept or scrapped as the ticket says, and the ticket is used up.
 - Every piece counts toward a part of its own job, length, wood and section. Once some have been cut, only that part's name and number can change.
 - Only a foreman reserves or releases a board, and only a piece that's marked as a seat is cut from a reserved one.
-- A cut records whether its board was reserved. An undo leaves the board reserved if it was then, or is now.
-- Only a foreman scraps a board, unless it's the leftover of a cut whose ticket calls it scrap. The board records that until it's put back, and no undo puts it back.
+- A cut records whether its board was reserved. An undo leaves the board reserved if the cut says that it was, or if it is now.
+- Only a foreman scraps a board, unless it's the leftover of a cut whose ticket calls it scrap. No undo returns to the rack a board that a foreman has scrapped, apart from the older data above.
 - Only a foreman lists, corrects or removes a board, changes a job or the saw's settings, undoes a cut, puts back someone else's board, or sets someone else's name.
 - A board's or a job's number is never used again.
 
@@ -37,7 +37,7 @@ These are proved, and aren't checked as the server runs.
 - A plan takes each piece that the job still needs, longest first, and puts it in the shortest board on the rack that will do, with ties settled as NOTES.md says. It leaves a piece out only if no board will do. It leaves out the job's boards that are at the saw, and their pieces.
 - Each board has one cut, with just the pieces that were placed in it. Its leftover is scrap just when it's shorter than the foreman's figure.
 - A plan forgets no piece and plans none twice, and each of its cuts could be made as the rack stands. Any plan that the server sends the page has just those cuts. A closed job has none.
-- If a plan suggests a board, the job's plan with just that board released has a board for as many more of that line as it said, and for no fewer of any other.
+- If a plan suggests a board, the job's plan with just that board released leaves as many fewer of that line without a board as it said, and no more of any other. That a cut at the saw which the release allows again doesn't clash with another is only tested.
 - A new ticket is always a cut from its job's plan at that moment. Taking a board saves the very cut that the page sent back, and the saw screen is sent that cut. A joiner who has no ticket isn't refused any cut in an open job's plan.
 - The saw screen is sent a refusal or a warning just when the cut can't be made, or the job doesn't need its pieces on top of the others that are at the saw.
 - A joiner who confirms their ticket is refused just when its board now differs from it in length, wood or section, or has been scrapped, removed or reserved against it, or its job is closed or no longer needs those pieces. Otherwise the cut is saved.

@@ -40,7 +40,7 @@ pub fn advice(
 ) -> Map<Text, Release> {
   claim every id, release in result { is_as_promised(db, job, id, release) }
 
-  before = count_unplaced(db, job)
+  before = count_by_part(planning.layout_of(db, job).unplaced)
   var advised = Map<Text, Release>(), trials = 0
   for room in rooms {
     invariant every id, release in advised { is_as_promised(db, job, id, release) }
@@ -49,7 +49,10 @@ pub fn advice(
     hopeful = lines.filter(need => room.would_take(need) and not advised.has(need.part_id))
     if hopeful.is_empty() { continue }
     trials += 1
-    after = count_unplaced(with_released(db, room.board), job)
+    released = with_released(db, room.board)
+    layout = planning.layout_of(released, job)
+    if is_contested(released, layout, room.board) { continue }
+    after = count_by_part(layout.unplaced)
     if after.any((id, count) => count > (before.get(id) else 0)) { continue }
     for Need { part_id, .. } in hopeful {
       invariant every id, release in advised { is_as_promised(db, job, id, release) }
@@ -83,12 +86,18 @@ fn with_released(db: State, number: Int) -> State {
   released
 }
 
-// How many of each part the job's plan has no board for.
-fn count_unplaced(db: State, job: Int) -> Map<Text, Int> {
-  claim every id: Text { (result.get(id) else 0) == missing(db, job, id) }
+// A release can allow a refused cut at the saw again. That can't be counted on if another joiner has
+// taken its board or its pieces since.
+fn is_contested(db: State, layout: Layout, board: Int) -> Bool {
+  on_board = layout.at_saw.filter(cut => cut.board == board)
+  on_board.size > 1 or on_board.any(cut => planning.overdrawn_piece(db, cut) is not none)
+}
+
+fn count_by_part(needs: [Need]) -> Map<Text, Int> {
+  claim every id: Text { (result.get(id) else 0) == needs.count(need => need.part_id == id) }
 
   var counts = Map<Text, Int>()
-  for need in planning.layout_of(db, job).unplaced { counts.get_or_insert(need.part_id, 0) += 1 }
+  for need in needs { counts.get_or_insert(need.part_id, 0) += 1 }
   counts
 }
 
