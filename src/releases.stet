@@ -86,15 +86,17 @@ fn with_released(db: State, number: Int) -> State {
   released
 }
 
-// A release can allow a refused cut at the saw again. That can't be counted on if another joiner has
-// taken its board or its pieces since.
+// A release can allow a refused cut at the saw again. That can't be counted on if another joiner
+// has taken its board or its pieces since.
 fn is_contested(db: State, layout: Layout, board: Int) -> Bool {
   on_board = layout.at_saw.filter(cut => cut.board == board)
   on_board.size > 1 or on_board.any(cut => planning.overdrawn_piece(db, cut) is not none)
 }
 
 fn count_by_part(needs: [Need]) -> Map<Text, Int> {
-  claim every id: Text { (result.get(id) else 0) == needs.count(need => need.part_id == id) }
+  claim every id: Text {
+    (result.get(id) else 0) == needs.count(need => need.part_id == id)
+  }
 
   var counts = Map<Text, Int>()
   for need in needs { counts.get_or_insert(need.part_id, 0) += 1 }
