@@ -135,7 +135,8 @@ test "the foreman is told who is at the saw before a change that stops them, and
     expect warning_on(tab).contains("tom has B1 at the saw, and won't be able to confirm that cut.")
     if goes_on {
       tab.click("Go on anyway")
-      expect tab.count(css("dialog")) == 0
+      wait(2s)
+      expect tab.count(css("dialog, #notices *")) == 0
       expect tom.send(Server.sawing.confirm(ticket)) fails e and e.kind is :invalid
     } else {
       tab.click("Cancel")
@@ -163,6 +164,19 @@ test "renaming a job, or changing where a board is kept, asks nothing" with test
     tab.type("Where it's kept", "Loft")
     tab.click("Save")
     expect tab.is_visible("4000 mm on the rack · Loft") and tab.count(css("dialog")) == 0
+    tom.send(Server.sawing.confirm(ticket))
+  })
+}
+
+test "an edit that's typed back to what's harmless is saved with no warning left" with test_tabs {
+  play(() => {
+    (foreman, tom) = (signed_in("admin"), joined("tom"))
+    _ = list_boards(foreman, "4000")
+    ticket = take_to_saw(tom, job_of(foreman, [rails(900)]), 1)
+    tab = begin(foreman, :correct_board)
+    tab.type("Length in mm", "4000")
+    expect not warning_on(tab).contains("at the saw")
+    tab.click("Save")
     tom.send(Server.sawing.confirm(ticket))
   })
 }

@@ -1,14 +1,14 @@
 // The foreman's buttons on a board's screen.
-import calls { Edit }
+import calls
 import editing { Draft }
 import icons { Icon }
 import router
 import widgets/dialog
 import widgets/menus
 import ../../share/timber
-import ../../src/boards { BoardRecord, Listing }
+import ../../src/boards { BoardRecord }
 import ./layout { Field }
-import ./saw_warning { send_or_ask }
+import ./saw_warning { SaveOrGoOn, send_or_ask, warning_in }
 import ./stock_fields { StockFields }
 
 pub view BoardActions(record: BoardRecord) {
@@ -78,6 +78,7 @@ pub view BoardActions(record: BoardRecord) {
 view ListingDialog(record: BoardRecord, is_whole: Bool, on.close) {
   live number = record.board.number
   var draft = Draft.of(record.listing)
+  var warning: Text? = none
 
   // A cut hides these fields, but what had been typed in them would still be sent.
   task take_back_locked_fields {
@@ -89,13 +90,21 @@ view ListingDialog(record: BoardRecord, is_whole: Bool, on.close) {
     }
   }
 
-  fn save(change: Edit<Listing>) -> Bool {
-    await send_or_ask(accepted => { _ = await Server.boards.correct(@number, change, accepted) })
-  }
-
   <dialog.Dialog aria-label="Edit the board" on.close={on.close()}>
     <h2>"Edit {timber.mark(@number)}"</h2>
-    <form edits={edit @draft} key={@number} on.submit={if await save(form) { on.close() }}>
+    <form
+      edits={edit @draft}
+      key={@number}
+      on.input={@warning = none}
+      on.submit={
+        await Server.boards.correct(@number, form, accepted: @warning) catch e {
+          @warning = warning_in(e)
+          return
+        }
+
+        on.close()
+      }
+    >
       <Field label="Where it's kept" value={edit @draft.place}/>
       if is_whole {
         <div class="fields"><StockFields stock={edit @draft.stock}/></div>
@@ -103,10 +112,7 @@ view ListingDialog(record: BoardRecord, is_whole: Bool, on.close) {
       } else {
         <p class="muted">"It has been cut, so its wood, section and length can't be changed."</p>
       }
-      <footer>
-        <button type="button" on.click={on.close()}>"Cancel"</button>
-        <button class="primary">"Save"</button>
-      </footer>
+      <SaveOrGoOn warning={@warning} on.cancel={on.close()}/>
     </form>
   </dialog.Dialog>
 }

@@ -1,10 +1,9 @@
 // The foreman's forms for a job's cutting list.
-import calls { Edit }
 import editing { Draft }
 import widgets/dialog
 import ../../src/parts { ListedPart, Order }
 import ./layout { Field }
-import ./saw_warning { send_or_ask }
+import ./saw_warning { SaveOrGoOn, warning_in }
 import ./stock_fields { StockFields }
 
 // One piece tends to be of the same stock as the last, so the form starts with that.
@@ -33,20 +32,26 @@ pub view NewPartForm(job: Int, latest: ListedPart?) {
 
 pub view EditPartDialog(part: ListedPart, on.close) {
   var draft = Draft.of(part.order)
-
-  fn save(change: Edit<Order>) -> Bool {
-    await send_or_ask(accepted => { _ = await Server.parts.update(part.id, change, accepted) })
-  }
+  var warning: Text? = none
 
   <dialog.Dialog aria-label="Edit the piece" on.close={on.close()}>
     <h2>"Edit the piece"</h2>
-    <form edits={edit @draft} key={part.id} on.submit={if await save(form) { on.close() }}>
+    <form
+      edits={edit @draft}
+      key={part.id}
+      on.input={@warning = none}
+      on.submit={
+        await Server.parts.update(part.id, form, accepted: @warning) catch e {
+          @warning = warning_in(e)
+          return
+        }
+
+        on.close()
+      }
+    >
       <PartFields order={edit @draft} name_id="edited-piece"/>
       <SeatBox order={edit @draft}/>
-      <footer>
-        <button type="button" on.click={on.close()}>"Cancel"</button>
-        <button class="primary">"Save"</button>
-      </footer>
+      <SaveOrGoOn warning={@warning} on.cancel={on.close()}/>
     </form>
   </dialog.Dialog>
 }
