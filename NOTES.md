@@ -3,15 +3,16 @@
 ## Open questions
 The answer is the one that the app gives today.
 
-- **Should lowering a count ask first, if it allows each of several cuts at the saw but not all of them?** It does, and names everyone who has that piece, since the last of them to confirm would be refused.
+- **May a choice in To buy change which pieces are special orders?** It may. New boards can free a long board for an earlier job, and so move it from one piece that's longer than every length sold to another. Ruling that out could leave no choice at all.
+- **Does a refused cut make its joiner one of two who have a board at the saw?** It doesn't. Only confirmable cuts keep a board, so the other cut's leftover counts.
 
 ## Rules that always hold
 Who may do what:
 
 - Nobody sees anything without signing in, and only people whom a foreman has invited can sign in.
-- Everyone in the workshop sees the whole rack, every job and every cut. Only a foreman sees email addresses.
+- Everyone in the workshop sees the whole rack, every job, every cut and what to buy. Only a foreman sees email addresses.
 - A joiner takes boards to the saw and confirms cuts, under their own account only. All that they can scrap is a leftover that their cut shows as scrap.
-- A foreman can do that too. Only a foreman lists, corrects, scraps or removes boards, enters jobs and their pieces, undoes a cut, puts back someone else's board, changes the saw's settings, and looks after accounts.
+- A foreman can do that too. Only a foreman lists, corrects, scraps or removes boards, enters jobs and their pieces, undoes a cut, puts back someone else's board, changes the saw's settings, sets the lengths sold, and looks after accounts.
 
 Timber:
 
@@ -24,7 +25,9 @@ Timber:
 - Undo never returns to the rack what a foreman scrapped.
 - A job never gets more of a piece than it asked for.
 - A plan places the longest pieces first, each in the shortest board that fits.
-- Releasing a suggested board supplies as many pieces as the plan said, and costs that job no other piece.
+- No two planned cuts count on the same timber, and no plan counts on timber that a cut at the saw will use.
+- Releasing a suggested board supplies as many pieces as the plan said, and costs no job a piece.
+- Listing any one choice from To buy leaves only special orders of that wood and section without a board.
 - A board's or a job's number is never given to another.
 
 ## Other rules
@@ -44,21 +47,31 @@ Jobs and plans:
 - A job has up to 2,000 pieces, and up to 500 of one kind. A closed job has no plan, and its pieces can't be edited.
 - Once some of a piece have been cut, only its name and number can change, and neither it nor its job can be deleted. To replace a spoiled one, raise the number.
 - Deleting a job is stopped once if the job or its pieces have changed since the foreman opened it.
-- Each job has its own plan, so two jobs may count on the same board. Both plans say so, and the first cut to be confirmed gets it. The list of jobs calls both "Ready to cut", even if the rack can only supply one.
+- Open jobs take turns: soonest due first, undated last, and then by lower number. Each is planned from what the saw and the earlier jobs leave.
+- What a cut will put back on the rack counts as a board of that length, with the same number and reservation, if that cut is at the saw or in an earlier job's plan. Scrap doesn't count, nor does anything of a board that two joiners have at the saw.
+- A cut from such a leftover waits. It's drawn, names the job or joiner whose cut comes just before it, and can't be taken until the board is that length. If a job lacks no board but some pieces wait, the list of jobs says how many, instead of "Ready to cut".
 - A seat takes the shortest board that fits, even a free one, and a reserved one in a tie. That can leave a rail with no board while a reserved one stands idle.
 - A plan measures a board by what its longer pieces have left of it. Of two boards that are alike, it takes the lower number.
-- For pieces that have no board, a plan looks at the reserved boards that have room beside the job's seats. It suggests one only if releasing that alone would supply more of the line and no fewer of any other, and says how many. It takes the least room, and then the lower number. If none passes, it says that only reserved boards have room.
-- A piece counts as supplied if the release would allow its refused cut at the saw again. But that board isn't suggested if another joiner has since taken it, or the same pieces, for the job.
+- For pieces that have no board, a plan looks at the reserved boards that have room, which is what the saw, the earlier jobs and this job leave of them. It suggests one only if releasing that alone would supply more of the line and no fewer of any line of any open job, and says how many. It takes the least room, and then the lower number. If none passes, it says that only reserved boards have room.
+- A piece counts as supplied if the release would allow its refused cut at the saw again. But a board isn't suggested if the cut that it would allow again clashes with another joiner's, who has since taken that board or the same pieces.
+- Where a line would say that nothing is long enough, it names instead any other jobs that are ahead of it, in turn or at the saw, on a board that the piece could use as it now stands. They're named in their turns' order.
 - A saw cut follows each piece. It's 3 mm, or whatever is spare if that's less, so an exact fit needs none.
 - A leftover under 300 mm is scrap. The foreman can change that figure and the saw cut's width.
+
+To buy:
+
+- It lists the pieces that have no board, by wood and section, with their jobs and due dates. Those that are longer than every length sold are special orders. Woods and sections come in the order of the first job that's short of each.
+- For each length sold, it gives a number of boards that's enough where one fewer isn't. Enough means that listing them as free boards would leave only special orders of that wood and section without a board. A length is left out if no number would do, or none is needed.
+- The choice with the fewest metres is marked, and of those, the one with the fewest boards.
+- There are one to ten different lengths sold, each within a board's limits. They start as 2400, 3000, 3600, 4200 and 4800, also in a workshop that was saved earlier.
 
 At the saw:
 
 - A joiner has one board at the saw at a time, and confirms all of its pieces together. They can only take a cut that's in the plan at that moment.
-- That board and its pieces leave the job's plan until the cut is confirmed or put back. Other jobs can still use the board, with a warning.
-- A plan doesn't count on that board's leftover. But if one of the job's cuts will put a leftover on the rack that a piece with no board may use, its line names that board and leftover, ahead of any other reason. It names the shortest, and then the lower number.
+- A confirmable cut at the saw keeps its board against every job, whatever their order, and its pieces leave its job's plan until it's confirmed or put back. So two joiners only have one board if a refused cut is allowed again, or they took it under an earlier version. The first to confirm gets it.
 - The cut stays as it was shown, even if a better board turns up or the saw's settings change. It's refused if the board, the pieces or the job no longer allow it, and its pieces then go back in the plan.
-- Before a change to a job, piece or board that would get a confirmable cut refused, an undo included, the foreman is told each joiner and board, and can go on or cancel. If those have changed by the time they go on, they're asked again. No other change asks this.
+- Before a change to a job, piece or board that would get a confirmable cut refused, an undo included, the foreman is told each joiner and board, and can go on or cancel. If those have changed by the time they go on, they're asked again. No other change asks this, apart from the next.
+- Lowering a count asks too if it allows each of several cuts at the saw but not all of them. It names everyone who has that piece, since the last of them to confirm would be refused.
 - A refused cut is allowed again if the foreman takes back what stopped it. If that, or a lowered count, leaves more of a piece at the saw than the job needs, everyone who has that piece is warned. Any of them can still confirm, for as long as the job needs their pieces.
 - The foreman can undo a board's latest cut. That removes the cut from the record, and puts the board back on the rack, unless a foreman has scrapped it and not put it back. If the board was reserved when the cut was confirmed, it's reserved again.
 - The question before an undo says if the board will be reserved again or stay scrap. The undo is stopped if that has changed since it was asked.
