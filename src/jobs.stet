@@ -22,12 +22,12 @@ fn JobHeading.new(number: Int, job: Job) -> JobHeading {
 // The counts are of pieces. `unplaced` is how many the plan has no board for.
 pub data JobSummary { heading: JobHeading, ordered: Int, cut: Int, unplaced: Int }
 
-// The jobs that are due soonest come first, and those with no date last.
+// The jobs come in the order that they take their turns.
 export query list(_: User, db: State) -> List<JobSummary> {
-  layouts = planning.all_layouts(db)
+  layouts = Map.of(planning.all_layouts(db), layout => (layout.job, copy layout))
   headings = db.jobs.all().map(row => JobHeading(row.key(), row.value()))
   headings
-    .sorted_by(it => (it.details.due is none, it.details.due.map(day => "{day}") else ""))
+    .sorted_by(it => planning.turn_key(it.number, it.details.due))
     .map(heading => summarize(db, heading, layouts.get(heading.number)?.unplaced.size else 0))
 }
 

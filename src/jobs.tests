@@ -149,7 +149,7 @@ test "jobs are listed by when they're due, and a date that has passed stands out
 test "each job's card says how far it has got, and whether the rack can finish it" with test_tabs {
   play(() => {
     foreman = signed_in("admin")
-    _ = list_boards(foreman, "2000, 1000, 500")
+    _ = list_boards(foreman, "2000, 1000, 500, 3000")
     cut_board(foreman, job_of(foreman, [rails(450)]), 3)
     cut_board(foreman, job_of(foreman, [rails(900, 3)]), 2)
     _ = (job_of(foreman, [rails(1500, 3)]), add_job(foreman))

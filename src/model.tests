@@ -91,10 +91,16 @@ fn Model.allows(self, cut: ModelCut) -> Bool {
     })
 }
 
+// Neither job has a date, so job 0 takes the first turn.
 fn Model.plan(self, job: Int) -> List<ModelCut> {
   if @is_closed[job] { return [] }
-  at_saw = @tickets.filter_map(it => it).filter(cut => cut.job == job and @allows(cut))
+  at_saw = @tickets.filter_map(it => it).filter(cut => @allows(cut))
   var left = @boards.map(board => board.length), cuts = List<ModelCut>()
+  for cut in at_saw + if job == 1 { @plan(0) } else { [] } {
+    is_shared = at_saw.count(other => other.board == cut.board) > 1
+    left[cut.board] = if cut.left >= 300 and not is_shared { cut.left } else { 0 }
+  }
+
   for part, ModelPart { job: its_job, order } in @parts {
     if its_job != job { continue }
     for _ in @cut_count(part) + count_in(at_saw, part)..order.quantity {
@@ -102,7 +108,6 @@ fn Model.plan(self, job: Int) -> List<ModelCut> {
         @boards[at].is_on_rack
           and left[at] >= order.length
           and (order.is_seat or not @boards[at].is_reserved)
-          and not at_saw.any(cut => cut.board == at)
       })
 
       board = copy fitting.min_by(at => (left[at], not @boards[at].is_reserved, at)) else continue
@@ -167,7 +172,7 @@ fn Model.take_board(edit self, joiner: TestClient, who: Joiner, job: Job, choice
   at = Int(choice) % plan.size
   shown = Seen.of(joiner.send(Server.plans.of_job(job + 1)).cuts[at].cut)
   is_taken = is_accepted(() => joiner.send(Server.sawing.take_board(shown)))
-  expect is_taken == (@tickets[who] is none)
+  expect is_taken == (@tickets[who] is none and plan[at].from == @boards[plan[at].board].length)
   if is_taken { @tickets[who] = plan[at] }
 }
 

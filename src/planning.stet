@@ -1,60 +1,99 @@
-// Works out a job's plan from the rack as it is now. No plan is saved, so none can go stale here.
+// Works out the open jobs' plans from the rack as it is now. The jobs take turns, so no two count
+// on the same timber. No plan is saved, so none can go stale here.
 part planning_claims
 part planning_lemmas
 
+import time
 import ../share/cuts { Cut, CutPiece }
 import ./planner { Need, Placement, Supply }
 import ./state { Part, Saw, State, Ticket }
 import ./tickets
 
 // `cuts` has the board with the longest piece first. `unplaced` has the pieces that no board fits.
-pub data Layout { cuts: List<Cut>, at_saw: List<Cut>, unplaced: List<Need> }
+pub data Layout {
+  job: Int,
+  cuts: List<Cut> = [],
+  at_saw: List<Cut> = [],
+  unplaced: List<Need> = [],
+}
 
-// What's at the saw for this job is left out, so that two joiners don't cut the same pieces.
+// The layout of each open job, in turn.
+pub fn all_layouts(db: State) -> List<Layout> {
+  claim are_in_turn(result.map(it => it.job), db)
+  claim every turn, layout in result { is_layout_of(layout, db, result[..turn]) }
+
+  // Whatever the rule, no piece is forgotten or planned twice, no cut would be refused once its
+  // board is that long, and no timber is counted on twice.
+  claim every layout in result { has_each_piece_once(layout, db) }
+  claim every layout in result {
+    every cut in layout.cuts { can_be_made_in_time(db, cut) }
+  }
+
+  claim shares_no_timber(result, db)
+
+  at_saw = cuts_at_saw(db)
+  var layouts = List<Layout>()
+  for job in jobs_in_turn(db) { layouts.push(layout_after(db, job, at_saw, layouts)) }
+  layouts
+}
+
+// A job that isn't open has nothing in its layout.
 pub fn layout_of(db: State, job: Int) -> Layout {
-  claim is_layout_of(result, db, job)
+  all_layouts(db).first_where(it => it.job == job) else Layout { job }
+}
 
-  // Whatever the rule, no piece is forgotten or planned twice, and no cut would be refused.
-  claim every id: Text {
-    if db.parts.row(id) is some(part) and part.job == job {
-      count_in(result.cuts, id) + result.unplaced.count(need => need.part_id == id)
-        == still_needed(part, id, result.at_saw.flat_map(cut => cut.pieces))
-    }
-  }
+// Sorts the jobs that are due soonest first, those with no date last, and then by number.
+pub fn turn_key(number: Int, due: time.Date?) -> (Bool, Int, Int) {
+  (due is none, due?.day_number() else 0, number)
+}
 
-  claim if db.jobs.row(job)?.is_closed == false {
-    every cut in result.cuts { tickets.can_be_made(db, cut) }
-  }
+fn jobs_in_turn(db: State) -> List<Int> {
+  claim are_in_turn(result, db)
 
-  at_saw = cuts_at_saw(db, job)
+  open = db.jobs.all().to_list().filter(((_, job)) => not job.is_closed)
+  open.sorted_by(((number, job)) => turn_key(number, job.due)).map(((number, _)) => number)
+}
+
+// The job's pieces that are at the saw are left out, so that two joiners don't cut the same ones.
+fn layout_after(db: State, job: Int, all_at_saw: [Cut], earlier: [Layout]) -> Layout {
+  proved require all_at_saw == standing_cuts(db.tickets.entries(), db)
+  claim result.job == job and is_layout_of(result, db, earlier)
+  claim has_each_piece_once(result, db)
+
+  at_saw = all_at_saw.filter(cut => cut.job == job)
   needs = needs_of(db, job, at_saw.flat_map(cut => cut.pieces))
-  boards = supplies_for(db, needs, at_saw)
+  boards = supplies_for(db, needs, lengths_left(all_at_saw, earlier))
   placements = planner.place(needs, boards, db.saw.kerf)
   cuts = cuts_of(db, job, placements, boards)
   unplaced = placements.filter(it => it.board is none).map(it => it.need)
   proof each_need_is_placed_or_not(placements, needs, unplaced)
   proof placements_suit(db, job, placements, needs, boards)
-  proof cuts_can_be_made(db, job, cuts, placements, boards, at_saw)
-  Layout { cuts, at_saw, unplaced }
+  proof cuts_suit(db, job, cuts, placements, boards)
+  Layout { job, cuts, at_saw, unplaced }
 }
 
-// The layout of each open job, by its number.
-pub fn all_layouts(db: State) -> Map<Int, Layout> {
-  claim every job: Int { result.has(job) == (db.jobs.row(job)?.is_closed == false) }
-  claim every job, layout in result { layout == layout_of(db, job) }
-
-  var layouts = Map<Int, Layout>()
-  for row in db.jobs.all() {
-    invariant every job: Int {
-      layouts.has(job) == (db.jobs.row(job)?.is_closed == false and not _rest.rows_left().has(job))
-    }
-
-    invariant every job, layout in layouts { layout == layout_of(db, job) }
-
-    if not row.value().is_closed { layouts[row.key()] = layout_of(db, row.key()) }
+// What the saw and the earlier jobs will put back on the rack, for each board that they cut. If two
+// joiners have a board, there's no telling whose cut it will get.
+pub fn lengths_left(at_saw: [Cut], earlier: [Layout]) -> Map<Int, Size> {
+  var left = Map<Int, Size>()
+  for cut in at_saw {
+    left[cut.board] = if left.has(cut.board) { 0 } else { kept(cut) }
   }
 
-  layouts
+  for layout in earlier {
+    for cut in layout.cuts { left[cut.board] = kept(cut) }
+  }
+
+  left
+}
+
+fn kept(cut: Cut) -> Size {
+  if cut.keeps_leftover { cut.leftover } else { 0 }
+}
+
+// Whether a planned cut is from a leftover that isn't on the rack yet.
+pub fn waits(db: State, cut: Cut) -> Bool {
+  db.boards.get(cut.board)?.remainder != cut.board_length
 }
 
 // Finds a piece of this cut of which more are at the saw than the job needs. No plan leads to that,
@@ -62,22 +101,23 @@ pub fn all_layouts(db: State) -> Map<Int, Layout> {
 pub fn overdrawn_piece(db: State, cut: Cut) -> CutPiece? {
   claim if tickets.can_be_made(db, cut) { (result is none) == is_clear_to_saw(db, cut) }
 
-  at_saw = cuts_at_saw(db, cut.job)
+  at_saw = cuts_at_saw(db).filter(held => held.job == cut.job)
   cut.pieces.first_where(piece => {
     taken = at_saw.sum(held => held.pieces.count(other => other.part_id == piece.part_id))
     db.parts.get(piece.part_id) is some(part) and taken > part.quantity - part.cut_count
   })
 }
 
-fn cuts_at_saw(db: State, job: Int) -> List<Cut> {
-  claim result == standing_cuts(db.tickets.entries(), db, job)
+// The cuts that joiners have at the saw and could still confirm.
+pub fn cuts_at_saw(db: State) -> List<Cut> {
+  claim result == standing_cuts(db.tickets.entries(), db)
 
   held = db.tickets.all().to_list()
   var cuts = List<Cut>()
   for done, (_, ticket) in held {
-    invariant cuts == standing_cuts(held[..done], db, job)
+    invariant cuts == standing_cuts(held[..done], db)
 
-    if ticket.cut.job == job and tickets.objection(db, ticket.cut) is none { cuts.push(ticket.cut) }
+    if tickets.objection(db, ticket.cut) is none { cuts.push(ticket.cut) }
   }
 
   cuts
@@ -112,25 +152,28 @@ fn needs_of(db: State, job: Int, at_saw: [CutPiece]) -> List<Need> {
 }
 
 // These are in order of number, so of two boards that are alike, the older is used first.
-fn supplies_for(db: State, needs: [Need], at_saw: [Cut]) -> List<Supply> {
-  claim are_supplies(result, db, needs, at_saw)
+fn supplies_for(db: State, needs: [Need], left: Map<Int, Size>) -> List<Supply> {
+  claim are_supplies(result, db, needs)
+  claim every supply in result {
+    db.boards.row(supply.number) is some(board)
+      and supply.length == (left.get(supply.number) else board.remainder)
+  }
 
   wanted = Set.of(needs.map(need => need.stock))
   var supplies = List<Supply>()
   for row in db.boards.all() {
     invariant every number: Int {
-      if is_of_use(number, db, needs, at_saw) and not _rest.rows_left().has(number) {
+      if is_of_use(number, db, needs) and not _rest.rows_left().has(number) {
         supplies.any(supply => supply.number == number)
       }
     }
 
     board = row.value()
     if not board.is_on_rack or not wanted.has(board.stock) { continue }
-    if at_saw.any(cut => cut.board == row.key()) { continue }
     supplies.push(Supply {
       number: row.key(),
       stock: board.stock,
-      length: board.remainder,
+      length: left.get(row.key()) else board.remainder,
       is_reserved: board.is_reserved,
     })
   }

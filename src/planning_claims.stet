@@ -1,31 +1,107 @@
 // What the claims in planning.stet mean. None of this runs, and none of it calls that code.
 part of planning
 
-// The planner's rule, applied to what the job still needs and what's on the rack.
-spec fn is_layout_of(layout: Layout, db: State, job: Int) -> Bool {
-  layout.at_saw == standing_cuts(db.tickets.entries(), db, job) and any needs: List<Need> {
+// Each open job is there once, and no other. The soonest due is first, and the undated are last.
+spec fn are_in_turn(numbers: [Int], db: State) -> Bool {
+  every number: Int {
+    numbers.has(number) == (db.jobs.row(number)?.is_closed == false)
+  }
+    and every i in 0..numbers.size {
+      every j in 0..i { goes_before(db, numbers[j], numbers[i]) }
+    }
+}
+
+spec fn goes_before(db: State, first: Int, second: Int) -> Bool {
+  match (db.jobs.row(first)?.due, db.jobs.row(second)?.due) {
+    (some(a), some(b)) =>
+      a.day_number() < b.day_number() or (a.day_number() == b.day_number() and first < second)
+    (some(_), none) => true
+    (none, some(_)) => false
+    (none, none) => first < second
+  }
+}
+
+// The planner's rule, applied to what the job still needs and what's left for it on the rack.
+spec fn is_layout_of(layout: Layout, db: State, earlier: [Layout]) -> Bool {
+  layout.at_saw == sawn_for(db, layout.job) and any needs: List<Need> {
     any boards: List<Supply> {
       any placements: List<Placement> {
-        are_needs(needs, db, job, layout.at_saw.flat_map(cut => cut.pieces))
-          and are_supplies(boards, db, needs, layout.at_saw)
+        are_needs(needs, db, layout.job, layout.at_saw.flat_map(cut => cut.pieces))
+          and are_supplies(boards, db, needs)
+          and every board in boards { board.length == length_left(db, earlier, board.number) }
           and planner.is_plan(placements, needs, boards, db.saw.kerf)
-          and are_cuts_of(layout.cuts, db, job, placements, boards)
+          and are_cuts_of(layout.cuts, db, layout.job, placements, boards)
           and layout.unplaced == placements.filter(it => it.board is none).map(it => it.need)
       }
     }
   }
 }
 
-// The job's cuts that are on tickets which still hold.
-spec fn standing_cuts(held: [(Text, Ticket)], db: State, job: Int) -> [Cut] {
-  held.map(entry => entry.1.cut).filter(cut => cut.job == job and tickets.can_be_made(db, cut))
+// A board is as long as what the last cut ahead will put back on the rack.
+spec fn length_left(db: State, earlier: [Layout], number: Int) -> Int {
+  last = earlier.last() else return left_by_saw(db, number)
+  cut = last.cuts.last_where(it => it.board == number)
+    else return length_left(db, earlier[..earlier.size - 1], number)
+  put_back(cut)
+}
+
+spec fn left_by_saw(db: State, number: Int) -> Int {
+  sawn = standing_cuts(db.tickets.entries(), db).filter(cut => cut.board == number)
+  if sawn.is_empty() { return db.boards.row(number)?.remainder else 0 }
+  if sawn.size == 1 { put_back(sawn[0]) } else { 0 }
+}
+
+spec fn put_back(cut: Cut) -> Int {
+  if cut.keeps_leftover { cut.leftover } else { 0 }
+}
+
+// No planned cut counts on timber that another does, or that a cut at the saw will use.
+spec fn shares_no_timber(layouts: [Layout], db: State) -> Bool {
+  every turn, layout in layouts {
+    every at, cut in layout.cuts {
+      every i in 0..at { layout.cuts[i].board != cut.board }
+        and every sawn in standing_cuts(db.tickets.entries(), db) { spares(cut, sawn) }
+        and every i in 0..turn {
+          every other in layouts[i].cuts { spares(cut, other) }
+        }
+    }
+  }
+}
+
+// The cut is from another board, or from no more than the cut ahead will put back on the rack.
+spec fn spares(cut: Cut, ahead: Cut) -> Bool {
+  cut.board != ahead.board or (ahead.keeps_leftover and cut.board_length <= ahead.leftover)
+}
+
+// The cut can be made now, or could be if its board were shortened to the length that it shows.
+spec fn can_be_made_in_time(db: State, cut: Cut) -> Bool {
+  db.boards.row(cut.board) is some(board)
+    and board.remainder >= cut.board_length
+    and tickets.suits_board(db, board, cut)
+}
+
+spec fn has_each_piece_once(layout: Layout, db: State) -> Bool {
+  every id: Text {
+    if db.parts.row(id) is some(part) and part.job == layout.job {
+      count_in(layout.cuts, id) + layout.unplaced.count(need => need.part_id == id)
+        == still_needed(part, id, layout.at_saw.flat_map(cut => cut.pieces))
+    }
+  }
+}
+
+// The cuts that are on tickets which still hold.
+spec fn standing_cuts(held: [(Text, Ticket)], db: State) -> [Cut] {
+  held.map(entry => entry.1.cut).filter(cut => tickets.can_be_made(db, cut))
+}
+
+spec fn sawn_for(db: State, job: Int) -> [Cut] {
+  standing_cuts(db.tickets.entries(), db).filter(cut => cut.job == job)
 }
 
 // The cut can be made, and the job needs its pieces on top of all the others that are at the saw.
 pub spec fn is_clear_to_saw(db: State, cut: Cut) -> Bool {
-  tickets.can_be_made(db, cut) and every piece in cut.pieces {
-    not is_overdrawn(db, piece.part_id, standing_cuts(db.tickets.entries(), db, cut.job))
-  }
+  tickets.can_be_made(db, cut)
+    and every piece in cut.pieces { not is_overdrawn(db, piece.part_id, sawn_for(db, cut.job)) }
 }
 
 spec fn is_overdrawn(db: State, id: Str, at_saw: [Cut]) -> Bool {
@@ -65,31 +141,28 @@ spec fn are_needs(needs: [Need], db: State, job: Int, at_saw: [CutPiece]) -> Boo
   }
 }
 
-spec fn is_supply(supply: Supply, db: State, at_saw: [Cut]) -> Bool {
+spec fn is_supply(supply: Supply, db: State) -> Bool {
   db.boards.row(supply.number) is some(board)
     and board.is_on_rack
     and board.stock == supply.stock
-    and board.remainder == supply.length
     and board.is_reserved == supply.is_reserved
-    and not at_saw.any(cut => cut.board == supply.number)
 }
 
-// Each board on the rack that's of a stock that's needed and isn't at the saw, once, by number.
-spec fn are_supplies(supplies: [Supply], db: State, needs: [Need], at_saw: [Cut]) -> Bool {
-  every supply in supplies { is_supply(supply, db, at_saw) }
+// Each board on the rack that's of a stock that's needed, once, by number.
+spec fn are_supplies(supplies: [Supply], db: State, needs: [Need]) -> Bool {
+  every supply in supplies { is_supply(supply, db) }
     and every i in 0..supplies.size {
       every j in 0..i { supplies[j].number < supplies[i].number }
     }
     and every number: Int {
-      if is_of_use(number, db, needs, at_saw) { supplies.any(supply => supply.number == number) }
+      if is_of_use(number, db, needs) { supplies.any(supply => supply.number == number) }
     }
 }
 
-spec fn is_of_use(number: Int, db: State, needs: [Need], at_saw: [Cut]) -> Bool {
+spec fn is_of_use(number: Int, db: State, needs: [Need]) -> Bool {
   db.boards.row(number) is some(board)
     and board.is_on_rack
     and needs.any(need => need.stock == board.stock)
-    and not at_saw.any(cut => cut.board == number)
 }
 
 // The pieces that were placed in the board at this position, as a cut shows them.

@@ -1,4 +1,4 @@
-// The steps from the planner's rule to what layout_of claims about a job's cuts.
+// The steps from the planner's rule to what all_layouts claims about a job's cuts.
 part of planning
 
 proof fn each_need_is_placed_or_not(placements: [Placement], needs: [Need], unplaced: [Need]) {
@@ -46,17 +46,10 @@ proof fn placements_suit(
   permutation_all(placements.map(it => it.need), needs, need => is_need_of(need, db, job))
 }
 
-proof fn cuts_can_be_made(
-  db: State,
-  job: Int,
-  cuts: [Cut],
-  placements: [Placement],
-  boards: [Supply],
-  at_saw: [Cut],
-) {
+proof fn cuts_suit(db: State, job: Int, cuts: [Cut], placements: [Placement], boards: [Supply]) {
   require are_cuts_of(cuts, db, job, placements, boards)
   require every placed in placements { suits(placed, db, job, boards) }
-  require every supply in boards { is_supply(supply, db, at_saw) }
+  require every supply in boards { is_supply(supply, db) }
   require every id: Text {
     if db.parts.row(id) is some(part) and part.job == job {
       part.cut_count + count_placed(placements, id) <= part.quantity
@@ -64,7 +57,9 @@ proof fn cuts_can_be_made(
   }
 
   claim if db.jobs.row(job)?.is_closed == false {
-    every cut in cuts { tickets.can_be_made(db, cut) }
+    every cut in cuts {
+      db.boards.row(cut.board) is some(board) and tickets.suits_board(db, board, cut)
+    }
   }
 
   // One board has no more of a part than the whole plan does.

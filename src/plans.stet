@@ -10,15 +10,7 @@ import ./releases { Release, Room }
 import ./state { State, Ticket }
 import ./tickets
 
-// `rivals` names the other jobs whose plans use the same board, and `sawyers` anyone who has it
-// at the saw for another job.
-pub data PlannedCut {
-  cut: Cut,
-  place: Text,
-  is_reserved: Bool,
-  rivals: List<Text>,
-  sawyers: List<Text>,
-}
+pub data PlannedCut { cut: Cut, place: Text, is_reserved: Bool }
 
 // A cut of this job's that someone has taken to the saw.
 pub data AtSaw {
@@ -34,7 +26,6 @@ pub data AtSaw {
 pub type Obstacle =
   | no_stock
   | too_short
-  | at_saw(board: Int, leftover: Int)  // This will do, once its cut is confirmed.
   | reserved(Release)
   | only_reserved  // Some reserved boards have room, but none is known to be worth releasing.
 
@@ -70,10 +61,10 @@ export query of_job(user: User, db: State, job: Int) -> Plan {
 
   _ = access.job(db, job)
   layouts = planning.all_layouts(db)
-  layout = layouts.get(job) else return Plan {}
+  layout = layouts.first_where(it => it.job == job) else return Plan {}
   standing = tickets.standing(db)
   Plan {
-    cuts: layout.cuts.map(cut => planned(db, cut, layouts, standing)),
+    cuts: layout.cuts.map(cut => planned(db, cut)),
     at_saw: at_saw(db, user, job, standing),
     shortages: shortages(db, job, layout),
   }
@@ -97,28 +88,11 @@ fn at_saw(db: State, user: User, job: Int, standing: Map<Text, Ticket>) -> List<
   found
 }
 
-fn planned(
-  db: State,
-  cut: Cut,
-  layouts: Map<Int, Layout>,
-  standing: Map<Text, Ticket>,
-) -> PlannedCut {
+fn planned(db: State, cut: Cut) -> PlannedCut {
   claim if succeeds { result.cut == cut }
 
   board = access.board(db, cut.board)
-  var rivals = List<Text>()
-  for job, layout in layouts {
-    if job != cut.job and layout.cuts.any(other => other.board == cut.board) {
-      rivals.push(access.job(db, job).name)
-    }
-  }
-
-  var sawyers = List<Text>()
-  for joiner_id, ticket in standing {
-    if ticket.cut.board == cut.board { sawyers.push(account.name_of(db, joiner_id)) }
-  }
-
-  PlannedCut { cut, place: board.place, is_reserved: board.is_reserved, rivals, sawyers }
+  PlannedCut { cut, place: board.place, is_reserved: board.is_reserved }
 }
 
 fn shortages(db: State, job: Int, layout: Layout) -> List<Shortage> {
@@ -131,39 +105,23 @@ fn shortages(db: State, job: Int, layout: Layout) -> List<Shortage> {
   for need in layout.unplaced { counts.get_or_insert(need, 0) += 1 }
   on_rack = Set.of(db.boards.all().values().filter(it => it.is_on_rack).map(it => it.stock))
   rooms = releases.reserved_rooms(db, layout)
-  to_advise = counts.keys().filter(need => leftover_for(db, need, layout.at_saw) is none)
-  advice = releases.advice(db, job, to_advise, rooms, releases.trial_limit(db, job))
+  advice = releases.advice(db, job, counts.keys(), rooms, releases.trial_limit(db, job))
   counts.map((need, count) => Shortage {
     part_id: need.part_id,
     name: access.part(db, need.part_id).name,
     stock: need.stock,
     length: need.length,
     count,
-    obstacle: obstacle_to(need, leftover_for(db, need, layout.at_saw), advice, rooms, on_rack),
+    obstacle: obstacle_to(need, advice, rooms, on_rack),
   })
-}
-
-// The shortest leftover that the job's cuts at the saw will put on the rack for this piece to use,
-// as its length and its board's number.
-fn leftover_for(db: State, need: Need, sawing: [Cut]) -> (Int, Int)? {
-  var usable = List<(Int, Int)>()
-  for cut in sawing {
-    if not cut.keeps_leftover or cut.leftover < need.length or cut.stock != need.stock { continue }
-    is_allowed = need.is_seat or not access.board(db, cut.board).is_reserved
-    if is_allowed { usable.push((cut.leftover, cut.board)) }
-  }
-
-  usable.min()
 }
 
 fn obstacle_to(
   need: Need,
-  leftover: (Int, Int)?,
   advice: Map<Text, Release>,
   rooms: [Room],
   on_rack: Set<Stock>,
 ) -> Obstacle {
-  if leftover is some((length, board)) { return :at_saw(board, length) }
   if advice.get(need.part_id) is some(release) { return :reserved(release) }
   if rooms.any(room => room.would_take(need)) { return :only_reserved }
   if on_rack.has(need.stock) { :too_short } else { :no_stock }

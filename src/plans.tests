@@ -3,17 +3,16 @@ import random
 import test_tabs { css }
 import server/saved_state
 import server/scenarios { TestClient, becomes_true }
-import ../share/timber { Length, Wood }
+import ../share/timber { Wood }
 import ./account { joined, signed_in }
 import ./boards { board_now, reserve }
-import ./jobs { job_now }
 import ./main { play }
 import ./parts { Order, job_of, rails, seats }
 import ./pieces
-import ./planning { Count, SomeBoard, SomePart, Steps, ticket_for }
+import ./planning { SomeBoard, SomePart, Steps, ticket_for }
 import ./rack { ash, list_boards, oak }
 import ./sawing { take_to_saw }
-import ./state { Part, Quantity }
+import ./state { Quantity }
 import ./workshop { Settings }
 
 with scenarios
@@ -109,7 +108,7 @@ test "a reserved board isn't suggested if releasing it would cost the job its se
     job = job_of(foreman, [rails(1800, 2), seats(1500)])
     expect obstacles(foreman, job) == [:only_reserved]
     ticket = take_to_saw(foreman, job, 1)
-    expect obstacles(foreman, job) == [:only_reserved]
+    expect obstacles(foreman, job) == [release_of(1, 1)]
     foreman.send(Server.sawing.confirm(ticket))
     expect board_now(foreman, 1).length == 2497 and obstacles(foreman, job) == [release_of(1, 1)]
   })
@@ -140,7 +139,7 @@ test "a release that allows a refused cut again is suggested, unless another joi
 
 fn pew_ends(quantity: Quantity) -> Order { Order { ..rails(900, quantity), name: "Pew end" } }
 
-test "the shortest leftover at the saw is named, and ahead of a board to release" {
+test "a piece goes in the shortest leftover at the saw that isn't scrap" {
   play(() => {
     foreman = signed_in("admin")
     _ = (
@@ -150,67 +149,12 @@ test "the shortest leftover at the saw is named, and ahead of a board to release
     job = job_of(foreman, [rails(2000, 4)])
     for i, name in ["di", "cy", "bo", "ann"] { _ = take_to_saw(joined(name), job, 4 - i) }
     foreman.send(Server.parts.add(job, rails(200)))
-    expect obstacles(foreman, job) == [:at_saw(2, 497)]  // B4's 247 mm will be scrap.
-  })
-}
-
-test "a plan names any other open job that counts on its board" {
-  play(() => {
-    foreman = signed_in("admin")
-    _ = list_boards(foreman, "2000, 1000")
-    job = job_of(foreman, [rails(1900), rails(900)])
-    rival = job_of(foreman, [rails(800)], "All Saints")
-    expect foreman.send(Server.plans.of_job(job)).cuts.map(it => it.rivals) == [[], ["All Saints"]]
-    foreman.send(Server.jobs.set_closed(job_now(foreman, rival), true))
-    expect foreman.send(Server.plans.of_job(job)).cuts.all(it => it.rivals.is_empty())
-    expect plan_in_words(foreman, rival).is_empty()
+    expect plan_in_words(foreman, job) == ["B2: 200+3, scrap 294"]  // B4's 247 mm will be scrap.
+    expect obstacles(foreman, job).is_empty()
   })
 }
 
 // ## On drawn workshops
-
-// A few boards, most of them reserved, and a job that they can't quite supply. Some boards are at
-// the saw. Since they were taken, some have been reserved or released, pieces have been added,
-// and more boards have been taken.
-fn drawn_workshop(edit chance: random.Rng) -> State {
-  var boards = List<SomeBoard>(), parts = List<SomePart>()
-  for _ in 0..=chance.below(6) {
-    boards.push(SomeBoard {
-      steps: Steps(chance.below(30) + 1),
-      is_ash: chance.below(8) == 0,
-      is_reserved: chance.below(3) > 0,
-      is_on_rack: chance.below(8) > 0,
-    })
-  }
-
-  for _ in 0..=chance.below(5) {
-    parts.push(SomePart {
-      steps: Steps(chance.below(30) + 1),
-      is_ash: chance.below(8) == 0,
-      is_seat: chance.below(3) == 0,
-      quantity: Count(chance.below(4) + 1),
-    })
-  }
-
-  var db = planning.workshop(boards, parts, 3)
-  for cut in planning.layout_of(db, 1).cuts {
-    if chance.below(3) > 0 { continue }
-    db.tickets.put("joiner {cut.board}", ticket_for(cut))
-    if chance.below(3) > 0 { continue }
-    _ = db.boards.update(cut.board, board => { board.is_reserved = not board.is_reserved })
-  }
-
-  for i in 0..chance.below(3) {
-    model = db.parts.get("{chance.below(parts.size)}") else panic("parts are numbered from 0")
-    db.parts.insert("added {i}", Part { ..model, length: Length(chance.below(30) * 75 + 75) })
-  }
-
-  for cut in planning.layout_of(db, 1).cuts {
-    if chance.below(3) == 0 { db.tickets.put("latecomer {cut.board}", ticket_for(cut)) }
-  }
-
-  db
-}
 
 fn shortages_in(db: State) -> List<Shortage> { shortages(db, 1, planning.layout_of(db, 1)) }
 
@@ -239,27 +183,8 @@ fn supplied_by_release(db: State, number: Int, line: Shortage) -> Int {
   line.count - missing(after, line.part_id)
 }
 
-// Confirms each cut at the saw by itself, and returns the length and number of each board that's
-// then on the rack for this line to use.
-fn usable_leftovers(db: State, line: Shortage) -> List<(Int, Int)> {
-  is_seat = db.parts.get(line.part_id)?.is_seat == true
-  var found = List<(Int, Int)>()
-  for _, ticket in tickets.standing(db) {
-    var after = copy db, tx = saved_state.fake_tx("tom", Moment.epoch())
-    pieces.record_cut(edit after, edit tx, ticket)
-    board = after.boards.get(ticket.cut.board) else panic("it has just been cut")
-    may_use = board.is_on_rack and board.stock == line.stock and (is_seat or not board.is_reserved)
-    if may_use and board.remainder >= line.length {
-      found.push((board.remainder, ticket.cut.board))
-    }
-  }
-
-  found
-}
-
 // What NOTES.md says that a line should give as its reason.
 fn plain_reason(db: State, line: Shortage) -> Obstacle {
-  if usable_leftovers(db, line).min() is some((length, number)) { return :at_saw(number, length) }
   layout = planning.layout_of(db, 1)
   is_seat = db.parts.get(line.part_id)?.is_seat == true
   of_its_stock =
@@ -283,7 +208,7 @@ fn plain_reason(db: State, line: Shortage) -> Obstacle {
 test "each line gives the right reason, and advice that does what it says" (seed: u32) {
   var chance = random.new(seed)
   for _ in 0..50 {
-    db = drawn_workshop(edit chance)
+    db = planning.drawn_workshop(edit chance)
     for line in shortages_in(db) { expect line.obstacle == plain_reason(db, line) }
   }
 }
@@ -361,7 +286,7 @@ test "the reason that a piece has no board can all be read on a phone" with test
   })
 }
 
-test "a piece that fits the leftover of a board at the saw is told so" with test_tabs {
+test "a piece that fits the leftover of a board at the saw is drawn in it" with test_tabs {
   play(() => {
     (foreman, tom) = (signed_in("admin"), joined("tom"))
     _ = list_boards(foreman, "4000")
@@ -370,11 +295,8 @@ test "a piece that fits the leftover of a board at the saw is told so" with test
     foreman.send(Server.parts.add(job, Order { ..rails(500), name: "Block" }))
     foreman.send(Server.parts.add(job, Order { ..rails(3200), name: "Back" }))
     tab = foreman.open_tab("/jobs/{job}")
-    expect tab.texts(css(".shortages small")) == [
-      "No Oak 32 × 280 that's left is long enough.",
-      "B1 is at the saw, and will leave 3097 mm.",
-    ]
-    expect plan_in_words(foreman, job).is_empty()
+    expect tab.texts(css(".shortages small")) == ["No Oak 32 × 280 that's left is long enough."]
+    expect tab.texts(css(".sum")) == ["500 in pieces + 3 in saw cuts + 2594 left = 3097 mm"]
     tom.send(Server.sawing.confirm(ticket))
     expect plan_in_words(foreman, job) == ["B1: 500+3, keep 2594"]
   })

@@ -4,6 +4,7 @@ import ../share/timber { Stock }
 import ./planner { Need }
 import ./planning { Layout }
 import ./state { Board, State }
+import ./tickets
 
 // A reserved board on the rack. `spare` is what the job's seats leave of it.
 pub data Room { board: Int, stock: Stock, spare: Int }
@@ -14,7 +15,7 @@ pub fn Room.would_take(self, need: Need) -> Bool {
 
 // The least room comes first, and then the lower number.
 pub fn reserved_rooms(db: State, layout: Layout) -> List<Room> {
-  leftovers = Map.of(layout.cuts + layout.at_saw, cut => (cut.board, cut.leftover))
+  leftovers = Map.of(layout.at_saw + layout.cuts, cut => (cut.board, cut.leftover))
   var rooms = List<Room>()
   for row in db.boards.all() {
     (number, board) = (row.key(), row.value())
@@ -50,9 +51,8 @@ pub fn advice(
     if hopeful.is_empty() { continue }
     trials += 1
     released = with_released(db, room.board)
-    layout = planning.layout_of(released, job)
-    if is_contested(released, layout, room.board) { continue }
-    after = count_by_part(layout.unplaced)
+    if is_contested(db, released, room.board) { continue }
+    after = count_by_part(planning.layout_of(released, job).unplaced)
     if after.any((id, count) => count > (before.get(id) else 0)) { continue }
     for Need { part_id, .. } in hopeful {
       invariant every id, release in advised { is_as_promised(db, job, id, release) }
@@ -88,9 +88,10 @@ fn with_released(db: State, number: Int) -> State {
 
 // A release can allow a refused cut at the saw again. That can't be counted on if another joiner
 // has taken its board or its pieces since.
-fn is_contested(db: State, layout: Layout, board: Int) -> Bool {
-  on_board = layout.at_saw.filter(cut => cut.board == board)
-  on_board.size > 1 or on_board.any(cut => planning.overdrawn_piece(db, cut) is not none)
+fn is_contested(db: State, released: State, board: Int) -> Bool {
+  on_board = planning.cuts_at_saw(released).filter(cut => cut.board == board)
+  allowed_again = on_board.filter(cut => tickets.objection(db, cut) is not none)
+  allowed_again.any(cut => on_board.size > 1 or planning.overdrawn_piece(released, cut) is not none)
 }
 
 fn count_by_part(needs: [Need]) -> Map<Text, Int> {

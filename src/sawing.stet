@@ -66,11 +66,16 @@ export mutation take_board(edit db: State, edit tx: Tx, seen: Seen<Cut>) {
   claim if succeeds { db.tickets.row(tx.user_id)?.cut == seen.value }
   claim if succeeds { tickets.can_be_made(old db, seen.value) }
 
-  // A joiner who has no board at the saw can take any cut from an open job's plan.
+  // Nobody else could confirm a cut of that board.
+  claim if succeeds {
+    every held in planning.cuts_at_saw(old db) { held.board != seen.value.board }
+  }
+
+  // A joiner who has no board at the saw can take any cut from a plan, unless it waits.
   spec is_free = (old db).tickets.row((old tx).user_id) is none
-  spec is_open = (old db).jobs.row(seen.value.job)?.is_closed == false
+  spec is_ready = (old db).boards.row(seen.value.board)?.remainder == seen.value.board_length
   claim if planning.layout_of(old db, seen.value.job) returns layout {
-    if is_free and is_open and layout.cuts.has(seen.value) { succeeds }
+    if is_free and is_ready and layout.cuts.has(seen.value) { succeeds }
   }
 
   if db.tickets.get(tx.user_id) is some(held) {
@@ -79,11 +84,15 @@ export mutation take_board(edit db: State, edit tx: Tx, seen: Seen<Cut>) {
     )
   }
 
+  mark = timber.mark(seen.value.board)
+  planned = planning.layout_of(db, seen.value.job).cuts
+  if planned.has(seen.value) and planning.waits(db, seen.value) {
+    fail calls.invalid("{mark} isn't {seen.value.board_length} mm yet. Another cut comes first.")
+  }
+
   check_can_cut(db, seen.value)
-  replanned =
-    "The plan for {timber.mark(seen.value.board)} has changed since it was shown. Look at it again."
-  cut = planning.layout_of(db, seen.value.job).cuts.first_where(it => it.board == seen.value.board)
-    else fail calls.invalid(replanned)
+  replanned = "The plan for {mark} has changed since it was shown. Look at it again."
+  cut = planned.first_where(it => it.board == seen.value.board) else fail calls.invalid(replanned)
   seen.check_unchanged(cut, replanned)
   id = tx.new_id()
   db.tickets.put(tx.user_id, Ticket { id, cut, taken_at: tx.now })

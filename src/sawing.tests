@@ -1,11 +1,14 @@
 import calls { Edit }
 import tasks
 import test_tabs { css }
+import time
 import server/scenarios { TestClient, becomes_true, kill, start, wait }
 import ../share/cuts { CutPiece }
+import ../share/timber { Length }
 import ./account { joined, signed_in }
 import ./boards { board_now, reserve }
-import ./interruptions { set_rails }
+import ./interruptions { going_on, set_rails }
+import ./jobs { Details, job_now }
 import ./main { play }
 import ./parts { Order, first_part, job_of, rails, seats }
 import ./people { invited }
@@ -27,6 +30,26 @@ pub fn take_to_saw(joiner: TestClient, job: Int, board: Int) -> Text {
 
 pub fn cut_board(joiner: TestClient, job: Int, board: Int) {
   joiner.send(Server.sawing.confirm(take_to_saw(joiner, job, board)))
+}
+
+// Gives each joiner a job of one rail, and B1 at the saw for it. Returns their tickets' ids. They
+// can only all take it because each job is closed for a while, and so its cut is refused.
+pub fn share_board(foreman: TestClient, joiners: [TestClient], length: Length) -> List<Text> {
+  var ids = List<Text>(), closed = List<Int>()
+  for joiner in joiners {
+    job = job_of(foreman, [rails(length)])
+    ids.push(take_to_saw(joiner, job, 1))
+    _ = going_on(
+      accepted => foreman.send(Server.jobs.set_closed(job_now(foreman, job), true, accepted))
+    )
+    closed.push(job)
+  }
+
+  for job in closed {
+    foreman.send(Server.jobs.set_closed(job_now(foreman, job), false))
+  }
+
+  ids
 }
 
 test "a board at the saw leaves the job's plan with its pieces, until it's put back" {
@@ -112,10 +135,9 @@ test "a cut is refused if another joiner has shortened the board, even if it wou
   play(() => {
     (foreman, tom, ann) = (signed_in("admin"), joined("tom"), joined("ann"))
     _ = list_boards(foreman, "4000")
-    (toms_job, anns_job) = (job_of(foreman, [rails(900)]), job_of(foreman, [rails(500)]))
-    old_plan = Seen.of(shown_cut(tom, toms_job, 1))
-    ticket = take_to_saw(tom, toms_job, 1)
-    cut_board(ann, anns_job, 1)
+    [ticket, anns_ticket] = share_board(foreman, [copy tom, copy ann], 500) else panic("one each")
+    old_plan = Seen.of(tom.send(Server.sawing.mine())?.cut else panic("he has taken it"))
+    ann.send(Server.sawing.confirm(anns_ticket))
 
     refusal = "ann has shortened B1 to 3497 mm since this plan was shown."
     expect tom.send(Server.sawing.confirm(ticket)) fails e and e.message == refusal
@@ -129,9 +151,10 @@ test "the refusal names whoever cut the board last" {
     (foreman, tom) = (signed_in("admin"), joined("tom"))
     _ = list_boards(foreman, "4000")
     cut_board(joined("ann"), job_of(foreman, [rails(500)]), 1)
-    ticket = take_to_saw(tom, job_of(foreman, [rails(500)]), 1)
-    cut_board(joined("bo"), job_of(foreman, [rails(500)]), 1)
-    expect tom.send(Server.sawing.confirm(ticket)) fails e and e.message.starts_with("bo has")
+    bo = joined("bo")
+    ids = share_board(foreman, [copy tom, copy bo], 500)
+    bo.send(Server.sawing.confirm(ids[1]))
+    expect tom.send(Server.sawing.confirm(ids[0])) fails e and e.message.starts_with("bo has")
   })
 }
 
@@ -165,7 +188,7 @@ test "of four joiners who confirm cuts of one board at once, one succeeds" {
     foreman = signed_in("admin")
     _ = list_boards(foreman, "4000")
     joiners = ["ann", "bo", "cy", "di"].map(name => joined(name))
-    ids = joiners.map(joiner => take_to_saw(joiner, job_of(foreman, [rails(500)]), 1))
+    ids = share_board(foreman, joiners, 500)
     replies = simulate(only: [], () => {
       tasks.map_index(4, i => joiners[i].post_call(Server.sawing.confirm(ids[i])))
     })
@@ -183,6 +206,30 @@ test "of two joiners who take the same cut at once, one gets it" {
     replies = simulate(only: [], () => tasks.map(joiners, joiner => joiner.post_call(taking)))
     has_it = joiners.map(joiner => joiner.send(Server.sawing.mine()) is not none)
     expect has_it.count(it => it) == 1 and replies.map(reply => reply.status() < 300) == has_it
+  })
+}
+
+test "if two jobs' cuts of one board are taken at once, just as their order changes, at most one is" {
+  play(() => {
+    (foreman, joiners) = (signed_in("admin"), [joined("ann"), joined("bo")])
+    _ = list_boards(foreman, "4000")
+    (first, second) = (job_of(foreman, [rails(3000)]), job_of(foreman, [rails(2000)]))
+    was = job_now(foreman, second).value.details
+    urgent = Details { ..was, due: time.Date.parse("2027-03-02") }
+    anns = Seen.of(shown_cut(foreman, first, 1))
+    _ = foreman.send(Server.jobs.update(second, Edit.of(was, urgent)))
+    shown = [anns, Seen.of(shown_cut(foreman, second, 1))]
+    replies = simulate(only: [], () => {
+      tasks.map_index(3, i => if i < 2 {
+        joiners[i].post_call(Server.sawing.take_board(shown[i]))
+      } else {
+        foreman.post_call(Server.jobs.update(second, Edit.of(urgent, was)))
+      })
+    })
+
+    has_it = joiners.map(joiner => joiner.send(Server.sawing.mine()) is not none)
+    expect has_it.count(it => it) <= 1
+      and replies.map(reply => reply.status() < 300) == has_it + [true]
   })
 }
 
@@ -278,15 +325,9 @@ test "a joiner who is beaten to a board is told by whom, and gets a new plan" wi
   play(() => {
     foreman = signed_in("admin")
     _ = list_boards(foreman, "2000")
-    tom = joined("tom").open_tab("/jobs/{job_of(foreman, [rails(900)])}")
-    ann = joined("ann").open_tab("/jobs/{job_of(foreman, [rails(500)], "All Saints")}")
-    expect becomes_true(5s, () => tom.has_text(css(".cut"), "Also in the plan for All Saints."))
-    tom.click("Take B1 to the saw")
-    expect becomes_true(
-      5s,
-      () => ann.is_visible("This board is at the saw with tom, for another job."),
-    )
-    ann.click("Take B1 to the saw")
+    joiners = [joined("tom"), joined("ann")]
+    _ = share_board(foreman, joiners, 500)
+    (tom, ann) = (joiners[0].open_tab("/saw"), joiners[1].open_tab("/saw"))
 
     // Tom's page would hide the button as soon as Ann confirmed. So he presses first, on a slow
     // connection, and her request overtakes his.
@@ -298,7 +339,7 @@ test "a joiner who is beaten to a board is told by whom, and gets a new plan" wi
     expect tom.has_text(css(".alert"), "ann has shortened B1 to 1497 mm since this plan was shown.")
     expect not tom.is_visible("Confirm the cut")
     tom.click("Put it back and see the new plan")
-    expect tom.texts(css(".yield")) == ["1 × Rail 900. 594 mm goes back on the rack."]
+    expect tom.texts(css(".yield")) == ["1 × Rail 500. 994 mm goes back on the rack."]
   })
 }
 
@@ -348,11 +389,11 @@ test "a joiner who takes a board just as it's shortened doesn't get a cut that t
     (foreman, tom, ann) = (signed_in("admin"), joined("tom"), joined("ann"))
     _ = list_boards(foreman, "2000")
     tab = tom.open_tab("/jobs/{job_of(foreman, [rails(900)])}")
-    anns_ticket = take_to_saw(ann, job_of(foreman, [rails(500)]), 1)
-    wait(5s)
     tab.set_network(:late_request(2s))
     tab.click("Take B1 to the saw")
-    ann.send(Server.sawing.confirm(anns_ticket))
+    urgent = jobs.add_job(foreman, due: "2027-03-02")
+    foreman.send(Server.parts.add(urgent, rails(500)))
+    cut_board(ann, urgent, 1)
     tab.set_network(:ok)
     wait(3s)
     expect tab.screen().contains("ann has shortened B1 to 1497 mm since this plan was shown.")

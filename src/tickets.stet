@@ -83,8 +83,13 @@ pub fn standing(db: State) -> Map<Text, Ticket> {
 // The board is on the rack as the cut shows it, and an open job needs all of the pieces.
 pub spec fn can_be_made(db: State, cut: Cut) -> Bool {
   db.boards.row(cut.board) is some(board)
-    and board.is_on_rack
     and board.remainder == cut.board_length
+    and suits_board(db, board, cut)
+}
+
+// All that a cut needs, apart from its board's length.
+pub spec fn suits_board(db: State, board: Board, cut: Cut) -> Bool {
+  board.is_on_rack
     and board.stock == cut.stock
     and db.jobs.row(cut.job)?.is_closed == false
     and not cut.pieces.is_empty()

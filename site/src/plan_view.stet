@@ -1,7 +1,6 @@
 // A job's cutting plan: each board drawn with its cuts, after any pieces that have no board.
 import calls
 import icons { Icon }
-import locale
 import router
 import widgets/dialog
 import widgets/relative_time { RelativeTime }
@@ -50,10 +49,6 @@ view ShortageRow(shortage: Shortage) {
         match shortage.obstacle {
           :no_stock => "There's no {@stock} on the rack."
           :too_short => "No {@stock} that's left is long enough."
-          :at_saw(board, leftover) => {
-            <a href="/boards/{board}">{timber.mark(board)}</a>
-            " is at the saw, and will leave {leftover} mm."
-          }
           :only_reserved => "Only reserved boards have room."
           :reserved(release) => {
             share = if shortage.count == 1 {
@@ -124,15 +119,5 @@ view CutCard(planned: PlannedCut, scale: Int, on.take: calls.Seen<Cut>) {
       <p class="yield">"{pieces_words(@cut.pieces)}. {leftover_words(@cut)}"</p>
       <LengthSum pieces={@cut.pieces} leftover={@cut.leftover} length={@cut.board_length}/>
     </footer>
-    if not planned.sawyers.is_empty() {
-      <p class="status danger">
-        "This board is at the saw with {locale.list(planned.sawyers)}, for another job."
-      </p>
-    }
-    if not planned.rivals.is_empty() {
-      <p class="status warning">
-        "Also in the plan for {locale.list(planned.rivals)}. The first cut to be confirmed gets it."
-      </p>
-    }
   </article>
 }

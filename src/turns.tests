@@ -1,0 +1,129 @@
+// How jobs share the rack, as the foreman and the joiners see it.
+import calls { Edit, Seen }
+import time
+import server/scenarios { TestClient }
+import ./account { joined, signed_in }
+import ./jobs { Details, add_job, job_now }
+import ./main { play }
+import ./parts { Order, job_of, rails, seats }
+import ./plans { plan_in_words }
+import ./rack { list_boards }
+import ./sawing { share_board, shown_cut, take_to_saw }
+
+with scenarios
+
+pub const chapel = 1
+pub const nave = 2
+
+// Chapel has the lower number, but Nave is due first.
+pub fn enter_jobs(foreman: TestClient, for_chapel: [Order], for_nave: [Order]) {
+  _ = (add_job(foreman, "Chapel", due: "2027-06-01"), add_job(foreman, "Nave", due: "2027-03-01"))
+  for order in for_chapel { foreman.send(Server.parts.add(chapel, order)) }
+  for order in for_nave { foreman.send(Server.parts.add(nave, order)) }
+}
+
+// There are six reserved boards, and each job needs six seats.
+pub fn enter_seats(foreman: TestClient) {
+  _ = list_boards(foreman, "6x3900", is_reserved: true)
+  enter_jobs(foreman, [seats(1800, 6)], [seats(3600, 6)])
+}
+
+pub fn bring_chapel_forward(foreman: TestClient) {
+  was = job_now(foreman, chapel).value.details
+  now = Details { ..was, due: time.Date.parse("2027-03-01") }
+  _ = foreman.send(Server.jobs.update(chapel, Edit.of(was, now)))
+}
+
+// How many pieces each job has no board for, in the order that the jobs are listed.
+pub fn lacking(client: TestClient) -> List<(Text, Int)> {
+  client.send(Server.jobs.list()).map(it => (Text(it.heading.details.name), it.unplaced))
+}
+
+const two_seats_each: List<Text> = [1, 2, 3].map(n => "B{n}: 1800+3 1800+3, scrap 294")
+
+test "the job that's due first gets the boards, until it's closed" {
+  play(() => {
+    foreman = signed_in("admin")
+    enter_seats(foreman)
+    expect plan_in_words(foreman, nave) == [1, 2, 3, 4, 5, 6].map(n => "B{n}: 3600+3, scrap 297")
+    expect lacking(foreman) == [("Nave", 0), ("Chapel", 6)]
+    foreman.send(Server.jobs.set_closed(job_now(foreman, nave), true))
+    expect plan_in_words(foreman, chapel) == two_seats_each
+      and plan_in_words(foreman, nave).is_empty()
+  })
+}
+
+test "of two jobs that are due together, the lower number goes first" {
+  play(() => {
+    foreman = signed_in("admin")
+    enter_seats(foreman)
+    bring_chapel_forward(foreman)
+    expect plan_in_words(foreman, chapel) == two_seats_each
+    expect plan_in_words(foreman, nave) == [4, 5, 6].map(n => "B{n}: 3600+3, scrap 297")
+    expect lacking(foreman) == [("Chapel", 0), ("Nave", 3)]
+  })
+}
+
+test "a cut from an earlier job's leftover can't be taken until the board is that long" {
+  play(() => {
+    (foreman, tom, ann) = (signed_in("admin"), joined("tom"), joined("ann"))
+    _ = list_boards(foreman, "4800")
+    enter_jobs(foreman, [rails(900)], [seats(3600)])
+    rail = shown_cut(ann, chapel, 1)
+    expect (rail.board_length, rail.leftover, rail.keeps_leftover) == (1197, 294, false)
+    refusal = "B1 isn't 1197 mm yet. Another cut comes first."
+    for client in [copy foreman, copy ann] {
+      expect take_to_saw(client, chapel, 1) fails e and e.message == refusal
+    }
+
+    ticket = take_to_saw(tom, nave, 1)
+    expect take_to_saw(ann, chapel, 1) fails e and e.message == refusal
+    tom.send(Server.sawing.confirm(ticket))
+    ann.send(Server.sawing.take_board(Seen.of(rail)))
+  })
+}
+
+test "an earlier job's leftover doesn't count if it's scrap, and stays reserved if it was" {
+  play(() => {
+    foreman = signed_in("admin")
+    (tally, is_reserved) = each(("3800", false), ("4800", true))
+    _ = list_boards(foreman, tally, is_reserved: is_reserved)
+    enter_jobs(foreman, [rails(150)], [seats(3600)])
+    expect lacking(foreman) == [("Nave", 0), ("Chapel", 1)]
+  })
+}
+
+test "a cut at the saw keeps its board against a job that's due sooner" {
+  play(() => {
+    (foreman, tom) = (signed_in("admin"), joined("tom"))
+    _ = list_boards(foreman, "4000")
+    enter_jobs(foreman, [seats(3600)], [])
+    old_plan = Seen.of(shown_cut(tom, chapel, 1))
+    ticket = take_to_saw(tom, chapel, 1)
+    for order in [rails(3000), rails(350)] { foreman.send(Server.parts.add(nave, order)) }
+    expect tom.send(Server.sawing.mine())?.objection is none
+    expect plan_in_words(foreman, nave) == ["B1: 350+3, scrap 44"]
+    expect lacking(foreman) == [("Nave", 1), ("Chapel", 0)]
+
+    tom.send(Server.sawing.put_back(none, ticket))
+    expect plan_in_words(foreman, nave) == ["B1: 3000+3 350+3, keep 644"]
+    expect lacking(foreman) == [("Nave", 0), ("Chapel", 1)]
+    expect tom.send(Server.sawing.take_board(old_plan)) fails e
+      and e.message == "The plan for B1 has changed since it was shown. Look at it again."
+  })
+}
+
+test "nothing of a board counts while two joiners could each confirm a cut of it" {
+  play(() => {
+    (foreman, tom, ann) = (signed_in("admin"), joined("tom"), joined("ann"))
+    _ = list_boards(foreman, "4000")
+    ids = share_board(foreman, [copy tom, copy ann], 500)
+    job = job_of(foreman, [rails(900)])
+    expect plan_in_words(foreman, job).is_empty()
+
+    // Tom still has it at the saw, but his cut is refused now, and his rail is planned again.
+    ann.send(Server.sawing.confirm(ids[1]))
+    expect plan_in_words(foreman, 1) == ["B1: 500+3, keep 2994"]
+    expect plan_in_words(foreman, job) == ["B1: 900+3, keep 2091"]
+  })
+}
