@@ -5,7 +5,7 @@ import server/backend { Staff, User }
 import ./access
 import ./interruptions
 import ./parts { ListedPart }
-import ./planning
+import ./planning { Layout }
 import ./state { Job, State, Title }
 
 // What the foreman types.
@@ -19,25 +19,28 @@ fn JobHeading.new(number: Int, job: Job) -> JobHeading {
   JobHeading { number, details: Details(job), is_closed: job.is_closed }
 }
 
-// The counts are of pieces. `unplaced` is how many the plan has no board for.
-pub data JobSummary { heading: JobHeading, ordered: Int, cut: Int, unplaced: Int }
+// The counts are of pieces. `unplaced` is how many the plan has no board for, and `waiting` how
+// many it has in leftovers that aren't on the rack yet.
+pub data JobSummary { heading: JobHeading, ordered: Int, cut: Int, unplaced: Int, waiting: Int }
 
 // The jobs come in the order that they take their turns.
 export query list(_: User, db: State) -> List<JobSummary> {
-  layouts = Map.of(planning.all_layouts(db), layout => (layout.job, copy layout))
+  var layouts = Map<Int, Layout>()
+  for layout in take planning.all_layouts(db) { layouts[layout.job] = layout }
   headings = db.jobs.all().map(row => JobHeading(row.key(), row.value()))
   headings
     .sorted_by(it => planning.turn_key(it.number, it.details.due))
-    .map(heading => summarize(db, heading, layouts.get(heading.number)?.unplaced.size else 0))
+    .map(it => summarize(db, it, layouts.get(it.number) else Layout { job: it.number }))
 }
 
-fn summarize(db: State, heading: JobHeading, unplaced: Int) -> JobSummary {
+fn summarize(db: State, heading: JobHeading, layout: Layout) -> JobSummary {
   listed = db.parts.all_with_key(it => it.job, heading.number).values()
   JobSummary {
     heading,
     ordered: listed.sum(part => Int(part.quantity)),
     cut: listed.sum(part => Int(part.cut_count)),
-    unplaced,
+    unplaced: layout.unplaced.size,
+    waiting: layout.cuts.sum(cut => if planning.waits(db, cut) { cut.pieces.size } else { 0 }),
   }
 }
 

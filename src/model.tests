@@ -281,6 +281,8 @@ fn Model.expect_same(self, crew: Crew) {
 
   for job in 0..2 {
     expect plan_in_words(crew.foreman, job + 1) == @plan(job).map(cut => @in_words(cut))
+    expect crew.foreman.send(Server.plans.of_job(job + 1)).cuts.map(it => it.wait is none)
+      == @plan(job).map(cut => cut.from == @boards[cut.board].length)
   }
 
   for who, ticket in @tickets {

@@ -10,7 +10,16 @@ import ./releases { Release, Room }
 import ./state { State, Ticket }
 import ./tickets
 
-pub data PlannedCut { cut: Cut, place: Text, is_reserved: Bool }
+pub data NamedJob { key number: Int, name: Text }
+
+fn NamedJob.new(db: State, number: Int) -> NamedJob {
+  NamedJob { number, name: access.job(db, number).name }
+}
+
+// Whose cut comes just before one that waits for its leftover.
+pub type Wait = for_job(NamedJob) | for_joiner(Text)
+
+pub data PlannedCut { cut: Cut, place: Text, is_reserved: Bool, wait: Wait? }
 
 // A cut of this job's that someone has taken to the saw.
 pub data AtSaw {
@@ -61,10 +70,12 @@ export query of_job(user: User, db: State, job: Int) -> Plan {
 
   _ = access.job(db, job)
   layouts = planning.all_layouts(db)
-  layout = layouts.first_where(it => it.job == job) else return Plan {}
+  turn = layouts.find_where(it => it.job == job) else return Plan {}
+  layout = layouts[turn]
   standing = tickets.standing(db)
+  waits = waits_by_board(db, standing, layouts[..turn])
   Plan {
-    cuts: layout.cuts.map(cut => planned(db, cut)),
+    cuts: layout.cuts.map(cut => planned(db, cut, waits)),
     at_saw: at_saw(db, user, job, standing),
     shortages: shortages(db, job, layout),
   }
@@ -88,11 +99,25 @@ fn at_saw(db: State, user: User, job: Int, standing: Map<Text, Ticket>) -> List<
   found
 }
 
-fn planned(db: State, cut: Cut) -> PlannedCut {
+fn waits_by_board(db: State, standing: Map<Text, Ticket>, earlier: [Layout]) -> Map<Int, Wait> {
+  var waits = Map<Int, Wait>()
+  for joiner_id, ticket in standing {
+    waits[ticket.cut.board] = :for_joiner(account.name_of(db, joiner_id))
+  }
+
+  for layout in earlier {
+    job = NamedJob(db, layout.job)
+    for cut in layout.cuts { waits[cut.board] = :for_job(job) }
+  }
+
+  waits
+}
+
+fn planned(db: State, cut: Cut, waits: Map<Int, Wait>) -> PlannedCut {
   claim if succeeds { result.cut == cut }
 
   board = access.board(db, cut.board)
-  PlannedCut { cut, place: board.place, is_reserved: board.is_reserved }
+  PlannedCut { cut, place: board.place, is_reserved: board.is_reserved, wait: waits.get(cut.board) }
 }
 
 fn shortages(db: State, job: Int, layout: Layout) -> List<Shortage> {

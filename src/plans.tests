@@ -297,6 +297,8 @@ test "a piece that fits the leftover of a board at the saw is drawn in it" with 
     tab = foreman.open_tab("/jobs/{job}")
     expect tab.texts(css(".shortages small")) == ["No Oak 32 × 280 that's left is long enough."]
     expect tab.texts(css(".sum")) == ["500 in pieces + 3 in saw cuts + 2594 left = 3097 mm"]
+    expect tab.is_visible("Waits for tom, at the saw, whose cut will leave B1 at 3097 mm.")
+    expect tab.texts(css(".stats dd")) == ["0 of 3", "1", "0 mm", "1"]
     tom.send(Server.sawing.confirm(ticket))
     expect plan_in_words(foreman, job) == ["B1: 500+3, keep 2594"]
   })

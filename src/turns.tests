@@ -1,12 +1,13 @@
 // How jobs share the rack, as the foreman and the joiners see it.
 import calls { Edit, Seen }
+import test_tabs { css }
 import time
-import server/scenarios { TestClient }
+import server/scenarios { TestClient, becomes_true }
 import ./account { joined, signed_in }
 import ./jobs { Details, add_job, job_now }
 import ./main { play }
 import ./parts { Order, job_of, rails, seats }
-import ./plans { plan_in_words }
+import ./plans { NamedJob, Wait, plan_in_words }
 import ./rack { list_boards }
 import ./sawing { share_board, shown_cut, take_to_saw }
 
@@ -125,5 +126,64 @@ test "nothing of a board counts while two joiners could each confirm a cut of it
     ann.send(Server.sawing.confirm(ids[1]))
     expect plan_in_words(foreman, 1) == ["B1: 500+3, keep 2994"]
     expect plan_in_words(foreman, job) == ["B1: 900+3, keep 2091"]
+  })
+}
+
+fn waits_in(client: TestClient, job: Int) -> List<Wait?> {
+  client.send(Server.plans.of_job(job)).cuts.map(it => it.wait)
+}
+
+test "a cut waits for just the one before it, and each job is told how many of its pieces wait" {
+  play(() => {
+    foreman = signed_in("admin")
+    _ = list_boards(foreman, "4800, 2100")
+    enter_jobs(foreman, [rails(2050), rails(400, 2)], [seats(2500)])
+    _ = take_to_saw(joined("tom"), nave, 1)
+    foreman.send(Server.parts.add(nave, rails(2200)))
+    expect waits_in(foreman, nave) == [some(:for_joiner("tom"))]
+
+    _ = list_boards(foreman, "2200")
+    last = job_of(foreman, [rails(500)])
+    expect waits_in(foreman, nave) == [none]
+    expect waits_in(foreman, chapel) == [none, some(:for_joiner("tom"))]
+    expect waits_in(foreman, last) == [some(:for_job(NamedJob { number: chapel, name: "Chapel" }))]
+    expect foreman.send(Server.jobs.list()).map(it => it.waiting) == [0, 2, 1]
+  })
+}
+
+// ## Through the page
+
+test "a rail waits for Nave, then for Tom, and then Ann can take it" with test_tabs {
+  play(() => {
+    (foreman, tom, ann) = (signed_in("admin"), joined("tom"), joined("ann"))
+    _ = list_boards(foreman, "4800")
+    enter_jobs(foreman, [rails(900)], [seats(3600)])
+    (list, plan) = (ann.open_tab("/jobs"), ann.open_tab("/jobs/{chapel}"))
+    expect list.texts(css("li .badge")) == ["Ready to cut", "1 piece waits"]
+    expect plan.texts(css(".sum")) == ["900 in pieces + 3 in saw cuts + 294 left = 1197 mm"]
+    expect plan.texts(css(".yield")) == ["1 × Rail 900. 294 mm is scrap."]
+    expect plan.texts(css(".cut .status"))
+      == ["Waits for Nave, whose cut will leave B1 at 1197 mm."]
+    expect not plan.is_visible("Take B1 to the saw")
+
+    ticket = take_to_saw(tom, nave, 1)
+    expect becomes_true(5s, () => plan.has_text(css(".cut .status"), "Waits for tom, at the saw"))
+    tom.send(Server.sawing.confirm(ticket))
+    expect becomes_true(5s, () => plan.count(css(".cut .status")) == 0)
+    expect becomes_true(5s, () => list.texts(css("li .badge")) == ["All cut", "Ready to cut"])
+    plan.click("Take B1 to the saw")
+    expect plan.texts(css("h1")) == ["B1 · Oak 32 × 280 · 1197 mm"]
+  })
+}
+
+test "a job that lacks a board says so, and not how many of its pieces wait" with test_tabs {
+  play(() => {
+    foreman = signed_in("admin")
+    _ = list_boards(foreman, "4800")
+    enter_jobs(foreman, [rails(500, 2)], [seats(3600)])
+    tab = foreman.open_tab("/jobs")
+    expect tab.texts(css("li .badge")) == ["Ready to cut", "2 pieces wait"]
+    foreman.send(Server.parts.add(chapel, rails(400)))
+    expect becomes_true(5s, () => tab.texts(css("li .badge")) == ["Ready to cut", "No board for 1"])
   })
 }

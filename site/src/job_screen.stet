@@ -65,13 +65,14 @@ view JobScreen(number: Int, edit tab: JobTab = :plan) at "/jobs/{number}" in Wor
 }
 
 view JobTotals(listed: List<ListedPart>, plan: Plan) {
+  live boards = Set.of(plan.cuts.map(it => it.cut.board) + plan.at_saw.map(it => it.board))
   live scrap = plan.cuts.filter(it => not it.cut.keeps_leftover).sum(it => it.cut.leftover)
 
   <dl class="stats">
     <Stat label="Pieces cut">
       "{listed.sum(part => part.cut_count)} of {listed.sum(part => Int(part.order.quantity))}"
     </Stat>
-    <Stat label="Boards to cut">"{plan.cuts.size + plan.at_saw.size}"</Stat>
+    <Stat label="Boards to cut">"{@boards.size}"</Stat>
     <Stat label="Scrap in the plan">"{@scrap} mm"</Stat>
     <Stat label="Pieces with no board">"{plan.shortages.sum(it => it.count)}"</Stat>
   </dl>

@@ -56,6 +56,10 @@ view JobCard(summary: JobSummary) {
       </span>
       if summary.unplaced > 0 {
         <span class="badge danger end">"No board for {summary.unplaced}"</span>
+      } else if summary.waiting > 0 {
+        <span class="badge warning end">
+          {summary.waiting.with_noun("piece waits", "pieces wait")}
+        </span>
       } else if summary.cut < summary.ordered {
         <span class="badge end">"Ready to cut"</span>
       } else if summary.ordered > 0 {

@@ -11,5 +11,5 @@
 .shortages h2 { display: flex; align-items: center; gap: 0.5rem; font-size: 1rem }
 .shortages small { white-space: normal }
 
-.cut .status { align-items: baseline; white-space: normal }
+.cut .status { align-items: baseline; white-space: normal; overflow-wrap: anywhere }
 .at-saw { padding-block: 0.25rem; border-inline-start: 4px solid var(--primary) }

@@ -6,7 +6,7 @@ import widgets/dialog
 import widgets/relative_time { RelativeTime }
 import ../../share/cuts { Cut }
 import ../../share/timber
-import ../../src/plans { AtSaw, Plan, PlannedCut, Shortage }
+import ../../src/plans { AtSaw, Plan, PlannedCut, Shortage, Wait }
 import ../../src/sawing
 import ./cut_drawing { CutDrawing, LengthSum, leftover_words, pieces_words }
 import ./layout { ReservedBadge }
@@ -109,15 +109,31 @@ view CutCard(planned: PlannedCut, scale: Int, on.take: calls.Seen<Cut>) {
         if not planned.place.is_blank() { " · {planned.place}" }
       </p>
       if planned.is_reserved { <ReservedBadge/> }
-      <button class="end" aria-label="Take {@mark} to the saw" on.click={on.take(@decision.seen)}>
-        "Take to the saw"
-        <Icon name={icons.arrow_right}/>
-      </button>
+      if planned.wait is none {
+        <button class="end" aria-label="Take {@mark} to the saw" on.click={on.take(@decision.seen)}>
+          "Take to the saw"
+          <Icon name={icons.arrow_right}/>
+        </button>
+      }
     </header>
+    if planned.wait is some(wait) { <WaitNote wait={wait} cut={@cut}/> }
     <CutDrawing cut={@cut} scale={scale} is_reserved={planned.is_reserved}/>
     <footer>
       <p class="yield">"{pieces_words(@cut.pieces)}. {leftover_words(@cut)}"</p>
       <LengthSum pieces={@cut.pieces} leftover={@cut.leftover} length={@cut.board_length}/>
     </footer>
   </article>
+}
+
+view WaitNote(wait: Wait, cut: Cut) {
+  <p class="status warning">
+    <span>
+      "Waits for "
+      match wait {
+        :for_job(job) => <a href="/jobs/{job.number}">{job.name}</a>
+        :for_joiner(name) => "{name}, at the saw"
+      }
+      ", whose cut will leave {timber.mark(cut.board)} at {cut.board_length} mm."
+    </span>
+  </p>
 }
