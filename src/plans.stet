@@ -63,9 +63,9 @@ export query of_job(user: User, db: State, job: Int) -> Plan {
     }
   }
 
-  // Releasing a board that it suggests supplies what it says, and costs the job no other piece.
+  // Releasing a board that it suggests supplies what it says, and costs no job a piece.
   claim if succeeds {
-    every line in result.shortages { is_sound(line, db, job) }
+    every line in result.shortages { is_sound(line, db) }
   }
 
   _ = access.job(db, job)
@@ -77,7 +77,7 @@ export query of_job(user: User, db: State, job: Int) -> Plan {
   Plan {
     cuts: layout.cuts.map(cut => planned(db, cut, waits)),
     at_saw: at_saw(db, user, job, standing),
-    shortages: shortages(db, job, layout),
+    shortages: shortages(db, layouts, turn),
   }
 }
 
@@ -120,17 +120,19 @@ fn planned(db: State, cut: Cut, waits: Map<Int, Wait>) -> PlannedCut {
   PlannedCut { cut, place: board.place, is_reserved: board.is_reserved, wait: waits.get(cut.board) }
 }
 
-fn shortages(db: State, job: Int, layout: Layout) -> List<Shortage> {
+fn shortages(db: State, layouts: [Layout], turn: Int) -> List<Shortage> {
+  proved require layouts == planning.all_layouts(db)
   claim if succeeds {
-    every line in result { is_sound(line, db, job) }
+    every line in result { is_sound(line, db) }
   }
 
+  layout = layouts[turn]
   if layout.unplaced.is_empty() { return [] }
   var counts = Map<Need, Int>()
   for need in layout.unplaced { counts.get_or_insert(need, 0) += 1 }
   on_rack = Set.of(db.boards.all().values().filter(it => it.is_on_rack).map(it => it.stock))
-  rooms = releases.reserved_rooms(db, layout)
-  advice = releases.advice(db, job, counts.keys(), rooms, releases.trial_limit(db, job))
+  rooms = releases.reserved_rooms(db, layouts[..turn], layout)
+  advice = releases.advice(db, layouts, counts.keys(), rooms, releases.trial_limit(db, layouts))
   counts.map((need, count) => Shortage {
     part_id: need.part_id,
     name: access.part(db, need.part_id).name,
@@ -154,6 +156,6 @@ fn obstacle_to(
 
 // ## What the claims mean
 
-spec fn is_sound(line: Shortage, db: State, job: Int) -> Bool {
-  if line.obstacle is :reserved(release) { releases.is_as_promised(db, job, line.part_id, release) }
+spec fn is_sound(line: Shortage, db: State) -> Bool {
+  if line.obstacle is :reserved(release) { releases.is_as_promised(db, line.part_id, release) }
 }

@@ -6,8 +6,9 @@ import server/scenarios { TestClient, becomes_true }
 import ../share/timber { Wood }
 import ./account { joined, signed_in }
 import ./boards { board_now, reserve }
+import ./interruptions { going_on }
 import ./main { play }
-import ./parts { Order, job_of, rails, seats }
+import ./parts { Order, first_part, job_of, rails, seats }
 import ./pieces
 import ./planning { SomeBoard, SomePart, Steps, ticket_for }
 import ./rack { ash, list_boards, oak }
@@ -26,11 +27,11 @@ pub fn plan_in_words(client: TestClient, job: Int) -> List<Text> {
   })
 }
 
-fn obstacles(client: TestClient, job: Int) -> List<Obstacle> {
+pub fn obstacles(client: TestClient, job: Int) -> List<Obstacle> {
   client.send(Server.plans.of_job(job)).shortages.map(it => it.obstacle)
 }
 
-fn release_of(board: Int, count: Int) -> Obstacle { :reserved(Release { board, count }) }
+pub fn release_of(board: Int, count: Int) -> Obstacle { :reserved(Release { board, count }) }
 
 test "a plan follows the rack, and leaves out a board that's scrapped or reserved" {
   play(() => {
@@ -137,6 +138,34 @@ test "a release that allows a refused cut again is suggested, unless another joi
   })
 }
 
+test "nor is it suggested if a joiner has since taken that board for another job" {
+  play(() => {
+    foreman = signed_in("admin")
+    _ = list_boards(foreman, "4000")
+    job = job_of(foreman, [rails(1800)])
+    _ = take_to_saw(joined("tom"), job, 1)
+    reserve(foreman, 1)
+    _ = take_to_saw(joined("ann"), job_of(foreman, [seats(1500)]), 1)
+    expect obstacles(foreman, job) == [:only_reserved]
+  })
+}
+
+test "a board that's at the saw for a seat is suggested, even if the job needs fewer seats now" {
+  play(() => {
+    foreman = signed_in("admin")
+    _ = list_boards(foreman, "2x4000", is_reserved: true)
+    job = job_of(foreman, [seats(3000, 2), rails(900)])
+    _ = (take_to_saw(joined("tom"), job, 1), take_to_saw(joined("ann"), job, 2))
+    part = first_part(foreman, job)
+    lowering = Edit.of(part.order, seats(3000))
+    _ = going_on(accepted => {
+      _ = foreman.send(Server.parts.update(part.id, lowering, accepted))
+    })
+
+    expect obstacles(foreman, job) == [release_of(1, 1)]
+  })
+}
+
 fn pew_ends(quantity: Quantity) -> Order { Order { ..rails(900, quantity), name: "Pew end" } }
 
 test "a piece goes in the shortest leftover at the saw that isn't scrap" {
@@ -156,7 +185,12 @@ test "a piece goes in the shortest leftover at the saw that isn't scrap" {
 
 // ## On drawn workshops
 
-fn shortages_in(db: State) -> List<Shortage> { shortages(db, 1, planning.layout_of(db, 1)) }
+fn shortages_in(db: State, job: Int) -> List<Shortage> {
+  layouts = planning.all_layouts(db)
+  shortages(db, layouts, layouts.find_where(it => it.job == job) else panic("it's open"))
+}
+
+fn all_shortages(db: State) -> List<Shortage> { [1, 2, 3].flat_map(job => shortages_in(db, job)) }
 
 fn missing(lines: [Shortage], part_id: Str) -> Int {
   lines.filter(it => it.part_id == part_id).sum(it => it.count)
@@ -172,28 +206,33 @@ fn can_all_be_confirmed(db: State) -> Bool {
   true
 }
 
-// Releases the board, and returns how many of the line that supplies. It's 0 if any line loses, or
-// if the cuts at the saw are then at odds.
+// Releases the board, and returns how many of the line that supplies. It's 0 if any job's line
+// loses, or if the cuts at the saw are then at odds.
 fn supplied_by_release(db: State, number: Int, line: Shortage) -> Int {
   var released = copy db
   _ = released.boards.update(number, board => { board.is_reserved = false })
   if not can_all_be_confirmed(released) { return 0 }
-  (before, after) = (shortages_in(db), shortages_in(released))
+  (before, after) = (all_shortages(db), all_shortages(released))
   if after.any(it => it.count > missing(before, it.part_id)) { return 0 }
   line.count - missing(after, line.part_id)
 }
 
 // What NOTES.md says that a line should give as its reason.
-fn plain_reason(db: State, line: Shortage) -> Obstacle {
-  layout = planning.layout_of(db, 1)
+fn plain_reason(db: State, job: Int, line: Shortage) -> Obstacle {
+  layouts = planning.all_layouts(db)
+  turn = layouts.find_where(it => it.job == job) else panic("it's open")
+  ahead = layouts.flat_map(it => it.at_saw) + layouts[..turn].flat_map(it => it.cuts)
+  at_its_turn = planning.after_cuts(db, ahead)
   is_seat = db.parts.get(line.part_id)?.is_seat == true
   of_its_stock =
     db.boards.all().to_list().filter(((_, it)) => it.is_on_rack and it.stock == line.stock)
   var with_room = List<(Int, Int)>()
-  for (number, board) in of_its_stock {
-    cut = (layout.cuts + layout.at_saw).first_where(it => it.board == number)
-    room = cut?.leftover else board.remainder
-    if board.is_reserved and not is_seat and room >= line.length { with_room.push((room, number)) }
+  for (number, _) in of_its_stock {
+    board = at_its_turn.boards.get(number) else panic("no cut removes a board")
+    room = layouts[turn].cuts.first_where(it => it.board == number)?.leftover else board.remainder
+    if board.is_on_rack and board.is_reserved and not is_seat and room >= line.length {
+      with_room.push((room, number))
+    }
   }
 
   for (_, number) in with_room.sorted() {
@@ -209,7 +248,9 @@ test "each line gives the right reason, and advice that does what it says" (seed
   var chance = random.new(seed)
   for _ in 0..50 {
     db = planning.drawn_workshop(edit chance)
-    for line in shortages_in(db) { expect line.obstacle == plain_reason(db, line) }
+    for job in 1..=3 {
+      for line in shortages_in(db, job) { expect line.obstacle == plain_reason(db, job, line) }
+    }
   }
 }
 
@@ -230,10 +271,10 @@ test "only so many boards are tried, those with the least room first" {
   })
 
   db = planning.workshop(boards, parts, 3)
-  layout = planning.layout_of(db, 1)
-  rooms = releases.reserved_rooms(db, layout)
+  layouts = planning.all_layouts(db)
+  rooms = releases.reserved_rooms(db, [], layouts[0])
   advised = [0, 1, 2, 3].map(limit => {
-    releases.advice(db, 1, layout.unplaced, rooms, limit).values().map(it => it.board)
+    releases.advice(db, layouts, layouts[0].unplaced, rooms, limit).values().map(it => it.board)
   })
 
   expect advised == [[], [2], [2], [2, 0]]

@@ -1,12 +1,12 @@
 // Which reserved board to suggest for pieces that have no board. Releasing one can move every piece
-// in the plan, since the longest go first, so each is judged by planning the job again.
+// in every plan, so each is judged by planning all of the jobs again.
 import ../share/timber { Stock }
 import ./planner { Need }
 import ./planning { Layout }
 import ./state { Board, State }
 import ./tickets
 
-// A reserved board on the rack. `spare` is what the job's seats leave of it.
+// A reserved board on the rack. `spare` is what the saw, the earlier jobs and this job leave of it.
 pub data Room { board: Int, stock: Stock, spare: Int }
 
 pub fn Room.would_take(self, need: Need) -> Bool {
@@ -14,13 +14,16 @@ pub fn Room.would_take(self, need: Need) -> Bool {
 }
 
 // The least room comes first, and then the lower number.
-pub fn reserved_rooms(db: State, layout: Layout) -> List<Room> {
-  leftovers = Map.of(layout.at_saw + layout.cuts, cut => (cut.board, cut.leftover))
+pub fn reserved_rooms(db: State, earlier: [Layout], layout: Layout) -> List<Room> {
+  var left = planning.lengths_left(planning.cuts_at_saw(db), earlier)
+
+  // Even what would be scrap is room, since the piece would be part of the same cut.
+  for cut in layout.cuts { left[cut.board] = cut.leftover }
   var rooms = List<Room>()
   for row in db.boards.all() {
     (number, board) = (row.key(), row.value())
     if not board.is_on_rack or not board.is_reserved { continue }
-    spare = leftovers.get(number) else board.remainder
+    spare = left.get(number) else board.remainder
     rooms.push(Room { board: number, stock: board.stock, spare })
   }
 
@@ -31,20 +34,21 @@ pub fn reserved_rooms(db: State, layout: Layout) -> List<Room> {
 pub data Release { board: Int, count: Int }
 
 // For each of `lines`, by its part's id, the first of `rooms` whose release would help it and cost
-// no other piece. It plans the job again for at most `max_trials` boards.
+// no job a piece. It plans the jobs again for at most `max_trials` boards.
 pub fn advice(
   db: State,
-  job: Int,
+  layouts: [Layout],
   lines: [Need],
   rooms: [Room],
   max_trials: Int,
 ) -> Map<Text, Release> {
-  claim every id, release in result { is_as_promised(db, job, id, release) }
+  proved require layouts == planning.all_layouts(db)
+  claim every id, release in result { is_as_promised(db, id, release) }
 
-  before = count_by_part(planning.layout_of(db, job).unplaced)
+  before = count_by_part(layouts.flat_map(it => it.unplaced))
   var advised = Map<Text, Release>(), trials = 0
   for room in rooms {
-    invariant every id, release in advised { is_as_promised(db, job, id, release) }
+    invariant every id, release in advised { is_as_promised(db, id, release) }
 
     if trials >= max_trials { break }
     hopeful = lines.filter(need => room.would_take(need) and not advised.has(need.part_id))
@@ -52,10 +56,10 @@ pub fn advice(
     trials += 1
     released = with_released(db, room.board)
     if is_contested(db, released, room.board) { continue }
-    after = count_by_part(planning.layout_of(released, job).unplaced)
+    after = count_by_part(planning.all_layouts(released).flat_map(it => it.unplaced))
     if after.any((id, count) => count > (before.get(id) else 0)) { continue }
     for Need { part_id, .. } in hopeful {
-      invariant every id, release in advised { is_as_promised(db, job, id, release) }
+      invariant every id, release in advised { is_as_promised(db, id, release) }
 
       count = (before.get(part_id) else 0) - (after.get(part_id) else 0)
       if count > 0 { advised[part_id] = Release { board: room.board, count } }
@@ -65,13 +69,18 @@ pub fn advice(
   advised
 }
 
-// Keeps a plan to about a second. A trial compares each piece with each board and with what's at
-// the saw, and the 100s below allow for reading the rows. README.md gives this limit.
+// Keeps a plan to about a second. For each open job, a trial compares each piece with each board and
+// with what's at the saw, and the 100s below allow for reading the rows. README.md gives this limit.
 const max_comparisons = 500_000_000
 
-pub fn trial_limit(db: State, job: Int) -> Int {
-  pieces = db.parts.all_with_key(it => it.job, job).values().sum(part => Int(part.quantity))
-  max(1, max_comparisons / ((pieces + 100) * (db.boards.size() + pieces + 100)))
+pub fn trial_limit(db: State, layouts: [Layout]) -> Int {
+  comparisons = layouts.sum(layout => {
+    listed = db.parts.all_with_key(it => it.job, layout.job).values()
+    pieces = listed.sum(part => Int(part.quantity))
+    (pieces + 100) * (db.boards.size() + pieces + 100)
+  })
+
+  max(1, max_comparisons / comparisons)
 }
 
 fn with_released(db: State, number: Int) -> State {
@@ -106,14 +115,15 @@ fn count_by_part(needs: [Need]) -> Map<Text, Int> {
 
 // ## What the claims mean
 
-spec fn missing(db: State, job: Int, id: Str) -> Int {
-  planning.layout_of(db, job).unplaced.count(need => need.part_id == id)
+spec fn missing(db: State, id: Str) -> Int {
+  planning.all_layouts(db).flat_map(it => it.unplaced).count(need => need.part_id == id)
 }
 
-// The release supplies just that many of the part, and leaves no more of any part without a board.
-pub spec fn is_as_promised(db: State, job: Int, id: Str, release: Release) -> Bool {
+// The release supplies just that many of the part, and leaves no more of any job's part without a
+// board.
+pub spec fn is_as_promised(db: State, id: Str, release: Release) -> Bool {
   released = with_released(db, release.board)
   release.count > 0
-    and missing(released, job, id) == missing(db, job, id) - release.count
-    and every other: Text { missing(released, job, other) <= missing(db, job, other) }
+    and missing(released, id) == missing(db, id) - release.count
+    and every other: Text { missing(released, other) <= missing(db, other) }
 }

@@ -4,10 +4,11 @@ import test_tabs { css }
 import time
 import server/scenarios { TestClient, becomes_true }
 import ./account { joined, signed_in }
+import ./boards { reserve }
 import ./jobs { Details, add_job, job_now }
 import ./main { play }
 import ./parts { Order, job_of, rails, seats }
-import ./plans { NamedJob, Wait, plan_in_words }
+import ./plans { NamedJob, Wait, obstacles, plan_in_words, release_of }
 import ./rack { list_boards }
 import ./sawing { share_board, shown_cut, take_to_saw }
 
@@ -15,6 +16,7 @@ with scenarios
 
 pub const chapel = 1
 pub const nave = 2
+const named_nave = NamedJob { number: nave, name: "Nave" }
 
 // Chapel has the lower number, but Nave is due first.
 pub fn enter_jobs(foreman: TestClient, for_chapel: [Order], for_nave: [Order]) {
@@ -148,6 +150,42 @@ test "a cut waits for just the one before it, and each job is told how many of i
     expect waits_in(foreman, chapel) == [none, some(:for_joiner("tom"))]
     expect waits_in(foreman, last) == [some(:for_job(NamedJob { number: chapel, name: "Chapel" }))]
     expect foreman.send(Server.jobs.list()).map(it => it.waiting) == [0, 2, 1]
+  })
+}
+
+// ## Reasons
+
+test "a reserved board is suggested for what an earlier job leaves of it, unless that's scrap" {
+  play(() => {
+    foreman = signed_in("admin")
+    _ = list_boards(foreman, "4800, 3800", is_reserved: true)
+    enter_jobs(foreman, [rails(150)], [seats(3600, 2)])
+    expect obstacles(foreman, chapel) == [release_of(1, 1)]
+    reserve(foreman, 1, false)
+    expect waits_in(foreman, chapel) == [some(:for_job(named_nave))]
+  })
+}
+
+test "a reserved board isn't suggested if releasing it would cost a later job its seat" {
+  play(() => {
+    foreman = signed_in("admin")
+    _ = list_boards(foreman, "4000", is_reserved: true)
+    enter_jobs(foreman, [seats(3600)], [rails(1800, 2)])
+    expect obstacles(foreman, nave) == [:only_reserved]
+    _ = list_boards(foreman, "4200", is_reserved: true)
+    expect obstacles(foreman, nave) == [release_of(1, 2)]
+    reserve(foreman, 1, false)
+    expect plan_in_words(foreman, nave) == ["B1: 1800+3 1800+3, keep 394"]
+    expect plan_in_words(foreman, chapel) == ["B2: 3600+3, keep 597"]
+  })
+}
+
+test "nor if it would move an earlier job's pieces so that one of them has no board" {
+  play(() => {
+    foreman = signed_in("admin")
+    _ = list_boards(foreman, "4000", is_reserved: true)
+    enter_jobs(foreman, [rails(400)], [rails(3400), seats(1500)])
+    expect obstacles(foreman, chapel) == [:only_reserved]
   })
 }
 
