@@ -35,6 +35,7 @@ pub data AtSaw {
 pub type Obstacle =
   | no_stock
   | too_short
+  | behind(List<NamedJob>)  // These jobs are ahead, on boards that would do.
   | reserved(Release)
   | only_reserved  // Some reserved boards have room, but none is known to be worth releasing.
 
@@ -133,24 +134,54 @@ fn shortages(db: State, layouts: [Layout], turn: Int) -> List<Shortage> {
   on_rack = Set.of(db.boards.all().values().filter(it => it.is_on_rack).map(it => it.stock))
   rooms = releases.reserved_rooms(db, layouts[..turn], layout)
   advice = releases.advice(db, layouts, counts.keys(), rooms, releases.trial_limit(db, layouts))
+  ahead = jobs_ahead(db, layouts, turn)
   counts.map((need, count) => Shortage {
     part_id: need.part_id,
     name: access.part(db, need.part_id).name,
     stock: need.stock,
     length: need.length,
     count,
-    obstacle: obstacle_to(need, advice, rooms, on_rack),
+    obstacle: obstacle_to(need, advice, rooms, ahead, on_rack),
   })
+}
+
+// Another job, and the longest board that it gets to first, as that board stands now. That's by
+// stock, and by whether the board is reserved.
+data JobAhead { job: NamedJob, longest: Map<(Stock, Bool), Int> }
+
+fn jobs_ahead(db: State, layouts: [Layout], own_turn: Int) -> List<JobAhead> {
+  var found = List<JobAhead>()
+  for turn, layout in layouts {
+    if turn == own_turn { continue }
+    var longest = Map<(Stock, Bool), Int>()
+    for cut in if turn < own_turn { layout.at_saw + layout.cuts } else { layout.at_saw } {
+      board = access.board(db, cut.board)
+      edit length = longest.get_or_insert((board.stock, board.is_reserved), 0)
+      length = max(length, board.remainder)
+    }
+
+    found.push(JobAhead { job: NamedJob(db, layout.job), longest })
+  }
+
+  found
+}
+
+fn JobAhead.has_board_for(self, need: Need) -> Bool {
+  kinds: List<Bool> = if need.is_seat { [false, true] } else { [false] }
+  kinds.any(is_reserved => (@longest.get((need.stock, is_reserved)) else 0) >= need.length)
 }
 
 fn obstacle_to(
   need: Need,
   advice: Map<Text, Release>,
   rooms: [Room],
+  ahead: [JobAhead],
   on_rack: Set<Stock>,
 ) -> Obstacle {
   if advice.get(need.part_id) is some(release) { return :reserved(release) }
   if rooms.any(room => room.would_take(need)) { return :only_reserved }
+  rivals = ahead.filter_map(it => if it.has_board_for(need) { it.job } else { none })
+  if not rivals.is_empty() { return :behind(rivals) }
   if on_rack.has(need.stock) { :too_short } else { :no_stock }
 }
 

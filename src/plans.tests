@@ -241,6 +241,16 @@ fn plain_reason(db: State, job: Int, line: Shortage) -> Obstacle {
   }
 
   if not with_room.is_empty() { return :only_reserved }
+  usable = of_its_stock
+    .filter(((_, it)) => it.remainder >= line.length and (is_seat or not it.is_reserved))
+    .map(((number, _)) => number)
+  rivals = layouts
+    .map(it => it.job)
+    .filter(other => other != job and ahead.any(cut => cut.job == other and usable.has(cut.board)))
+  if not rivals.is_empty() {
+    return :behind(rivals.map(number => NamedJob { number, name: "Job {number}" }))
+  }
+
   if of_its_stock.is_empty() { :no_stock } else { :too_short }
 }
 

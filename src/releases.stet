@@ -69,8 +69,9 @@ pub fn advice(
   advised
 }
 
-// Keeps a plan to about a second. For each open job, a trial compares each piece with each board and
-// with what's at the saw, and the 100s below allow for reading the rows. README.md gives this limit.
+// Keeps a plan to about a second. For each open job, a trial compares each piece with each board
+// and with what's at the saw, and the 100s below allow for reading the rows. README.md gives this
+// limit.
 const max_comparisons = 500_000_000
 
 pub fn trial_limit(db: State, layouts: [Layout]) -> Int {

@@ -16,6 +16,7 @@ with scenarios
 
 pub const chapel = 1
 pub const nave = 2
+const named_chapel = NamedJob { number: chapel, name: "Chapel" }
 const named_nave = NamedJob { number: nave, name: "Nave" }
 
 // Chapel has the lower number, but Nave is due first.
@@ -50,6 +51,7 @@ test "the job that's due first gets the boards, until it's closed" {
     enter_seats(foreman)
     expect plan_in_words(foreman, nave) == [1, 2, 3, 4, 5, 6].map(n => "B{n}: 3600+3, scrap 297")
     expect lacking(foreman) == [("Nave", 0), ("Chapel", 6)]
+    expect obstacles(foreman, chapel) == [:behind([named_nave])]
     foreman.send(Server.jobs.set_closed(job_now(foreman, nave), true))
     expect plan_in_words(foreman, chapel) == two_seats_each
       and plan_in_words(foreman, nave).is_empty()
@@ -107,6 +109,8 @@ test "a cut at the saw keeps its board against a job that's due sooner" {
     expect tom.send(Server.sawing.mine())?.objection is none
     expect plan_in_words(foreman, nave) == ["B1: 350+3, scrap 44"]
     expect lacking(foreman) == [("Nave", 1), ("Chapel", 0)]
+    expect waits_in(foreman, nave) == [some(:for_joiner("tom"))]
+    expect obstacles(foreman, nave) == [:behind([named_chapel])]
 
     tom.send(Server.sawing.put_back(none, ticket))
     expect plan_in_words(foreman, nave) == ["B1: 3000+3 350+3, keep 644"]
@@ -148,7 +152,7 @@ test "a cut waits for just the one before it, and each job is told how many of i
     last = job_of(foreman, [rails(500)])
     expect waits_in(foreman, nave) == [none]
     expect waits_in(foreman, chapel) == [none, some(:for_joiner("tom"))]
-    expect waits_in(foreman, last) == [some(:for_job(NamedJob { number: chapel, name: "Chapel" }))]
+    expect waits_in(foreman, last) == [some(:for_job(named_chapel))]
     expect foreman.send(Server.jobs.list()).map(it => it.waiting) == [0, 2, 1]
   })
 }
@@ -223,5 +227,20 @@ test "a job that lacks a board says so, and not how many of its pieces wait" wit
     expect tab.texts(css("li .badge")) == ["Ready to cut", "2 pieces wait"]
     foreman.send(Server.parts.add(chapel, rails(400)))
     expect becomes_true(5s, () => tab.texts(css("li .badge")) == ["Ready to cut", "No board for 1"])
+  })
+}
+
+test "a line names the jobs that are ahead on a board that would do, and no others" with test_tabs {
+  play(() => {
+    foreman = signed_in("admin")
+    _ = (list_boards(foreman, "3000, 2000, 500"), list_boards(foreman, "4000", is_reserved: true))
+    enter_jobs(foreman, [rails(1900)], [seats(3900), rails(2900)])
+    job = job_of(foreman, [rails(3500), rails(2500), rails(1500)])
+    _ = job_of(foreman, [rails(450)])
+    expect foreman.open_tab("/jobs/{job}").texts(css(".shortages small")) == [
+      "No Oak 32 × 280 that's left is long enough.",
+      "Nave is ahead of this job for the Oak 32 × 280 that would do.",
+      "Nave and Chapel are ahead of this job for the Oak 32 × 280 that would do.",
+    ]
   })
 }

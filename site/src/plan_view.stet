@@ -1,6 +1,7 @@
 // A job's cutting plan: each board drawn with its cuts, after any pieces that have no board.
 import calls
 import icons { Icon }
+import locale
 import router
 import widgets/dialog
 import widgets/relative_time { RelativeTime }
@@ -49,6 +50,10 @@ view ShortageRow(shortage: Shortage) {
         match shortage.obstacle {
           :no_stock => "There's no {@stock} on the rack."
           :too_short => "No {@stock} that's left is long enough."
+          :behind(jobs) => {
+            verb = if jobs.size == 1 { "is" } else { "are" }
+            "{locale.list(jobs.map(job => job.name))} {verb} ahead of this job for the {@stock} that would do."
+          }
           :only_reserved => "Only reserved boards have room."
           :reserved(release) => {
             share = if shortage.count == 1 {
