@@ -17,6 +17,7 @@ pub State is saved_state.Stored {
       tickets: _,
       pieces: _,
       saw: _,
+      lengths_sold: _,
       last_board_number: _,
       last_job_number: _,
     } = after
@@ -52,6 +53,12 @@ pub State is saved_state.Stored {
     kept_saw =
       tx.keeps_rule("only a foreman can set the saw", is_foreman or after.saw == before.saw)
     proved require kept_saw
+
+    kept_lengths = tx.keeps_rule(
+      "only a foreman can set the lengths sold",
+      is_foreman or after.lengths_sold == before.lengths_sold,
+    )
+    proved require kept_lengths
 
     kept_tickets = tx.keeps_rule(
       "only a foreman can put back someone else's board",

@@ -85,6 +85,9 @@ pub PieceIndexes is store.Indexes<Text, Piece> {
 // A leftover that's shorter than `shortest_offcut` is scrap.
 pub data Saw { kerf: Kerf = 3, shortest_offcut: Length = 300 }
 
+// The lengths that boards can be bought in, shortest first.
+pub type LengthsSold = List<Length> where 1 <= it.size <= 10
+
 // Everyone in the workshop may see all of these rows.
 pub type State {
   pub names: store.Table<Text, UserName> = store.Table(),  // by user id
@@ -94,6 +97,7 @@ pub type State {
   pub tickets: store.Table<Text, Ticket> = store.Table(),  // by joiner, who has one at a time
   pub pieces: store.Table<Text, Piece, store.InMemory, PieceIndexes> = store.Table(),  // by id
   pub saw: Saw = Saw {},
+  pub lengths_sold: LengthsSold = [2400, 3000, 3600, 4200, 4800],
 
   // A number is chalked on its board, so it's never given to another.
   pub last_board_number: Int = 0,

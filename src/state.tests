@@ -184,6 +184,10 @@ test "only a foreman can set the saw" {
   expect_foreman_only("set the saw", db => { db.saw.kerf = 5 })
 }
 
+test "only a foreman can set the lengths sold" {
+  expect_foreman_only("set the lengths sold", db => { db.lengths_sold = [5100] })
+}
+
 test "only a foreman can put back someone else's board, and nobody can take one for them" {
   rule = "only a foreman can put back someone else's board"
   expect broken_rule(each("tom", "fran"), db => db.tickets.remove("tom")) is none

@@ -1,11 +1,12 @@
-// The foreman's settings for the saw.
+// The foreman's settings for the saw, and the lengths that are sold.
 import editing { Draft }
 import widgets/toasts
-import ../../src/workshop
+import ../../src/workshop { Sold }
 import ./layout { Workshop }
 
 view SettingsScreen() at "/settings" in Workshop {
   live settings = await Server.workshop.settings()
+  live sold = await Server.workshop.sold()
   var draft = Draft.of(@settings)
 
   <title>"Settings"</title>
@@ -36,5 +37,26 @@ view SettingsScreen() at "/settings" in Workshop {
       <small class="muted">"A shorter leftover is scrap."</small>
     </div>
     <footer><button class="primary">"Save"</button></footer>
+  </form>
+  <SoldForm sold={@sold}/>
+}
+
+view SoldForm(sold: Sold) {
+  var draft = Draft.of(sold)
+
+  <form
+    class="card short-form"
+    edits={edit @draft}
+    key={1}
+    on.submit={
+      await Server.workshop.set_sold(form)
+      toasts.show("Saved. To buy now offers those lengths.", kind: :success)
+    }
+  >
+    <div>
+      <label>"Lengths sold, in mm" <input autocomplete="off" value={edit @draft.lengths}/></label>
+      <small class="muted">"What you can buy boards in. A longer piece is a special order."</small>
+    </div>
+    <footer><button>"Save the lengths"</button></footer>
   </form>
 }
