@@ -15,7 +15,7 @@ pub data JobHeading { key number: Int, details: Details, is_closed: Bool }
 
 fn Details.new(job: Job) -> Details { Details { name: job.name, due: job.due } }
 
-fn JobHeading.new(number: Int, job: Job) -> JobHeading {
+pub fn JobHeading.new(number: Int, job: Job) -> JobHeading {
   JobHeading { number, details: Details(job), is_closed: job.is_closed }
 }
 

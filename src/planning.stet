@@ -123,7 +123,7 @@ pub fn cuts_at_saw(db: State) -> List<Cut> {
   cuts
 }
 
-fn needs_of(db: State, job: Int, at_saw: [CutPiece]) -> List<Need> {
+pub fn needs_of(db: State, job: Int, at_saw: [CutPiece]) -> List<Need> {
   claim are_needs(result, db, job, at_saw)
 
   var needs = List<Need>()
@@ -152,7 +152,7 @@ fn needs_of(db: State, job: Int, at_saw: [CutPiece]) -> List<Need> {
 }
 
 // These are in order of number, so of two boards that are alike, the older is used first.
-fn supplies_for(db: State, needs: [Need], left: Map<Int, Size>) -> List<Supply> {
+pub fn supplies_for(db: State, needs: [Need], left: Map<Int, Size>) -> List<Supply> {
   claim are_supplies(result, db, needs)
   claim every supply in result {
     db.boards.row(supply.number) is some(board)

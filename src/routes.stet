@@ -4,6 +4,7 @@ import server/http
 import ./account
 import ./account_mail
 import ./boards
+import ./buying
 import ./history
 import ./jobs
 import ./parts
@@ -26,6 +27,7 @@ pub fn config() -> http.Config {
 pub fn add(edit router: backend.Router) {
   account.add_routes(edit router)
   boards.add_routes(edit router)
+  buying.add_routes(edit router)
   history.add_routes(edit router)
   jobs.add_routes(edit router)
   parts.add_routes(edit router)
