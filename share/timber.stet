@@ -51,3 +51,10 @@ pub fn metres(millimetres: Int) -> Text {
   tenths = (millimetres + 50) / 100
   "{tenths / 10}.{tenths % 10} m"
 }
+
+// For an order, where two totals mustn't look alike unless they are: "18 m", "14.4 m" or "7.32 m".
+pub fn exact_metres(millimetres: Int) -> Text {
+  var decimals = (millimetres % 1000).zero_pad(3)
+  while decimals.ends_with("0") { decimals.truncate(decimals.size - 1) }
+  if decimals.is_empty() { "{millimetres / 1000} m" } else { "{millimetres / 1000}.{decimals} m" }
+}

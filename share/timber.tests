@@ -9,3 +9,6 @@ expect Stock { wood: "ÉRABLE", thickness: 20, width: 20 }.tidy().wood == "Érab
 expect metres(0) == "0.0 m"
 expect metres(4_249) == "4.2 m"
 expect metres(19_950) == "20.0 m"
+
+expect [20, 7_320, 10_005, 14_400, 30_000].map(exact_metres)
+  == ["0.02 m", "7.32 m", "10.005 m", "14.4 m", "30 m"]

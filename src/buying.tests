@@ -1,5 +1,6 @@
 import random
-import server/scenarios { TestClient }
+import test_tabs { css }
+import server/scenarios { TestClient, becomes_true }
 import ./account { joined, signed_in }
 import ./boards { reserve }
 import ./jobs { job_now }
@@ -182,4 +183,83 @@ test "a stock that's too much to work out still lists its pieces, and the others
     expect found.map(it => it.choices is not none) == has_choices
     expect found.map(it => it.parts[0].count) == [4, 1]
   }
+}
+
+// ## Through the page
+
+test "a joiner reads what to buy, and sees it go when the boards are listed" with test_tabs {
+  play(() => {
+    foreman = signed_in("admin")
+    enter_seats(foreman)
+    tab = joined("tom").open_tab("/")
+    tab.click("To buy")
+    expect tab.texts(css(".purchase h2")) == ["Oak 32 × 280"]
+    expect tab.texts(css(".short-parts div > span")) == ["6 × Seat, 1800 mm"]
+    expect tab.texts(css(".short-parts small")) == ["Chapel · Due Jun 1, 2027"]
+    expect tab.texts(css(".choices li > :first-child"))
+      == ["6 × 2400 mm", "6 × 3000 mm", "3 × 3600 mm", "3 × 4200 mm", "3 × 4800 mm"]
+    expect tab.texts(css(".choices .number")) == ["14.4 m", "18 m", "10.8 m", "12.6 m", "14.4 m"]
+    expect tab.texts(css(".choices li:has(.badge) > *"))
+      == ["3 × 3600 mm", "Least timber", "10.8 m"]
+
+    _ = list_boards(foreman, "3x3600")
+    expect becomes_true(5s, () => tab.has_text(css("main"), "There's nothing to buy."))
+    expect tab.count(css(".purchase")) == 0
+  })
+}
+
+test "special orders are marked, and a wood that has only those has no choices" with test_tabs {
+  play(() => {
+    foreman = signed_in("admin")
+    enter_jobs(foreman, [rails(900, 2)], [seats(5000), seats(3600, 2)])
+    _ = job_of(foreman, [Order { ..rails(4801), stock: ash }])
+    tab = joined("tom").open_tab("/buy")
+    expect tab.texts(css(".purchase h2")) == ["Oak 32 × 280", "Ash 45 × 90"]
+    expect tab.texts(css(".short-parts li:has(.badge) div > span"))
+      == ["1 × Seat, 5000 mm", "1 × Rail, 4801 mm"]
+    expect tab.texts(css(".short-parts small")) == [
+      "Nave · Due Mar 1, 2027",
+      "Nave · Due Mar 1, 2027",
+      "Chapel · Due Jun 1, 2027",
+      "St Mary's · No due date",
+    ]
+    expect tab.texts(css(".choices .number")) == ["10.8 m", "12.6 m", "9.6 m"]
+    expect tab.texts(css(".choices p"))
+      == ["The special orders aren't included.", "These are all longer than any length sold."]
+
+    tab.set_printing(true)
+    expect tab.is_visible("Least timber") and tab.is_visible("Ash 45 × 90")
+    expect not tab.is_visible("Print") and not tab.is_visible("Rack")
+  })
+}
+
+test "the screen says when there's too much to work out" with test_tabs {
+  play(() => {
+    foreman = signed_in("admin")
+    for _ in 0..3 { _ = job_of(foreman, List.filled(3, rails(900, 500))) }
+    tab = foreman.open_tab("/buy")
+    expect tab.count(css(".short-parts li")) == 9 and tab.count(css(".choices li")) == 0
+    expect tab.has_text(css(".choices"), "There's too much to work out")
+  })
+}
+
+test "what to buy can all be read on a phone, even with the longest names" with test_tabs {
+  play(() => {
+    foreman = signed_in("admin")
+    name = "Restoration of the nave pews at the church of St Mary the Virgin, Long Crendon"
+    stock = Stock { wood: "Quartersawnamericanwhiteoakfromkentucky", thickness: 2000, width: 2000 }
+    orders = [Order { ..seats(15000), name, stock }, Order { ..rails(4001, 500), name, stock }]
+    _ = job_of(foreman, orders, name)
+    tab = foreman.open_tab("/buy")
+    tab.resize(390, 800)
+    for part in [
+      "html",
+      "nav",
+      ".purchase h2",
+      ".choices .best",
+      ".short-parts li:has(.badge) small",
+    ] {
+      expect not tab.overflows_horizontally(css(part))
+    }
+  })
 }

@@ -6,6 +6,7 @@ import ./doorway { Doorway }
 import ./layout { Layout }
 import ./account_screen
 import ./board_screen
+import ./buying_screen
 import ./job_screen
 import ./jobs_screen
 import ./people_screen

@@ -45,6 +45,10 @@ pub view Workshop(children: view()) in Layout {
           <Icon name={icons.clipboard_list}/>
           "Jobs"
         </a>
+        <a href="/buy" aria-current={if @section == "buy" { "page" }}>
+          <Icon name={icons.shopping_cart}/>
+          "To buy"
+        </a>
         if @me.is_foreman {
           <a href="/people" aria-current={if @section == "people" { "page" }}>
             <Icon name={icons.users}/>
