@@ -5,6 +5,7 @@ The answer is the one that the app gives today.
 
 - **May a choice in To buy change which pieces are special orders?** It may. New boards can free a long board for an earlier job, and so move it from one piece that's longer than every length sold to another. Ruling that out could leave no choice at all.
 - **Does a refused cut make its joiner one of two who have a board at the saw?** It doesn't. Only confirmable cuts keep a board, so the other cut's leftover counts.
+- **Is it enough to try only so many numbers for a length of which plenty of boards wouldn't do?** It tries as many as README.md says. Very rarely a few boards do where plenty don't, and trying every number took 17 s on the worst workshop of the promised size. So a large workshop could miss such a choice. The longest length sold is never missed.
 
 ## Rules that always hold
 Who may do what:

@@ -10,144 +10,109 @@ data Wanted { turn: i32, length: Length, is_seat: Bool }
 // What's left of a board. Scrap is only any use to the job that made it, whose turn is `last_turn`.
 data Plank { length: i32, order: i32, last_turn: i32 = i32.max_value() }
 
-// How far a trial has got. Each list has the shortest first, and then the lower number.
-data Trial { free: List<Plank>, reserved: List<Plank>, done: Size = 0, bought: Size = 0 }
+fn Plank.rank(self) -> (i32, i32) { (@length, @order) }
 
-// `pieces` are in the order that they're placed. Any that's over `longest_sold` may go without.
-pub type Demand { pieces: List<Wanted>, rack: List<Supply>, saw: Saw, longest_sold: Length }
-
-// `turns` has each job's needs. They and the boards are all of one stock.
-pub fn Demand.new(
-  turns: [List<Need>],
-  take rack: List<Supply>,
+// `pieces` are in the order that they're placed, and the boards in order of rank.
+pub type Demand {
+  pieces: List<Wanted>,
+  free: List<Plank>,
+  reserved: List<Plank>,
   saw: Saw,
   longest_sold: Length,
-) -> Demand {
-  var pieces = List<Wanted>()
-  for turn, needs in turns {
-    wanted = needs.map(it => Wanted { turn: i32(turn), length: it.length, is_seat: it.is_seat })
-    pieces.extend(wanted.sorted_by(it => -it.length))
-  }
-
-  Demand { pieces, rack, saw, longest_sold }
 }
 
-// A number of boards that's enough where one fewer isn't. It's none if no number would do, or none
-// is needed.
-pub fn Demand.boards_to_buy(self, length: Length) -> Int? {
-  start = Trial(@rack)
-  if start.is_enough(self, length, 0) { return none }
-  var plenty = copy start
-  if not plenty.finish(self, length, @pieces.size) { return @fewer_than_plenty(start, length) }
-  var too_few = 0, enough = Int(plenty.bought)
+// `turns` has each job's needs. They and the boards are all of one stock.
+pub fn Demand.new(turns: [List<Need>], rack: [Supply], saw: Saw, longest_sold: Length) -> Demand {
+  var demand = Demand { pieces: [], free: [], reserved: [], saw, longest_sold }
+  for turn, needs in turns {
+    wanted = needs.map(it => Wanted { turn: i32(turn), length: it.length, is_seat: it.is_seat })
+    demand.pieces.extend(wanted.sorted_by(it => -it.length))
+  }
+
+  for order, board in rack {
+    edit planks = if board.is_reserved { demand.reserved } else { demand.free }
+    planks.push(Plank { length: i32(board.length), order: i32(order) })
+  }
+
+  demand.free.sort_by(it => it.rank())
+  demand.reserved.sort_by(it => it.rank())
+  demand
+}
+
+// A number of boards that's enough where one fewer isn't. It's none if none is needed, or if no
+// number is found to do.
+pub fn Demand.boards_to_buy(self, length: Length, max_retries: Int) -> Int? {
+  claim if result is some(count) {
+    count > 0 and @trial(length, count).is_enough and not @trial(length, count - 1).is_enough
+  }
+
+  if @trial(length, 0).is_enough { return none }
+  var too_few = 0, enough = try @enough_boards(length, max_retries)
   while enough - too_few > 1 {
     middle = (too_few + enough) / 2
-    if start.is_enough(self, length, middle) { enough = middle } else { too_few = middle }
+    if @trial(length, middle).is_enough { enough = middle } else { too_few = middle }
   }
 
   enough
 }
 
-// New boards move the other pieces, so now and then a few are enough where plenty aren't. A trial
-// with a few goes just as one with plenty does until they run out, so each is carried on from
-// there.
-fn Demand.fewer_than_plenty(self, start: Trial, length: Length) -> Int? {
-  required = @pieces.map(it => Int(it.length)).filter(it => it <= @longest_sold)
-  if is_hopeless(required.filter(it => it > length), @rack) { return none }
-  shortfall = required.sum() - @rack.sum(it => Int(it.length))
-  var plenty = copy start
-  while plenty.done < @pieces.size {
-    piece = @pieces[plenty.done]
-    is_to_try =
-      plenty.bought * length >= shortfall and prefers_new(piece, plenty.shortest_fit(piece), length)
-    if is_to_try and plenty.is_enough(self, length, plenty.bought) { return plenty.bought }
-    if not plenty.place_next(self, length, @pieces.size) { break }
+// New boards move the other pieces, so very rarely a few are enough where plenty aren't. Any number
+// from what plenty had used when it failed would fail in the same way.
+fn Demand.enough_boards(self, length: Length, max_retries: Int) -> Size? {
+  plenty = @trial(length, @pieces.size)
+  if plenty.is_enough { return @pieces.size }
+  for count in reverse max(1, plenty.used - max_retries)..plenty.used {
+    if @trial(length, count).is_enough { return count }
   }
 
   none
 }
 
-// Whether the rack couldn't hold these pieces, however they were placed.
-fn is_hopeless(lengths: [Int], rack: [Supply]) -> Bool {
-  for longer, length in lengths.sorted_by(it => -it) {
-    if rack.sum(board => board.length / length) <= longer { return true }
+data Outcome { is_enough: Bool, used: Size }
+
+// Places the pieces with `count` new boards to hand. It stops at the first that has no board and
+// isn't a special order.
+fn Demand.trial(self, length: Length, count: Int) -> Outcome {
+  var free = copy @free, reserved = copy @reserved, used = 0
+  for piece in @pieces {
+    in_free = first_fit(edit free, piece)
+    in_reserved = if piece.is_seat { first_fit(edit reserved, piece) } else { reserved.size }
+    free_room = free.get(in_free)?.length else no_fit
+    reserved_room = reserved.get(in_reserved)?.length else no_fit
+
+    // A reserved board wins a tie, and a new one loses it, since it has the highest number.
+    if used < count and piece.length <= length < min(free_room, reserved_room) {
+      free.push(Plank { length: i32(length), order: i32(@free.size + @reserved.size + used) })
+      used += 1
+      saw_off(edit free, free.size - 1, piece, @saw)
+    } else if free_room < reserved_room {
+      saw_off(edit free, in_free, piece, @saw)
+    } else if reserved_room < no_fit {
+      saw_off(edit reserved, in_reserved, piece, @saw)
+    } else if piece.length <= @longest_sold {
+      return Outcome { is_enough: false, used }
+    }
   }
 
-  false
+  Outcome { is_enough: true, used }
 }
 
-fn Trial.new(rack: [Supply]) -> Trial {
-  var trial = Trial { free: [], reserved: [] }
-  for order, board in rack {
-    trial.shelve(Plank { length: i32(board.length), order: i32(order) }, board.is_reserved)
-  }
+const no_fit = i32.max_value()
 
-  trial
-}
-
-fn Trial.shelve(edit self, plank: Plank, is_reserved: Bool) {
-  edit planks = if is_reserved { @reserved } else { @free }
-  at = planks.partition_point(it => (it.length, it.order) < (plank.length, plank.order))
-  planks.insert(at, plank)
-}
-
-fn Trial.is_enough(self, demand: Demand, length: Length, count: Int) -> Bool {
-  var trial = copy self
-  trial.finish(demand, length, count)
-}
-
-// Places the rest of the pieces, with up to `count` new boards in all. It stops at the first that
-// has no board and isn't a special order.
-fn Trial.finish(edit self, demand: Demand, length: Length, count: Int) -> Bool {
-  while @done < demand.pieces.size {
-    if not @place_next(demand, length, count) { return false }
-  }
-
-  true
-}
-
-// A board on the rack that a piece fits, and where it is in its list.
-data Fit { plank: Plank, is_reserved: Bool, at: Int }
-
-// A new board is free and has the highest number, so it loses every tie.
-fn prefers_new(piece: Wanted, on_rack: Fit?, length: Length) -> Bool {
-  piece.length <= length and (on_rack is not some(fit) or fit.plank.length > length)
-}
-
-fn Trial.shortest_fit(edit self, piece: Wanted) -> Fit? {
-  free = first_fit(edit @free, piece, false)
-  if not piece.is_seat { return free }
-  reserved = first_fit(edit @reserved, piece, true) else return free
-  if free is some(fit) and fit.plank.length < reserved.plank.length { free } else { reserved }
-}
-
-// Throws away any earlier job's scrap that it comes across.
-fn first_fit(edit planks: List<Plank>, piece: Wanted, is_reserved: Bool) -> Fit? {
+// The position of the first plank that fits, or else the list's end. It throws away any earlier
+// job's scrap that it comes across.
+fn first_fit(edit planks: List<Plank>, piece: Wanted) -> Int {
   at = planks.partition_point(it => it.length < piece.length)
   while at < planks.size and planks[at].last_turn < piece.turn { _ = planks.remove(at) }
-  Fit { plank: try planks.get(at), is_reserved, at }
+  at
 }
 
-fn Trial.place_next(edit self, demand: Demand, length: Length, count: Int) -> Bool {
-  piece = demand.pieces[@done]
-  @done += 1
-  on_rack = @shortest_fit(piece)
-  if @bought < count and prefers_new(piece, on_rack, length) {
-    new_board = Plank { length: i32(length), order: i32(demand.rack.size + @bought) }
-    @bought += 1
-    @shelve(new_board.without(piece, demand.saw), false)
-    return true
-  }
-
-  fit = on_rack else return piece.length > demand.longest_sold
-  edit planks = if fit.is_reserved { @reserved } else { @free }
-  _ = planks.remove(fit.at)
-  @shelve(fit.plank.without(piece, demand.saw), fit.is_reserved)
-  true
-}
-
-fn Plank.without(self, piece: Wanted, saw: Saw) -> Plank {
-  length = max(0, Int(@length) - piece.length - saw.kerf)
-  last_turn = if length < saw.shortest_offcut { piece.turn } else { @last_turn }
-  Plank { length: i32(length), order: @order, last_turn }
+// Shortens the plank, and moves it down the list to its new place.
+fn saw_off(edit planks: List<Plank>, at: Int, piece: Wanted, saw: Saw) {
+  var plank = planks[at]
+  plank.length = i32(max(0, Int(plank.length) - piece.length - saw.kerf))
+  if plank.length < saw.shortest_offcut { plank.last_turn = piece.turn }
+  place = planks[..at].partition_point(it => it.rank() < plank.rank())
+  planks.copy_items(place, place + 1, at - place)
+  planks[place] = plank
 }

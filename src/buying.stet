@@ -24,8 +24,9 @@ pub data Choice { key length: Int, count: Int, is_best: Bool = false }
 // `choices` is none if there's too much to work out.
 pub data Purchase { stock: Stock, parts: List<ShortPart>, choices: List<Choice>? }
 
-// Keeps the list to about a second. README.md gives this limit.
+// These keep the list to about a second. README.md gives both limits.
 const max_work = 24_000_000
+const max_pieces_retried = 200_000
 
 // The stocks come in the order of the first job that's short of each.
 export query list(_: User, db: State) -> List<Purchase> { purchases(db, max_work) }
@@ -37,6 +38,7 @@ fn purchases(db: State, most_work: Int) -> List<Purchase> {
   racks = planning.supplies_for(db, unplaced, left_by_saw).group_by(it => it.stock)
   needs = needs_by_stock(db, layouts)
   longest_sold = db.lengths_sold.max() else panic("there's always a length sold")
+  all_pieces = needs.values().sum(turns => turns.sum(it => it.size))
   var found = List<Purchase>(), work_left = most_work
   for stock, short in unplaced.group_by(it => it.stock) {
     (turns, rack) = (needs[stock], racks.get(stock) else [])
@@ -45,7 +47,8 @@ fn purchases(db: State, most_work: Int) -> List<Purchase> {
     var choices: List<Choice>? = none
     if work <= work_left {
       work_left -= work
-      choices = choices_for(Demand(turns, rack, db.saw, longest_sold), db.lengths_sold)
+      demand = Demand(turns, rack, db.saw, longest_sold)
+      choices = choices_for(demand, db.lengths_sold, max_pieces_retried / all_pieces)
     }
 
     found.push(Purchase { stock, parts: short_parts(db, short, longest_sold), choices })
@@ -81,9 +84,12 @@ fn short_parts(db: State, unplaced: [Need], longest_sold: Length) -> List<ShortP
   })
 }
 
-fn choices_for(demand: Demand, lengths: [Length]) -> List<Choice> {
-  var choices =
-    lengths.filter_map(length => Choice { length, count: try demand.boards_to_buy(length) })
+fn choices_for(demand: Demand, lengths: [Length], max_retries: Int) -> List<Choice> {
+  var choices = lengths.filter_map(length => Choice {
+    length,
+    count: try demand.boards_to_buy(length, max_retries),
+  })
+
   if edit choices.min_by(it => (it.length * it.count, it.count)) is some(best) {
     best.is_best = true
   }

@@ -56,11 +56,12 @@ fn shortest_fit(need: Need, boards: [Supply], rooms: [Size]) -> Size? {
     invariant is_shortest(best, need, boards, rooms, at)
 
     if rooms[at] < need.length or (board.is_reserved and not need.is_seat) { continue }
-    if board.stock != need.stock { continue }
     is_better = best is not some(rival)
       or rooms[at] < rooms[rival]
       or (rooms[at] == rooms[rival] and board.is_reserved and not boards[rival].is_reserved)
-    if is_better { best = at }
+
+    // Comparing stocks is the slowest test, so it comes last.
+    if is_better and board.stock == need.stock { best = at }
   }
 
   best

@@ -1,9 +1,10 @@
 #!/usr/bin/env python3
-"""Runs the built server with 2,000 boards of one stock and ten jobs of the largest size.
+"""Runs the built server on the largest workshops that README.md gives limits for.
 
-It checks one whole plan against a plain version of the rule, and then cuts its first board. It
-makes the cut that has the most pieces that any can. Last, it opens a plan that has 2,000 more
-boards to try releasing.
+It asks what to buy for 1,000 boards and 20 jobs of 200 pieces, and lists that. Then, with 2,000
+boards of one stock and ten jobs of the largest size, it checks their plans against a plain version
+of the rule, and cuts the first board. It makes the cut that has the most pieces that any can. Last,
+it opens a plan that has 2,000 more boards to try releasing.
 """
 import http.cookiejar
 import json
@@ -15,6 +16,7 @@ import urllib.request
 
 OAK = {"wood": "Oak", "thickness": 32, "width": 280}
 KERF = 3
+SHORTEST_OFFCUT = 300
 FOREMAN = {"email": "foreman@example.com", "password": "a-long-password"}
 browser = urllib.request.build_opener(
     urllib.request.ProxyHandler({}), urllib.request.HTTPCookieProcessor(http.cookiejar.CookieJar())
@@ -40,51 +42,99 @@ def wait_for_server():
     raise SystemExit("The server didn't start.")
 
 
-def fill_rack(chance):
-    rack = {}
-    for _ in range(20):
-        lengths = [chance.randint(300, 6000) for _ in range(100)]
-        tally = " ".join(map(str, lengths))
-        delivery = {"stock": OAK, "lengths": tally, "place": "", "is_reserved": False}
-        rack.update(zip(call("rack/add", delivery=delivery), lengths))
-    return rack
+def timed(what, export, **arguments):
+    started = time.monotonic()
+    reply = call(export, **arguments)
+    print(f"{what} took {time.monotonic() - started:.2f} s.")
+    return reply
 
 
-def add_job(chance):
+def list_boards(stock, lengths, is_reserved=False):
+    numbers = []
+    for first in range(0, len(lengths), 100):
+        tally = " ".join(map(str, lengths[first : first + 100]))
+        delivery = {"stock": stock, "lengths": tally, "place": "", "is_reserved": is_reserved}
+        numbers += call("rack/add", delivery=delivery)
+    return dict(zip(numbers, lengths))
+
+
+def add_job(stock, lengths, quantity, seat_count=0):
     job = call("jobs/add", details={"name": "Cathedral", "due": None})
-    lengths = [chance.randint(100, 4000) for _ in range(8)]
-    for length in lengths:
-        order = {"name": "Rail", "stock": OAK, "length": length, "quantity": 250, "is_seat": False}
-        call("parts/add", job=job, order=order)
-    return job, lengths * 250
+    for i, length in enumerate(lengths):
+        order = {"name": "Part", "stock": stock, "length": length, "quantity": quantity}
+        call("parts/add", job=job, order={**order, "is_seat": i < seat_count})
+    return job, lengths * quantity
+
+
+def sell(lengths):
+    typed = {"lengths": " ".join(map(str, lengths))}
+    call("workshop/set_sold", change={"was": call("workshop/sold"), "now": typed})
+
+
+def close_jobs():
+    for job in call("jobs/list"):
+        call("jobs/set_closed", seen=job["heading"], is_closed=True)
+
+
+def check_buying(chance):
+    pine = {**OAK, "wood": "Pine"}
+    for count, is_reserved in [(800, False), (200, True)]:
+        list_boards(pine, [chance.randint(2000, 12000) for _ in range(count)], is_reserved)
+    for _ in range(20):
+        add_job(pine, [chance.randint(100, 4800) for _ in range(20)], 10, seat_count=5)
+    sell(range(2400, 5101, 300))
+
+    [purchase] = timed("To buy", "buying/list")
+    [best] = [choice for choice in purchase["choices"] if choice["is_best"]]
+    list_boards(pine, [best["length"]] * (best["count"] - 1))
+    assert call("buying/list") != []
+    list_boards(pine, [best["length"]])
+    assert call("buying/list") == []
+    close_jobs()
+
+
+def check_slowest_buying(chance):
+    # No short length will do, and each trial only finds that out at the very last pieces.
+    yew = {**OAK, "wood": "Yew"}
+    list_boards(yew, [7000] * 998 + [7600, 15000])
+    for _ in range(19):
+        add_job(yew, [chance.randint(1010, 1300) for _ in range(20)], 10)
+    add_job(yew, [1100] * 197 + [7450, 7600, 7600], 1)
+    sell([*range(2000, 2009), 15000])
+
+    [purchase] = timed("To buy, with all the retries that it may make,", "buying/list")
+    assert purchase["choices"] == [{"length": 15000, "count": 1, "is_best": True}]
+    close_jobs()
 
 
 def plain_plan(rack, pieces):
-    left, plan = dict(rack), {}
+    """Returns the pieces for each board, and leaves the rack as the next job will find it."""
+    plan = {}
     for piece in sorted(pieces, reverse=True):
-        fitting = [(length, number) for number, length in left.items() if length >= piece]
+        fitting = [(length, number) for number, length in rack.items() if length >= piece]
         if fitting:
             length, number = min(fitting)
-            left[number] = max(0, length - piece - KERF)
+            rack[number] = max(0, length - piece - KERF)
             plan.setdefault(number, []).append(piece)
+    for number in plan:
+        if rack[number] < SHORTEST_OFFCUT:
+            del rack[number]
     return plan
 
 
-def check_workshop():
-    call("account/sign_in", **FOREMAN)
-    chance = random.Random(1)
-    rack = fill_rack(chance)
-    job, pieces = [add_job(chance) for _ in range(10)][0]
+def check_workshop(chance):
+    rack = list_boards(OAK, [chance.randint(300, 6000) for _ in range(2000)])
+    jobs = [add_job(OAK, [chance.randint(100, 4000) for _ in range(8)], 250) for _ in range(10)]
+    for job, pieces in jobs:
+        cuts = [planned["cut"] for planned in timed("A plan", "plans/of_job", job=job)["cuts"]]
+        plan = {cut["board"]: [piece["length"] for piece in cut["pieces"]] for cut in cuts}
+        assert plan == plain_plan(rack, pieces)
+    assert timed("To buy, past its limit,", "buying/list")[0].get("choices") is None
 
-    started = time.monotonic()
-    cuts = [planned["cut"] for planned in call("plans/of_job", job=job)["cuts"]]
-    print(f"A plan of {len(cuts)} boards took {time.monotonic() - started:.2f} s.")
-    plan = {cut["board"]: [piece["length"] for piece in cut["pieces"]] for cut in cuts}
-    assert plan == plain_plan(rack, pieces)
-
-    call("sawing/take_board", seen=cuts[0])
+    cut = call("plans/of_job", job=jobs[0][0])["cuts"][0]["cut"]
+    timed("Taking a board", "sawing/take_board", seen=cut)
     call("sawing/confirm", ticket_id=call("sawing/mine")["id"])
-    assert call("boards/one", number=cuts[0]["board"])["board"]["length"] == cuts[0]["leftover"]
+    assert call("boards/one", number=cut["board"])["board"]["length"] == cut["leftover"]
 
 
 def check_largest_cut():
@@ -125,7 +175,10 @@ settings = {"ADMIN_EMAIL": FOREMAN["email"], "ADMIN_PASSWORD": FOREMAN["password
 server = subprocess.Popen([os.environ["PROGRAM"]], env={**os.environ, **settings})
 try:
     wait_for_server()
-    check_workshop()
+    call("account/sign_in", **FOREMAN)
+    check_buying(random.Random(1))
+    check_slowest_buying(random.Random(1))
+    check_workshop(random.Random(1))
     check_largest_cut()
     check_advice()
 finally:

@@ -11,7 +11,9 @@ view BuyingScreen() at "/buy" in Workshop {
   <title>"To buy"</title>
   <header>
     <h1>"To buy"</h1>
-    <button class="ghost wide-only" on.click={Window.print()}><Icon name={icons.printer}/>"Print"</button>
+    <button class="ghost wide-only" on.click={Window.print()}>
+      <Icon name={icons.printer}/>"Print"
+    </button>
   </header>
   if @purchases.is_empty() {
     <p class="empty">"There's nothing to buy. Every piece of every open job has a board."</p>
