@@ -85,6 +85,15 @@ fn short_parts(db: State, unplaced: [Need], longest_sold: Length) -> List<ShortP
 }
 
 fn choices_for(demand: Demand, lengths: [Length], max_retries: Int) -> List<Choice> {
+  claim result.is_empty() or result.any(it => it.is_best)
+  claim every best in result {
+    every other in result {
+      if best.is_best {
+        (best.length * best.count, best.count) <= (other.length * other.count, other.count)
+      }
+    }
+  }
+
   var choices = lengths.filter_map(length => Choice {
     length,
     count: try demand.boards_to_buy(length, max_retries),

@@ -33,12 +33,27 @@ pub fn all_layouts(db: State) -> List<Layout> {
 
   at_saw = cuts_at_saw(db)
   var layouts = List<Layout>()
-  for job in jobs_in_turn(db) { layouts.push(layout_after(db, job, at_saw, layouts)) }
+  jobs = jobs_in_turn(db)
+  for done, job in jobs {
+    invariant layouts.map(it => it.job) == jobs[..done]
+    invariant every turn, layout in layouts { is_layout_of(layout, db, layouts[..turn]) }
+    invariant every layout in layouts { has_each_piece_once(layout, db) }
+    invariant every turn, layout in layouts { uses_what_is_left(layout, db, layouts[..turn]) }
+
+    layouts.push(layout_after(db, job, at_saw, layouts))
+  }
+
+  proof turns_share_no_timber(db, layouts)
   layouts
 }
 
 // A job that isn't open has nothing in its layout.
 pub fn layout_of(db: State, job: Int) -> Layout {
+  // It counts on no timber that a cut at the saw will use.
+  claim every cut in result.cuts {
+    every sawn in standing_cuts(db.tickets.entries(), db) { spares(cut, sawn) }
+  }
+
   all_layouts(db).first_where(it => it.job == job) else Layout { job }
 }
 
@@ -50,8 +65,29 @@ pub fn turn_key(number: Int, due: time.Date?) -> (Bool, Int, Int) {
 fn jobs_in_turn(db: State) -> List<Int> {
   claim are_in_turn(result, db)
 
-  open = db.jobs.all().to_list().filter(((_, job)) => not job.is_closed)
-  open.sorted_by(((number, job)) => turn_key(number, job.due)).map(((number, _)) => number)
+  var keys = List<(Bool, Int, Int)>()
+  for row in db.jobs.all() {
+    invariant every key in keys {
+      db.jobs.row(key.2) is some(job)
+        and not job.is_closed
+        and key == turn_key(key.2, job.due)
+        and not _rest.rows_left().has(key.2)
+    }
+
+    invariant every number: Int {
+      if db.jobs.row(number)?.is_closed == false and not _rest.rows_left().has(number) {
+        keys.any(key => key.2 == number)
+      }
+    }
+
+    invariant every i in 0..keys.size {
+      every j in 0..i { keys[j].2 != keys[i].2 }
+    }
+
+    if not row.value().is_closed { keys.push(turn_key(row.key(), row.value().due)) }
+  }
+
+  keys.sorted().map(((_, _, number)) => number)
 }
 
 // The job's pieces that are at the saw are left out, so that two joiners don't cut the same ones.
@@ -59,10 +95,12 @@ fn layout_after(db: State, job: Int, all_at_saw: [Cut], earlier: [Layout]) -> La
   proved require all_at_saw == standing_cuts(db.tickets.entries(), db)
   claim result.job == job and is_layout_of(result, db, earlier)
   claim has_each_piece_once(result, db)
+  claim if db.jobs.row(job)?.is_closed == false { uses_what_is_left(result, db, earlier) }
 
   at_saw = all_at_saw.filter(cut => cut.job == job)
   needs = needs_of(db, job, at_saw.flat_map(cut => cut.pieces))
   boards = supplies_for(db, needs, lengths_left(all_at_saw, earlier))
+  prove every board in boards { board.length == length_left(db, earlier, board.number) }
   placements = planner.place(needs, boards, db.saw.kerf)
   cuts = cuts_of(db, job, placements, boards)
   unplaced = placements.filter(it => it.board is none).map(it => it.need)
@@ -75,13 +113,29 @@ fn layout_after(db: State, job: Int, all_at_saw: [Cut], earlier: [Layout]) -> La
 // What the saw and the earlier jobs will put back on the rack, for each board that they cut. If two
 // joiners have a board, there's no telling whose cut it will get.
 pub fn lengths_left(at_saw: [Cut], earlier: [Layout]) -> Map<Int, Size> {
+  claim every number: Int { result.get(number) == left_by(at_saw, earlier, number) }
+
   var left = Map<Int, Size>()
-  for cut in at_saw {
+  for done, cut in at_saw {
+    invariant every number: Int {
+      left.get(number) == left_by_saw(at_saw[..done], number)
+        and left.has(number) == (at_saw[..done].count(it => it.board == number) > 0)
+    }
+
     left[cut.board] = if left.has(cut.board) { 0 } else { kept(cut) }
   }
 
-  for layout in earlier {
-    for cut in layout.cuts { left[cut.board] = kept(cut) }
+  for turn, layout in earlier {
+    invariant every number: Int { left.get(number) == left_by(at_saw, earlier[..turn], number) }
+
+    for done, cut in layout.cuts {
+      invariant every number: Int {
+        left.get(number)
+          == left_by_cuts(layout.cuts[..done], number, left_by(at_saw, earlier[..turn], number))
+      }
+
+      left[cut.board] = kept(cut)
+    }
   }
 
   left
@@ -102,15 +156,23 @@ pub fn overdrawn_piece(db: State, cut: Cut) -> CutPiece? {
   claim if tickets.can_be_made(db, cut) { (result is none) == is_clear_to_saw(db, cut) }
 
   at_saw = cuts_at_saw(db).filter(held => held.job == cut.job)
-  cut.pieces.first_where(piece => {
-    taken = at_saw.sum(held => held.pieces.count(other => other.part_id == piece.part_id))
-    db.parts.get(piece.part_id) is some(part) and taken > part.quantity - part.cut_count
-  })
+  prove at_saw == sawn_for(db, cut.job)
+  cut.pieces.first_where(piece => has_too_many(db, piece.part_id, at_saw))
+}
+
+fn has_too_many(db: State, part_id: Str, at_saw: [Cut]) -> Bool {
+  claim result == is_overdrawn(db, part_id, at_saw)
+
+  taken = at_saw.sum(held => held.pieces.count(other => other.part_id == part_id))
+  db.parts.get(part_id) is some(part) and taken > part.quantity - part.cut_count
 }
 
 // The cuts that joiners have at the saw and could still confirm.
 pub fn cuts_at_saw(db: State) -> List<Cut> {
   claim result == standing_cuts(db.tickets.entries(), db)
+  claim every cut in result {
+    tickets.can_be_made(db, cut) and cut.leftover < cut.board_length
+  }
 
   held = db.tickets.all().to_list()
   var cuts = List<Cut>()

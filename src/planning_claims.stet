@@ -37,18 +37,26 @@ spec fn is_layout_of(layout: Layout, db: State, earlier: [Layout]) -> Bool {
   }
 }
 
-// A board is as long as what the last cut ahead will put back on the rack.
 spec fn length_left(db: State, earlier: [Layout], number: Int) -> Int {
-  last = earlier.last() else return left_by_saw(db, number)
-  cut = last.cuts.last_where(it => it.board == number)
-    else return length_left(db, earlier[..earlier.size - 1], number)
-  put_back(cut)
+  at_saw = standing_cuts(db.tickets.entries(), db)
+  left_by(at_saw, earlier, number) else db.boards.row(number)?.remainder else 0
 }
 
-spec fn left_by_saw(db: State, number: Int) -> Int {
-  sawn = standing_cuts(db.tickets.entries(), db).filter(cut => cut.board == number)
-  if sawn.is_empty() { return db.boards.row(number)?.remainder else 0 }
-  if sawn.size == 1 { put_back(sawn[0]) } else { 0 }
+// What the last cut ahead will put back on the rack, or none if no cut ahead is of this board.
+spec fn left_by(at_saw: [Cut], earlier: [Layout], number: Int) -> Int? {
+  last = earlier.last() else return left_by_saw(at_saw, number)
+  left_by_cuts(last.cuts, number, left_by(at_saw, earlier[..earlier.size - 1], number))
+}
+
+spec fn left_by_cuts(cuts: [Cut], number: Int, otherwise: Int?) -> Int? {
+  last = cuts.last() else return otherwise
+  if last.board == number { return put_back(last) }
+  left_by_cuts(cuts[..cuts.size - 1], number, otherwise)
+}
+
+spec fn left_by_saw(at_saw: [Cut], number: Int) -> Int? {
+  if at_saw.count(cut => cut.board == number) > 1 { return 0 }
+  left_by_cuts(at_saw, number, none)
 }
 
 spec fn put_back(cut: Cut) -> Int {

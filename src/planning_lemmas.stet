@@ -79,3 +79,101 @@ proof fn cuts_suit(db: State, job: Int, cuts: [Cut], placements: [Placement], bo
     }
   }
 }
+
+// Each cut is of a board of its own, at just the length that's left of it.
+spec fn uses_what_is_left(layout: Layout, db: State, earlier: [Layout]) -> Bool {
+  every at, cut in layout.cuts {
+    db.boards.row(cut.board) is some(board)
+      and tickets.suits_board(db, board, cut)
+      and cut.board_length == length_left(db, earlier, cut.board)
+      and every i in 0..at { layout.cuts[i].board != cut.board }
+  }
+}
+
+spec fn take_turns(layouts: [Layout], db: State) -> Bool {
+  every turn, layout in layouts { uses_what_is_left(layout, db, layouts[..turn]) }
+}
+
+proof fn left_by_one_of(cuts: [Cut], number: Int, otherwise: Int?) {
+  claim (any cut in cuts {
+    cut.board == number and left_by_cuts(cuts, number, otherwise) == put_back(cut)
+  })
+    or (left_by_cuts(cuts, number, otherwise) == otherwise
+      and every cut in cuts { cut.board != number })
+
+  if cuts.size > 0 { left_by_one_of(cuts[..cuts.size - 1], number, otherwise) }
+}
+
+proof fn saw_leaves_least(at_saw: [Cut], number: Int) {
+  claim every cut in at_saw {
+    if cut.board == number {
+      left_by_saw(at_saw, number) is some(left) and left <= put_back(cut)
+    }
+  }
+
+  if at_saw.size > 0 { saw_leaves_least(at_saw[..at_saw.size - 1], number) }
+}
+
+proof fn shortens(cut: Cut) {
+  require not cut.pieces.is_empty()
+  claim cut.leftover < cut.board_length
+}
+
+// A board only gets shorter from turn to turn, so no more is left than any cut ahead puts back.
+proof fn left_is_least(db: State, earlier: [Layout], number: Int) {
+  require take_turns(earlier, db)
+
+  spec left = length_left(db, earlier, number)
+  claim if db.boards.row(number) is some(board) { left <= board.remainder }
+  claim every cut in standing_cuts(db.tickets.entries(), db) {
+    if cut.board == number { left <= put_back(cut) }
+  }
+
+  claim every layout in earlier {
+    every cut in layout.cuts {
+      if cut.board == number { left <= put_back(cut) }
+    }
+  }
+
+  at_saw = standing_cuts(db.tickets.entries(), db)
+  if earlier.last() is some(last) {
+    before = earlier[..earlier.size - 1]
+    prove every turn, layout in before { before[..turn] == earlier[..turn] }
+    left_is_least(db, before, number)
+    left_by_one_of(last.cuts, number, left_by(at_saw, before, number))
+    prove uses_what_is_left(last, db, before)
+    prove left <= length_left(db, before, number)
+  } else {
+    left_by_one_of(at_saw, number, none)
+    saw_leaves_least(at_saw, number)
+  }
+}
+
+proof fn turn_spares_those_ahead(db: State, earlier: [Layout], layout: Layout) {
+  require take_turns(earlier, db) and uses_what_is_left(layout, db, earlier)
+  claim every cut in layout.cuts {
+    can_be_made_in_time(db, cut)
+      and every sawn in standing_cuts(db.tickets.entries(), db) { spares(cut, sawn) }
+      and every ahead in earlier {
+        every other in ahead.cuts { spares(cut, other) }
+      }
+  } by {
+    left_is_least(db, earlier, cut.board)
+    shortens(cut)
+  }
+}
+
+proof fn turns_share_no_timber(db: State, layouts: [Layout]) {
+  require take_turns(layouts, db)
+  claim shares_no_timber(layouts, db)
+  claim every layout in layouts {
+    every cut in layout.cuts { can_be_made_in_time(db, cut) }
+  }
+
+  if layouts.last() is some(last) {
+    earlier = layouts[..layouts.size - 1]
+    prove every turn, layout in earlier { earlier[..turn] == layouts[..turn] }
+    turns_share_no_timber(db, earlier)
+    turn_spares_those_ahead(db, earlier, last)
+  }
+}
