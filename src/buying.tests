@@ -8,7 +8,7 @@ import ./main { play }
 import ./parts { Order, job_of, rails, seats }
 import ./planning { SomeBoard, SomePart }
 import ./rack { ash, list_boards, oak }
-import ./state { Board, LengthsSold }
+import ./state { Board, LengthsSold, Part, Quantity }
 import ./turns { bring_chapel_forward, enter_jobs, enter_seats, lacking, nave }
 import ./workshop { sell }
 import ./plans
@@ -168,6 +168,47 @@ test "each choice is enough where one fewer isn't, and no number would do for a 
     db.lengths_sold = LengthsSold(lengths.into_list().sorted())
     expect_right_purchases(db)
   }
+}
+
+fn tiny_length(edit chance: random.Rng, steps: Int) -> Length {
+  Length(20 + chance.below(steps) * 10)
+}
+
+// Every figure is a few steps of 10 mm, so ties, exact fits and leftovers that are only just kept
+// are common, and so are boards on the rack that are as short as scrap.
+fn workshop_of_ties(edit chance: random.Rng) -> State {
+  var db = planning.workshop([], [], [0, 10][chance.below(2)])
+  db.saw.shortest_offcut = tiny_length(edit chance, 5)
+  lengths = Set.of([0, 1, 2].map(_ => tiny_length(edit chance, 10)))
+  db.lengths_sold = LengthsSold(lengths.into_list().sorted())
+  for number in 0..chance.below(9) {
+    (length, is_reserved) = (tiny_length(edit chance, 12), chance.below(3) == 0)
+    db.boards.insert(number, Board {
+      stock: oak,
+      length,
+      remainder: length,
+      place: "",
+      is_reserved,
+    })
+  }
+
+  for id in 0..chance.below(9) {
+    db.parts.insert("{id}", Part {
+      job: chance.below(3) + 1,
+      name: "Part",
+      stock: oak,
+      length: tiny_length(edit chance, 7),
+      quantity: Quantity(chance.below(3) + 1),
+      is_seat: chance.below(2) == 0,
+    })
+  }
+
+  db
+}
+
+test "the same holds when ties are common" (seed: u32) {
+  var chance = random.new(seed)
+  for _ in 0..50 { expect_right_purchases(workshop_of_ties(edit chance)) }
 }
 
 test "a stock that's too much to work out still lists its pieces, and the others get their choices" {

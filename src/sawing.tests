@@ -444,12 +444,15 @@ test "no screen is wider than a phone, even with the longest names" with test_ta
     name = "Restoration of the nave pews at the church of St Mary the Virgin, Long Crendon"
     _ = list_boards(foreman, "2000, 2000, 2000", is_reserved: true)
     job = job_of(foreman, [Order { ..seats(1500, 4), name }], name)
-    _ = job_of(foreman, [seats(1500, 2)], name)
+    _ = job_of(foreman, [seats(1500, 2), seats(400, 3)], name)
     cut_board(foreman, job, 1)
     _ = take_to_saw(foreman, job, 2)
     tab = foreman.open_tab("/")
     tab.resize(360, 740)
-    for address in ["/", "/boards/1", "/jobs", "/jobs/1", "/jobs/1?tab=pieces", "/saw", "/people"] {
+    for address in [
+      "/", "/boards/1", "/jobs", "/jobs/1", "/jobs/1?tab=pieces", "/jobs/2", "/saw", "/people",
+      "/settings",
+    ] {
       tab.visit(address)
       expect not tab.overflows_horizontally(css("html"))
     }
