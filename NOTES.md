@@ -62,7 +62,7 @@ Jobs and plans:
 To buy:
 
 - It lists the pieces that have no board, by wood and section, with their jobs and due dates. Those that are longer than every length sold are special orders. Woods and sections come in the order of the first job that's short of each.
-- For each length sold, it gives a number of boards that's enough where one fewer isn't. Enough means that listing them as free boards would leave only special orders of that wood and section without a board. A length is left out if no number would do, or none is needed.
+- For each length sold, it gives a number of boards that's enough where one fewer isn't. Enough means that listing them as free boards would leave only special orders of that wood and section without a board. A length is left out if no number would do, within the limit in README.md, or if none is needed.
 - The choice with the fewest metres is marked, and of those, the one with the fewest boards.
 - There are one to ten different lengths sold, each within a board's limits. They start as 2400, 3000, 3600, 4200 and 4800, also in a workshop that was saved earlier.
 

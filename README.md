@@ -1,6 +1,6 @@
 # The Offcut Rack
 
-A pew workshop's lumber list. The foreman lists boards, reserves the long ones for seats, and enters the pieces that each job needs. The app places the longest pieces first, each in the shortest board that fits, and draws the cuts. A joiner takes a board from the plan to the saw and confirms the cut, and the leftover goes back on the rack or becomes scrap. NOTES.md has the workshop's rules.
+A pew workshop's lumber list. The foreman lists boards, reserves the long ones for seats, and enters the pieces that each job needs. The app places the longest pieces first, each in the shortest board that fits, and draws the cuts. Jobs take turns at the rack, soonest due first, and To buy says what to order for the pieces that are left without a board. A joiner takes a board from the plan to the saw and confirms the cut, and the leftover goes back on the rack or becomes scrap. NOTES.md has the workshop's rules.
 
 ## Starting it
 
@@ -9,7 +9,13 @@ A pew workshop's lumber list. The foreman lists boards, reserves the long ones f
 Open http://127.0.0.1:8081 and sign in. You're the foreman, and invite the joiners on the People screen. With no mail settings, each invitation's link is printed in the terminal. Without those two settings the server still starts, but has nobody to sign in as. This and `stet test` need Node 22.15 or later, and `stet test --scripts` needs Python 3 too.
 
 ## Limits
-To suggest a reserved board, a plan works the job out again with that board released. So that it opens in about a second, it tries at most 500,000,000 ÷ ((P + 100) × (B + P + 100)) boards, and at least one, those with the least room first. P is the job's pieces, and B is every board on record, scrap included. That's all of them for 200 pieces and 1,000 boards, and 58 for 2,000 pieces and 2,000 boards. Past that limit, a line says that only reserved boards have room, though one that wasn't tried might have done.
+To suggest a reserved board, a plan works all of the open jobs out again with that board released. So that it opens in about a second, it tries at most 500,000,000 ÷ W boards, and at least one, those with the least room first. W is (P + 100) × (B + P + 100), added up over the open jobs. P is a job's pieces, and B is every board on record, scrap included. With 1,000 boards, that's all of them for one job of 200 pieces, and 64 for 20 such jobs. It's 58 for one job of 2,000 pieces and 2,000 boards. Past that limit, a line says that only reserved boards have room, though one that wasn't tried might have done.
+
+Each choice in To buy is of one length, and counts on no release, so a mixed order may be smaller. Its number is enough where one fewer isn't. New boards move other pieces, so very rarely a still smaller number would do too.
+
+To buy opens in about a second with 1,000 boards and 20 open jobs of 200 pieces, and works out all of its choices. Beyond that, each wood and section that's short uses N × (R + N + 1,000) of an allowance of 24,000,000, in the order shown. N is its pieces that open jobs still need, and R is its boards on the rack. One that would go over still lists its pieces, and says that there's too much to work out.
+
+If plenty of boards of a length wouldn't do, very rarely fewer would. To buy looks for that among the next 200,000 ÷ T smaller numbers, where T is all the pieces that open jobs still need, and otherwise leaves the length out. That's every number for up to 447 pieces, and 50 of them for 4,000. The longest length sold is never missed in this way.
 
 Earlier versions didn't record whether a cut's board was reserved, or who had scrapped a board. So undoing a cut that one of them saved doesn't reserve the board again, and an undo puts a board that was scrapped under one of them back on the rack.
 
@@ -26,7 +32,7 @@ The proofs take Stet's store on trust, and its word for who is signed in and in 
 - Only a foreman reserves or releases a board, and only a piece that's marked as a seat is cut from a reserved one.
 - A cut records whether its board was reserved. An undo leaves the board reserved if the cut says that it was, or if it is now.
 - Only a foreman scraps a board, unless it's the leftover of a cut whose ticket calls it scrap. No undo returns to the rack a board that a foreman has scrapped, apart from the older data above.
-- Only a foreman lists, corrects or removes a board, changes a job or the saw's settings, undoes a cut, puts back someone else's board, or sets someone else's name.
+- Only a foreman lists, corrects or removes a board, changes a job, the saw's settings or the lengths sold, undoes a cut, puts back someone else's board, or sets someone else's name.
 - A board's or a job's number is never used again.
 
 That a job's count of a piece never passes what it asked for is checked on every write. It's proved that confirming a cut never trips that check. That the foreman's edits don't is only tested.
@@ -34,37 +40,45 @@ That a job's count of a piece never passes what it asked for is checked on every
 ### From the plan to the saw
 These are proved, and aren't checked as the server runs.
 
-- A plan takes each piece that the job still needs, longest first, and puts it in the shortest board on the rack that will do, with ties settled as NOTES.md says. It leaves a piece out only if no board will do. It leaves out the job's boards that are at the saw, and their pieces.
-- Each board has one cut, with just the pieces that were placed in it. Its leftover is scrap just when it's shorter than the foreman's figure.
-- A plan forgets no piece and plans none twice, and each of its cuts could be made as the rack stands. Any plan that the server sends the page has just those cuts. A closed job has none.
-- If a plan suggests a board, the job's plan with just that board released leaves as many fewer of that line without a board as it said, and no more of any other. That a cut at the saw which the release allows again doesn't clash with another is only tested.
-- A new ticket is always a cut from its job's plan at that moment. Taking a board saves the very cut that the page sent back, and the saw screen is sent that cut. A joiner who has no ticket isn't refused any cut in an open job's plan.
+- The open jobs are planned soonest due first, undated last, and then by number. Each finds a board at the length that the saw and the earlier jobs will put back on the rack, which is nothing for scrap, or if two joiners could each confirm a cut of it.
+- A plan takes each piece that the job still needs, longest first, and puts it in the shortest of those boards that will do, with ties settled as NOTES.md says. It leaves a piece out only if no board will do. It leaves out the job's pieces that are at the saw.
+- No two planned cuts count on the same timber, and no plan counts on timber that a confirmable cut at the saw will use.
+- A plan has one cut for each board that it uses, with just the pieces that were placed in it. Its leftover is scrap just when it's shorter than the foreman's figure.
+- A plan forgets no piece and plans none twice, and each of its cuts could be made as the rack stands, or would be once its board was shortened to the length shown. Any plan that the server sends the page has just those cuts. A closed job has none.
+- If a plan suggests a board, the plans with just that board released leave as many fewer of that line without a board as it said, and no more of any line of any job. That a cut at the saw which the release allows again doesn't clash with another is only tested.
+- A new ticket is always a cut from its job's plan at that moment. Taking a board saves the very cut that the page sent back, and the saw screen is sent that cut. A cut that waits can't be taken, and nor can a board that someone has at the saw for a confirmable cut. A joiner who has no ticket isn't refused any other cut in a plan.
 - The saw screen is sent a refusal or a warning just when the cut can't be made, or the job doesn't need its pieces on top of the others that are at the saw.
 - A joiner who confirms their ticket is refused just when its board now differs from it in length, wood or section, or has been scrapped, removed or reserved against it, or its job is closed or no longer needs those pieces. Otherwise the cut is saved.
 - Closing or deleting a job, editing or removing a piece, and reserving, scrapping, correcting, removing or undoing a cut of a board each leave every confirmable cut confirmable, unless the call brings back the warning that the server gives for that change.
 
 The proofs stop at the server's replies. That the page draws the cut that it's sent, and sends back the one that it drew, is only tested.
 
+### To buy
+It's proved that among a wood and section's choices one is marked, and that none has fewer metres than a marked one, or as many in fewer boards.
+
+That listing a choice leaves only special orders without a board, and that one board fewer wouldn't, is only tested. The numbers come from a faster copy of the planner's rule, and are proved right only by that copy's own trials. On drawn workshops, src/buying.tests lists each choice and plans the jobs, does so with one board fewer, and tries every number for each length that's left out. Which pieces are listed, and in what order, is only tested too.
+
 ### Only tested
 - Undoing a cut: that it's the board's latest, that all of it is undone, and that a board that no foreman has scrapped goes back on the rack.
-- Reading a delivery's lengths, matching the spellings of a wood or a name, the limit on a job's size, and what else the foreman's changes accept or refuse.
-- The list of pieces that have no board and why, including that a board is suggested when one would do, and which.
-- The warnings about other jobs, who is at the saw, the history, and all that the page shows.
+- Reading a delivery's lengths and the lengths sold, matching the spellings of a wood or a name, the limit on a job's size, and what else the foreman's changes accept or refuse.
+- The list of pieces that have no board and why, including which jobs are named as ahead, that a board is suggested when one would do, and which.
+- Whom a cut is said to wait for, the counts in the list of jobs, who is at the saw, the history, and all that the page shows.
 - That a foreman's warning names the right joiners and boards, that it's given for a count that allows some cuts at the saw but not all, and that no other change asks.
 - That renaming and inviting refuse just the names that are taken. The function that they both call is proved never to give someone a name that's another's, unless they had it already.
 - Who can sign in and read, and who sees email addresses. src/access.tests tries the routes as a joiner and as someone who has left.
-- Races, lost replies, crashes, and the largest plan and cut.
+- Races, lost replies, crashes, and the largest plan, cut and list to buy.
 
 src/state.tests breaks each rule that's checked on a write, and src/model.tests plays generated days on the server and on a plain model.
 
 ## Reading the code
 - src/state.stet has the saved data, and src/rules.stet its rules. No table is private, since everyone who can sign in may read them all.
 - src/woods.stet keeps each wood under one spelling, so every form that takes a wood goes through it. src/spelling.stet compares woods and people's names.
-- src/planner.stet places the pieces, and src/planning.stet feeds it from the rack and groups its answer. src/planning_claims.stet says what a right plan is. src/releases.stet finds the reserved boards to suggest. src/sawing.stet, src/tickets.stet and src/pieces.stet take a cut from the plan to the record.
+- src/planner.stet places the pieces, and src/planning.stet feeds it each job in turn and groups its answer. src/planning_claims.stet says what a right plan is. src/releases.stet finds the reserved boards to suggest. src/sawing.stet, src/tickets.stet and src/pieces.stet take a cut from the plan to the record.
+- src/buying.stet makes the list to buy, and src/buyer.stet counts the boards. That has its own fast copy of the planner's rule, so a change to the rule has to be made there too.
 - src/interruptions.stet warns a foreman who would stop a cut at the saw. A new mutation that could do so has to call it, and the page sends such a change through site/src/saw_warning.stet.
 - site/ is the page, which starts in site/src/app.stet, and share/ is what both sides use.
 
-The page uses Stet's look, data table, dialogs, menus, tabs, toasts, tooltips and combobox. It leaves out extra/zoomable, since every length in a drawing is also written under it, and widgets/shortcuts, since joiners work from a phone at the saw.
+The page uses Stet's look, data table, dialogs, menus, tabs, toasts, tooltips and combobox. It leaves out extra/zoomable, since every length in a drawing is also written under it, and widgets/shortcuts, since joiners work from a phone at the saw. To buy has plain lists, as a plan does, and not extra/data_table, since its order is fixed and every row has to be on the printout.
 
 ## Putting it online
 Stet's pages are experimental, and `stet doc KNOWN.pages` lists their known bugs.

@@ -1,5 +1,6 @@
 // A ticket is a cut from a plan that a joiner has taken to the saw. It's saved, so that the marks
-// don't move while they work. It doesn't lock the board, so this file says whether it still holds.
+// don't move while they work. Its board or its job can still change, so this file says whether it
+// still holds.
 import ../share/cuts { Cut, CutPiece }
 import ../share/timber
 import ./account
