@@ -49,6 +49,12 @@ pub fn all_layouts(db: State) -> List<Layout> {
 
 // A job that isn't open has nothing in its layout.
 pub fn layout_of(db: State, job: Int) -> Layout {
+  claim if db.jobs.row(job)?.is_closed == false {
+    result.job == job and all_layouts(db).has(result)
+  } else {
+    result == Layout { job }
+  }
+
   // It counts on no timber that a cut at the saw will use.
   claim every cut in result.cuts {
     every sawn in standing_cuts(db.tickets.entries(), db) { spares(cut, sawn) }
