@@ -1,10 +1,10 @@
-// Which reserved board to suggest for pieces that have no board. Releasing one can move every piece
-// in every plan, so each is judged by planning all of the jobs again.
+// Which reserved board to suggest for pieces that have no board. Each is judged by a trial.
 import ../share/timber { Stock }
 import ./planner { Need }
 import ./planning { Layout }
 import ./state { Board, State }
 import ./tickets
+import ./trials { missing }
 
 // A reserved board on the rack. `spare` is what the saw, the earlier jobs and this job leave of it.
 pub data Room { board: Int, stock: Stock, spare: Int }
@@ -45,18 +45,18 @@ pub fn advice(
   proved require layouts == planning.all_layouts(db)
   claim every id, release in result { is_as_promised(db, id, release) }
 
-  before = count_by_part(layouts.flat_map(it => it.unplaced))
-  var advised = Map<Text, Release>(), trials = 0
+  before = trials.count_unplaced(layouts)
+  var advised = Map<Text, Release>(), tried = 0
   for room in rooms {
     invariant every id, release in advised { is_as_promised(db, id, release) }
 
-    if trials >= max_trials { break }
+    if tried >= max_trials { break }
     hopeful = lines.filter(need => room.would_take(need) and not advised.has(need.part_id))
     if hopeful.is_empty() { continue }
-    trials += 1
+    tried += 1
     released = with_released(db, room.board)
     if is_contested(db, released, room.board) { continue }
-    after = count_by_part(planning.all_layouts(released).flat_map(it => it.unplaced))
+    after = trials.count_unplaced(planning.all_layouts(released))
     if after.any((id, count) => count > (before.get(id) else 0)) { continue }
     for Need { part_id, .. } in hopeful {
       invariant every id, release in advised { is_as_promised(db, id, release) }
@@ -67,21 +67,6 @@ pub fn advice(
   }
 
   advised
-}
-
-// Keeps a plan to about a second. For each open job, a trial compares each piece with each board
-// and with what's at the saw, and the 100s below allow for reading the rows. README.md gives this
-// limit.
-const max_comparisons = 500_000_000
-
-pub fn trial_limit(db: State, layouts: [Layout]) -> Int {
-  comparisons = layouts.sum(layout => {
-    listed = db.parts.all_with_key(it => it.job, layout.job).values()
-    pieces = listed.sum(part => Int(part.quantity))
-    (pieces + 100) * (db.boards.size() + pieces + 100)
-  })
-
-  max(1, max_comparisons / comparisons)
 }
 
 fn with_released(db: State, number: Int) -> State {
@@ -104,21 +89,7 @@ fn is_contested(db: State, released: State, board: Int) -> Bool {
   allowed_again.any(cut => on_board.size > 1 or planning.overdrawn_piece(released, cut) is not none)
 }
 
-fn count_by_part(needs: [Need]) -> Map<Text, Int> {
-  claim every id: Text {
-    (result.get(id) else 0) == needs.count(need => need.part_id == id)
-  }
-
-  var counts = Map<Text, Int>()
-  for need in needs { counts.get_or_insert(need.part_id, 0) += 1 }
-  counts
-}
-
 // ## What the claims mean
-
-spec fn missing(db: State, id: Str) -> Int {
-  planning.all_layouts(db).flat_map(it => it.unplaced).count(need => need.part_id == id)
-}
 
 // The release supplies just that many of the part, and leaves no more of any job's part without a
 // board.
@@ -126,5 +97,5 @@ pub spec fn is_as_promised(db: State, id: Str, release: Release) -> Bool {
   released = with_released(db, release.board)
   release.count > 0
     and missing(released, id) == missing(db, id) - release.count
-    and every other: Text { missing(released, other) <= missing(db, other) }
+    and trials.costs_nothing(db, released)
 }
