@@ -115,11 +115,9 @@ test "a choice may move a long board from one piece that's longer than any sold 
 
 // ## On drawn workshops
 
-// Lists the boards, plans the jobs, and sees whether only special orders of that stock go without.
-fn is_enough(db: State, stock: Stock, length: Length, count: Int) -> Bool {
-  var listed = copy db
-  for i in 0..count {
-    listed.boards.insert(1000 + i, Board {
+fn list_more(edit db: State, stock: Stock, length: Length, count: Int) {
+  for _ in 0..count {
+    db.boards.insert(1000 + db.boards.size(), Board {
       stock,
       length,
       remainder: length,
@@ -127,7 +125,19 @@ fn is_enough(db: State, stock: Stock, length: Length, count: Int) -> Bool {
       is_reserved: false,
     })
   }
+}
 
+pub fn buy_marked_choices(edit db: State) {
+  for Purchase { stock, choices, .. } in purchases(db, max_work) {
+    best = choices?.first_where(it => it.is_best) else continue
+    list_more(edit db, stock, Length(best.length), best.count)
+  }
+}
+
+// Lists the boards, plans the jobs, and sees whether only special orders of that stock go without.
+fn is_enough(db: State, stock: Stock, length: Length, count: Int) -> Bool {
+  var listed = copy db
+  list_more(edit listed, stock, length, count)
   unplaced = planning.all_layouts(listed).flat_map(it => it.unplaced)
   unplaced.all(need => need.stock != stock or db.lengths_sold.all(sold => need.length > sold))
 }

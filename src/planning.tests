@@ -50,6 +50,13 @@ pub fn ticket_for(cut: Cut) -> Ticket {
   Ticket { id: "{cut.board}", cut, taken_at: Moment.epoch() }
 }
 
+pub fn draw_due_dates(edit db: State, edit chance: random.Rng) {
+  for number in 1..=3 {
+    due = time.Date.parse(["", "2027-06-01", "2027-03-01"][chance.below(3)])
+    _ = db.jobs.update(number, job => { job.due = due })
+  }
+}
+
 // A few boards, most of them reserved, and jobs that they can't quite supply. Some boards are at
 // the saw. Since they were taken, some have been reserved or released, pieces have been added, and
 // more boards have been taken.
@@ -76,11 +83,7 @@ pub fn drawn_workshop(edit chance: random.Rng) -> State {
   }
 
   var db = workshop(boards, parts, 3)
-  for number in 1..=3 {
-    due = time.Date.parse(["", "2027-06-01", "2027-03-01"][chance.below(3)])
-    _ = db.jobs.update(number, job => { job.due = due })
-  }
-
+  draw_due_dates(edit db, edit chance)
   for cut in ready_cuts(db) {
     if chance.below(3) > 0 { continue }
     db.tickets.put("joiner {cut.board}", ticket_for(cut))
@@ -101,7 +104,7 @@ pub fn drawn_workshop(edit chance: random.Rng) -> State {
 }
 
 // The planned cuts that a joiner could take.
-fn ready_cuts(db: State) -> List<Cut> {
+pub fn ready_cuts(db: State) -> List<Cut> {
   all_layouts(db).flat_map(it => it.cuts).filter(cut => not waits(db, cut))
 }
 

@@ -10,6 +10,7 @@ import ./pieces
 import ./planning
 import ./state { State, Ticket }
 import ./tickets
+import ./trials
 
 // A piece that these other joiners have at the saw too, when the job doesn't need them all.
 pub data Overlap { piece: Text, joiners: List<Text> }
@@ -65,6 +66,9 @@ export mutation take_board(edit db: State, edit tx: Tx, seen: Seen<Cut>) {
   // The ticket is the very cut that the joiner was shown, and the board is still that long.
   claim if succeeds { db.tickets.row(tx.user_id)?.cut == seen.value }
   claim if succeeds { tickets.can_be_made(old db, seen.value) }
+
+  // No job is left with more pieces that have no board.
+  claim if succeeds { trials.costs_nothing(old db, db) }
 
   // Nobody else could confirm a cut of that board.
   claim if succeeds {
