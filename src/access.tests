@@ -5,12 +5,14 @@ import server/two_worlds
 import ../share/timber { Stock }
 import ./account { joined, signed_in }
 import ./boards { board_now }
+import ./costs { Loss }
 import ./jobs { whole_job_now }
 import ./main { play }
 import ./parts { Order, job_of, rails }
 import ./people { invited }
+import ./plans { NamedJob }
 import ./rack { list_boards, oak }
-import ./sawing { cut_board }
+import ./sawing { cut_board, shown_cut }
 import ./history
 
 // The whole workshop shares its data, so this tests the roles. It finds each export by itself, and
@@ -75,6 +77,10 @@ fn set_up_users(name: Str) -> Customer {
 // removing a board to the test: it would replay ours, which are out of date once they've worked.
 fn use_the_workshop(foreman: TestClient, joiner: TestClient, stock: Stock) {
   boards = list_boards(foreman, "1206, 3x400", stock)
-  cut_board(joiner, job_of(foreman, [Order { ..rails(600, 2), stock }]), boards[0])
+  job = job_of(foreman, [Order { ..rails(600, 2), stock }])
+  loss = Loss { job: NamedJob { number: job, name: "Nave" }, name: "Rail", length: 600, count: 1 }
+  old_cost = Map.of(["one", "another"], id => (Text(id), loss))
+  _ = joiner.send(Server.sawing.take_board(Seen.of(shown_cut(joiner, job, boards[0])), old_cost))
+  joiner.send(Server.sawing.confirm(joiner.send(Server.sawing.mine())?.id else ""))
   _ = job_of(foreman, [Order { ..rails(300), stock }])
 }

@@ -1,36 +1,239 @@
-import calls { Seen }
+import calls { Edit, Seen }
 import random
-import test_tabs
+import test_tabs { BrowserTab, css }
 import server/saved_state
-import server/scenarios { TestClient }
+import server/scenarios { TestClient, wait }
 import ./account { joined, signed_in }
 import ./buying
 import ./main { play }
-import ./parts { Order, rails, seats }
+import ./parts { ListedPart, Order, rails, seats }
 import ./planning { Count, SomeBoard, SomeJob, SomePart, Steps }
+import ./plans { plan_in_words }
 import ./rack { list_boards }
-import ./sawing
-import ./state { State }
-import ./turns { enter_jobs, lacking, nave }
+import ./sawing { shown_cut, take_to_saw }
+import ./turns { chapel, enter_jobs, lacking, nave, waits_in }
 
 with scenarios
 
 const back = Order { ..rails(1500), name: "Back" }
 const pew_end = Order { ..rails(900), name: "Pew end" }
+const book_rest = Order { ..rails(1000), name: "Book rest" }
 
 // Nave's rail is drawn in B1, and its back in B2. Chapel's pieces need both of their leftovers.
-fn enter_pews(foreman: TestClient) {
+fn enter_pews(foreman: TestClient, for_chapel: [Order] = [seats(1800), pew_end]) {
   _ = list_boards(foreman, "3600, 2700")
-  enter_jobs(foreman, [seats(1800), pew_end], [back, rails(1200)])
+  enter_jobs(foreman, for_chapel, [back, rails(1200)])
 }
 
-test "pressing Take doesn't leave another job's piece without a board" with test_tabs {
+fn listed_pew_end(client: TestClient) -> ListedPart {
+  copy client.send(Server.parts.of_job(chapel))[1]
+}
+
+fn ask_for(joiner: TestClient, job: Int, board: Int, accepted: Cost? = none) -> Question? {
+  joiner.send(Server.sawing.take_board(Seen.of(shown_cut(joiner, job, board)), accepted))
+}
+
+fn cost_in_words(question: Question?) -> List<Text> {
+  cost = question?.cost else return []
+  cost.values().map(it => "{it.job.name}: {it.count} {it.name} {it.length}")
+}
+
+fn board_at_saw(joiner: TestClient) -> Int? { joiner.send(Server.sawing.mine())?.cut.board }
+
+test "a take that only moves other pieces asks nothing" {
+  play(() => {
+    (foreman, tom) = (signed_in("admin"), joined("tom"))
+    enter_pews(foreman, [seats(1800)])
+    _ = take_to_saw(tom, nave, 1)
+    expect plan_in_words(tom, nave) == ["B1: 1500+3, keep 894"]
+    expect plan_in_words(tom, chapel) == ["B2: 1800+3, keep 897"]
+  })
+}
+
+test "a piece that was added after the plan was drawn counts, and nothing is saved until he goes on" {
+  play(() => {
+    (foreman, tom) = (signed_in("admin"), joined("tom"))
+    enter_pews(foreman, [seats(1800)])
+    drawn = Seen.of(shown_cut(tom, nave, 1))
+    foreman.send(Server.parts.add(chapel, pew_end))
+    asked = tom.send(Server.sawing.take_board(drawn))
+    expect cost_in_words(asked) == ["Chapel: 1 Pew end 900"] and board_at_saw(tom) is none
+    expect tom.send(Server.sawing.take_board(drawn, asked?.cost)) is none and board_at_saw(tom) == 1
+  })
+}
+
+test "a piece that has no board already isn't part of the cost" {
   play(() => {
     (foreman, tom) = (signed_in("admin"), joined("tom"))
     enter_pews(foreman)
+    foreman.send(Server.parts.add(nave, seats(5000)))
+    expect cost_in_words(ask_for(tom, nave, 1)) == ["Chapel: 1 Pew end 900"]
+    _ = take_to_saw(tom, nave, 2)
+  })
+}
+
+test "a line that's short already is told how many more, and one that gains makes up for nothing" {
+  play(() => {
+    (foreman, tom) = (signed_in("admin"), joined("tom"))
+    enter_pews(foreman, [seats(1800), Order { ..pew_end, quantity: 3 }, rails(800, 2)])
+    expect lacking(foreman) == [("Nave", 0), ("Chapel", 4)]
+    asked = ask_for(tom, nave, 1)
+    expect cost_in_words(asked) == ["Chapel: 1 Pew end 900"]
+    expect ask_for(tom, nave, 1, asked?.cost) is none
+    expect lacking(foreman) == [("Nave", 0), ("Chapel", 3)]
+  })
+}
+
+test "going on covers only the very cost that was told" {
+  play(() => {
+    (foreman, tom) = (signed_in("admin"), joined("tom"))
+    enter_pews(foreman)
+    asked = ask_for(tom, nave, 1) else panic("it costs the pew end")
+    (id, loss) = (listed_pew_end(tom).id, asked.cost.values()[0])
+    others: List<List<(Text, Loss)>> = [
+      [],
+      [(id, Loss { ..loss, count: 2 })],
+      [(id, Loss { ..loss, length: 901 })],
+      [("another", loss)],
+      [(id, loss), ("another", loss)],
+    ]
+
+    for other in others {
+      expect ask_for(tom, nave, 1, Map.of(other, it => it)) == asked
+    }
+
+    expect board_at_saw(tom) is none
+  })
+}
+
+test "a take that would be refused asks nothing, whatever it would cost" {
+  play(() => {
+    (foreman, tom) = (signed_in("admin"), joined("tom"))
+    enter_pews(foreman)
+    _ = list_boards(foreman, "500")
+    _ = take_to_saw(tom, parts.job_of(foreman, [rails(400)]), 3)
+    expect cost_in_words(ask_for(foreman, nave, 1)) == ["Chapel: 1 Pew end 900"]
+    expect ask_for(tom, nave, 1) fails e and e.message.starts_with("You have B3 at the saw.")
+  })
+}
+
+// ## Through the page
+
+fn asking_for_b1(joiner: TestClient) -> BrowserTab {
+  tab = joiner.open_tab("/jobs/{nave}")
+  tab.click("Take B1 to the saw")
+  tab
+}
+
+fn losses_on(tab: BrowserTab) -> List<Text> { tab.texts(css("dialog li :is(span, small, b)")) }
+
+test "pressing Take doesn't leave another job's piece without a board" with test_tabs {
+  play(() => {
+    (foreman, tom, ann) = (signed_in("admin"), joined("tom"), joined("ann"))
+    enter_pews(foreman)
+    plans_before = [nave, chapel].map(job => tom.send(Server.plans.of_job(job)))
     expect lacking(foreman) == [("Nave", 0), ("Chapel", 0)]
-    tom.open_tab("/jobs/{nave}").click("Take B1 to the saw")
+    tab = asking_for_b1(tom)
     expect lacking(foreman) == [("Nave", 0), ("Chapel", 0)]
+    expect tab.texts(css("dialog h2")) == ["Taking B1 would leave more pieces with no board"]
+    expect losses_on(tab) == ["Pew end, 900 mm", "For Chapel", "1 more"]
+    tab.click("Cancel")
+    expect tab.count(css("dialog")) == 0 and board_at_saw(tom) is none
+    expect [nave, chapel].map(job => tom.send(Server.plans.of_job(job))) == plans_before
+
+    tab.click("Take B2 to the saw")
+    expect foreman.send(Server.buying.list()).is_empty()
+    anns = asking_for_b1(ann)
+    expect foreman.send(Server.buying.list()).is_empty()
+    for at_saw in [tab, anns] { at_saw.click("Confirm the cut") }
+    expect plan_in_words(tom, chapel) == ["B1: 1800+3, keep 594", "B2: 900+3, scrap 294"]
+    for board in [1, 2] { sawing.cut_board(tom, chapel, board) }
+    expect foreman.send(Server.buying.list()).is_empty()
+  })
+}
+
+test "a joiner who goes on has the board, and is asked nothing when he puts it back"
+    with test_tabs {
+  play(() => {
+    (foreman, tom) = (signed_in("admin"), joined("tom"))
+    enter_pews(foreman)
+    tab = asking_for_b1(tom)
+    tab.click("Take B1 anyway")
+    expect tab.texts(css("h1")) == ["B1 · Oak 32 × 280 · 3600 mm"]
+    expect tab.texts(css(".steps span")) == ["Rail"]
+    expect plan_in_words(tom, nave) == ["B1: 1500+3, keep 894"]
+    expect waits_in(tom, nave) == [some(:for_joiner("tom"))]
+    expect plan_in_words(tom, chapel) == ["B2: 1800+3, keep 897"]
+    expect lacking(foreman) == [("Nave", 0), ("Chapel", 1)]
+    tab.click("Put it back uncut")
+    expect tab.count(css("dialog")) == 0 and lacking(foreman) == [("Nave", 0), ("Chapel", 0)]
+  })
+}
+
+test "he's asked again if the pew end becomes a book rest while he reads" with test_tabs {
+  play(() => {
+    (foreman, tom) = (signed_in("admin"), joined("tom"))
+    enter_pews(foreman)
+    (tab, part) = (asking_for_b1(tom), listed_pew_end(foreman))
+    if each(true, false) {
+      _ = foreman.send(Server.parts.update(part.id, Edit.of(part.order, book_rest)))
+    } else {
+      foreman.send(Server.parts.remove(Seen.of(part)))
+      foreman.send(Server.parts.add(chapel, book_rest))
+    }
+
+    wait(5s)
+    expect not tab.is_visible("This has changed since you were asked.")
+    tab.double_click("Take B1 anyway")
+    expect losses_on(tab) == ["Book rest, 1000 mm", "For Chapel", "1 more"]
+    expect tab.is_visible("This has changed since you were asked.") and board_at_saw(tom) is none
+    tab.click("Take B1 anyway")
+    expect board_at_saw(tom) == 1
+  })
+}
+
+test "he isn't asked again if the cost has become nothing" with test_tabs {
+  play(() => {
+    (foreman, tom) = (signed_in("admin"), joined("tom"))
+    enter_pews(foreman)
+    tab = asking_for_b1(tom)
+    _ = list_boards(foreman, "1000")
+    wait(5s)
+    tab.click("Take B1 anyway")
+    expect tab.texts(css("h1")) == ["B1 · Oak 32 × 280 · 3600 mm"]
+  })
+}
+
+test "he's refused if Ann takes the board while he reads, unless she has put it back"
+    with test_tabs {
+  play(() => {
+    (foreman, tom) = (signed_in("admin"), joined("tom"))
+    enter_pews(foreman)
+    (toms, anns) = (asking_for_b1(tom), asking_for_b1(joined("ann")))
+    anns.click("Take B1 anyway")
+    wait(5s)
+    is_put_back = each(false, true)
+    if is_put_back { anns.click("Put it back uncut") }
+    wait(5s)
+    toms.click("Take B1 anyway")
+    expect toms.count(css("dialog")) == 0 and (board_at_saw(tom) == 1) == is_put_back
+    expect toms.screen().contains("The plan for B1 has changed") == not is_put_back
+  })
+}
+
+test "he's asked, and takes the board once, whatever the network does" with test_tabs {
+  play(() => {
+    (foreman, tom) = (signed_in("admin"), joined("tom"))
+    enter_pews(foreman)
+    tab = tom.open_tab("/jobs/{nave}")
+    for (label, board) in [("Take B1 to the saw", none), ("Take B1 anyway", some(1))] {
+      tab.set_network(each(:lost_request(1), :lost_reply(1), :repeat(5s)))
+      tab.click(label)
+      wait(45s)
+      expect board_at_saw(tom) == board
+    }
+
+    expect tab.address() == "/saw"
   })
 }
 
@@ -63,7 +266,7 @@ fn all_unplaced(db: State) -> List<Text> {
   planning.all_layouts(db).flat_map(it => it.unplaced).map(it => it.part_id)
 }
 
-test "a workshop that buys the marked choice, and cuts what the plans show, is never left short" (
+test "a workshop that buys the marked choice, and cancels when it's asked, is never left short" (
   seed: u32,
 ) {
   var chance = random.new(seed), tx = saved_state.fake_tx("tom", Moment.epoch())
@@ -71,10 +274,13 @@ test "a workshop that buys the marked choice, and cuts what the plans show, is n
     var db = just_supplied(edit chance)
     loop {
       expect all_unplaced(db).is_empty()
-      ready = planning.ready_cuts(db)
-      if ready.is_empty() { break }
-      sawing.take_board(edit db, edit tx, Seen.of(ready[chance.below(ready.size)]))
-      ticket = db.tickets.get("tom") else panic("he has just taken it")
+      var ready = planning.ready_cuts(db)
+      chance.shuffle(edit ready)
+      for cut in ready {
+        if sawing.take_board(edit db, edit tx, Seen.of(cut)) is none { break }
+      }
+
+      ticket = db.tickets.get("tom") else break
       sawing.confirm(edit db, edit tx, ticket.id)
     }
   }

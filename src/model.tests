@@ -4,6 +4,7 @@ import calls { Edit, Seen }
 import server/scenarios { TestClient, kill, start }
 import ./account { joined, signed_in }
 import ./boards { board_now }
+import ./costs { Question }
 import ./history
 import ./interruptions { going_on }
 import ./jobs { job_now }
@@ -128,6 +129,25 @@ fn Model.plan(self, job: Int) -> List<ModelCut> {
   cuts
 }
 
+fn Model.without_board(self, part: Int) -> Int {
+  ModelPart { job, order } = @parts[part]
+  if @is_closed[job] { return 0 }
+  at_saw = @tickets.filter_map(it => it).filter(cut => @allows(cut))
+  max(0, order.quantity - @cut_count(part) - count_in(at_saw + @plan(job), part))
+}
+
+// The length of each part that would have more pieces without a board, and how many more.
+fn Model.cost(self, who: Joiner, cut: ModelCut) -> List<(Int, Int)> {
+  var after = copy self, lost = List<(Int, Int)>()
+  after.tickets[who] = cut
+  for part, ModelPart { order, .. } in @parts {
+    more = after.without_board(part) - @without_board(part)
+    if more > 0 { lost.push((order.length, more)) }
+  }
+
+  lost.sorted()
+}
+
 // The joiners who could confirm their cuts before a change, and now can't be sure to. That includes
 // those who have more of a piece between them than a lowered count allows.
 fn Model.stopped_since(self, before: Model) -> List<Int> {
@@ -166,14 +186,24 @@ fn Model.is_changed(edit self, send: fn(Text?) fails calls.CallError) -> Bool {
   is_accepted(() => { @warning = going_on(send) else "" })
 }
 
+// The joiner goes on if they're asked.
 fn Model.take_board(edit self, joiner: TestClient, who: Joiner, job: Job, choice: u8) {
   plan = @plan(job)
   if plan.is_empty() { return }
   at = Int(choice) % plan.size
   shown = Seen.of(joiner.send(Server.plans.of_job(job + 1)).cuts[at].cut)
-  is_taken = is_accepted(() => joiner.send(Server.sawing.take_board(shown)))
+  var asked: Question? = none
+  is_taken = is_accepted(() => { asked = joiner.send(Server.sawing.take_board(shown)) })
   expect is_taken == (@tickets[who] is none and plan[at].from == @boards[plan[at].board].length)
-  if is_taken { @tickets[who] = plan[at] }
+  if not is_taken { return }
+  told = asked?.cost.values() else []
+  expect told.map(it => (it.length, it.count)).sorted() == @cost(who, plan[at])
+  if asked is some(question) {
+    expect joiner.send(Server.sawing.mine()) is none
+    expect joiner.send(Server.sawing.take_board(shown, question.cost)) is none
+  }
+
+  @tickets[who] = plan[at]
 }
 
 fn Model.confirm(edit self, joiner: TestClient, who: Joiner) {

@@ -60,7 +60,11 @@ pub fn layout_of(db: State, job: Int) -> Layout {
     every sawn in standing_cuts(db.tickets.entries(), db) { spares(cut, sawn) }
   }
 
-  all_layouts(db).first_where(it => it.job == job) else Layout { job }
+  layout_in(all_layouts(db), job)
+}
+
+pub fn layout_in(layouts: [Layout], job: Int) -> Layout {
+  layouts.first_where(it => it.job == job) else Layout { job }
 }
 
 // Sorts the jobs that are due soonest first, those with no date last, and then by number.

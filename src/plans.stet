@@ -13,7 +13,7 @@ import ./trials
 
 pub data NamedJob { key number: Int, name: Text }
 
-fn NamedJob.new(db: State, number: Int) -> NamedJob {
+pub fn NamedJob.new(db: State, number: Int) -> NamedJob {
   NamedJob { number, name: access.job(db, number).name }
 }
 

@@ -6,6 +6,7 @@ import ../share/cuts { Cut, CutPiece }
 import ../share/timber
 import ./access
 import ./account
+import ./costs { Cost, Question }
 import ./pieces
 import ./planning
 import ./state { State, Ticket }
@@ -62,13 +63,20 @@ fn overlap_on(db: State, piece: CutPiece, own_id: Str) -> Overlap {
 }
 
 // `seen` comes from the browser, so it's only compared. What's saved is the server's own plan.
-export mutation take_board(edit db: State, edit tx: Tx, seen: Seen<Cut>) {
+// If that would cost a job a piece, this takes nothing and returns a question. To go on, the page
+// calls again with the question's cost as `accepted`.
+export mutation take_board(
+  edit db: State,
+  edit tx: Tx,
+  seen: Seen<Cut>,
+  accepted: Cost? = none,
+) -> Question? {
   // The ticket is the very cut that the joiner was shown, and the board is still that long.
-  claim if succeeds { db.tickets.row(tx.user_id)?.cut == seen.value }
+  claim if succeeds and result is none { db.tickets.row(tx.user_id)?.cut == seen.value }
   claim if succeeds { tickets.can_be_made(old db, seen.value) }
 
   // No job is left with more pieces that have no board.
-  claim if succeeds { trials.costs_nothing(old db, db) }
+  claim if succeeds and accepted is none { trials.costs_nothing(old db, db) }
 
   // Nobody else could confirm a cut of that board.
   claim if succeeds {
@@ -89,7 +97,8 @@ export mutation take_board(edit db: State, edit tx: Tx, seen: Seen<Cut>) {
   }
 
   mark = timber.mark(seen.value.board)
-  planned = planning.layout_of(db, seen.value.job).cuts
+  layouts = planning.all_layouts(db)
+  planned = planning.layout_in(layouts, seen.value.job).cuts
   if planned.has(seen.value) and planning.waits(db, seen.value) {
     fail calls.invalid("{mark} isn't {seen.value.board_length} mm yet. Another cut comes first.")
   }
@@ -99,7 +108,10 @@ export mutation take_board(edit db: State, edit tx: Tx, seen: Seen<Cut>) {
   cut = planned.first_where(it => it.board == seen.value.board) else fail calls.invalid(replanned)
   seen.check_unchanged(cut, replanned)
   id = tx.new_id()
-  db.tickets.put(tx.user_id, Ticket { id, cut, taken_at: tx.now })
+  ticket = Ticket { id, cut, taken_at: tx.now }
+  question = costs.question(db, layouts, tx.user_id, ticket, accepted)
+  if question is none { db.tickets.put(tx.user_id, ticket) }
+  question
 }
 
 // The cut needn't be in the plan any more. If a better board has turned up since it was taken, the

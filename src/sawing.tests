@@ -22,9 +22,10 @@ pub fn shown_cut(client: TestClient, job: Int, board: Int) -> Cut {
   copy (planned.first_where(it => it.cut.board == board) else panic("it isn't in the plan")).cut
 }
 
-// Returns the ticket's id.
+// Takes a cut that asks nothing, and returns the ticket's id.
 pub fn take_to_saw(joiner: TestClient, job: Int, board: Int) -> Text {
-  joiner.send(Server.sawing.take_board(Seen.of(shown_cut(joiner, job, board))))
+  asked = joiner.send(Server.sawing.take_board(Seen.of(shown_cut(joiner, job, board))))
+  expect asked is none
   joiner.send(Server.sawing.mine())?.id else panic("they've just taken it")
 }
 

@@ -84,7 +84,7 @@ test "a cut from an earlier job's leftover can't be taken until the board is tha
     ticket = take_to_saw(tom, nave, 1)
     expect take_to_saw(ann, chapel, 1) fails e and e.message == refusal
     tom.send(Server.sawing.confirm(ticket))
-    ann.send(Server.sawing.take_board(Seen.of(rail)))
+    expect ann.send(Server.sawing.take_board(Seen.of(rail))) is none
   })
 }
 
@@ -135,7 +135,7 @@ test "nothing of a board counts while two joiners could each confirm a cut of it
   })
 }
 
-fn waits_in(client: TestClient, job: Int) -> List<Wait?> {
+pub fn waits_in(client: TestClient, job: Int) -> List<Wait?> {
   client.send(Server.plans.of_job(job)).cuts.map(it => it.wait)
 }
 

@@ -7,21 +7,41 @@ import widgets/dialog
 import widgets/relative_time { RelativeTime }
 import ../../share/cuts { Cut }
 import ../../share/timber
+import ../../src/costs { Cost, Question }
 import ../../src/plans { AtSaw, Plan, PlannedCut, Shortage, Wait }
 import ../../src/sawing
+import ./cost_question { CostQuestion }
 import ./cut_drawing { CutDrawing, LengthSum, leftover_words, pieces_words }
 import ./layout { ReservedBadge }
+
+data Asking { cut: Cut, question: Question, is_repeat: Bool }
 
 pub view PlanView(plan: Plan, is_foreman: Bool) {
   live scale = plan.cuts.map(planned => planned.cut.board_length).max() else 1
 
-  action take_board(seen: calls.Seen<Cut>) {
+  // This is the plan's, since the cut's own card may go while the joiner reads the question.
+  var asking: Asking? = none
+
+  action take_board(seen: calls.Seen<Cut>, accepted: Cost?) {
     skip if running
 
-    await Server.sawing.take_board(seen)
-    router.push("/saw")
+    @asking = none
+    if await Server.sawing.take_board(seen, accepted) is some(question) {
+      @asking = Asking { cut: seen.value, question, is_repeat: accepted is not none }
+    } else {
+      router.push("/saw")
+    }
   }
 
+  if @asking is some(asking) {
+    <CostQuestion
+      board={asking.cut.board}
+      question={asking.question}
+      is_repeat={asking.is_repeat}
+      on.go_on={take_board(calls.Seen.of(asking.cut), asking.question.cost)}
+      on.cancel={@asking = none}
+    />
+  }
   if not plan.shortages.is_empty() {
     <div class="card shortages">
       <h2><Icon name={icons.triangle_alert}/>"No board for these"</h2>
@@ -36,7 +56,7 @@ pub view PlanView(plan: Plan, is_foreman: Bool) {
     </ul>
   }
   for planned in plan.cuts key planned.cut.board {
-    <CutCard planned={planned} scale={@scale} on.take={take_board(value)}/>
+    <CutCard planned={planned} scale={@scale} on.take={take_board(value, none)}/>
   }
 }
 

@@ -1,0 +1,3 @@
+.cost { overflow-wrap: anywhere }
+.cost li span, .cost li small { white-space: normal }
+.cost li b { flex: none }

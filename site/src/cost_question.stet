@@ -1,0 +1,31 @@
+// Asks a joiner before they take a cut that would leave more pieces with no board.
+import widgets/dialog
+import ../../share/timber
+import ../../src/costs { Question }
+
+pub view CostQuestion(board: Int, question: Question, is_repeat: Bool, on.go_on, on.cancel) {
+  live mark = timber.mark(board)
+  live title = "Taking {@mark} would leave more pieces with no board"
+
+  <dialog.AlertDialog class="cost" aria-label={@title} on.close={on.cancel()}>
+    <h2>{@title}</h2>
+    if is_repeat {
+      <p class="alert warning">"This has changed since you were asked."</p>
+    }
+    <ul class="list">
+      for id, loss in question.cost key id {
+        <li>
+          <div>
+            <span>"{loss.name}, {loss.length} mm"</span>
+            <small>"For {loss.job.name}"</small>
+          </div>
+          <b>"{loss.count} more"</b>
+        </li>
+      }
+    </ul>
+    <footer>
+      <button on.click={on.cancel()}>"Cancel"</button>
+      <button class="danger" on.click={on.go_on()}>"Take {@mark} anyway"</button>
+    </footer>
+  </dialog.AlertDialog>
+}
