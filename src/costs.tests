@@ -6,11 +6,12 @@ import server/scenarios { TestClient, wait }
 import ./account { joined, signed_in }
 import ./buying
 import ./main { play }
-import ./parts { ListedPart, Order, rails, seats }
+import ./parts { ListedPart, Order, job_of, rails, seats }
 import ./planning { Count, SomeBoard, SomeJob, SomePart, Steps }
 import ./plans { plan_in_words }
-import ./rack { list_boards }
+import ./rack { ash, list_boards }
 import ./sawing { shown_cut, take_to_saw }
+import ./state { Title }
 import ./turns { chapel, enter_jobs, lacking, nave, waits_in }
 
 with scenarios
@@ -33,10 +34,14 @@ fn ask_for(joiner: TestClient, job: Int, board: Int, accepted: Cost? = none) -> 
   joiner.send(Server.sawing.take_board(Seen.of(shown_cut(joiner, job, board)), accepted))
 }
 
-fn cost_in_words(question: Question?) -> List<Text> {
-  cost = question?.cost else return []
-  cost.values().map(it => "{it.job.name}: {it.count} {it.name} {it.length}")
+// Writes a question as "Chapel: 1 Pew end 900; B2 for Nave first".
+fn in_words(question: Question?) -> Text {
+  Question { cost, cut_first } = question else return "no question"
+  losses = cost.values().map(it => "{it.job.name}: {it.count} {it.name} {it.length}").join(", ")
+  "{losses}; {cut_first.map(it => "B{it.board} for {it.job.name}") else "nothing"} first"
 }
+
+const usual_question = "Chapel: 1 Pew end 900; B2 for Nave first"
 
 fn board_at_saw(joiner: TestClient) -> Int? { joiner.send(Server.sawing.mine())?.cut.board }
 
@@ -57,7 +62,7 @@ test "a piece that was added after the plan was drawn counts, and nothing is sav
     drawn = Seen.of(shown_cut(tom, nave, 1))
     foreman.send(Server.parts.add(chapel, pew_end))
     asked = tom.send(Server.sawing.take_board(drawn))
-    expect cost_in_words(asked) == ["Chapel: 1 Pew end 900"] and board_at_saw(tom) is none
+    expect in_words(asked) == usual_question and board_at_saw(tom) is none
     expect tom.send(Server.sawing.take_board(drawn, asked?.cost)) is none and board_at_saw(tom) == 1
   })
 }
@@ -67,7 +72,7 @@ test "a piece that has no board already isn't part of the cost" {
     (foreman, tom) = (signed_in("admin"), joined("tom"))
     enter_pews(foreman)
     foreman.send(Server.parts.add(nave, seats(5000)))
-    expect cost_in_words(ask_for(tom, nave, 1)) == ["Chapel: 1 Pew end 900"]
+    expect in_words(ask_for(tom, nave, 1)) == usual_question
     _ = take_to_saw(tom, nave, 2)
   })
 }
@@ -78,7 +83,7 @@ test "a line that's short already is told how many more, and one that gains make
     enter_pews(foreman, [seats(1800), Order { ..pew_end, quantity: 3 }, rails(800, 2)])
     expect lacking(foreman) == [("Nave", 0), ("Chapel", 4)]
     asked = ask_for(tom, nave, 1)
-    expect cost_in_words(asked) == ["Chapel: 1 Pew end 900"]
+    expect in_words(asked) == usual_question
     expect ask_for(tom, nave, 1, asked?.cost) is none
     expect lacking(foreman) == [("Nave", 0), ("Chapel", 3)]
   })
@@ -111,9 +116,22 @@ test "a take that would be refused asks nothing, whatever it would cost" {
     (foreman, tom) = (signed_in("admin"), joined("tom"))
     enter_pews(foreman)
     _ = list_boards(foreman, "500")
-    _ = take_to_saw(tom, parts.job_of(foreman, [rails(400)]), 3)
-    expect cost_in_words(ask_for(foreman, nave, 1)) == ["Chapel: 1 Pew end 900"]
+    _ = take_to_saw(tom, job_of(foreman, [rails(400)]), 3)
+    expect in_words(ask_for(foreman, nave, 1)) == usual_question
     expect ask_for(tom, nave, 1) fails e and e.message.starts_with("You have B3 at the saw.")
+  })
+}
+
+test "he isn't asked again if only the cut to take first has changed" {
+  play(() => {
+    (foreman, tom) = (signed_in("admin"), joined("tom"))
+    _ = list_boards(foreman, "500", ash)
+    enter_pews(foreman)
+    asked = ask_for(tom, nave, 2)
+    expect in_words(asked) == "Chapel: 1 Pew end 900; B3 for Nave first"
+    foreman.send(Server.parts.add(nave, Order { ..rails(400), stock: ash }))
+    expect in_words(ask_for(tom, nave, 2)) == "Chapel: 1 Pew end 900; B1 for Nave first"
+    expect ask_for(tom, nave, 2, asked?.cost) is none
   })
 }
 
@@ -137,6 +155,7 @@ test "pressing Take doesn't leave another job's piece without a board" with test
     expect lacking(foreman) == [("Nave", 0), ("Chapel", 0)]
     expect tab.texts(css("dialog h2")) == ["Taking B1 would leave more pieces with no board"]
     expect losses_on(tab) == ["Pew end, 900 mm", "For Chapel", "1 more"]
+    expect tab.texts(css(".cut-first")) == ["Cut B2 for Nave first. That costs no job a piece."]
     tab.click("Cancel")
     expect tab.count(css("dialog")) == 0 and board_at_saw(tom) is none
     expect [nave, chapel].map(job => tom.send(Server.plans.of_job(job))) == plans_before
@@ -234,6 +253,73 @@ test "he's asked, and takes the board once, whatever the network does" with test
     }
 
     expect tab.address() == "/saw"
+  })
+}
+
+test "the cut to take first may be another job's, and the question links to it" with test_tabs {
+  play(() => {
+    foreman = signed_in("admin")
+    _ = list_boards(foreman, "3600, 2700")
+    enter_jobs(foreman, [rails(1200)], [back])
+    _ = job_of(foreman, [seats(1800), pew_end], "Vestry")
+    tab = joined("tom").open_tab("/jobs/{chapel}")
+    tab.click("Take B1 to the saw")
+    expect losses_on(tab) == ["Pew end, 900 mm", "For Vestry", "1 more"]
+    expect tab.texts(css(".cut-first strong")) == ["Cut B2 for Nave first."]
+    tab.click(css(".cut-first a"))
+    tab.click("Take B2 to the saw")
+    expect tab.texts(css("h1")) == ["B2 · Oak 32 × 280 · 2700 mm"]
+  })
+}
+
+test "a cut that waits isn't named until it can be taken" with test_tabs {
+  play(() => {
+    (foreman, tom, ann) = (signed_in("admin"), joined("tom"), joined("ann"))
+    _ = list_boards(foreman, "4800")
+    enter_jobs(foreman, [], [seats(2100)])
+    ticket = take_to_saw(ann, nave, 1)
+    _ = list_boards(foreman, "3600")
+    for (job, order) in [
+      (nave, back),
+      (nave, rails(1200)),
+      (chapel, seats(1800)),
+      (chapel, pew_end),
+    ] {
+      foreman.send(Server.parts.add(job, order))
+    }
+
+    tab = tom.open_tab("/jobs/{nave}")
+    expect tab.is_visible("Waits for ann, at the saw, whose cut will leave B1 at 2697 mm.")
+    tab.click("Take B2 to the saw")
+    expect losses_on(tab) == ["Pew end, 900 mm", "For Chapel", "1 more"]
+    expect tab.texts(css(".cut-first")) == ["No other cut was found to take first."]
+    tab.click("Cancel")
+    ann.send(Server.sawing.confirm(ticket))
+    wait(5s)
+    tab.click("Take B2 to the saw")
+    expect tab.texts(css(".cut-first strong")) == ["Cut B1 for Nave first."]
+    tab.click(css(".cut-first a"))
+    expect tab.count(css("dialog")) == 0
+  })
+}
+
+test "the question can all be read on a phone, even with the longest names" with test_tabs {
+  play(() => {
+    foreman = signed_in("admin")
+    name: Title = each(
+      "Restoration of the nave pews at the church of St Mary the Virgin, Long Crendon",
+      Title("W".repeat(80)),
+    )
+    _ = list_boards(foreman, "3600, 2700")
+    _ = job_of(foreman, [back, rails(1200)], name)
+    _ = job_of(foreman, [seats(1800), Order { ..pew_end, name }], name)
+    tab = foreman.open_tab("/jobs/1")
+    tab.resize(390, 800)
+    tab.click("Take B1 to the saw")
+    expect losses_on(tab) == ["{name}, 900 mm", "For {name}", "1 more"]
+    for part in ["dialog", "dialog li span", "dialog li small", ".cut-first"] {
+      expect not tab.overflows_horizontally(css(part))
+    }
   })
 }
 

@@ -23,6 +23,18 @@ pub view CostQuestion(board: Int, question: Question, is_repeat: Bool, on.go_on,
         </li>
       }
     </ul>
+    <p class="cut-first">
+      if question.cut_first is some(free) {
+        <strong>
+          "Cut {timber.mark(free.board)} for "
+          <a href="/jobs/{free.job.number}" on.click={on.cancel()}>{free.job.name}</a>
+          " first."
+        </strong>
+        " That costs no job a piece."
+      } else {
+        "No other cut was found to take first."
+      }
+    </p>
     <footer>
       <button on.click={on.cancel()}>"Cancel"</button>
       <button class="danger" on.click={on.go_on()}>"Take {@mark} anyway"</button>
