@@ -1,17 +1,19 @@
 import calls { Edit, Seen }
 import random
+import tasks
 import test_tabs { BrowserTab, css }
 import server/saved_state
 import server/scenarios { TestClient, wait }
+import ../share/timber { Length }
 import ./account { joined, signed_in }
 import ./buying
 import ./main { play }
 import ./parts { ListedPart, Order, job_of, rails, seats }
 import ./planning { Count, SomeBoard, SomeJob, SomePart, Steps }
 import ./plans { plan_in_words }
-import ./rack { ash, list_boards }
+import ./rack { ash, list_boards, oak }
 import ./sawing { shown_cut, take_to_saw }
-import ./state { Title }
+import ./state { Board, Job, Part, Title }
 import ./turns { chapel, enter_jobs, lacking, nave, waits_in }
 
 with scenarios
@@ -132,6 +134,23 @@ test "he isn't asked again if only the cut to take first has changed" {
     foreman.send(Server.parts.add(nave, Order { ..rails(400), stock: ash }))
     expect in_words(ask_for(tom, nave, 2)) == "Chapel: 1 Pew end 900; B1 for Nave first"
     expect ask_for(tom, nave, 2, asked?.cost) is none
+  })
+}
+
+test "if two cuts are each free but not both, and are taken at once, the later joiner is asked" {
+  play(() => {
+    (foreman, joiners) = (signed_in("admin"), [joined("ann"), joined("bo")])
+    _ = list_boards(foreman, "3600, 3300, 2800")
+    jobs: List<List<Length>> = [[1700, 900], [1400, 1900], [1100, 1000, 700]]
+    for lengths in jobs { _ = job_of(foreman, lengths.map(length => rails(length))) }
+    shown = [1, 2].map(board => Seen.of(shown_cut(foreman, 2, board)))
+    replies = simulate(only: [], () => {
+      tasks.map_index(2, i => joiners[i].post_call(Server.sawing.take_board(shown[i])))
+    })
+
+    expect replies.all(reply => reply.status() < 300)
+    expect joiners.count(joiner => board_at_saw(joiner) is not none) == 1
+    expect foreman.send(Server.buying.list()).is_empty()
   })
 }
 
@@ -370,4 +389,96 @@ test "a workshop that buys the marked choice, and cancels when it's asked, is ne
       sawing.confirm(edit db, edit tx, ticket.id)
     }
   }
+}
+
+// Gives Tom the cut with no question, and sees which lines have more pieces without a board.
+fn plain_cost(db: State, cut: Cut) -> Cost {
+  var taken = copy db, cost = Cost()
+  taken.tickets.put("tom", planning.ticket_for(cut))
+  (before, after) = (all_unplaced(db), all_unplaced(taken))
+  for (id, part) in db.parts.all().to_list() {
+    count = after.count(it => it == id) - before.count(it => it == id)
+    job = NamedJob { number: part.job, name: "Job {part.job}" }
+    if count > 0 {
+      cost[id] = Loss { job, name: part.name, length: part.length, count }
+    }
+  }
+
+  cost
+}
+
+// The best of all the planned cuts that Tom is in fact given when he asks, and that cost nothing.
+fn plain_cut_first(db: State, asked: Cut) -> FreeCut? {
+  var free = List<(Bool, Int, Int, Int)>(), tx = saved_state.fake_tx("tom", Moment.epoch())
+  for turn, layout in planning.all_layouts(db) {
+    for cut in layout.cuts {
+      var taken = copy db
+      _ = sawing.take_board(edit taken, edit tx, Seen.of(cut)) catch _ { continue }
+      if taken.tickets.has("tom") and plain_cost(db, cut).is_empty() {
+        free.push((cut.job != asked.job, turn, cut.board, cut.job))
+      }
+    }
+  }
+
+  (_, _, board, number) = try free.min()
+  FreeCut { board, job: NamedJob { number, name: "Job {number}" } }
+}
+
+fn expect_right_questions(db: State) {
+  var tx = saved_state.fake_tx("tom", Moment.epoch())
+  for cut in planning.ready_cuts(db) {
+    var taken = copy db
+    (asked, cost) = (sawing.take_board(edit taken, edit tx, Seen.of(cut)), plain_cost(db, cut))
+    if not cost.is_empty() {
+      expect asked == Question { cost, cut_first: plain_cut_first(db, cut) }
+      expect not taken.tickets.has("tom")
+      expect sawing.take_board(edit taken, edit tx, Seen.of(cut), cost) is none
+    } else {
+      expect asked is none
+    }
+
+    expect taken.tickets.get("tom")?.cut == cut
+  }
+}
+
+test "a take asks just when it costs, and gives that cost and the best cut to take first" (
+  seed: u32,
+) {
+  var chance = random.new(seed)
+  for _ in 0..10 {
+    expect_right_questions(planning.drawn_workshop(edit chance))
+
+    // Other joiners go to the saw, so more of the cuts wait. Counts rise, so some lines are short.
+    var db = just_supplied(edit chance)
+    for joiner in ["ann", "bo", "cy"] {
+      expect_right_questions(db)
+      ready = planning.ready_cuts(db)
+      if ready.is_empty() { break }
+      db.tickets.put(joiner, planning.ticket_for(ready[chance.below(ready.size)]))
+      _ = db.parts.update("{chance.below(db.parts.size())}", part => { part.quantity += 1 })
+    }
+  }
+}
+
+test "only so many other cuts are tried, not counting the one that was asked for" {
+  // Each wood has the two boards and four pieces of enter_pews. B1 and B2 cost a pew end each.
+  var db = State {}
+  for number in 1..=2 { db.jobs.insert(number, Job { name: "Job", due: none }) }
+  for (stock, long, short) in [(oak, 1, 3), (ash, 2, 4)] {
+    for (number, length) in [(long, Length(3600)), (short, Length(2700))] {
+      board = Board { stock, length, remainder: length, place: "", is_reserved: false }
+      db.boards.insert(number, board)
+    }
+
+    for (job, length) in [(1, 1500), (1, 1200), (2, 1800), (2, 900)] {
+      part = Part { job, name: "Part", stock, length: Length(length), quantity: 1, is_seat: false }
+      db.parts.insert("{stock.wood} {length}", part)
+    }
+  }
+
+  layouts = planning.all_layouts(db)
+  asked = layouts[0].cuts.first_where(it => it.board == 1) else panic("the oak rail is in B1")
+  ticket = planning.ticket_for(asked)
+  expect [0, 1, 2, 3].map(limit => free_cut(db, layouts, "tom", ticket, limit)?.board)
+    == [none, none, some(3), some(3)]
 }
