@@ -134,7 +134,7 @@ fn shortages(db: State, layouts: [Layout], turn: Int) -> List<Shortage> {
   for need in layout.unplaced { counts.get_or_insert(need, 0) += 1 }
   on_rack = Set.of(db.boards.all().values().filter(it => it.is_on_rack).map(it => it.stock))
   rooms = releases.reserved_rooms(db, layouts[..turn], layout)
-  advice = releases.advice(db, layouts, counts.keys(), rooms, trials.limit(db, layouts))
+  advice = releases.advice(db, layouts, counts.keys(), rooms, max(1, trials.limit(db, layouts)))
   ahead = jobs_ahead(db, layouts, turn)
   counts.map((need, count) => Shortage {
     part_id: need.part_id,

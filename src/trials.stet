@@ -19,6 +19,7 @@ pub fn count_unplaced(layouts: [Layout]) -> Map<Text, Int> {
 // limit.
 const max_comparisons = 500_000_000
 
+// It's 0 for a workshop that's too large for even one.
 pub fn limit(db: State, layouts: [Layout]) -> Int {
   comparisons = layouts.sum(layout => {
     listed = db.parts.all_with_key(it => it.job, layout.job).values()
@@ -26,7 +27,7 @@ pub fn limit(db: State, layouts: [Layout]) -> Int {
     (pieces + 100) * (db.boards.size() + pieces + 100)
   })
 
-  max(1, max_comparisons / comparisons)
+  max_comparisons / comparisons
 }
 
 // ## What the claims mean

@@ -3,8 +3,9 @@
 
 It asks what to buy for 1,000 boards and 20 jobs of 200 pieces, and lists that. Then, with 2,000
 boards of one stock and ten jobs of the largest size, it checks their plans against a plain version
-of the rule, and cuts the first board. It makes the cut that has the most pieces that any can. Last,
-it opens a plan that has 2,000 more boards to try releasing.
+of the rule, and cuts the first board. It makes the cut that has the most pieces that any can, and
+opens a plan that has 2,000 more boards to try releasing. Last, it asks for a board when every
+other cut that may be tried would cost a piece too.
 """
 import http.cookiejar
 import json
@@ -71,6 +72,11 @@ def sell(lengths):
     call("workshop/set_sold", change={"was": call("workshop/sold"), "now": typed})
 
 
+def set_kerf(kerf):
+    saw = call("workshop/settings")
+    call("workshop/update", change={"was": saw, "now": {**saw, "kerf": kerf}})
+
+
 def close_jobs():
     for job in call("jobs/list"):
         call("jobs/set_closed", seen=job["heading"], is_closed=True)
@@ -132,14 +138,14 @@ def check_workshop(chance):
     assert timed("To buy, past its limit,", "buying/list")[0].get("choices") is None
 
     cut = call("plans/of_job", job=jobs[0][0])["cuts"][0]["cut"]
-    timed("Taking a board", "sawing/take_board", seen=cut)
+    if question := timed("Taking a board", "sawing/take_board", seen=cut):
+        assert call("sawing/take_board", seen=cut, accepted=question["cost"]) is None
     call("sawing/confirm", ticket_id=call("sawing/mine")["id"])
     assert call("boards/one", number=cut["board"])["board"]["length"] == cut["leftover"]
 
 
 def check_largest_cut():
-    saw = call("workshop/settings")
-    call("workshop/update", change={"was": saw, "now": {**saw, "kerf": 0}})
+    set_kerf(0)
     ash = {**OAK, "wood": "Ash"}
     call("rack/add", delivery={"stock": ash, "lengths": "15000", "place": "", "is_reserved": False})
     job = call("jobs/add", details={"name": "Blocks", "due": None})
@@ -171,6 +177,34 @@ def check_advice():
     assert reasons == [{"reserved": {"board": boards[750], "count": 1}}, "only_reserved"]
 
 
+def check_slowest_question(chance):
+    close_jobs()
+    set_kerf(KERF)
+
+    # In each of 100 sections, taking the 3600 first costs the second job its 900. Those have the
+    # lower numbers, so the tries run out before any 2700 is reached.
+    sections = [{**OAK, "wood": "Lime", "width": 100 + i} for i in range(100)]
+    longs = [number for stock in sections for number in list_boards(stock, [3600])]
+    for stock in sections:
+        list_boards(stock, [2700])
+    (first, _), (second, _) = add_job(OAK, [], 1), add_job(OAK, [], 1)
+    for stock in sections:
+        for job, length in [(first, 1500), (first, 1200), (second, 1800), (second, 900)]:
+            order = {"name": "Part", "stock": stock, "length": length, "quantity": 1}
+            call("parts/add", job=job, order={**order, "is_seat": False})
+    for _ in range(18):
+        add_job(OAK, [chance.randint(100, 1500) for _ in range(20)], 10)
+
+    cuts = [planned["cut"] for planned in call("plans/of_job", job=first)["cuts"]]
+    [cut] = [cut for cut in cuts if cut["board"] == longs[0]]
+    question = timed("A question that tried all the cuts it may", "sawing/take_board", seen=cut)
+    [loss] = question["cost"].values()
+    assert (loss["job"]["number"], loss["length"], loss["count"]) == (second, 900, 1)
+    assert question.get("cut_first") is None and call("sawing/mine") is None
+    assert timed("Going on", "sawing/take_board", seen=cut, accepted=question["cost"]) is None
+    assert call("sawing/mine")["cut"] == cut
+
+
 settings = {"ADMIN_EMAIL": FOREMAN["email"], "ADMIN_PASSWORD": FOREMAN["password"]}
 server = subprocess.Popen([os.environ["PROGRAM"]], env={**os.environ, **settings})
 try:
@@ -181,6 +215,7 @@ try:
     check_workshop(random.Random(1))
     check_largest_cut()
     check_advice()
+    check_slowest_question(random.Random(1))
 finally:
     server.terminate()
     server.wait()
