@@ -25,7 +25,7 @@ pub fn question(
   layouts: [Layout],
   joiner_id: Str,
   ticket: Ticket,
-  accepted: Cost?,
+  accepted: Cost,
 ) -> Question? {
   cost = cost_of(db, layouts, joiner_id, ticket)
   if cost.is_empty() or accepted == cost { return none }

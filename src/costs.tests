@@ -32,7 +32,7 @@ fn listed_pew_end(client: TestClient) -> ListedPart {
   copy client.send(Server.parts.of_job(chapel))[1]
 }
 
-fn ask_for(joiner: TestClient, job: Int, board: Int, accepted: Cost? = none) -> Question? {
+fn ask_for(joiner: TestClient, job: Int, board: Int, accepted: Cost = Cost()) -> Question? {
   joiner.send(Server.sawing.take_board(Seen.of(shown_cut(joiner, job, board)), accepted))
 }
 
@@ -65,7 +65,8 @@ test "a piece that was added after the plan was drawn counts, and nothing is sav
     foreman.send(Server.parts.add(chapel, pew_end))
     asked = tom.send(Server.sawing.take_board(drawn))
     expect in_words(asked) == usual_question and board_at_saw(tom) is none
-    expect tom.send(Server.sawing.take_board(drawn, asked?.cost)) is none and board_at_saw(tom) == 1
+    expect tom.send(Server.sawing.take_board(drawn, asked?.cost else Cost())) is none
+      and board_at_saw(tom) == 1
   })
 }
 
@@ -86,7 +87,7 @@ test "a line that's short already is told how many more, and one that gains make
     expect lacking(foreman) == [("Nave", 0), ("Chapel", 4)]
     asked = ask_for(tom, nave, 1)
     expect in_words(asked) == usual_question
-    expect ask_for(tom, nave, 1, asked?.cost) is none
+    expect ask_for(tom, nave, 1, asked?.cost else Cost()) is none
     expect lacking(foreman) == [("Nave", 0), ("Chapel", 3)]
   })
 }
@@ -133,7 +134,7 @@ test "he isn't asked again if only the cut to take first has changed" {
     expect in_words(asked) == "Chapel: 1 Pew end 900; B3 for Nave first"
     foreman.send(Server.parts.add(nave, Order { ..rails(400), stock: ash }))
     expect in_words(ask_for(tom, nave, 2)) == "Chapel: 1 Pew end 900; B1 for Nave first"
-    expect ask_for(tom, nave, 2, asked?.cost) is none
+    expect ask_for(tom, nave, 2, asked?.cost else Cost()) is none
   })
 }
 
@@ -339,6 +340,27 @@ test "the question can all be read on a phone, even with the longest names" with
     for part in ["dialog", "dialog li span", "dialog li small", ".cut-first"] {
       expect not tab.overflows_horizontally(css(part))
     }
+  })
+}
+
+// Taking B1 gives Vestry's second 800 a board, at the cost of 21 of its small blocks.
+fn asking_at_length(foreman: TestClient) -> BrowserTab {
+  enter_pews(foreman, [seats(1800)])
+  _ = job_of(foreman, [rails(800, 2)] + List.filled_by(25, i => rails(Length(20 + i))), "Vestry")
+  tab = foreman.open_tab("/jobs/{nave}")
+  tab.resize(390, 800)
+  tab.click("Take B1 to the saw")
+  tab
+}
+
+test "a question that's longer than a phone's screen names every line, and opens at its top"
+    with test_tabs {
+  play(() => {
+    tab = asking_at_length(signed_in("admin"))
+    expect tab.count(css("dialog li")) == 21
+    expect tab.bounding_boxes(css("dialog h2"))[0].y >= 0.0
+    tab.click("Take B1 anyway")
+    expect tab.address() == "/saw"
   })
 }
 

@@ -69,14 +69,14 @@ export mutation take_board(
   edit db: State,
   edit tx: Tx,
   seen: Seen<Cut>,
-  accepted: Cost? = none,
+  accepted: Cost = Cost(),
 ) -> Question? {
   // The ticket is the very cut that the joiner was shown, and the board is still that long.
   claim if succeeds and result is none { db.tickets.row(tx.user_id)?.cut == seen.value }
   claim if succeeds { tickets.can_be_made(old db, seen.value) }
 
   // No job is left with more pieces that have no board.
-  claim if succeeds and accepted is none { trials.costs_nothing(old db, db) }
+  claim if succeeds and accepted.is_empty() { trials.costs_nothing(old db, db) }
 
   // Nobody else could confirm a cut of that board.
   claim if succeeds {

@@ -8,7 +8,8 @@ pub view CostQuestion(board: Int, question: Question, is_repeat: Bool, on.go_on,
   live title = "Taking {@mark} would leave more pieces with no board"
 
   <dialog.AlertDialog class="cost" aria-label={@title} on.close={on.cancel()}>
-    <h2>{@title}</h2>
+    // The focus would otherwise start below the list, and scroll a long one out of sight.
+    <h2 tabindex="-1" autofocus>{@title}</h2>
     if is_repeat {
       <p class="alert warning">"This has changed since you were asked."</p>
     }

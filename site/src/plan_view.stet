@@ -22,15 +22,20 @@ pub view PlanView(plan: Plan, is_foreman: Bool) {
   // This is the plan's, since the cut's own card may go while the joiner reads the question.
   var asking: Asking? = none
 
-  action take_board(seen: calls.Seen<Cut>, accepted: Cost?) {
+  action take_board(seen: calls.Seen<Cut>, accepted: Cost) {
     skip if running
 
     @asking = none
     if await Server.sawing.take_board(seen, accepted) is some(question) {
-      @asking = Asking { cut: seen.value, question, is_repeat: accepted is not none }
+      @asking = Asking { cut: seen.value, question, is_repeat: not accepted.is_empty() }
     } else {
       router.push("/saw")
     }
+  }
+
+  fn go_on(asked: Asking) {
+    // allow(unchecked-edit): It's the cut that they were asked about, whatever its card shows now.
+    take_board(calls.Seen.of(asked.cut), asked.question.cost)
   }
 
   if @asking is some(asking) {
@@ -38,7 +43,7 @@ pub view PlanView(plan: Plan, is_foreman: Bool) {
       board={asking.cut.board}
       question={asking.question}
       is_repeat={asking.is_repeat}
-      on.go_on={take_board(calls.Seen.of(asking.cut), asking.question.cost)}
+      on.go_on={go_on(asking)}
       on.cancel={@asking = none}
     />
   }
@@ -56,7 +61,7 @@ pub view PlanView(plan: Plan, is_foreman: Bool) {
     </ul>
   }
   for planned in plan.cuts key planned.cut.board {
-    <CutCard planned={planned} scale={@scale} on.take={take_board(value, none)}/>
+    <CutCard planned={planned} scale={@scale} on.take={take_board(value, Cost())}/>
   }
 }
 
