@@ -177,3 +177,18 @@ proof fn turns_share_no_timber(db: State, layouts: [Layout]) {
     turn_spares_those_ahead(db, earlier, last)
   }
 }
+
+// No job has two layouts, and each has only its own cuts.
+pub proof fn cuts_are_in_own_layouts(db: State) {
+  claim every layout in all_layouts(db) {
+    every cut in layout.cuts { layout_of(db, cut.job).cuts.has(cut) }
+  }
+
+  layouts = all_layouts(db)
+  jobs = layouts.map(it => it.job)
+  prove every i in 0..layouts.size {
+    every j in 0..i { jobs[j] != jobs[i] }
+  }
+
+  prove every layout in layouts { layout_in(layouts, layout.job) == layout }
+}

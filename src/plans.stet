@@ -14,7 +14,8 @@ import ./trials
 pub data NamedJob { key number: Int, name: Text }
 
 pub fn NamedJob.new(db: State, number: Int) -> NamedJob {
-  NamedJob { number, name: access.job(db, number).name }
+  job = db.jobs.get(number) else panic("only a job that has a plan is named")
+  NamedJob { number, name: job.name }
 }
 
 // Whose cut comes just before one that waits for its leftover.

@@ -11,7 +11,6 @@ import ./pieces
 import ./planning
 import ./state { State, Ticket }
 import ./tickets
-import ./trials
 
 // A piece that these other joiners have at the saw too, when the job doesn't need them all.
 pub data Overlap { piece: Text, joiners: List<Text> }
@@ -75,19 +74,28 @@ export mutation take_board(
   claim if succeeds and result is none { db.tickets.row(tx.user_id)?.cut == seen.value }
   claim if succeeds { tickets.can_be_made(old db, seen.value) }
 
-  // No job is left with more pieces that have no board.
-  claim if succeeds and accepted.is_empty() { trials.costs_nothing(old db, db) }
+  // No job is left with more pieces that have no board, unless the joiner accepted that very cost.
+  claim if succeeds { costs.is_taken_knowingly(old db, db, accepted) }
+
+  // A question saves nothing, is true of this cut, and isn't one that they've just answered.
+  claim if succeeds and result is some(asked) { identical(db, old db) and asked.cost != accepted }
+  claim if succeeds and result is some(asked) {
+    any unsaved: Ticket {
+      unsaved.cut == seen.value and costs.is_accurate(asked, old db, (old tx).user_id, unsaved)
+    }
+  }
 
   // Nobody else could confirm a cut of that board.
   claim if succeeds {
     every held in planning.cuts_at_saw(old db) { held.board != seen.value.board }
   }
 
-  // A joiner who has no board at the saw can take any cut from a plan, unless it waits.
+  // A joiner who has no board at the saw can take any cut from a plan, unless it waits. Any other
+  // call is refused, with no question.
   spec is_free = (old db).tickets.row((old tx).user_id) is none
   spec is_ready = (old db).boards.row(seen.value.board)?.remainder == seen.value.board_length
   claim if planning.layout_of(old db, seen.value.job) returns layout {
-    if is_free and is_ready and layout.cuts.has(seen.value) { succeeds }
+    succeeds == (is_free and is_ready and layout.cuts.has(seen.value))
   }
 
   if db.tickets.get(tx.user_id) is some(held) {
@@ -109,9 +117,9 @@ export mutation take_board(
   seen.check_unchanged(cut, replanned)
   id = tx.new_id()
   ticket = Ticket { id, cut, taken_at: tx.now }
-  question = costs.question(db, layouts, tx.user_id, ticket, accepted)
-  if question is none { db.tickets.put(tx.user_id, ticket) }
-  question
+  if costs.question(db, layouts, tx.user_id, ticket, accepted) is some(asked) { return asked }
+  db.tickets.put(tx.user_id, ticket)
+  none
 }
 
 // The cut needn't be in the plan any more. If a better board has turned up since it was taken, the
