@@ -3,9 +3,7 @@
 ## Open questions
 The answer is the one that the app gives today.
 
-- **May a choice in To buy change which pieces are special orders?** It may. New boards can free a long board for an earlier job, and so move it from one piece that's longer than every length sold to another. Ruling that out could leave no choice at all.
-- **Does a refused cut make its joiner one of two who have a board at the saw?** It doesn't. Only confirmable cuts keep a board, so the other cut's leftover counts.
-- **Is it enough to try only so many numbers for a length of which plenty of boards wouldn't do?** It tries as many as README.md says. Very rarely a few boards do where plenty don't, and trying every number took 17 s on the worst workshop of the promised size. So a large workshop could miss such a choice. The longest length sold is never missed.
+- **Has a take's cost changed if one of its jobs or pieces is only renamed?** It has, and the joiner is asked again, since a name is all that they're told it by. A change in the jobs' order alone, or in the cut to take first, doesn't ask again.
 
 ## Rules that always hold
 Who may do what:
@@ -28,6 +26,8 @@ Timber:
 - A plan places the longest pieces first, each in the shortest board that fits.
 - No two planned cuts count on the same timber, and no plan counts on timber that a cut at the saw will use.
 - Releasing a suggested board supplies as many pieces as the plan said, and costs no job a piece.
+- Taking a cut never costs any job a piece, unless the joiner was told that very cost and went on.
+- The cut that's named to take first can be taken at that moment, and costs no job a piece.
 - Listing any one choice from To buy leaves only special orders of that wood and section without a board.
 - A board's or a job's number is never given to another.
 
@@ -49,7 +49,7 @@ Jobs and plans:
 - Once some of a piece have been cut, only its name and number can change, and neither it nor its job can be deleted. To replace a spoiled one, raise the number.
 - Deleting a job is stopped once if the job or its pieces have changed since the foreman opened it.
 - Open jobs take turns: soonest due first, undated last, and then by lower number. Each is planned from what the saw and the earlier jobs leave.
-- What a cut will put back on the rack counts as a board of that length, with the same number and reservation, if that cut is at the saw or in an earlier job's plan. Scrap doesn't count, nor does anything of a board that two joiners have at the saw.
+- What a cut will put back on the rack counts as a board of that length, with the same number and reservation, if that cut is at the saw or in an earlier job's plan. Scrap doesn't count, nor does anything of a board that two joiners have at the saw. A joiner whose cut is refused isn't one of two, so the other's leftover counts.
 - A cut from such a leftover waits. It's drawn, names the job or joiner whose cut comes just before it, and can't be taken until the board is that length. If a job lacks no board but some pieces wait, the list of jobs says how many, instead of "Ready to cut".
 - A seat takes the shortest board that fits, even a free one, and a reserved one in a tie. That can leave a rail with no board while a reserved one stands idle.
 - A plan measures a board by what its longer pieces have left of it. Of two boards that are alike, it takes the lower number.
@@ -62,13 +62,19 @@ Jobs and plans:
 To buy:
 
 - It lists the pieces that have no board, by wood and section, with their jobs and due dates. Those that are longer than every length sold are special orders. Woods and sections come in the order of the first job that's short of each.
-- For each length sold, it gives a number of boards that's enough where one fewer isn't. Enough means that listing them as free boards would leave only special orders of that wood and section without a board. A length is left out if no number would do, within the limit in README.md, or if none is needed.
+- For each length sold, it gives a number of boards that's enough where one fewer isn't. Enough means that listing them as free boards would leave only special orders of that wood and section without a board. A length is left out if no number would do, or if none is needed.
+- For a length of which plenty of boards wouldn't do, it tries only as many smaller numbers as README.md says. So a large workshop could miss such a choice, but never the longest length sold.
+- A choice may change which pieces are special orders. New boards can free a long board for an earlier job, and so move it from one piece that's longer than every length sold to another.
 - The choice with the fewest metres is marked, and of those, the one with the fewest boards.
 - There are one to ten different lengths sold, each within a board's limits. They start as 2400, 3000, 3600, 4200 and 4800, also in a workshop that was saved earlier.
 
 At the saw:
 
 - A joiner has one board at the saw at a time, and confirms all of its pieces together. They can only take a cut that's in the plan at that moment.
+- A take asks first if it would leave more pieces without a board on any line of any open job, even if another line gains. It names each such job and piece, and how many more, and the joiner can go on or cancel. No other take asks, and one that's refused is refused with no question.
+- That cost is judged by the workshop as it is then, whatever the page shows. If it has changed when they go on, they're asked again, unless it's now nothing.
+- The question names one board, with its job, whose cut can be taken now and costs nothing. It prefers the same job, then the jobs in turn, and then the lower board number. If none is found within the limit in README.md, it says so. The first take may still ask once that cut has been taken.
+- Putting a board back asks nothing, even if that leaves a piece without a board.
 - A confirmable cut at the saw keeps its board against every job, whatever their order, and its pieces leave its job's plan until it's confirmed or put back. So two joiners only have one board if a refused cut is allowed again, or they took it under an earlier version. The first to confirm gets it.
 - The cut stays as it was shown, even if a better board turns up or the saw's settings change. It's refused if the board, the pieces or the job no longer allow it, and its pieces then go back in the plan.
 - Before a change to a job, piece or board that would get a confirmable cut refused, an undo included, the foreman is told each joiner and board, and can go on or cancel. If those have changed by the time they go on, they're asked again. No other change asks this, apart from the next.

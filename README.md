@@ -1,6 +1,6 @@
 # The Offcut Rack
 
-A pew workshop's lumber list. The foreman lists boards, reserves the long ones for seats, and enters the pieces that each job needs. The app places the longest pieces first, each in the shortest board that fits, and draws the cuts. Jobs take turns at the rack, soonest due first, and To buy says what to order for the pieces that are left without a board. A joiner takes a board from the plan to the saw and confirms the cut, and the leftover goes back on the rack or becomes scrap. NOTES.md has the workshop's rules.
+A pew workshop's lumber list. The foreman lists boards, reserves the long ones for seats, and enters the pieces that each job needs. The app places the longest pieces first, each in the shortest board that fits, and draws the cuts. Jobs take turns at the rack, soonest due first, and To buy says what to order for the pieces that are left without a board. A joiner takes a board from the plan to the saw and confirms the cut, and the leftover goes back on the rack or becomes scrap. If taking it would leave other pieces without a board, they're asked first, and told what to cut before it. NOTES.md has the workshop's rules.
 
 ## Starting it
 
@@ -10,6 +10,8 @@ Open http://127.0.0.1:8081 and sign in. You're the foreman, and invite the joine
 
 ## Limits
 To suggest a reserved board, a plan works all of the open jobs out again with that board released. So that it opens in about a second, it tries at most 500,000,000 ÷ W boards, and at least one, those with the least room first. W is (P + 100) × (B + P + 100), added up over the open jobs. P is a job's pieces, and B is every board on record, scrap included. With 1,000 boards, that's all of them for one job of 200 pieces, and 64 for 20 such jobs. It's 58 for one job of 2,000 pieces and 2,000 boards. Past that limit, a line says that only reserved boards have room, though one that wasn't tried might have done.
+
+Taking a board always works out its cost, by planning the open jobs with and without that cut at the saw. To name a cut to take first, it plans them again for each of at most 500,000,000 ÷ W other cuts, rounded down, in the order that it prefers them. That's 64 for 1,000 boards and 20 jobs of 200 pieces, and 5 for 2,000 boards and ten jobs of 2,000. Past that limit, it says that no other cut was found, though one that wasn't tried might have done. Once W is over 500,000,000 it tries none, and a take lasts as long as two plans. Other people's changes wait for it meanwhile.
 
 Each choice in To buy is of one length, and counts on no release, so a mixed order may be smaller. Its number is enough where one fewer isn't. New boards move other pieces, so very rarely a still smaller number would do too.
 
@@ -47,11 +49,14 @@ These are proved, and aren't checked as the server runs.
 - A plan forgets no piece and plans none twice, and each of its cuts could be made as the rack stands, or would be once its board was shortened to the length shown. Any plan that the server sends the page has just those cuts. A closed job has none.
 - If a plan suggests a board, the plans with just that board released leave as many fewer of that line without a board as it said, and no more of any line of any job. That a cut at the saw which the release allows again doesn't clash with another is only tested.
 - A new ticket is always a cut from its job's plan at that moment. Taking a board saves the very cut that the page sent back, and the saw screen is sent that cut. A cut that waits can't be taken, and nor can a board that someone has at the saw for a confirmable cut. A joiner who has no ticket isn't refused any other cut in a plan.
+- Taking a board leaves no line of any open job with more pieces that have no board, unless the call brings back just that cost: each such piece, its job and how many more.
+- A take is only answered with a question if it would cost something other than what the call brought back. The question gives just that cost, and changes nothing in the workshop. A take that's refused gets no question.
+- A cut that the question names is in its job's plan and doesn't wait, so that joiner could take it, and with it at the saw no line would have more pieces without a board. That one is named when one would do, and which, is only tested.
 - The saw screen is sent a refusal or a warning just when the cut can't be made, or the job doesn't need its pieces on top of the others that are at the saw.
 - A joiner who confirms their ticket is refused just when its board now differs from it in length, wood or section, or has been scrapped, removed or reserved against it, or its job is closed or no longer needs those pieces. Otherwise the cut is saved.
 - Closing or deleting a job, editing or removing a piece, and reserving, scrapping, correcting, removing or undoing a cut of a board each leave every confirmable cut confirmable, unless the call brings back the warning that the server gives for that change.
 
-The proofs stop at the server's replies. That the page draws the cut that it's sent, and sends back the one that it drew, is only tested.
+The proofs stop at the server's replies. That the page draws the cut that it's sent, and sends back the one that it drew, is only tested. So is that it shows a take's cost, and sends that back only when the joiner goes on.
 
 ### To buy
 It's proved that among a wood and section's choices one is marked, and that none has fewer metres than a marked one, or as many in fewer boards.
@@ -66,15 +71,16 @@ That listing a choice leaves only special orders without a board, and that one b
 - That a foreman's warning names the right joiners and boards, that it's given for a count that allows some cuts at the saw but not all, and that no other change asks.
 - That renaming and inviting refuse just the names that are taken. The function that they both call is proved never to give someone a name that's another's, unless they had it already.
 - Who can sign in and read, and who sees email addresses. src/access.tests tries the routes as a joiner and as someone who has left.
-- Races, lost replies, crashes, and the largest plan, cut and list to buy.
+- Races, lost replies, crashes, and the largest plan, question, cut and list to buy.
 
 src/state.tests breaks each rule that's checked on a write, and src/model.tests plays generated days on the server and on a plain model.
 
 ## Reading the code
 - src/state.stet has the saved data, and src/rules.stet its rules. No table is private, since everyone who can sign in may read them all.
 - src/woods.stet keeps each wood under one spelling, so every form that takes a wood goes through it. src/spelling.stet compares woods and people's names.
-- src/planner.stet places the pieces, and src/planning.stet feeds it each job in turn and groups its answer. src/planning_claims.stet says what a right plan is. src/releases.stet finds the reserved boards to suggest. src/sawing.stet, src/tickets.stet and src/pieces.stet take a cut from the plan to the record.
+- src/planner.stet places the pieces, and src/planning.stet feeds it each job in turn and groups its answer. src/planning_claims.stet says what a right plan is. src/releases.stet finds the reserved boards to suggest, and src/costs.stet what a take would cost. Both plan the jobs again, and count with src/trials.stet. src/sawing.stet, src/tickets.stet and src/pieces.stet take a cut from the plan to the record.
 - src/buying.stet makes the list to buy, and src/buyer.stet counts the boards. That has its own fast copy of the planner's rule, so a change to the rule has to be made there too.
+- Only `take_board` makes a ticket, and the claims about a take's cost are on it. A new mutation that makes one has to call `costs.question` too.
 - src/interruptions.stet warns a foreman who would stop a cut at the saw. A new mutation that could do so has to call it, and the page sends such a change through site/src/saw_warning.stet.
 - site/ is the page, which starts in site/src/app.stet, and share/ is what both sides use.
 
