@@ -3,7 +3,10 @@
 ## Open questions
 The answer is the one that the app gives today.
 
-- **Has a take's cost changed if one of its jobs or pieces is only renamed?** It has, and the joiner is asked again, since a name is all that they're told it by. A change in the jobs' order alone, or in the cut to take first, doesn't ask again.
+- **Can a joiner undo a cut from a reserved board whose leftover a foreman has since released?** No, and they're told to ask a foreman. The undo would have to reserve the board again or free timber that was reserved, and the rules below allow a joiner neither.
+- **Can a joiner undo a cut whose leftover a foreman has since scrapped?** Yes, but the board stays scrap, as it does for a foreman, and the question says so.
+- **Is a joiner told to ask a foreman about a cut that isn't its board's latest?** No, since a foreman would be refused too. They're told that the later cut has to be undone first.
+- **Does a joiner's undo stop a cut at the saw if it only allows a refused cut again, which wants the same pieces?** No. Both can then be confirmed, and both joiners are warned, as after a foreman's undo.
 
 ## Rules that always hold
 Who may do what:
@@ -11,7 +14,9 @@ Who may do what:
 - Nobody sees anything without signing in, and only people whom a foreman has invited can sign in.
 - Everyone in the workshop sees the whole rack, every job, every cut and what to buy. Only a foreman sees email addresses.
 - A joiner takes boards to the saw and confirms cuts, under their own account only. All that they can scrap is a leftover that their cut shows as scrap.
-- A foreman can do that too. Only a foreman lists, corrects, scraps or removes boards, enters jobs and their pieces, undoes a cut, puts back someone else's board, changes the saw's settings, sets the lengths sold, and looks after accounts.
+- A joiner only ever undoes their own cut, and only within its 30 minutes.
+- A joiner's undo never stops anyone's cut at the saw from being confirmed.
+- A foreman can do all that a joiner can. Only a foreman lists, corrects, scraps or removes boards, enters jobs and their pieces, undoes any other cut, puts back someone else's board, changes the saw's settings, sets the lengths sold, and looks after accounts.
 
 Timber:
 
@@ -73,14 +78,22 @@ At the saw:
 - A joiner has one board at the saw at a time, and confirms all of its pieces together. They can only take a cut that's in the plan at that moment.
 - A take asks first if it would leave more pieces without a board on any line of any open job, even if another line gains. It names each such job and piece, and how many more, and the joiner can go on or cancel. No other take asks, and one that's refused is refused with no question.
 - That cost is judged by the workshop as it is then, whatever the page shows. If it has changed when they go on, they're asked again, unless it's now nothing.
+- A cost has changed if one of its jobs or pieces is only renamed, since a name is all that the joiner is told it by. A change in the jobs' order alone, or in the cut to take first, doesn't ask again.
 - The question names one board, with its job, whose cut can be taken now and costs nothing. It prefers the same job, then the jobs in turn, and then the lower board number. If none is found within the limit in README.md, it says so. The first take may still ask once that cut has been taken.
 - Putting a board back asks nothing, even if that leaves a piece without a board.
 - A confirmable cut at the saw keeps its board against every job, whatever their order, and its pieces leave its job's plan until it's confirmed or put back. So two joiners only have one board if a refused cut is allowed again, or they took it under an earlier version. The first to confirm gets it.
 - The cut stays as it was shown, even if a better board turns up or the saw's settings change. It's refused if the board, the pieces or the job no longer allow it, and its pieces then go back in the plan.
 - Before a change to a job, piece or board that would get a confirmable cut refused, an undo included, the foreman is told each joiner and board, and can go on or cancel. If those have changed by the time they go on, they're asked again. No other change asks this, apart from the next.
 - Lowering a count asks too if it allows each of several cuts at the saw but not all of them. It names everyone who has that piece, since the last of them to confirm would be refused.
-- A refused cut is allowed again if the foreman takes back what stopped it. If that, or a lowered count, leaves more of a piece at the saw than the job needs, everyone who has that piece is warned. Any of them can still confirm, for as long as the job needs their pieces.
-- The foreman can undo a board's latest cut. That removes the cut from the record, and puts the board back on the rack, unless a foreman has scrapped it and not put it back. If the board was reserved when the cut was confirmed, it's reserved again.
+- A refused cut is allowed again if a foreman, or a joiner's undo, takes back what stopped it. If that, or a lowered count, leaves more of a piece at the saw than the job needs, everyone who has that piece is warned. Any of them can still confirm, for as long as the job needs their pieces.
+- The message after a confirmed cut leads to the board's page. It stays for 30 minutes, unless it's dismissed or followed, or they undo a cut or confirm another in that tab.
+
+Undoing a cut:
+
+- The foreman can undo a board's latest cut, at any time. That removes the cut from the record, and puts the board back on the rack, not at the saw, unless a foreman has scrapped it and not put it back. If the board was reserved when the cut was confirmed, it's reserved again.
+- A joiner can undo a board's latest cut if they confirmed it less than 30 minutes ago by the server's clock, and its job is open. The Undo button shows on just those cuts, as of when the page last heard from the server. A cut that's dated ahead of the clock isn't in its 30 minutes.
+- A joiner's undo is refused if it would get a confirmable cut at the saw refused, even their own. They're told who has the board, and can't go on. It's also refused if it would reserve the board again.
+- Each undo is judged by the workshop as it is then, whatever the page shows. A refusal changes nothing and says why. It tells a joiner to ask a foreman, unless the cut has been undone already or isn't the latest.
 - The question before an undo says if the board will be reserved again or stay scrap. The undo is stopped if that has changed since it was asked.
 
 People:
