@@ -16,5 +16,9 @@ pub data Cut {
   keeps_leftover: Bool,
 } where board_length == pieces.sum(piece => piece.length + piece.kerf) + leftover
 
+// How long a joiner has to undo a cut that they've confirmed.
+pub const undo_minutes = 30
+pub const undo_time: Duration = 1m * undo_minutes
+
 // The code of a refusal that only warns a foreman that their change would stop a cut at the saw.
 pub const at_saw_code = "at_saw"

@@ -37,7 +37,7 @@ test "only a foreman can tell what someone's email address is" with scenarios {
 
     // The test can't make up the arguments of these calls.
     _ = list_boards(admin, "2400")
-    cut_board(bo, job_of(admin, [rails(600)]), 1)
+    cut_board(admin, job_of(admin, [rails(600)]), 1)
     cut = copy bo.send(Server.history.of_board(1))[0]
     expect bo.send(Server.history.undo(1, cut.id)) fails e and e.kind is :forbidden
     expect bo.send(Server.jobs.remove(whole_job_now(bo, 1))) fails e and e.kind is :forbidden
@@ -50,7 +50,7 @@ const only_for_foremen = """
   /_calls/* except /_calls/account/* /_calls/reset/* /_calls/session /_calls/sign_out
   /_calls/rack/boards /_calls/rack/stocks /_calls/boards/one /_calls/jobs/list /_calls/jobs/one
   /_calls/parts/of_job /_calls/plans/of_job /_calls/sawing/*
-  /_calls/history/of_board /_calls/history/of_job /_calls/buying/list
+  /_calls/history/of_board /_calls/history/of_job /_calls/history/undo /_calls/buying/list
   """
 
 const only_for_the_workshop = """

@@ -1,14 +1,15 @@
 // The cuts that have been made, and undoing one that was confirmed by mistake.
 import calls
-import server/backend { Staff, User }
+import server/backend { Tx, User }
 import ../share/cuts { CutPiece }
+import ../share/timber
 import ./access
 import ./account
 import ./interruptions
 import ./pieces
 import ./state { Piece, State }
 
-// What the foreman is told before they undo a cut.
+// What someone is told before they undo a cut.
 pub data Undoing { reserves_again: Bool, stays_scrap: Bool }
 
 fn Undoing.new(db: State, piece: Piece) -> Undoing {
@@ -63,9 +64,10 @@ fn as_cuts(db: State, sawn: [Piece]) -> List<MadeCut> {
 }
 
 // Only a board's latest cut can be undone, since each later one was planned from what it left.
+// `accepted` lets a foreman stop a cut at the saw, and does nothing for a joiner.
 export mutation undo(
-  _: Staff,
   edit db: State,
+  edit tx: Tx,
   board: Int,
   cut_id: Text,
   told: Undoing? = none,
@@ -74,25 +76,50 @@ export mutation undo(
   claim if succeeds { interruptions.is_made_knowingly(old db, db, accepted) }
 
   before = copy db
+  is_foreman = access.is_by_foreman(tx)
   from_board = db.pieces.all_with_key(it => it.board, board).to_list()
-  ids = from_board.filter(((_, piece)) => piece.cut_id == cut_id).map(((id, _)) => id)
-  if ids.is_empty() { fail calls.invalid("That cut has been undone already.") }
+  sawn = from_board.filter(((_, piece)) => piece.cut_id == cut_id)
+  if sawn.is_empty() { fail calls.invalid("That cut has been undone already.") }
   (_, latest) = from_board.last() else panic("some of them are this cut's")
   if latest.cut_id != cut_id {
-    fail calls.invalid("That board has been cut again since. Undo the later cut first.")
+    next = if is_foreman {
+      "Undo the later cut first."
+    } else {
+      "The later cut has to be undone first."
+    }
+
+    fail calls.invalid("That board has been cut again since. {next}")
   }
 
-  if told is some(promised) and promised != Undoing(db, latest) {
-    fail calls.invalid("That board has changed since you were asked. Press Undo again.")
-  }
-
-  for id in ids {
+  for (id, _) in sawn {
     invariant keeps_reserves(old db, db) and keeps_scrap(old db, db)
 
     pieces.restore(edit db, id)
   }
 
+  if not is_foreman and joiner_objection(before, db, tx, sawn) is some(reason) {
+    fail calls.forbidden("{reason} Ask a foreman to undo it.")
+  }
+
+  if told is some(promised) and promised != Undoing(before, latest) {
+    next = if is_foreman { "Press Undo again." } else { "Press Undo again, or ask a foreman." }
+    fail calls.invalid("That board has changed since you were asked. {next}")
+  }
+
   interruptions.check(before, db, accepted)
+}
+
+// Returns why it takes a foreman to undo these pieces, which have gone from `after`.
+fn joiner_objection(before: State, after: State, tx: Tx, sawn: [(Text, Piece)]) -> Text? {
+  for (_, piece) in sawn {
+    if access.undo_objection(before, tx.user_id, tx.now, piece) is some(reason) { return reason }
+  }
+
+  if interruptions.objection(before, after) is some(reason) { return reason }
+
+  // Only a foreman can reserve a board, and no undo frees timber that was reserved when it was cut.
+  (_, reserved) = try sawn.first_where(((_, piece)) => Undoing(before, piece).reserves_again)
+  "{timber.mark(reserved.board)} has been released since this cut, and would be reserved for seats again."
 }
 
 // ## What the claims mean

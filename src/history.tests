@@ -61,13 +61,13 @@ test "the foreman undoes a cut, and the board and the plan are as they were" wit
   })
 }
 
-test "only a foreman can undo a cut, only the latest, and only once" {
+test "a foreman can undo someone else's cut, but only the latest, and only once" {
   play(() => {
     (foreman, tom) = (signed_in("admin"), joined("tom"))
     _ = list_boards(foreman, "4000")
     for order in [rails(900), rails(500)] { cut_board(tom, job_of(foreman, [order]), 1) }
     undoing = tom.send(Server.history.of_board(1)).map(cut => Server.history.undo(1, cut.id))
-    expect tom.send(undoing[1]) fails e and e.kind is :forbidden
+    expect joined("ann").send(undoing[1]) fails e and e.kind is :forbidden
     expect foreman.send(undoing[0]) fails e and e.message.contains("Undo the later cut first.")
     foreman.send(undoing[1])
     expect foreman.send(undoing[1]) fails e and e.message == "That cut has been undone already."

@@ -1,5 +1,6 @@
 // Keeps a foreman from stopping a cut at the saw without knowing, since it may be sawn already.
-// Each mutation that edits or removes a job's, a part's or a board's row ends with `check`.
+// Each mutation that edits or removes a job's, a part's or a board's row ends with `check`. A
+// joiner's undo may not stop one at all, so that asks for an `objection` instead.
 import calls
 import ../share/cuts { CutPiece }
 import ../share/timber
@@ -28,7 +29,7 @@ fn warning(before: State, after: State) -> Text? {
     invariant if sentences.is_empty() { still_stand(held[..done], before, after) }
 
     if tickets.objection(before, ticket.cut) is not none { continue }
-    who = "{account.name_of(before, joiner_id)} has {timber.mark(ticket.cut.board)} at the saw"
+    who = who_has(before, joiner_id, ticket)
     if tickets.objection(after, ticket.cut) is not none {
       sentences.push("{who}, and won't be able to confirm that cut.")
     } else if ticket.cut.pieces.any(piece => is_made_surplus(before, after, piece, still_at_saw)) {
@@ -37,6 +38,23 @@ fn warning(before: State, after: State) -> Text? {
   }
 
   if sentences.is_empty() { none } else { sentences.join(" ") }
+}
+
+// Says whose cuts the change would get refused, or returns none if it would stop nobody.
+pub fn objection(before: State, after: State) -> Text? {
+  stopped = before.tickets.all().to_list().filter(((_, ticket)) => {
+    tickets.objection(before, ticket.cut) is none
+      and tickets.objection(after, ticket.cut) is not none
+  })
+
+  if stopped.is_empty() { return none }
+  stopped
+    .map(((id, ticket)) => "{who_has(before, id, ticket)}, and this would stop that cut.")
+    .join(" ")
+}
+
+fn who_has(db: State, joiner_id: Str, ticket: Ticket) -> Text {
+  "{account.name_of(db, joiner_id)} has {timber.mark(ticket.cut.board)} at the saw"
 }
 
 // A lowered count may allow each of several cuts but not all, so the last to confirm is refused.

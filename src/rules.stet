@@ -36,7 +36,7 @@ pub State is saved_state.Stored {
 
     kept_boards = tx.keeps_rule(
       "only a foreman can list, correct or remove a board",
-      is_foreman or saws_only_own_board(before, after, tx.user_id),
+      is_foreman or only_saws_or_restores(before, after, tx.user_id),
     )
     proved require kept_boards
 
@@ -77,12 +77,23 @@ pub State is saved_state.Stored {
     }
 
     own_pieces = after.pieces.all_changes(before.pieces, (_, was, now) => {
-      if was is none { now?.joiner_id == tx.user_id } else { is_foreman and now is none }
+      if was is none { now?.joiner_id == tx.user_id } else { now is none }
     })
 
-    kept_pieces =
-      tx.keeps_rule("a cut is in its joiner's name, and only a foreman can undo it", own_pieces)
+    kept_pieces = tx.keeps_rule("a cut is in its joiner's name, and is never altered", own_pieces)
     proved require kept_pieces
+
+    kept_to_own_cut = tx.keeps_rule(
+      "a joiner only undoes their own cut, within its 30 minutes",
+      is_foreman or undoes_own_slip(before, after, tx.user_id, tx.now),
+    )
+    proved require kept_to_own_cut
+
+    kept_confirmable = tx.keeps_rule(
+      "a joiner's undo never stops a cut at the saw",
+      is_foreman or undoes_around_saw(before, after),
+    )
+    proved require kept_confirmable
 
     kept_as_shown = tx.keeps_rule(
       "a board is only cut at the length that the plan showed",
@@ -191,10 +202,10 @@ fn has_same_reserves(before: State, after: State) -> Bool {
   })
 }
 
-fn saws_only_own_board(before: State, after: State, user_id: Str) -> Bool {
+fn only_saws_or_restores(before: State, after: State, user_id: Str) -> Bool {
   held = before.tickets.get(user_id)
   after.boards.all_changes(before.boards, (number, was, now) => {
-    held?.cut.board == number and is_only_sawn(was, now)
+    (held?.cut.board == number and is_only_sawn(was, now)) or is_only_restored(was, now)
   })
 }
 
@@ -205,6 +216,15 @@ fn is_only_sawn(was: Board?, now: Board?) -> Bool {
     and sawn.is_scrapped_by_foreman == whole.is_scrapped_by_foreman
     and sawn.remainder <= whole.remainder
     and (whole.is_on_rack or not sawn.is_on_rack)
+}
+
+// Whether the board is just as it was, except that it's longer, and may be back on the rack. Its
+// lengths have to add up, so that takes an undo.
+fn is_only_restored(was: Board?, now: Board?) -> Bool {
+  (some(sawn), some(restored)) = (was, now) else return false
+  (restored.stock, restored.length, restored.place) == (sawn.stock, sawn.length, sawn.place)
+    and restored.is_scrapped_by_foreman == sawn.is_scrapped_by_foreman
+    and restored.remainder > sawn.remainder
 }
 
 fn scraps_only_leftover(before: State, after: State, user_id: Str) -> Bool {
@@ -233,6 +253,21 @@ fn is_only_counted(was: Part?, now: Part?) -> Bool {
 fn changes_own_ticket(before: State, after: State, user_id: Str, is_foreman: Bool) -> Bool {
   after.tickets.all_changes(before.tickets, (joiner_id, _, now) => {
     joiner_id == user_id or (is_foreman and now is none)
+  })
+}
+
+// The time is written out, so that a slip in the constant that the mutation uses breaks this rule.
+fn undoes_own_slip(before: State, after: State, user_id: Str, now: Moment) -> Bool {
+  after.pieces.all_old_rows(before.pieces, piece => {
+    piece.joiner_id == user_id and piece.cut_at <= now and now - piece.cut_at < 30m
+  })
+}
+
+fn undoes_around_saw(before: State, after: State) -> Bool {
+  undoes_nothing = after.pieces.all_old_rows(before.pieces, _ => false)
+  undoes_nothing or before.tickets.all().to_list().all(((joiner_id, ticket)) => {
+    tickets.objection(before, ticket.cut) is not none
+      or (after.tickets.has(joiner_id) and tickets.objection(after, ticket.cut) is none)
   })
 }
 

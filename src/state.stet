@@ -10,6 +10,7 @@ import ../share/cuts { Cut, CutPiece }
 import ../share/timber { Kerf, Length, Stock }
 import ./planning
 import ./roles { Role }
+import ./tickets
 
 // A form shows the message that follows each `where`.
 pub type UserName = Text

@@ -85,9 +85,14 @@ fn force_cut(edit db: State, number: Int, joiner_id: Str, sawn: List<CutPiece> =
 }
 
 // Returns the name of the rule that stops this edit. Fran is the foreman, and the rest are joiners.
-fn broken_rule(user_id: Str, before: State = workshop(), make_edit: fn(edit State)) -> Text? {
+fn broken_rule(
+  user_id: Str,
+  before: State = workshop(),
+  now: Moment = Moment.epoch(),
+  make_edit: fn(edit State),
+) -> Text? {
   role: Role = if user_id == "fran" { :foreman } else { :joiner }
-  var after = copy before, tx = saved_state.fake_tx(user_id, Moment.epoch(), role.rank())
+  var after = copy before, tx = saved_state.fake_tx(user_id, now, role.rank())
   make_edit(edit after)
   saved_state.run_rules(before, after, edit tx)
   tx.broken_rule.map(rule => "{rule.text()}")
@@ -203,9 +208,16 @@ test "a ticket can't be brought up to date, which would hide that its board has 
 test "a joiner can cut the board on their ticket, in their own name" {
   expect broken_rule("tom", db => force_cut(edit db, 1, "tom")) is none
   expect broken_rule("tom", db => force_cut(edit db, 1, "ann"))
-    == "a cut is in its joiner's name, and only a foreman can undo it"
-  expect broken_rule("tom", db => db.pieces.remove("earlier"))
-    == "a cut is in its joiner's name, and only a foreman can undo it"
+    == "a cut is in its joiner's name, and is never altered"
+  expect broken_rule("tom", db => db.pieces.remove("earlier")) == not_their_slip
+}
+
+test "a cut can't be dated again, which would give its joiner longer to undo it" {
+  broken = broken_rule(each("ann", "fran"), db => {
+    _ = db.pieces.update("earlier", saved => { saved.cut_at = Moment.epoch() + 1m })
+  })
+
+  expect broken == "a cut is in its joiner's name, and is never altered"
 }
 
 test "not even a foreman can cut a board that isn't as their ticket shows it" {
@@ -295,6 +307,56 @@ fn force_undo(edit db: State, board: Board) {
   db.pieces.remove("earlier")
   db.parts.put("rail", rail)
   db.boards.put(3, board)
+}
+
+const not_their_slip = "a joiner only undoes their own cut, within its 30 minutes"
+
+test "a joiner only undoes their own cut, within its 30 minutes" {
+  (age, is_in_time) =
+    each((0s, true), (30m - 1ms, true), (30m, false), (24h, false), (0s - 1ms, false))
+  now = Moment.epoch() + age
+  expect broken_rule("fran", now: now, db => force_undo(edit db, plank)) is none
+  expect broken_rule("tom", now: now, db => force_undo(edit db, plank)) == not_their_slip
+  expect broken_rule("ann", now: now, db => force_undo(edit db, plank))
+    == if is_in_time { none } else { some(not_their_slip) }
+}
+
+test "a joiner's undo never stops a cut at the saw, even by putting their own board back" {
+  rule = "a joiner's undo never stops a cut at the saw"
+  holder = each("tom", "ann")
+  var before = workshop()
+  before.parts.put("block", Part { ..rail, name: "Block", length: 200 })
+  before.tickets.put(holder, ticket_for(3, 297, [piece("block", 200)]))
+  expect broken_rule("fran", before, db => force_undo(edit db, plank)) is none
+  expect broken_rule("ann", before, db => force_undo(edit db, plank)) == rule
+
+  before.tickets.put(holder, ticket_for(1, 2000))
+  before.tickets.put("ann", ticket_for(1, 2000))
+  expect broken_rule("ann", before, db => force_undo(edit db, plank)) is none
+  broken = broken_rule("ann", before, db => {
+    force_undo(edit db, plank)
+    db.tickets.remove("ann")
+  })
+
+  expect broken == rule
+}
+
+test "a joiner's undo changes nothing else about the board" {
+  changed = each(
+    Board { ..plank, place: "Loft" },
+    Board { ..plank, length: 1000, remainder: 1000 },
+    Board { ..plank, stock: other_stocks[0] },
+    Board { ..plank, is_on_rack: false, is_scrapped_by_foreman: true },
+  )
+
+  expect broken_rule("ann", db => force_undo(edit db, changed))
+    == "only a foreman can list, correct or remove a board"
+  expect broken_rule("ann", db => force_undo(edit db, Board { ..plank, is_reserved: true }))
+    == "only a foreman can reserve or release a board"
+  expect broken_rule("ann", db => force_undo(edit db, Board { ..plank, is_on_rack: false }))
+    == "only a foreman can scrap a board, unless it's a leftover that the ticket calls scrap"
+  expect broken_rule("ann", db => db.boards.put(3, plank))
+    == "a board's pieces, saw cuts and remainder add up to its length"
 }
 
 test "an undo never frees timber that's reserved, or was when it was cut" {

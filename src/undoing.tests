@@ -1,0 +1,219 @@
+// A joiner undoes a cut that they confirmed by mistake. history.tests has the foreman's undo.
+import calls { ExportCall, Seen }
+import tasks
+import server/scenarios { TestClient, kill, move_clock, start, wait }
+import ./account { joined, signed_in }
+import ./boards { board_now, reserve }
+import ./history { Undoing }
+import ./interruptions { going_on }
+import ./jobs { job_now }
+import ./main { play }
+import ./parts { Order, first_part, job_of, rails, seats }
+import ./plans { plan_in_words }
+import ./rack { list_boards }
+import ./sawing { cut_board, take_to_saw }
+
+with scenarios
+
+const nave = 1
+const chapel = 2
+
+data Crew { foreman: TestClient, tom: TestClient, ann: TestClient }
+
+// B1 is a free board of 2400, and Nave needs two 900 pew ends.
+fn before_the_slip() -> Crew {
+  crew = Crew { foreman: signed_in("admin"), tom: joined("tom"), ann: joined("ann") }
+  _ = list_boards(crew.foreman, "2400")
+  _ = job_of(crew.foreman, [Order { ..rails(900, 2), name: "Pew end" }], "Nave")
+  crew
+}
+
+// Tom has just confirmed both, which leaves 594.
+fn after_the_slip() -> Crew {
+  crew = before_the_slip()
+  cut_board(crew.tom, nave, 1)
+  crew
+}
+
+fn add_chapel(foreman: TestClient) {
+  _ = job_of(foreman, [Order { ..rails(400), name: "Leg" }], "Chapel")
+}
+
+fn set_closed(foreman: TestClient, job: Int, is_closed: Bool) {
+  _ = going_on(accepted => {
+    foreman.send(Server.jobs.set_closed(job_now(foreman, job), is_closed, accepted))
+  })
+}
+
+// Which of B1's cuts, counting from its first.
+fn cut_id(client: TestClient, which: Int = 0) -> Text {
+  copy client.send(Server.history.of_board(1))[which].id
+}
+
+fn undo(client: TestClient, which: Int = 0) {
+  client.send(Server.history.undo(1, cut_id(client, which)))
+}
+
+// Returns why an undo is refused, and expects that to change nothing.
+fn refusal(client: TestClient, undoing: ExportCall<()>) -> Text {
+  (board, made) = (board_now(client, 1), client.send(Server.history.of_board(1)))
+  part = first_part(client, nave)
+  client.send(undoing) catch e {
+    expect e.code is none
+    expect board_now(client, 1) == board and first_part(client, nave) == part
+    expect client.send(Server.history.of_board(1)) == made
+    return e.message
+  }
+
+  panic("it wasn't refused")
+}
+
+fn why_refused(client: TestClient) -> Text {
+  refusal(client, Server.history.undo(1, cut_id(client)))
+}
+
+fn expect_as_before_the_slip(client: TestClient) {
+  board = board_now(client, 1)
+  expect (board.length, board.is_on_rack, board.is_reserved) == (2400, true, false)
+  expect client.send(Server.history.of_board(1)).is_empty()
+  expect first_part(client, nave).cut_count == 0
+  expect plan_in_words(client, nave) == ["B1: 900+3 900+3, keep 594"]
+}
+
+const too_late =
+  "You can only undo a cut in the 30 minutes after you confirm it. Ask a foreman to undo it."
+
+test "a joiner undoes their own cut, even after a restart, and it doesn't go back to the saw" {
+  play(() => {
+    tom = after_the_slip().tom
+    kill()
+    start([])
+    undo(tom)
+    expect_as_before_the_slip(tom)
+    expect tom.send(Server.sawing.mine()) is none
+  })
+}
+
+test "a joiner can't undo someone else's cut" {
+  play(() => {
+    expect why_refused(after_the_slip().ann)
+      == "You can only undo a cut that you confirmed yourself. Ask a foreman to undo it."
+  })
+}
+
+test "a joiner has less than 30 minutes, and a foreman has no limit" {
+  play(() => {
+    Crew { foreman, tom, .. } = after_the_slip()
+    wait(29m + 59s)
+    undo(tom)
+    cut_board(tom, nave, 1)
+    wait(30m)
+    expect why_refused(tom) == too_late
+    wait(24h)
+    undo(foreman)
+    expect_as_before_the_slip(tom)
+  })
+}
+
+test "setting the clock back doesn't give a joiner an old cut to undo" {
+  play(() => {
+    tom = after_the_slip().tom
+    wait(1h)
+    move_clock(0s - 2h)
+    expect why_refused(tom) == too_late
+  })
+}
+
+test "a joiner can't stop a cut at the saw, even their own, or with a foreman's warning" {
+  name = each("ann", "tom")
+  play(() => {
+    Crew { foreman, tom, ann } = after_the_slip()
+    holder = if name == "ann" { copy ann } else { copy tom }
+    add_chapel(foreman)
+    wait(5m)
+    ticket = take_to_saw(holder, chapel, 1)
+    reason = "{name} has B1 at the saw, and this would stop that cut. Ask a foreman to undo it."
+    warning = "{name} has B1 at the saw, and won't be able to confirm that cut."
+    for accepted in [none, some(copy warning), some(copy reason)] {
+      expect refusal(tom, Server.history.undo(1, cut_id(tom), none, accepted)) == reason
+    }
+
+    holder.send(Server.sawing.put_back(none, ticket))
+    undo(tom)
+    expect_as_before_the_slip(tom)
+  })
+}
+
+test "a cut at the saw doesn't stop an undo if it's of another board, or is refused already" {
+  play(() => {
+    Crew { foreman, tom, ann } = after_the_slip()
+    add_chapel(foreman)
+    _ = take_to_saw(ann, chapel, 1)
+    set_closed(foreman, chapel, true)
+    _ = list_boards(foreman, "1000")
+    ticket = take_to_saw(tom, job_of(foreman, [rails(950)]), 2)
+    undo(tom)
+    tom.send(Server.sawing.confirm(ticket))
+    expect_as_before_the_slip(tom)
+  })
+}
+
+test "two joiners undo their cuts of one board, the later first, and its scrap comes back" {
+  play(() => {
+    Crew { foreman, tom, ann } = after_the_slip()
+    add_chapel(foreman)
+    wait(5m)
+    cut_board(ann, chapel, 1)
+    expect (board_now(tom, 1).length, board_now(tom, 1).is_on_rack) == (191, false)
+    expect why_refused(tom)
+      == "That board has been cut again since. The later cut has to be undone first."
+    wait(5m)
+    undo(ann, 1)
+    expect (board_now(tom, 1).length, board_now(tom, 1).is_on_rack) == (594, true)
+    undo(tom)
+    expect_as_before_the_slip(tom)
+  })
+}
+
+test "a joiner can't undo a cut while its job is closed" {
+  play(() => {
+    Crew { foreman, tom, .. } = after_the_slip()
+    wait(5m)
+    set_closed(foreman, nave, true)
+    expect why_refused(tom) == "Nave has been closed. Ask a foreman to undo it."
+    wait(5m)
+    set_closed(foreman, nave, false)
+    undo(tom)
+    expect_as_before_the_slip(tom)
+  })
+}
+
+test "a joiner's undo neither reserves a board nor releases one" {
+  (was_reserved, is_reserved) = (each(true, false), each(true, false))
+  play(() => {
+    (foreman, tom) = (signed_in("admin"), joined("tom"))
+    _ = list_boards(foreman, "4200", is_reserved: was_reserved)
+    cut_board(tom, job_of(foreman, [seats(3600)]), 1)
+    reserve(foreman, 1, is_reserved)
+    if was_reserved and not is_reserved {
+      expect why_refused(tom)
+        == "B1 has been released since this cut, and would be reserved for seats again. Ask a foreman to undo it."
+    } else {
+      undo(tom)
+      expect (board_now(tom, 1).length, board_now(tom, 1).is_reserved) == (4200, is_reserved)
+    }
+  })
+}
+
+test "what a foreman has scrapped stays scrap, and a joiner who wasn't told so is stopped" {
+  play(() => {
+    Crew { foreman, tom, .. } = after_the_slip()
+    told = copy tom.send(Server.history.of_board(1))[0].undoing
+    foreman.send(Server.boards.set_on_rack(Seen.of(board_now(foreman, 1)), false))
+    expect refusal(tom, Server.history.undo(1, cut_id(tom), told))
+      == "That board has changed since you were asked. Press Undo again, or ask a foreman."
+    tom.send(Server.history.undo(1, cut_id(tom), Undoing { ..told, stays_scrap: true }))
+    expect (board_now(tom, 1).length, board_now(tom, 1).is_on_rack) == (2400, false)
+    expect first_part(tom, nave).cut_count == 0
+  })
+}
