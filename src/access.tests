@@ -50,7 +50,8 @@ const only_for_foremen = """
   /_calls/* except /_calls/account/* /_calls/reset/* /_calls/session /_calls/sign_out
   /_calls/rack/boards /_calls/rack/stocks /_calls/boards/one /_calls/jobs/list /_calls/jobs/one
   /_calls/parts/of_job /_calls/plans/of_job /_calls/sawing/*
-  /_calls/history/of_board /_calls/history/of_job /_calls/history/undo /_calls/buying/list
+  /_calls/history/of_board /_calls/history/of_job /_calls/history/cut_to_undo
+  /_calls/history/undo /_calls/buying/list
   """
 
 const only_for_the_workshop = """

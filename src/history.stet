@@ -1,6 +1,6 @@
 // The cuts that have been made, and undoing one that was confirmed by mistake.
 import calls
-import server/backend { Tx, User }
+import server/backend { Now, Tx, User }
 import ../share/cuts { CutPiece }
 import ../share/timber
 import ./access
@@ -61,6 +61,13 @@ fn as_cuts(db: State, sawn: [Piece]) -> List<MadeCut> {
   }
 
   by_id.values()
+}
+
+// The id of the cut that this user is offered Undo for, if any. `undo` may still refuse it.
+export query cut_to_undo(user: User, db: State, now: Now, board: Int) -> Text? {
+  latest = try db.pieces.all_with_key(it => it.board, board).values().last()
+  is_offered = access.is_foreman(user) or access.undo_objection(db, user.id, now, latest) is none
+  if is_offered { latest.cut_id } else { none }
 }
 
 // Only a board's latest cut can be undone, since each later one was planned from what it left.

@@ -1,7 +1,8 @@
 // A joiner undoes a cut that they confirmed by mistake. history.tests has the foreman's undo.
 import calls { ExportCall, Seen }
 import tasks
-import server/scenarios { TestClient, kill, move_clock, start, wait }
+import test_tabs { BrowserTab, css }
+import server/scenarios { TestClient, checkpoint, kill, move_clock, start, wait }
 import ./account { joined, signed_in }
 import ./boards { board_now, reserve }
 import ./history { Undoing }
@@ -215,5 +216,130 @@ test "what a foreman has scrapped stays scrap, and a joiner who wasn't told so i
     tom.send(Server.history.undo(1, cut_id(tom), Undoing { ..told, stays_scrap: true }))
     expect (board_now(tom, 1).length, board_now(tom, 1).is_on_rack) == (2400, false)
     expect first_part(tom, nave).cut_count == 0
+  })
+}
+
+// ## Through the page
+
+fn ask_to_undo(client: TestClient) -> BrowserTab {
+  tab = client.open_tab("/boards/1")
+  tab.click("Undo")
+  tab
+}
+
+// Goes on with the undo, and returns whatever the page then says.
+fn go_on(tab: BrowserTab) -> List<Text> {
+  tab.click("Undo the cut")
+  expect tab.count(css("dialog")) == 0
+  tab.texts(css("#notices p")).map(notice => notice.replace(" Dismiss", ""))
+}
+
+fn has_undo(client: TestClient) -> Bool { client.open_tab("/boards/1").is_visible("Undo") }
+
+test "a joiner is asked before their undo, and can cancel" with test_tabs {
+  play(() => {
+    Crew { tom, ann, .. } = after_the_slip()
+    wait(1m)
+    expect not has_undo(ann)
+    tab = ask_to_undo(tom)
+    expect tab.has_text(css("dialog"), "It goes back on the rack")
+    tab.click("Cancel")
+    expect tab.is_visible("594 mm on the rack") and board_now(tom, 1).length == 594
+    tab.click("Undo")
+    expect go_on(tab).is_empty()
+    expect tab.is_visible("2400 mm on the rack") and tab.is_visible("This board hasn't been cut.")
+    expect_as_before_the_slip(tom)
+    tab.visit("/jobs/{nave}")
+    expect tab.texts(css(".stats dd"))[0] == "0 of 2" and tab.count(css(".saw-reminder")) == 0
+  })
+}
+
+test "the 30 minutes are counted to when the joiner goes on, and not to when the page opened"
+    with test_tabs {
+  is_in_time = each(true, false)
+  play(() => {
+    Crew { foreman, tom, .. } = after_the_slip()
+    deadline = tom.send(Server.history.of_board(1))[0].at.ms() + 30m.ms()
+    wait(10m)
+    tab = ask_to_undo(tom)
+    wait(Duration.from_ms(deadline - checkpoint().at) - if is_in_time { 1s } else { 0s })
+    if is_in_time {
+      expect go_on(tab).is_empty()
+    } else {
+      expect go_on(tab) == [too_late] and board_now(tom, 1).length == 594
+      tab.click("Rack")
+      tab.click("B1")
+      expect tab.is_visible("594 mm on the rack") and not tab.is_visible("Undo")
+      tab.close()
+      wait(24h)
+      expect go_on(ask_to_undo(foreman)).is_empty()
+    }
+
+    expect_as_before_the_slip(tom)
+  })
+}
+
+test "a joiner is told who has the board at the saw, and gets no way to go on" with test_tabs {
+  play(() => {
+    Crew { foreman, tom, ann } = after_the_slip()
+    add_chapel(foreman)
+    _ = take_to_saw(ann, chapel, 1)
+    expect go_on(ask_to_undo(tom))
+      == ["ann has B1 at the saw, and this would stop that cut. Ask a foreman to undo it."]
+    expect board_now(tom, 1).length == 594
+  })
+}
+
+test "a joiner only has Undo on the board's latest cut, while its job is open" with test_tabs {
+  play(() => {
+    Crew { foreman, tom, ann } = after_the_slip()
+    set_closed(foreman, nave, true)
+    expect not has_undo(tom) and has_undo(foreman)
+    set_closed(foreman, nave, false)
+    expect has_undo(tom)
+
+    add_chapel(foreman)
+    cut_board(ann, chapel, 1)
+    expect not has_undo(tom)
+    tab = ask_to_undo(ann)
+    expect tab.texts(css(".made:has(button) span")) == ["1 × Leg 400"]
+    expect go_on(tab).is_empty()
+    expect tab.is_visible("594 mm on the rack") and not tab.is_visible("Undo") and has_undo(tom)
+  })
+}
+
+test "whoever is still being asked when the other undoes the cut is told so" with test_tabs {
+  first = each(0, 1)
+  play(() => {
+    Crew { foreman, tom, .. } = after_the_slip()
+    tabs = [ask_to_undo(tom), ask_to_undo(foreman)]
+    expect go_on(tabs[first]).is_empty()
+    wait(5s)
+    expect go_on(tabs[1 - first]) == ["That cut has been undone already."]
+    expect_as_before_the_slip(tom)
+  })
+}
+
+test "a joiner isn't promised that a released board will be reserved again" with test_tabs {
+  play(() => {
+    (foreman, tom) = (signed_in("admin"), joined("tom"))
+    _ = list_boards(foreman, "4200", is_reserved: true)
+    cut_board(tom, job_of(foreman, [seats(3600)]), 1)
+    reserve(foreman, 1, false)
+    tab = ask_to_undo(tom)
+    expect not tab.has_text(css("dialog"), "reserved")
+    expect go_on(tab)[0].starts_with("B1 has been released since this cut")
+  })
+}
+
+test "a joiner's undo is made once, whatever the network does" with test_tabs {
+  play(() => {
+    tom = after_the_slip().tom
+    tab = ask_to_undo(tom)
+    tab.set_network(each(:lost_request(1), :lost_reply(1), :repeat(5s)))
+    tab.click("Undo the cut")
+    wait(45s)
+    expect tab.is_visible("This board hasn't been cut.") and tab.count(css("#notices *")) == 0
+    expect_as_before_the_slip(tom)
   })
 }

@@ -15,8 +15,22 @@ view BoardScreen(number: Int) at "/boards/{number}" in Workshop {
   live me = await Server.account.me()
   live record = await Server.boards.one(number)
   live made = await Server.history.of_board(number)
+  live cut_to_undo = await Server.history.cut_to_undo(number)
   live board = @record.board
   live pieces = @made.flat_map(cut => cut.pieces)
+
+  // This is the screen's, since someone else may undo the cut meanwhile. `dialog.confirm` would go
+  // with the cut's row, and they wouldn't be told what had happened.
+  var asking: MadeCut? = none
+
+  action undo(shown: MadeCut) {
+    skip if running
+
+    @asking = none
+    _ = await send_or_ask(
+      accepted => await Server.history.undo(shown.board, shown.id, shown.undoing, accepted)
+    )
+  }
 
   <title>"Board {timber.mark(number)}"</title>
   <header>
@@ -33,13 +47,23 @@ view BoardScreen(number: Int) at "/boards/{number}" in Workshop {
   <h2>"Cuts"</h2>
   if @made.is_empty() { <p class="empty">"This board hasn't been cut."</p> }
   <ul class="list">
-    for i, cut in @made {
+    for cut in @made {
       <MadeCutRow cut={cut}>
         view source() { <a href="/jobs/{cut.job}">{cut.job_name}</a> }
-        if @me.is_foreman and i + 1 == @made.size { <UndoButton cut={cut}/> }
+        if @cut_to_undo == cut.id { <button on.click={@asking = cut}>"Undo"</button> }
       </MadeCutRow>
     }
   </ul>
+  if @asking is some(cut) {
+    <dialog.AlertDialog aria-label="Undo this cut?" on.close={@asking = none}>
+      <h2>"Undo this cut?"</h2>
+      <p>{undo_words(cut, @me.is_foreman)}</p>
+      <footer>
+        <button on.click={@asking = none}>"Cancel"</button>
+        <button class="primary" on.click={undo(cut)}>"Undo the cut"</button>
+      </footer>
+    </dialog.AlertDialog>
+  }
 }
 
 view Whereabouts(board: RackBoard) {
@@ -58,21 +82,8 @@ view Whereabouts(board: RackBoard) {
   </p>
 }
 
-view UndoButton(cut: MadeCut) {
-  action undo(shown: MadeCut) {
-    skip if running
-
-    if await dialog.confirm("Undo this cut?", undo_words(shown), accept: "Undo the cut") {
-      _ = await send_or_ask(
-        accepted => await Server.history.undo(shown.board, shown.id, shown.undoing, accepted)
-      )
-    }
-  }
-
-  <button on.click={undo(cut)}>"Undo"</button>
-}
-
-fn undo_words(cut: MadeCut) -> Text {
+// A joiner's undo never reserves a board. It's refused instead, and the server says why.
+fn undo_words(cut: MadeCut, is_foreman: Bool) -> Text {
   mark = timber.mark(cut.board)
   var words = "Do this only if the board wasn't really sawn. "
   words.add(
@@ -83,6 +94,6 @@ fn undo_words(cut: MadeCut) -> Text {
     }
   )
 
-  if cut.undoing.reserves_again { words.add(" {mark} will be reserved for seats again.") }
+  if cut.undoing.reserves_again and is_foreman { words.add(" {mark} will be reserved for seats again.") }
   words
 }
