@@ -86,7 +86,7 @@ At the saw:
 - Before a change to a job, piece or board that would get a confirmable cut refused, an undo included, the foreman is told each joiner and board, and can go on or cancel. If those have changed by the time they go on, they're asked again. No other change asks this, apart from the next.
 - Lowering a count asks too if it allows each of several cuts at the saw but not all of them. It names everyone who has that piece, since the last of them to confirm would be refused.
 - A refused cut is allowed again if a foreman, or a joiner's undo, takes back what stopped it. If that, or a lowered count, leaves more of a piece at the saw than the job needs, everyone who has that piece is warned. Any of them can still confirm, for as long as the job needs their pieces.
-- The message after a confirmed cut leads to the board's page. It stays for 30 minutes, unless it's dismissed or followed, or they undo a cut or confirm another in that tab.
+- The message after a confirmed cut links to the board's page. It heads every screen but the saw's and a board's for 30 minutes, unless in that tab they dismiss it, reload, undo a cut or confirm another.
 
 Undoing a cut:
 

@@ -343,3 +343,70 @@ test "a joiner's undo is made once, whatever the network does" with test_tabs {
     expect_as_before_the_slip(tom)
   })
 }
+
+// ## The message after a cut
+
+fn confirm_on_a_phone(joiner: TestClient) -> BrowserTab {
+  tab = joiner.open_tab("/jobs/{nave}")
+  tab.resize(390, 800)
+  tab.click("Take B1 to the saw")
+  tab.click("Confirm the cut")
+  tab
+}
+
+const message = "B1 is cut. 594 mm goes back on the rack."
+const link = "Not sawn? Open B1 to undo it"
+
+test "a minute after a slip, the message still leads to Undo, from any screen" with test_tabs {
+  looks_at_rack = each(true, false)
+  play(() => {
+    tom = before_the_slip().tom
+    tab = confirm_on_a_phone(tom)
+    if looks_at_rack { tab.click("Rack") }
+    wait(1m)
+    expect tab.is_visible(message)
+    tab.click(link)
+    expect tab.address() == "/boards/1"
+    tab.click("Undo")
+    expect go_on(tab).is_empty()
+    expect_as_before_the_slip(tom)
+    tab.click("Jobs")
+    expect not tab.is_visible(message)
+  })
+}
+
+test "the message stays away from the saw, and gives way to the next cut's" with test_tabs {
+  is_dismissed = each(true, false)
+  play(() => {
+    Crew { foreman, tom, .. } = before_the_slip()
+    add_chapel(foreman)
+    tab = confirm_on_a_phone(tom)
+    wait(10m)
+    for label in ["Jobs", "Chapel", "Take B1 to the saw"] { tab.click(label) }
+    expect not tab.is_visible(message)
+    tab.click("Confirm the cut")
+    wait(29m)
+    expect tab.is_visible("B1 is cut. 191 mm is scrap.") and not tab.is_visible(message)
+    if is_dismissed { tab.click("Dismiss the message") } else { wait(1m) }
+    expect tab.count(css(".cut-message")) == 0
+  })
+}
+
+test "on a phone, the link and Undo are in sight, even after a long cut" with test_tabs {
+  play(() => {
+    foreman = signed_in("admin")
+    name = "Restoration of the nave pews at the church of St Mary the Virgin, Long Crendon"
+    _ = list_boards(foreman, "8x2400")
+    _ = job_of(foreman, [Order { ..rails(100, 180), name }], name)
+    tab = confirm_on_a_phone(joined("tom"))
+    for target in [link, "Undo", "Undo the cut"] {
+      box = tab.bounding_box(target)
+      expect box.x >= 0.0 and box.x + box.width <= 390.0
+      expect box.y >= 0.0 and box.y + box.height <= 740.0  // The nav is below that.
+      expect not tab.overflows_horizontally(css("html"))
+      tab.click(target)
+    }
+
+    expect tab.is_visible("This board hasn't been cut.")
+  })
+}

@@ -7,6 +7,7 @@ import ../../src/history { MadeCut }
 import ../../src/rack { RackBoard }
 import ./board_actions { BoardActions }
 import ./cut_drawing { BoardDrawing, LengthSum }
+import ./cut_message
 import ./layout { ReservedBadge, Workshop }
 import ./made_cuts { MadeCutRow }
 import ./saw_warning { send_or_ask }
@@ -27,9 +28,11 @@ view BoardScreen(number: Int) at "/boards/{number}" in Workshop {
     skip if running
 
     @asking = none
-    _ = await send_or_ask(
+    is_undone = await send_or_ask(
       accepted => await Server.history.undo(shown.board, shown.id, shown.undoing, accepted)
     )
+
+    if is_undone { cut_message.hide() }
   }
 
   <title>"Board {timber.mark(number)}"</title>
@@ -94,6 +97,9 @@ fn undo_words(cut: MadeCut, is_foreman: Bool) -> Text {
     }
   )
 
-  if cut.undoing.reserves_again and is_foreman { words.add(" {mark} will be reserved for seats again.") }
+  if cut.undoing.reserves_again and is_foreman {
+    words.add(" {mark} will be reserved for seats again.")
+  }
+
   words
 }

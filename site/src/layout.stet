@@ -8,6 +8,7 @@ import widgets/tooltips
 import ../../share/timber
 import ../../src/account
 import ../../src/sawing
+import ./cut_message { CutMessage }
 import ./sign_in { SignInAgain }
 
 // Goes around every screen.
@@ -75,6 +76,7 @@ pub view Workshop(children: view()) in Layout {
           <Icon name={icons.arrow_right}/>
         </a>
       }
+      if @section != "saw" and @section != "boards" { <CutMessage/> }
       children()
     </main>
   </div>

@@ -2,11 +2,11 @@
 import icons { Icon }
 import locale
 import router
-import widgets/toasts
 import ../../share/cuts { Cut }
 import ../../share/timber
 import ../../src/sawing { OwnTicket }
-import ./cut_drawing { CutDrawing, LengthSum, leftover_words }
+import ./cut_drawing { CutDrawing, LengthSum }
+import ./cut_message
 import ./layout { ReservedBadge, Workshop }
 
 view SawScreen() at "/saw" in Workshop {
@@ -17,11 +17,7 @@ view SawScreen() at "/saw" in Workshop {
     skip if running
 
     await Server.sawing.confirm(ticket.id)
-    toasts.show(
-      "{timber.mark(ticket.cut.board)} is cut. {leftover_words(ticket.cut)}",
-      kind: :success,
-      duration: 10s,
-    )
+    cut_message.show(ticket.cut)
     router.replace("/jobs/{ticket.cut.job}")
   }
 
