@@ -1,7 +1,7 @@
 // Plays generated days in the workshop on the server and on a plain model of NOTES.md's rules. This
 // reaches what no claim does, such as undoing a cut, and what's left after a restart.
 import calls { Edit, Seen }
-import server/scenarios { TestClient, kill, start }
+import server/scenarios { TestClient, kill, start, wait }
 import ./account { joined, signed_in }
 import ./boards { board_now }
 import ./costs { Question }
@@ -29,6 +29,8 @@ type Step =
   | take_and_confirm(Joiner, Job, u8)
   | put_back(Joiner)
   | undo(Board, u8)
+  | undo_as_joiner(Joiner, u8)
+  | wait_16_minutes
   | reserve_or_release(Board)
   | scrap_or_restore(Board)
   | close_or_reopen(Job)
@@ -45,6 +47,8 @@ data ModelCut {
   pieces: List<(Int, Int)>,
   left: Int,
   was_reserved: Bool = false,
+  joiner: Int = 0,
+  minute: Int = 0,
 }
 
 data ModelPart { job: Int, order: Order }
@@ -72,6 +76,7 @@ data Model {
   is_closed: List<Bool> = [false, false],
   tickets: List<ModelCut?> = [none, none],
   warning: Text = "",  // what the server asked the foreman in the latest step
+  minute: Int = 0,
 }
 
 fn count_in(cuts: [ModelCut], part: Int) -> Int {
@@ -218,7 +223,8 @@ fn Model.confirm(edit self, joiner: TestClient, who: Joiner) {
     ..board,
     length: cut.left,
     is_on_rack: cut.left >= 300,
-    cuts: board.cuts + [ModelCut { ..cut, was_reserved: board.is_reserved }],
+    cuts: board.cuts
+      + [ModelCut { ..cut, was_reserved: board.is_reserved, joiner: who, minute: @minute }],
   }
 }
 
@@ -227,13 +233,48 @@ fn Model.undo(edit self, foreman: TestClient, at: Board, choice: u8) {
   which = Int(choice) % @boards[at].cuts.size
   id = copy foreman.send(Server.history.of_board(at + 1))[which].id
   is_undone = @is_changed(accepted => foreman.send(Server.history.undo(at + 1, id, none, accepted)))
-  edit board = @boards[at]
-  expect is_undone == (which == board.cuts.size - 1)
-  if is_undone {
-    undone = board.cuts.remove(which)
-    board.length = undone.from
-    if undone.was_reserved { board.is_reserved = true }
-    if not board.is_scrapped_by_foreman { board.is_on_rack = true }
+  expect is_undone == (which == @boards[at].cuts.size - 1)
+  if is_undone { @boards[at].drop_latest_cut() }
+}
+
+fn ModelBoard.drop_latest_cut(edit self) {
+  undone = @cuts.pop() else panic("it has been cut")
+  @length = undone.from
+  if undone.was_reserved { @is_reserved = true }
+  if not @is_scrapped_by_foreman { @is_on_rack = true }
+}
+
+fn Model.offers_undo(self, who: Int, board: Int) -> Bool {
+  latest = @boards[board].cuts.last() else return false
+  latest.joiner == who and @minute - latest.minute < 30 and not @is_closed[latest.job]
+}
+
+// The joiner sends the undo of any cut at all, whatever their page would show.
+fn Model.undo_as_joiner(edit self, joiner: TestClient, who: Joiner, choice: u8) {
+  made = [1, 2, 3].flat_map(number => joiner.send(Server.history.of_board(number)))
+  if made.is_empty() { return }
+  cut = made[Int(choice) % made.size]
+  at = cut.board - 1
+  is_latest = made.last_where(it => it.board == cut.board)?.id == cut.id
+  var after = copy self, refusal: Text? = none
+  after.boards[at].drop_latest_cut()
+  is_offered = is_latest and @offers_undo(who, at)
+  stopped = after.stopped_since(self)
+  _ = joiner.send(Server.history.undo(cut.board, cut.id, cut.undoing)) catch e {
+    refusal = e.message
+  }
+
+  expect (refusal is none)
+    == (is_offered
+      and stopped.is_empty()
+      and after.boards[at].is_reserved == @boards[at].is_reserved)
+  if refusal is some(words) {
+    expect words.contains("Ask a foreman") == is_latest
+    named =
+      [0, 1].filter(other => words.contains("{["ann", "tom"][other]} has B{cut.board} at the saw"))
+    expect named == if is_offered { stopped } else { [] }
+  } else {
+    self = after
   }
 }
 
@@ -265,6 +306,11 @@ fn Model.follow(edit self, crew: Crew, step: Step) {
       @tickets[who] = none
     }
     :undo(at, choice) => @undo(foreman, at, choice)
+    :undo_as_joiner(who, choice) => @undo_as_joiner(joiners[who], who, choice)
+    :wait_16_minutes => {
+      wait(16m)
+      @minute += 16
+    }
     :reserve_or_release(at) => {
       (seen, is_reserved) = (Seen.of(board_now(foreman, at + 1)), not @boards[at].is_reserved)
       expect @is_changed(
@@ -307,6 +353,10 @@ fn Model.expect_same(self, crew: Crew) {
       == board.cuts.map(
         cut => cut.pieces.map(((part, kerf)) => (Int(@parts[part].order.length), kerf))
       )
+    for who, joiner in crew.joiners {
+      expect joiner.send(Server.history.cut_to_undo(at + 1))
+        == if @offers_undo(who, at) { made.last()?.id } else { none }
+    }
   }
 
   for job in 0..2 {
@@ -321,8 +371,7 @@ fn Model.expect_same(self, crew: Crew) {
   }
 }
 
-test "the server agrees with a plain model of the workshop" (day: Day) {
-  set_time_limit(2m)
+fn play_day(day: [Step]) {
   play(() => {
     crew = Crew { foreman: signed_in("admin"), joiners: [joined("ann"), joined("tom")] }
     var model = Model {}
@@ -351,4 +400,25 @@ test "the server agrees with a plain model of the workshop" (day: Day) {
       model.expect_same(crew)
     }
   })
+}
+
+test "the server agrees with a plain model of the workshop" (day: Day) {
+  set_time_limit(2m)
+  play_day(day)
+}
+
+type Interlude = List<Step> where it.size <= 4
+
+// A whole day seldom has a joiner undo a cut, so this puts a few steps between a cut and that.
+test "the server agrees with the model on a joiner's undo" (
+  who: Joiner,
+  job: Job,
+  choice: u8,
+  between: Interlude,
+) {
+  set_time_limit(2m)
+  var day: List<Step> = [:take_and_confirm(who, job, choice)]
+  day.append(between)
+  day.push(:undo_as_joiner(who, 0))
+  play_day(day)
 }

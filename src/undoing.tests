@@ -219,6 +219,56 @@ test "what a foreman has scrapped stays scrap, and a joiner who wasn't told so i
   })
 }
 
+test "an undo that allows a refused cut again leaves the other cut of that piece confirmable" {
+  play(() => {
+    Crew { foreman, tom, ann } = before_the_slip()
+    _ = take_to_saw(ann, nave, 1)
+    set_closed(foreman, nave, true)
+    add_chapel(foreman)
+    cut_board(tom, chapel, 1)
+    set_closed(foreman, nave, false)
+    _ = list_boards(foreman, "1810")
+    ticket = take_to_saw(foreman, nave, 2)
+    undo(tom)
+    for holder in [copy ann, copy foreman] {
+      expect holder.send(Server.sawing.mine()) is some(held)
+        and held.objection is none
+        and held.overlap is not none
+    }
+
+    foreman.send(Server.sawing.confirm(ticket))
+  })
+}
+
+test "if a joiner and the foreman undo a cut at once, the other is told that it has been undone" {
+  play(() => {
+    Crew { foreman, tom, .. } = after_the_slip()
+    undoing = Server.history.undo(1, cut_id(tom))
+    replies =
+      simulate(only: [], () => tasks.map([copy tom, copy foreman], it => it.post_call(undoing)))
+    [refused] = replies.filter(reply => reply.status() >= 300) else panic("just one succeeds")
+    expect refused.contains("That cut has been undone already.") and not refused.contains("foreman")
+    expect_as_before_the_slip(tom)
+  })
+}
+
+test "if a leftover is taken just as a joiner undoes its cut, only one of them goes through" {
+  play(() => {
+    Crew { foreman, tom, ann } = after_the_slip()
+    add_chapel(foreman)
+    undoing = Server.history.undo(1, cut_id(tom))
+    taking = Server.sawing.take_board(Seen.of(sawing.shown_cut(ann, chapel, 1)))
+    replies = simulate(only: [], () => {
+      tasks.map_index(2, i => if i == 0 { tom.post_call(undoing) } else { ann.post_call(taking) })
+    })
+
+    (is_undone, held) = (replies[0].status() < 300, ann.send(Server.sawing.mine()))
+    expect (replies[1].status() < 300) == not is_undone and (held is none) == is_undone
+    expect held?.objection is none
+    expect board_now(tom, 1).length == if is_undone { 2400 } else { 594 }
+  })
+}
+
 // ## Through the page
 
 fn ask_to_undo(client: TestClient) -> BrowserTab {

@@ -3,15 +3,17 @@
 
 It asks what to buy for 1,000 boards and 20 jobs of 200 pieces, and lists that. Then, with 2,000
 boards of one stock and ten jobs of the largest size, it checks their plans against a plain version
-of the rule, and cuts the first board. It makes the cut that has the most pieces that any can, and
-opens a plan that has 2,000 more boards to try releasing. Last, it asks for a board when every
-other cut that may be tried would cost a piece too.
+of the rule, and cuts the first board. A joiner makes and undoes the cut that has the most pieces
+that any can. It opens a plan that has 2,000 more boards to try releasing. Last, it asks for a board
+when every other cut that may be tried would cost a piece too.
 """
 import http.cookiejar
 import json
 import os
 import random
+import re
 import subprocess
+import tempfile
 import time
 import urllib.request
 
@@ -19,6 +21,8 @@ OAK = {"wood": "Oak", "thickness": 32, "width": 280}
 KERF = 3
 SHORTEST_OFFCUT = 300
 FOREMAN = {"email": "foreman@example.com", "password": "a-long-password"}
+JOINER = {"email": "tom@example.com", "password": "another-password"}
+server_log = tempfile.NamedTemporaryFile("a")
 browser = urllib.request.build_opener(
     urllib.request.ProxyHandler({}), urllib.request.HTTPCookieProcessor(http.cookiejar.CookieJar())
 )
@@ -41,6 +45,16 @@ def wait_for_server():
         except OSError:
             time.sleep(0.1)
     raise SystemExit("The server didn't start.")
+
+
+def add_joiner():
+    call("people/invite", name="Tom", email=JOINER["email"], role="joiner")
+    for _ in range(300):
+        with open(server_log.name) as log:
+            if link := re.search(r"/reset#([\w.-]+)", log.read()):
+                return call("reset/set_password", code=link[1], password=JOINER["password"])
+        time.sleep(0.1)
+    raise SystemExit("The invitation wasn't printed.")
 
 
 def timed(what, export, **arguments):
@@ -152,6 +166,8 @@ def check_largest_cut():
     for _ in range(30):
         order = {"name": "Block", "stock": ash, "length": 20, "quantity": 25, "is_seat": False}
         call("parts/add", job=job, order=order)
+    add_joiner()
+    call("account/sign_in", **JOINER)
     call("sawing/take_board", seen=call("plans/of_job", job=job)["cuts"][0]["cut"])
     ticket = call("sawing/mine")
 
@@ -159,6 +175,13 @@ def check_largest_cut():
     call("sawing/confirm", ticket_id=ticket["id"])
     print(f"Confirming 750 pieces took {time.monotonic() - started:.3f} s.")
     assert [part["cut_count"] for part in call("parts/of_job", job=job)] == [25] * 30
+
+    board = ticket["cut"]["board"]
+    cut_id = timed("Finding the cut to undo", "history/cut_to_undo", board=board)
+    timed("Undoing 750 pieces", "history/undo", board=board, cut_id=cut_id)
+    assert [part["cut_count"] for part in call("parts/of_job", job=job)] == [0] * 30
+    assert call("boards/one", number=board)["board"]["length"] == 15000
+    call("account/sign_in", **FOREMAN)
 
 
 def check_advice():
@@ -205,8 +228,10 @@ def check_slowest_question(chance):
     assert call("sawing/mine")["cut"] == cut
 
 
-settings = {"ADMIN_EMAIL": FOREMAN["email"], "ADMIN_PASSWORD": FOREMAN["password"]}
-server = subprocess.Popen([os.environ["PROGRAM"]], env={**os.environ, **settings})
+settings = {"ADMIN_EMAIL": FOREMAN["email"], "ADMIN_PASSWORD": FOREMAN["password"], "SMTP": "log"}
+server = subprocess.Popen(
+    [os.environ["PROGRAM"]], env={**os.environ, **settings}, stdout=server_log, stderr=server_log
+)
 try:
     wait_for_server()
     call("account/sign_in", **FOREMAN)
@@ -216,6 +241,10 @@ try:
     check_largest_cut()
     check_advice()
     check_slowest_question(random.Random(1))
+except Exception:
+    with open(server_log.name) as log:
+        print(*log.readlines()[-20:], sep="")
+    raise
 finally:
     server.terminate()
     server.wait()
