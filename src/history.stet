@@ -82,6 +82,18 @@ export mutation undo(
 ) {
   claim if succeeds { interruptions.is_made_knowingly(old db, db, accepted) }
 
+  // It takes no board to the saw, and puts none back.
+  claim identical(db.tickets, (old db).tickets)
+
+  // A joiner only undoes a cut of an open job. rules.stet has whose cut, and for how long.
+  claim if succeeds and not access.is_by_foreman(old tx) {
+    every id: Text {
+      if (old db).pieces.row(id) is some(piece) and db.pieces.row(id) is none {
+        (old db).jobs.row(piece.job)?.is_closed == false
+      }
+    }
+  }
+
   before = copy db
   is_foreman = access.is_by_foreman(tx)
   from_board = db.pieces.all_with_key(it => it.board, board).to_list()
@@ -100,6 +112,7 @@ export mutation undo(
 
   for (id, _) in sawn {
     invariant keeps_reserves(old db, db) and keeps_scrap(old db, db)
+    invariant removes_only(old db, db, sawn) and only_lengthens(old db, db, sawn)
 
     pieces.restore(edit db, id)
   }
@@ -118,6 +131,20 @@ export mutation undo(
 
 // Returns why it takes a foreman to undo these pieces, which have gone from `after`.
 fn joiner_objection(before: State, after: State, tx: Tx, sawn: [(Text, Piece)]) -> Text? {
+  claim if succeeds and result is none {
+    every (_, piece) in sawn {
+      piece.joiner_id == tx.user_id
+        and piece.cut_at <= tx.now
+        and tx.now - piece.cut_at < 30m
+        and before.jobs.row(piece.job)?.is_closed == false
+        and (not piece.was_reserved or before.boards.row(piece.board)?.is_reserved == true)
+    }
+  }
+
+  claim if succeeds and result is none {
+    interruptions.still_stand(before.tickets.entries(), before, after)
+  }
+
   for (_, piece) in sawn {
     if access.undo_objection(before, tx.user_id, tx.now, piece) is some(reason) { return reason }
   }
@@ -130,6 +157,28 @@ fn joiner_objection(before: State, after: State, tx: Tx, sawn: [(Text, Piece)]) 
 }
 
 // ## What the claims mean
+
+spec fn removes_only(before: State, after: State, sawn: [(Text, Piece)]) -> Bool {
+  every id: Text {
+    identical(after.pieces.row(id), before.pieces.row(id))
+      or (before.pieces.row(id) is some(piece) and sawn.has((id, piece)))
+  }
+}
+
+// A board that has changed is longer. It hasn't left the rack, and has only become reserved if one
+// of these pieces says that it was.
+spec fn only_lengthens(before: State, after: State, sawn: [(Text, Piece)]) -> Bool {
+  every number: Int {
+    identical(after.boards.row(number), before.boards.row(number))
+      or (before.boards.row(number) is some(was)
+        and after.boards.row(number) is some(now)
+        and (now.stock, now.length, now.place) == (was.stock, was.length, was.place)
+        and now.remainder > was.remainder
+        and (now.is_on_rack or not was.is_on_rack)
+        and (now.is_reserved == was.is_reserved
+          or any (_, piece) in sawn { piece.board == number and piece.was_reserved }))
+  }
+}
 
 // No board has been released, and each piece that has gone from a reserved one has left it so.
 spec fn keeps_reserves(before: State, after: State) -> Bool {

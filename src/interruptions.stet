@@ -42,6 +42,8 @@ fn warning(before: State, after: State) -> Text? {
 
 // Says whose cuts the change would get refused, or returns none if it would stop nobody.
 pub fn objection(before: State, after: State) -> Text? {
+  claim (result is none) == still_stand(before.tickets.entries(), before, after)
+
   stopped = before.tickets.all().to_list().filter(((_, ticket)) => {
     tickets.objection(before, ticket.cut) is none
       and tickets.objection(after, ticket.cut) is not none
@@ -68,7 +70,7 @@ fn is_made_surplus(before: State, after: State, piece: CutPiece, at_saw: [CutPie
 // ## What the claims mean
 
 // Each of these cuts that could be confirmed still can be.
-spec fn still_stand(held: [(Text, Ticket)], before: State, after: State) -> Bool {
+pub spec fn still_stand(held: [(Text, Ticket)], before: State, after: State) -> Bool {
   every (_, ticket) in held {
     if tickets.can_be_made(before, ticket.cut) { tickets.can_be_made(after, ticket.cut) }
   }

@@ -67,6 +67,7 @@ pub fn restore(edit db: State, id: Str) {
   piece = db.pieces.get(id) else panic("the caller has just found it")
   board = db.boards.get(piece.board) else panic("a board that has been cut is never removed")
   part = db.parts.get(piece.part_id) else panic("a part that has been cut is never removed")
+  if board.is_on_rack and board.is_scrapped_by_foreman { panic("putting it back clears that") }
   remainder = board.remainder + piece.length + piece.kerf
   is_reserved = board.is_reserved or piece.was_reserved
   is_on_rack = not board.is_scrapped_by_foreman
