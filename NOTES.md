@@ -6,7 +6,7 @@ The answer is the one that the app gives today.
 - **Can a joiner undo a cut from a reserved board whose leftover a foreman has since released?** No, and they're told to ask a foreman. The undo would have to reserve the board again or free timber that was reserved, and the rules below allow a joiner neither.
 - **Can a joiner undo a cut whose leftover a foreman has since scrapped?** Yes, but the board stays scrap, as it does for a foreman, and the question says so.
 - **Is a joiner told to ask a foreman about a cut that isn't its board's latest?** No, since a foreman would be refused too. They're told that the later cut has to be undone first.
-- **Does a joiner's undo stop a cut at the saw if it only allows a refused cut again, which wants the same pieces?** No. Both can then be confirmed, and both joiners are warned, as after a foreman's undo.
+- **Does a joiner's undo stop a cut at the saw if it only allows a refused cut again, which wants the same pieces or board?** No. Either can then be confirmed, as after a foreman's undo, though the second to confirm may be refused.
 
 ## Rules that always hold
 Who may do what:

@@ -1,6 +1,6 @@
 # The Offcut Rack
 
-A pew workshop's lumber list. The foreman lists boards, reserves the long ones for seats, and enters the pieces that each job needs. The app places the longest pieces first, each in the shortest board that fits, and draws the cuts. Jobs take turns at the rack, soonest due first, and To buy says what to order for the pieces that are left without a board. A joiner takes a board from the plan to the saw and confirms the cut, and the leftover goes back on the rack or becomes scrap. If taking it would leave other pieces without a board, they're asked first, and told what to cut before it. NOTES.md has the workshop's rules.
+A pew workshop's lumber list. The foreman lists boards, reserves the long ones for seats, and enters the pieces that each job needs. The app places the longest pieces first, each in the shortest board that fits, and draws the cuts. Jobs take turns at the rack, soonest due first, and To buy says what to order for the pieces that are left without a board. A joiner takes a board from the plan to the saw and confirms the cut, and the leftover goes back on the rack or becomes scrap. If taking it would leave other pieces without a board, they're asked first, and told what to cut before it. If they confirm by mistake, they have 30 minutes to undo it on the board's page. NOTES.md has the workshop's rules.
 
 ## Starting it
 
@@ -34,7 +34,9 @@ The proofs take Stet's store on trust, and its word for who is signed in and in 
 - Only a foreman reserves or releases a board, and only a piece that's marked as a seat is cut from a reserved one.
 - A cut records whether its board was reserved. An undo leaves the board reserved if the cut says that it was, or if it is now.
 - Only a foreman scraps a board, unless it's the leftover of a cut whose ticket calls it scrap. No undo returns to the rack a board that a foreman has scrapped, apart from the older data above.
-- Only a foreman lists, corrects or removes a board, changes a job, the saw's settings or the lengths sold, undoes a cut, puts back someone else's board, or sets someone else's name.
+- Only a foreman lists, corrects or removes a board, changes a job, the saw's settings or the lengths sold, puts back someone else's board, or sets someone else's name.
+- A joiner only undoes a cut that was saved under their own account less than 30 minutes before, by the server's clock. A saved cut's joiner and time are never altered.
+- After a joiner's undo, every cut at the saw that could be confirmed is still there, and still can be.
 - A board's or a job's number is never used again.
 
 That a job's count of a piece never passes what it asked for is checked on every write. It's proved that confirming a cut never trips that check. That the foreman's edits don't is only tested.
@@ -55,6 +57,7 @@ These are proved, and aren't checked as the server runs.
 - The saw screen is sent a refusal or a warning just when the cut can't be made, or the job doesn't need its pieces on top of the others that are at the saw.
 - A joiner who confirms their ticket is refused just when its board now differs from it in length, wood or section, or has been scrapped, removed or reserved against it, or its job is closed or no longer needs those pieces. Otherwise the cut is saved.
 - Closing or deleting a job, editing or removing a piece, and reserving, scrapping, correcting, removing or undoing a cut of a board each leave every confirmable cut confirmable, unless the call brings back the warning that the server gives for that change.
+- A joiner's undo is refused unless the cut's job is open. No undo takes a board to the saw, or puts one back.
 
 The proofs stop at the server's replies. That the page draws the cut that it's sent, and sends back the one that it drew, is only tested. So is that it shows a take's cost, and sends that back only when the joiner goes on.
 
@@ -65,6 +68,7 @@ That listing a choice leaves only special orders without a board, and that one b
 
 ### Only tested
 - Undoing a cut: that it's the board's latest, that all of it is undone, and that a board that no foreman has scrapped goes back on the rack.
+- That a cut is dated when it's confirmed, that a joiner's undo is refused for no other reason than NOTES.md gives, what they're told, and who is shown Undo.
 - Reading a delivery's lengths and the lengths sold, matching the spellings of a wood or a name, the limit on a job's size, and what else the foreman's changes accept or refuse.
 - The list of pieces that have no board and why, including which jobs are named as ahead, that a board is suggested when one would do, and which.
 - Whom a cut is said to wait for, the counts in the list of jobs, who is at the saw, the history, and all that the page shows.
@@ -82,9 +86,10 @@ src/state.tests breaks each rule that's checked on a write, and src/model.tests 
 - src/buying.stet makes the list to buy, and src/buyer.stet counts the boards. That has its own fast copy of the planner's rule, so a change to the rule has to be made there too.
 - Only `take_board` makes a ticket, and the claims about a take's cost are on it. A new mutation that makes one has to call `costs.question` too.
 - src/interruptions.stet warns a foreman who would stop a cut at the saw. A new mutation that could do so has to call it, and the page sends such a change through site/src/saw_warning.stet.
+- src/history.stet undoes a cut, and src/access.stet says which cuts a joiner may. src/undoing.tests has a joiner's cases.
 - site/ is the page, which starts in site/src/app.stet, and share/ is what both sides use.
 
-The page uses Stet's look, data table, dialogs, menus, tabs, toasts, tooltips and combobox. It leaves out extra/zoomable, since every length in a drawing is also written under it, and widgets/shortcuts, since joiners work from a phone at the saw. To buy has plain lists, as a plan does, and not extra/data_table, since its order is fixed and every row has to be on the printout.
+The page uses Stet's look, data table, dialogs, menus, tabs, toasts, tooltips and combobox. It leaves out extra/zoomable, since every length in a drawing is also written under it, and widgets/shortcuts, since joiners work from a phone at the saw. To buy has plain lists, as a plan does, and not extra/data_table, since its order is fixed and every row has to be on the printout. The message after a cut isn't a toast, which can't hold a link and would cover a phone's lowest buttons for 30 minutes. The question before an undo is an AlertDialog, since `dialog.confirm` goes if someone else undoes the cut.
 
 ## Putting it online
 Stet's pages are experimental, and `stet doc KNOWN.pages` lists their known bugs.
