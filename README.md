@@ -22,58 +22,69 @@ If plenty of boards of a length wouldn't do, very rarely fewer would. To buy loo
 Earlier versions didn't record whether a cut's board was reserved, or who had scrapped a board. So undoing a cut that one of them saved doesn't reserve the board again, and an undo puts a board that was scrapped under one of them back on the rack.
 
 ## What's proved, and what's only tested
-The proofs take Stet's store on trust, and its word for who is signed in and in what role. They say nothing of a call that panics, which saves nothing.
+A *ticket* is the cut that a joiner has taken to the saw, and it's *confirmable* while its board and its job still allow it. A *line* is one entry in a job's list, such as six 3600 mm seats.
+
+These limits apply to every proof below:
+- They stop at the server. That the page draws the cut that it's sent, and sends back the one that it drew, is only tested. So is that it shows a question or a warning, and only accepts it when the person goes on.
+- They compare woods as they were saved. Recognizing two spellings as one wood, or one person's name, is only tested.
+- They take Stet's store on trust, with its word for who is signed in and in what role. They say nothing of a request that panics, which saves nothing.
 
 ### Saved data
-`stet prove` shows these for every mutation, including any that's added later. They're also checked on every write.
+`stet prove` shows these for every change that the server can make, including any that's added later. They're also checked on every write.
 
 - A board's pieces, saw cuts and remainder add up to its listed length. That length, and its wood and section, can't be changed while a cut stands.
-- A cut is only saved if the board is still as long as it is on the joiner's ticket, which is the cut that they took to the saw. A ticket is never altered.
+- A cut is only saved if the board is still the length that's on the joiner's ticket. A ticket is never altered.
 - A cut saves just the pieces, lengths and saw cuts on its ticket, under the account that confirmed it. The leftover is kept or scrapped as the ticket says, and the ticket is used up.
-- Every piece counts toward a part of its own job, length, wood and section. Once some have been cut, only that part's name and number can change.
+- Every piece counts toward a line of its own job, length, wood and section. Once some have been cut, only that line's name and number can change.
 - Only a foreman reserves or releases a board, and only a piece that's marked as a seat is cut from a reserved one.
-- A cut records whether its board was reserved. An undo leaves the board reserved if the cut says that it was, or if it is now.
-- Only a foreman scraps a board, unless it's the leftover of a cut whose ticket calls it scrap. No undo returns to the rack a board that a foreman has scrapped, apart from the older data above.
+- Only a foreman scraps a board, unless it's the leftover of a cut whose ticket calls it scrap.
+- An undo leaves a board reserved if it is now, or was when it was cut. It never returns to the rack a board that a foreman has scrapped. Limits, above, has the exceptions for older data.
 - Only a foreman lists, corrects or removes a board, changes a job, the saw's settings or the lengths sold, puts back someone else's board, or sets someone else's name.
-- A joiner only undoes a cut that was saved under their own account less than 30 minutes before, by the server's clock. A saved cut's joiner and time are never altered.
-- After a joiner's undo, every cut at the saw that could be confirmed is still there, and still can be.
+- A joiner only undoes a cut that's saved under their own account, and dated less than 30 minutes ago by the server's clock. A saved cut's joiner and time are never altered. That it's dated when it's confirmed is only tested.
+- After a joiner's undo, every ticket that was confirmable still is.
 - A board's or a job's number is never used again.
 
-That a job's count of a piece never passes what it asked for is checked on every write. It's proved that confirming a cut never trips that check. That the foreman's edits don't is only tested.
+That a job never gets more of a piece than it asked for is checked on every write. It's proved that confirming a cut never trips that check. That the foreman's edits don't is only tested.
 
 ### From the plan to the saw
 These are proved, and aren't checked as the server runs.
 
-- The open jobs are planned soonest due first, undated last, and then by number. Each finds a board at the length that the saw and the earlier jobs will put back on the rack, which is nothing for scrap, or if two joiners could each confirm a cut of it.
-- A plan takes each piece that the job still needs, longest first, and puts it in the shortest of those boards that will do, with ties settled as NOTES.md says. It leaves a piece out only if no board will do. It leaves out the job's pieces that are at the saw.
-- No two planned cuts count on the same timber, and no plan counts on timber that a confirmable cut at the saw will use.
+Plans:
+- The open jobs are planned soonest due first, undated last, and then by number. Each is planned from the rack as the saw and the earlier jobs will leave it. That doesn't count scrap, or a board that's on two confirmable tickets.
+- A plan takes each piece that the job still needs and that isn't at the saw, longest first. It puts each in the shortest of those boards that will do, with ties settled as NOTES.md says. A piece goes without only if no board has room when its turn comes, though another arrangement might have fitted it.
+- No two planned cuts count on the same timber, and no plan counts on timber that a confirmable ticket will use.
 - A plan has one cut for each board that it uses, with just the pieces that were placed in it. Its leftover is scrap just when it's shorter than the foreman's figure.
-- A plan forgets no piece and plans none twice, and each of its cuts could be made as the rack stands, or would be once its board was shortened to the length shown. Any plan that the server sends the page has just those cuts. A closed job has none.
-- If a plan suggests a board, the plans with just that board released leave as many fewer of that line without a board as it said, and no more of any line of any job. That a cut at the saw which the release allows again doesn't clash with another is only tested.
-- A new ticket is always a cut from its job's plan at that moment. Taking a board saves the very cut that the page sent back, and the saw screen is sent that cut. A cut that waits can't be taken, and nor can a board that someone has at the saw for a confirmable cut. A joiner who has no ticket isn't refused any other cut in a plan.
-- Taking a board leaves no line of any open job with more pieces that have no board, unless the call brings back just that cost: each such piece, its job and how many more.
-- A take is only answered with a question if it would cost something other than what the call brought back. The question gives just that cost, and changes nothing in the workshop. A take that's refused gets no question.
-- A cut that the question names is in its job's plan and doesn't wait, so that joiner could take it, and with it at the saw no line would have more pieces without a board. That one is named when one would do, and which, is only tested.
-- The saw screen is sent a refusal or a warning just when the cut can't be made, or the job doesn't need its pieces on top of the others that are at the saw.
-- A joiner who confirms their ticket is refused just when its board now differs from it in length, wood or section, or has been scrapped, removed or reserved against it, or its job is closed or no longer needs those pieces. Otherwise the cut is saved.
-- Closing or deleting a job, editing or removing a piece, and reserving, scrapping, correcting, removing or undoing a cut of a board each leave every confirmable cut confirmable, unless the call brings back the warning that the server gives for that change.
-- A joiner's undo is refused unless the cut's job is open. No undo takes a board to the saw, or puts one back.
+- A plan forgets no piece and plans none twice. Each of its cuts could be made now, or once its board is down to the length shown. The page is sent just those cuts, and none for a closed job.
+- If a plan suggests releasing a board, then with that board free and nothing else changed, it supplies as many more pieces as it said, and no job loses a piece.
 
-The proofs stop at the server's replies. That the page draws the cut that it's sent, and sends back the one that it drew, is only tested. So is that it shows a take's cost, and sends that back only when the joiner goes on.
+Taking a board:
+- A new ticket is the very cut that the page sent, and is in its job's plan at that moment. The saw screen is sent that same cut.
+- A cut that waits can't be taken, and nor can a board that's on a confirmable ticket. A joiner who has no ticket isn't refused any other cut in a plan.
+- Taking a board leaves no line of any open job with more pieces that have no board, unless the joiner accepted exactly that cost: each such piece, its job and how many more. Putting a board back and undoing a cut have no such guard.
+- A joiner is only asked if the take has a cost that they haven't accepted. The question gives exactly that cost, and changes nothing. A take that's refused gets no question.
+- If the question names a cut to take first, that cut can be taken now and costs no job a piece. That one is named when one would do, and which, is only tested.
+
+At the saw:
+- The saw screen is sent a refusal or a warning just when the ticket isn't confirmable, or more of one of its pieces are at the saw than the job needs.
+- Confirming a ticket is refused if its board now differs in length, wood or section, or has been scrapped, removed, or reserved when a piece isn't a seat. It's also refused if its job is closed or no longer needs those pieces. Otherwise the cut is saved.
+- A confirmable ticket stays confirmable when a foreman closes or deletes a job, edits or removes a piece, reserves, scraps, corrects or removes a board, or undoes a cut, unless they accepted the server's warning for that change.
+- A joiner's undo is refused unless the cut's job is open. No undo takes a board to the saw, or ends a ticket.
+
+**Two tickets can each be confirmable when they can't both be confirmed.** An undo, a release or another change can allow a refused ticket again, after someone else has taken its board or its pieces. The second to confirm may then be refused, and no proof above rules that out. The saw screen warns of shared pieces, but not of a shared board. That a suggested release never causes this is only tested.
 
 ### To buy
-It's proved that among a wood and section's choices one is marked, and that none has fewer metres than a marked one, or as many in fewer boards.
+It's proved that the choice that's marked has the fewest metres of those offered, and in a tie the fewest boards, and that one is marked whenever any are offered.
 
-That listing a choice leaves only special orders without a board, and that one board fewer wouldn't, is only tested. The numbers come from a faster copy of the planner's rule, and are proved right only by that copy's own trials. On drawn workshops, src/buying.tests lists each choice and plans the jobs, does so with one board fewer, and tries every number for each length that's left out. Which pieces are listed, and in what order, is only tested too.
+That listing a choice leaves only special orders without a board, and that one board fewer wouldn't, is only tested. The numbers come from a faster copy of the planner's rule, and nothing proves that the two agree. On generated workshops, src/buying.tests lists each choice and plans the jobs, does so with one board fewer, and tries every number for each length that's left out. Which pieces are listed, and in what order, is only tested too.
 
 ### Only tested
 - Undoing a cut: that it's the board's latest, that all of it is undone, and that a board that no foreman has scrapped goes back on the rack.
-- That a cut is dated when it's confirmed, that a joiner's undo is refused for no other reason than NOTES.md gives, what they're told, and who is shown Undo.
-- Reading a delivery's lengths and the lengths sold, matching the spellings of a wood or a name, the limit on a job's size, and what else the foreman's changes accept or refuse.
+- That a joiner's undo is refused for no other reason than NOTES.md gives, what they're told, and who is shown Undo.
+- Reading a delivery's lengths and the lengths sold, the limit on a job's size, and what else the foreman's changes accept or refuse.
 - The list of pieces that have no board and why, including which jobs are named as ahead, that a board is suggested when one would do, and which.
-- Whom a cut is said to wait for, the counts in the list of jobs, who is at the saw, the history, and all that the page shows.
+- The reason that's given for refusing a cut, whom a cut is said to wait for, the counts in the list of jobs, who is at the saw, the history, and all that the page shows.
 - That a foreman's warning names the right joiners and boards, that it's given for a count that allows some cuts at the saw but not all, and that no other change asks.
-- That renaming and inviting refuse just the names that are taken. The function that they both call is proved never to give someone a name that's another's, unless they had it already.
+- That renaming and inviting refuse just the names that are taken. The function that they both call is proved never to give someone a name that matches another's, unless they had it already.
 - Who can sign in and read, and who sees email addresses. src/access.tests tries the routes as a joiner and as someone who has left.
 - Races, lost replies, crashes, and the largest plan, question, cut and list to buy.
 
