@@ -1,5 +1,44 @@
 # Reviews
 
+## 2027-01-09, at b1ea295
+Three small bugs, all in what people read on the page or on paper. I saw no lost data, no panic, no wrong plan and no way round a permission. The code is the same as in the review below, so its findings still stand, and its defaults apply to these examples too.
+
+### What I tried
+I looked where that review didn't, on the built server and in Chromium.
+- **The foreman's edits,** 16,400 of them on 981 drawn workshops with two sections and changing saw settings. Each of 1,415 warnings named just the right joiners, and no other edit asked. The counts in the list of jobs and the reasons for having no board passed my checks too.
+- **Accounts:** inviting twice, old links, disabling, a changed password, a foreman demoted with a form open, two foremen demoting each other at once, and restarting with another ADMIN_EMAIL.
+- **Forms:** numbers such as `2,400` and `2.4`, half-typed and cleared dates, far time zones, two foremen editing one thing, double presses, a reload while typing, and bad addresses.
+- **Paper and phones:** a plan, its pieces and To buy as PDFs, and the other screens at 390 px.
+- **Load and data:** with 1,000 boards, 20 jobs and 12 phones following plans, a change showed in about 2 s. With 300,000 cut pieces on record, a plan took 0.04 s. A second server on the same folder, a log cut short and a missing folder under DATA_THERE were each refused.
+- **Not tried:** out/backup and the Dockerfile, since this copy of Stet lacks the tool that `stet deploy` needs.
+
+### Bugs
+**1. A job's printed list of pieces has no column headings, and stops at 25 lines.**
+- Input: give Nave 30 lines, one of them three 3600 seats. Open its Pieces tab and print it.
+- Right: every line, under its headings. The screen has a Print button, and only a heading tells Needed from Cut.
+- Seen: the heading row is blank, so a line reads `Seat  Oak 32 × 280  3600 mm  3  0`. The last five lines are missing, with only a small "1–25 of 30" to say so, and the table offers no more than 100 rows a page. A printed rack loses its headings too, apart from "To scale".
+
+**2. A name in Hebrew or Arabic reorders the numbers beside it, so a plan gives the wrong length.**
+- Input: B1 is 2400, and a job needs three 400 pieces called `רגל`.
+- Right: "3 × (the name) 400. 1188 mm goes back on the rack." The form accepts the name, and README.md leans on the lengths written under a drawing.
+- Seen, from left to right: "3 × 1188 .400 (the name) mm goes back on the rack." The leftover stands where the pieces' length should. The drawing and the saw's list are right.
+- People's names do it too. A cut by `محمد` on 9 January reads "B1 · 9 · (the name) Jan 2027".
+
+**3. A joiner can still take a name that reads as someone else's.** It has to be done on purpose.
+- Input: with Ann in the workshop, Tom renames himself `Ann` followed by U+2800, which is drawn as a blank. He then confirms a cut.
+- Right: he's refused. NOTES.md says that invisible characters and extra spaces don't count in a name, so that his cuts can't read as hers.
+- Seen: he's renamed, and Already cut shows both joiners' cuts as Ann's. `Аnn` with a Cyrillic А looks just the same as hers. `Ann` followed by U+0000 or U+007F is accepted too, as is `nnA` between U+202E and U+202C, which is drawn as "Ann".
+
+### For the owner to decide
+I saw each of these. No rule forbids it, but it could hurt someone.
+
+1. **"Least timber" can be nearly twice what's needed.** The rack is empty, and Nave needs a 4500 seat and twenty 2400 backs. The only choice is 21 × 4800, or 100.8 m. One 4800 and twenty 2400s supply it all with 52.8 m. README.md says that a mixed order may be smaller, but the screen doesn't.
+2. **Disabling a foreman leaves their invitations open.** Ann invites a second address of her own as a foreman, and is then disabled. She uses the link afterward, and is a foreman again. People lists the invitation, but not who sent it.
+3. **Someone who has left keeps their board at the saw.** Tom has B1 for all of Nave's pieces, and Chapel's leg waits for its leftover. The foreman disables Tom and is asked nothing. Nave is still "Ready to cut", with nothing to take, and Chapel waits for Tom until a foreman puts B1 back from Nave's plan.
+4. **A joiner isn't told that the foreman has put their board back.** Their saw screen just changes to "You have no board at the saw. Take one from a job's plan." If they've sawn it, the rack lists it whole. A refused cut says "If you've sawn it already, tell the foreman", and this doesn't.
+5. **The ticks at the saw go without notice.** Tom ticks the first of two 900s, opens Rack, and follows "Back to B1". Neither is ticked, so on a long list he could cut a piece twice.
+6. **At 390 px, the line that says who and when is cut off.** On a board's page, a cut by Tom Featherstone for "St Mary the Virgin, south aisle" loses its date and time, beside the Undo that depends on them. On People, `rajesh.kumar@example.com` shows as "rajesh.kumar@ex…", with no role and no "invited".
+
 ## 2027-01-09, at b56c700
 Two small bugs. I saw no lost data, no panic, no lengths that didn't add up, and no way round a permission.
 
