@@ -12,14 +12,14 @@ import ./woods { Habit, Species, retype }
 // Returns someone whom the first foreman has invited, and their account's id.
 pub fn invited(name: Str, role: Role = :joiner) -> (TestClient, Text) {
   (admin, since) = (signed_in("admin"), checkpoint())
-  admin.send(Server.people.invite(name, "{name}@example.com", role))
+  admin.send(Server.people.invite(name, "{name.lower_ascii()}@example.com", role))
   anonymous().send(Server.reset.set_password(mailed_code(name, since), "a-password"))
   (signed_in(name), id_of(admin, name))
 }
 
 fn id_of(staff: TestClient, name: Str) -> Text {
   everyone = staff.send(Server.people.list())
-  copy (everyone.first_where(it => it.email == "{name}@example.com") else panic("not listed")).id
+  copy (everyone.first_where(it => it.email == "{name.lower_ascii()}@example.com") else panic("not listed")).id
 }
 
 test "a foreman invites another, demotes them, and disables them" with scenarios, test_tabs {

@@ -40,7 +40,7 @@ fn add_chapel(foreman: TestClient) {
   _ = job_of(foreman, [Order { ..rails(400), name: "Leg" }], "Chapel")
 }
 
-fn set_closed(foreman: TestClient, job: Int, is_closed: Bool) {
+pub fn set_closed(foreman: TestClient, job: Int, is_closed: Bool) {
   _ = going_on(accepted => {
     foreman.send(Server.jobs.set_closed(job_now(foreman, job), is_closed, accepted))
   })

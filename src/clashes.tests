@@ -1,0 +1,142 @@
+// The saw screen warns a joiner whose cut could be refused if the others confirm theirs first.
+import test_tabs { BrowserTab, css }
+import server/scenarios { TestClient, becomes_true }
+import ./account { joined, signed_in }
+import ./boards { reserve }
+import ./interruptions { going_on }
+import ./main { play }
+import ./parts { Order, job_of, rails }
+import ./rack { list_boards }
+import ./sawing { cut_board, share_board, take_to_saw }
+import ./undoing { set_closed }
+import ./history
+
+with scenarios
+
+fn add_nave(foreman: TestClient) -> Int {
+  job_of(foreman, [Order { ..rails(900), name: "Pew end" }], "Nave")
+}
+
+fn add_chapel(foreman: TestClient) -> Int {
+  job_of(foreman, [Order { ..rails(400), name: "Leg" }], "Chapel")
+}
+
+fn undo_first_cut(client: TestClient, board: Int) {
+  id = copy client.send(Server.history.of_board(board))[0].id
+  _ = going_on(accepted => client.send(Server.history.undo(board, id, none, accepted)))
+}
+
+fn board_warning(joiners: Str) -> Text {
+  "Check before you saw. B1 is also at the saw with {joiners}. Agree who keeps it."
+}
+
+fn piece_warning(piece: Str, joiners: Str) -> Text {
+  "Check before you saw. {piece} is also at the saw with {joiners}, and the job doesn't need them all. Agree whose board goes back uncut."
+}
+
+fn expect_alerts(tab: BrowserTab, alerts: List<Text>) {
+  _ = becomes_true(5s, () => tab.texts(css(".alert")) == alerts)
+  expect tab.texts(css(".alert")) == alerts
+}
+
+test "two joiners who have one board are warned, until one puts it back or confirms"
+    with test_tabs {
+  play(() => {
+    (foreman, ann, bob) = (signed_in("admin"), joined("Ann"), joined("Bob"))
+    _ = list_boards(foreman, "1000")
+    (nave, chapel) = (add_nave(foreman), add_chapel(foreman))
+    _ = take_to_saw(ann, nave, 1)
+    set_closed(foreman, nave, true)
+    _ = take_to_saw(bob, chapel, 1)
+    (anns, bobs) = (ann.open_tab("/saw"), bob.open_tab("/saw"))
+    expect_alerts(bobs, [])
+    expect anns.count(css(".alert.warning")) == 0
+
+    set_closed(foreman, nave, false)
+    expect_alerts(anns, [board_warning("Bob")])
+    expect_alerts(bobs, [board_warning("Ann")])
+    expect bobs.is_enabled("Confirm the cut")
+    if each(true, false) {
+      bobs.click("Put it back uncut")
+      expect_alerts(anns, [])
+    } else {
+      anns.click("Confirm the cut")
+      expect anns.is_visible("B1 is cut. 97 mm is scrap.")
+      expect_alerts(bobs, [
+        "Don't make this cut. Ann has shortened B1 to 97 mm since this plan was shown. If you've sawn it already, tell the foreman.",
+      ])
+    }
+  })
+}
+
+test "a joiner's undo that puts two others on one board warns both, in full on a phone"
+    with test_tabs {
+  play(() => {
+    (foreman, ann, bob, tom) = (signed_in("admin"), joined("Ann"), joined("Bob"), joined("Tom"))
+    _ = list_boards(foreman, "1000, 1100")
+    nave = add_nave(foreman)
+    _ = take_to_saw(ann, nave, 1)
+    reserve(foreman, 1)
+    cut_board(tom, nave, 2)
+    reserve(foreman, 1, false)
+    _ = take_to_saw(bob, add_chapel(foreman), 1)
+    undo_first_cut(tom, 2)
+    for (joiner, other) in [(ann, "Bob"), (bob, "Ann")] {
+      tab = joiner.open_tab("/saw")
+      tab.resize(390, 800)
+      expect_alerts(tab, [board_warning(other)])
+      expect not tab.overflows_horizontally(css("html"))
+      expect not tab.overflows_horizontally(css(".alert"))
+    }
+  })
+}
+
+test "the warning names everyone else whose cut of the board isn't refused" with test_tabs {
+  play(() => {
+    foreman = signed_in("admin")
+    _ = list_boards(foreman, "4000")
+    joiners = ["Ann", "Bob", "Cy", "Di"].map(name => joined(name))
+    _ = share_board(foreman, joiners, 500)
+    set_closed(foreman, 3, true)
+    expect_alerts(joiners[0].open_tab("/saw"), [board_warning("Bob and Di")])
+  })
+}
+
+test "joiners who share both a board and a piece get both warnings" with test_tabs {
+  play(() => {
+    (foreman, ann, bob) = (signed_in("admin"), joined("Ann"), joined("Bob"))
+    _ = list_boards(foreman, "2400")
+    job = job_of(foreman, [rails(900, 2)])
+    _ = take_to_saw(ann, job, 1)
+    _ = interruptions.set_rails(foreman, job, 900, 1)
+    _ = take_to_saw(bob, job, 1)
+    _ = interruptions.set_rails(foreman, job, 900, 2)
+    expect_alerts(ann.open_tab("/saw"), [board_warning("Bob"), piece_warning("Rail", "Bob")])
+  })
+}
+
+test "a joiner is warned of a piece on a refused cut that a third joiner's would allow again"
+    with test_tabs {
+  play(() => {
+    (foreman, ann, bob, tom) = (signed_in("admin"), joined("Ann"), joined("Bob"), joined("Tom"))
+    _ = list_boards(foreman, "2400")
+    (nave, chapel) = (add_nave(foreman), add_chapel(foreman))
+    cut_board(tom, nave, 1)
+    anns_ticket = take_to_saw(ann, chapel, 1)
+    undo_first_cut(foreman, 1)
+    _ = list_boards(foreman, "500")
+    bobs_ticket = take_to_saw(bob, chapel, 2)
+    bobs = bob.open_tab("/saw")
+    expect_alerts(bobs, [])
+
+    // This will leave B1 as Ann took it.
+    toms_ticket = take_to_saw(tom, nave, 1)
+    expect_alerts(bobs, [piece_warning("Leg", "Ann")])
+    expect_alerts(tom.open_tab("/saw"), [])
+
+    tom.send(Server.sawing.confirm(toms_ticket))
+    ann.send(Server.sawing.confirm(anns_ticket))
+    expect bob.send(Server.sawing.confirm(bobs_ticket)) fails e
+      and e.message == "The job no longer needs that many of Leg."
+  })
+}
