@@ -19,7 +19,8 @@ pub fn invited(name: Str, role: Role = :joiner) -> (TestClient, Text) {
 
 fn id_of(staff: TestClient, name: Str) -> Text {
   everyone = staff.send(Server.people.list())
-  copy (everyone.first_where(it => it.email == "{name.lower_ascii()}@example.com") else panic("not listed")).id
+  copy (everyone.first_where(it => it.email == "{name.lower_ascii()}@example.com")
+    else panic("not listed")).id
 }
 
 test "a foreman invites another, demotes them, and disables them" with scenarios, test_tabs {

@@ -136,6 +136,18 @@ export mutation confirm(edit db: State, edit tx: Tx, ticket_id: Text) {
     db.boards.row(held.cut.board)?.remainder == held.cut.leftover
   }
 
+  // Anyone else who was told to go ahead still is. So however many cuts are confirmed before
+  // theirs, and in whatever order, theirs isn't refused.
+  claim if succeeds {
+    every other: Text {
+      if other != (old tx).user_id
+          and (old db).tickets.row(other) is some(theirs)
+          and planning.is_clear_to_saw(old db, theirs.cut) {
+        db.tickets.row(other) == theirs and planning.is_clear_to_saw(db, theirs.cut)
+      }
+    }
+  }
+
   ticket = access.ticket(db, tx, tx.user_id, ticket_id)
   check_can_cut(db, ticket.cut)
   pieces.record_cut(edit db, edit tx, ticket)
