@@ -22,6 +22,7 @@ Timber:
 
 - A board's pieces, saw cuts and remainder always add up to its length.
 - A cut is refused if the board has been shortened since the plan was shown. It's allowed when the board is again as shown, since an undo says that it was never sawn.
+- The saw screen never says to go ahead if confirming the other cuts at the saw first could get this one refused.
 - A confirmed cut is saved just as it was shown, and each piece counts toward a part of its own job, length, wood and section.
 - Only a foreman can reserve a board for seats, or release it.
 - Nothing but a seat is cut from a reserved board.
@@ -81,11 +82,13 @@ At the saw:
 - A cost has changed if one of its jobs or pieces is only renamed, since a name is all that the joiner is told it by. A change in the jobs' order alone, or in the cut to take first, doesn't ask again.
 - The question names one board, with its job, whose cut can be taken now and costs nothing. It prefers the same job, then the jobs in turn, and then the lower board number. If none is found within the limit in README.md, it says so. The first take may still ask once that cut has been taken.
 - Putting a board back asks nothing, even if that leaves a piece without a board.
-- A confirmable cut at the saw keeps its board against every job, whatever their order, and its pieces leave its job's plan until it's confirmed or put back. So two joiners only have one board if a refused cut is allowed again, or they took it under an earlier version. The first to confirm gets it.
+- A confirmable cut at the saw keeps its board against every job, whatever their order, and its pieces leave its job's plan until it's confirmed or put back. So two joiners only have one board if a refused cut is allowed again, or they took it under an earlier version.
+- While a board is on two or more confirmable cuts, each of those saw screens says "Check before you saw", names the board and the other joiners, and says to agree who keeps it. Any of them can still confirm, and the first gets it. A refused cut doesn't count. If a piece is shared too, both warnings show.
 - The cut stays as it was shown, even if a better board turns up or the saw's settings change. It's refused if the board, the pieces or the job no longer allow it, and its pieces then go back in the plan.
 - Before a change to a job, piece or board that would get a confirmable cut refused, an undo included, the foreman is told each joiner and board, and can go on or cancel. If those have changed by the time they go on, they're asked again. No other change asks this, apart from the next.
 - Lowering a count asks too if it allows each of several cuts at the saw but not all of them. It names everyone who has that piece, since the last of them to confirm would be refused.
 - A refused cut is allowed again if a foreman, or a joiner's undo, takes back what stopped it. If that, or a lowered count, leaves more of a piece at the saw than the job needs, everyone who has that piece is warned. Any of them can still confirm, for as long as the job needs their pieces.
+- That warning also counts the pieces of a cut that's refused only because its leftover was undone, if a third joiner can confirm a cut of that board, and a cut at the saw would leave it that long again.
 - The message after a confirmed cut links to the board's page. It heads every screen but the saw's and a board's for 30 minutes, unless in that tab they dismiss it, reload, undo a cut or confirm another.
 
 Undoing a cut:

@@ -65,12 +65,13 @@ Taking a board:
 - If the question names a cut to take first, that cut can be taken now and costs no job a piece. That one is named when one would do, and which, is only tested.
 
 At the saw:
-- The saw screen is sent a refusal or a warning just when the ticket isn't confirmable, or more of one of its pieces are at the saw than the job needs.
+- The saw screen is sent a refusal or a warning just when the ticket isn't confirmable, its board is on another confirmable ticket, or more of one of its pieces are at the saw than the job needs, counted as NOTES.md says. Which warning it's sent, and whom that names, is only tested.
+- A ticket that's sent neither is confirmable, and is still sent neither after anyone else confirms theirs. So no order of confirming the others gets it refused.
 - Confirming a ticket is refused if its board now differs in length, wood or section, or has been scrapped, removed, or reserved when a piece isn't a seat. It's also refused if its job is closed or no longer needs those pieces. Otherwise the cut is saved.
 - A confirmable ticket stays confirmable when a foreman closes or deletes a job, edits or removes a piece, reserves, scraps, corrects or removes a board, or undoes a cut, unless they accepted the server's warning for that change.
 - A joiner's undo is refused unless the cut's job is open. No undo takes a board to the saw, or ends a ticket.
 
-**Two tickets can each be confirmable when they can't both be confirmed.** An undo, a release or another change can allow a refused ticket again, after someone else has taken its board or its pieces. The second to confirm may then be refused, and no proof above rules that out. The saw screen warns of shared pieces, but not of a shared board. That a suggested release never causes this is only tested.
+**Two tickets can each be confirmable when they can't both be confirmed.** An undo, a release or another change can allow a refused ticket again, after someone else has taken its board or its pieces. Both joiners are then warned, but the second to confirm may be refused. That a suggested release never causes this is only tested.
 
 ### To buy
 It's proved that the choice that's marked has the fewest metres of those offered, and in a tie the fewest boards, and that one is marked whenever any are offered.
@@ -97,6 +98,7 @@ src/state.tests breaks each rule that's checked on a write, and src/model.tests 
 - src/buying.stet makes the list to buy, and src/buyer.stet counts the boards. That has its own fast copy of the planner's rule, so a change to the rule has to be made there too.
 - Only `take_board` makes a ticket, and the claims about a take's cost are on it. A new mutation that makes one has to call `costs.question` too.
 - src/interruptions.stet warns a foreman who would stop a cut at the saw. A new mutation that could do so has to call it, and the page sends such a change through site/src/saw_warning.stet.
+- src/clashes.stet warns a joiner whose cut could be refused if others confirm first.
 - src/history.stet undoes a cut, and src/access.stet says which cuts a joiner may. src/undoing.tests has a joiner's cases.
 - site/ is the page, which starts in site/src/app.stet, and share/ is what both sides use.
 

@@ -368,7 +368,22 @@ fn Model.expect_same(self, crew: Crew) {
   for who, ticket in @tickets {
     held = crew.joiners[who].send(Server.sawing.mine())
     expect held.map(it => it.objection is none) == ticket.map(cut => @allows(cut))
+    if held is some(shown) {
+      expect (not shown.clashes.board_sharers.is_empty(), shown.clashes.overlap is not none)
+        == @clashes()
+    }
   }
+}
+
+// Whether both joiners could confirm a cut of one board, and whether they have too many of a piece.
+fn Model.clashes(self) -> (Bool, Bool) {
+  at_saw = @tickets.filter_map(it => it).filter(cut => @allows(cut))
+  [anns, toms] = at_saw else return (false, false)
+  has_too_many = anns.pieces.any(((part, _)) => {
+    @cut_count(part) + count_in(at_saw, part) > @parts[part].order.quantity
+  })
+
+  (anns.board == toms.board, has_too_many)
 }
 
 fn play_day(day: [Step]) {

@@ -1,12 +1,13 @@
 // Saves what comes off a board. Each piece changes three rows, which have to stay in step: its own,
 // its board's remainder, and its part's count.
 import server/backend { Tx }
-import ../share/cuts { CutPiece }
+import ../share/cuts { Cut, CutPiece }
 import ./state { Board, Part, Piece, State, Ticket }
 import ./tickets
 
 pub fn record_cut(edit db: State, edit tx: Tx, ticket: Ticket) {
   proved require tickets.can_be_made(db, ticket.cut)
+  claim is_recorded(old db, db, ticket.cut)
 
   for done, piece in ticket.cut.pieces {
     invariant has_counted(old db, db, ticket.cut.pieces[..done])
@@ -77,6 +78,19 @@ pub fn restore(edit db: State, id: Str) {
 }
 
 // ## What the claims mean
+
+// The cut's pieces count toward their job, and its board is down to the leftover or is scrap.
+pub spec fn is_recorded(before: State, after: State, cut: Cut) -> Bool {
+  has_counted(before, after, cut.pieces)
+    and identical(after.jobs, before.jobs)
+    and before.boards.row(cut.board) is some(was)
+    and after.boards.row(cut.board) is some(now)
+    and (now.stock, now.is_reserved) == (was.stock, was.is_reserved)
+    and (now.remainder, now.is_on_rack) == (cut.leftover, cut.keeps_leftover)
+    and every other: Int {
+      other == cut.board or identical(after.boards.row(other), before.boards.row(other))
+    }
+}
 
 spec fn has_counted(before: State, after: State, sawn: [CutPiece]) -> Bool {
   every id: Text {

@@ -26,7 +26,7 @@ pub fn all_layouts(db: State) -> List<Layout> {
   // board is that long, and no timber is counted on twice.
   claim every layout in result { has_each_piece_once(layout, db) }
   claim every layout in result {
-    every cut in layout.cuts { can_be_made_in_time(db, cut) }
+    every cut in layout.cuts { tickets.can_be_made_in_time(db, cut) }
   }
 
   claim shares_no_timber(result, db)
@@ -160,13 +160,8 @@ pub fn waits(db: State, cut: Cut) -> Bool {
   db.boards.get(cut.board)?.remainder != cut.board_length
 }
 
-// Finds a piece of this cut of which more are at the saw than the job needs. No plan leads to that,
-// but the foreman can lower a count, or allow a refused cut again after its pieces were replanned.
-pub fn overdrawn_piece(db: State, cut: Cut) -> CutPiece? {
-  claim if tickets.can_be_made(db, cut) { (result is none) == is_clear_to_saw(db, cut) }
-
-  at_saw = cuts_at_saw(db).filter(held => held.job == cut.job)
-  prove at_saw == sawn_for(db, cut.job)
+// Finds a piece of this cut of which `at_saw`, which includes it, has more than the job needs.
+pub fn overdrawn_piece(db: State, cut: Cut, at_saw: [Cut]) -> CutPiece? {
   cut.pieces.first_where(piece => has_too_many(db, piece.part_id, at_saw))
 }
 

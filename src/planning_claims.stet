@@ -81,13 +81,6 @@ spec fn spares(cut: Cut, ahead: Cut) -> Bool {
   cut.board != ahead.board or (ahead.keeps_leftover and cut.board_length <= ahead.leftover)
 }
 
-// The cut can be made now, or could be if its board were shortened to the length that it shows.
-spec fn can_be_made_in_time(db: State, cut: Cut) -> Bool {
-  db.boards.row(cut.board) is some(board)
-    and board.remainder >= cut.board_length
-    and tickets.suits_board(db, board, cut)
-}
-
 spec fn has_each_piece_once(layout: Layout, db: State) -> Bool {
   every id: Text {
     if db.parts.row(id) is some(part) and part.job == layout.job {
@@ -106,19 +99,13 @@ spec fn sawn_for(db: State, job: Int) -> [Cut] {
   standing_cuts(db.tickets.entries(), db).filter(cut => cut.job == job)
 }
 
-// The cut can be made, and the job needs its pieces on top of all the others that are at the saw.
-pub spec fn is_clear_to_saw(db: State, cut: Cut) -> Bool {
-  tickets.can_be_made(db, cut)
-    and every piece in cut.pieces { not is_overdrawn(db, piece.part_id, sawn_for(db, cut.job)) }
-}
-
 spec fn is_overdrawn(db: State, id: Str, at_saw: [Cut]) -> Bool {
   db.parts.row(id) is some(part) and part.cut_count + count_in(at_saw, id) > part.quantity
 }
 
 // Each of these counts the pieces of the part that has this id.
 spec fn count_of(pieces: [CutPiece], id: Str) -> Int { pieces.count(piece => piece.part_id == id) }
-spec fn count_in(cuts: [Cut], id: Str) -> Int { cuts.sum(cut => count_of(cut.pieces, id)) }
+pub spec fn count_in(cuts: [Cut], id: Str) -> Int { cuts.sum(cut => count_of(cut.pieces, id)) }
 
 spec fn count_in_groups(groups: [List<CutPiece>], id: Str) -> Int {
   groups.sum(pieces => count_of(pieces, id))

@@ -152,7 +152,7 @@ proof fn left_is_least(db: State, earlier: [Layout], number: Int) {
 proof fn turn_spares_those_ahead(db: State, earlier: [Layout], layout: Layout) {
   require take_turns(earlier, db) and uses_what_is_left(layout, db, earlier)
   claim every cut in layout.cuts {
-    can_be_made_in_time(db, cut)
+    tickets.can_be_made_in_time(db, cut)
       and every sawn in standing_cuts(db.tickets.entries(), db) { spares(cut, sawn) }
       and every ahead in earlier {
         every other in ahead.cuts { spares(cut, other) }
@@ -167,7 +167,7 @@ proof fn turns_share_no_timber(db: State, layouts: [Layout]) {
   require take_turns(layouts, db)
   claim shares_no_timber(layouts, db)
   claim every layout in layouts {
-    every cut in layout.cuts { can_be_made_in_time(db, cut) }
+    every cut in layout.cuts { tickets.can_be_made_in_time(db, cut) }
   }
 
   if layouts.last() is some(last) {

@@ -84,9 +84,12 @@ fn with_released(db: State, number: Int) -> State {
 // A release can allow a refused cut at the saw again. That can't be counted on if another joiner
 // has taken its board or its pieces since.
 fn is_contested(db: State, released: State, board: Int) -> Bool {
-  on_board = planning.cuts_at_saw(released).filter(cut => cut.board == board)
+  at_saw = planning.cuts_at_saw(released)
+  on_board = at_saw.filter(cut => cut.board == board)
   allowed_again = on_board.filter(cut => tickets.objection(db, cut) is not none)
-  allowed_again.any(cut => on_board.size > 1 or planning.overdrawn_piece(released, cut) is not none)
+  allowed_again.any(
+    cut => on_board.size > 1 or planning.overdrawn_piece(released, cut, at_saw) is not none
+  )
 }
 
 // ## What the claims mean

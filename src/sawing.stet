@@ -2,20 +2,17 @@
 // board back.
 import calls { Seen }
 import server/backend { Tx, User }
-import ../share/cuts { Cut, CutPiece }
+import ../share/cuts { Cut }
 import ../share/timber
 import ./access
-import ./account
+import ./clashes { Clashes }
 import ./costs { Cost, Question }
 import ./pieces
 import ./planning
 import ./state { State, Ticket }
 import ./tickets
 
-// A piece that these other joiners have at the saw too, when the job doesn't need them all.
-pub data Overlap { piece: Text, joiners: List<Text> }
-
-// `objection` says why the cut can no longer be confirmed. An overlap is only a warning, since
+// `objection` says why the cut can no longer be confirmed. A clash is only a warning, since
 // there's no telling which of the boards has been sawn already.
 pub data OwnTicket {
   id: Text,
@@ -24,7 +21,7 @@ pub data OwnTicket {
   place: Text,
   is_reserved: Bool,
   objection: Text?,
-  overlap: Overlap?,
+  clashes: Clashes,
 }
 
 export query mine(user: User, db: State) -> OwnTicket? {
@@ -34,31 +31,22 @@ export query mine(user: User, db: State) -> OwnTicket? {
 
   // It says to go ahead just when the wood won't be wasted, even if the others confirm first.
   claim if succeeds and result is some(shown) {
-    (shown.objection is none and shown.overlap is none) == planning.is_clear_to_saw(db, shown.cut)
+    (shown.objection is none and shown.clashes == Clashes {})
+      == clashes.is_clear_to_saw(db, user.id, shown.cut)
   }
 
   Ticket { id, cut, .. } = try db.tickets.get(user.id)
   board = db.boards.get(cut.board)
+  objection = tickets.objection(db, cut)
   OwnTicket {
     id,
     cut,
     job_name: db.jobs.get(cut.job)?.name else "A deleted job",
     place: board?.place else "",
     is_reserved: board?.is_reserved == true,
-    objection: tickets.objection(db, cut),
-    overlap: planning.overdrawn_piece(db, cut).map(piece => overlap_on(db, piece, user.id)),
+    objection,
+    clashes: if objection is none { clashes.find(db, user.id, cut) } else { Clashes {} },
   }
-}
-
-fn overlap_on(db: State, piece: CutPiece, own_id: Str) -> Overlap {
-  var joiners = List<Text>()
-  for joiner_id, ticket in tickets.standing(db) {
-    if joiner_id != own_id and ticket.cut.pieces.any(other => other.part_id == piece.part_id) {
-      joiners.push(account.name_of(db, joiner_id))
-    }
-  }
-
-  Overlap { piece: piece.name, joiners }
 }
 
 // `seen` comes from the browser, so it's only compared. What's saved is the server's own plan.
@@ -142,8 +130,8 @@ export mutation confirm(edit db: State, edit tx: Tx, ticket_id: Text) {
     every other: Text {
       if other != (old tx).user_id
           and (old db).tickets.row(other) is some(theirs)
-          and planning.is_clear_to_saw(old db, theirs.cut) {
-        db.tickets.row(other) == theirs and planning.is_clear_to_saw(db, theirs.cut)
+          and clashes.is_clear_to_saw(old db, other, theirs.cut) {
+        db.tickets.row(other) == theirs and clashes.is_clear_to_saw(db, other, theirs.cut)
       }
     }
   }
@@ -152,6 +140,15 @@ export mutation confirm(edit db: State, edit tx: Tx, ticket_id: Text) {
   check_can_cut(db, ticket.cut)
   pieces.record_cut(edit db, edit tx, ticket)
   db.tickets.remove(tx.user_id)
+  prove every other: Text {
+    every cut: Cut {
+      if other != tx.user_id and clashes.is_clear_to_saw(old db, other, cut) {
+        clashes.is_clear_to_saw(db, other, cut)
+      }
+    }
+  } by {
+    clashes.stays_clear(old db, db, tx.user_id, ticket, other, cut)
+  }
 }
 
 // Gives up a ticket with nothing cut. A foreman can do that for someone who has gone home.

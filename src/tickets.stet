@@ -23,6 +23,22 @@ pub fn objection(db: State, cut: Cut) -> Text? {
   mark = timber.mark(cut.board)
   board = db.boards.get(cut.board) else return "{mark} has been removed from the list."
   if board_objection(db, board, cut) is some(reason) { return reason }
+  job_objection(db, board, cut)
+}
+
+// Whether nothing stops this cut, unless it's that the board is still too long.
+pub fn holds_in_time(db: State, cut: Cut) -> Bool {
+  claim result == can_be_made_in_time(db, cut)
+
+  db.boards.get(cut.board) is some(board)
+    and board.is_on_rack
+    and board.stock == cut.stock
+    and board.remainder >= cut.board_length
+    and not cut.pieces.is_empty()
+    and job_objection(db, board, cut) is none
+}
+
+fn job_objection(db: State, board: Board, cut: Cut) -> Text? {
   job = db.jobs.get(cut.job) else return "The job has been deleted."
   if job.is_closed { return "{job.name} has been closed." }
   for piece in cut.pieces {
@@ -85,6 +101,13 @@ pub fn standing(db: State) -> Map<Text, Ticket> {
 pub spec fn can_be_made(db: State, cut: Cut) -> Bool {
   db.boards.row(cut.board) is some(board)
     and board.remainder == cut.board_length
+    and suits_board(db, board, cut)
+}
+
+// The cut can be made now, or could be if its board were shortened to the length that it shows.
+pub spec fn can_be_made_in_time(db: State, cut: Cut) -> Bool {
+  db.boards.row(cut.board) is some(board)
+    and board.remainder >= cut.board_length
     and suits_board(db, board, cut)
 }
 

@@ -233,7 +233,7 @@ test "an undo that allows a refused cut again leaves the other cut of that piece
     for holder in [copy ann, copy foreman] {
       expect holder.send(Server.sawing.mine()) is some(held)
         and held.objection is none
-        and held.overlap is not none
+        and held.clashes.overlap is not none
     }
 
     foreman.send(Server.sawing.confirm(ticket))

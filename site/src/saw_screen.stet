@@ -73,14 +73,18 @@ view TicketView(ticket: OwnTicket) {
         " If you've sawn it already, tell the foreman."
       </p>
     </div>
-  } else if ticket.overlap is some(overlap) {
-    <div class="alert warning" role="alert">
-      <p>
-        <strong>"Check before you saw. "</strong>
-        "{overlap.piece} is also at the saw with {locale.list(overlap.joiners)}, and the job doesn't need them all."
-        " Agree whose board goes back uncut."
-      </p>
-    </div>
+  }
+  if not ticket.clashes.board_sharers.is_empty() {
+    <Warning>
+      "{timber.mark(@cut.board)} is also at the saw with {locale.list(ticket.clashes.board_sharers)}."
+      " Agree who keeps it."
+    </Warning>
+  }
+  if ticket.clashes.overlap is some(overlap) {
+    <Warning>
+      "{overlap.piece} is also at the saw with {locale.list(overlap.joiners)}, and the job doesn't need them all."
+      " Agree whose board goes back uncut."
+    </Warning>
   }
   <div class="card stack" class.void={ticket.objection is not none}>
     <CutDrawing cut={@cut} scale={@cut.board_length} is_reserved={ticket.is_reserved}/>
@@ -98,6 +102,12 @@ view TicketView(ticket: OwnTicket) {
       }
     </ol>
     <p class="afterward">{last_step(@cut)}</p>
+  </div>
+}
+
+view Warning(children: view()) {
+  <div class="alert warning" role="alert">
+    <p><strong>"Check before you saw. "</strong> children()</p>
   </div>
 }
 
