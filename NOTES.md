@@ -37,6 +37,10 @@ Timber:
 - Listing any one choice from To buy leaves only special orders of that wood and section without a board.
 - A board's or a job's number is never given to another.
 
+What people read:
+
+- A printed list never leaves out a row.
+
 ## Other rules
 The rack:
 
@@ -98,6 +102,11 @@ Undoing a cut:
 - A joiner's undo is refused if it would get a confirmable cut at the saw refused, even their own. They're told who has the board, and can't go on. It's also refused if it would reserve the board again.
 - Each undo is judged by the workshop as it is then, whatever the page shows. A refusal changes nothing and says why. It tells a joiner to ask a foreman, unless the cut has been undone already or isn't the latest.
 - The question before an undo says if the board will be reserved again or stay scrap. The undo is stopped if that has changed since it was asked.
+
+Paper:
+
+- A job's pieces, the rack and the scrap list print every row that any search or filter lets through, in the screen's order, with headings on each sheet. They leave off the search, the filters, the paging, the form for adding a piece, and any column that's hidden on the screen.
+- If one is printed before the page's script has loaded, it has no rows, and says to print it again.
 
 People:
 

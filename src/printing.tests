@@ -95,7 +95,7 @@ test "any list prints what the screen has on all of its pages" (
     fill(foreman, list, count)
     tab = foreman.open_tab(list.address)
     if is_searched and list is not :pieces { tab.type(css("[type=search]"), "oak") }
-    if is_sorted { tab.click(css("th button", text: "Length")) }
+    if is_sorted { tab.click(css("th button", showing: "Length")) }
     wait(1s)
     var rows = tab.texts(css("tbody tr"))
     while tab.is_visible("Next page") and tab.is_enabled("Next page") {

@@ -1,9 +1,9 @@
 // What to order: for each wood and section that's short, its pieces and the boards that would do.
-import icons { Icon }
 import ../../share/timber
 import ../../src/buying { Choice, Purchase, ShortPart }
 import ./job_heading { DueDate }
 import ./layout { Workshop }
+import ./paper { PrintButton }
 
 view BuyingScreen() at "/buy" in Workshop {
   live purchases = await Server.buying.list()
@@ -11,9 +11,7 @@ view BuyingScreen() at "/buy" in Workshop {
   <title>"To buy"</title>
   <header>
     <h1>"To buy"</h1>
-    <button class="ghost wide-only" on.click={Window.print()}>
-      <Icon name={icons.printer}/>"Print"
-    </button>
+    <PrintButton/>
   </header>
   if @purchases.is_empty() {
     <p class="empty">"There's nothing to buy. Every piece of every open job has a board."</p>

@@ -6,6 +6,7 @@ import extra/data_table
 import widgets/dialog
 import ../../src/parts { ListedPart }
 import ./layout { SeatBadge }
+import ./paper { PaperTable }
 import ./part_forms { EditPartDialog, NewPartForm }
 import ./saw_warning { send_or_ask }
 
@@ -47,26 +48,36 @@ pub view CuttingList(job: Int, parts: List<ListedPart>, may_edit: Bool) {
   ]
   live table = data_table.table(@rows, row => row.id, @columns)
 
-  if may_edit { <NewPartForm job={job} latest={parts.last()}/> }
-  <data_table.Table table={@table} label="Pieces" empty="No pieces have been entered yet.">
-    view cell(row, field) {
-      match field {
-        "name" => <span class="row">
-          <strong>{row.name}</strong> if row.is_seat { <SeatBadge/> }
-        </span>
-        "length" => "{row.length} mm"
-        "actions" => if may_edit and parts.first_where(it => it.id == row.id) is some(part) {
+  <div class="stack screen-only">
+    if may_edit { <NewPartForm job={job} latest={parts.last()}/> }
+    <data_table.Table table={@table} label="Pieces" empty="No pieces have been entered yet.">
+      view cell(row, field) {
+        if field != "actions" {
+          <PartCell table={@table} row={row} field={field}/>
+        } else if may_edit and parts.first_where(it => it.id == row.id) is some(part) {
           <span class="part-buttons">
             <PartButtons part={part} on.edit={@edited_id = part.id}/>
           </span>
         }
-        else => "{@table.cell_text(row, field)}"
       }
-    }
-  </data_table.Table>
-  if @table.page_count > 1 { <data_table.Footer table={@table}/> }
+    </data_table.Table>
+    if @table.page_count > 1 { <data_table.Footer table={@table}/> }
+  </div>
+  <PaperTable table={@table}>
+    view cell(row, field) { <PartCell table={@table} row={row} field={field}/> }
+  </PaperTable>
   if parts.first_where(it => it.id == @edited_id) is some(part) {
     <EditPartDialog part={part} on.close={@edited_id = none}/>
+  }
+}
+
+view PartCell(table: data_table.table<Row>, row: Row, field: Str) {
+  match field {
+    "name" => <span class="row">
+      <strong>{row.name}</strong> if row.is_seat { <SeatBadge/> }
+    </span>
+    "length" => "{row.length} mm"
+    else => "{table.cell_text(row, field)}"
   }
 }
 

@@ -1,5 +1,4 @@
 // One job: its plan, its list of pieces, and the cuts that have been made.
-import icons { Icon }
 import widgets/tabs
 import ../../share/timber
 import ../../src/account
@@ -11,6 +10,7 @@ import ./cutting_list { CuttingList }
 import ./job_heading { DueDate, JobMenu }
 import ./layout { Stat, Workshop }
 import ./made_cuts { MadeCutRow }
+import ./paper { PrintButton }
 import ./plan_view { PlanView }
 
 table JobTab | label: Str {
@@ -32,9 +32,7 @@ view JobScreen(number: Int, edit tab: JobTab = :plan) at "/jobs/{number}" in Wor
       <h1>{@job.details.name}</h1>
       <p><DueDate job={@job}/></p>
     </hgroup>
-    <button class="ghost wide-only" on.click={Window.print()}>
-      <Icon name={icons.printer}/>"Print"
-    </button>
+    <PrintButton/>
     if @me.is_foreman { <JobMenu job={@job} listed={@listed}/> }
   </header>
   <JobTotals listed={@listed} plan={@plan}/>

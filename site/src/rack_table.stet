@@ -5,6 +5,7 @@ import ../../share/timber
 import ../../src/rack { RackBoard }
 import ./drawing { Plank }
 import ./layout { ReservedBadge }
+import ./paper { PaperTable }
 
 data Row {
   number: Int,
@@ -49,36 +50,47 @@ pub view RackTable(boards: List<RackBoard>) {
   live table =
     data_table.table(@rows, row => row.mark, @columns, default_sort: "wood,section,-length")
 
-  <DataTable table={@table} label="Boards" empty="No board is that long." class="rack">
-    view filters() {
-      <input
-        class="at-least"
-        inputmode="numeric"
-        aria-label="At least this long"
-        placeholder="At least … mm"
-        value={edit @at_least}
-      />
-    }
+  <PaperTable table={@table}>
     view cell(row, field) {
-      match field {
-        "mark" => {
-          <a class="row-link mark" href="/boards/{row.number}">{row.mark}</a>
-          <span class="narrow-only brief">
-            " {row.wood} {row.section}"
-            if not row.place.is_blank() { " · {row.place}" }
-            if row.is_reserved { " · for seats" }
-          </span>
-        }
-        "length" => "{row.length} mm"
-        "drawing" => <Plank
-          wood={row.wood}
-          length={row.length}
-          scale={@scale}
-          is_reserved={row.is_reserved}
-        />
-        "use" => if row.is_reserved { <ReservedBadge label="Seats"/> }
-        else => "{@table.cell_text(row, field)}"
-      }
+      <BoardCell table={@table} row={row} field={field} scale={@scale}/>
     }
-  </DataTable>
+  </PaperTable>
+  <div class="screen-only">
+    <DataTable table={@table} label="Boards" empty="No board is that long." class="rack">
+      view filters() {
+        <input
+          class="at-least"
+          inputmode="numeric"
+          aria-label="At least this long"
+          placeholder="At least … mm"
+          value={edit @at_least}
+        />
+      }
+      view cell(row, field) {
+        <BoardCell table={@table} row={row} field={field} scale={@scale}/>
+      }
+    </DataTable>
+  </div>
+}
+
+view BoardCell(table: data_table.table<Row>, row: Row, field: Str, scale: Int) {
+  match field {
+    "mark" => {
+      <a class="row-link mark" href="/boards/{row.number}">{row.mark}</a>
+      <span class="narrow-only screen-only brief">
+        " {row.wood} {row.section}"
+        if not row.place.is_blank() { " · {row.place}" }
+        if row.is_reserved { " · for seats" }
+      </span>
+    }
+    "length" => "{row.length} mm"
+    "drawing" => <Plank
+      wood={row.wood}
+      length={row.length}
+      scale={scale}
+      is_reserved={row.is_reserved}
+    />
+    "use" => if row.is_reserved { <ReservedBadge label="Seats"/> }
+    else => "{table.cell_text(row, field)}"
+  }
 }
