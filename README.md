@@ -87,6 +87,7 @@ That listing a choice leaves only special orders without a board, and that one b
 - That a foreman's warning names the right joiners and boards, that it's given for a count that allows some cuts at the saw but not all, and that no other change asks.
 - That renaming and inviting refuse just the names that are taken. The function that they both call is proved never to give someone a name that matches another's, unless they had it already.
 - Who can sign in and read, and who sees email addresses. src/access.tests tries the routes as a joiner and as someone who has left.
+- That a printed list has every row, and headings on each sheet. test/in_chromium.py reads them back from PDFs. No other browser has been tried.
 - Races, lost replies, crashes, and the largest plan, question, cut and list to buy.
 
 src/state.tests breaks each rule that's checked on a write, and src/model.tests plays generated days on the server and on a plain model.
@@ -102,7 +103,7 @@ src/state.tests breaks each rule that's checked on a write, and src/model.tests 
 - src/history.stet undoes a cut, and src/access.stet says which cuts a joiner may. src/undoing.tests has a joiner's cases.
 - site/ is the page, which starts in site/src/app.stet, and share/ is what both sides use.
 
-The page uses Stet's look, data table, dialogs, menus, tabs, toasts, tooltips and combobox. It leaves out extra/zoomable, since every length in a drawing is also written under it, and widgets/shortcuts, since joiners work from a phone at the saw. To buy has plain lists, as a plan does, and not extra/data_table, since its order is fixed and every row has to be on the printout. The message after a cut isn't a toast, which can't hold a link and would cover a phone's lowest buttons for 30 minutes. The question before an undo is an AlertDialog, since `dialog.confirm` goes if someone else undoes the cut.
+The page uses Stet's look, data table, dialogs, menus, tabs, toasts, tooltips and combobox. It leaves out extra/zoomable, since every length in a drawing is also written under it, and widgets/shortcuts, since joiners work from a phone at the saw. To buy has plain lists, as a plan does, and not extra/data_table, since its order is fixed and every row has to be on the printout. The data table only draws a page of rows, so site/src/paper.stet prints a plain table in its place. The message after a cut isn't a toast, which can't hold a link and would cover a phone's lowest buttons for 30 minutes. The question before an undo is an AlertDialog, since `dialog.confirm` goes if someone else undoes the cut.
 
 ## Putting it online
 Stet's pages are experimental, and `stet doc KNOWN.pages` lists their known bugs.
