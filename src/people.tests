@@ -78,6 +78,33 @@ test "Tom can't become Ann, even once she has left, but can change how his own n
   })
 }
 
+const taken = "Someone else has that name. Add a surname or an initial."
+const reversed = "That name has a hidden character that can draw its letters backward, so it could read as someone else's. Type it again without pasting."
+
+test "nobody is given a name that would read as someone else's" with scenarios {
+  play(() => {
+    (foreman, tom, _) = (signed_in("admin"), joined("Tom"), joined("Ann"))
+    foreman.send(Server.people.invite("O'Neil", "oneil@example.com", :joiner))
+    refusals: List<(UserName, Text)> = [
+      ("O\u{2bc}Neil", taken),
+      ("Ann\u{2800}", taken),
+      ("Ann\u{0}", taken),
+      ("Ann\u{7f}", taken),
+      ("\u{202e}nnA\u{202c}", reversed),
+      ("Tom\u{202d}", reversed),
+    ]
+
+    for (name, reason) in refusals {
+      expect tom.send(renaming(tom, name)) fails e and e.message == reason
+      expect foreman.send(Server.people.invite(name, "new@example.com", :joiner)) fails e
+        and e.message == reason
+    }
+
+    name: UserName = each("\u{410}nn", "محمد")  // The first has a Cyrillic A.
+    expect tom.send(renaming(tom, name)) == name
+  })
+}
+
 test "an invitation under someone else's name sends no mail, but one can be sent again"
     with scenarios {
   play(() => {

@@ -7,8 +7,10 @@ import ./account { signed_in }
 import ./boards { Listing, board_now }
 import ./main { play }
 import ./parts { Order, first_part, job_of, rails }
+import ./plans { plan_in_words }
 import ./rack { ash, list_boards, oak }
 import ./state { Board }
+import ./buying
 
 with scenarios
 
@@ -70,10 +72,23 @@ test "two entries are saved alike just when they name the same wood" (entries: E
 
 test "if a wood was saved under two spellings, a row that's edited keeps its own" {
   var db = State {}
-  spellings = [Stock { ..oak, wood: "Weißeiche" }, Stock { ..oak, wood: "Weisseiche" }]
+  pair: (Wood, Wood) = each(("Weißeiche", "Weisseiche"), ("Bird's eye maple", "Bird‘s eye maple"))
+  spellings = [Stock { ..oak, wood: pair.0 }, Stock { ..oak, wood: pair.1 }]
   for i, stock in spellings {
     db.boards.insert(i, Board { stock, length: 900, remainder: 900, place: "", is_reserved: false })
   }
 
   for stock in spellings { expect as_known(db, stock) == stock }
+}
+
+test "a rail that's typed with any apostrophe is planned in the board of that wood" {
+  play(() => {
+    foreman = signed_in("admin")
+    _ = list_boards(foreman, "2400", Stock { ..oak, wood: "Bird's eye maple" })
+    wood: Wood = "Bird{each("'", "`", "´", "ʼ", "‘", "’", "′")}s eye maple"
+    job = job_of(foreman, [Order { ..rails(900), stock: Stock { ..oak, wood } }])
+    expect first_part(foreman, job).order.stock.wood == "Bird's eye maple"
+    expect plan_in_words(foreman, job) == ["B1: 900+3, keep 1497"]
+    expect foreman.send(Server.buying.list()).is_empty()
+  })
 }
