@@ -21,15 +21,27 @@ pub table Species | spelling: Str {
   maple           | "Bird's-eye maple"
 }
 
-pub type Habit = capitals | small_letters | separate_accents | extra_spaces | pasted | curly_quotes
+pub type Habit =
+  | capitals
+  | small_letters
+  | separate_accents
+  | extra_spaces
+  | pasted
+  | curly_quotes
+  | accent_for_quote
+  | braille_blanks
+  | control_characters
 
 pub table retype(name: Str, habit: Habit) -> Text {
-  _ | :capitals         => unicode.upper(name)
-  _ | :small_letters    => unicode.lower(name)
-  _ | :separate_accents => unicode.nfd(name)
-  _ | :extra_spaces     => " {name.replace(" ", "\u{a0} ")} "
-  _ | :pasted           => "\u{200e}{name} \u{200b}"
-  _ | :curly_quotes     => name.replace("'", "’")
+  _ | :capitals           => unicode.upper(name)
+  _ | :small_letters      => unicode.lower(name)
+  _ | :separate_accents   => unicode.nfd(name)
+  _ | :extra_spaces       => " {name.replace(" ", "\u{a0} ")} "
+  _ | :pasted             => "\u{200e}{name} \u{200b}"
+  _ | :curly_quotes       => name.replace("'", "’")
+  _ | :accent_for_quote   => name.replace("'", "´")
+  _ | :braille_blanks     => "{name.replace(" ", "\u{2800}")}\u{2800}"
+  _ | :control_characters => "\u{1}{name}\u{9f}"
 }
 
 type Form = list_board | correct_board | add_piece | edit_piece
@@ -91,4 +103,14 @@ test "a rail that's typed with any apostrophe is planned in the board of that wo
     expect plan_in_words(foreman, job) == ["B1: 900+3, keep 1497"]
     expect foreman.send(Server.buying.list()).is_empty()
   })
+}
+
+test "any wood that's typed just as it's saved keeps that spelling" (wood: Wood, habit: Habit) {
+  var db = State {}
+  spellings = [Stock { ..oak, wood: Wood.of(retype(wood, habit)) else wood }, Stock { ..oak, wood }]
+  for i, stock in spellings {
+    db.boards.insert(i, Board { stock, length: 900, remainder: 900, place: "", is_reserved: false })
+  }
+
+  for stock in spellings { expect as_known(db, stock) == stock }
 }
