@@ -48,6 +48,8 @@ The rack:
 - A reserved board's leftover stays reserved. If it's too short to keep, it's scrap like any other.
 - Sizes are whole millimetres, and a length is 20 to 15000 mm. Up to 100 boards are listed at a time, as in "4200, 3x2400".
 - In a wood's name, capitals, extra spaces, invisible characters and the kind of apostrophe don't matter, and the spelling that's in use already is kept. Accents do matter, and so does the dot on a Turkish i.
+- The apostrophes are U+0027, U+0060, U+00B4, U+02BC, U+2018, U+2019 and U+2032. U+2800 counts as a space, and control characters don't count, apart from those that are spaces already.
+- Woods that an earlier version saved under two spellings stay two woods. One that's typed exactly as it's saved keeps that spelling.
 - A piece's wood and section have to match its board's exactly, so none is ripped or planed from a bigger section. The order of thickness and width doesn't matter.
 - Once a board has been cut, only where it's kept can be edited, and it can't be removed. If it turns out to be wrong, the foreman scraps it and lists what's really there.
 - The foreman can put scrap back on the rack, however short, unless nothing is left of it.
@@ -111,4 +113,5 @@ Paper:
 People:
 
 - Renaming or inviting is refused if someone else has that name, even someone who has left or hasn't yet accepted. Names are compared as woods are. People who already share a name keep it.
+- A person's new name is refused, with the reason, if it contains U+202D or U+202E. One that's saved already stays.
 - Each foreman that ADMIN_EMAIL adds is called "Foreman" until they rename themselves, even if another is too, so that a workshop can always get back in.

@@ -19,6 +19,15 @@ pub fn set_name(edit db: State, user_id: Str, name: UserName) {
     every other: Text { other == user_id or not is_called(db, other, name) }
   }
 
+  claim if succeeds and (old db).names.row(user_id) != name { not spelling.has_override(name) }
+
+  if spelling.has_override(name) and db.names.get(user_id) != name {
+    fail calls.invalid(
+      "That name has a hidden character that can draw its letters backward, so it could read as someone else's. Type it again without pasting.",
+      field: "name",
+    )
+  }
+
   key = key_of(name)
   namesakes = db.names.all().to_list().filter(((_, theirs)) => key_of(theirs) == key)
   if not namesakes.is_empty() and not namesakes.any(((id, _)) => id == user_id) {

@@ -165,6 +165,13 @@ test "people who already share a name keep it, but can't return to it" {
   expect account.set_name(edit db, "second", "Ann") fails _
 }
 
+test "someone whose name was saved with an override keeps it, but can't choose another such" {
+  var db = State {}
+  db.names.put("tom", "\u{202e}moT")
+  account.set_name(edit db, "tom", "\u{202e}moT")
+  expect account.set_name(edit db, "tom", "\u{202e}MOT") fails _
+}
+
 // Tom and Ann rename themselves, and the foreman invites the others, who never accept.
 type Who = tom | ann | raj | bo
 

@@ -10,6 +10,7 @@ pub fn as_known(db: State, typed: Stock) -> Stock {
   known = woods_in_use(db)
 
   // Older data may have one wood under two spellings, and editing a row mustn't switch it over.
+  if known.has(typed.wood) { return Stock { ..stock, wood: typed.wood } }
   if known.has(stock.wood) { return stock }
   key = key_of(stock.wood)
   for wood in known {
