@@ -1,5 +1,7 @@
 #!/usr/bin/env python3
-"""Checks in Chromium what a page's test can't see: the sheets that a list is printed on."""
+"""Checks in Chromium what a page's test can't see: the sheets that a list is printed on, and the
+order in which a line's letters are drawn.
+"""
 import base64
 import contextlib
 import json
@@ -26,6 +28,7 @@ class Tab:
     def __init__(self, chromium, profile):
         flags = ["--headless", "--remote-debugging-pipe", "--window-size=1280,900"]
         flags += ["--no-proxy-server", "--disable-background-networking", f"--user-data-dir={profile}"]
+        flags.append("--accept-lang=en-GB")  # A date then begins with a number.
         if os.environ.get("STET_NO_BROWSER_SANDBOX"):
             flags.append("--no-sandbox")
         command = ["sh", "-c", 'exec "$@" 3<&0 4>&1 >/dev/null 2>&1', "sh", chromium, *flags]
@@ -151,8 +154,52 @@ def check_rack(tab):
     for _ in range(20):
         delivery = {"stock": OAK, "lengths": "100x2400", "place": place, "is_reserved": False}
         call("rack/add", delivery=delivery)
-    rows = [f"B{board['number']} Oak 32 × 280 2400 mm {place}" for board in call("rack/boards")]
+    boards = sorted(call("rack/boards"), key=lambda board: -board["length"])
+    rows = ["B{number} Oak 32 × 280 {length} mm {place}".format(**board) for board in boards]
     check_sheets(tab, "/", RACK_HEADINGS, rows)
+
+
+def left_to_right(tab, selector):
+    """Returns the letters that show in a line of the page, in the order that they're drawn."""
+    drawn = tab.run("""{
+      const texts = document.createTreeWalker(document.querySelector('%s'), NodeFilter.SHOW_TEXT)
+      const drawn = [], range = new Range()
+      while (texts.nextNode()) {
+        for (let at = 0; at < texts.currentNode.length; at++) {
+          range.setStart(texts.currentNode, at)
+          range.setEnd(texts.currentNode, at + 1)
+          const box = range.getBoundingClientRect()
+          if (box.width > 1) drawn.push([box.x + box.width / 2, range.toString()])
+        }
+      }
+      drawn
+    }""" % selector)
+    return "".join(letter for _, letter in sorted(drawn))
+
+
+def check_order_of_letters(tab):
+    leg, joiner = "רגל", "محمد"
+    call("rack/add", delivery={"stock": OAK, "lengths": "2400", "place": "", "is_reserved": False})
+    job = call("jobs/add", details={"name": "Nave", "due": None})
+    order = {"name": leg, "stock": OAK, "length": 400, "quantity": 3, "is_seat": False}
+    call("parts/add", job=job, order=order)
+
+    # The others try to end what the name is wrapped in, or begin something that they never end.
+    for name in [leg, f"\u2069{leg}", f"{leg}\u2067", f"\u2069\u202e{leg}", "\u202b" * 70 + leg]:
+        [part] = call("parts/of_job", job=job)
+        change = {"was": part["order"], "now": {**order, "name": name}}
+        call("parts/update", id=part["id"], change=change)
+        tab.visit(f"/jobs/{job}")
+        line = left_to_right(tab, ".yield")
+        assert line == f"3 × {leg[::-1]} 400. 1191 mm goes back on the rack.", ascii((name, line))
+
+    call("account/rename", name={"was": "Foreman", "now": joiner})
+    call("sawing/take_board", seen=call("plans/of_job", job=job)["cuts"][0]["cut"])
+    call("sawing/confirm", ticket_id=call("sawing/mine")["id"])
+    tab.visit(f"/jobs/{job}?tab=done")
+    date = tab.run("document.querySelector('.made small').textContent").split(" · ")[-1]
+    line = left_to_right(tab, ".made small")
+    assert line == f"B1 · {joiner[::-1]} · {date}", ascii(line)
 
 
 chromium = os.environ.get("CHROME_PATH") or shutil.which("chromium")
@@ -169,6 +216,7 @@ try:
     with tempfile.TemporaryDirectory(ignore_cleanup_errors=True) as profile:
         with contextlib.closing(Tab(chromium, profile)) as tab:
             sign_in(tab)
+            check_order_of_letters(tab)
             check_pieces(tab)
             check_rack(tab)
 finally:
