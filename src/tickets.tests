@@ -6,13 +6,13 @@ import ./boards { Listing }
 import ./interruptions { going_on }
 import ./jobs { job_now, whole_job_now }
 import ./main { play }
-import ./parts { first_part, job_of, rails }
-import ./rack { list_boards, oak }
+import ./parts { Order, first_part, job_of, rails }
+import ./rack { list_boards }
 import ./sawing { cut_board, take_to_saw }
 
 with scenarios
 
-table Meddling  | refusal: Str {
+pub table Meddling  | refusal: Str {
   reserve_board | "B1 is reserved for seats, and Rail isn't one. Only the foreman can release it."
   scrap_board   | "B1 has been scrapped."
   correct_board | "The foreman has corrected B1 to 3900 mm of Oak 32 × 280."
@@ -24,10 +24,10 @@ table Meddling  | refusal: Str {
   remove_part   | "Rail has been taken off the job."
 }
 
-fn meddle(foreman: TestClient, job: Int, meddling: Meddling) -> Text? {
+pub fn meddle(foreman: TestClient, job: Int, meddling: Meddling) -> Text? {
   (record, part) = (foreman.send(Server.boards.one(1)), first_part(foreman, job))
   board = Seen.of(record.board)
-  shortening = Edit.of(record.listing, Listing { stock: oak, length: 3900, place: "" })
+  shortening = Edit.of(record.listing, Listing { ..record.listing, length: 3900 })
   going_on(accepted => match meddling {
     :reserve_board => foreman.send(Server.boards.set_reserved(board, true, accepted))
     :scrap_board => foreman.send(Server.boards.set_on_rack(board, false, accepted))
@@ -36,9 +36,9 @@ fn meddle(foreman: TestClient, job: Int, meddling: Meddling) -> Text? {
     :close_job => foreman.send(Server.jobs.set_closed(job_now(foreman, job), true, accepted))
     :remove_job => foreman.send(Server.jobs.remove(whole_job_now(foreman, job), accepted))
     :lengthen_part =>
-      _ = foreman.send(Server.parts.update(part.id, Edit.of(part.order, rails(950, 2)), accepted))
+      _ = foreman.send(Server.parts.update(part.id, Edit.of(part.order, Order { ..part.order, length: 950 }), accepted))
     :lower_count =>
-      _ = foreman.send(Server.parts.update(part.id, Edit.of(part.order, rails(900)), accepted))
+      _ = foreman.send(Server.parts.update(part.id, Edit.of(part.order, Order { ..part.order, quantity: 1 }), accepted))
     :remove_part => foreman.send(Server.parts.remove(Seen.of(part), accepted))
   })
 }
