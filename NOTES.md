@@ -40,6 +40,7 @@ Timber:
 What people read:
 
 - A printed list never leaves out a row.
+- A name never changes which number belongs to which piece.
 
 ## Other rules
 The rack:
@@ -105,8 +106,9 @@ Undoing a cut:
 - Each undo is judged by the workshop as it is then, whatever the page shows. A refusal changes nothing and says why. It tells a joiner to ask a foreman, unless the cut has been undone already or isn't the latest.
 - The question before an undo says if the board will be reserved again or stay scrap. The undo is stopped if that has changed since it was asked.
 
-Paper:
+Screens and paper:
 
+- No name of a piece, job, wood, place or person changes the order of the words and numbers around it, in any screen, message or printout. The name itself reads in its own direction.
 - A job's pieces, the rack and the scrap list print every row that any search or filter lets through, in the screen's order, with headings on each sheet. They leave off the search, the filters, the paging, the form for adding a piece, and any column that's hidden on the screen.
 - If one is printed before the page's script has loaded, it has no rows, and says to print it again.
 

@@ -1,5 +1,6 @@
 // How timber is measured and named. Every size is in whole millimetres.
 import unicode
+import ./names { isolated }
 
 // The lower limit catches a length that was typed in metres.
 pub type Length = Int where 20 <= it <= 15_000, "Enter a length from 20 to 15000 mm."
@@ -41,7 +42,7 @@ fn sentence_case(name: Str) -> Text {
 }
 
 pub fn Stock.section(self) -> Text { "{@thickness} × {@width}" }
-pub fn Stock.label(self) -> Text { "{@wood} {@section()}" }
+pub fn Stock.label(self) -> Text { "{isolated(@wood)} {@section()}" }
 
 // What's chalked on a board's end.
 pub fn mark(board_number: Int) -> Text { "B{board_number}" }

@@ -15,6 +15,9 @@
 
 .brand { font-family: var(--font-heading); font-size: 1.15rem }
 
+/* A name reads in its own direction while it's typed too. */
+input { unicode-bidi: plaintext }
+
 .short-form { max-width: 28rem }
 
 /* A row of fields, which wraps on a phone. */

@@ -3,6 +3,7 @@
 import calls
 import server/backend { Tx, User }
 import ../share/cuts
+import ../share/names { isolated }
 import ../share/timber
 import ./roles
 import ./state { Board, Job, Part, Piece, State, Ticket }
@@ -21,7 +22,10 @@ pub fn job(db: State, number: Int) -> Job {
 
 pub fn open_job(db: State, number: Int) -> Job {
   found = job(db, number)
-  if found.is_closed { fail calls.invalid("{found.name} has been closed.") }
+  if found.is_closed {
+    fail calls.invalid("{isolated(found.name)} has been closed.")
+  }
+
   found
 }
 
@@ -51,5 +55,5 @@ pub fn undo_objection(db: State, joiner_id: Str, now: Moment, piece: Piece) -> T
   }
 
   its_job = db.jobs.get(piece.job) else return "The job has been deleted."
-  if its_job.is_closed { "{its_job.name} has been closed." } else { none }
+  if its_job.is_closed { "{isolated(its_job.name)} has been closed." } else { none }
 }

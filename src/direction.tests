@@ -3,6 +3,7 @@
 import calls { Edit }
 import test_tabs { BrowserTab, css }
 import server/scenarios { TestClient, wait }
+import ../share/names { isolated }
 import ../share/timber { Stock }
 import ./account { joined, signed_in }
 import ./history
@@ -188,3 +189,17 @@ test "no name reorders any other refusal" {
     expect_order_kept([refusal(() => crew.foreman.send(Server.parts.add(job, crew.order(500))))])
   })
 }
+
+// Letters and digits of both directions, brackets, each direction control and each kind of break.
+const awkward = "a1 (.)\u{5d0}\u{645}\u{663}\u{fb4f}\u{1e900}\u{200e}\u{200f}\u{61c}\u{202a}\u{202b}\u{202c}\u{202d}\u{202e}\u{2066}\u{2067}\u{2068}\u{2069}\n\r\u{1c}\u{85}\u{2029}"
+
+test "no name gets out of its isolate" (choices: List<u8>) {
+  var letters = List<Char>()
+  for letter in awkward.chars { letters.push(letter) }
+  name = choices.map(choice => "{letters[Int(choice) % letters.size]}").join("")
+  expect keeps_order(isolated(name))
+  expect isolated(name).contains("\u{5d0}") == name.contains("\u{5d0}")
+}
+
+expect isolated("Bird’s eye érable") == "Bird’s eye érable"
+expect isolated("רגל 2") == "\u{2068}רגל 2\u{2069}"

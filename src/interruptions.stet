@@ -3,6 +3,7 @@
 // joiner's undo may not stop one at all, so that asks for an `objection` instead.
 import calls
 import ../share/cuts { CutPiece }
+import ../share/names { isolated }
 import ../share/timber
 import ./account
 import ./state { State, Ticket }
@@ -56,7 +57,7 @@ pub fn objection(before: State, after: State) -> Text? {
 }
 
 fn who_has(db: State, joiner_id: Str, ticket: Ticket) -> Text {
-  "{account.name_of(db, joiner_id)} has {timber.mark(ticket.cut.board)} at the saw"
+  "{isolated(account.name_of(db, joiner_id))} has {timber.mark(ticket.cut.board)} at the saw"
 }
 
 // A lowered count may allow each of several cuts but not all, so the last to confirm is refused.

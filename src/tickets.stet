@@ -2,6 +2,7 @@
 // don't move while they work. Its board or its job can still change, so this file says whether it
 // still holds.
 import ../share/cuts { Cut, CutPiece }
+import ../share/names { isolated }
 import ../share/timber
 import ./account
 import ./state { Board, State, Ticket }
@@ -40,7 +41,7 @@ pub fn holds_in_time(db: State, cut: Cut) -> Bool {
 
 fn job_objection(db: State, board: Board, cut: Cut) -> Text? {
   job = db.jobs.get(cut.job) else return "The job has been deleted."
-  if job.is_closed { return "{job.name} has been closed." }
+  if job.is_closed { return "{isolated(job.name)} has been closed." }
   for piece in cut.pieces {
     if piece_objection(db, board, cut, piece) is some(reason) { return reason }
   }
@@ -51,7 +52,7 @@ fn job_objection(db: State, board: Board, cut: Cut) -> Text? {
 fn board_objection(db: State, board: Board, cut: Cut) -> Text? {
   mark = timber.mark(cut.board)
   if board.remainder < cut.board_length and not board.is_whole() {
-    return "{last_joiner(db, cut.board)} has shortened {mark} to {board.remainder} mm since this plan was shown."
+    return "{isolated(last_joiner(db, cut.board))} has shortened {mark} to {board.remainder} mm since this plan was shown."
   }
 
   if board.remainder != cut.board_length or board.stock != cut.stock {
@@ -68,18 +69,19 @@ fn last_joiner(db: State, board: Int) -> Text {
 }
 
 fn piece_objection(db: State, board: Board, cut: Cut, piece: CutPiece) -> Text? {
-  part = db.parts.get(piece.part_id) else return "{piece.name} has been taken off the job."
-  if part.job != cut.job { return "{part.name} is for another job." }
+  part =
+    db.parts.get(piece.part_id) else return "{isolated(piece.name)} has been taken off the job."
+  if part.job != cut.job { return "{isolated(part.name)} is for another job." }
   if part.length != piece.length or part.stock != board.stock {
-    return "The foreman has changed {part.name} to {part.length} mm of {part.stock.label()}."
+    return "The foreman has changed {isolated(part.name)} to {part.length} mm of {part.stock.label()}."
   }
 
   if board.is_reserved and not part.is_seat {
-    return "{timber.mark(cut.board)} is reserved for seats, and {part.name} isn't one. Only the foreman can release it."
+    return "{timber.mark(cut.board)} is reserved for seats, and {isolated(part.name)} isn't one. Only the foreman can release it."
   }
 
   if cut.pieces.count(other => other.part_id == piece.part_id) > part.quantity - part.cut_count {
-    return "The job no longer needs that many of {part.name}."
+    return "The job no longer needs that many of {isolated(part.name)}."
   }
 
   none

@@ -12,16 +12,16 @@ import ./sawing { cut_board, take_to_saw }
 
 with scenarios
 
-pub table Meddling  | refusal: Str {
-  reserve_board | "B1 is reserved for seats, and Rail isn't one. Only the foreman can release it."
-  scrap_board   | "B1 has been scrapped."
-  correct_board | "The foreman has corrected B1 to 3900 mm of Oak 32 × 280."
-  remove_board  | "B1 has been removed from the list."
-  close_job     | "St Mary's has been closed."
-  remove_job    | "The job has been deleted."
-  lengthen_part | "The foreman has changed Rail to 950 mm of Oak 32 × 280."
-  lower_count   | "The job no longer needs that many of Rail."
-  remove_part   | "Rail has been taken off the job."
+pub table Meddling | refusal: Str {
+  reserve_board    | "B1 is reserved for seats, and Rail isn't one. Only the foreman can release it."
+  scrap_board      | "B1 has been scrapped."
+  correct_board    | "The foreman has corrected B1 to 3900 mm of Oak 32 × 280."
+  remove_board     | "B1 has been removed from the list."
+  close_job        | "St Mary's has been closed."
+  remove_job       | "The job has been deleted."
+  lengthen_part    | "The foreman has changed Rail to 950 mm of Oak 32 × 280."
+  lower_count      | "The job no longer needs that many of Rail."
+  remove_part      | "Rail has been taken off the job."
 }
 
 pub fn meddle(foreman: TestClient, job: Int, meddling: Meddling) -> Text? {
@@ -35,10 +35,20 @@ pub fn meddle(foreman: TestClient, job: Int, meddling: Meddling) -> Text? {
     :remove_board => foreman.send(Server.boards.remove(board, accepted))
     :close_job => foreman.send(Server.jobs.set_closed(job_now(foreman, job), true, accepted))
     :remove_job => foreman.send(Server.jobs.remove(whole_job_now(foreman, job), accepted))
-    :lengthen_part =>
-      _ = foreman.send(Server.parts.update(part.id, Edit.of(part.order, Order { ..part.order, length: 950 }), accepted))
-    :lower_count =>
-      _ = foreman.send(Server.parts.update(part.id, Edit.of(part.order, Order { ..part.order, quantity: 1 }), accepted))
+    :lengthen_part => _ = foreman.send(
+      Server.parts.update(
+        part.id,
+        Edit.of(part.order, Order { ..part.order, length: 950 }),
+        accepted,
+      )
+    )
+    :lower_count => _ = foreman.send(
+      Server.parts.update(
+        part.id,
+        Edit.of(part.order, Order { ..part.order, quantity: 1 }),
+        accepted,
+      )
+    )
     :remove_part => foreman.send(Server.parts.remove(Seen.of(part), accepted))
   })
 }

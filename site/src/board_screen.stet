@@ -1,5 +1,6 @@
 // One board: what it is, and what has become of it.
 import widgets/dialog
+import ../../share/names { isolated }
 import ../../share/timber
 import ../../src/account
 import ../../src/boards { BoardRecord }
@@ -52,7 +53,7 @@ view BoardScreen(number: Int) at "/boards/{number}" in Workshop {
   <ul class="list">
     for cut in @made {
       <MadeCutRow cut={cut}>
-        view source() { <a href="/jobs/{cut.job}">{cut.job_name}</a> }
+        view source() { <a href="/jobs/{cut.job}">{isolated(cut.job_name)}</a> }
         if @cut_to_undo == cut.id { <button on.click={@asking = cut}>"Undo"</button> }
       </MadeCutRow>
     }
@@ -78,7 +79,7 @@ view Whereabouts(board: RackBoard) {
     } else {
       <span>
         "{board.length} mm on the rack"
-        if not board.place.is_blank() { " · {board.place}" }
+        if not board.place.is_blank() { " · {isolated(board.place)}" }
       </span>
       if board.is_reserved { <ReservedBadge/> }
     }

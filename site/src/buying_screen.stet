@@ -1,4 +1,5 @@
 // What to order: for each wood and section that's short, its pieces and the boards that would do.
+import ../../share/names { isolated }
 import ../../share/timber
 import ../../src/buying { Choice, Purchase, ShortPart }
 import ./job_heading { DueDate }
@@ -16,7 +17,9 @@ view BuyingScreen() at "/buy" in Workshop {
   if @purchases.is_empty() {
     <p class="empty">"There's nothing to buy. Every piece of every open job has a board."</p>
   }
-  for purchase in @purchases key purchase.stock.label() { <PurchaseCard purchase={purchase}/> }
+  for purchase in @purchases key "{purchase.stock.wood} {purchase.stock.section()}" {
+    <PurchaseCard purchase={purchase}/>
+  }
 }
 
 view PurchaseCard(purchase: Purchase) {
@@ -51,9 +54,9 @@ view PurchaseCard(purchase: Purchase) {
 view PartRow(part: ShortPart) {
   <li>
     <div>
-      <span>"{part.count} × {part.name}, {part.length} mm"</span>
+      <span>"{part.count} × {isolated(part.name)}, {part.length} mm"</span>
       <small>
-        <a href="/jobs/{part.job.number}">{part.job.details.name}</a>
+        <a href="/jobs/{part.job.number}">{isolated(part.job.details.name)}</a>
         " · "
         <DueDate job={part.job}/>
       </small>

@@ -1,5 +1,6 @@
 // Asks a joiner before they take a cut that would leave more pieces with no board.
 import widgets/dialog
+import ../../share/names { isolated }
 import ../../share/timber
 import ../../src/costs { Question }
 
@@ -17,8 +18,8 @@ pub view CostQuestion(board: Int, question: Question, is_repeat: Bool, on.go_on,
       for id, loss in question.cost key id {
         <li>
           <div>
-            <span>"{loss.name}, {loss.length} mm"</span>
-            <small>"For {loss.job.name}"</small>
+            <span>"{isolated(loss.name)}, {loss.length} mm"</span>
+            <small>"For {isolated(loss.job.name)}"</small>
           </div>
           <b>"{loss.count} more"</b>
         </li>
@@ -28,7 +29,7 @@ pub view CostQuestion(board: Int, question: Question, is_repeat: Bool, on.go_on,
       if question.cut_first is some(free) {
         <strong>
           "Cut {timber.mark(free.board)} for "
-          <a href="/jobs/{free.job.number}" on.click={on.cancel()}>{free.job.name}</a>
+          <a href="/jobs/{free.job.number}" on.click={on.cancel()}>{isolated(free.job.name)}</a>
           " first."
         </strong>
         " That costs no job a piece."

@@ -1,5 +1,6 @@
 // A board with its cuts drawn on it, and the sum that accounts for its length.
 import ../../share/cuts { Cut, CutPiece }
+import ../../share/names { isolated }
 import ../../src/rack { RackBoard }
 import ./drawing { Plank, percent }
 
@@ -36,9 +37,9 @@ view Segments(pieces: List<CutPiece>, leftover: Int, is_kept: Bool) {
     <div
       class="segment piece"
       style.width="{percent(piece.length, @whole)}%"
-      data-tip="{piece.name}, {piece.length} mm"
+      data-tip="{isolated(piece.name)}, {piece.length} mm"
     >
-      <span>{piece.name}</span>
+      <span>{isolated(piece.name)}</span>
       <b>"{piece.length}"</b>
     </div>
     if piece.kerf > 0 or leftover > 0 or i + 1 < pieces.size {
@@ -79,7 +80,7 @@ pub fn leftover_words(cut: Cut) -> Text {
 
 // Counts the pieces that are alike, as in "2 × Rail 900, 1 × Block 150".
 pub fn pieces_words(pieces: [CutPiece]) -> Text {
-  var counts = Map<Text, Int>()
-  for piece in pieces { counts.get_or_insert("{piece.name} {piece.length}", 0) += 1 }
-  counts.map((piece, count) => "{count} × {piece}").join(", ")
+  var counts = Map<(Text, Int), Int>()
+  for piece in pieces { counts.get_or_insert((piece.name, piece.length), 0) += 1 }
+  counts.map(((name, length), count) => "{count} × {isolated(name)} {length}").join(", ")
 }

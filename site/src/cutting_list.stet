@@ -4,6 +4,7 @@ import fields
 import icons { Icon }
 import extra/data_table
 import widgets/dialog
+import ../../share/names { isolated }
 import ../../src/parts { ListedPart }
 import ./layout { SeatBadge }
 import ./paper { PaperTable }
@@ -26,7 +27,7 @@ fn Row.new(part: ListedPart) -> Row {
   order = part.order
   Row {
     id: part.id,
-    name: order.name,
+    name: isolated(order.name),
     stock: order.stock.label(),
     length: order.length,
     quantity: order.quantity,
@@ -82,7 +83,7 @@ view PartCell(table: data_table.table<Row>, row: Row, field: Str) {
 }
 
 view PartButtons(part: ListedPart, on.edit) {
-  live name = part.order.name
+  live name = isolated(part.order.name)
   live decision = calls.deciding_on(part)
 
   <button class="ghost icon small" aria-label="Edit {@name}" on.click={on.edit()}>

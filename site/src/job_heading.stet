@@ -6,6 +6,7 @@ import locale
 import router
 import widgets/dialog
 import widgets/menus
+import ../../share/names { isolated }
 import ../../src/jobs { Details, JobHeading, WholeJob }
 import ../../src/parts { ListedPart }
 import ./layout { Field }
@@ -35,7 +36,7 @@ pub view JobMenu(job: JobHeading, listed: List<ListedPart>) {
 
     detail = "Its list of pieces goes with it."
     if await dialog.confirm(
-      "Delete {job.details.name}?",
+      "Delete {isolated(job.details.name)}?",
       detail,
       accept: "Delete",
       is_destructive: true,

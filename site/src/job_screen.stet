@@ -1,5 +1,6 @@
 // One job: its plan, its list of pieces, and the cuts that have been made.
 import widgets/tabs
+import ../../share/names { isolated }
 import ../../share/timber
 import ../../src/account
 import ../../src/history { MadeCut }
@@ -26,10 +27,10 @@ view JobScreen(number: Int, edit tab: JobTab = :plan) at "/jobs/{number}" in Wor
   live plan = await Server.plans.of_job(number)
   live made = await Server.history.of_job(number)
 
-  <title>{@job.details.name}</title>
+  <title>{isolated(@job.details.name)}</title>
   <header>
     <hgroup>
-      <h1>{@job.details.name}</h1>
+      <h1>{isolated(@job.details.name)}</h1>
       <p><DueDate job={@job}/></p>
     </hgroup>
     <PrintButton/>

@@ -1,5 +1,6 @@
 // The list of jobs.
 import icons { Icon }
+import ../../share/names { isolated }
 import ../../src/account
 import ../../src/jobs { JobSummary }
 import ./job_heading { DueDate, NewJobDialog }
@@ -33,7 +34,7 @@ view JobsScreen() at "/jobs" in Workshop {
       <summary>"Closed jobs ({@closed.size})"</summary>
       <ul class="list">
         for job in @closed {
-          <li><a href="/jobs/{job.number}">{job.details.name}</a></li>
+          <li><a href="/jobs/{job.number}">{isolated(job.details.name)}</a></li>
         }
       </ul>
     </details>
@@ -46,7 +47,7 @@ view JobCard(summary: JobSummary) {
 
   <li class="card stack">
     <hgroup>
-      <h2><a href="/jobs/{@job.number}">{@job.details.name}</a></h2>
+      <h2><a href="/jobs/{@job.number}">{isolated(@job.details.name)}</a></h2>
       <p><DueDate job={@job}/></p>
     </hgroup>
     <progress aria-label="Pieces cut" max={max(summary.ordered, 1)} value={summary.cut}></progress>

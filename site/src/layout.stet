@@ -5,6 +5,7 @@ import router
 import widgets/dialog
 import widgets/toasts
 import widgets/tooltips
+import ../../share/names { isolated }
 import ../../share/timber
 import ../../src/account
 import ../../src/sawing
@@ -64,7 +65,7 @@ pub view Workshop(children: view()) in Layout {
       <div class="row">
         <a class="button ghost" href="/account" aria-label="Your account">
           <Avatar name={@me.name}/>
-          <span class="wide-only">{@me.name}</span>
+          <span class="wide-only">{isolated(@me.name)}</span>
         </a>
         <button class="ghost wide-only" on.click={Server.sign_out("/")}>"Sign out"</button>
       </div>

@@ -2,6 +2,7 @@
 // page.
 import avatar { Avatar }
 import widgets/toasts
+import ../../share/names { isolated }
 import ../../src/people { Person }
 import ../../src/roles { Role }
 import ./layout { Field, Workshop }
@@ -53,7 +54,7 @@ view PersonRow(person: Person) {
   <li tabindex="-1">
     <Avatar name={person.name}/>
     <div>
-      {person.name}
+      {isolated(person.name)}
       <small>
         "{person.email} · {person.role.name}"
         if person.is_disabled { ", disabled" }

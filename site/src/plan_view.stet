@@ -6,6 +6,7 @@ import router
 import widgets/dialog
 import widgets/relative_time { RelativeTime }
 import ../../share/cuts { Cut }
+import ../../share/names { isolated }
 import ../../share/timber
 import ../../src/costs { Cost, Question }
 import ../../src/plans { AtSaw, Plan, PlannedCut, Shortage, Wait }
@@ -70,14 +71,14 @@ view ShortageRow(shortage: Shortage) {
 
   <li>
     <div>
-      "{shortage.count} × {shortage.name}, {shortage.length} mm"
+      "{shortage.count} × {isolated(shortage.name)}, {shortage.length} mm"
       <small>
         match shortage.obstacle {
           :no_stock => "There's no {@stock} on the rack."
           :too_short => "No {@stock} that's left is long enough."
           :behind(jobs) => {
             verb = if jobs.size == 1 { "is" } else { "are" }
-            "{locale.list(jobs.map(job => job.name))} {verb} ahead of this job for the {@stock} that would do."
+            "{locale.list(jobs.map(job => isolated(job.name)))} {verb} ahead of this job for the {@stock} that would do."
           }
           :only_reserved => "Only reserved boards have room."
           :reserved(release) => {
@@ -103,7 +104,11 @@ view AtSawRow(taken: AtSaw, is_foreman: Bool) {
     skip if running
 
     detail = "Do this only if it hasn't been sawn. Its pieces go back in the plan."
-    if await dialog.confirm("Put {@mark} back for {taken.joiner}?", detail, accept: "Put it back") {
+    if await dialog.confirm(
+      "Put {@mark} back for {isolated(taken.joiner)}?",
+      detail,
+      accept: "Put it back",
+    ) {
       await Server.sawing.put_back(joiner_id, ticket_id)
     }
   }
@@ -111,7 +116,7 @@ view AtSawRow(taken: AtSaw, is_foreman: Bool) {
   <li>
     <div>
       <span>
-        "{if taken.is_mine { "You have" } else { "{taken.joiner} has" }} {@mark} at the saw"
+        "{if taken.is_mine { "You have" } else { "{isolated(taken.joiner)} has" }} {@mark} at the saw"
       </span>
       <small>
         "{taken.piece_count.with_noun("piece", "pieces")} · "
@@ -136,7 +141,7 @@ view CutCard(planned: PlannedCut, scale: Int, on.take: calls.Seen<Cut>) {
       <h2><a href="/boards/{@cut.board}">{@mark}</a></h2>
       <p>
         "{@cut.stock.label()} · {@cut.board_length} mm"
-        if not planned.place.is_blank() { " · {planned.place}" }
+        if not planned.place.is_blank() { " · {isolated(planned.place)}" }
       </p>
       if planned.is_reserved { <ReservedBadge/> }
       if planned.wait is none {
@@ -160,8 +165,8 @@ view WaitNote(wait: Wait, cut: Cut) {
     <span>
       "Waits for "
       match wait {
-        :for_job(job) => <a href="/jobs/{job.number}">{job.name}</a>
-        :for_joiner(name) => "{name}, at the saw"
+        :for_job(job) => <a href="/jobs/{job.number}">{isolated(job.name)}</a>
+        :for_joiner(name) => "{isolated(name)}, at the saw"
       }
       ", whose cut will leave {timber.mark(cut.board)} at {cut.board_length} mm."
     </span>

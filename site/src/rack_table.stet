@@ -1,6 +1,7 @@
 // The table of boards, to sort, filter and search.
 import fields
 import extra/data_table { DataTable }
+import ../../share/names { isolated }
 import ../../share/timber
 import ../../src/rack { RackBoard }
 import ./drawing { Plank }
@@ -24,10 +25,10 @@ fn Row.new(board: RackBoard) -> Row {
   Row {
     number: board.number,
     mark: timber.mark(board.number),
-    wood: board.stock.wood,
+    wood: isolated(board.stock.wood),
     section: board.stock.section(),
     length: board.length,
-    place: board.place,
+    place: isolated(board.place),
     is_reserved: board.is_reserved,
     use: if board.is_reserved { "Seats" } else { "Anything" },
   }

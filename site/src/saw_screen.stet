@@ -3,6 +3,7 @@ import icons { Icon }
 import locale
 import router
 import ../../share/cuts { Cut }
+import ../../share/names { isolated }
 import ../../share/timber
 import ../../src/sawing { OwnTicket }
 import ./cut_drawing { CutDrawing, LengthSum }
@@ -60,8 +61,8 @@ view TicketView(ticket: OwnTicket) {
     <h1>"{timber.mark(@cut.board)} · {@cut.stock.label()} · {@cut.board_length} mm"</h1>
     <p class="row">
       <span>
-        "For " <a href="/jobs/{@cut.job}">{ticket.job_name}</a>
-        if not ticket.place.is_blank() { " · from {ticket.place}" }
+        "For " <a href="/jobs/{@cut.job}">{isolated(ticket.job_name)}</a>
+        if not ticket.place.is_blank() { " · from {isolated(ticket.place)}" }
       </span>
       if ticket.is_reserved { <ReservedBadge/> }
     </p>
@@ -76,13 +77,13 @@ view TicketView(ticket: OwnTicket) {
   }
   if not ticket.clashes.board_sharers.is_empty() {
     <Warning>
-      "{timber.mark(@cut.board)} is also at the saw with {locale.list(ticket.clashes.board_sharers)}."
+      "{timber.mark(@cut.board)} is also at the saw with {locale.list(ticket.clashes.board_sharers.map(isolated))}."
       " Agree who keeps it."
     </Warning>
   }
   if ticket.clashes.overlap is some(overlap) {
     <Warning>
-      "{overlap.piece} is also at the saw with {locale.list(overlap.joiners)}, and the job doesn't need them all."
+      "{isolated(overlap.piece)} is also at the saw with {locale.list(overlap.joiners.map(isolated))}, and the job doesn't need them all."
       " Agree whose board goes back uncut."
     </Warning>
   }
@@ -96,7 +97,7 @@ view TicketView(ticket: OwnTicket) {
           <label>
             <input type="checkbox" data-never-store=""/>
             <b>"{piece.length} mm"</b>
-            <span>{piece.name}</span>
+            <span>{isolated(piece.name)}</span>
           </label>
         </li>
       }
