@@ -102,7 +102,7 @@ src/state.tests breaks each rule that's checked on a write, and src/model.tests 
 - src/buying.stet makes the list to buy, and src/buyer.stet counts the boards. That has its own fast copy of the planner's rule, so a change to the rule has to be made there too.
 - Only `take_board` makes a ticket, and the claims about a take's cost are on it. A new mutation that makes one has to call `costs.question` too.
 - src/interruptions.stet warns a foreman who would stop a cut at the saw. A new mutation that could do so has to call it, and the page sends such a change through site/src/saw_warning.stet.
-- Every name that's put in a screen or a message goes through `isolated`, in share/names.stet, so that it can't reorder the text around it. Add any new one to src/direction.tests.
+- Every name that's put in a screen or a message goes through `isolated`, in share/names.stet, so that it can't reorder the text around it. Add any new screen or message to src/direction.tests. site/catalogs/en.json rewords those of Stet's own messages that quote a field.
 - src/clashes.stet warns a joiner whose cut could be refused if others confirm first.
 - src/history.stet undoes a cut, and src/access.stet says which cuts a joiner may. src/undoing.tests has a joiner's cases.
 - site/ is the page, which starts in site/src/app.stet, and share/ is what both sides use.

@@ -13,6 +13,7 @@ import ./rack { Delivery, oak }
 import ./sawing { cut_board, take_to_saw }
 import ./tickets { Meddling, meddle }
 import ./undoing { set_closed }
+import ./jobs
 
 with scenarios
 
@@ -156,6 +157,25 @@ test "no name reorders the warnings at the saw" with test_tabs {
     tab = crew.ann.open_tab("/saw")
     expect tab.count(css(".alert")) == 2
     check(tab, ".alert")
+  })
+}
+
+test "no name reorders what a form says of someone else's edit" with test_tabs {
+  play(() => {
+    foreman = signed_in("admin")
+    job = job_of(foreman, [])
+    tab = foreman.open_tab("/jobs/{job}")
+    for target in ["More", "Edit name and date"] { tab.click(target) }
+    tab.type("Name", "Nave")
+    was = jobs.job_now(foreman, job).value.details
+    _ = foreman.send(Server.jobs.update(job, Edit.of(was, jobs.Details {
+      ..was,
+      name: "\u{202e}{hebrew}",
+    })))
+
+    wait(5s)
+    tab.click("Save")
+    check(tab, "dialog")
   })
 }
 
