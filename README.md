@@ -19,6 +19,8 @@ To buy opens in about a second with 1,000 boards and 20 open jobs of 200 pieces,
 
 If plenty of boards of a length wouldn't do, very rarely fewer would. To buy looks for that among the next 200,000 ÷ T smaller numbers, where T is all the pieces that open jobs still need, and otherwise leaves the length out. That's every number for up to 447 pieces, and 50 of them for 4,000. The longest length sold is never missed in this way.
 
+Chromium prints 2,000 boards in about 3 seconds, and 10,000 in half a minute. It gave up on 20,000, which is some 900 sheets, and printed nothing. Filter a list that long, and print it in parts.
+
 Letters of different alphabets stay different, however alike they look. So `Аnn` with a Cyrillic А can join a workshop that has an Ann, and a wood that's spelled with such a letter is another wood.
 
 Earlier versions didn't record whether a cut's board was reserved, or who had scrapped a board. So undoing a cut that one of them saved doesn't reserve the board again, and an undo puts a board that was scrapped under one of them back on the rack.

@@ -84,6 +84,9 @@ dialog:has(.fields) { width: 34rem }
 .paper .badge { print-color-adjust: exact }
 .paper tr { break-inside: avoid }
 
+/* Grain and a shadow on every board would make a long rack slow to print. */
+.paper .plank { background-image: none; box-shadow: none; border: 1px solid #3d240c59 }
+
 /* Space after a list that just fills a sheet would add a blank one. */
 @media print { .paper, main:has(.paper) { margin-block-end: 0; padding-block-end: 0 } }
 
