@@ -15,7 +15,7 @@ with scenarios
 pub table Meddling | refusal: Str {
   reserve_board    | "B1 is reserved for seats, and Rail isn't one. Only the foreman can release it."
   scrap_board      | "B1 has been scrapped."
-  correct_board    | "The foreman has corrected B1 to 3900 mm of Oak 32 × 280."
+  correct_board    | "B1 is now 3900 mm of Oak 32 × 280, which isn't what this cut was planned for."
   remove_board     | "B1 has been removed from the list."
   close_job        | "St Mary's has been closed."
   remove_job       | "The job has been deleted."

@@ -460,3 +460,18 @@ test "on a phone, the link and Undo are in sight, even after a long cut" with te
     expect tab.is_visible("This board hasn't been cut.")
   })
 }
+
+test "the saw screen doesn't blame the foreman for a board that a joiner's undo has lengthened"
+    with test_tabs {
+  play(() => {
+    Crew { foreman, tom, ann } = after_the_slip()
+    add_chapel(foreman)
+    ticket = take_to_saw(ann, chapel, 1)
+    reserve(foreman, 1)
+    undo(tom)
+    reason = "B1 is now 2400 mm of Oak 32 × 280, which isn't what this cut was planned for."
+    expect ann.send(Server.sawing.confirm(ticket)) fails e and e.message == reason
+    tab = ann.open_tab("/saw")
+    expect tab.has_text(css(".alert"), reason) and not tab.is_visible("Confirm the cut")
+  })
+}
