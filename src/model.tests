@@ -368,11 +368,20 @@ fn Model.expect_same(self, crew: Crew) {
   for who, ticket in @tickets {
     held = crew.joiners[who].send(Server.sawing.mine())
     expect held.map(it => it.objection is none) == ticket.map(cut => @allows(cut))
+    if held?.objection is some(reason) and ticket is some(cut) { @expect_fair(reason, cut) }
     if held is some(shown) {
       expect (not shown.clashes.board_sharers.is_empty(), shown.clashes.overlap is not none)
         == @clashes()
     }
   }
+}
+
+// A refusal only blames someone for what they did. No step corrects a board or a piece's size.
+fn Model.expect_fair(self, reason: Str, cut: ModelCut) {
+  board = @boards[cut.board]
+  blamed = ["ann", "tom", "The foreman"].find_where(name => reason.starts_with(name))
+  expect blamed == if board.length < cut.from { board.cuts.last()?.joiner } else { none }
+  if board.length != cut.from { expect reason.contains(" {board.length} mm") }
 }
 
 // Whether both joiners could confirm a cut of one board, and whether they have too many of a piece.
@@ -435,5 +444,17 @@ test "the server agrees with the model on a joiner's undo" (
   var day: List<Step> = [:take_and_confirm(who, job, choice)]
   day.append(between)
   day.push(:undo_as_joiner(who, 0))
+  play_day(day)
+}
+
+// Nor does a day often undo the cut that left what someone has at the saw. Here Ann cuts a rail
+// from B2, and Tom takes its leftover for the seat.
+test "the server agrees with the model on a leftover that's undone at the saw" (
+  between: Interlude,
+) {
+  set_time_limit(2m)
+  var day: List<Step> = [:take_and_confirm(0, 0, 2), :take_board(1, 0, 0)]
+  day.append(between)
+  day.push(:undo(1, 0))
   play_day(day)
 }
