@@ -92,6 +92,7 @@ At the saw:
 - A confirmable cut at the saw keeps its board against every job, whatever their order, and its pieces leave its job's plan until it's confirmed or put back. So two joiners only have one board if a refused cut is allowed again, or they took it under an earlier version.
 - While a board is on two or more confirmable cuts, each of those saw screens says "Check before you saw", names the board and the other joiners, and says to agree who keeps it. Any of them can still confirm, and the first gets it. A refused cut doesn't count. If a piece is shared too, both warnings show.
 - The cut stays as it was shown, even if a better board turns up or the saw's settings change. It's refused if the board, the pieces or the job no longer allow it, and its pieces then go back in the plan.
+- A refusal names the joiner who has shortened the board. If its length, wood or section differs for any other reason, it says what the board is now, and names nobody.
 - Before a change to a job, piece or board that would get a confirmable cut refused, an undo included, the foreman is told each joiner and board, and can go on or cancel. If those have changed by the time they go on, they're asked again. No other change asks this, apart from the next.
 - Lowering a count asks too if it allows each of several cuts at the saw but not all of them. It names everyone who has that piece, since the last of them to confirm would be refused.
 - A refused cut is allowed again if a foreman, or a joiner's undo, takes back what stopped it. If that, or a lowered count, leaves more of a piece at the saw than the job needs, everyone who has that piece is warned. Any of them can still confirm, for as long as the job needs their pieces.

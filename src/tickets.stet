@@ -55,8 +55,9 @@ fn board_objection(db: State, board: Board, cut: Cut) -> Text? {
     return "{isolated(last_joiner(db, cut.board))} has shortened {mark} to {board.remainder} mm since this plan was shown."
   }
 
+  // A correction or anyone's undo can do this, and nothing records which.
   if board.remainder != cut.board_length or board.stock != cut.stock {
-    return "The foreman has corrected {mark} to {board.remainder} mm of {board.stock.label()}."
+    return "{mark} is now {board.remainder} mm of {board.stock.label()}, which isn't what this cut was planned for."
   }
 
   if not board.is_on_rack { return "{mark} has been scrapped." }
