@@ -3,10 +3,8 @@
 ## Open questions
 The answer is the one that the app gives today.
 
-- **Can a joiner undo a cut from a reserved board whose leftover a foreman has since released?** No, and they're told to ask a foreman. The undo would have to reserve the board again or free timber that was reserved, and the rules below allow a joiner neither.
-- **Can a joiner undo a cut whose leftover a foreman has since scrapped?** Yes, but the board stays scrap, as it does for a foreman, and the question says so.
-- **Is a joiner told to ask a foreman about a cut that isn't its board's latest?** No, since a foreman would be refused too. They're told that the later cut has to be undone first.
-- **Does a joiner's undo stop a cut at the saw if it only allows a refused cut again, which wants the same pieces or board?** No. Either can then be confirmed, as after a foreman's undo, though the second to confirm may be refused.
+- **Does a refused cut count toward the warning about a shared piece, if confirming the other cuts at the saw would allow it again?** Yes, since it could then be confirmed first and get this one refused. It never counts toward the warning about a board.
+- **Is a name that's only U+2800 or control characters refused as blank?** No. It's accepted, as one of other invisible characters is, and all such names count as one.
 
 ## Rules that always hold
 Who may do what:
@@ -103,8 +101,10 @@ Undoing a cut:
 
 - The foreman can undo a board's latest cut, at any time. That removes the cut from the record, and puts the board back on the rack, not at the saw, unless a foreman has scrapped it and not put it back. If the board was reserved when the cut was confirmed, it's reserved again.
 - A joiner can undo a board's latest cut if they confirmed it less than 30 minutes ago by the server's clock, and its job is open. The Undo button shows on just those cuts, as of when the page last heard from the server. A cut that's dated ahead of the clock isn't in its 30 minutes.
-- A joiner's undo is refused if it would get a confirmable cut at the saw refused, even their own. They're told who has the board, and can't go on. It's also refused if it would reserve the board again.
-- Each undo is judged by the workshop as it is then, whatever the page shows. A refusal changes nothing and says why. It tells a joiner to ask a foreman, unless the cut has been undone already or isn't the latest.
+- A joiner's undo is refused if it would get a confirmable cut at the saw refused, even their own. They're told who has the board, and can't go on. It's also refused if it would reserve the board again, as it would once a foreman has released a reserved board's leftover.
+- A joiner's undo doesn't count as stopping a cut if it only allows a refused one again, which wants the same pieces or board. Both joiners are then warned, and either can confirm, though the second may be refused.
+- A joiner can undo a cut whose leftover a foreman has since scrapped. The board stays scrap, as it does for a foreman.
+- Each undo is judged by the workshop as it is then, whatever the page shows. A refusal changes nothing and says why. It tells a joiner to ask a foreman, unless the cut has been undone already or isn't the latest. A foreman would be refused that too, so they're told that the later cut has to be undone first.
 - The question before an undo says if the board will be reserved again or stay scrap. The undo is stopped if that has changed since it was asked.
 
 Screens and paper:

@@ -8,6 +8,9 @@ A pew workshop's lumber list. The foreman lists boards, reserves the long ones f
 
 Open http://127.0.0.1:8081 and sign in. You're the foreman, and invite the joiners on the People screen. With no mail settings, each invitation's link is printed in the terminal. Without those two settings the server still starts, but has nobody to sign in as. This and `stet test` need Node 22.15 or later, and `stet test --scripts` needs Python 3 too.
 
+## When someone leaves
+Disable them on the People screen. That leaves open the invitations that they sent, so look there for anyone who is marked "invited", and delete those that you don't expect. It also leaves their board at the saw. If it hasn't been sawn, put it back from its job's plan.
+
 ## Limits
 To suggest a reserved board, a plan works all of the open jobs out again with that board released. So that it opens in about a second, it tries at most 500,000,000 ÷ W boards, and at least one, those with the least room first. W is (P + 100) × (B + P + 100), added up over the open jobs. P is a job's pieces, and B is every board on record, scrap included. With 1,000 boards, that's all of them for one job of 200 pieces, and 64 for 20 such jobs. It's 58 for one job of 2,000 pieces and 2,000 boards. Past that limit, a line says that only reserved boards have room, though one that wasn't tried might have done.
 
@@ -89,7 +92,7 @@ That listing a choice leaves only special orders without a board, and that one b
 - The list of pieces that have no board and why, including which jobs are named as ahead, that a board is suggested when one would do, and which.
 - The reason that's given for refusing a cut, whom a cut is said to wait for, the counts in the list of jobs, who is at the saw, the history, and all that the page shows.
 - That a foreman's warning names the right joiners and boards, that it's given for a count that allows some cuts at the saw but not all, and that no other change asks.
-- That renaming and inviting refuse just the names that are taken. The function that they both call is proved never to give someone a name that matches another's, unless they had it already.
+- That renaming and inviting refuse just the names that are taken. The function that they both call is proved never to give someone a name that matches another's, or has U+202D or U+202E in it, unless they had it already.
 - Who can sign in and read, and who sees email addresses. src/access.tests tries the routes as a joiner and as someone who has left.
 - That a printed list has every row, and headings on each sheet. test/in_chromium.py reads them back from PDFs. No other browser has been tried.
 - That no name reorders the words and numbers around it.
