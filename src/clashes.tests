@@ -1,4 +1,5 @@
 // The saw screen warns a joiner whose cut could be refused if the others confirm theirs first.
+import calls { Edit }
 import test_tabs { BrowserTab, css }
 import server/scenarios { TestClient, becomes_true }
 import ./account { joined, signed_in }
@@ -88,6 +89,18 @@ test "a joiner's undo that puts two others on one board warns both, in full on a
       expect not tab.overflows_horizontally(css("html"))
       expect not tab.overflows_horizontally(css(".alert"))
     }
+  })
+}
+
+test "the longest name doesn't push the warning off a phone" with test_tabs {
+  play(() => {
+    (foreman, ann) = (signed_in("admin"), joined("Ann"))
+    _ = foreman.send(Server.account.rename(Edit.of("Foreman", "W".repeat(100))))
+    _ = list_boards(foreman, "4000")
+    _ = share_board(foreman, [copy ann, copy foreman], 500)
+    tab = ann.open_tab("/saw")
+    tab.resize(390, 800)
+    expect not tab.overflows_horizontally(css(".alert"))
   })
 }
 

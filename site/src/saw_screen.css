@@ -5,6 +5,7 @@
 .steps b { flex: none; min-width: 5.5ch; font-size: 1.6rem; font-variant-numeric: tabular-nums }
 .steps label:has(:checked) > :not(input) { color: var(--muted-foreground); text-decoration: line-through }
 
+.alert { overflow-wrap: anywhere }
 .afterward { font-size: 1.1rem }
 .void { opacity: 0.5 }
 .decision > button { min-height: 3rem; padding-inline: 1.5rem; font-size: 1.05rem }
