@@ -16,7 +16,7 @@ import ./plans
 with scenarios
 
 // Writes each stock's choices as "2x2400 1x4800*", where the star is the mark.
-fn offers(client: TestClient) -> List<Text> {
+pub fn offers(client: TestClient) -> List<Text> {
   client.send(Server.buying.list()).map(purchase => {
     choices = purchase.choices else panic("there's too much to work out")
     choices.map(it => "{it.count}x{it.length}{if it.is_best { "*" } else { "" }}").join(" ")

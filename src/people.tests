@@ -61,6 +61,30 @@ test "a foreman can disable another, even the first, but not themselves" with sc
   })
 }
 
+test "a foreman's invitations stay open when they leave, until they're deleted"
+    with scenarios, test_tabs {
+  play(() => {
+    (foreman, (ann, ann_id), since) = (signed_in("admin"), invited("ann", :foreman), checkpoint())
+    for name in ["raj", "bob"] {
+      ann.send(Server.people.invite(name, "{name}@example.com", :joiner))
+    }
+
+    (rajs_link, bobs_link) = (mailed_code("raj", since), mailed_code("bob", since))
+    foreman.send(Server.people.set_disabled(ann_id, true))
+    tab = foreman.open_tab("/people")
+    expect tab.texts(css("li small")).filter(line => line.ends_with(", invited")).sorted()
+      == ["bob@example.com · joiner, invited", "raj@example.com · joiner, invited"]
+    tab.click("Delete bob@example.com")
+
+    anonymous().send(Server.reset.set_password(rajs_link, "a-password"))
+    expect signed_in("raj").send(Server.account.me()).name == "raj"
+    expect anonymous().send(Server.reset.set_password(bobs_link, "a-password")) fails _
+    expect anonymous()
+        .send(Server.account.join("bob", "bob@example.com", "a-password", none)) fails e
+      and e.message == "You need an invitation to join."
+  })
+}
+
 // ## Names
 
 fn renaming(client: TestClient, name: UserName) -> ExportCall<UserName> {
@@ -102,6 +126,19 @@ test "nobody is given a name that would read as someone else's" with scenarios {
 
     name: UserName = each("\u{410}nn", "محمد")  // The first has a Cyrillic A.
     expect tom.send(renaming(tom, name)) == name
+  })
+}
+
+test "a name that can't be seen is accepted once, and one that's a space isn't"
+    with scenarios, test_tabs {
+  play(() => {
+    (tom, ann) = (joined("tom"), joined("ann"))
+    expect tom.send(renaming(tom, "\u{2800}")) == "\u{2800}"
+    expect ann.send(renaming(ann, "\u{1}")) fails e and e.message == taken
+    tab = ann.open_tab("/account")
+    tab.type("Your name", " ")
+    tab.click("Change name")
+    expect tab.is_visible("Enter a name of up to 100 characters.")
   })
 }
 

@@ -92,6 +92,18 @@ test "a piece that has no board is listed with what's in its way" {
   })
 }
 
+test "a seat takes a shorter free board, and stays there when the reserved one is released" {
+  play(() => {
+    foreman = signed_in("admin")
+    _ = (list_boards(foreman, "3600"), list_boards(foreman, "4200", is_reserved: true))
+    job = job_of(foreman, [seats(3500), rails(3000)], "Nave")
+    expect plan_in_words(foreman, job) == ["B1: 3500+3, scrap 97"]
+    expect obstacles(foreman, job) == [release_of(2, 1)]
+    reserve(foreman, 2, false)
+    expect plan_in_words(foreman, job) == ["B1: 3500+3, scrap 97", "B2: 3000+3, keep 1197"]
+  })
+}
+
 test "a reserved board isn't suggested for a piece if the seat on it at the saw leaves no room" {
   play(() => {
     foreman = signed_in("admin")
