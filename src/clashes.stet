@@ -17,7 +17,7 @@ pub data Overlap { piece: Text, joiners: List<Text> }
 pub data Clashes { board_sharers: List<Text> = [], overlap: Overlap? = none }
 
 pub fn find(db: State, joiner_id: Str, cut: Cut) -> Clashes {
-  proved require tickets.can_be_made(db, cut)
+  proved require tickets.is_confirmable(db, cut)
   claim (result == Clashes {}) == is_clear_to_saw(db, joiner_id, cut)
   claim result.board_sharers.is_empty() != has_other_cut(db, joiner_id, cut.board)
 
@@ -37,7 +37,7 @@ fn rivals_of(db: State, joiner_id: Str) -> List<(Text, Ticket)> {
   claim result == db.tickets.entries().filter(((id, it)) => is_rival(db, joiner_id, id, it.cut))
 
   held = db.tickets.all().to_list()
-  others = held.filter(((id, it)) => id != joiner_id and tickets.holds_in_time(db, it.cut))
+  others = held.filter(((id, it)) => id != joiner_id and tickets.could_be_confirmable(db, it.cut))
   var rivals = List<(Text, Ticket)>()
   for done, (holder, ticket) in held {
     invariant rivals == held[..done].filter(((id, it)) => is_rival(db, joiner_id, id, it.cut))
@@ -53,10 +53,10 @@ fn rivals_of(db: State, joiner_id: Str) -> List<(Text, Ticket)> {
 // A refused cut could, if it's of a leftover that was undone and that the others will leave again.
 fn could_go_first(db: State, joiner_id: Str, cut: Cut, others: [(Text, Ticket)]) -> Bool {
   proved require others == db.tickets.entries()
-    .filter(((id, it)) => id != joiner_id and tickets.can_be_made_in_time(db, it.cut))
-  claim result == (tickets.can_be_made(db, cut) or may_be_allowed_again(db, joiner_id, cut))
+    .filter(((id, it)) => id != joiner_id and tickets.is_confirmable_in_time(db, it.cut))
+  claim result == (tickets.is_confirmable(db, cut) or may_be_allowed_again(db, joiner_id, cut))
 
-  if not tickets.holds_in_time(db, cut) { return false }
+  if not tickets.could_be_confirmable(db, cut) { return false }
   if not planning.waits(db, cut) { return true }
   others.any(((_, first)) => first.cut.board == cut.board and not planning.waits(db, first.cut))
     and others.any(((_, ahead)) => leaves_board_for(ahead.cut, cut))
@@ -78,10 +78,10 @@ fn names_of(db: State, held: [(Text, Ticket)]) -> List<Text> {
 
 // ## What the claims mean
 
-// The cut can be made, nobody else could cut its board, and the job needs its pieces on top of all
-// that could be confirmed first.
+// The cut is confirmable, nobody else could cut its board, and the job needs its pieces on top of
+// all that could be confirmed first.
 pub spec fn is_clear_to_saw(db: State, joiner_id: Str, cut: Cut) -> Bool {
-  tickets.can_be_made(db, cut)
+  tickets.is_confirmable(db, cut)
     and not has_other_cut(db, joiner_id, cut.board)
     and every piece in cut.pieces {
       db.parts.row(piece.part_id) is some(part)
@@ -97,21 +97,22 @@ spec fn has_other_cut(db: State, joiner_id: Str, board: Int) -> Bool {
     other != joiner_id
       and db.tickets.row(other) is some(theirs)
       and theirs.cut.board == board
-      and tickets.can_be_made(db, theirs.cut)
+      and tickets.is_confirmable(db, theirs.cut)
   }
 }
 
 spec fn is_rival(db: State, joiner_id: Str, holder: Str, cut: Cut) -> Bool {
-  holder != joiner_id and (tickets.can_be_made(db, cut) or may_be_allowed_again(db, joiner_id, cut))
+  holder != joiner_id
+    and (tickets.is_confirmable(db, cut) or may_be_allowed_again(db, joiner_id, cut))
 }
 
 spec fn may_be_allowed_again(db: State, joiner_id: Str, cut: Cut) -> Bool {
-  tickets.can_be_made_in_time(db, cut)
+  tickets.is_confirmable_in_time(db, cut)
     and has_other_cut(db, joiner_id, cut.board)
     and any other: Text {
       other != joiner_id
         and db.tickets.row(other) is some(ahead)
-        and tickets.can_be_made_in_time(db, ahead.cut)
+        and tickets.is_confirmable_in_time(db, ahead.cut)
         and leaves_board_for(ahead.cut, cut)
     }
 }

@@ -25,7 +25,7 @@ pub proof fn stays_clear(
   }
 
   prove cut.board != made.cut.board
-  prove tickets.can_be_made(after, cut)
+  prove tickets.is_confirmable(after, cut)
   frees_no_other_board(before, after, sawyer, made, joiner_id, cut.board)
 }
 
@@ -76,7 +76,9 @@ proof fn makes_no_rival(
   claim if is_rival(after, joiner_id, holder, cut) { is_rival(before, joiner_id, holder, cut) }
 
   prove every other: Cut {
-    if tickets.can_be_made_in_time(after, other) { tickets.can_be_made_in_time(before, other) }
+    if tickets.is_confirmable_in_time(after, other) {
+      tickets.is_confirmable_in_time(before, other)
+    }
   }
 
   frees_no_other_board(before, after, sawyer, made, joiner_id, cut.board)
@@ -96,7 +98,7 @@ proof fn frees_no_other_board(
 
 spec fn is_confirmed(before: State, after: State, sawyer: Text, made: Ticket) -> Bool {
   before.tickets.row(sawyer) == made
-    and tickets.can_be_made(before, made.cut)
+    and tickets.is_confirmable(before, made.cut)
     and pieces.is_recorded(before, after, made.cut)
     and after.tickets.row(sawyer) is none
     and after.tickets.differs_only_at(before.tickets, sawyer)

@@ -142,7 +142,7 @@ fn joiner_objection(before: State, after: State, tx: Tx, sawn: [(Text, Piece)]) 
   }
 
   claim if succeeds and result is none {
-    interruptions.still_stand(before.tickets.entries(), before, after)
+    interruptions.stay_confirmable(before.tickets.entries(), before, after)
   }
 
   for (_, piece) in sawn {

@@ -21,13 +21,13 @@ pub fn check(before: State, after: State, accepted: Text?) {
 }
 
 fn warning(before: State, after: State) -> Text? {
-  claim if result is none { still_stand(before.tickets.entries(), before, after) }
+  claim if result is none { stay_confirmable(before.tickets.entries(), before, after) }
 
-  still_at_saw = tickets.standing(after).values().flat_map(ticket => ticket.cut.pieces)
+  still_at_saw = tickets.confirmable(after).values().flat_map(ticket => ticket.cut.pieces)
   var sentences = List<Text>()
   held = before.tickets.all().to_list()
   for done, (joiner_id, ticket) in held {
-    invariant if sentences.is_empty() { still_stand(held[..done], before, after) }
+    invariant if sentences.is_empty() { stay_confirmable(held[..done], before, after) }
 
     if tickets.objection(before, ticket.cut) is not none { continue }
     who = who_has(before, joiner_id, ticket)
@@ -43,7 +43,7 @@ fn warning(before: State, after: State) -> Text? {
 
 // Says whose cuts the change would get refused, or returns none if it would stop nobody.
 pub fn objection(before: State, after: State) -> Text? {
-  claim (result is none) == still_stand(before.tickets.entries(), before, after)
+  claim (result is none) == stay_confirmable(before.tickets.entries(), before, after)
 
   stopped = before.tickets.all().to_list().filter(((_, ticket)) => {
     tickets.objection(before, ticket.cut) is none
@@ -70,14 +70,14 @@ fn is_made_surplus(before: State, after: State, piece: CutPiece, at_saw: [CutPie
 
 // ## What the claims mean
 
-// Each of these cuts that could be confirmed still can be.
-pub spec fn still_stand(held: [(Text, Ticket)], before: State, after: State) -> Bool {
+// Each of these tickets that was confirmable still is.
+pub spec fn stay_confirmable(held: [(Text, Ticket)], before: State, after: State) -> Bool {
   every (_, ticket) in held {
-    if tickets.can_be_made(before, ticket.cut) { tickets.can_be_made(after, ticket.cut) }
+    if tickets.is_confirmable(before, ticket.cut) { tickets.is_confirmable(after, ticket.cut) }
   }
 }
 
 pub spec fn is_made_knowingly(before: State, after: State, accepted: Text?) -> Bool {
-  still_stand(before.tickets.entries(), before, after)
+  stay_confirmable(before.tickets.entries(), before, after)
     or (accepted is not none and accepted == warning(before, after))
 }

@@ -6,7 +6,7 @@ import ./state { Board, Part, Piece, State, Ticket }
 import ./tickets
 
 pub fn record_cut(edit db: State, edit tx: Tx, ticket: Ticket) {
-  proved require tickets.can_be_made(db, ticket.cut)
+  proved require tickets.is_confirmable(db, ticket.cut)
   claim is_recorded(old db, db, ticket.cut)
 
   for done, piece in ticket.cut.pieces {
@@ -28,7 +28,7 @@ pub fn record_cut(edit db: State, edit tx: Tx, ticket: Ticket) {
     saw_off(edit db, edit tx, ticket, piece)
   }
 
-  board = db.boards.get(ticket.cut.board) else panic("a ticket that holds has a board")
+  board = db.boards.get(ticket.cut.board) else panic("a confirmable ticket has a board")
   if not ticket.cut.keeps_leftover {
     db.boards.put(ticket.cut.board, Board { ..board, is_on_rack: false })
   }
@@ -43,8 +43,8 @@ fn saw_off(edit db: State, edit tx: Tx, ticket: Ticket, planned: CutPiece) {
 
   CutPiece { part_id, length, kerf, .. } = planned
   number = ticket.cut.board
-  board = db.boards.get(number) else panic("a ticket that holds has a board")
-  part = db.parts.get(part_id) else panic("a ticket that holds has its parts")
+  board = db.boards.get(number) else panic("a confirmable ticket has a board")
+  part = db.parts.get(part_id) else panic("a confirmable ticket has its parts")
   id = tx.new_id()
   db.pieces.insert(id, Piece {
     board: number,

@@ -26,7 +26,7 @@ pub fn all_layouts(db: State) -> List<Layout> {
   // board is that long, and no timber is counted on twice.
   claim every layout in result { has_each_piece_once(layout, db) }
   claim every layout in result {
-    every cut in layout.cuts { tickets.can_be_made_in_time(db, cut) }
+    every cut in layout.cuts { tickets.is_confirmable_in_time(db, cut) }
   }
 
   claim shares_no_timber(result, db)
@@ -57,7 +57,7 @@ pub fn layout_of(db: State, job: Int) -> Layout {
 
   // It counts on no timber that a cut at the saw will use.
   claim every cut in result.cuts {
-    every sawn in standing_cuts(db.tickets.entries(), db) { spares(cut, sawn) }
+    every sawn in confirmable_cuts(db.tickets.entries(), db) { spares(cut, sawn) }
   }
 
   layout_in(all_layouts(db), job)
@@ -102,7 +102,7 @@ fn jobs_in_turn(db: State) -> List<Int> {
 
 // The job's pieces that are at the saw are left out, so that two joiners don't cut the same ones.
 fn layout_after(db: State, job: Int, all_at_saw: [Cut], earlier: [Layout]) -> Layout {
-  proved require all_at_saw == standing_cuts(db.tickets.entries(), db)
+  proved require all_at_saw == confirmable_cuts(db.tickets.entries(), db)
   claim result.job == job and is_layout_of(result, db, earlier)
   claim has_each_piece_once(result, db)
   claim if db.jobs.row(job)?.is_closed == false { uses_what_is_left(result, db, earlier) }
@@ -174,15 +174,15 @@ fn has_too_many(db: State, part_id: Str, at_saw: [Cut]) -> Bool {
 
 // The cuts that joiners have at the saw and could still confirm.
 pub fn cuts_at_saw(db: State) -> List<Cut> {
-  claim result == standing_cuts(db.tickets.entries(), db)
+  claim result == confirmable_cuts(db.tickets.entries(), db)
   claim every cut in result {
-    tickets.can_be_made(db, cut) and cut.leftover < cut.board_length
+    tickets.is_confirmable(db, cut) and cut.leftover < cut.board_length
   }
 
   held = db.tickets.all().to_list()
   var cuts = List<Cut>()
   for done, (_, ticket) in held {
-    invariant cuts == standing_cuts(held[..done], db)
+    invariant cuts == confirmable_cuts(held[..done], db)
 
     if tickets.objection(db, ticket.cut) is none { cuts.push(ticket.cut) }
   }

@@ -75,18 +75,18 @@ export query of_job(user: User, db: State, job: Int) -> Plan {
   layouts = planning.all_layouts(db)
   turn = layouts.find_where(it => it.job == job) else return Plan {}
   layout = layouts[turn]
-  standing = tickets.standing(db)
-  waits = waits_by_board(db, standing, layouts[..turn])
+  confirmable = tickets.confirmable(db)
+  waits = waits_by_board(db, confirmable, layouts[..turn])
   Plan {
     cuts: layout.cuts.map(cut => planned(db, cut, waits)),
-    at_saw: at_saw(db, user, job, standing),
+    at_saw: at_saw(db, user, job, confirmable),
     shortages: shortages(db, layouts, turn),
   }
 }
 
-fn at_saw(db: State, user: User, job: Int, standing: Map<Text, Ticket>) -> List<AtSaw> {
+fn at_saw(db: State, user: User, job: Int, confirmable: Map<Text, Ticket>) -> List<AtSaw> {
   var found = List<AtSaw>()
-  for joiner_id, ticket in standing {
+  for joiner_id, ticket in confirmable {
     if ticket.cut.job != job { continue }
     found.push(AtSaw {
       ticket_id: ticket.id,
@@ -102,9 +102,9 @@ fn at_saw(db: State, user: User, job: Int, standing: Map<Text, Ticket>) -> List<
   found
 }
 
-fn waits_by_board(db: State, standing: Map<Text, Ticket>, earlier: [Layout]) -> Map<Int, Wait> {
+fn waits_by_board(db: State, confirmable: Map<Text, Ticket>, earlier: [Layout]) -> Map<Int, Wait> {
   var waits = Map<Int, Wait>()
-  for joiner_id, ticket in standing {
+  for joiner_id, ticket in confirmable {
     waits[ticket.cut.board] = :for_joiner(account.name_of(db, joiner_id))
   }
 

@@ -60,7 +60,7 @@ export mutation take_board(
 ) -> Question? {
   // The ticket is the very cut that the joiner was shown, and the board is still that long.
   claim if succeeds and result is none { db.tickets.row(tx.user_id)?.cut == seen.value }
-  claim if succeeds { tickets.can_be_made(old db, seen.value) }
+  claim if succeeds { tickets.is_confirmable(old db, seen.value) }
 
   // No job is left with more pieces that have no board, unless the joiner accepted that very cost.
   claim if succeeds { costs.is_taken_knowingly(old db, db, accepted) }
@@ -113,11 +113,12 @@ export mutation take_board(
 // The cut needn't be in the plan any more. If a better board has turned up since it was taken, the
 // wood may be sawn already.
 export mutation confirm(edit db: State, edit tx: Tx, ticket_id: Text) {
-  // It's refused unless it names the joiner's ticket and that still holds, and for no other reason.
+  // It's refused unless it names the joiner's ticket and that's confirmable, and for no other
+  // reason.
   claim succeeds
     == ((old db).tickets.row((old tx).user_id) is some(held)
       and held.id == ticket_id
-      and tickets.can_be_made(old db, held.cut))
+      and tickets.is_confirmable(old db, held.cut))
 
   // It does shorten the board, and the rules in rules.stet then require all of the ticket's pieces.
   claim if succeeds and (old db).tickets.row((old tx).user_id) is some(held) {

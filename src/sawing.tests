@@ -103,7 +103,7 @@ test "a foreman can put back a joiner's board, and another joiner can't" {
   })
 }
 
-test "a ticket that no longer holds gives its pieces back to the plan" {
+test "a ticket that's no longer confirmable gives its pieces back to the plan" {
   play(() => {
     (foreman, tom) = (signed_in("admin"), joined("tom"))
     _ = list_boards(foreman, "1500, 2000")

@@ -1,15 +1,15 @@
 // A ticket is a cut from a plan that a joiner has taken to the saw. It's saved, so that the marks
-// don't move while they work. Its board or its job can still change, so this file says whether it
-// still holds.
+// don't move while they work. It's *confirmable* while its board and its job still allow it, and
+// otherwise it's refused. Only a confirmable ticket counts as being at the saw.
 import ../share/cuts { Cut, CutPiece }
 import ../share/names { isolated }
 import ../share/timber
 import ./account
 import ./state { Board, State, Ticket }
 
-// Returns why this cut can no longer be made, or none if it can.
+// Returns why this cut would be refused, or none if it's confirmable.
 pub fn objection(db: State, cut: Cut) -> Text? {
-  claim (result is none) == can_be_made(db, cut)
+  claim (result is none) == is_confirmable(db, cut)
 
   // No cut goes ahead on a board that isn't on the rack just as the joiner saw it.
   claim if result is none {
@@ -27,9 +27,9 @@ pub fn objection(db: State, cut: Cut) -> Text? {
   job_objection(db, board, cut)
 }
 
-// Whether nothing stops this cut, unless it's that the board is still too long.
-pub fn holds_in_time(db: State, cut: Cut) -> Bool {
-  claim result == can_be_made_in_time(db, cut)
+// Whether this cut is confirmable, or is refused only because its board is still too long.
+pub fn could_be_confirmable(db: State, cut: Cut) -> Bool {
+  claim result == is_confirmable_in_time(db, cut)
 
   db.boards.get(cut.board) is some(board)
     and board.is_on_rack
@@ -88,8 +88,8 @@ fn piece_objection(db: State, board: Board, cut: Cut, piece: CutPiece) -> Text? 
   none
 }
 
-// The tickets that could still be confirmed, by joiner.
-pub fn standing(db: State) -> Map<Text, Ticket> {
+// The confirmable tickets, by joiner.
+pub fn confirmable(db: State) -> Map<Text, Ticket> {
   var found = Map<Text, Ticket>()
   for row in db.tickets.all() {
     if objection(db, row.value().cut) is none { found[row.key()] = row.value() }
@@ -101,14 +101,14 @@ pub fn standing(db: State) -> Map<Text, Ticket> {
 // ## What the claims mean
 
 // The board is on the rack as the cut shows it, and an open job needs all of the pieces.
-pub spec fn can_be_made(db: State, cut: Cut) -> Bool {
+pub spec fn is_confirmable(db: State, cut: Cut) -> Bool {
   db.boards.row(cut.board) is some(board)
     and board.remainder == cut.board_length
     and suits_board(db, board, cut)
 }
 
-// The cut can be made now, or could be if its board were shortened to the length that it shows.
-pub spec fn can_be_made_in_time(db: State, cut: Cut) -> Bool {
+// The cut is confirmable, or would be if its board were shortened to the length that it shows.
+pub spec fn is_confirmable_in_time(db: State, cut: Cut) -> Bool {
   db.boards.row(cut.board) is some(board)
     and board.remainder >= cut.board_length
     and suits_board(db, board, cut)
