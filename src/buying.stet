@@ -7,6 +7,7 @@ import ./jobs { JobHeading }
 import ./planner { Need, Supply }
 import ./planning { Layout }
 import ./state { State }
+import ./tickets
 
 // `count` pieces of one part have no board.
 pub data ShortPart {
@@ -34,7 +35,7 @@ export query list(_: User, db: State) -> List<Purchase> { purchases(db, max_work
 fn purchases(db: State, most_work: Int) -> List<Purchase> {
   layouts = planning.all_layouts(db)
   unplaced = layouts.flat_map(it => it.unplaced)
-  left_by_saw = planning.lengths_left(planning.cuts_at_saw(db), [])
+  left_by_saw = planning.lengths_left(tickets.cuts_at_saw(db), [])
   racks = planning.supplies_for(db, unplaced, left_by_saw).group_by(it => it.stock)
   needs = needs_by_stock(db, layouts)
   longest_sold = db.lengths_sold.max() else panic("there's always a length sold")

@@ -6,7 +6,6 @@ part clashes_lemmas
 import ../share/cuts { Cut }
 import ./account
 import ./pieces
-import ./planning
 import ./state { State, Ticket }
 import ./tickets
 
@@ -22,9 +21,9 @@ pub fn find(db: State, joiner_id: Str, cut: Cut) -> Clashes {
   claim result.board_sharers.is_empty() != has_other_cut(db, joiner_id, cut.board)
 
   rivals = rivals_of(db, joiner_id)
-  sharers = rivals.filter(((_, it)) => it.cut.board == cut.board and not planning.waits(db, it.cut))
+  sharers = rivals.filter(((_, it)) => is_confirmable_cut_of(db, cut.board, it.cut))
   prove every piece in cut.pieces {
-    planning.count_in(rivals.map(((_, it)) => it.cut) + [cut], piece.part_id)
+    count_in(rivals.map(((_, it)) => it.cut) + [cut], piece.part_id)
       == count_ahead(db, joiner_id, piece.part_id) + count_of(cut, piece.part_id)
   }
 
@@ -56,10 +55,14 @@ fn could_go_first(db: State, joiner_id: Str, cut: Cut, others: [(Text, Ticket)])
     .filter(((id, it)) => id != joiner_id and tickets.is_confirmable_in_time(db, it.cut))
   claim result == (tickets.is_confirmable(db, cut) or may_be_allowed_again(db, joiner_id, cut))
 
-  if not tickets.could_be_confirmable(db, cut) { return false }
-  if not planning.waits(db, cut) { return true }
-  others.any(((_, first)) => first.cut.board == cut.board and not planning.waits(db, first.cut))
+  if tickets.objection(db, cut) is none { return true }
+  tickets.could_be_confirmable(db, cut)
+    and others.any(((_, first)) => is_confirmable_cut_of(db, cut.board, first.cut))
     and others.any(((_, ahead)) => leaves_board_for(ahead.cut, cut))
+}
+
+fn is_confirmable_cut_of(db: State, board: Int, cut: Cut) -> Bool {
+  cut.board == board and tickets.objection(db, cut) is none
 }
 
 fn leaves_board_for(ahead: Cut, cut: Cut) -> Bool {
@@ -67,13 +70,30 @@ fn leaves_board_for(ahead: Cut, cut: Cut) -> Bool {
 }
 
 fn overlap_with(db: State, cut: Cut, rivals: [(Text, Ticket)]) -> Overlap? {
-  piece = try planning.overdrawn_piece(db, cut, rivals.map(((_, it)) => it.cut) + [cut])
+  at_saw = rivals.map(((_, it)) => it.cut) + [cut]
+  piece = try cut.pieces.first_where(it => has_too_many(db, it.part_id, at_saw))
   holders = rivals.filter(((_, it)) => it.cut.pieces.any(other => other.part_id == piece.part_id))
   Overlap { piece: piece.name, joiners: names_of(db, holders) }
 }
 
 fn names_of(db: State, held: [(Text, Ticket)]) -> List<Text> {
   held.map(((id, _)) => account.name_of(db, id))
+}
+
+// Whether one of the confirmable cuts, `at_saw`, clashes with another as things are now. That's all
+// that a plan needs, since it only counts on those. `find` tells a joiner to saw, so it also has to
+// count a refused cut that the others could allow again before this one is confirmed.
+pub fn is_contested(db: State, cut: Cut, at_saw: [Cut]) -> Bool {
+  at_saw.count(other => other.board == cut.board) > 1
+    or cut.pieces.any(piece => has_too_many(db, piece.part_id, at_saw))
+}
+
+// Whether these cuts have more of a part between them than its job still needs.
+pub fn has_too_many(db: State, part_id: Str, at_saw: [Cut]) -> Bool {
+  claim result == is_overdrawn(db, part_id, at_saw)
+
+  taken = at_saw.sum(held => held.pieces.count(other => other.part_id == part_id))
+  db.parts.get(part_id) is some(part) and taken > part.quantity - part.cut_count
 }
 
 // ## What the claims mean
@@ -117,8 +137,14 @@ spec fn may_be_allowed_again(db: State, joiner_id: Str, cut: Cut) -> Bool {
     }
 }
 
-// Both of these count the pieces of the part that has this id.
+spec fn is_overdrawn(db: State, id: Str, at_saw: [Cut]) -> Bool {
+  db.parts.row(id) is some(part) and part.cut_count + count_in(at_saw, id) > part.quantity
+}
+
+// Each of these counts the pieces of the part that has this id.
 spec fn count_of(cut: Cut, id: Str) -> Int { cut.pieces.count(piece => piece.part_id == id) }
+
+spec fn count_in(cuts: [Cut], id: Str) -> Int { cuts.sum(cut => count_of(cut, id)) }
 
 spec fn count_ahead(db: State, joiner_id: Str, id: Str) -> Int {
   db.tickets.entries().sum(((holder, it)) => {

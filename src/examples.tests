@@ -6,7 +6,7 @@ import ./buying { offers }
 import ./main { play }
 import ./parts { Order, job_of, rails, seats }
 import ./people { invited }
-import ./plans { NamedJob, obstacles, plan_in_words, release_of }
+import ./plans { NamedJob, plan_in_words }
 import ./rack { list_boards, type_stock }
 import ./sawing { cut_board, take_to_saw }
 import ./turns { lacking, waits_in }

@@ -141,9 +141,7 @@ fn joiner_objection(before: State, after: State, tx: Tx, sawn: [(Text, Piece)]) 
     }
   }
 
-  claim if succeeds and result is none {
-    interruptions.stay_confirmable(before.tickets.entries(), before, after)
-  }
+  claim if succeeds and result is none { interruptions.stay_confirmable(before, after) }
 
   for (_, piece) in sawn {
     if access.undo_objection(before, tx.user_id, tx.now, piece) is some(reason) { return reason }

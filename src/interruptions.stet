@@ -2,11 +2,12 @@
 // Each mutation that edits or removes a job's, a part's or a board's row ends with `check`. A
 // joiner's undo may not stop one at all, so that asks for an `objection` instead.
 import calls
-import ../share/cuts { CutPiece }
+import ../share/cuts { Cut, CutPiece }
 import ../share/names { isolated }
 import ../share/timber
 import ./account
-import ./state { State, Ticket }
+import ./clashes
+import ./state { State }
 import ./tickets
 
 // Refuses the change from `before` to `after` with a warning of whom it would stop. To go on, the
@@ -21,63 +22,61 @@ pub fn check(before: State, after: State, accepted: Text?) {
 }
 
 fn warning(before: State, after: State) -> Text? {
-  claim if result is none { stay_confirmable(before.tickets.entries(), before, after) }
+  claim if result is none { stay_confirmable(before, after) }
 
-  still_at_saw = tickets.confirmable(after).values().flat_map(ticket => ticket.cut.pieces)
-  var sentences = List<Text>()
-  held = before.tickets.all().to_list()
-  for done, (joiner_id, ticket) in held {
-    invariant if sentences.is_empty() { stay_confirmable(held[..done], before, after) }
-
-    if tickets.objection(before, ticket.cut) is not none { continue }
-    who = who_has(before, joiner_id, ticket)
-    if tickets.objection(after, ticket.cut) is not none {
-      sentences.push("{who}, and won't be able to confirm that cut.")
-    } else if ticket.cut.pieces.any(piece => is_made_surplus(before, after, piece, still_at_saw)) {
-      sentences.push("{who}, and may not be able to confirm that cut, since fewer will be needed.")
-    }
-  }
+  sentences = find(before, after).map(it => if it.is_certain {
+    "{it.who_has}, and won't be able to confirm that cut."
+  } else {
+    "{it.who_has}, and may not be able to confirm that cut, since fewer will be needed."
+  })
 
   if sentences.is_empty() { none } else { sentences.join(" ") }
 }
 
 // Says whose cuts the change would get refused, or returns none if it would stop nobody.
 pub fn objection(before: State, after: State) -> Text? {
-  claim (result is none) == stay_confirmable(before.tickets.entries(), before, after)
+  claim (result is none) == stay_confirmable(before, after)
 
-  stopped = before.tickets.all().to_list().filter(((_, ticket)) => {
-    tickets.objection(before, ticket.cut) is none
-      and tickets.objection(after, ticket.cut) is not none
-  })
-
+  stopped = find(before, after).filter(it => it.is_certain)
   if stopped.is_empty() { return none }
-  stopped
-    .map(((id, ticket)) => "{who_has(before, id, ticket)}, and this would stop that cut.")
-    .join(" ")
+  stopped.map(it => "{it.who_has}, and this would stop that cut.").join(" ")
 }
 
-fn who_has(db: State, joiner_id: Str, ticket: Ticket) -> Text {
-  "{isolated(account.name_of(db, joiner_id))} has {timber.mark(ticket.cut.board)} at the saw"
+// A confirmable cut that a change would stop. That isn't certain if a lowered count allows each of
+// several cuts but not all, since only the last to confirm is refused.
+data Interruption { who_has: Text, is_certain: Bool }
+
+fn find(before: State, after: State) -> List<Interruption> {
+  claim result.any(it => it.is_certain) != stay_confirmable(before, after)
+
+  at_saw = tickets.cuts_at_saw(after)
+  tickets.confirmable(before).filter_map(((joiner_id, ticket)) => {
+    is_certain = tickets.objection(after, ticket.cut) is not none
+    if not is_certain
+        and not ticket.cut.pieces.any(it => is_made_surplus(before, after, it, at_saw)) {
+      return none
+    }
+
+    joiner = isolated(account.name_of(before, joiner_id))
+    Interruption { who_has: "{joiner} has {timber.mark(ticket.cut.board)} at the saw", is_certain }
+  })
 }
 
-// A lowered count may allow each of several cuts but not all, so the last to confirm is refused.
-fn is_made_surplus(before: State, after: State, piece: CutPiece, at_saw: [CutPiece]) -> Bool {
+fn is_made_surplus(before: State, after: State, piece: CutPiece, at_saw: [Cut]) -> Bool {
   id = piece.part_id
   (some(was), some(now)) = (before.parts.get(id), after.parts.get(id)) else return false
-  now.quantity < was.quantity
-    and at_saw.count(other => other.part_id == id) > now.quantity - now.cut_count
+  now.quantity < was.quantity and clashes.has_too_many(after, id, at_saw)
 }
 
 // ## What the claims mean
 
-// Each of these tickets that was confirmable still is.
-pub spec fn stay_confirmable(held: [(Text, Ticket)], before: State, after: State) -> Bool {
-  every (_, ticket) in held {
+// Each ticket that was confirmable still is.
+pub spec fn stay_confirmable(before: State, after: State) -> Bool {
+  every (_, ticket) in before.tickets.entries() {
     if tickets.is_confirmable(before, ticket.cut) { tickets.is_confirmable(after, ticket.cut) }
   }
 }
 
 pub spec fn is_made_knowingly(before: State, after: State, accepted: Text?) -> Bool {
-  stay_confirmable(before.tickets.entries(), before, after)
-    or (accepted is not none and accepted == warning(before, after))
+  stay_confirmable(before, after) or (accepted is not none and accepted == warning(before, after))
 }

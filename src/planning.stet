@@ -6,7 +6,7 @@ part planning_lemmas
 import time
 import ../share/cuts { Cut, CutPiece }
 import ./planner { Need, Placement, Supply }
-import ./state { Part, Saw, State, Ticket }
+import ./state { Part, Saw, State }
 import ./tickets
 
 // `cuts` has the board with the longest piece first. `unplaced` has the pieces that no board fits.
@@ -31,7 +31,7 @@ pub fn all_layouts(db: State) -> List<Layout> {
 
   claim shares_no_timber(result, db)
 
-  at_saw = cuts_at_saw(db)
+  at_saw = tickets.cuts_at_saw(db)
   var layouts = List<Layout>()
   jobs = jobs_in_turn(db)
   for done, job in jobs {
@@ -57,7 +57,7 @@ pub fn layout_of(db: State, job: Int) -> Layout {
 
   // It counts on no timber that a cut at the saw will use.
   claim every cut in result.cuts {
-    every sawn in confirmable_cuts(db.tickets.entries(), db) { spares(cut, sawn) }
+    every sawn in tickets.confirmable_cuts(db) { spares(cut, sawn) }
   }
 
   layout_in(all_layouts(db), job)
@@ -102,7 +102,7 @@ fn jobs_in_turn(db: State) -> List<Int> {
 
 // The job's pieces that are at the saw are left out, so that two joiners don't cut the same ones.
 fn layout_after(db: State, job: Int, all_at_saw: [Cut], earlier: [Layout]) -> Layout {
-  proved require all_at_saw == confirmable_cuts(db.tickets.entries(), db)
+  proved require all_at_saw == tickets.confirmable_cuts(db)
   claim result.job == job and is_layout_of(result, db, earlier)
   claim has_each_piece_once(result, db)
   claim if db.jobs.row(job)?.is_closed == false { uses_what_is_left(result, db, earlier) }
@@ -158,36 +158,6 @@ fn kept(cut: Cut) -> Size {
 // Whether a planned cut is from a leftover that isn't on the rack yet.
 pub fn waits(db: State, cut: Cut) -> Bool {
   db.boards.get(cut.board)?.remainder != cut.board_length
-}
-
-// Finds a piece of this cut of which `at_saw`, which includes it, has more than the job needs.
-pub fn overdrawn_piece(db: State, cut: Cut, at_saw: [Cut]) -> CutPiece? {
-  cut.pieces.first_where(piece => has_too_many(db, piece.part_id, at_saw))
-}
-
-fn has_too_many(db: State, part_id: Str, at_saw: [Cut]) -> Bool {
-  claim result == is_overdrawn(db, part_id, at_saw)
-
-  taken = at_saw.sum(held => held.pieces.count(other => other.part_id == part_id))
-  db.parts.get(part_id) is some(part) and taken > part.quantity - part.cut_count
-}
-
-// The cuts that joiners have at the saw and could still confirm.
-pub fn cuts_at_saw(db: State) -> List<Cut> {
-  claim result == confirmable_cuts(db.tickets.entries(), db)
-  claim every cut in result {
-    tickets.is_confirmable(db, cut) and cut.leftover < cut.board_length
-  }
-
-  held = db.tickets.all().to_list()
-  var cuts = List<Cut>()
-  for done, (_, ticket) in held {
-    invariant cuts == confirmable_cuts(held[..done], db)
-
-    if tickets.objection(db, ticket.cut) is none { cuts.push(ticket.cut) }
-  }
-
-  cuts
 }
 
 pub fn needs_of(db: State, job: Int, at_saw: [CutPiece]) -> List<Need> {

@@ -156,7 +156,7 @@ test "a job's plan is the one that it would have alone, once the cuts ahead had 
   var chance = random.new(seed)
   for _ in 0..20 {
     db = drawn_workshop(edit chance)
-    var ahead = cuts_at_saw(db)
+    var ahead = tickets.cuts_at_saw(db)
     for layout in all_layouts(db) {
       var alone = after_cuts(db, ahead)
       for joiner in alone.tickets.all().keys() { alone.tickets.remove(joiner) }

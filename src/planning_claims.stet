@@ -38,7 +38,7 @@ spec fn is_layout_of(layout: Layout, db: State, earlier: [Layout]) -> Bool {
 }
 
 spec fn length_left(db: State, earlier: [Layout], number: Int) -> Int {
-  at_saw = confirmable_cuts(db.tickets.entries(), db)
+  at_saw = tickets.confirmable_cuts(db)
   left_by(at_saw, earlier, number) else db.boards.row(number)?.remainder else 0
 }
 
@@ -68,7 +68,7 @@ spec fn shares_no_timber(layouts: [Layout], db: State) -> Bool {
   every turn, layout in layouts {
     every at, cut in layout.cuts {
       every i in 0..at { layout.cuts[i].board != cut.board }
-        and every sawn in confirmable_cuts(db.tickets.entries(), db) { spares(cut, sawn) }
+        and every sawn in tickets.confirmable_cuts(db) { spares(cut, sawn) }
         and every i in 0..turn {
           every other in layouts[i].cuts { spares(cut, other) }
         }
@@ -90,22 +90,13 @@ spec fn has_each_piece_once(layout: Layout, db: State) -> Bool {
   }
 }
 
-// The cuts that are on confirmable tickets.
-spec fn confirmable_cuts(held: [(Text, Ticket)], db: State) -> [Cut] {
-  held.map(entry => entry.1.cut).filter(cut => tickets.is_confirmable(db, cut))
-}
-
 spec fn sawn_for(db: State, job: Int) -> [Cut] {
-  confirmable_cuts(db.tickets.entries(), db).filter(cut => cut.job == job)
-}
-
-spec fn is_overdrawn(db: State, id: Str, at_saw: [Cut]) -> Bool {
-  db.parts.row(id) is some(part) and part.cut_count + count_in(at_saw, id) > part.quantity
+  tickets.confirmable_cuts(db).filter(cut => cut.job == job)
 }
 
 // Each of these counts the pieces of the part that has this id.
 spec fn count_of(pieces: [CutPiece], id: Str) -> Int { pieces.count(piece => piece.part_id == id) }
-pub spec fn count_in(cuts: [Cut], id: Str) -> Int { cuts.sum(cut => count_of(cut.pieces, id)) }
+spec fn count_in(cuts: [Cut], id: Str) -> Int { cuts.sum(cut => count_of(cut.pieces, id)) }
 
 spec fn count_in_groups(groups: [List<CutPiece>], id: Str) -> Int {
   groups.sum(pieces => count_of(pieces, id))

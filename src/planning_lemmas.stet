@@ -125,7 +125,7 @@ proof fn left_is_least(db: State, earlier: [Layout], number: Int) {
 
   spec left = length_left(db, earlier, number)
   claim if db.boards.row(number) is some(board) { left <= board.remainder }
-  claim every cut in confirmable_cuts(db.tickets.entries(), db) {
+  claim every cut in tickets.confirmable_cuts(db) {
     if cut.board == number { left <= put_back(cut) }
   }
 
@@ -135,7 +135,7 @@ proof fn left_is_least(db: State, earlier: [Layout], number: Int) {
     }
   }
 
-  at_saw = confirmable_cuts(db.tickets.entries(), db)
+  at_saw = tickets.confirmable_cuts(db)
   if earlier.last() is some(last) {
     before = earlier[..earlier.size - 1]
     prove every turn, layout in before { before[..turn] == earlier[..turn] }
@@ -153,7 +153,7 @@ proof fn turn_spares_those_ahead(db: State, earlier: [Layout], layout: Layout) {
   require take_turns(earlier, db) and uses_what_is_left(layout, db, earlier)
   claim every cut in layout.cuts {
     tickets.is_confirmable_in_time(db, cut)
-      and every sawn in confirmable_cuts(db.tickets.entries(), db) { spares(cut, sawn) }
+      and every sawn in tickets.confirmable_cuts(db) { spares(cut, sawn) }
       and every ahead in earlier {
         every other in ahead.cuts { spares(cut, other) }
       }

@@ -84,9 +84,9 @@ export query of_job(user: User, db: State, job: Int) -> Plan {
   }
 }
 
-fn at_saw(db: State, user: User, job: Int, confirmable: Map<Text, Ticket>) -> List<AtSaw> {
+fn at_saw(db: State, user: User, job: Int, confirmable: [(Text, Ticket)]) -> List<AtSaw> {
   var found = List<AtSaw>()
-  for joiner_id, ticket in confirmable {
+  for (joiner_id, ticket) in confirmable {
     if ticket.cut.job != job { continue }
     found.push(AtSaw {
       ticket_id: ticket.id,
@@ -102,9 +102,9 @@ fn at_saw(db: State, user: User, job: Int, confirmable: Map<Text, Ticket>) -> Li
   found
 }
 
-fn waits_by_board(db: State, confirmable: Map<Text, Ticket>, earlier: [Layout]) -> Map<Int, Wait> {
+fn waits_by_board(db: State, confirmable: [(Text, Ticket)], earlier: [Layout]) -> Map<Int, Wait> {
   var waits = Map<Int, Wait>()
-  for joiner_id, ticket in confirmable {
+  for (joiner_id, ticket) in confirmable {
     waits[ticket.cut.board] = :for_joiner(account.name_of(db, joiner_id))
   }
 

@@ -210,7 +210,7 @@ fn missing(lines: [Shortage], part_id: Str) -> Int {
 
 fn can_all_be_confirmed(db: State) -> Bool {
   var after = copy db, tx = saved_state.fake_tx("tom", Moment.epoch())
-  for _, ticket in tickets.confirmable(db) {
+  for (_, ticket) in tickets.confirmable(db) {
     if tickets.objection(after, ticket.cut) is not none { return false }
     pieces.record_cut(edit after, edit tx, ticket)
   }

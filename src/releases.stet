@@ -1,5 +1,6 @@
 // Which reserved board to suggest for pieces that have no board. Each is judged by a trial.
 import ../share/timber { Stock }
+import ./clashes
 import ./planner { Need }
 import ./planning { Layout }
 import ./state { Board, State }
@@ -15,7 +16,7 @@ pub fn Room.would_take(self, need: Need) -> Bool {
 
 // The least room comes first, and then the lower number.
 pub fn reserved_rooms(db: State, earlier: [Layout], layout: Layout) -> List<Room> {
-  var left = planning.lengths_left(planning.cuts_at_saw(db), earlier)
+  var left = planning.lengths_left(tickets.cuts_at_saw(db), earlier)
 
   // Even what would be scrap is room, since the piece would be part of the same cut.
   for cut in layout.cuts { left[cut.board] = cut.leftover }
@@ -55,7 +56,7 @@ pub fn advice(
     if hopeful.is_empty() { continue }
     tried += 1
     released = with_released(db, room.board)
-    if is_contested(db, released, room.board) { continue }
+    if causes_clash(db, released, room.board) { continue }
     after = trials.count_unplaced(planning.all_layouts(released))
     if after.any((id, count) => count > (before.get(id) else 0)) { continue }
     for Need { part_id, .. } in hopeful {
@@ -82,14 +83,13 @@ fn with_released(db: State, number: Int) -> State {
 }
 
 // A release can allow a refused cut at the saw again. That can't be counted on if another joiner
-// has taken its board or its pieces since.
-fn is_contested(db: State, released: State, board: Int) -> Bool {
-  at_saw = planning.cuts_at_saw(released)
-  on_board = at_saw.filter(cut => cut.board == board)
-  allowed_again = on_board.filter(cut => tickets.objection(db, cut) is not none)
-  allowed_again.any(
-    cut => on_board.size > 1 or planning.overdrawn_piece(released, cut, at_saw) is not none
-  )
+// has taken its board or its pieces since. A clash that was there already isn't the release's
+// doing.
+fn causes_clash(db: State, released: State, board: Int) -> Bool {
+  at_saw = tickets.cuts_at_saw(released)
+  allowed_again =
+    at_saw.filter(cut => cut.board == board and tickets.objection(db, cut) is not none)
+  allowed_again.any(cut => clashes.is_contested(released, cut, at_saw))
 }
 
 // ## What the claims mean

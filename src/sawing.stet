@@ -75,7 +75,7 @@ export mutation take_board(
 
   // Nobody else could confirm a cut of that board.
   claim if succeeds {
-    every held in planning.cuts_at_saw(old db) { held.board != seen.value.board }
+    every held in tickets.cuts_at_saw(old db) { held.board != seen.value.board }
   }
 
   // A joiner who has no board at the saw can take any cut from a plan, unless it waits. Any other

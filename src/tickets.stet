@@ -1,6 +1,6 @@
 // A ticket is a cut from a plan that a joiner has taken to the saw. It's saved, so that the marks
 // don't move while they work. It's *confirmable* while its board and its job still allow it, and
-// otherwise it's refused. Only a confirmable ticket counts as being at the saw.
+// otherwise it's refused. Plans count on the confirmable ones, and ignore the rest.
 import ../share/cuts { Cut, CutPiece }
 import ../share/names { isolated }
 import ../share/timber
@@ -88,17 +88,27 @@ fn piece_objection(db: State, board: Board, cut: Cut, piece: CutPiece) -> Text? 
   none
 }
 
-// The confirmable tickets, by joiner.
-pub fn confirmable(db: State) -> Map<Text, Ticket> {
-  var found = Map<Text, Ticket>()
-  for row in db.tickets.all() {
-    if objection(db, row.value().cut) is none { found[row.key()] = row.value() }
-  }
+// ## What's at the saw
 
-  found
+// The confirmable tickets, each with its joiner's id.
+pub fn confirmable(db: State) -> List<(Text, Ticket)> {
+  claim result == db.tickets.entries().filter(((_, it)) => is_confirmable(db, it.cut))
+
+  db.tickets.all().to_list().filter(((_, it)) => objection(db, it.cut) is none)
+}
+
+pub fn cuts_at_saw(db: State) -> List<Cut> {
+  claim result == confirmable_cuts(db)
+  claim every cut in result { is_confirmable(db, cut) and cut.leftover < cut.board_length }
+
+  confirmable(db).map(((_, it)) => it.cut)
 }
 
 // ## What the claims mean
+
+pub spec fn confirmable_cuts(db: State) -> [Cut] {
+  db.tickets.entries().filter(((_, it)) => is_confirmable(db, it.cut)).map(((_, it)) => it.cut)
+}
 
 // The board is on the rack as the cut shows it, and an open job needs all of the pieces.
 pub spec fn is_confirmable(db: State, cut: Cut) -> Bool {
