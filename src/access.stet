@@ -5,6 +5,8 @@ import server/backend { Tx, User }
 import ../share/cuts
 import ../share/names { isolated }
 import ../share/timber
+import ./interruptions
+import ./pieces
 import ./roles
 import ./state { Board, Job, Part, Piece, State, Ticket }
 
@@ -43,9 +45,49 @@ pub fn ticket(db: State, tx: Tx, joiner_id: Str, id: Str) -> Ticket {
   fail calls.not_found("That board is no longer at the saw. It has been cut or put back.")
 }
 
-// Returns why it takes a foreman to undo the cut that this piece came from, or none if this joiner
-// may. A cut is only dated ahead of `now` if the clock has been set back, so its age is unknown.
-pub fn undo_objection(db: State, joiner_id: Str, now: Moment, piece: Piece) -> Text? {
+// ## Undoing a cut
+// A foreman may undo any board's latest cut. A joiner is offered that if it's their own, it's less
+// than 30 minutes old, and its job is open. They're still refused if the undo would stop a cut at
+// the saw, or reserve the board again.
+
+pub fn is_offered_undo(db: State, user: User, now: Moment, latest: Piece) -> Bool {
+  is_foreman(user) or why_not_offered(db, user.id, now, latest) is none
+}
+
+// Refuses a joiner's undo of the pieces in `sawn`, which have gone from `after`.
+pub fn check_joiner_undo(before: State, after: State, tx: Tx, sawn: [(Text, Piece)]) {
+  claim if succeeds {
+    every (_, piece) in sawn {
+      piece.joiner_id == tx.user_id
+        and piece.cut_at <= tx.now
+        and tx.now - piece.cut_at < 30m
+        and before.jobs.row(piece.job)?.is_closed == false
+        and (not piece.was_reserved or before.boards.row(piece.board)?.is_reserved == true)
+    }
+  }
+
+  claim if succeeds { interruptions.stay_confirmable(before, after) }
+
+  for (_, piece) in sawn {
+    if why_not_offered(before, tx.user_id, tx.now, piece) is some(reason) {
+      fail needs_foreman(reason)
+    }
+  }
+
+  if interruptions.objection(before, after) is some(reason) { fail needs_foreman(reason) }
+
+  // Only a foreman can reserve a board, and no undo frees timber that was reserved when it was cut.
+  for (_, piece) in sawn {
+    if pieces.reserves_again(piece, board(before, piece.board)) {
+      fail needs_foreman(
+        "{timber.mark(piece.board)} has been released since this cut, and would be reserved for seats again."
+      )
+    }
+  }
+}
+
+// A cut is only dated ahead of `now` if the clock has been set back, so its age is unknown.
+fn why_not_offered(db: State, joiner_id: Str, now: Moment, piece: Piece) -> Text? {
   if piece.joiner_id != joiner_id {
     return "You can only undo a cut that you confirmed yourself."
   }
@@ -56,4 +98,8 @@ pub fn undo_objection(db: State, joiner_id: Str, now: Moment, piece: Piece) -> T
 
   its_job = db.jobs.get(piece.job) else return "The job has been deleted."
   if its_job.is_closed { "{isolated(its_job.name)} has been closed." } else { none }
+}
+
+fn needs_foreman(reason: Str) -> calls.CallError {
+  calls.forbidden("{reason} Ask a foreman to undo it.")
 }

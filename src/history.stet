@@ -2,7 +2,6 @@
 import calls
 import server/backend { Now, Tx, User }
 import ../share/cuts { CutPiece }
-import ../share/timber
 import ./access
 import ./account
 import ./interruptions
@@ -15,7 +14,7 @@ pub data Undoing { reserves_again: Bool, stays_scrap: Bool }
 fn Undoing.new(db: State, piece: Piece) -> Undoing {
   board = access.board(db, piece.board)
   Undoing {
-    reserves_again: piece.was_reserved and not board.is_reserved,
+    reserves_again: pieces.reserves_again(piece, board),
     stays_scrap: board.is_scrapped_by_foreman,
   }
 }
@@ -66,12 +65,11 @@ fn as_cuts(db: State, sawn: [Piece]) -> List<MadeCut> {
 // The id of the cut that this user is offered Undo for, if any. `undo` may still refuse it.
 export query cut_to_undo(user: User, db: State, now: Now, board: Int) -> Text? {
   latest = try db.pieces.all_with_key(it => it.board, board).values().last()
-  is_offered = access.is_foreman(user) or access.undo_objection(db, user.id, now, latest) is none
-  if is_offered { latest.cut_id } else { none }
+  if access.is_offered_undo(db, user, now, latest) { latest.cut_id } else { none }
 }
 
-// Only a board's latest cut can be undone, since each later one was planned from what it left.
-// `accepted` lets a foreman stop a cut at the saw, and does nothing for a joiner.
+// `told` is what the question before it said. `accepted` lets a foreman stop a cut at the saw, and
+// does nothing for a joiner.
 export mutation undo(
   edit db: State,
   edit tx: Tx,
@@ -94,115 +92,47 @@ export mutation undo(
     }
   }
 
+  if access.is_by_foreman(tx) {
+    undo_as_foreman(edit db, board, cut_id, told, accepted)
+  } else {
+    undo_as_joiner(edit db, tx, board, cut_id, told)
+  }
+}
+
+// Whom an undo stops at the saw is judged from the rows as it leaves them. So both of these change
+// the rows first, and may still refuse. A mutation that fails saves nothing.
+fn undo_as_foreman(edit db: State, board: Int, cut_id: Str, told: Undoing?, accepted: Text?) {
   before = copy db
-  is_foreman = access.is_by_foreman(tx)
-  from_board = db.pieces.all_with_key(it => it.board, board).to_list()
-  sawn = from_board.filter(((_, piece)) => piece.cut_id == cut_id)
-  if sawn.is_empty() { fail calls.invalid("That cut has been undone already.") }
-  (_, latest) = from_board.last() else panic("some of them are this cut's")
-  if latest.cut_id != cut_id {
-    next = if is_foreman {
-      "Undo the later cut first."
-    } else {
-      "The later cut has to be undone first."
-    }
-
-    fail calls.invalid("That board has been cut again since. {next}")
-  }
-
-  for (id, _) in sawn {
-    invariant keeps_reserves(old db, db) and keeps_scrap(old db, db)
-    invariant removes_only(old db, db, sawn) and only_lengthens(old db, db, sawn)
-
-    pieces.restore(edit db, id)
-  }
-
-  if not is_foreman and joiner_objection(before, db, tx, sawn) is some(reason) {
-    fail calls.forbidden("{reason} Ask a foreman to undo it.")
-  }
-
-  if told is some(promised) and promised != Undoing(before, latest) {
-    next = if is_foreman { "Press Undo again." } else { "Press Undo again, or ask a foreman." }
-    fail calls.invalid("That board has changed since you were asked. {next}")
-  }
-
+  sawn = latest_cut(db, board, cut_id, advice: "Undo the later cut first.")
+  pieces.undo_cut(edit db, sawn)
+  check_as_told(before, sawn, told, advice: "Press Undo again.")
   interruptions.check(before, db, accepted)
 }
 
-// Returns why it takes a foreman to undo these pieces, which have gone from `after`.
-fn joiner_objection(before: State, after: State, tx: Tx, sawn: [(Text, Piece)]) -> Text? {
-  claim if succeeds and result is none {
-    every (_, piece) in sawn {
-      piece.joiner_id == tx.user_id
-        and piece.cut_at <= tx.now
-        and tx.now - piece.cut_at < 30m
-        and before.jobs.row(piece.job)?.is_closed == false
-        and (not piece.was_reserved or before.boards.row(piece.board)?.is_reserved == true)
-    }
-  }
-
-  claim if succeeds and result is none { interruptions.stay_confirmable(before, after) }
-
-  for (_, piece) in sawn {
-    if access.undo_objection(before, tx.user_id, tx.now, piece) is some(reason) { return reason }
-  }
-
-  if interruptions.objection(before, after) is some(reason) { return reason }
-
-  // Only a foreman can reserve a board, and no undo frees timber that was reserved when it was cut.
-  (_, reserved) = try sawn.first_where(((_, piece)) => Undoing(before, piece).reserves_again)
-  "{timber.mark(reserved.board)} has been released since this cut, and would be reserved for seats again."
+fn undo_as_joiner(edit db: State, tx: Tx, board: Int, cut_id: Str, told: Undoing?) {
+  before = copy db
+  sawn = latest_cut(db, board, cut_id, advice: "The later cut has to be undone first.")
+  pieces.undo_cut(edit db, sawn)
+  access.check_joiner_undo(before, db, tx, sawn)
+  check_as_told(before, sawn, told, advice: "Press Undo again, or ask a foreman.")
 }
 
-// ## What the claims mean
-
-spec fn removes_only(before: State, after: State, sawn: [(Text, Piece)]) -> Bool {
-  every id: Text {
-    identical(after.pieces.row(id), before.pieces.row(id))
-      or (before.pieces.row(id) is some(piece) and sawn.has((id, piece)))
+// Returns the cut's pieces, with their ids. Only a board's latest cut can be undone, since each
+// later one was planned from what it left.
+fn latest_cut(db: State, board: Int, cut_id: Str, advice: Str) -> List<(Text, Piece)> {
+  from_board = db.pieces.all_with_key(it => it.board, board).to_list()
+  sawn = from_board.filter(((_, piece)) => piece.cut_id == cut_id)
+  if sawn.is_empty() { fail calls.invalid("That cut has been undone already.") }
+  if from_board.last()?.1.cut_id != cut_id {
+    fail calls.invalid("That board has been cut again since. {advice}")
   }
+
+  sawn
 }
 
-// A board that has changed is longer. It hasn't left the rack, and has only become reserved if one
-// of these pieces says that it was.
-spec fn only_lengthens(before: State, after: State, sawn: [(Text, Piece)]) -> Bool {
-  every number: Int {
-    identical(after.boards.row(number), before.boards.row(number))
-      or (before.boards.row(number) is some(was)
-        and after.boards.row(number) is some(now)
-        and (now.stock, now.length, now.place) == (was.stock, was.length, was.place)
-        and now.remainder > was.remainder
-        and (now.is_on_rack or not was.is_on_rack)
-        and (now.is_reserved == was.is_reserved
-          or any (_, piece) in sawn { piece.board == number and piece.was_reserved }))
+fn check_as_told(db: State, sawn: [(Text, Piece)], told: Undoing?, advice: Str) {
+  (_, piece) = sawn.last() else panic("a cut has pieces")
+  if told is some(promised) and promised != Undoing(db, piece) {
+    fail calls.invalid("That board has changed since you were asked. {advice}")
   }
-}
-
-// No board has been released, and each piece that has gone from a reserved one has left it so.
-spec fn keeps_reserves(before: State, after: State) -> Bool {
-  every number: Int {
-    if before.boards.row(number)?.is_reserved == true {
-      after.boards.row(number)?.is_reserved == true
-    }
-  }
-    and every id: Text {
-      identical(after.pieces.row(id), before.pieces.row(id))
-        or (after.pieces.row(id) is none
-          and before.pieces.row(id) is some(piece)
-          and (not piece.was_reserved or after.boards.row(piece.board)?.is_reserved == true))
-    }
-}
-
-// What a foreman had scrapped still says so, and is off the rack if a piece has gone from it.
-spec fn keeps_scrap(before: State, after: State) -> Bool {
-  every number: Int {
-    after.boards.row(number)?.is_scrapped_by_foreman
-      == before.boards.row(number)?.is_scrapped_by_foreman
-  }
-    and every id: Text {
-      if before.pieces.row(id) is some(piece) and after.pieces.row(id) is none {
-        after.boards.row(piece.board) is some(board)
-          and board.is_on_rack != board.is_scrapped_by_foreman
-      }
-    }
 }

@@ -1,5 +1,5 @@
-// Saves what comes off a board. Each piece changes three rows, which have to stay in step: its own,
-// its board's remainder, and its part's count.
+// Saves what comes off a board, and undoes that. Each piece changes three rows, which have to stay
+// in step: its own, its board's remainder, and its part's count.
 import server/backend { Tx }
 import ../share/cuts { Cut, CutPiece }
 import ./state { Board, Part, Piece, State, Ticket }
@@ -62,9 +62,26 @@ fn saw_off(edit db: State, edit tx: Tx, ticket: Ticket, planned: CutPiece) {
   db.parts.put(part_id, Part { ..part, cut_count: part.cut_count + 1 })
 }
 
+// Takes a cut off the record. `sawn` has its pieces, with their ids.
+pub fn undo_cut(edit db: State, sawn: [(Text, Piece)]) {
+  proved require every (id, piece) in sawn { db.pieces.row(id) == piece }
+
+  for (id, _) in sawn {
+    invariant keeps_reserves(old db, db) and keeps_scrap(old db, db)
+    invariant removes_only(old db, db, sawn) and only_lengthens(old db, db, sawn)
+
+    restore(edit db, id)
+  }
+}
+
+// Whether undoing this piece's cut would reserve its board, which has been released since.
+pub fn reserves_again(piece: Piece, board: Board) -> Bool {
+  piece.was_reserved and not board.is_reserved
+}
+
 // Gives a piece back to its board and to its job's list. What a foreman has scrapped stays scrap,
 // since they may have listed that timber again.
-pub fn restore(edit db: State, id: Str) {
+fn restore(edit db: State, id: Str) {
   piece = db.pieces.get(id) else panic("the caller has just found it")
   board = db.boards.get(piece.board) else panic("a board that has been cut is never removed")
   part = db.parts.get(piece.part_id) else panic("a part that has been cut is never removed")
@@ -109,5 +126,56 @@ spec fn has_shortened(before: State, after: State, number: Int, sawn: [CutPiece]
     and now.remainder == was.remainder - sawn.sum(piece => piece.length + piece.kerf)
     and every other: Int {
       other == number or identical(after.boards.row(other), before.boards.row(other))
+    }
+}
+
+spec fn removes_only(before: State, after: State, sawn: [(Text, Piece)]) -> Bool {
+  every id: Text {
+    identical(after.pieces.row(id), before.pieces.row(id))
+      or (before.pieces.row(id) is some(piece) and sawn.has((id, piece)))
+  }
+}
+
+// A board that has changed is longer. It hasn't left the rack, and has only become reserved if one
+// of these pieces says that it was.
+spec fn only_lengthens(before: State, after: State, sawn: [(Text, Piece)]) -> Bool {
+  every number: Int {
+    identical(after.boards.row(number), before.boards.row(number))
+      or (before.boards.row(number) is some(was)
+        and after.boards.row(number) is some(now)
+        and (now.stock, now.length, now.place) == (was.stock, was.length, was.place)
+        and now.remainder > was.remainder
+        and (now.is_on_rack or not was.is_on_rack)
+        and (now.is_reserved == was.is_reserved
+          or any (_, piece) in sawn { piece.board == number and piece.was_reserved }))
+  }
+}
+
+// No board has been released, and each piece that has gone from a reserved one has left it so.
+spec fn keeps_reserves(before: State, after: State) -> Bool {
+  every number: Int {
+    if before.boards.row(number)?.is_reserved == true {
+      after.boards.row(number)?.is_reserved == true
+    }
+  }
+    and every id: Text {
+      identical(after.pieces.row(id), before.pieces.row(id))
+        or (after.pieces.row(id) is none
+          and before.pieces.row(id) is some(piece)
+          and (not piece.was_reserved or after.boards.row(piece.board)?.is_reserved == true))
+    }
+}
+
+// What a foreman had scrapped still says so, and is off the rack if a piece has gone from it.
+spec fn keeps_scrap(before: State, after: State) -> Bool {
+  every number: Int {
+    after.boards.row(number)?.is_scrapped_by_foreman
+      == before.boards.row(number)?.is_scrapped_by_foreman
+  }
+    and every id: Text {
+      if before.pieces.row(id) is some(piece) and after.pieces.row(id) is none {
+        after.boards.row(piece.board) is some(board)
+          and board.is_on_rack != board.is_scrapped_by_foreman
+      }
     }
 }
