@@ -36,7 +36,6 @@ input { unicode-bidi: plaintext }
 .sign-in-again[open] { display: grid; gap: 1rem }
 .sign-in-again > .row { order: -1 }
 .sign-in-again::backdrop { background: var(--background) }
-fieldset[name=code] { display: contents }
 
 /* Liturgical purple marks whatever is kept for seats. */
 .badge.reserved { background: var(--reserved); color: #fff; white-space: nowrap }
