@@ -22,136 +22,18 @@ pub State is saved_state.Stored {
       last_job_number: _,
     } = after
 
-    is_foreman = tx.role >= Role.foreman.rank()
-    only_own_name = after.names.all_changes(before.names, (id, _, _) => id == tx.user_id)
-    kept_names =
-      tx.keeps_rule("only a foreman can set someone else's name", is_foreman or only_own_name)
-    proved require kept_names
+    // Each of these has a heading below, with its rules and then the checks that they call.
+    keep_foreman_rules(before, after, edit tx)
+    keep_taking_rules(before, after, edit tx)
+    keep_confirming_rules(before, after, edit tx)
+    keep_undoing_rules(before, after, edit tx)
+    keep_record_rules(before, after, edit tx)
 
-    kept_reserved = tx.keeps_rule(
-      "only a foreman can reserve or release a board",
-      is_foreman or has_same_reserves(before, after),
-    )
-    proved require kept_reserved
-
-    kept_boards = tx.keeps_rule(
-      "only a foreman can list, correct or remove a board",
-      is_foreman or only_saws_or_restores(before, after, tx.user_id),
-    )
-    proved require kept_boards
-
-    kept_on_rack = tx.keeps_rule(
-      "only a foreman can scrap a board, unless it's a leftover that the ticket calls scrap",
-      is_foreman or scraps_only_leftover(before, after, tx.user_id),
-    )
-    proved require kept_on_rack
-
-    kept_jobs =
-      tx.keeps_rule("only a foreman can change a job", is_foreman or has_same_jobs(before, after))
-    proved require kept_jobs
-
-    kept_saw =
-      tx.keeps_rule("only a foreman can set the saw", is_foreman or after.saw == before.saw)
-    proved require kept_saw
-
-    kept_lengths = tx.keeps_rule(
-      "only a foreman can set the lengths sold",
-      is_foreman or after.lengths_sold == before.lengths_sold,
-    )
-    proved require kept_lengths
-
-    kept_tickets = tx.keeps_rule(
-      "only a foreman can put back someone else's board",
-      changes_own_ticket(before, after, tx.user_id, is_foreman),
-    )
-    proved require kept_tickets
-
-    tickets_are_fixed =
-      after.tickets.all_changes(before.tickets, (_, was, now) => was is none or now is none)
-    kept_fixed = tx.keeps_rule("a ticket stays as it was shown", tickets_are_fixed)
-    proved require kept_fixed
-
-    // This is proved but never run, since it would work out the whole plan a second time.
+    // This is proved but never run, since it would work out the whole plan a second time. It's
+    // here because the groups' proofs only pass on to the mutations if this function has one too.
     if not tx.skips_proof {
       proved require takes_planned_cuts(before, after)
     }
-
-    own_pieces = after.pieces.all_changes(before.pieces, (_, was, now) => {
-      if was is none { now?.joiner_id == tx.user_id } else { now is none }
-    })
-
-    kept_pieces = tx.keeps_rule("a cut is in its joiner's name, and is never altered", own_pieces)
-    proved require kept_pieces
-
-    kept_to_own_cut = tx.keeps_rule(
-      "a joiner only undoes their own cut, within its 30 minutes",
-      is_foreman or undoes_own_slip(before, after, tx.user_id, tx.now),
-    )
-    proved require kept_to_own_cut
-
-    kept_confirmable = tx.keeps_rule(
-      "a joiner's undo never stops a cut at the saw",
-      is_foreman or undoes_around_saw(before, after),
-    )
-    proved require kept_confirmable
-
-    kept_as_shown = tx.keeps_rule(
-      "a board is only cut at the length that the plan showed",
-      cuts_as_shown(before, after, tx.user_id),
-    )
-    proved require kept_as_shown
-
-    kept_to_ticket = tx.keeps_rule(
-      "a cut saves just the pieces, saw cuts and leftover on its ticket, and uses that up",
-      follows_ticket(before, after, tx.user_id),
-    )
-    proved require kept_to_ticket
-
-    kept_seats = tx.keeps_rule(
-      "nothing but a seat is cut from a reserved board",
-      spares_reserved_boards(before, after),
-    )
-    proved require kept_seats
-
-    kept_record =
-      tx.keeps_rule("a cut records whether its board was reserved", records_reserves(before, after))
-    proved require kept_record
-
-    kept_for_seats = tx.keeps_rule(
-      "an undo never frees timber that's reserved, or was when it was cut",
-      undoes_to_reserved(before, after),
-    )
-    proved require kept_for_seats
-
-    kept_scrap_record = tx.keeps_rule(
-      "a board records that a foreman scrapped it, until it's put back",
-      records_scrapping(before, after),
-    )
-    proved require kept_scrap_record
-
-    kept_scrap = tx.keeps_rule(
-      "an undo never returns to the rack what a foreman scrapped",
-      undoes_to_scrap(before, after),
-    )
-    proved require kept_scrap
-
-    kept_listings = tx.keeps_rule(
-      "a board that has been cut keeps its stock and listed length",
-      keeps_listings(before, after),
-    )
-    proved require kept_listings
-
-    kept_parts = tx.keeps_rule(
-      "once some of a part have been cut, only its name and number can change",
-      keeps_cut_parts(before, after),
-    )
-    proved require kept_parts
-
-    kept_numbers = tx.keeps_rule(
-      "a board's or a job's number is never used again",
-      has_new_numbers(before, after),
-    )
-    proved require kept_numbers
   }
 
   // A release also tests these on the rows that it starts with.
@@ -194,7 +76,54 @@ pub State is saved_state.Stored {
   }
 }
 
-// ## Who may change what
+// ## What only a foreman may change
+
+fn keep_foreman_rules(before: State, after: State, edit tx: saved_state.Tx) {
+  is_foreman = is_by_foreman(tx)
+  only_own_name = after.names.all_changes(before.names, (id, _, _) => id == tx.user_id)
+  kept_names =
+    tx.keeps_rule("only a foreman can set someone else's name", is_foreman or only_own_name)
+  proved require kept_names
+
+  kept_reserved = tx.keeps_rule(
+    "only a foreman can reserve or release a board",
+    is_foreman or has_same_reserves(before, after),
+  )
+  proved require kept_reserved
+
+  kept_boards = tx.keeps_rule(
+    "only a foreman can list, correct or remove a board",
+    is_foreman or only_saws_or_restores(before, after, tx.user_id),
+  )
+  proved require kept_boards
+
+  kept_on_rack = tx.keeps_rule(
+    "only a foreman can scrap a board, unless it's a leftover that the ticket calls scrap",
+    is_foreman or scraps_only_leftover(before, after, tx.user_id),
+  )
+  proved require kept_on_rack
+
+  kept_jobs =
+    tx.keeps_rule("only a foreman can change a job", is_foreman or has_same_jobs(before, after))
+  proved require kept_jobs
+
+  kept_saw = tx.keeps_rule("only a foreman can set the saw", is_foreman or after.saw == before.saw)
+  proved require kept_saw
+
+  kept_lengths = tx.keeps_rule(
+    "only a foreman can set the lengths sold",
+    is_foreman or after.lengths_sold == before.lengths_sold,
+  )
+  proved require kept_lengths
+
+  kept_tickets = tx.keeps_rule(
+    "only a foreman can put back someone else's board",
+    changes_own_ticket(before, after, tx.user_id, is_foreman),
+  )
+  proved require kept_tickets
+}
+
+fn is_by_foreman(tx: saved_state.Tx) -> Bool { tx.role >= Role.foreman.rank() }
 
 fn has_same_reserves(before: State, after: State) -> Bool {
   after.boards.all_changes(before.boards, (_, was, now) => {
@@ -256,22 +185,14 @@ fn changes_own_ticket(before: State, after: State, user_id: Str, is_foreman: Boo
   })
 }
 
-// The time is written out, so that a slip in the constant that the mutation uses breaks this rule.
-fn undoes_own_slip(before: State, after: State, user_id: Str, now: Moment) -> Bool {
-  after.pieces.all_old_rows(before.pieces, piece => {
-    piece.joiner_id == user_id and piece.cut_at <= now and now - piece.cut_at < 30m
-  })
-}
+// ## Taking a board
 
-fn undoes_around_saw(before: State, after: State) -> Bool {
-  undoes_nothing = after.pieces.all_old_rows(before.pieces, _ => false)
-  undoes_nothing or before.tickets.all().to_list().all(((joiner_id, ticket)) => {
-    tickets.objection(before, ticket.cut) is not none
-      or (after.tickets.has(joiner_id) and tickets.objection(after, ticket.cut) is none)
-  })
+fn keep_taking_rules(before: State, after: State, edit tx: saved_state.Tx) {
+  tickets_are_fixed =
+    after.tickets.all_changes(before.tickets, (_, was, now) => was is none or now is none)
+  kept_fixed = tx.keeps_rule("a ticket stays as it was shown", tickets_are_fixed)
+  proved require kept_fixed
 }
-
-// ## What binds the foreman too
 
 // Each new ticket is a cut from its job's plan at that moment.
 spec fn takes_planned_cuts(before: State, after: State) -> Bool {
@@ -280,6 +201,39 @@ spec fn takes_planned_cuts(before: State, after: State) -> Bool {
       planning.layout_of(before, taken.cut.job).cuts.has(taken.cut)
     }
   }
+}
+
+// ## Confirming a cut
+
+fn keep_confirming_rules(before: State, after: State, edit tx: saved_state.Tx) {
+  own_pieces = after.pieces.all_changes(before.pieces, (_, was, now) => {
+    if was is none { now?.joiner_id == tx.user_id } else { now is none }
+  })
+
+  kept_pieces = tx.keeps_rule("a cut is in its joiner's name, and is never altered", own_pieces)
+  proved require kept_pieces
+
+  kept_as_shown = tx.keeps_rule(
+    "a board is only cut at the length that the plan showed",
+    cuts_as_shown(before, after, tx.user_id),
+  )
+  proved require kept_as_shown
+
+  kept_to_ticket = tx.keeps_rule(
+    "a cut saves just the pieces, saw cuts and leftover on its ticket, and uses that up",
+    follows_ticket(before, after, tx.user_id),
+  )
+  proved require kept_to_ticket
+
+  kept_seats = tx.keeps_rule(
+    "nothing but a seat is cut from a reserved board",
+    spares_reserved_boards(before, after),
+  )
+  proved require kept_seats
+
+  kept_record =
+    tx.keeps_rule("a cut records whether its board was reserved", records_reserves(before, after))
+  proved require kept_record
 }
 
 fn cuts_as_shown(before: State, after: State, user_id: Str) -> Bool {
@@ -355,12 +309,89 @@ fn records_reserves(before: State, after: State) -> Bool {
   })
 }
 
+// ## Undoing a cut
 // A piece is only ever removed by an undo.
+
+fn keep_undoing_rules(before: State, after: State, edit tx: saved_state.Tx) {
+  is_foreman = is_by_foreman(tx)
+  kept_to_own_cut = tx.keeps_rule(
+    "a joiner only undoes their own cut, within its 30 minutes",
+    is_foreman or undoes_own_slip(before, after, tx.user_id, tx.now),
+  )
+  proved require kept_to_own_cut
+
+  kept_confirmable = tx.keeps_rule(
+    "a joiner's undo never stops a cut at the saw",
+    is_foreman or undoes_around_saw(before, after),
+  )
+  proved require kept_confirmable
+
+  kept_for_seats = tx.keeps_rule(
+    "an undo never frees timber that's reserved, or was when it was cut",
+    undoes_to_reserved(before, after),
+  )
+  proved require kept_for_seats
+
+  kept_scrap = tx.keeps_rule(
+    "an undo never returns to the rack what a foreman scrapped",
+    undoes_to_scrap(before, after),
+  )
+  proved require kept_scrap
+}
+
+// The time is written out, so that a slip in the constant that the mutation uses breaks this rule.
+fn undoes_own_slip(before: State, after: State, user_id: Str, now: Moment) -> Bool {
+  after.pieces.all_old_rows(before.pieces, piece => {
+    piece.joiner_id == user_id and piece.cut_at <= now and now - piece.cut_at < 30m
+  })
+}
+
+fn undoes_around_saw(before: State, after: State) -> Bool {
+  undoes_nothing = after.pieces.all_old_rows(before.pieces, _ => false)
+  undoes_nothing or before.tickets.all().to_list().all(((joiner_id, ticket)) => {
+    tickets.objection(before, ticket.cut) is not none
+      or (after.tickets.has(joiner_id) and tickets.objection(after, ticket.cut) is none)
+  })
+}
+
 fn undoes_to_reserved(before: State, after: State) -> Bool {
   after.pieces.all_old_rows(before.pieces, piece => {
     is_for_seats = piece.was_reserved or before.boards.get(piece.board)?.is_reserved == true
     not is_for_seats or after.boards.get(piece.board)?.is_reserved == true
   })
+}
+
+fn undoes_to_scrap(before: State, after: State) -> Bool {
+  after.pieces.all_old_rows(before.pieces, piece => {
+    before.boards.get(piece.board)?.is_scrapped_by_foreman != true
+      or after.boards.get(piece.board)?.is_on_rack == false
+  })
+}
+
+// ## What stays on record
+
+fn keep_record_rules(before: State, after: State, edit tx: saved_state.Tx) {
+  kept_scrap_record = tx.keeps_rule(
+    "a board records that a foreman scrapped it, until it's put back",
+    records_scrapping(before, after),
+  )
+  proved require kept_scrap_record
+
+  kept_listings = tx.keeps_rule(
+    "a board that has been cut keeps its stock and listed length",
+    keeps_listings(before, after),
+  )
+  proved require kept_listings
+
+  kept_parts = tx.keeps_rule(
+    "once some of a part have been cut, only its name and number can change",
+    keeps_cut_parts(before, after),
+  )
+  proved require kept_parts
+
+  kept_numbers =
+    tx.keeps_rule("a board's or a job's number is never used again", has_new_numbers(before, after))
+  proved require kept_numbers
 }
 
 // A board that leaves the rack without being shortened was scrapped by a foreman, and not by a cut.
@@ -371,13 +402,6 @@ fn records_scrapping(before: State, after: State) -> Bool {
     later.is_on_rack
       or later.is_scrapped_by_foreman
       or not (is_scrapped_uncut or earlier.is_scrapped_by_foreman)
-  })
-}
-
-fn undoes_to_scrap(before: State, after: State) -> Bool {
-  after.pieces.all_old_rows(before.pieces, piece => {
-    before.boards.get(piece.board)?.is_scrapped_by_foreman != true
-      or after.boards.get(piece.board)?.is_on_rack == false
   })
 }
 
@@ -403,18 +427,6 @@ fn is_same_kind(a: Part, b: Part) -> Bool {
   a.job == b.job and a.stock == b.stock and a.length == b.length and a.is_seat == b.is_seat
 }
 
-fn matches_parts(before: State, after: State) -> Bool {
-  after.pieces.all_changes(before.pieces, (_, _, now) => {
-    now is not some(piece)
-      or (after.parts.get(piece.part_id) is some(part)
-        and part.job == piece.job
-        and part.length == piece.length
-        and after.boards.get(piece.board)?.stock == part.stock)
-  })
-}
-
-// ## Numbers
-
 // The last number never goes down, and a new row's is above it. So it can't be a removed row's.
 fn has_new_numbers(before: State, after: State) -> Bool {
   after.last_board_number >= before.last_board_number
@@ -425,6 +437,18 @@ fn has_new_numbers(before: State, after: State) -> Bool {
     and after.jobs.all_changes(before.jobs, (number, was, _) => {
       was is not none or number > before.last_job_number
     })
+}
+
+// ## The invariants' checks
+
+fn matches_parts(before: State, after: State) -> Bool {
+  after.pieces.all_changes(before.pieces, (_, _, now) => {
+    now is not some(piece)
+      or (after.parts.get(piece.part_id) is some(part)
+        and part.job == piece.job
+        and part.length == piece.length
+        and after.boards.get(piece.board)?.stock == part.stock)
+  })
 }
 
 fn records_last_numbers(before: State, after: State) -> Bool {
