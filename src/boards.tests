@@ -18,6 +18,10 @@ pub fn reserve(client: TestClient, number: Int, is_reserved: Bool = true) {
   _ = going_on(accepted => client.send(Server.boards.set_reserved(seen, is_reserved, accepted)))
 }
 
+pub fn set_scrapped(foreman: TestClient, number: Int, is_scrap: Bool) {
+  foreman.send(Server.boards.set_on_rack(Seen.of(board_now(foreman, number)), not is_scrap))
+}
+
 test "the foreman reserves a board and releases it, while a joiner only watches" with test_tabs {
   play(() => {
     foreman = signed_in("admin")

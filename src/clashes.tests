@@ -1,16 +1,16 @@
 // The saw screen warns a joiner whose cut could be refused if the others confirm theirs first.
 import calls { Edit }
 import test_tabs { BrowserTab, css }
-import server/scenarios { TestClient, becomes_true }
+import server/scenarios { TestClient, becomes_true, wait }
 import ./account { joined, signed_in }
 import ./boards { reserve }
-import ./interruptions { going_on }
+import ./history { undo_latest }
+import ./interruptions { going_on, set_rails }
+import ./jobs { close_job, reopen_job }
 import ./main { play }
 import ./parts { Order, job_of, rails }
 import ./rack { list_boards }
 import ./sawing { cut_board, share_board, take_to_saw }
-import ./undoing { set_closed }
-import ./history
 
 with scenarios
 
@@ -20,11 +20,6 @@ fn add_nave(foreman: TestClient) -> Int {
 
 fn add_chapel(foreman: TestClient) -> Int {
   job_of(foreman, [Order { ..rails(400), name: "Leg" }], "Chapel")
-}
-
-fn undo_first_cut(client: TestClient, board: Int) {
-  id = copy client.send(Server.history.of_board(board))[0].id
-  _ = going_on(accepted => client.send(Server.history.undo(board, id, none, accepted)))
 }
 
 fn board_warning(joiners: Str) -> Text {
@@ -47,13 +42,13 @@ test "two joiners who have one board are warned, until one puts it back or confi
     _ = list_boards(foreman, "1000")
     (nave, chapel) = (add_nave(foreman), add_chapel(foreman))
     _ = take_to_saw(ann, nave, 1)
-    set_closed(foreman, nave, true)
+    close_job(foreman, nave)
     _ = take_to_saw(bob, chapel, 1)
     (anns, bobs) = (ann.open_tab("/saw"), bob.open_tab("/saw"))
     expect_alerts(bobs, [])
     expect anns.count(css(".alert.warning")) == 0
 
-    set_closed(foreman, nave, false)
+    reopen_job(foreman, nave)
     expect_alerts(anns, [board_warning("Bob")])
     expect_alerts(bobs, [board_warning("Ann")])
     expect bobs.is_enabled("Confirm the cut")
@@ -81,7 +76,7 @@ test "a joiner's undo that puts two others on one board warns both, in full on a
     cut_board(tom, nave, 2)
     reserve(foreman, 1, false)
     _ = take_to_saw(bob, add_chapel(foreman), 1)
-    undo_first_cut(tom, 2)
+    undo_latest(tom, 2)
     for (joiner, other) in [(ann, "Bob"), (bob, "Ann")] {
       tab = joiner.open_tab("/saw")
       tab.resize(390, 800)
@@ -110,8 +105,48 @@ test "the warning names everyone else whose cut of the board isn't refused" with
     _ = list_boards(foreman, "4000")
     joiners = ["Ann", "Bob", "Cy", "Di"].map(name => joined(name))
     _ = share_board(foreman, joiners, 500)
-    set_closed(foreman, 3, true)
+    close_job(foreman, 3)
     expect_alerts(joiners[0].open_tab("/saw"), [board_warning("Bob and Di")])
+  })
+}
+
+test "if a refused cut is allowed again after its piece has gone to another joiner, both are warned"
+    with test_tabs {
+  play(() => {
+    (foreman, tom, ann) = (signed_in("admin"), joined("tom"), joined("ann"))
+    _ = list_boards(foreman, "1500, 4000")
+    job = job_of(foreman, [rails(900)])
+    _ = take_to_saw(tom, job, 1)
+    reserve(foreman, 1)
+    _ = take_to_saw(ann, job, 2)
+    (toms, anns) = (tom.open_tab("/saw"), ann.open_tab("/saw"))
+    expect anns.count(css(".alert")) == 0
+
+    reserve(foreman, 1, false)
+    wait(5s)
+    expect toms.screen().contains("Rail is also at the saw with ann")
+    expect anns.screen().contains("Rail is also at the saw with tom")
+
+    // Tom may have sawn his already, so he can still confirm it.
+    toms.click("Confirm the cut")
+    expect becomes_true(5s, () => anns.has_text(css(".alert"), "Don't make this cut."))
+  })
+}
+
+test "if the foreman lowers a count while two joiners are sawing, both are warned until one gives way"
+    with test_tabs {
+  play(() => {
+    (foreman, tom, ann) = (signed_in("admin"), joined("tom"), joined("ann"))
+    _ = list_boards(foreman, "2x1000, 500")
+    job = job_of(foreman, [rails(900, 2), rails(400)])
+    _ = (take_to_saw(tom, job, 1), take_to_saw(ann, job, 2), take_to_saw(foreman, job, 3))
+    _ = set_rails(foreman, job, 900, 1)
+    (toms, anns) = (tom.open_tab("/saw"), ann.open_tab("/saw"))
+    expect toms.screen().contains("Rail is also at the saw with ann, and")
+    expect foreman.open_tab("/saw").count(css(".alert")) == 0
+
+    anns.click("Put it back uncut")
+    expect becomes_true(5s, () => toms.count(css(".alert")) == 0)
   })
 }
 
@@ -121,9 +156,9 @@ test "joiners who share both a board and a piece get both warnings" with test_ta
     _ = list_boards(foreman, "2400")
     job = job_of(foreman, [rails(900, 2)])
     _ = take_to_saw(ann, job, 1)
-    _ = interruptions.set_rails(foreman, job, 900, 1)
+    _ = set_rails(foreman, job, 900, 1)
     _ = take_to_saw(bob, job, 1)
-    _ = interruptions.set_rails(foreman, job, 900, 2)
+    _ = set_rails(foreman, job, 900, 2)
     expect_alerts(ann.open_tab("/saw"), [board_warning("Bob"), piece_warning("Rail", "Bob")])
   })
 }
@@ -136,7 +171,7 @@ test "a joiner is warned of a piece on a refused cut that a third joiner's would
     (nave, chapel) = (add_nave(foreman), add_chapel(foreman))
     cut_board(tom, nave, 1)
     anns_ticket = take_to_saw(ann, chapel, 1)
-    undo_first_cut(foreman, 1)
+    _ = going_on(accepted => undo_latest(foreman, 1, accepted))
     _ = list_boards(foreman, "500")
     bobs_ticket = take_to_saw(bob, chapel, 2)
     bobs = bob.open_tab("/saw")

@@ -7,13 +7,12 @@ import ../share/names { isolated }
 import ../share/timber { Stock }
 import ./account { joined, signed_in }
 import ./history
+import ./jobs { close_job }
 import ./main { play }
 import ./parts { Order, job_of }
 import ./rack { Delivery, oak }
 import ./sawing { cut_board, take_to_saw }
 import ./tickets { Meddling, meddle }
-import ./undoing { set_closed }
-import ./jobs
 
 with scenarios
 
@@ -84,7 +83,7 @@ test "no name reorders a screen or its printout" with test_tabs {
     other_section = Order { ..crew.order(500), stock: Stock { ..oak, wood: crew.name, width: 90 } }
     _ = crew.add_job([crew.order(1000), crew.order(550), other_section])
     _ = crew.add_job([crew.order(1400), crew.order(450)])
-    set_closed(crew.foreman, crew.add_job([]), true)
+    close_job(crew.foreman, crew.add_job([]))
     check(crew.ann.open_tab("/saw"))
 
     tab = crew.foreman.open_tab("/")
@@ -202,7 +201,7 @@ test "no name reorders any other refusal" {
     job = crew.add_job([crew.order(900)])
     taking = Server.sawing.take_board(calls.Seen.of(sawing.shown_cut(crew.ann, job, 1)))
     cut_board(crew.ann, job, 1)
-    set_closed(crew.foreman, job, true)
+    close_job(crew.foreman, job)
     undoing = Server.history.undo(1, crew.ann.send(Server.history.of_board(1))[0].id)
     expect_order_kept([refusal(() => { _ = crew.foreman.send(taking) })])
     expect_order_kept([refusal(() => crew.ann.send(undoing))])

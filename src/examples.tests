@@ -3,6 +3,7 @@ import test_tabs { BrowserTab, css, role }
 import server/scenarios
 import ./account { joined, signed_in }
 import ./buying { offers }
+import ./history { ask_to_undo }
 import ./main { play }
 import ./parts { Order, job_of, rails, seats }
 import ./people { invited }
@@ -117,8 +118,7 @@ test "an undo can leave a piece without a board, and doesn't ask about that" wit
     cut_board(tom, job_of(foreman, [Order { ..rails(2100, 2), name: "Back" }], "Chapel"), 2)
     expect offers(tom).is_empty()
 
-    tab = tom.open_tab("/boards/2")
-    tab.click("Undo")
+    tab = ask_to_undo(tom, 2)
     expect tab.texts(css("dialog p")) == [
       "Do this only if the board wasn't really sawn. It goes back on the rack, and the pieces go back in the job's plan.",
     ]

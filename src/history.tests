@@ -1,8 +1,7 @@
-import calls { Seen }
 import test_tabs { BrowserTab, css }
 import server/scenarios { TestClient, wait }
 import ./account { joined, signed_in }
-import ./boards { board_now, reserve }
+import ./boards { board_now, reserve, set_scrapped }
 import ./main { play }
 import ./parts { job_of, rails, seats }
 import ./plans { plan_in_words }
@@ -10,6 +9,18 @@ import ./rack { list_boards }
 import ./sawing { cut_board }
 
 with scenarios
+
+pub fn undo_latest(client: TestClient, board: Int, accepted: Text? = none) {
+  latest = client.send(Server.history.of_board(board)).last()?.id else panic("it has been cut")
+  client.send(Server.history.undo(board, latest, none, accepted))
+}
+
+// Opens the board's page, and leaves the question before an undo open.
+pub fn ask_to_undo(client: TestClient, board: Int) -> BrowserTab {
+  tab = client.open_tab("/boards/{board}")
+  tab.click("Undo")
+  tab
+}
 
 test "a board's screen accounts for all of its length, cut by cut" with test_tabs {
   play(() => {
@@ -51,8 +62,7 @@ test "the foreman undoes a cut, and the board and the plan are as they were" wit
     job = job_of(foreman, [rails(900, 2)])
     (board, plan) = (board_now(tom, 1), plan_in_words(tom, job))
     cut_board(tom, job, 1)
-    tab = foreman.open_tab("/boards/1")
-    tab.click("Undo")
+    tab = ask_to_undo(foreman, 1)
     expect tab.has_text(css("dialog"), "It goes back on the rack")
       and not tab.screen().contains("reserved")
     tab.click("Undo the cut")
@@ -75,17 +85,6 @@ test "a foreman can undo someone else's cut, but only the latest, and only once"
   })
 }
 
-fn undo_latest(foreman: TestClient, board: Int) {
-  latest = foreman.send(Server.history.of_board(board)).last()?.id else panic("it has been cut")
-  foreman.send(Server.history.undo(board, latest))
-}
-
-fn ask_to_undo(foreman: TestClient) -> BrowserTab {
-  tab = foreman.open_tab("/boards/1")
-  tab.click("Undo")
-  tab
-}
-
 test "undoing a seat's cut reserves its board again, though the leftover was released"
     with test_tabs {
   play(() => {
@@ -95,7 +94,7 @@ test "undoing a seat's cut reserves its board again, though the leftover was rel
     cut_board(joined("tom"), job, 1)
     reserve(foreman, 1, false)
     foreman.send(Server.parts.add(job, rails(3700)))
-    tab = ask_to_undo(foreman)
+    tab = ask_to_undo(foreman, 1)
     expect tab.has_text(css("dialog"), "B1 will be reserved for seats again.")
     tab.click("Undo the cut")
     board = board_now(foreman, 1)
@@ -121,7 +120,7 @@ test "an undo is stopped if it would no longer do what its question said" with t
     foreman = signed_in("admin")
     _ = list_boards(foreman, "4200", is_reserved: true)
     cut_board(joined("tom"), job_of(foreman, [seats(3600)]), 1)
-    tab = ask_to_undo(foreman)
+    tab = ask_to_undo(foreman, 1)
     reserve(foreman, 1, false)
     wait(5s)
     tab.click("Undo the cut")
@@ -134,18 +133,14 @@ test "an undo is stopped if it would no longer do what its question said" with t
   })
 }
 
-fn set_on_rack(foreman: TestClient, is_on_rack: Bool) {
-  foreman.send(Server.boards.set_on_rack(Seen.of(board_now(foreman, 1)), is_on_rack))
-}
-
 test "a board that the foreman has scrapped stays scrap when its cut is undone" with test_tabs {
   play(() => {
     foreman = signed_in("admin")
     _ = list_boards(foreman, "4000")
     job = job_of(foreman, [rails(900)])
     cut_board(joined("tom"), job, 1)
-    set_on_rack(foreman, false)
-    tab = ask_to_undo(foreman)
+    set_scrapped(foreman, 1, true)
+    tab = ask_to_undo(foreman, 1)
     expect tab.has_text(css("dialog"), "B1 stays scrap")
       and not tab.has_text(css("dialog"), "goes back on the rack")
     tab.click("Undo the cut")
@@ -163,7 +158,7 @@ test "a short leftover comes back with its undo, unless a foreman was the last t
 
     // The cut has scrapped 97 mm. The foreman puts that back, scraps it, and puts it back again.
     moves = each(0..=3)
-    for move in 0..moves { set_on_rack(foreman, move % 2 == 0) }
+    for move in 0..moves { set_scrapped(foreman, 1, move % 2 == 1) }
     undo_latest(foreman, 1)
     board = board_now(foreman, 1)
     expect (board.length, board.is_on_rack) == (1000, moves != 2)

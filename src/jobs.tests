@@ -2,6 +2,7 @@ import test_tabs { BrowserTab, css }
 import server/scenarios { TestClient, wait }
 import ./account { joined, signed_in }
 import ./boards { Listing }
+import ./interruptions { going_on }
 import ./main { play }
 import ./parts { first_part, job_of, rails, seats }
 import ./people { invited }
@@ -21,6 +22,16 @@ pub fn job_now(client: TestClient, number: Int) -> Seen<JobHeading> {
 pub fn whole_job_now(client: TestClient, number: Int) -> Seen<WholeJob> {
   heading = client.send(Server.jobs.one(number))
   Seen.of(WholeJob { heading, listed: client.send(Server.parts.of_job(number)) })
+}
+
+// The foreman goes on if that would stop a cut at the saw.
+pub fn close_job(foreman: TestClient, job: Int) {
+  seen = job_now(foreman, job)
+  _ = going_on(accepted => foreman.send(Server.jobs.set_closed(seen, true, accepted)))
+}
+
+pub fn reopen_job(foreman: TestClient, job: Int) {
+  foreman.send(Server.jobs.set_closed(job_now(foreman, job), false))
 }
 
 test "the foreman enters a job, renames it, closes it and deletes it" with test_tabs {

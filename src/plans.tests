@@ -5,7 +5,7 @@ import server/saved_state
 import server/scenarios { TestClient, becomes_true }
 import ../share/timber { Wood }
 import ./account { joined, signed_in }
-import ./boards { board_now, reserve }
+import ./boards { board_now, reserve, set_scrapped }
 import ./interruptions { going_on }
 import ./main { play }
 import ./parts { Order, first_part, job_of, rails, seats }
@@ -39,7 +39,7 @@ test "a plan follows the rack, and leaves out a board that's scrapped or reserve
     _ = list_boards(foreman, "4000, 2000, 1000")
     job = job_of(foreman, [rails(400), rails(900, 2)])
     expect plan_in_words(foreman, job) == ["B3: 900+3, scrap 97", "B2: 900+3 400+3, keep 694"]
-    foreman.send(Server.boards.set_on_rack(Seen.of(board_now(foreman, 3)), false))
+    set_scrapped(foreman, 3, true)
     expect plan_in_words(foreman, job) == ["B2: 900+3 900+3, scrap 194", "B1: 400+3, keep 3597"]
     reserve(foreman, 1)
     expect plan_in_words(foreman, job) == ["B2: 900+3 900+3, scrap 194"]

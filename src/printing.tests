@@ -1,9 +1,8 @@
 // A list that's in pages on the screen is whole on paper.
-import calls { Seen }
 import test_tabs { BrowserTab, css }
 import server/scenarios { TestClient, wait }
 import ./account { signed_in }
-import ./boards { board_now }
+import ./boards { set_scrapped }
 import ./main { play }
 import ./parts { Order, job_of, rails, seats }
 import ./rack { ash, list_boards, oak }
@@ -76,9 +75,7 @@ fn fill(foreman: TestClient, list: PagedList, count: RowCount) {
     }
 
     number = list_boards(foreman, "{length}", stock)[0]
-    if list is :scrap {
-      foreman.send(Server.boards.set_on_rack(Seen.of(board_now(foreman, number)), false))
-    }
+    if list is :scrap { set_scrapped(foreman, number, true) }
   }
 }
 

@@ -7,8 +7,8 @@ import ../share/cuts { CutPiece }
 import ../share/timber { Length }
 import ./account { joined, signed_in }
 import ./boards { board_now, reserve }
-import ./interruptions { going_on, set_rails }
-import ./jobs { Details, job_now }
+import ./interruptions { set_rails }
+import ./jobs { Details, close_job, job_now, reopen_job }
 import ./main { play }
 import ./parts { Order, first_part, job_of, rails, seats }
 import ./people { invited }
@@ -40,16 +40,11 @@ pub fn share_board(foreman: TestClient, joiners: [TestClient], length: Length) -
   for joiner in joiners {
     job = job_of(foreman, [rails(length)])
     ids.push(take_to_saw(joiner, job, 1))
-    _ = going_on(
-      accepted => foreman.send(Server.jobs.set_closed(job_now(foreman, job), true, accepted))
-    )
+    close_job(foreman, job)
     closed.push(job)
   }
 
-  for job in closed {
-    foreman.send(Server.jobs.set_closed(job_now(foreman, job), false))
-  }
-
+  for job in closed { reopen_job(foreman, job) }
   ids
 }
 
@@ -341,46 +336,6 @@ test "a joiner who is beaten to a board is told by whom, and gets a new plan" wi
     expect not tom.is_visible("Confirm the cut")
     tom.click("Put it back and see the new plan")
     expect tom.texts(css(".yield")) == ["1 × Rail 500. 994 mm goes back on the rack."]
-  })
-}
-
-test "if a refused cut is allowed again after its piece has gone to another joiner, both are warned"
-    with test_tabs {
-  play(() => {
-    (foreman, tom, ann) = (signed_in("admin"), joined("tom"), joined("ann"))
-    _ = list_boards(foreman, "1500, 4000")
-    job = job_of(foreman, [rails(900)])
-    _ = take_to_saw(tom, job, 1)
-    reserve(foreman, 1)
-    _ = take_to_saw(ann, job, 2)
-    (toms, anns) = (tom.open_tab("/saw"), ann.open_tab("/saw"))
-    expect anns.count(css(".alert")) == 0
-
-    reserve(foreman, 1, false)
-    wait(5s)
-    expect toms.screen().contains("Rail is also at the saw with ann")
-    expect anns.screen().contains("Rail is also at the saw with tom")
-
-    // Tom may have sawn his already, so he can still confirm it.
-    toms.click("Confirm the cut")
-    expect becomes_true(5s, () => anns.has_text(css(".alert"), "Don't make this cut."))
-  })
-}
-
-test "if the foreman lowers a count while two joiners are sawing, both are warned until one gives way"
-    with test_tabs {
-  play(() => {
-    (foreman, tom, ann) = (signed_in("admin"), joined("tom"), joined("ann"))
-    _ = list_boards(foreman, "2x1000, 500")
-    job = job_of(foreman, [rails(900, 2), rails(400)])
-    _ = (take_to_saw(tom, job, 1), take_to_saw(ann, job, 2), take_to_saw(foreman, job, 3))
-    _ = set_rails(foreman, job, 900, 1)
-    (toms, anns) = (tom.open_tab("/saw"), ann.open_tab("/saw"))
-    expect toms.screen().contains("Rail is also at the saw with ann, and")
-    expect foreman.open_tab("/saw").count(css(".alert")) == 0
-
-    anns.click("Put it back uncut")
-    expect becomes_true(5s, () => toms.count(css(".alert")) == 0)
   })
 }
 

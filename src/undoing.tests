@@ -4,10 +4,9 @@ import tasks
 import test_tabs { BrowserTab, css }
 import server/scenarios { TestClient, checkpoint, kill, move_clock, start, wait }
 import ./account { joined, signed_in }
-import ./boards { board_now, reserve }
-import ./history { Undoing }
-import ./interruptions { going_on }
-import ./jobs { job_now }
+import ./boards { board_now, reserve, set_scrapped }
+import ./history { Undoing, ask_to_undo, undo_latest }
+import ./jobs { close_job, reopen_job }
 import ./main { play }
 import ./parts { Order, first_part, job_of, rails, seats }
 import ./plans { plan_in_words }
@@ -40,20 +39,7 @@ fn add_chapel(foreman: TestClient) {
   _ = job_of(foreman, [Order { ..rails(400), name: "Leg" }], "Chapel")
 }
 
-pub fn set_closed(foreman: TestClient, job: Int, is_closed: Bool) {
-  _ = going_on(accepted => {
-    foreman.send(Server.jobs.set_closed(job_now(foreman, job), is_closed, accepted))
-  })
-}
-
-// Which of B1's cuts, counting from its first.
-fn cut_id(client: TestClient, which: Int = 0) -> Text {
-  copy client.send(Server.history.of_board(1))[which].id
-}
-
-fn undo(client: TestClient, which: Int = 0) {
-  client.send(Server.history.undo(1, cut_id(client, which)))
-}
+fn first_cut_id(client: TestClient) -> Text { copy client.send(Server.history.of_board(1))[0].id }
 
 // Returns why an undo is refused, and expects that to change nothing.
 fn refusal(client: TestClient, undoing: ExportCall<()>) -> Text {
@@ -70,7 +56,7 @@ fn refusal(client: TestClient, undoing: ExportCall<()>) -> Text {
 }
 
 fn why_refused(client: TestClient) -> Text {
-  refusal(client, Server.history.undo(1, cut_id(client)))
+  refusal(client, Server.history.undo(1, first_cut_id(client)))
 }
 
 fn expect_as_before_the_slip(client: TestClient) {
@@ -89,7 +75,7 @@ test "a joiner undoes their own cut, even after a restart, and it doesn't go bac
     tom = after_the_slip().tom
     kill()
     start([])
-    undo(tom)
+    undo_latest(tom, 1)
     expect_as_before_the_slip(tom)
     expect tom.send(Server.sawing.mine()) is none
   })
@@ -106,12 +92,12 @@ test "a joiner has less than 30 minutes, and a foreman has no limit" {
   play(() => {
     Crew { foreman, tom, .. } = after_the_slip()
     wait(29m + 59s)
-    undo(tom)
+    undo_latest(tom, 1)
     cut_board(tom, nave, 1)
     wait(30m)
     expect why_refused(tom) == too_late
     wait(24h)
-    undo(foreman)
+    undo_latest(foreman, 1)
     expect_as_before_the_slip(tom)
   })
 }
@@ -136,11 +122,11 @@ test "a joiner can't stop a cut at the saw, even their own, or with a foreman's 
     reason = "{name} has B1 at the saw, and this would stop that cut. Ask a foreman to undo it."
     warning = "{name} has B1 at the saw, and won't be able to confirm that cut."
     for accepted in [none, some(copy warning), some(copy reason)] {
-      expect refusal(tom, Server.history.undo(1, cut_id(tom), none, accepted)) == reason
+      expect refusal(tom, Server.history.undo(1, first_cut_id(tom), none, accepted)) == reason
     }
 
     holder.send(Server.sawing.put_back(none, ticket))
-    undo(tom)
+    undo_latest(tom, 1)
     expect_as_before_the_slip(tom)
   })
 }
@@ -150,10 +136,10 @@ test "a cut at the saw doesn't stop an undo if it's of another board, or is refu
     Crew { foreman, tom, ann } = after_the_slip()
     add_chapel(foreman)
     _ = take_to_saw(ann, chapel, 1)
-    set_closed(foreman, chapel, true)
+    close_job(foreman, chapel)
     _ = list_boards(foreman, "1000")
     ticket = take_to_saw(tom, job_of(foreman, [rails(950)]), 2)
-    undo(tom)
+    undo_latest(tom, 1)
     tom.send(Server.sawing.confirm(ticket))
     expect_as_before_the_slip(tom)
   })
@@ -169,9 +155,9 @@ test "two joiners undo their cuts of one board, the later first, and its scrap c
     expect why_refused(tom)
       == "That board has been cut again since. The later cut has to be undone first."
     wait(5m)
-    undo(ann, 1)
+    undo_latest(ann, 1)
     expect (board_now(tom, 1).length, board_now(tom, 1).is_on_rack) == (594, true)
-    undo(tom)
+    undo_latest(tom, 1)
     expect_as_before_the_slip(tom)
   })
 }
@@ -180,11 +166,11 @@ test "a joiner can't undo a cut while its job is closed" {
   play(() => {
     Crew { foreman, tom, .. } = after_the_slip()
     wait(5m)
-    set_closed(foreman, nave, true)
+    close_job(foreman, nave)
     expect why_refused(tom) == "Nave has been closed. Ask a foreman to undo it."
     wait(5m)
-    set_closed(foreman, nave, false)
-    undo(tom)
+    reopen_job(foreman, nave)
+    undo_latest(tom, 1)
     expect_as_before_the_slip(tom)
   })
 }
@@ -200,7 +186,7 @@ test "a joiner's undo neither reserves a board nor releases one" {
       expect why_refused(tom)
         == "B1 has been released since this cut, and would be reserved for seats again. Ask a foreman to undo it."
     } else {
-      undo(tom)
+      undo_latest(tom, 1)
       expect (board_now(tom, 1).length, board_now(tom, 1).is_reserved) == (4200, is_reserved)
     }
   })
@@ -210,10 +196,10 @@ test "what a foreman has scrapped stays scrap, and a joiner who wasn't told so i
   play(() => {
     Crew { foreman, tom, .. } = after_the_slip()
     told = copy tom.send(Server.history.of_board(1))[0].undoing
-    foreman.send(Server.boards.set_on_rack(Seen.of(board_now(foreman, 1)), false))
-    expect refusal(tom, Server.history.undo(1, cut_id(tom), told))
+    set_scrapped(foreman, 1, true)
+    expect refusal(tom, Server.history.undo(1, first_cut_id(tom), told))
       == "That board has changed since you were asked. Press Undo again, or ask a foreman."
-    tom.send(Server.history.undo(1, cut_id(tom), Undoing { ..told, stays_scrap: true }))
+    tom.send(Server.history.undo(1, first_cut_id(tom), Undoing { ..told, stays_scrap: true }))
     expect (board_now(tom, 1).length, board_now(tom, 1).is_on_rack) == (2400, false)
     expect first_part(tom, nave).cut_count == 0
   })
@@ -223,13 +209,13 @@ test "an undo that allows a refused cut again leaves the other cut of that piece
   play(() => {
     Crew { foreman, tom, ann } = before_the_slip()
     _ = take_to_saw(ann, nave, 1)
-    set_closed(foreman, nave, true)
+    close_job(foreman, nave)
     add_chapel(foreman)
     cut_board(tom, chapel, 1)
-    set_closed(foreman, nave, false)
+    reopen_job(foreman, nave)
     _ = list_boards(foreman, "1810")
     ticket = take_to_saw(foreman, nave, 2)
-    undo(tom)
+    undo_latest(tom, 1)
     for holder in [copy ann, copy foreman] {
       expect holder.send(Server.sawing.mine()) is some(held)
         and held.objection is none
@@ -243,7 +229,7 @@ test "an undo that allows a refused cut again leaves the other cut of that piece
 test "if a joiner and the foreman undo a cut at once, the other is told that it has been undone" {
   play(() => {
     Crew { foreman, tom, .. } = after_the_slip()
-    undoing = Server.history.undo(1, cut_id(tom))
+    undoing = Server.history.undo(1, first_cut_id(tom))
     replies =
       simulate(only: [], () => tasks.map([copy tom, copy foreman], it => it.post_call(undoing)))
     [refused] = replies.filter(reply => reply.status() >= 300) else panic("just one succeeds")
@@ -256,7 +242,7 @@ test "if a leftover is taken just as a joiner undoes its cut, only one of them g
   play(() => {
     Crew { foreman, tom, ann } = after_the_slip()
     add_chapel(foreman)
-    undoing = Server.history.undo(1, cut_id(tom))
+    undoing = Server.history.undo(1, first_cut_id(tom))
     taking = Server.sawing.take_board(Seen.of(sawing.shown_cut(ann, chapel, 1)))
     replies = simulate(only: [], () => {
       tasks.map_index(2, i => if i == 0 { tom.post_call(undoing) } else { ann.post_call(taking) })
@@ -270,12 +256,6 @@ test "if a leftover is taken just as a joiner undoes its cut, only one of them g
 }
 
 // ## Through the page
-
-fn ask_to_undo(client: TestClient) -> BrowserTab {
-  tab = client.open_tab("/boards/1")
-  tab.click("Undo")
-  tab
-}
 
 // Goes on with the undo, and returns whatever the page then says.
 fn go_on(tab: BrowserTab) -> List<Text> {
@@ -291,7 +271,7 @@ test "a joiner is asked before their undo, and can cancel" with test_tabs {
     Crew { tom, ann, .. } = after_the_slip()
     wait(1m)
     expect not has_undo(ann)
-    tab = ask_to_undo(tom)
+    tab = ask_to_undo(tom, 1)
     expect tab.has_text(css("dialog"), "It goes back on the rack")
     tab.click("Cancel")
     expect tab.is_visible("594 mm on the rack") and board_now(tom, 1).length == 594
@@ -311,7 +291,7 @@ test "the 30 minutes are counted to when the joiner goes on, and not to when the
     Crew { foreman, tom, .. } = after_the_slip()
     deadline = tom.send(Server.history.of_board(1))[0].at.ms() + 30m.ms()
     wait(10m)
-    tab = ask_to_undo(tom)
+    tab = ask_to_undo(tom, 1)
     wait(Duration.from_ms(deadline - checkpoint().at) - if is_in_time { 1s } else { 0s })
     if is_in_time {
       expect go_on(tab).is_empty()
@@ -322,7 +302,7 @@ test "the 30 minutes are counted to when the joiner goes on, and not to when the
       expect tab.is_visible("594 mm on the rack") and not tab.is_visible("Undo")
       tab.close()
       wait(24h)
-      expect go_on(ask_to_undo(foreman)).is_empty()
+      expect go_on(ask_to_undo(foreman, 1)).is_empty()
     }
 
     expect_as_before_the_slip(tom)
@@ -334,7 +314,7 @@ test "a joiner is told who has the board at the saw, and gets no way to go on" w
     Crew { foreman, tom, ann } = after_the_slip()
     add_chapel(foreman)
     _ = take_to_saw(ann, chapel, 1)
-    expect go_on(ask_to_undo(tom))
+    expect go_on(ask_to_undo(tom, 1))
       == ["ann has B1 at the saw, and this would stop that cut. Ask a foreman to undo it."]
     expect board_now(tom, 1).length == 594
   })
@@ -343,15 +323,15 @@ test "a joiner is told who has the board at the saw, and gets no way to go on" w
 test "a joiner only has Undo on the board's latest cut, while its job is open" with test_tabs {
   play(() => {
     Crew { foreman, tom, ann } = after_the_slip()
-    set_closed(foreman, nave, true)
+    close_job(foreman, nave)
     expect not has_undo(tom) and has_undo(foreman)
-    set_closed(foreman, nave, false)
+    reopen_job(foreman, nave)
     expect has_undo(tom)
 
     add_chapel(foreman)
     cut_board(ann, chapel, 1)
     expect not has_undo(tom)
-    tab = ask_to_undo(ann)
+    tab = ask_to_undo(ann, 1)
     expect tab.texts(css(".made:has(button) span")) == ["1 × Leg 400"]
     expect go_on(tab).is_empty()
     expect tab.is_visible("594 mm on the rack") and not tab.is_visible("Undo") and has_undo(tom)
@@ -362,7 +342,7 @@ test "whoever is still being asked when the other undoes the cut is told so" wit
   first = each(0, 1)
   play(() => {
     Crew { foreman, tom, .. } = after_the_slip()
-    tabs = [ask_to_undo(tom), ask_to_undo(foreman)]
+    tabs = [ask_to_undo(tom, 1), ask_to_undo(foreman, 1)]
     expect go_on(tabs[first]).is_empty()
     wait(5s)
     expect go_on(tabs[1 - first]) == ["That cut has been undone already."]
@@ -376,7 +356,7 @@ test "a joiner isn't promised that a released board will be reserved again" with
     _ = list_boards(foreman, "4200", is_reserved: true)
     cut_board(tom, job_of(foreman, [seats(3600)]), 1)
     reserve(foreman, 1, false)
-    tab = ask_to_undo(tom)
+    tab = ask_to_undo(tom, 1)
     expect not tab.has_text(css("dialog"), "reserved")
     expect go_on(tab)[0].starts_with("B1 has been released since this cut")
   })
@@ -385,7 +365,7 @@ test "a joiner isn't promised that a released board will be reserved again" with
 test "a joiner's undo is made once, whatever the network does" with test_tabs {
   play(() => {
     tom = after_the_slip().tom
-    tab = ask_to_undo(tom)
+    tab = ask_to_undo(tom, 1)
     tab.set_network(each(:lost_request(1), :lost_reply(1), :repeat(5s)))
     tab.click("Undo the cut")
     wait(45s)
@@ -468,7 +448,7 @@ test "the saw screen doesn't blame the foreman for a board that a joiner's undo 
     add_chapel(foreman)
     ticket = take_to_saw(ann, chapel, 1)
     reserve(foreman, 1)
-    undo(tom)
+    undo_latest(tom, 1)
     reason = "B1 is now 2400 mm of Oak 32 × 280, which isn't what this cut was planned for."
     expect ann.send(Server.sawing.confirm(ticket)) fails e and e.message == reason
     tab = ann.open_tab("/saw")
