@@ -3,13 +3,14 @@ import test_tabs { css }
 import server/scenarios { TestClient, becomes_true }
 import ./account { joined, signed_in }
 import ./boards { reserve }
+import ./helpers { chapel, enter_jobs, long_name, nave }
 import ./jobs { job_now }
 import ./main { play }
 import ./parts { Order, job_of, rails, seats }
 import ./planning { SomeBoard, SomePart }
 import ./rack { ash, list_boards, oak }
 import ./state { Board, LengthsSold, Part, Quantity }
-import ./turns { bring_chapel_forward, enter_jobs, enter_seats, lacking, nave }
+import ./turns { bring_chapel_forward, enter_seats, lacking }
 import ./workshop { sell }
 import ./plans
 
@@ -51,7 +52,7 @@ test "a choice counts on no release, and a piece that only waits needs nothing b
     _ = list_boards(foreman, "4800", is_reserved: true)
     enter_jobs(foreman, [rails(900)], [seats(3600)])
     expect offers(foreman) == ["1x2400* 1x3000 2x3600 2x4200 1x4800"]
-    expect plans.obstacles(foreman, turns.chapel) == [plans.release_of(1, 1)]
+    expect plans.obstacles(foreman, chapel) == [plans.release_of(1, 1)]
     reserve(foreman, 1, false)
     expect offers(foreman).is_empty()
   })
@@ -297,7 +298,7 @@ test "the screen says when there's too much to work out" with test_tabs {
 test "what to buy can all be read on a phone, even with the longest names" with test_tabs {
   play(() => {
     foreman = signed_in("admin")
-    name = "Restoration of the nave pews at the church of St Mary the Virgin, Long Crendon"
+    name = long_name
     stock = Stock { wood: "Quartersawnamericanwhiteoakfromkentucky", thickness: 2000, width: 2000 }
     orders = [Order { ..seats(15000), name, stock }, Order { ..rails(4001, 500), name, stock }]
     _ = job_of(foreman, orders, name)

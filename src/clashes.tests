@@ -1,26 +1,19 @@
 // The saw screen warns a joiner whose cut could be refused if the others confirm theirs first.
 import calls { Edit }
 import test_tabs { BrowserTab, css }
-import server/scenarios { TestClient, becomes_true, wait }
+import server/scenarios { becomes_true, wait }
 import ./account { joined, signed_in }
 import ./boards { reserve }
+import ./helpers { add_chapel_leg, chapel, enter_jobs, leg, nave }
 import ./history { undo_latest }
 import ./interruptions { going_on, set_rails }
 import ./jobs { close_job, reopen_job }
 import ./main { play }
-import ./parts { Order, job_of, rails }
+import ./parts { job_of, pew_ends, rails }
 import ./rack { list_boards }
 import ./sawing { cut_board, share_board, take_to_saw }
 
 with scenarios
-
-fn add_nave(foreman: TestClient) -> Int {
-  job_of(foreman, [Order { ..rails(900), name: "Pew end" }], "Nave")
-}
-
-fn add_chapel(foreman: TestClient) -> Int {
-  job_of(foreman, [Order { ..rails(400), name: "Leg" }], "Chapel")
-}
 
 fn board_warning(joiners: Str) -> Text {
   "Check before you saw. B1 is also at the saw with {joiners}. Agree who keeps it."
@@ -40,7 +33,7 @@ test "two joiners who have one board are warned, until one puts it back or confi
   play(() => {
     (foreman, ann, bob) = (signed_in("admin"), joined("Ann"), joined("Bob"))
     _ = list_boards(foreman, "1000")
-    (nave, chapel) = (add_nave(foreman), add_chapel(foreman))
+    enter_jobs(foreman, [leg], [pew_ends(1)])
     _ = take_to_saw(ann, nave, 1)
     close_job(foreman, nave)
     _ = take_to_saw(bob, chapel, 1)
@@ -70,12 +63,13 @@ test "a joiner's undo that puts two others on one board warns both, in full on a
   play(() => {
     (foreman, ann, bob, tom) = (signed_in("admin"), joined("Ann"), joined("Bob"), joined("Tom"))
     _ = list_boards(foreman, "1000, 1100")
-    nave = add_nave(foreman)
+    enter_jobs(foreman, [], [pew_ends(1)])
     _ = take_to_saw(ann, nave, 1)
     reserve(foreman, 1)
     cut_board(tom, nave, 2)
     reserve(foreman, 1, false)
-    _ = take_to_saw(bob, add_chapel(foreman), 1)
+    add_chapel_leg(foreman)
+    _ = take_to_saw(bob, chapel, 1)
     undo_latest(tom, 2)
     for (joiner, other) in [(ann, "Bob"), (bob, "Ann")] {
       tab = joiner.open_tab("/saw")
@@ -168,7 +162,7 @@ test "a joiner is warned of a piece on a refused cut that a third joiner's would
   play(() => {
     (foreman, ann, bob, tom) = (signed_in("admin"), joined("Ann"), joined("Bob"), joined("Tom"))
     _ = list_boards(foreman, "2400")
-    (nave, chapel) = (add_nave(foreman), add_chapel(foreman))
+    enter_jobs(foreman, [leg], [pew_ends(1)])
     cut_board(tom, nave, 1)
     anns_ticket = take_to_saw(ann, chapel, 1)
     _ = going_on(accepted => undo_latest(foreman, 1, accepted))

@@ -7,19 +7,20 @@ import server/scenarios { TestClient, wait }
 import ../share/timber { Length }
 import ./account { joined, signed_in }
 import ./buying
+import ./helpers { chapel, enter_jobs, long_name, nave }
 import ./main { play }
-import ./parts { ListedPart, Order, job_of, rails, seats }
+import ./parts { ListedPart, Order, job_of, pew_ends, rails, seats }
 import ./planning { Count, SomeBoard, SomeJob, SomePart, Steps }
 import ./plans { plan_in_words }
 import ./rack { ash, list_boards, oak }
 import ./sawing { shown_cut, take_to_saw }
 import ./state { Board, Job, Part, Title }
-import ./turns { chapel, enter_jobs, lacking, nave, waits_in }
+import ./turns { lacking, waits_in }
 
 with scenarios
 
 const back = Order { ..rails(1500), name: "Back" }
-const pew_end = Order { ..rails(900), name: "Pew end" }
+const pew_end = pew_ends(1)
 const book_rest = Order { ..rails(1000), name: "Book rest" }
 
 // Nave's rail is drawn in B1, and its back in B2. Chapel's pieces need both of their leftovers.
@@ -83,7 +84,7 @@ test "a piece that has no board already isn't part of the cost" {
 test "a line that's short already is told how many more, and one that gains makes up for nothing" {
   play(() => {
     (foreman, tom) = (signed_in("admin"), joined("tom"))
-    enter_pews(foreman, [seats(1800), Order { ..pew_end, quantity: 3 }, rails(800, 2)])
+    enter_pews(foreman, [seats(1800), pew_ends(3), rails(800, 2)])
     expect lacking(foreman) == [("Nave", 0), ("Chapel", 4)]
     asked = ask_for(tom, nave, 1)
     expect in_words(asked) == usual_question
@@ -326,10 +327,7 @@ test "a cut that waits isn't named until it can be taken" with test_tabs {
 test "the question can all be read on a phone, even with the longest names" with test_tabs {
   play(() => {
     foreman = signed_in("admin")
-    name: Title = each(
-      "Restoration of the nave pews at the church of St Mary the Virgin, Long Crendon",
-      Title("W".repeat(80)),
-    )
+    name: Title = each(long_name, Title("W".repeat(80)))
     _ = list_boards(foreman, "3600, 2700")
     _ = job_of(foreman, [back, rails(1200)], name)
     _ = job_of(foreman, [seats(1800), Order { ..pew_end, name }], name)

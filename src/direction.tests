@@ -5,7 +5,8 @@ import test_tabs { BrowserTab, css }
 import server/scenarios { TestClient, wait }
 import ../share/names { isolated }
 import ../share/timber { Stock }
-import ./account { joined, signed_in }
+import ./account { signed_in }
+import ./helpers { Crew, refusal }
 import ./history
 import ./jobs { close_job }
 import ./main { play }
@@ -48,45 +49,46 @@ fn expect_order_kept(texts: [Text]) {
 
 fn check(tab: BrowserTab, selector: Str = "main") { expect_order_kept(tab.texts(css(selector))) }
 
-fn renamed(take client: TestClient, name: Str) -> TestClient {
-  _ = client.send(Server.account.rename(Edit.of(client.send(Server.account.me()).name, name)))
-  client
+// The foreman has this name, and Ann has it too, with a number after it.
+fn crew_called(name: Str) -> Crew {
+  crew = Crew()
+  _ = crew.foreman.send(Server.account.rename(Edit.of("Foreman", name)))
+  _ = crew.ann.send(Server.account.rename(Edit.of("ann", "{name} 2")))
+  crew
 }
 
-data Crew { name: Text, foreman: TestClient, ann: TestClient }
-
-fn Crew.new(name: Text) -> Crew {
-  Crew { name, foreman: renamed(signed_in("admin"), name), ann: renamed(joined("ann"), "{name} 2") }
+// These two give the name to the wood, and to the place or the piece.
+fn list_named(foreman: TestClient, name: Str, lengths: Str, is_reserved: Bool = false) {
+  stock = Stock { ..oak, wood: name }
+  _ = foreman.send(Server.rack.add(Delivery { stock, lengths, place: name, is_reserved }))
 }
 
-fn Crew.list(self, lengths: Str, is_reserved: Bool = false) {
-  stock = Stock { ..oak, wood: @name }
-  _ = @foreman.send(Server.rack.add(Delivery { stock, lengths, place: @name, is_reserved }))
+fn order(name: Str, length: Int, quantity: Int = 1, is_seat: Bool = false) -> Order {
+  Order { name, stock: Stock { ..oak, wood: name }, length, quantity, is_seat }
 }
-
-fn Crew.order(self, length: Int, quantity: Int = 1, is_seat: Bool = false) -> Order {
-  Order { name: @name, stock: Stock { ..oak, wood: @name }, length, quantity, is_seat }
-}
-
-fn Crew.add_job(self, orders: [Order]) -> Int { job_of(@foreman, orders, @name) }
 
 test "no name reorders a screen or its printout" with test_tabs {
   set_time_limit(2m)
   play(() => {
-    crew = Crew(each_name())
-    crew.list("4000", is_reserved: true)
-    job = crew.add_job([crew.order(3600, is_seat: true), crew.order(900, 2), crew.order(4500)])
-    cut_board(crew.ann, job, 1)
-    crew.list("1000, 1500, 1500")
-    cut_board(crew.ann, job, 2)
-    _ = take_to_saw(crew.ann, job, 3)
-    other_section = Order { ..crew.order(500), stock: Stock { ..oak, wood: crew.name, width: 90 } }
-    _ = crew.add_job([crew.order(1000), crew.order(550), other_section])
-    _ = crew.add_job([crew.order(1400), crew.order(450)])
-    close_job(crew.foreman, crew.add_job([]))
-    check(crew.ann.open_tab("/saw"))
+    name = each_name()
+    Crew { foreman, ann, .. } = crew_called(name)
+    list_named(foreman, name, "4000", is_reserved: true)
+    job = job_of(
+      foreman,
+      [order(name, 3600, is_seat: true), order(name, 900, 2), order(name, 4500)],
+      name,
+    )
+    cut_board(ann, job, 1)
+    list_named(foreman, name, "1000, 1500, 1500")
+    cut_board(ann, job, 2)
+    _ = take_to_saw(ann, job, 3)
+    other_section = Order { ..order(name, 500), stock: Stock { ..oak, wood: name, width: 90 } }
+    _ = job_of(foreman, [order(name, 1000), order(name, 550), other_section], name)
+    _ = job_of(foreman, [order(name, 1400), order(name, 450)], name)
+    close_job(foreman, job_of(foreman, [], name))
+    check(ann.open_tab("/saw"))
 
-    tab = crew.foreman.open_tab("/")
+    tab = foreman.open_tab("/")
     for address in [
       "/", "/scrap", "/boards/1", "/jobs", "/jobs/1", "/jobs/1?tab=pieces", "/jobs/1?tab=done",
       "/jobs/2", "/jobs/3", "/buy",
@@ -114,16 +116,17 @@ test "no name reorders a screen or its printout" with test_tabs {
 
 test "no name reorders a question, or the woods that a form offers" with test_tabs {
   play(() => {
-    crew = Crew(each_name())
-    crew.list("3600, 2700")
-    first = crew.add_job([crew.order(1500), crew.order(1200)])
-    _ = crew.add_job([crew.order(1800), crew.order(900)])
-    tab = crew.foreman.open_tab("/jobs/{first}")
+    name = each_name()
+    Crew { foreman, ann, .. } = crew_called(name)
+    list_named(foreman, name, "3600, 2700")
+    first = job_of(foreman, [order(name, 1500), order(name, 1200)], name)
+    _ = job_of(foreman, [order(name, 1800), order(name, 900)], name)
+    tab = foreman.open_tab("/jobs/{first}")
     tab.click("Take B1 to the saw")
     check(tab, "dialog")
     tab.click("Cancel")
 
-    _ = take_to_saw(crew.ann, first, 2)
+    _ = take_to_saw(ann, first, 2)
     wait(5s)
     presses: List<List<Text>> = [
       ["Put B2 back"],
@@ -145,15 +148,16 @@ test "no name reorders a question, or the woods that a form offers" with test_ta
 
 test "no name reorders the warnings at the saw" with test_tabs {
   play(() => {
-    crew = Crew(each_name())
-    crew.list("4000")
-    job = crew.add_job([crew.order(900, 2)])
-    _ = take_to_saw(crew.ann, job, 1)
-    _ = meddle(crew.foreman, job, :lower_count)
-    _ = take_to_saw(crew.foreman, job, 1)
-    part = parts.first_part(crew.foreman, job)
-    _ = crew.foreman.send(Server.parts.update(part.id, Edit.of(part.order, crew.order(900, 2))))
-    tab = crew.ann.open_tab("/saw")
+    name = each_name()
+    Crew { foreman, ann, .. } = crew_called(name)
+    list_named(foreman, name, "4000")
+    job = job_of(foreman, [order(name, 900, 2)], name)
+    _ = take_to_saw(ann, job, 1)
+    _ = meddle(foreman, job, :lower_count)
+    _ = take_to_saw(foreman, job, 1)
+    part = parts.first_part(foreman, job)
+    _ = foreman.send(Server.parts.update(part.id, Edit.of(part.order, order(name, 900, 2))))
+    tab = ann.open_tab("/saw")
     expect tab.count(css(".alert")) == 2
     check(tab, ".alert")
   })
@@ -178,34 +182,35 @@ test "no name reorders what a form says of someone else's edit" with test_tabs {
   })
 }
 
-fn refusal(send: fn() fails calls.CallError) -> Text {
-  send() catch e { return e.message }
-  panic("it wasn't refused")
-}
-
 test "no name reorders the reason why a foreman's change stops a cut" {
   play(() => {
-    crew = Crew(each_name())
-    crew.list("4000")
-    job = crew.add_job([crew.order(900, 2)])
-    ticket = take_to_saw(crew.ann, job, 1)
-    warning = meddle(crew.foreman, job, each(Meddling.all)) else ""
-    expect_order_kept([warning, refusal(() => crew.ann.send(Server.sawing.confirm(ticket)))])
+    name = each_name()
+    Crew { foreman, ann, .. } = crew_called(name)
+    list_named(foreman, name, "4000")
+    job = job_of(foreman, [order(name, 900, 2)], name)
+    ticket = take_to_saw(ann, job, 1)
+    warning = meddle(foreman, job, each(Meddling.all)) else ""
+    expect_order_kept([warning, refusal(() => ann.send(Server.sawing.confirm(ticket))).message])
   })
 }
 
 test "no name reorders any other refusal" {
   play(() => {
-    crew = Crew(each_name())
-    crew.list("4000")
-    job = crew.add_job([crew.order(900)])
-    taking = Server.sawing.take_board(calls.Seen.of(sawing.shown_cut(crew.ann, job, 1)))
-    cut_board(crew.ann, job, 1)
-    close_job(crew.foreman, job)
-    undoing = Server.history.undo(1, crew.ann.send(Server.history.of_board(1))[0].id)
-    expect_order_kept([refusal(() => { _ = crew.foreman.send(taking) })])
-    expect_order_kept([refusal(() => crew.ann.send(undoing))])
-    expect_order_kept([refusal(() => crew.foreman.send(Server.parts.add(job, crew.order(500))))])
+    name = each_name()
+    Crew { foreman, ann, .. } = crew_called(name)
+    list_named(foreman, name, "4000")
+    job = job_of(foreman, [order(name, 900)], name)
+    taking = Server.sawing.take_board(calls.Seen.of(sawing.shown_cut(ann, job, 1)))
+    cut_board(ann, job, 1)
+    close_job(foreman, job)
+    undoing = Server.history.undo(1, ann.send(Server.history.of_board(1))[0].id)
+    for error in [
+      refusal(() => { _ = foreman.send(taking) }),
+      refusal(() => ann.send(undoing)),
+      refusal(() => foreman.send(Server.parts.add(job, order(name, 500)))),
+    ] {
+      expect_order_kept([error.message])
+    }
   })
 }
 

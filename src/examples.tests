@@ -3,9 +3,10 @@ import test_tabs { BrowserTab, css, role }
 import server/scenarios
 import ./account { joined, signed_in }
 import ./buying { offers }
+import ./helpers { leg }
 import ./history { ask_to_undo }
 import ./main { play }
-import ./parts { Order, job_of, rails, seats }
+import ./parts { Order, job_of, pew_ends, rails, seats }
 import ./people { invited }
 import ./plans { NamedJob, plan_in_words }
 import ./rack { list_boards, type_stock }
@@ -74,8 +75,8 @@ test "someone who has left keeps their board at the saw, until a foreman puts it
   play(() => {
     (foreman, (tom, tom_id)) = (signed_in("admin"), invited("Tom"))
     _ = list_boards(foreman, "2400")
-    first = job_of(foreman, [Order { ..rails(900, 2), name: "Pew end" }], "Nave")
-    second = job_of(foreman, [Order { ..rails(400), name: "Leg" }], "Chapel")
+    first = job_of(foreman, [pew_ends(2)], "Nave")
+    second = job_of(foreman, [leg], "Chapel")
     _ = take_to_saw(tom, first, 1)
     foreman.send(Server.people.set_disabled(tom_id, true))
     expect waits_in(foreman, second) == [some(:for_joiner("Tom"))]

@@ -2,9 +2,9 @@
 // reaches what no claim does, such as undoing a cut, and what's left after a restart.
 import calls { Edit, Seen }
 import server/scenarios { TestClient, kill, start, wait }
-import ./account { joined, signed_in }
 import ./boards { board_now }
 import ./costs { Question }
+import ./helpers { Crew }
 import ./history
 import ./interruptions { going_on }
 import ./jobs { job_now }
@@ -174,7 +174,8 @@ fn Model.in_words(self, cut: ModelCut) -> Text {
   "B{cut.board + 1}: {pieces}, {if cut.left >= 300 { "keep" } else { "scrap" }} {cut.left}"
 }
 
-data Crew { foreman: TestClient, joiners: List<TestClient> }
+// A Joiner is a position in this.
+fn joiners_of(crew: Crew) -> List<TestClient> { [crew.ann, crew.tom] }
 
 // Returns false for a refusal, and fails the test on any other error, such as a broken rule's.
 fn is_accepted(send: fn() fails calls.CallError) -> Bool {
@@ -292,7 +293,7 @@ fn Model.set_quantity(edit self, foreman: TestClient, part: Part, quantity: Coun
 }
 
 fn Model.follow(edit self, crew: Crew, step: Step) {
-  Crew { foreman, joiners } = crew
+  (foreman, joiners) = (crew.foreman, joiners_of(crew))
   @warning = ""
   match step {
     :take_board(who, job, choice) => @take_board(joiners[who], who, job, choice)
@@ -353,7 +354,7 @@ fn Model.expect_same(self, crew: Crew) {
       == board.cuts.map(
         cut => cut.pieces.map(((part, kerf)) => (Int(@parts[part].order.length), kerf))
       )
-    for who, joiner in crew.joiners {
+    for who, joiner in joiners_of(crew) {
       expect joiner.send(Server.history.cut_to_undo(at + 1))
         == if @offers_undo(who, at) { made.last()?.id } else { none }
     }
@@ -366,7 +367,7 @@ fn Model.expect_same(self, crew: Crew) {
   }
 
   for who, ticket in @tickets {
-    held = crew.joiners[who].send(Server.sawing.mine())
+    held = joiners_of(crew)[who].send(Server.sawing.mine())
     expect held.map(it => it.objection is none) == ticket.map(cut => @allows(cut))
     if held?.objection is some(reason) and ticket is some(cut) { @expect_fair(reason, cut) }
     if held is some(shown) {
@@ -397,7 +398,7 @@ fn Model.clashes(self) -> (Bool, Bool) {
 
 fn play_day(day: [Step]) {
   play(() => {
-    crew = Crew { foreman: signed_in("admin"), joiners: [joined("ann"), joined("tom")] }
+    crew = Crew()
     var model = Model {}
     for board in model.boards {
       _ = list_boards(crew.foreman, "{board.length}", is_reserved: board.is_reserved)

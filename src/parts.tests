@@ -16,6 +16,8 @@ pub fn seats(length: Length, quantity: Quantity = 1) -> Order {
   Order { name: "Seat", stock: oak, length, quantity, is_seat: true }
 }
 
+pub fn pew_ends(quantity: Quantity) -> Order { Order { ..rails(900, quantity), name: "Pew end" } }
+
 pub fn job_of(foreman: TestClient, orders: [Order], name: Title = "St Mary's") -> Int {
   job = add_job(foreman, name)
   for order in orders { foreman.send(Server.parts.add(job, order)) }

@@ -8,12 +8,11 @@ import ./account { joined, signed_in }
 import ./boards { board_now, reserve, set_scrapped }
 import ./interruptions { going_on }
 import ./main { play }
-import ./parts { Order, first_part, job_of, rails, seats }
+import ./parts { Order, first_part, job_of, pew_ends, rails, seats }
 import ./pieces
 import ./planning { SomeBoard, SomePart, Steps, ticket_for }
 import ./rack { ash, list_boards, oak }
 import ./sawing { take_to_saw }
-import ./state { Quantity }
 import ./workshop { Settings }
 
 with scenarios
@@ -177,8 +176,6 @@ test "a board that's at the saw for a seat is suggested, even if the job needs f
     expect obstacles(foreman, job) == [release_of(1, 1)]
   })
 }
-
-fn pew_ends(quantity: Quantity) -> Order { Order { ..rails(900, quantity), name: "Pew end" } }
 
 test "a piece goes in the shortest leftover at the saw that isn't scrap" {
   play(() => {

@@ -7,6 +7,7 @@ import ../share/cuts { CutPiece }
 import ../share/timber { Length }
 import ./account { joined, signed_in }
 import ./boards { board_now, reserve }
+import ./helpers { long_name }
 import ./interruptions { set_rails }
 import ./jobs { Details, close_job, job_now, reopen_job }
 import ./main { play }
@@ -397,10 +398,9 @@ test "the foreman sees who has a board at the saw, and puts it back for them" wi
 test "no screen is wider than a phone, even with the longest names" with test_tabs {
   play(() => {
     foreman = signed_in("admin")
-    name = "Restoration of the nave pews at the church of St Mary the Virgin, Long Crendon"
     _ = list_boards(foreman, "2000, 2000, 2000", is_reserved: true)
-    job = job_of(foreman, [Order { ..seats(1500, 4), name }], name)
-    _ = job_of(foreman, [seats(1500, 2), seats(400, 3)], name)
+    job = job_of(foreman, [Order { ..seats(1500, 4), name: long_name }], long_name)
+    _ = job_of(foreman, [seats(1500, 2), seats(400, 3)], long_name)
     cut_board(foreman, job, 1)
     _ = take_to_saw(foreman, job, 2)
     tab = foreman.open_tab("/")

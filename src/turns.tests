@@ -5,26 +5,18 @@ import time
 import server/scenarios { TestClient, becomes_true }
 import ./account { joined, signed_in }
 import ./boards { reserve }
-import ./jobs { Details, add_job, job_now }
+import ./helpers { chapel, enter_jobs, nave }
+import ./jobs { Details, job_now }
 import ./main { play }
-import ./parts { Order, job_of, rails, seats }
+import ./parts { job_of, rails, seats }
 import ./plans { NamedJob, Wait, obstacles, plan_in_words, release_of }
 import ./rack { list_boards }
 import ./sawing { share_board, shown_cut, take_to_saw }
 
 with scenarios
 
-pub const chapel = 1
-pub const nave = 2
 const named_chapel = NamedJob { number: chapel, name: "Chapel" }
 const named_nave = NamedJob { number: nave, name: "Nave" }
-
-// Chapel has the lower number, but Nave is due first.
-pub fn enter_jobs(foreman: TestClient, for_chapel: [Order], for_nave: [Order]) {
-  _ = (add_job(foreman, "Chapel", due: "2027-06-01"), add_job(foreman, "Nave", due: "2027-03-01"))
-  for order in for_chapel { foreman.send(Server.parts.add(chapel, order)) }
-  for order in for_nave { foreman.send(Server.parts.add(nave, order)) }
-}
 
 // There are six reserved boards, and each job needs six seats.
 pub fn enter_seats(foreman: TestClient) {

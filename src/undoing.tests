@@ -1,30 +1,26 @@
 // A joiner undoes a cut that they confirmed by mistake. history.tests has the foreman's undo.
-import calls { ExportCall, Seen }
+import calls { Seen }
 import tasks
 import test_tabs { BrowserTab, css }
 import server/scenarios { TestClient, checkpoint, kill, move_clock, start, wait }
 import ./account { joined, signed_in }
 import ./boards { board_now, reserve, set_scrapped }
+import ./helpers { Crew, add_chapel_leg, chapel, enter_jobs, long_name, nave, refusal }
 import ./history { Undoing, ask_to_undo, undo_latest }
 import ./jobs { close_job, reopen_job }
 import ./main { play }
-import ./parts { Order, first_part, job_of, rails, seats }
+import ./parts { Order, first_part, job_of, pew_ends, rails, seats }
 import ./plans { plan_in_words }
 import ./rack { list_boards }
 import ./sawing { cut_board, take_to_saw }
 
 with scenarios
 
-const nave = 1
-const chapel = 2
-
-data Crew { foreman: TestClient, tom: TestClient, ann: TestClient }
-
 // B1 is a free board of 2400, and Nave needs two 900 pew ends.
 fn before_the_slip() -> Crew {
-  crew = Crew { foreman: signed_in("admin"), tom: joined("tom"), ann: joined("ann") }
+  crew = Crew()
   _ = list_boards(crew.foreman, "2400")
-  _ = job_of(crew.foreman, [Order { ..rails(900, 2), name: "Pew end" }], "Nave")
+  enter_jobs(crew.foreman, [], [pew_ends(2)])
   crew
 }
 
@@ -35,28 +31,18 @@ fn after_the_slip() -> Crew {
   crew
 }
 
-fn add_chapel(foreman: TestClient) {
-  _ = job_of(foreman, [Order { ..rails(400), name: "Leg" }], "Chapel")
-}
-
 fn first_cut_id(client: TestClient) -> Text { copy client.send(Server.history.of_board(1))[0].id }
 
-// Returns why an undo is refused, and expects that to change nothing.
-fn refusal(client: TestClient, undoing: ExportCall<()>) -> Text {
+// Returns why the undo of B1's first cut is refused, and expects that to change nothing.
+fn why_refused(client: TestClient, told: Undoing? = none, accepted: Text? = none) -> Text {
+  undoing = Server.history.undo(1, first_cut_id(client), told, accepted)
   (board, made) = (board_now(client, 1), client.send(Server.history.of_board(1)))
   part = first_part(client, nave)
-  client.send(undoing) catch e {
-    expect e.code is none
-    expect board_now(client, 1) == board and first_part(client, nave) == part
-    expect client.send(Server.history.of_board(1)) == made
-    return e.message
-  }
-
-  panic("it wasn't refused")
-}
-
-fn why_refused(client: TestClient) -> Text {
-  refusal(client, Server.history.undo(1, first_cut_id(client)))
+  error = refusal(() => client.send(undoing))
+  expect error.code is none
+  expect board_now(client, 1) == board and first_part(client, nave) == part
+  expect client.send(Server.history.of_board(1)) == made
+  error.message
 }
 
 fn expect_as_before_the_slip(client: TestClient) {
@@ -116,13 +102,13 @@ test "a joiner can't stop a cut at the saw, even their own, or with a foreman's 
   play(() => {
     Crew { foreman, tom, ann } = after_the_slip()
     holder = if name == "ann" { copy ann } else { copy tom }
-    add_chapel(foreman)
+    add_chapel_leg(foreman)
     wait(5m)
     ticket = take_to_saw(holder, chapel, 1)
     reason = "{name} has B1 at the saw, and this would stop that cut. Ask a foreman to undo it."
     warning = "{name} has B1 at the saw, and won't be able to confirm that cut."
     for accepted in [none, some(copy warning), some(copy reason)] {
-      expect refusal(tom, Server.history.undo(1, first_cut_id(tom), none, accepted)) == reason
+      expect why_refused(tom, accepted: accepted) == reason
     }
 
     holder.send(Server.sawing.put_back(none, ticket))
@@ -134,7 +120,7 @@ test "a joiner can't stop a cut at the saw, even their own, or with a foreman's 
 test "a cut at the saw doesn't stop an undo if it's of another board, or is refused already" {
   play(() => {
     Crew { foreman, tom, ann } = after_the_slip()
-    add_chapel(foreman)
+    add_chapel_leg(foreman)
     _ = take_to_saw(ann, chapel, 1)
     close_job(foreman, chapel)
     _ = list_boards(foreman, "1000")
@@ -148,7 +134,7 @@ test "a cut at the saw doesn't stop an undo if it's of another board, or is refu
 test "two joiners undo their cuts of one board, the later first, and its scrap comes back" {
   play(() => {
     Crew { foreman, tom, ann } = after_the_slip()
-    add_chapel(foreman)
+    add_chapel_leg(foreman)
     wait(5m)
     cut_board(ann, chapel, 1)
     expect (board_now(tom, 1).length, board_now(tom, 1).is_on_rack) == (191, false)
@@ -180,7 +166,8 @@ test "a joiner's undo neither reserves a board nor releases one" {
   play(() => {
     (foreman, tom) = (signed_in("admin"), joined("tom"))
     _ = list_boards(foreman, "4200", is_reserved: was_reserved)
-    cut_board(tom, job_of(foreman, [seats(3600)]), 1)
+    enter_jobs(foreman, [], [seats(3600)])
+    cut_board(tom, nave, 1)
     reserve(foreman, 1, is_reserved)
     if was_reserved and not is_reserved {
       expect why_refused(tom)
@@ -197,7 +184,7 @@ test "what a foreman has scrapped stays scrap, and a joiner who wasn't told so i
     Crew { foreman, tom, .. } = after_the_slip()
     told = copy tom.send(Server.history.of_board(1))[0].undoing
     set_scrapped(foreman, 1, true)
-    expect refusal(tom, Server.history.undo(1, first_cut_id(tom), told))
+    expect why_refused(tom, told)
       == "That board has changed since you were asked. Press Undo again, or ask a foreman."
     tom.send(Server.history.undo(1, first_cut_id(tom), Undoing { ..told, stays_scrap: true }))
     expect (board_now(tom, 1).length, board_now(tom, 1).is_on_rack) == (2400, false)
@@ -210,7 +197,7 @@ test "an undo that allows a refused cut again leaves the other cut of that piece
     Crew { foreman, tom, ann } = before_the_slip()
     _ = take_to_saw(ann, nave, 1)
     close_job(foreman, nave)
-    add_chapel(foreman)
+    add_chapel_leg(foreman)
     cut_board(tom, chapel, 1)
     reopen_job(foreman, nave)
     _ = list_boards(foreman, "1810")
@@ -241,7 +228,7 @@ test "if a joiner and the foreman undo a cut at once, the other is told that it 
 test "if a leftover is taken just as a joiner undoes its cut, only one of them goes through" {
   play(() => {
     Crew { foreman, tom, ann } = after_the_slip()
-    add_chapel(foreman)
+    add_chapel_leg(foreman)
     undoing = Server.history.undo(1, first_cut_id(tom))
     taking = Server.sawing.take_board(Seen.of(sawing.shown_cut(ann, chapel, 1)))
     replies = simulate(only: [], () => {
@@ -312,7 +299,7 @@ test "the 30 minutes are counted to when the joiner goes on, and not to when the
 test "a joiner is told who has the board at the saw, and gets no way to go on" with test_tabs {
   play(() => {
     Crew { foreman, tom, ann } = after_the_slip()
-    add_chapel(foreman)
+    add_chapel_leg(foreman)
     _ = take_to_saw(ann, chapel, 1)
     expect go_on(ask_to_undo(tom, 1))
       == ["ann has B1 at the saw, and this would stop that cut. Ask a foreman to undo it."]
@@ -328,7 +315,7 @@ test "a joiner only has Undo on the board's latest cut, while its job is open" w
     reopen_job(foreman, nave)
     expect has_undo(tom)
 
-    add_chapel(foreman)
+    add_chapel_leg(foreman)
     cut_board(ann, chapel, 1)
     expect not has_undo(tom)
     tab = ask_to_undo(ann, 1)
@@ -376,8 +363,8 @@ test "a joiner's undo is made once, whatever the network does" with test_tabs {
 
 // ## The message after a cut
 
-fn confirm_on_a_phone(joiner: TestClient) -> BrowserTab {
-  tab = joiner.open_tab("/jobs/{nave}")
+fn confirm_on_a_phone(joiner: TestClient, job: Int = nave) -> BrowserTab {
+  tab = joiner.open_tab("/jobs/{job}")
   tab.resize(390, 800)
   tab.click("Take B1 to the saw")
   tab.click("Confirm the cut")
@@ -409,7 +396,7 @@ test "the message stays away from the saw, and gives way to the next cut's" with
   is_dismissed = each(true, false)
   play(() => {
     Crew { foreman, tom, .. } = before_the_slip()
-    add_chapel(foreman)
+    add_chapel_leg(foreman)
     tab = confirm_on_a_phone(tom)
     wait(10m)
     for label in ["Jobs", "Chapel", "Take B1 to the saw"] { tab.click(label) }
@@ -425,10 +412,9 @@ test "the message stays away from the saw, and gives way to the next cut's" with
 test "on a phone, the link and Undo are in sight, even after a long cut" with test_tabs {
   play(() => {
     foreman = signed_in("admin")
-    name = "Restoration of the nave pews at the church of St Mary the Virgin, Long Crendon"
     _ = list_boards(foreman, "8x2400")
-    _ = job_of(foreman, [Order { ..rails(100, 180), name }], name)
-    tab = confirm_on_a_phone(joined("tom"))
+    job = job_of(foreman, [Order { ..rails(100, 180), name: long_name }], long_name)
+    tab = confirm_on_a_phone(joined("tom"), job)
     for target in [link, "Undo", "Undo the cut"] {
       box = tab.bounding_box(target)
       expect box.x >= 0.0 and box.x + box.width <= 390.0
@@ -445,7 +431,7 @@ test "the saw screen doesn't blame the foreman for a board that a joiner's undo 
     with test_tabs {
   play(() => {
     Crew { foreman, tom, ann } = after_the_slip()
-    add_chapel(foreman)
+    add_chapel_leg(foreman)
     ticket = take_to_saw(ann, chapel, 1)
     reserve(foreman, 1)
     undo_latest(tom, 1)
