@@ -7,54 +7,14 @@ of the rule, and cuts the first board. A joiner makes and undoes the cut that ha
 that any can. It opens a plan that has 2,000 more boards to try releasing. Last, it asks for a board
 when every other cut that may be tried would cost a piece too.
 """
-import http.cookiejar
-import json
-import os
 import random
-import re
-import subprocess
-import tempfile
 import time
-import urllib.request
 
-OAK = {"wood": "Oak", "thickness": 32, "width": 280}
+from workshop import FOREMAN, OAK, add_joiner, call, running_server, sign_in
+
 KERF = 3
 SHORTEST_OFFCUT = 300
-FOREMAN = {"email": "foreman@example.com", "password": "a-long-password"}
 JOINER = {"email": "tom@example.com", "password": "another-password"}
-server_log = tempfile.NamedTemporaryFile("a")
-browser = urllib.request.build_opener(
-    urllib.request.ProxyHandler({}), urllib.request.HTTPCookieProcessor(http.cookiejar.CookieJar())
-)
-
-
-def call(export, **arguments):
-    request = urllib.request.Request(
-        f"{os.environ['URL']}/_calls/{export}",
-        json.dumps(arguments).encode(),
-        {"content-type": "application/json", "origin": os.environ["URL"]},
-    )
-    with browser.open(request, timeout=60) as reply:
-        return json.loads(reply.read() or "null")
-
-
-def wait_for_server():
-    for _ in range(300):
-        try:
-            return browser.open(f"{os.environ['URL']}/healthz").close()
-        except OSError:
-            time.sleep(0.1)
-    raise SystemExit("The server didn't start.")
-
-
-def add_joiner():
-    call("people/invite", name="Tom", email=JOINER["email"], role="joiner")
-    for _ in range(300):
-        with open(server_log.name) as log:
-            if link := re.search(r"/reset#([\w.-]+)", log.read()):
-                return call("reset/set_password", code=link[1], password=JOINER["password"])
-        time.sleep(0.1)
-    raise SystemExit("The invitation wasn't printed.")
 
 
 def timed(what, export, **arguments):
@@ -166,8 +126,8 @@ def check_largest_cut():
     for _ in range(30):
         order = {"name": "Block", "stock": ash, "length": 20, "quantity": 25, "is_seat": False}
         call("parts/add", job=job, order=order)
-    add_joiner()
-    call("account/sign_in", **JOINER)
+    add_joiner("Tom", JOINER)
+    sign_in(JOINER)
     call("sawing/take_board", seen=call("plans/of_job", job=job)["cuts"][0]["cut"])
     ticket = call("sawing/mine")
 
@@ -181,7 +141,7 @@ def check_largest_cut():
     timed("Undoing 750 pieces", "history/undo", board=board, cut_id=cut_id)
     assert [part["cut_count"] for part in call("parts/of_job", job=job)] == [0] * 30
     assert call("boards/one", number=board)["board"]["length"] == 15000
-    call("account/sign_in", **FOREMAN)
+    sign_in(FOREMAN)
 
 
 def check_advice():
@@ -228,23 +188,10 @@ def check_slowest_question(chance):
     assert call("sawing/mine")["cut"] == cut
 
 
-settings = {"ADMIN_EMAIL": FOREMAN["email"], "ADMIN_PASSWORD": FOREMAN["password"], "SMTP": "log"}
-server = subprocess.Popen(
-    [os.environ["PROGRAM"]], env={**os.environ, **settings}, stdout=server_log, stderr=server_log
-)
-try:
-    wait_for_server()
-    call("account/sign_in", **FOREMAN)
+with running_server():
     check_buying(random.Random(1))
     check_slowest_buying(random.Random(1))
     check_workshop(random.Random(1))
     check_largest_cut()
     check_advice()
     check_slowest_question(random.Random(1))
-except Exception:
-    with open(server_log.name) as log:
-        print(*log.readlines()[-20:], sep="")
-    raise
-finally:
-    server.terminate()
-    server.wait()

@@ -11,15 +11,12 @@ import shutil
 import subprocess
 import tempfile
 import time
-import urllib.request
 import zlib
 
-OAK = {"wood": "Oak", "thickness": 32, "width": 280}
-FOREMAN = {"email": "foreman@example.com", "password": "a-long-password"}
+from workshop import OAK, URL, call, cookies, running_server
+
 PIECE_HEADINGS = "Piece Wood and section Length Needed Cut"
 RACK_HEADINGS = "Board Wood Section Length To scale Kept for Where"
-cookies = urllib.request.HTTPCookieProcessor()
-client = urllib.request.build_opener(urllib.request.ProxyHandler({}), cookies)
 
 
 class Tab:
@@ -57,7 +54,7 @@ class Tab:
         return reply["result"].get("value")
 
     def visit(self, path):
-        self.send("Page.navigate", url=os.environ["URL"] + path)
+        self.send("Page.navigate", url=URL + path)
         self.wait_for(f"location.href.endsWith('{path}') && document.readyState == 'complete'")
 
     def wait_for(self, script):
@@ -72,24 +69,10 @@ class Tab:
         self.process.wait()
 
 
-def call(export, **arguments):
-    headers = {"content-type": "application/json", "origin": os.environ["URL"]}
-    address = f"{os.environ['URL']}/_calls/{export}"
-    request = urllib.request.Request(address, json.dumps(arguments).encode(), headers)
-    with client.open(request, timeout=60) as reply:
-        return json.loads(reply.read() or "null")
-
-
-def sign_in(tab):
-    for _ in range(300):
-        try:
-            call("account/sign_in", **FOREMAN)
-            break
-        except OSError:
-            time.sleep(0.1)
+def share_session(tab):
     for cookie in cookies.cookiejar:
         session = {"name": cookie.name, "value": cookie.value, "secure": cookie.secure}
-        tab.send("Network.setCookie", url=os.environ["URL"], **session)
+        tab.send("Network.setCookie", url=URL, **session)
 
 
 def sheets(tab):
@@ -208,17 +191,9 @@ if not chromium:
         reason.write("Chromium isn't installed.")
     raise SystemExit
 
-settings = {"ADMIN_EMAIL": FOREMAN["email"], "ADMIN_PASSWORD": FOREMAN["password"], "SMTP": "log"}
-server = subprocess.Popen(
-    [os.environ["PROGRAM"]], env={**os.environ, **settings}, stderr=subprocess.DEVNULL
-)
-try:
-    with tempfile.TemporaryDirectory(ignore_cleanup_errors=True) as profile:
-        with contextlib.closing(Tab(chromium, profile)) as tab:
-            sign_in(tab)
-            check_order_of_letters(tab)
-            check_pieces(tab)
-            check_rack(tab)
-finally:
-    server.terminate()
-    server.wait()
+with running_server(), tempfile.TemporaryDirectory(ignore_cleanup_errors=True) as profile:
+    with contextlib.closing(Tab(chromium, profile)) as tab:
+        share_session(tab)
+        check_order_of_letters(tab)
+        check_pieces(tab)
+        check_rack(tab)
