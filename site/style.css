@@ -72,22 +72,5 @@ dialog:has(.fields) { width: 34rem }
   text-decoration: none;
 }
 
-@media print { .shell > header, .saw-reminder, main button, [role=tablist], .screen-only { display: none } }
-@media screen { .paper { display: none } }
-
-/* A long name wraps, so that it can't push a column off the sheet. */
-.paper td { overflow-wrap: anywhere }
-.paper :is(th, .number, .mark, .badge) { white-space: nowrap }
-.paper td:has(.plank) { width: 25% }
-.paper .mark { color: inherit; text-decoration: none }
-.paper .badge { print-color-adjust: exact }
-.paper tr { break-inside: avoid }
-
-/* Grain and a shadow on every board would make a long rack slow to print. */
-.paper .plank { background-image: none; box-shadow: none; border: 1px solid #3d240c59 }
-
-/* Space after a list that just fills a sheet would add a blank one. */
-@media print { .paper, main:has(.paper) { margin-block-end: 0; padding-block-end: 0 } }
-
 .idle-reserves { border-inline-start: 4px solid var(--reserved); padding-block-end: 0.25rem }
 .idle-reserves h2 { margin: 0; font-size: 1rem }
