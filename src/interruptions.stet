@@ -1,6 +1,9 @@
 // Keeps a foreman from stopping a cut at the saw without knowing, since it may be sawn already.
-// Each mutation that edits or removes a job's, a part's or a board's row ends with `check`. A
-// joiner's undo may not stop one at all, so that asks for an `objection` instead.
+// Each of a foreman's mutations that could do so ends with `check`. `jobs.update` needn't, since no
+// cut depends on a job's name or date.
+//
+// A joiner's undo may not stop a cut at all, so that asks for an `objection` instead.
+// `sawing.confirm` may, since its board is sawn by then, and clashes.stet warns of that beforehand.
 import calls
 import ../share/cuts { Cut, CutPiece }
 import ../share/names { isolated }

@@ -1,5 +1,6 @@
-// Plays generated days in the workshop on the server and on a plain model of NOTES.md's rules. This
-// reaches what no claim does, such as undoing a cut, and what's left after a restart.
+// Plays generated days in the workshop on the server and on a plain model of its rules. This
+// reaches what no claim does, such as that an undo takes back all of a cut, whom a warning names,
+// and what's left after a restart.
 import calls { Edit, Seen }
 import server/scenarios { TestClient, kill, start, wait }
 import ./boards { board_now }

@@ -16,7 +16,8 @@ pub view CutDrawing(cut: Cut, scale: Int, is_reserved: Bool) {
   </Plank>
 }
 
-// The whole board as it was listed, with the pieces that have been cut from it.
+// The whole board as it was listed, with the pieces that have been cut from it. There's no other
+// board to compare it with, so its length and scale are equal, which fills the width.
 pub view BoardDrawing(board: RackBoard, pieces: List<CutPiece>) {
   <Plank
     class="sawn"
