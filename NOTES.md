@@ -59,7 +59,7 @@ Jobs and plans:
 To buy:
 
 - It lists the pieces that have no board, by wood and section, with their jobs and due dates. Woods and sections come in the order of the first job that's short of each.
-- Pieces that are longer than every length sold are special orders. Listing a choice may change which they are, by moving a long board from one such piece to another.
+- Listing a choice may change which pieces are special orders, by moving a long board from one that's longer than every length sold to another.
 - For each length sold, it gives a number of free boards to list. A length is left out if no number would do, or if none is needed.
 - There are one to ten different lengths sold, each within a board's limits. They start as 2400, 3000, 3600, 4200 and 4800.
 
